@@ -1,0 +1,49 @@
+// These tests run the real main on a simulated network, disk and clock.
+import tasks
+import server/scenarios { checkpoint, send_sigterm, write_bytes }
+
+with scenarios
+
+const ok = `{"type":"ok"}`
+
+fn with_server(scenario: fn()) {
+  scenarios.run(main, settings: ["--listen", "127.0.0.1:8090"], scenario)
+}
+
+// Sends a line on the named connection, which stays open, and returns the reply.
+fn send(connection: Str, line: Str) -> Text {
+  write_bytes(connection, "{line}\n", 10s).bytes().utf8_lossy().trim_end()
+}
+
+fn review(title: Str, total: Int) -> Text {
+  `{"op":"review","category":"Kola","unit":"ml",` + "\"title\":\"{title}\",\"total\":{total}}"
+}
+
+fn replaced(total: Int) -> Text {
+  `{"type":"ok","previous":{"pack_count":1,"total":` + "{total}" + `,"unit":"ml"}}`
+}
+
+test "of two reviews at once, the later one is told what it replaced" {
+  with_server(() => {
+    replies = simulate(only: [], () => tasks.map([1000, 4000], n => send("{n}", review("KOLA", n))))
+    expect replies == [ok, replaced(1000)] or replies == [replaced(4000), ok]
+  })
+}
+
+test "a review of no amount is refused" {
+  with_server(() => {
+    expect send("a", review("KOLA", 0)).contains(`"code":"bad_request"`)
+    expect send("a", review("KOLA", 1)) == ok
+  })
+}
+
+test "a shutdown doesn't wait for an idle client" {
+  with_server(() => {
+    expect send("a", review("KOLA", 1000)) == ok
+    since = checkpoint()
+    send_sigterm()
+    expect since.exit_codes() == [0]
+    elapsed_ms = checkpoint().at - since.at
+    expect elapsed_ms < 1000
+  })
+}

@@ -1,0 +1,25 @@
+// What reviewers have decided. This is all that the server saves.
+import server/rules
+import server/saved_state
+import server/store
+import ./quantity { Quantity }
+
+pub data Review { quantity: Quantity }
+
+// The key is a category and a title.
+pub type State { reviews: store.Table<(Text, Text), Review> = store.Table() }
+pub State is store.Tables
+pub const database = saved_state.Database<State>.new()
+
+pub State is saved_state.Stored {
+  fn rules(_before: State, _after: State, edit _tx: saved_state.Tx) {}
+}
+
+// Returns once the review is on disk, with the one that it replaced.
+pub fn save(category: Str, title: Str, review: Review) -> Review? {
+  database.change(rules.no_caller(), (state, _) => {
+    previous = state.reviews.get((category, title))
+    state.reviews.put((category, title), review)
+    previous
+  })
+}

@@ -1,10 +1,11 @@
-// pack-sizes --listen HOST:PORT
+// TOKENS=NAME:TOKEN,… pack-sizes --listen HOST:PORT
 //
 // Turns Turkish product titles into tidy listings with unit prices. README.md has the protocol.
 import cli
 import net
 import system
 import tasks
+import server/config
 import server/listener
 import server/saved_state
 import ./reviews { database }
@@ -14,13 +15,13 @@ data Options is cli.Cli {
   listen: net.Address,  // where clients connect
 }
 
-fn serve(address: net.Address) {
+fn serve(address: net.Address, tokens: config.Tokens) {
   has_listened = listener.serve(
     address.host,
     address.port,
     talk.options,
     port => Console.line("listening on {address.line_with_port(port)}"),
-    connection => talk.handle_connection(edit connection),
+    connection => talk.handle_connection(edit connection, tokens),
     talk.send_goodbye,
   )
   if not has_listened { tasks.quit(1) }
@@ -29,5 +30,8 @@ fn serve(address: net.Address) {
 fn main() {
   system.private_file_modes()  // so that this machine's other users can't read what it saves
   options = cli.read<Options>("pack-sizes")
-  with saved_state.Store = database.open() { database.upkeep().run(() => serve(options.listen)) }
+  tokens = config.tokens_from_env("TOKENS")
+  with saved_state.Store = database.open() {
+    database.upkeep().run(() => serve(options.listen, tokens))
+  }
 }

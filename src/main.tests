@@ -7,7 +7,8 @@ with scenarios
 const ok = `{"type":"ok"}`
 
 fn with_server(scenario: fn()) {
-  scenarios.run(main, settings: ["--listen", "127.0.0.1:8090"], scenario)
+  tokens = "TOKENS=job:0123456789abcdef-job,ayla:0123456789abcdef-ayla"
+  scenarios.run(main, settings: [tokens, "--listen", "127.0.0.1:8090"], scenario)
 }
 
 // Sends a line on the named connection, which stays open, and returns the reply.
@@ -15,16 +16,35 @@ fn send(connection: Str, line: Str) -> Text {
   write_bytes(connection, "{line}\n", 10s).bytes().utf8_lossy().trim_end()
 }
 
+fn sign_in(connection: Str, name: Str = "ayla") {
+  expect send(connection, `{"op":"hello","token":"0123456789abcdef-` + name + `"}`) == ok
+}
+
 fn review(title: Str, total: Int) -> Text {
   `{"op":"review","category":"Kola","unit":"ml",` + "\"title\":\"{title}\",\"total\":{total}}"
 }
 
 fn replaced(total: Int) -> Text {
-  `{"type":"ok","previous":{"pack_count":1,"total":` + "{total}" + `,"unit":"ml"}}`
+  `{"type":"ok","previous":{"quantity":{"pack_count":1,"total":`
+    + "{total}"
+    + `,"unit":"ml"},"reviewer":"ayla"}}`
+}
+
+test "a stranger is turned away, and their later lines aren't run" {
+  first_line = each(`{"op":"hello","token":"guess"}`, `{"op":"hello","token":""}`, "merhaba")
+  with_server(() => {
+    reply = write_bytes("stranger", "{first_line}\n{review("KOLA", 1)}\n", 1s)
+    expect reply.bytes().contains(`"code":"unauthorized"`)
+    expect reply.is_closed()
+
+    sign_in("a")
+    expect send("a", review("KOLA", 2)) == ok
+  })
 }
 
 test "of two reviews at once, the later one is told what it replaced" {
   with_server(() => {
+    for connection in ["1000", "4000"] { sign_in(connection) }
     replies = simulate(only: [], () => tasks.map([1000, 4000], n => send("{n}", review("KOLA", n))))
     expect replies == [ok, replaced(1000)] or replies == [replaced(4000), ok]
   })
@@ -32,6 +52,7 @@ test "of two reviews at once, the later one is told what it replaced" {
 
 test "a review of no amount is refused" {
   with_server(() => {
+    sign_in("a")
     expect send("a", review("KOLA", 0)).contains(`"code":"bad_request"`)
     expect send("a", review("KOLA", 1)) == ok
   })
@@ -39,6 +60,7 @@ test "a review of no amount is refused" {
 
 test "a shutdown doesn't wait for an idle client" {
   with_server(() => {
+    sign_in("a")
     expect send("a", review("KOLA", 1000)) == ok
     since = checkpoint()
     send_sigterm()

@@ -2,7 +2,9 @@
 import json { Json }
 import unicode
 import ./quantity { Amount, Measure, PackCount, Quantity }
+import ./reviews { Review }
 
+pub const max_greeting_size = 1024
 pub const max_line_size = 4 << 20
 
 pub type Title = Text
@@ -11,6 +13,11 @@ pub type Title = Text
 
 pub type Name = Text
   where it.size <= 200 and not unicode.trim(it).is_empty(), "must be 1 to 200 bytes, and not blank"
+
+// A connection's first line.
+pub type Greeting = hello(Hello)
+pub Greeting is Json { tag = :member("op") }
+pub data Hello { token: Text }
 
 pub type Request = review(ReviewRequest)
 pub Request is Json { tag = :member("op") }
@@ -27,14 +34,19 @@ pub type Reply = ok(Done) | error(Problem)
 pub Reply is Json { tag = :member("type") }
 
 // `previous` is the review that a request replaced.
-pub data Done { previous: QuantityReply? = none }
+pub data Done { previous: ReviewReply? = none }
+pub data ReviewReply { quantity: QuantityReply, reviewer: Text }
 
-pub type ErrorCode = bad_request | too_long | not_saved | maybe_saved | busy
+pub type ErrorCode = unauthorized | bad_request | too_long | not_saved | maybe_saved | busy
 pub data Problem { code: ErrorCode, message: Text }
 
 pub data QuantityReply { pack_count: Int, total: json.RawJson, unit: Measure }
 
-pub fn quantity_reply(quantity: Quantity) -> QuantityReply {
+pub fn review_reply(review: Review) -> ReviewReply {
+  ReviewReply { quantity: quantity_reply(review.quantity), reviewer: review.reviewer }
+}
+
+fn quantity_reply(quantity: Quantity) -> QuantityReply {
   // As a Decimal, the total would be written with all six places.
   total = json.RawJson.read_json(quantity.total.text().without_trailing_zeros())
     else panic("a decimal is a JSON number")

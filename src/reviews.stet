@@ -4,7 +4,7 @@ import server/saved_state
 import server/store
 import ./quantity { Quantity }
 
-pub data Review { quantity: Quantity }
+pub data Review { quantity: Quantity, reviewer: Text }
 
 // The key is a category and a title.
 pub type State { reviews: store.Table<(Text, Text), Review> = store.Table() }

@@ -1,8 +1,10 @@
 // Handles one connection. Every line gets one reply, in order.
 import json
 import net
+import server/auth_throttle
+import server/config
 import server/listener
-import ./protocol { Done, Reply, Request, ReviewRequest }
+import ./protocol { Done, Greeting, Reply, Request, ReviewRequest }
 import ./quantity { Quantity }
 import ./reviews { Review }
 
@@ -13,7 +15,9 @@ pub const options: listener.Options = listener.Options {
   shutdown_timeout: 4s,
 }
 
-pub fn handle_connection(edit connection: listener.Connection) {
+pub fn handle_connection(edit connection: listener.Connection, tokens: config.Tokens) {
+  // Closing the connection keeps a client that speaks some other protocol from going on.
+  caller = sign_in(edit connection, tokens) else return
   loop {
     connection.mark_idle()  // A shutdown doesn't wait for a connection that is between requests.
     line = connection.read_line(protocol.max_line_size) catch :too_long {
@@ -22,27 +26,46 @@ pub fn handle_connection(edit connection: listener.Connection) {
       continue
     }
 
-    connection.send(respond(line).line())
+    connection.send(respond(caller, line).line())
   }
 }
 
-fn respond(line: [u8]) -> Reply {
+// Answers the greeting, and returns the caller's name if their token is good.
+fn sign_in(edit connection: listener.Connection, tokens: config.Tokens) -> Text? {
+  connection.mark_idle()
+  line = connection.read_line(protocol.max_greeting_size).utf8_lossy()
+  outcome = match json.try_decode<Greeting>(line) {
+    some(:hello(hello)) => auth_throttle.verify_token_text(connection.socket, hello.token, tokens)
+    none => :invalid
+  }
+
+  reply: Reply = match outcome {
+    :valid(_) => :ok(Done {})
+    :invalid => protocol.error(:unauthorized, "begin with hello and a valid token")
+    :try_later => protocol.error(:busy, "try again later")
+  }
+
+  connection.send(reply.line())
+  if outcome is :valid(name) { name } else { none }
+}
+
+fn respond(caller: Str, line: [u8]) -> Reply {
   request = json.decode_strict<Request>(line) catch e { return protocol.error(:bad_request, "{e}") }
 
   match request {
-    :review(review) => save_review(review)
+    :review(review) => save_review(caller, review)
   }
 }
 
-fn save_review(request: ReviewRequest) -> Reply {
+fn save_review(reviewer: Str, request: ReviewRequest) -> Reply {
   ReviewRequest { title, category, pack_count, total, unit } = request
-  review = Review { quantity: Quantity { pack_count, total, unit } }
+  review = Review { quantity: Quantity { pack_count, total, unit }, reviewer }
   previous = reviews.save(category, title, review) catch e {
     Log.line("can't save a review: {e}")
     return protocol.error(if e.had_no_effect() { :not_saved } else { :maybe_saved }, "try again")
   }
 
-  :ok(Done { previous: previous.map(it => protocol.quantity_reply(it.quantity)) })
+  :ok(Done { previous: previous.map(it => protocol.review_reply(it)) })
 }
 
 pub fn send_goodbye(socket: net.Conn, reason: listener.EndReason) {

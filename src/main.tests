@@ -50,6 +50,15 @@ test "of two reviews at once, the later one is told what it replaced" {
   })
 }
 
+test "reviews are of the same title if only case differs, but not if a dot does" {
+  with_server(() => {
+    sign_in("a")
+    expect send("a", review("KIZILAY", 1)) == ok
+    expect send("a", review("KİZİLAY", 2)) == ok
+    expect send("a", review("Kızılay", 3)) == replaced(1)
+  })
+}
+
 test "a review of no amount is refused" {
   with_server(() => {
     sign_in("a")

@@ -3,6 +3,7 @@ import server/rules
 import server/saved_state
 import server/store
 import ./quantity { Quantity }
+import ./turkish
 
 pub data Review { quantity: Quantity, reviewer: Text }
 
@@ -15,11 +16,14 @@ pub State is saved_state.Stored {
   fn rules(_before: State, _after: State, edit _tx: saved_state.Tx) {}
 }
 
+fn key_of(category: Str, title: Str) -> (Text, Text) { (turkish.key(category), turkish.key(title)) }
+
 // Returns once the review is on disk, with the one that it replaced.
 pub fn save(category: Str, title: Str, review: Review) -> Review? {
+  key = key_of(category, title)
   database.change(rules.no_caller(), (state, _) => {
-    previous = state.reviews.get((category, title))
-    state.reviews.put((category, title), review)
+    previous = state.reviews.get(key)
+    state.reviews.put(key, review)
     previous
   })
 }

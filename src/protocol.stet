@@ -1,6 +1,7 @@
 // Requests and replies. Each is one line of JSON.
 import json { Json }
 import unicode
+import ./names { Name }
 import ./quantity { Amount, Measure, PackCount, Quantity }
 import ./reviews { Review }
 
@@ -10,9 +11,6 @@ pub const max_line_size = 4 << 20
 pub type Title = Text
   where it.size <= 1000 and not unicode.trim(it).is_empty(),
     "must be 1 to 1000 bytes, and not blank"
-
-pub type Name = Text
-  where it.size <= 200 and not unicode.trim(it).is_empty(), "must be 1 to 200 bytes, and not blank"
 
 // A connection's first line.
 pub type Greeting = hello(Hello)

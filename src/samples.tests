@@ -1,0 +1,17 @@
+// The lists that the tests share.
+import ./units { Units }
+
+pub fn sample_units() -> Units {
+  Units([
+    units.Entry { symbol: "g", aliases: ["GR", "GRAM"], unit: :g },
+    units.Entry { symbol: "mg", amount: 0.001, unit: :g },
+    units.Entry { symbol: "kg", aliases: ["KİLO"], amount: 1000, unit: :g },
+    units.Entry { symbol: "ml", aliases: ["CC"], unit: :ml },
+    units.Entry { symbol: "cl", amount: 10, unit: :ml },
+    units.Entry { symbol: "L", aliases: ["LT", "LİTRE"], amount: 1000, unit: :ml },
+    units.Entry { symbol: "Adet", aliases: ["AD"], unit: :piece },
+    units.Entry { symbol: "Rulo", unit: :piece },
+    units.Entry { symbol: "Paket", aliases: ["PK"], unit: :piece },
+    units.Entry { symbol: "Düzine", amount: 12, unit: :piece },
+  ])
+}

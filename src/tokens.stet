@@ -1,0 +1,105 @@
+// Splits a title into words, numbers, units and marks, even where they're run together.
+import unicode
+import ./turkish
+import ./units { Unit, Units }
+
+// A `count_ending` is the 'LI of 6'LI, which means "pack of".
+pub type Kind = word | number | unit(Unit) | count_ending | times | mark
+
+// `keyword` is the text's ASCII spelling, and `is_spaced` says that a space comes before it.
+pub data Token { kind: Kind, text: Text, keyword: Text, is_spaced: Bool }
+
+fn Token.new(kind: Kind, text: Str, is_spaced: Bool) -> Token {
+  Token { kind, text, keyword: turkish.ascii_spelling(text), is_spaced }
+}
+
+// The tokens from `start` up to `end`, which isn't included.
+pub data Span { start: Int, end: Int }
+
+pub fn Span.overlaps(self, other: Span) -> Bool { @start < other.end and other.start < @end }
+
+pub fn split(title: Str, units: Units) -> List<Token> {
+  runs = runs_of(turkish.clean(title))
+  var tokens = List<Token>()
+  for at, run in runs {
+    next = runs.get(at + 1)
+    is_before_number = next?.kind is some(:number) or next?.text == "("
+    is_after_number = tokens.last()?.kind is some(:number)
+    if run.keyword is "x" | "×" | "*" and (is_before_number or is_after_number) {
+      tokens.push(Token { ..run, kind: :times })
+    } else if run.kind is :word {
+      push_word(edit tokens, run, is_before_number, units)
+    } else if run.kind is :number and not run.is_spaced and ends_in_lone_letter(tokens) {
+      letter = tokens.remove(tokens.size - 1)  // A code such as B12 or A4 is one word.
+      tokens.push(Token(:word, letter.text + run.text, letter.is_spaced))
+    } else {
+      tokens.push(run)
+    }
+  }
+
+  tokens
+}
+
+fn ends_in_lone_letter(tokens: [Token]) -> Bool {
+  tokens.last() is some(last) and last.kind is :word and last.text.char_count() == 1
+}
+
+fn push_word(edit tokens: List<Token>, word: Token, is_before_number: Bool, units: Units) {
+  // The X of 200MLX6 is a times sign, but not that of MAX 6.
+  if is_before_number and word.keyword.ends_with("x") {
+    stem = Token(:word, word.text[..word.text.size - 1], word.is_spaced)
+    if is_count_ending(stem) or units.find(stem.text) is not none {
+      push_word(edit tokens, stem, false, units)
+      return tokens.push(Token(:times, word.text.last_bytes(1), false))
+    }
+  }
+
+  if is_count_ending(word) {
+    joiners = if tokens.last()?.text is some("'" | "\"" | "." | "-" | ",") { 1 } else { 0 }
+    if tokens.get(tokens.size - joiners - 1)?.kind is some(:number) {
+      tokens.truncate(tokens.size - joiners)
+      return tokens.push(Token { ..word, kind: :count_ending })
+    }
+  }
+
+  tokens.push(Token {
+    ..word,
+    kind: if units.find(word.text) is some(it) { :unit(it) } else { :word },
+  })
+}
+
+fn is_count_ending(word: Token) -> Bool { word.keyword is "li" | "lu" }
+
+// Splits clean text into runs of letters, runs of digits and single marks.
+fn runs_of(text: Str) -> List<Token> {
+  var runs = List<Token>()
+  for chunk in text.words() {
+    chars = chunk.char_list()
+    var run = "", is_spaced = true
+    for at, c in chars {
+      kind = kind_at(chars, at)
+      run.push_char(if c is '’' | '‘' | '`' | '´' { '\'' } else { c })
+      if kind is :mark or at + 1 == chars.size or kind_at(chars, at + 1) != kind {
+        runs.push(Token(kind, run, is_spaced))
+        run.clear()
+        is_spaced = false
+      }
+    }
+  }
+
+  runs
+}
+
+fn kind_at(chars: [Char], at: Int) -> Kind {
+  if is_numeric(chars[at]) { return :number }
+  if unicode.is_letter(chars[at]) { return :word }
+
+  // A leading point is kept too, so that ",5 LT" isn't taken for five liters.
+  is_in_number = chars[at] is '.' | ','
+    and (at == 0 or chars[at - 1].is_digit())
+    and chars.get(at + 1) is some('0'..='9')
+  if is_in_number { :number } else { :mark }
+}
+
+// This includes the likes of ½. We can't read those, but have to know that a number is there.
+pub fn is_numeric(c: Char) -> Bool { unicode.category(c).label.starts_with("N") }

@@ -1,4 +1,5 @@
-// The lists that the tests share.
+// The lists and helpers that the tests share.
+import ./quantity { Quantity }
 import ./units { Units }
 
 pub fn sample_units() -> Units {
@@ -14,4 +15,9 @@ pub fn sample_units() -> Units {
     units.Entry { symbol: "Paket", aliases: ["PK"], unit: :piece },
     units.Entry { symbol: "Düzine", amount: 12, unit: :piece },
   ])
+}
+
+pub fn quantity_text(quantity: Quantity) -> Text {
+  total = "{quantity.total.text().without_trailing_zeros()} {quantity.unit.name}"
+  if quantity.pack_count == 1 { total } else { "{total} in {quantity.pack_count}" }
 }

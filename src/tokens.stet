@@ -18,7 +18,25 @@ pub data Span { start: Int, end: Int }
 
 pub fn Span.overlaps(self, other: Span) -> Bool { @start < other.end and other.start < @end }
 
-pub fn split(title: Str, units: Units) -> List<Token> {
+// A title's tokens. Its methods take any position, so that a reader can look ahead and behind.
+pub type Tokens { pub readonly all: List<Token> }
+
+// This is empty beyond either end.
+pub fn Tokens.keyword(self, at: Int) -> Str {
+  if @all.get(at) is some(token) { token.keyword } else { "" }
+}
+
+pub fn Tokens.has_kind(self, at: Int, kind: Kind) -> Bool {
+  @all.get(at) is some(token) and token.kind == kind
+}
+
+pub fn Tokens.unit(self, at: Int) -> Unit? {
+  if @all.get(at) is some(token) and token.kind is :unit(unit) { unit } else { none }
+}
+
+pub fn Tokens.is_spaced(self, at: Int) -> Bool { @all.get(at)?.is_spaced else true }
+
+pub fn split(title: Str, units: Units) -> Tokens {
   runs = runs_of(turkish.clean(title))
   var tokens = List<Token>()
   for at, run in runs {
@@ -37,7 +55,7 @@ pub fn split(title: Str, units: Units) -> List<Token> {
     }
   }
 
-  tokens
+  Tokens { all: tokens }
 }
 
 fn ends_in_lone_letter(tokens: [Token]) -> Bool {

@@ -1,7 +1,7 @@
 import ./samples { sample_units }
 
 fn shown(title: Str) -> Text {
-  parts = split(title, sample_units()).map(token => match token.kind {
+  parts = split(title, sample_units()).all.map(token => match token.kind {
     :word | :mark => "{token.text}"
     :number => "#{token.text}"
     :unit(unit) => "[{unit.symbol}]"

@@ -1,0 +1,147 @@
+// Reads one phrase of numbers, such as 1,5 LT, 6X200 ML, 12'Lİ or 500+100 G, without its context.
+import ./quantity { Amount, Millionths, Quantity }
+import ./tokens { Tokens }
+import ./units { Unit }
+
+// With `no_unit`, nothing in the phrase says that it's a quantity. An `unreadable` phrase is
+// written as one, but has no sure value, like 0 G or 2,5'Lİ.
+pub type Value = quantity(Quantity) | no_unit | unreadable
+pub data Phrase { value: Value, end: Int }
+
+// One factor of a phrase, which is a number or a sum of them.
+data Term { numerals: List<Text>, unit: Unit?, is_bracketed: Bool = false, end: Int }
+
+const one_piece = Unit { symbol: "", amount: 1, measure: :piece }
+
+pub fn read(title: Tokens, start: Int) -> Phrase? {
+  has_leading_times = title.has_kind(start, :times)
+  first = try read_term(title, if has_leading_times { start + 1 } else { start })
+  var terms: List<Term> = [first], end = first.end
+  while title.has_kind(end, :times) and read_term(title, end + 1) is some(term) {
+    end = term.end
+    terms.push(term)
+  }
+
+  if terms.all(term => term.unit is none) {
+    // X6, 6X and 3+1 are counts, but 6 and 55X60 could be anything.
+    has_trailing_times = title.has_kind(end, :times)
+    is_count = has_leading_times or has_trailing_times or first.numerals.size > 1
+    if terms.size > 1 or not is_count { return Phrase { value: :no_unit, end } }
+    if has_trailing_times { end += 1 }
+  }
+
+  Phrase { value: if multiply(terms) is some(it) { :quantity(it) } else { :unreadable }, end }
+}
+
+fn read_term(title: Tokens, start: Int) -> Term? {
+  if read_fraction(title, start) is some(term) { return term }
+  if spelled_count(title.keyword(start)) is some(numeral) {
+    return Term { numerals: [numeral], unit: one_piece, end: start + 1 }
+  }
+
+  is_bracketed = title.keyword(start) == "("
+  var at = if is_bracketed { start + 1 } else { start }
+  if not title.has_kind(at, :number) { return none }
+  var numerals: List<Text> = [title.keyword(at)]
+  at += 1
+  while is_addition(title, at) {
+    numerals.push(title.keyword(at + 1))
+    at += 2
+  }
+
+  if is_bracketed {
+    if numerals.size == 1 or title.keyword(at) != ")" { return none }
+    at += 1
+  }
+
+  unit = if title.has_kind(at, :count_ending) { some(one_piece) } else { title.unit(at) }
+  Term { numerals, unit, is_bracketed, end: if unit is none { at } else { at + 1 } }
+}
+
+// The plus of "4+ 50'Lİ" leans on the 4, and adds nothing.
+fn is_addition(title: Tokens, at: Int) -> Bool {
+  title.keyword(at) == "+"
+    and title.has_kind(at + 1, :number)
+    and (title.is_spaced(at) or not title.is_spaced(at + 1))
+}
+
+fn read_fraction(title: Tokens, at: Int) -> Term? {
+  (numeral, size) = match (title.keyword(at), title.keyword(at + 1), title.keyword(at + 2)) {
+    ("yarim", _, _) => ("0,5", 1)
+    ("1", "/", "2") => ("0,5", 3)
+    ("1", "/", "4") => ("0,25", 3)
+    ("3", "/", "4") => ("0,75", 3)
+    else => return none
+  }
+
+  unit = try title.unit(at + size)
+  Term { numerals: [numeral], unit, end: at + size + 1 }
+}
+
+pub fn is_fraction(title: Tokens, at: Int) -> Bool { read_fraction(title, at) is not none }
+
+table spelled_count(keyword: Str) -> Str? {
+  "tekli"   => "1"
+  "ikili"   => "2"
+  "uclu"    => "3"
+  "dortlu"  => "4"
+  "besli"   => "5"
+  "altili"  => "6"
+  "sekizli" => "8"
+  "onlu"    => "10"
+  else      => none
+}
+
+// One term gives the size of a pack, and the others count packs.
+fn multiply(terms: [Term]) -> Quantity? {
+  size_at =
+    terms.find_where(is_measured) else terms.find_last_where(it => it.unit is not none) else 0
+  size = terms[size_at]
+  total = try amount_of(size)
+  if not is_measured(size) {
+    count = try quantity.whole_number(total)
+    if terms.size == 1 { return quantity.pieces(count) }
+  }
+
+  // 2X500+100 G may be 1100 g or 1200 g.
+  if terms.size > 1 and size.numerals.size > 1 and not size.is_bracketed { return none }
+
+  var product = Quantity { total, unit: (size.unit else one_piece).measure }
+  for at, term in terms {
+    if at == size_at { continue }
+    if is_measured(term) { return none }
+    product = try product.times(try quantity.whole_number(try amount_of(term)))
+  }
+
+  product
+}
+
+fn is_measured(term: Term) -> Bool { term.unit is some(unit) and unit.measure is not :piece }
+
+fn amount_of(term: Term) -> Amount? {
+  unit = term.unit else one_piece
+  var sum: Millionths = 0
+  for at, numeral in term.numerals {
+    number = try parse_numeral(numeral, unit)
+    if at > 0 and number > sum { return none }  // A bonus is never more than what's paid for.
+    sum = try Amount.of(sum + number)
+  }
+
+  quantity.exact_product(sum, unit.amount)
+}
+
+// Suppliers use both a comma and a dot as the decimal point, and a dot for thousands too.
+fn parse_numeral(numeral: Str, unit: Unit) -> Amount? {
+  dotted = numeral.replace(",", ".")
+  if dotted.count(".") > 1 { return none }
+  (whole, fraction) = dotted.cut('.')
+  if whole.is_empty() or (whole.starts_with("0") and whole != "0") { return none }
+
+  // 1.500 KG and 1.500 G are both a kilogram and a half, while 1,500 G could go either way.
+  if fraction is some(digits) and digits.size == 3 and whole != "0" and unit.amount < 1000 {
+    if numeral.contains(",") { return none }
+    return Amount.of(try Millionths.read(whole + digits))
+  }
+
+  Amount.of(try Millionths.read(dotted))
+}

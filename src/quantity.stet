@@ -14,16 +14,15 @@ pub type Amount = Millionths where 0 < it <= 1_000_000_000
 pub data Quantity { pack_count: PackCount = 1, total: Amount, unit: Measure }
 pub type PackCount = Int where 1 <= it <= 1_000_000_000
 
+pub fn pieces(count: PackCount) -> Quantity {
+  Quantity { pack_count: count, total: Millionths(count), unit: :piece }
+}
+
 // Each of these returns none where the result would be out of range or would need rounding.
 
 pub fn exact_product(a: Millionths, b: Millionths) -> Amount? {
   product = try a.mul(b, :down)
   if a.mul(b, :up) == product { Amount.of(product) } else { none }
-}
-
-pub fn pieces(count: Int) -> Quantity? {
-  pack_count = try PackCount.of(count)
-  Quantity { pack_count, total: Millionths(pack_count), unit: :piece }
 }
 
 pub fn whole_number(amount: Amount) -> PackCount? {

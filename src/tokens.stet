@@ -36,6 +36,16 @@ pub fn Tokens.unit(self, at: Int) -> Unit? {
 
 pub fn Tokens.is_spaced(self, at: Int) -> Bool { @all.get(at)?.is_spaced else true }
 
+pub fn Tokens.text(self, span: Span) -> Text {
+  var text = ""
+  for token in @all[span.start..span.end] {
+    if token.is_spaced and not text.is_empty() { text.add(" ") }
+    text.add(token.text)
+  }
+
+  text
+}
+
 pub fn split(title: Str, units: Units) -> Tokens {
   runs = runs_of(turkish.clean(title))
   var tokens = List<Token>()
@@ -76,7 +86,7 @@ fn push_word(edit tokens: List<Token>, word: Token, is_before_number: Bool, unit
     joiners = if tokens.last()?.text is some("'" | "\"" | "." | "-" | ",") { 1 } else { 0 }
     if tokens.get(tokens.size - joiners - 1)?.kind is some(:number) {
       tokens.truncate(tokens.size - joiners)
-      return tokens.push(Token { ..word, kind: :count_ending })
+      return tokens.push(Token(:count_ending, "'{word.text}", false))
     }
   }
 

@@ -1,0 +1,126 @@
+// Recognizes the numbers that describe a product, and not how much of it there is.
+import ./phrases
+import ./tokens { Tokens }
+
+pub type Topic =
+  | fat
+  | percentage
+  | size_number
+  | age
+  | layers
+  | length
+  | washes
+  | formula
+  | range
+  | rating
+  | offer
+  | nutrient
+  | gross_weight
+  | item_size
+
+pub data Detail { topic: Topic, end: Int }
+
+pub fn read(title: Tokens, at: Int) -> Detail? {
+  read_percentage(title, at)
+    else read_label_first(title, at)
+    else read_range(title, at)
+    else read_number_first(title, at)
+}
+
+// %3,5 YAĞLI, or 100%. In "2 %20", the sign belongs to the 20.
+fn read_percentage(title: Tokens, at: Int) -> Detail? {
+  is_sign_first = title.keyword(at) == "%" and title.has_kind(at + 1, :number)
+  is_sign_last = title.has_kind(at, :number)
+    and title.keyword(at + 1) == "%"
+    and (not title.is_spaced(at + 1) or title.is_spaced(at + 2))
+  if not is_sign_first and not is_sign_last { return none }
+  is_fat = title.keyword(at + 2).starts_with("yag") or title.keyword(at - 1) is "yag" | "yagli"
+  Detail { topic: if is_fat { :fat } else { :percentage }, end: at + 2 }
+}
+
+// NO:4+, or SPF 50.
+fn read_label_first(title: Tokens, at: Int) -> Detail? {
+  topic = try topic_before_number(title.keyword(at))
+  number_at = if title.keyword(at + 1) is ":" | "." | "-" { at + 2 } else { at + 1 }
+  if not title.has_kind(number_at, :number) { return none }
+
+  // The number in BÜYÜK BOY 500 G is a quantity after all, but not the one in NO:4 PAKET.
+  is_sure = title.keyword(at) is "no" | "numara" | "beden" and title.keyword(number_at).size == 1
+  if not is_sure and (try phrases.read(title, number_at)).value is not :no_unit { return none }
+  Detail { topic, end: skip_leaning_plus(title, number_at + 1) }
+}
+
+// 7-14 KG, 7KG-14KG, 15+ KG or 15 KG ÜZERİ.
+fn read_range(title: Tokens, at: Int) -> Detail? {
+  if not title.has_kind(at, :number) or phrases.is_fraction(title, at) { return none }
+  if title.unit(at + 1) is some(unit) {
+    has_top = title.keyword(at + 2) == "-"
+      and not title.is_spaced(at + 2)
+      and title.has_kind(at + 3, :number)
+      and title.unit(at + 4) == unit
+    if has_top { return Detail { topic: :range, end: at + 5 } }
+    if title.keyword(at + 2) == "uzeri" { return Detail { topic: :range, end: at + 3 } }
+    return none
+  }
+
+  has_top = title.keyword(at + 1) is "-" | "–" | "/" and title.has_kind(at + 2, :number)
+  end = if has_top { at + 3 } else { skip_leaning_plus(title, at + 1) }
+  if title.unit(end) is not none { return Detail { topic: :range, end: end + 1 } }
+  if not has_top or title.has_kind(end, :count_ending) or title.has_kind(end, :times) {
+    return none
+  }
+
+  if topic_after_number(title.keyword(end)) is some(topic) { return Detail { topic, end: end + 1 } }
+  Detail { topic: :range, end }
+}
+
+// 4+ NUMARA, 55X60 CM, 3'Ü 1 ARADA or 3'LÜ ETKİ.
+fn read_number_first(title: Tokens, at: Int) -> Detail? {
+  phrase = try phrases.read(title, at)
+  if phrase.value is :quantity(found) and found.unit is :piece {
+    return if title.keyword(phrase.end) == "etki" {
+      Detail { topic: :formula, end: phrase.end + 1 }
+    } else {
+      none
+    }
+  }
+
+  if phrase.value is not :no_unit { return none }
+  end = if title.keyword(phrase.end) == "'" {
+    phrase.end + 1
+  } else {
+    skip_leaning_plus(title, phrase.end)
+  }
+
+  if title.keyword(end) is "u" | "i" | "si" | "su" | "in"
+      and title.keyword(end + 1) is "1" | "bir" {
+    return Detail { topic: :formula, end: end + 2 }
+  }
+
+  Detail { topic: try topic_after_number(title.keyword(end)), end: end + 1 }
+}
+
+fn skip_leaning_plus(title: Tokens, at: Int) -> Int {
+  if title.keyword(at) == "+" and not title.is_spaced(at) { at + 1 } else { at }
+}
+
+table topic_before_number(keyword: Str) -> Topic? {
+  "no" or "numara" or "beden" or "boy" or "size" => :size_number
+  "spf" or "faktor" or "ph" => :rating
+  "omega" or "tip"          => :formula
+  else                      => none
+}
+
+table topic_after_number(keyword: Str) -> Topic? {
+  "no" or "numara" or "beden" or "boy"   => :size_number
+  "ay" or "aylik" or "yas" or "yil" or "yillik" => :age
+  "kat" or "katli"                       => :layers
+  "mm" or "cm" or "m" or "mt" or "metre" => :length
+  "yikama"                               => :washes
+  "devam" or "bebek" or "tahilli" or "bicakli" or "etki" => :formula
+  "u1" or "i1"                           => :formula  // as in 3Ü1 ARADA
+  "spf" or "faktor" or "w" or "watt" or "v" or "volt" => :rating
+  "al" or "ode" or "tl"                  => :offer
+  "kcal" or "kalori"                     => :nutrient
+  else                                   => none
+}

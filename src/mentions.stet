@@ -1,0 +1,108 @@
+// Goes through a title, and says what each of its numbers means.
+import ./details { Topic }
+import ./phrases
+import ./quantity { Quantity }
+import ./tokens { Span, Tokens }
+
+pub type Meaning =
+  | amount(Quantity)     // a size, a count or a multipack
+  | bare_unit(Quantity)  // the KG of DOMATES KG
+  | detail(Topic)
+  | unexplained  // a number with nothing to say what it is
+  | unreadable   // a quantity with no sure value
+
+pub data Mention { span: Span, meaning: Meaning }
+
+// If a product `is_by_piece`, a weight or a volume is that of a baby, an egg or a bin.
+pub fn find(title: Tokens, is_by_piece: Bool) -> List<Mention> {
+  var found = List<Mention>(), at = 0
+  while at < title.all.size {
+    if read(title, at, is_by_piece) is some(mention) {
+      at = mention.span.end
+      found.push(mention)
+    } else {
+      at += 1
+    }
+  }
+
+  found
+}
+
+fn read(title: Tokens, start: Int, is_by_piece: Bool) -> Mention? {
+  if details.read(title, start) is some(detail) {
+    return Mention { span: Span { start, end: detail.end }, meaning: :detail(detail.topic) }
+  }
+
+  phrase = phrases.read(title, start) else return read_bare_unit(title, start)
+  span = Span { start, end: phrase.end }
+  meaning: Meaning = match phrase.value {
+    :no_unit => :unexplained
+    :unreadable => :unreadable
+    :quantity(found) => quantity_meaning(title, span, found, is_by_piece)
+  }
+
+  Mention { span, meaning }
+}
+
+fn quantity_meaning(title: Tokens, span: Span, found: Quantity, is_by_piece: Bool) -> Meaning {
+  if found.unit is not :piece and is_by_piece {
+    if found.pack_count == 1 { return :detail(:item_size) }
+    return :amount(quantity.pieces(found.pack_count))
+  }
+
+  if found.unit is :g and is_nutrient(title, span) { return :detail(:nutrient) }
+  if found.unit is :g and title.keyword(label_before(title, span)) == "brut" {
+    return :detail(:gross_weight)
+  }
+
+  :amount(found)
+}
+
+// 26 G PROTEİN is what's in the product, but 1 KG PROTEİN TOZU is the product.
+fn is_nutrient(title: Tokens, span: Span) -> Bool {
+  title.keyword(span.end) is "protein" | "proteinli" | "kafein" | "lif"
+    and title.keyword(span.end + 1) is not "tozu" | "bar" | "bari"
+}
+
+// The position of the word that labels a weight, such as the BRÜT of "BRÜT AĞIRLIK: 700 G".
+fn label_before(title: Tokens, span: Span) -> Int {
+  var at = span.start - 1
+  while title.has_kind(at, :mark) or means_weight(title.keyword(at)) { at -= 1 }
+  at
+}
+
+fn means_weight(keyword: Str) -> Bool { keyword is "agirlik" | "agirligi" | "agr" | "ag" }
+
+// Only some units mean "one" by themselves. A lone L is a size of egg or glove, and EKO PAKET says
+// nothing about what's in it.
+fn read_bare_unit(title: Tokens, at: Int) -> Mention? {
+  unit = try title.unit(at)
+  if number_words.has(title.keyword(at - 1)) {
+    return Mention { span: Span { start: at - 1, end: at + 1 }, meaning: :unreadable }
+  }
+
+  means_one = match unit.measure {
+    :g | :ml => unit.amount == 1000 and title.keyword(at).size > 1
+    :piece => title.keyword(at) is "adet" | "ad" | "adt" | "tane" | "demet"
+  }
+
+  if not means_one { return none }
+  one = Quantity { total: unit.amount, unit: unit.measure }
+  Mention { span: Span { start: at, end: at + 1 }, meaning: :bare_unit(one) }
+}
+
+const number_words: List<Text> = [
+  "bir", "iki", "uc", "dort", "bes", "alti", "yedi", "sekiz", "dokuz", "on", "yirmi", "otuz",
+  "kirk", "elli", "altmis", "yetmis", "seksen", "doksan", "yuz", "bin", "bucuk", "ceyrek",
+]
+
+// The name that a reply gives this meaning.
+pub fn Meaning.role(self) -> Text {
+  match self {
+    :amount(found) => if found.unit is :piece { "count" } else { "size" }
+    :bare_unit(_) => "bare_unit"
+    :detail(topic) => topic.name
+    :unexplained => "unexplained"
+    :unreadable => "unreadable"
+  }
+}

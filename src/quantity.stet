@@ -18,6 +18,10 @@ pub fn pieces(count: PackCount) -> Quantity {
   Quantity { pack_count: count, total: Millionths(count), unit: :piece }
 }
 
+pub fn Quantity.has_same_amount(self, other: Quantity) -> Bool {
+  @total == other.total and @unit == other.unit
+}
+
 // Each of these returns none where the result would be out of range or would need rounding.
 
 pub fn exact_product(a: Millionths, b: Millionths) -> Amount? {

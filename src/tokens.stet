@@ -36,6 +36,8 @@ pub fn Tokens.unit(self, at: Int) -> Unit? {
 
 pub fn Tokens.is_spaced(self, at: Int) -> Bool { @all.get(at)?.is_spaced else true }
 
+pub fn Tokens.between(self, first: Span, second: Span) -> [Token] { @all[first.end..second.start] }
+
 pub fn Tokens.text(self, span: Span) -> Text {
   var text = ""
   for token in @all[span.start..span.end] {

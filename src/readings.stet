@@ -1,0 +1,114 @@
+// Puts a title's mentions together into every quantity that it might mean.
+import ./mentions { Mention }
+import ./quantity { Quantity }
+import ./tokens { Tokens }
+
+// No two `candidates` have the same amount. A title `is_unclear` if the right answer may not be
+// among them, or if nothing but a person could choose it.
+pub data Readings { candidates: List<Quantity> = [], is_unclear: Bool = false }
+
+// A none is a quantity that was out of range.
+fn Readings.add(edit self, candidate: Quantity?) {
+  found = candidate else {
+    @is_unclear = true
+    return
+  }
+
+  if edit @candidates.first_where(it => it.has_same_amount(found)) is some(same) {
+    same.pack_count = max(same.pack_count, found.pack_count)
+  } else {
+    @candidates.push(found)
+  }
+}
+
+// A title's quantities, sorted by the part that they play.
+data Parts {
+  sizes: List<Quantity> = [],
+  counts: List<Quantity> = [],
+  bare_units: List<Quantity> = [],
+  is_unclear: Bool = false,
+}
+
+pub fn of(title: Tokens, found: [Mention]) -> Readings {
+  parts = parts_of(found)
+  var readings = Readings { is_unclear: parts.is_unclear or has_stray_number(title, found) }
+  readings.add_packs(parts.sizes, without_repeats(parts.counts, parts.sizes))
+  for one in parts.bare_units {
+    // The ADET of "EKMEK 250 G ADET" adds nothing, but the KG of "PEYNİR 500 G KG" is a rival.
+    if one.unit is not :piece or readings.candidates.is_empty() { readings.add(one) }
+  }
+
+  readings
+}
+
+fn parts_of(found: [Mention]) -> Parts {
+  var parts = Parts {}
+  for mention in found {
+    match mention.meaning {
+      :amount(amount) => parts.list_for(amount).push(amount)
+      :bare_unit(one) => parts.bare_units.push(one)
+      :unreadable => parts.is_unclear = true
+      :detail(_) | :unexplained => {}
+    }
+  }
+
+  parts
+}
+
+fn Parts.list_for(self, amount: Quantity) -> edit List<Quantity> {
+  if amount.unit is :piece { @counts } else { @sizes }
+}
+
+// An unexplained number may have come loose from the quantity, as in "SODA 6 200 ML", "KOLA 2 5 LT"
+// or "UN KG 5".
+fn has_stray_number(title: Tokens, found: [Mention]) -> Bool {
+  for at, mention in found {
+    if mention.meaning is not :unexplained { continue }
+    if found.any(it => it.meaning is :bare_unit(_)) { return true }
+    next = found.get(at + 1) else continue
+    is_size = next.meaning is :amount(amount) and amount.unit is not :piece
+    if is_size and title.between(mention.span, next.span).all(it => it.kind is :mark) {
+      return true
+    }
+  }
+
+  false
+}
+
+// Leaves out the counts that say nothing new: a count of one, or the 6'LI of "6X200 ML 6'LI".
+fn without_repeats(counts: [Quantity], sizes: [Quantity]) -> List<Quantity> {
+  multipacks = sizes + counts.filter(it => it != quantity.pieces(it.pack_count))
+  kept = counts.filter(count => {
+    count.total != 1 and not multipacks.any(it => count == quantity.pieces(it.pack_count))
+  })
+
+  if kept.is_empty() and sizes.is_empty() { copy counts.first_items(1) } else { kept }
+}
+
+fn Readings.add_packs(edit self, sizes: [Quantity], counts: [Quantity]) {
+  first = counts.first() else {
+    for size in sizes { @add(size) }
+    return
+  }
+
+  // Two counts may or may not be meant to multiply.
+  var all = first
+  for count in counts[1..] {
+    @is_unclear = true
+    all = Quantity { ..count, pack_count: 1 }.times(number_of(all)) else return
+  }
+
+  if sizes.is_empty() {
+    for count in counts + [all] { @add(count) }
+  }
+
+  // "4'LÜ 1 L" doesn't say whether the liter is each bottle or all four.
+  for size in sizes {
+    @add(size.times(number_of(all)))
+    @add(if size.pack_count == 1 { Quantity { ..size, pack_count: number_of(all) } } else { size })
+  }
+}
+
+fn number_of(count: Quantity) -> quantity.PackCount {
+  quantity.whole_number(count.total) else panic("a phrase's count is whole")
+}

@@ -1,0 +1,44 @@
+import ./samples { quantity_text, sample_units }
+
+fn shown(text: Str) -> Text {
+  title = tokens.split(text, sample_units())
+  readings = of(title, mentions.find(title, false))
+  candidates = readings.candidates.map(quantity_text).join(" or ")
+  if readings.is_unclear { "unclear: {candidates}" } else { candidates }
+}
+
+test "a quantity that's said twice is one reading" {
+  expect shown("SÜT 1 L (1000 ML)") == "1000 ml"
+  expect shown("TON 240 G 3X80 G") == "240 g in 3"
+  expect shown("ÇAY 100'LÜ 200 G (100X2 G)") == "200 g in 100"
+  expect shown("MENDİL 3'LÜ 3X56 ADET") == "168 piece in 3"
+  expect shown("MENDİL 56'LI 1 PAKET") == "56 piece in 56"
+  expect shown(each("EKMEK 250 G 1 ADET", "EKMEK 250 G ADET")) == "250 g"
+}
+
+test "a size beside a count may be of each pack or of them all" {
+  expect shown(each("KOLA 4'LÜ 1 L", "KOLA 1 L 4 ADET")) == "4000 ml in 4 or 1000 ml in 4"
+  expect shown("SODA 6X200 ML 4'LÜ KOLİ") == "4800 ml in 24 or 1200 ml in 6"
+}
+
+test "rival quantities are all kept" {
+  expect shown("DONDURMA 500 ML 300 G") == "500 ml or 300 g"
+  expect shown("PEYNİR 500 G KG") == "500 g or 1000 g"
+  expect shown("MENDİL 3 PAKET 56'LI")
+    == "unclear: 3 piece in 3 or 56 piece in 56 or 168 piece in 3"
+}
+
+test "a bare unit means one of it" {
+  expect shown("DOMATES KG") == "1000 g"
+  expect shown("LEVREK 400-600 G KG") == "1000 g"
+  expect shown(each("MARUL ADET", "MARUL 1 ADET")) == "1 piece"
+  expect shown("MARUL") == ""
+}
+
+test "a number that may belong to the quantity makes the title unclear" {
+  expect shown("SODA 6 200 ML") == "unclear: 200 ml"
+  expect shown(each("KOLA 2 5 LT", "KOLA 2, 5 LT", "KOLA 2'5 LT")) == "unclear: 5000 ml"
+  expect shown(each("UN KG 5", "UN 5. KG")) == "unclear: 1000 g"
+  expect shown("SU 1 L 0 ADET") == "unclear: 1000 ml"
+  expect shown("SU 1000 L 999999999 ADET") == "unclear: 1000000 ml in 999999999"
+}

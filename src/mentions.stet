@@ -1,12 +1,16 @@
 // Goes through a title, and says what each of its numbers means.
+import ./bonuses
 import ./details { Topic }
 import ./phrases
-import ./quantity { Quantity }
+import ./quantity { Amount, Quantity }
 import ./tokens { Span, Tokens }
 
 pub type Meaning =
-  | amount(Quantity)     // a size, a count or a multipack
-  | bare_unit(Quantity)  // the KG of DOMATES KG
+  | amount(Quantity)          // a size, a count or a multipack
+  | bare_unit(Quantity)       // the KG of DOMATES KG
+  | bonus(Quantity)           // adds to the mention before it, which has the same measure
+  | possible_bonus(Quantity)  // may be included already, or be some other product
+  | percent_bonus(Amount)     // may be included already
   | detail(Topic)
   | unexplained  // a number with nothing to say what it is
   | unreadable   // a quantity with no sure value
@@ -19,7 +23,8 @@ pub fn find(title: Tokens, is_by_piece: Bool) -> List<Mention> {
   while at < title.all.size {
     if read(title, at, is_by_piece) is some(mention) {
       at = mention.span.end
-      found.push(mention)
+      meaning = bonuses.meaning_of(title, mention, found) else mention.meaning
+      found.push(Mention { span: mention.span, meaning })
     } else {
       at += 1
     }
@@ -101,6 +106,8 @@ pub fn Meaning.role(self) -> Text {
   match self {
     :amount(found) => if found.unit is :piece { "count" } else { "size" }
     :bare_unit(_) => "bare_unit"
+    :bonus(_) => "bonus"
+    :possible_bonus(_) | :percent_bonus(_) => "possible_bonus"
     :detail(topic) => topic.name
     :unexplained => "unexplained"
     :unreadable => "unreadable"

@@ -22,6 +22,10 @@ pub fn Quantity.has_same_amount(self, other: Quantity) -> Bool {
   @total == other.total and @unit == other.unit
 }
 
+pub fn Quantity.has_same_pack_size(self, other: Quantity) -> Bool {
+  i128(@total.units) * other.pack_count == i128(other.total.units) * @pack_count
+}
+
 // Each of these returns none where the result would be out of range or would need rounding.
 
 pub fn exact_product(a: Millionths, b: Millionths) -> Amount? {
@@ -45,4 +49,23 @@ pub fn Quantity.times(self, count: PackCount) -> Quantity? {
     total: try Amount.of(Millionths.units(try @total.units.checked_mul(count))),
     unit: @unit,
   }
+}
+
+// A bonus of whole packs adds to the count, and any other makes the packs bigger.
+pub fn Quantity.plus(self, bonus: Quantity) -> Quantity? {
+  require bonus.unit == @unit
+
+  claim if result is some(all) { all.total == @total + bonus.total and all.unit == @unit }
+
+  more_packs = if @has_same_pack_size(bonus) { bonus.pack_count } else { 0 }
+  Quantity {
+    pack_count: try PackCount.of(@pack_count + more_packs),
+    total: try Amount.of(@total + bonus.total),
+    unit: @unit,
+  }
+}
+
+pub fn Quantity.plus_percent(self, percent: Amount) -> Quantity? {
+  total = try exact_product(@total, try exact_product(100 + percent, 0.01))
+  if @unit is :piece { pieces(try whole_number(total)) } else { Quantity { ..self, total } }
 }

@@ -1,5 +1,5 @@
 // Puts a title's mentions together into every quantity that it might mean.
-import ./mentions { Mention }
+import ./mentions { Meaning, Mention }
 import ./quantity { Quantity }
 import ./tokens { Tokens }
 
@@ -38,6 +38,7 @@ pub fn of(title: Tokens, found: [Mention]) -> Readings {
     if one.unit is not :piece or readings.candidates.is_empty() { readings.add(one) }
   }
 
+  readings.add_possible_bonuses(found)
   readings
 }
 
@@ -46,8 +47,9 @@ fn parts_of(found: [Mention]) -> Parts {
   for mention in found {
     match mention.meaning {
       :amount(amount) => parts.list_for(amount).push(amount)
+      :bonus(bonus) => parts.add_bonus(bonus)
       :bare_unit(one) => parts.bare_units.push(one)
-      :unreadable => parts.is_unclear = true
+      :possible_bonus(_) | :percent_bonus(_) | :unreadable => parts.is_unclear = true
       :detail(_) | :unexplained => {}
     }
   }
@@ -57,6 +59,17 @@ fn parts_of(found: [Mention]) -> Parts {
 
 fn Parts.list_for(self, amount: Quantity) -> edit List<Quantity> {
   if amount.unit is :piece { @counts } else { @sizes }
+}
+
+fn Parts.add_bonus(edit self, bonus: Quantity) {
+  base = @list_for(bonus).pop() else panic("a bonus follows an amount of its own measure")
+  sum = base.plus(bonus)
+  @list_for(bonus).push(sum else base)
+
+  // In "2X500 G + 100 G", each pack may have the bonus.
+  if sum is none or (base.pack_count > 1 and not base.has_same_pack_size(bonus)) {
+    @is_unclear = true
+  }
 }
 
 // An unexplained number may have come loose from the quantity, as in "SODA 6 200 ML", "KOLA 2 5 LT"
@@ -107,6 +120,28 @@ fn Readings.add_packs(edit self, sizes: [Quantity], counts: [Quantity]) {
     @add(size.times(number_of(all)))
     @add(if size.pack_count == 1 { Quantity { ..size, pack_count: number_of(all) } } else { size })
   }
+}
+
+// Gives each candidate a rival that has all the possible bonuses on top.
+fn Readings.add_possible_bonuses(edit self, found: [Mention]) {
+  for candidate in copy @candidates { @add(with_possible_bonuses(candidate, found)) }
+  for mention in found {
+    :possible_bonus(bonus) = mention.meaning else continue
+    if @candidates.all(it => it.unit != bonus.unit) { @add(bonus) }
+  }
+}
+
+fn with_possible_bonuses(base: Quantity, found: [Mention]) -> Quantity? {
+  var sum = base
+  for mention in found {
+    match mention.meaning {
+      :possible_bonus(bonus) if bonus.unit == sum.unit => sum = try sum.plus(bonus)
+      :percent_bonus(percent) => sum = try sum.plus_percent(percent)
+      else => {}
+    }
+  }
+
+  sum
 }
 
 fn number_of(count: Quantity) -> quantity.PackCount {

@@ -36,6 +36,13 @@ pub fn Tokens.unit(self, at: Int) -> Unit? {
 
 pub fn Tokens.is_spaced(self, at: Int) -> Bool { @all.get(at)?.is_spaced else true }
 
+// The first position from `start` on that doesn't hold a mark.
+pub fn Tokens.skip_marks(self, start: Int) -> Int {
+  var at = start
+  while @has_kind(at, :mark) { at += 1 }
+  at
+}
+
 pub fn Tokens.between(self, first: Span, second: Span) -> [Token] { @all[first.end..second.start] }
 
 pub fn Tokens.text(self, span: Span) -> Text {

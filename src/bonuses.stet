@@ -1,0 +1,72 @@
+// Recognizes amounts that come on top of another, as in "500 G + 100 G HEDİYE".
+import ./mentions { Meaning, Mention }
+import ./quantity { Amount, Millionths, Quantity }
+import ./tokens { Span, Tokens }
+
+// What a mention means if it's a bonus, given the mentions before it.
+pub fn meaning_of(title: Tokens, mention: Mention, earlier: [Mention]) -> Meaning? {
+  span = mention.span
+  match mention.meaning {
+    :amount(amount) => {
+      if is_sure_bonus(title, span, amount, earlier) { return :bonus(amount) }
+      is_second_item = earlier.any(it => is_another_item(title, it, span, amount))
+      if is_free(title, span) or is_second_item { :possible_bonus(amount) } else { none }
+    }
+    :detail(:percentage) => percent_bonus(title, span)
+
+    // In "1 L + 1" or "1 L 2 HEDİYE", something is added, but we can't tell what.
+    :unexplained => {
+      is_added = earlier.last() is some(last) and follows_plus(title, last.span, span)
+      if is_added or is_free(title, span) { :unreadable } else { none }
+    }
+    else => none
+  }
+}
+
+// A word after it may name a different product, as in "500 ML + 200 ML SAÇ KREMİ".
+fn is_sure_bonus(title: Tokens, span: Span, amount: Quantity, earlier: [Mention]) -> Bool {
+  last = earlier.last() else return false
+  is_same_measure = match last.meaning {
+    :amount(base) | :bonus(base) => base.unit == amount.unit
+    else => false
+  }
+
+  is_same_measure
+    and follows_plus(title, last.span, span)
+    and (is_free(title, span) or not title.has_kind(title.skip_marks(span.end), :word))
+}
+
+fn follows_plus(title: Tokens, first: Span, second: Span) -> Bool {
+  gap = title.between(first, second)
+  gap.all(it => it.kind is :mark) and gap.any(it => it.keyword == "+")
+}
+
+// Whether two amounts may be two things in one bundle, as in "ŞAMPUAN 500 ML KREM 500 ML".
+fn is_another_item(title: Tokens, first: Mention, span: Span, amount: Quantity) -> Bool {
+  :amount(base) = first.meaning else return false
+  if base.unit != amount.unit { return false }
+  title.between(first.span, span).any(it => {
+    it.keyword is "+" | "&" | "ve"
+      or (base == amount and it.kind is :word and it.keyword is not "net" | "toplam")
+  })
+}
+
+fn is_free(title: Tokens, span: Span) -> Bool {
+  word_after(title, span) is "hediye" | "hediyeli" | "bedava" | "ucretsiz" | "bonus"
+}
+
+// This passes over the ending in "%20'Sİ BEDAVA".
+fn word_after(title: Tokens, span: Span) -> Str {
+  title.keyword(
+    title.skip_marks(if title.keyword(span.end) == "'" { span.end + 2 } else { span.end })
+  )
+}
+
+fn percent_bonus(title: Tokens, span: Span) -> Meaning? {
+  is_more = word_after(title, span) is "fazla" | "ekstra" | "extra"
+    or (title.keyword(span.end) == "daha" and title.keyword(span.end + 1) is "fazla" | "cok")
+  if not is_more and not is_free(title, span) { return none }
+  numeral = title.keyword(title.skip_marks(span.start)).replace(",", ".")
+  number = Millionths.read(numeral) else return :unreadable
+  :percent_bonus(Amount.of(number) else return :unreadable)
+}

@@ -4,6 +4,7 @@ import ./details { Topic }
 import ./phrases
 import ./quantity { Amount, Quantity }
 import ./tokens { Span, Tokens }
+import ./weights
 
 pub type Meaning =
   | amount(Quantity)          // a size, a count or a multipack
@@ -11,6 +12,7 @@ pub type Meaning =
   | bonus(Quantity)           // adds to the mention before it, which has the same measure
   | possible_bonus(Quantity)  // may be included already, or be some other product
   | percent_bonus(Amount)     // may be included already
+  | drained(Quantity)
   | detail(Topic)
   | unexplained  // a number with nothing to say what it is
   | unreadable   // a quantity with no sure value
@@ -23,7 +25,9 @@ pub fn find(title: Tokens, is_by_piece: Bool) -> List<Mention> {
   while at < title.all.size {
     if read(title, at, is_by_piece) is some(mention) {
       at = mention.span.end
-      meaning = bonuses.meaning_of(title, mention, found) else mention.meaning
+      meaning = weights.meaning_of(title, mention, found)
+        else bonuses.meaning_of(title, mention, found)
+        else mention.meaning
       found.push(Mention { span: mention.span, meaning })
     } else {
       at += 1
@@ -43,40 +47,13 @@ fn read(title: Tokens, start: Int, is_by_piece: Bool) -> Mention? {
   meaning: Meaning = match phrase.value {
     :no_unit => :unexplained
     :unreadable => :unreadable
-    :quantity(found) => quantity_meaning(title, span, found, is_by_piece)
+    :quantity(found) if found.unit is :piece or not is_by_piece => :amount(found)
+    :quantity(found) if found.pack_count > 1 => :amount(quantity.pieces(found.pack_count))
+    :quantity(_) => :detail(:item_size)
   }
 
   Mention { span, meaning }
 }
-
-fn quantity_meaning(title: Tokens, span: Span, found: Quantity, is_by_piece: Bool) -> Meaning {
-  if found.unit is not :piece and is_by_piece {
-    if found.pack_count == 1 { return :detail(:item_size) }
-    return :amount(quantity.pieces(found.pack_count))
-  }
-
-  if found.unit is :g and is_nutrient(title, span) { return :detail(:nutrient) }
-  if found.unit is :g and title.keyword(label_before(title, span)) == "brut" {
-    return :detail(:gross_weight)
-  }
-
-  :amount(found)
-}
-
-// 26 G PROTEİN is what's in the product, but 1 KG PROTEİN TOZU is the product.
-fn is_nutrient(title: Tokens, span: Span) -> Bool {
-  title.keyword(span.end) is "protein" | "proteinli" | "kafein" | "lif"
-    and title.keyword(span.end + 1) is not "tozu" | "bar" | "bari"
-}
-
-// The position of the word that labels a weight, such as the BRÜT of "BRÜT AĞIRLIK: 700 G".
-fn label_before(title: Tokens, span: Span) -> Int {
-  var at = span.start - 1
-  while title.has_kind(at, :mark) or means_weight(title.keyword(at)) { at -= 1 }
-  at
-}
-
-fn means_weight(keyword: Str) -> Bool { keyword is "agirlik" | "agirligi" | "agr" | "ag" }
 
 // Only some units mean "one" by themselves. A lone L is a size of egg or glove, and EKO PAKET says
 // nothing about what's in it.
@@ -108,6 +85,7 @@ pub fn Meaning.role(self) -> Text {
     :bare_unit(_) => "bare_unit"
     :bonus(_) => "bonus"
     :possible_bonus(_) | :percent_bonus(_) => "possible_bonus"
+    :drained(_) => "drained_weight"
     :detail(topic) => topic.name
     :unexplained => "unexplained"
     :unreadable => "unreadable"

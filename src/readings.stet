@@ -25,6 +25,7 @@ fn Readings.add(edit self, candidate: Quantity?) {
 data Parts {
   sizes: List<Quantity> = [],
   counts: List<Quantity> = [],
+  drained: List<Quantity> = [],
   bare_units: List<Quantity> = [],
   is_unclear: Bool = false,
 }
@@ -48,12 +49,14 @@ fn parts_of(found: [Mention]) -> Parts {
     match mention.meaning {
       :amount(amount) => parts.list_for(amount).push(amount)
       :bonus(bonus) => parts.add_bonus(bonus)
+      :drained(weight) => parts.drained.push(weight)
       :bare_unit(one) => parts.bare_units.push(one)
       :possible_bonus(_) | :percent_bonus(_) | :unreadable => parts.is_unclear = true
       :detail(_) | :unexplained => {}
     }
   }
 
+  parts.drain()
   parts
 }
 
@@ -70,6 +73,37 @@ fn Parts.add_bonus(edit self, bonus: Quantity) {
   if sum is none or (base.pack_count > 1 and not base.has_same_pack_size(bonus)) {
     @is_unclear = true
   }
+}
+
+// Puts the drained weight in place of the net weight.
+fn Parts.drain(edit self) {
+  if @drained.is_empty() { return }
+  nets = @sizes.filter(it => it.unit is :g)
+  fitting: List<Quantity> = match (nets[..], @drained[..]) {
+    ([], _) => @drained
+    ([net], [drained]) => drained_totals(net, drained)
+    else => []
+  }
+
+  if fitting.is_empty() {
+    @is_unclear = true
+    @sizes += @drained
+  } else {
+    @sizes.retain(it => it.unit is not :g)
+    @sizes += fitting
+  }
+}
+
+// Food in brine or oil is at least this much of the net weight.
+const min_drained_percent = 40
+
+// A multipack's drained weight may be of one can or of them all. Returns those that fit.
+fn drained_totals(net: Quantity, drained: Quantity) -> List<Quantity> {
+  var totals: List<Quantity> = [
+    Quantity { ..drained, pack_count: max(net.pack_count, drained.pack_count) },
+  ]
+  if drained.pack_count == 1 and drained.times(net.pack_count) is some(all) { totals.push(all) }
+  totals.filter(it => net.total * min_drained_percent <= it.total * 100 and it.total <= net.total)
 }
 
 // An unexplained number may have come loose from the quantity, as in "SODA 6 200 ML", "KOLA 2 5 LT"

@@ -61,3 +61,29 @@ test "a bonus that may be included already, or be another product, is left to a 
   expect shown("SÜT 1 L + 1 ADET HEDİYE") == "unclear: 1000 ml or 1 piece"
   expect shown(each("SÜT 1 L + 1", "SÜT 1 L 2'Sİ BEDAVA")) == "unclear: 1000 ml"
 }
+
+test "the drained weight takes the place of the net weight" {
+  title = each(
+    "BEZELYE NET 680 G SÜZME 400 G",
+    "BEZELYE 680GR. (SÜZ. AĞ. 400GR.)",
+    "BEZELYE 680 G (400 G SÜZME)",
+    "SÜZME AĞIRLIK: 400 G NET AĞIRLIK: 680 G",
+    "680 G BEZELYE SUZME AGIRLIK 400 G",
+    "BEZELYE SÜZME AĞIRLIĞI 400 G",
+  )
+  expect shown(title) == "400 g"
+}
+
+test "a multipack's drained weight has to fit its net weight" {
+  expect shown("TON 2X160 G ({each("SÜZME 104 G", "SÜZME 208 G", "SÜZME 2X104 G")})")
+    == "208 g in 2"
+  expect shown("TON 2X160 G SÜZME 150 G") == "150 g in 2 or 300 g in 2"
+  expect shown("TURŞU 400 G SÜZME 680 G") == "unclear: 400 g or 680 g"
+  expect shown("TURŞU 680 G SÜZME 40 G") == "unclear: 680 g or 40 g"
+}
+
+test "strained yogurt and honey have no drained weight" {
+  expect shown(each("SÜZME YOĞURT 900 G", "YOĞURT SÜZME 900 G", "YOĞURT 900 G SÜZME")) == "900 g"
+  expect shown(each("KAYMAK 200 G BAL SÜZME 150 G", "KAYMAK 200 G 150 G SÜZME BAL"))
+    == "200 g or 150 g"
+}

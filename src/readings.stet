@@ -5,7 +5,11 @@ import ./tokens { Tokens }
 
 // No two `candidates` have the same amount. A title `is_unclear` if the right answer may not be
 // among them, or if nothing but a person could choose it.
-pub data Readings { candidates: List<Quantity> = [], is_unclear: Bool = false }
+pub data Readings {
+  candidates: List<Quantity> = [],
+  is_unclear: Bool = false,
+  has_unexplained_number: Bool = false,
+}
 
 // A none is a quantity that was out of range.
 fn Readings.add(edit self, candidate: Quantity?) {
@@ -32,7 +36,11 @@ data Parts {
 
 pub fn of(title: Tokens, found: [Mention]) -> Readings {
   parts = parts_of(found)
-  var readings = Readings { is_unclear: parts.is_unclear or has_stray_number(title, found) }
+  var readings = Readings {
+    is_unclear: parts.is_unclear or has_stray_number(title, found),
+    has_unexplained_number: found.any(it => it.meaning is :unexplained),
+  }
+
   readings.add_packs(parts.sizes, without_repeats(parts.counts, parts.sizes))
   for one in parts.bare_units {
     // The ADET of "EKMEK 250 G ADET" adds nothing, but the KG of "PEYNİR 500 G KG" is a rival.

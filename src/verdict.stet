@@ -1,0 +1,99 @@
+// Decides whether a title gets a unit price, and what's suspicious about it.
+import ./categories { Category }
+import ./price { Lira, Price, is_unit_price, per_unit }
+import ./quantity { Quantity }
+import ./readings { Readings }
+
+pub type Flag =
+  | unexpected_unit
+  | size_too_small
+  | size_too_large
+  | total_too_large
+  | unit_price_too_low
+  | unit_price_too_high
+  | unexplained_number
+
+pub data Priced { quantity: Quantity, unit_price: Lira, flags: List<Flag> }
+pub type Verdict = priced(Priced) | needs_review(candidates: List<Quantity>) | no_quantity
+
+// 100 kilograms or liters. This only flags a total, and doesn't choose between readings, or
+// "25 KG 5 ADET" would be priced as five bags of 5 kg.
+const max_total = 100_000
+
+spec fn is_plausible_size(quantity: Quantity, category: Category) -> Bool {
+  limits = category.limits(quantity.unit)
+  packs = if quantity.unit is :piece { 1 } else { quantity.pack_count }
+  category.expects(quantity.unit)
+    and limits.min_size.units * packs <= quantity.total.units <= limits.max_size.units * packs
+}
+
+spec fn is_plausible_result(priced: Priced, category: Category) -> Bool {
+  limits = category.limits(priced.quantity.unit)
+  is_plausible_size(priced.quantity, category)
+    and priced.quantity.total <= 100_000
+    and priced.unit_price > 0
+    and limits.min_unit_price <= priced.unit_price <= limits.max_unit_price
+}
+
+pub fn decide(
+  readings: Readings,
+  category: Category,
+  reviewed: Quantity?,
+  price: Price,
+) -> Verdict {
+  // Until it's reviewed, a title is priced only by a quantity that has no plausible rival.
+  claim if reviewed is none and result is :priced(priced) {
+    not readings.is_unclear
+      and readings.candidates.has(priced.quantity)
+      and every rival in readings.candidates {
+        if is_plausible_size(rival, category) { rival == priced.quantity }
+      }
+  }
+
+  // A review settles it, and a clear title with one reading doesn't need one.
+  claim if reviewed is some(answer) { result is :priced(priced) and priced.quantity == answer }
+  claim if not readings.is_unclear and readings.candidates.size == 1 { result is :priced(_) }
+
+  claim if result is :priced(priced) { is_unit_price(priced.unit_price, price, priced.quantity) }
+
+  // A result is flagged exactly when it's implausible, or has a number that nobody has explained.
+  claim if result is :priced(priced) {
+    priced.flags.is_empty()
+      == (is_plausible_result(priced, category)
+        and (reviewed is not none or not readings.has_unexplained_number))
+  }
+
+  quantity = (reviewed else sole_reading(readings, category)) else {
+    is_empty = readings.candidates.is_empty() and not readings.is_unclear
+    return if is_empty { :no_quantity } else { :needs_review(readings.candidates) }
+  }
+
+  unit_price = per_unit(price, quantity)
+  limits = category.limits(quantity.unit)
+  var flags = List<Flag>()
+  if size_flag(quantity, category) is some(flag) { flags.push(flag) }
+  if quantity.total > max_total { flags.push(:total_too_large) }
+  if unit_price < limits.min_unit_price or unit_price == 0 { flags.push(:unit_price_too_low) }
+  if unit_price > limits.max_unit_price { flags.push(:unit_price_too_high) }
+  if reviewed is none and readings.has_unexplained_number { flags.push(:unexplained_number) }
+  :priced(Priced { quantity, unit_price, flags })
+}
+
+// The price has no say in this. If it had, a mistyped price would choose the quantity that hid it.
+fn sole_reading(readings: Readings, category: Category) -> Quantity? {
+  if readings.is_unclear { return none }
+  if readings.candidates is [only] { return only }
+  plausible = readings.candidates.filter(it => size_flag(it, category) is none)
+  if plausible is [only] { only } else { none }
+}
+
+fn size_flag(quantity: Quantity, category: Category) -> Flag? {
+  claim (result is none) == is_plausible_size(quantity, category)
+
+  if not category.expects(quantity.unit) { return :unexpected_unit }
+  limits = category.limits(quantity.unit)
+  packs: i128 = if quantity.unit is :piece { 1 } else { quantity.pack_count }
+  if quantity.total.units < packs * limits.min_size.units { return :size_too_small }
+  if quantity.total.units > packs * limits.max_size.units { return :size_too_large }
+  none
+}

@@ -1,0 +1,48 @@
+import ./categories { Limits }
+import ./quantity { Amount, PackCount }
+
+const drinks = Category.known(:ml, Limits {
+  min_size: 150,
+  max_size: 5000,
+  min_unit_price: 10,
+  max_unit_price: 200,
+})
+
+fn bottles(pack_count: PackCount, total: Amount) -> Quantity {
+  Quantity { pack_count, total, unit: :ml }
+}
+
+fn flags_of(quantity: Quantity, price: Price) -> List<Flag> {
+  :priced(priced) = decide(Readings { candidates: [quantity] }, drinks, none, price)
+    else panic("one reading is always priced")
+  priced.flags
+}
+
+test "two plausible readings wait for a review, whatever the price" (price: Price) {
+  readings = Readings { candidates: [bottles(4, 4000), bottles(4, 1000)] }
+  expect decide(readings, drinks, none, price) == :needs_review(readings.candidates)
+}
+
+test "an implausible reading gives way to a plausible one" {
+  readings = Readings { candidates: [bottles(6, 200), bottles(6, 1200)] }
+  expect decide(readings, drinks, none, 60)
+    == :priced(Priced { quantity: bottles(6, 1200), unit_price: 50, flags: [] })
+}
+
+test "two implausible readings wait for a review" {
+  readings = Readings { candidates: [bottles(6, 120), bottles(6, 20)] }
+  expect decide(readings, drinks, none, 60) is :needs_review(_)
+}
+
+expect decide(Readings {}, drinks, none, 60) == :no_quantity
+expect decide(Readings { is_unclear: true }, drinks, none, 60) == :needs_review([])
+
+test "a result at a limit is plausible, and one just past it is flagged" {
+  expect flags_of(bottles(2, 300), 60) == []
+  expect flags_of(bottles(1, 5000), 50) == []
+  expect flags_of(bottles(2, 299.9), 60) == [:size_too_small, :unit_price_too_high]
+  expect flags_of(bottles(1, 5005), 50) == [:size_too_large, :unit_price_too_low]
+  expect flags_of(bottles(101, 101_000), 5000) == [:total_too_large]
+  expect flags_of(Quantity { total: 1000, unit: :g }, 50) == [:unexpected_unit]
+  expect flags_of(bottles(1, 1000), 0) == [:unit_price_too_low]
+}

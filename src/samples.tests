@@ -1,4 +1,5 @@
 // The lists and helpers that the tests share.
+import ./brands { Brands }
 import ./quantity { Quantity }
 import ./units { Units }
 
@@ -20,4 +21,17 @@ pub fn sample_units() -> Units {
 pub fn quantity_text(quantity: Quantity) -> Text {
   total = "{quantity.total.text().without_trailing_zeros()} {quantity.unit.name}"
   if quantity.pack_count == 1 { total } else { "{total} in {quantity.pack_count}" }
+}
+
+pub fn sample_brands() -> Brands {
+  Brands([
+    brands.Entry { name: "Pınar" },
+    brands.Entry { name: "İçim" },
+    brands.Entry { name: "Eti" },
+    brands.Entry { name: "Eti Form" },
+    brands.Entry { name: "Coca-Cola" },
+    brands.Entry { name: "7UP" },
+    brands.Entry { name: "Ege 35" },
+    brands.Entry { name: "Lipton", aliases: ["LIPTON"] },
+  ])
 }

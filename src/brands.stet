@@ -48,10 +48,7 @@ pub fn Brands.new(entries: [Entry]) -> Brands {
 pub fn Brands.find(self, title: Tokens, reserved: [Span]) -> Match? {
   keys = title.all.map(token => key_of(token.text))
   for start in 0..keys.size {
-    is_word_ending = title.keyword(start - 1) == "'"
-      and not title.is_spaced(start - 1)
-      and not title.is_spaced(start)
-    if keys[start].is_empty() or is_word_ending { continue }
+    if keys[start].is_empty() or title.is_word_ending(start) { continue }
     if @longest_at(keys, start, reserved) is some(found) { return found }
   }
 

@@ -91,3 +91,5 @@ pub fn Meaning.role(self) -> Text {
     :unreadable => "unreadable"
   }
 }
+
+pub fn Meaning.is_quantity(self) -> Bool { self is not :detail(_) | :unexplained }

@@ -16,6 +16,8 @@ fn Token.new(kind: Kind, text: Str, is_spaced: Bool) -> Token {
 // The tokens from `start` up to `end`, which isn't included.
 pub data Span { start: Int, end: Int }
 
+pub fn Span.has(self, at: Int) -> Bool { @start <= at < @end }
+
 pub fn Span.overlaps(self, other: Span) -> Bool { @start < other.end and other.start < @end }
 
 // A title's tokens. Its methods take any position, so that a reader can look ahead and behind.
@@ -35,6 +37,11 @@ pub fn Tokens.unit(self, at: Int) -> Unit? {
 }
 
 pub fn Tokens.is_spaced(self, at: Int) -> Bool { @all.get(at)?.is_spaced else true }
+
+// Whether an apostrophe joins this token to the one before, like the IN of PINAR'IN.
+pub fn Tokens.is_word_ending(self, at: Int) -> Bool {
+  @keyword(at - 1) == "'" and not @is_spaced(at - 1) and not @is_spaced(at)
+}
 
 // The first position from `start` on that doesn't hold a mark.
 pub fn Tokens.skip_marks(self, start: Int) -> Int {

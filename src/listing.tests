@@ -1,0 +1,63 @@
+import ./categories { Categories }
+import ./samples { quantity_text, sample_brands, sample_units }
+
+fn listing_of(title: Str, category: Str = "Diğer", price: Price = 100) -> Listing {
+  item = Item { title, category: Categories.empty().for_item(category, title), price }
+  of(item, sample_brands(), sample_units())
+}
+
+fn tidied(title: Str) -> Text { listing_of(title).title }
+
+// What 100 lira buys.
+fn outcome(title: Str, category: Str = "Diğer") -> Text {
+  match listing_of(title, category).verdict {
+    :priced(priced) => {
+      flags = priced.flags.map(flag => ", {flag.name}").join("")
+      "{quantity_text(priced.quantity)} at {priced.unit_price}{flags}"
+    }
+    :needs_review(_) => "review"
+    :no_quantity => "no quantity"
+  }
+}
+
+test "titles are tidied" {
+  expect tidied("PINAR  UHT SÜT %3,5 YAĞLI 6X200ML.") == "Pınar UHT Süt %3,5 Yağlı 6 x 200 ml"
+  expect tidied("İÇİM ISPANAKLI VE İNCİRLİ 4 LÜ") == "İçim Ispanaklı ve İncirli 4'lü"
+  expect tidied("COCA COLA2,5LT.PET") == "Coca-Cola 2,5 L Pet"
+  expect tidied("LIPTON 3'Ü 1 ARADA 10’LU EKO PAKET") == "Lipton 3'ü 1 Arada 10'lu Eko Paket"
+  expect tidied("PINAR'IN TONU 2*(70+10)GR (SÜZME:52GR)")
+    == "Pınar'ın Tonu 2 x (70+10) g (Süzme:52 g)"
+  expect tidied("YUMURTA L BOY B12 (KG)") == "Yumurta L Boy B12 (kg)"
+}
+
+test "titles are priced" {
+  expect outcome("PINAR SÜT %3,5 YAĞLI 6X200 ML", "Süt") == "1200 ml in 6 at 83.33"
+  expect outcome("TON BALIĞI 2X160 G (SÜZME 104 G)", "Konserve") == "208 g in 2 at 480.77"
+  expect outcome("RİZE ÇAYI 1 KG + 250 G HEDİYE", "Çay") == "1250 g at 80.00"
+  expect outcome("BEBEK BEZİ 4 NUMARA 7-14 KG 50'Lİ") == "50 piece in 50 at 2.00"
+  expect outcome("PRİMA 6 BEDEN 15 KG+ 40 ADET", "Bebek Bezi") == "40 piece in 40 at 2.50"
+  expect outcome("ÇÖP TORBASI 55X60 CM 30 LT 20'Lİ") == "20 piece in 20 at 5.00"
+  expect outcome("YUMURTA 30'LU M BOY 53-62 G", "Yumurta") == "30 piece in 30 at 3.33"
+  expect outcome("SALKIM DOMATES KG") == "1000 g at 100.00"
+  expect outcome("BEBEK BEZİ 11 KG") == "no quantity"
+}
+
+test "the category decides whether a second reading is plausible" {
+  expect outcome("SÜT 6'LI 200 ML", "Süt") == "1200 ml in 6 at 83.33"
+  expect outcome("MİNİ DONDURMA 6'LI 200 ML") == "review"
+  expect outcome("KOLA 4'LÜ 1 L", "Gazlı İçecek") == "review"
+  expect outcome("POŞET ÇAY 100'LÜ 2 G", "Çay") == "200 g in 100 at 500.00"
+  expect outcome("POŞET ÇAY 25'Lİ 50 G", "Çay") == "review"
+  expect outcome("UN 25 KG 5 ADET", "Un") == "review"
+}
+
+test "a doubtful result is flagged" {
+  expect outcome("SÜT 200 L", "Süt")
+    == "200000 ml at 0.50, size_too_large, total_too_large, unit_price_too_low"
+  expect outcome("SU 2 ŞİŞE 1 L", "Su") == "1000 ml at 100.00, unexplained_number"
+}
+
+test "a brand's number isn't a quantity, and a brand can't hide one" {
+  expect outcome(each("7UP 500 ML", "EGE 35 500 ML")) == "500 ml at 200.00"
+  expect outcome("EGE 35 G") == "35 g at 2857.14"
+}

@@ -1,6 +1,6 @@
 // These tests run the real main on a simulated network, disk and clock.
 import tasks
-import server/scenarios { checkpoint, send_sigterm, write_bytes }
+import server/scenarios { checkpoint, power_loss, send_sigterm, set_disk_fault, start, write_bytes }
 
 with scenarios
 
@@ -20,6 +20,24 @@ fn sign_in(connection: Str, name: Str = "ayla") {
   expect send(connection, `{"op":"hello","token":"0123456789abcdef-` + name + `"}`) == ok
 }
 
+const units = `{"op":"units","units":[{"symbol":"ml","unit":"ml"},`
+  + `{"symbol":"L","aliases":["LT"],"amount":1000,"unit":"ml"}]}`
+
+fn brands(name: Str) -> Text { `{"op":"brands","brands":[{"name":"` + name + `"}]}` }
+
+fn begin_job(connection: Str, brand: Str = "Pınar") {
+  sign_in(connection, "job")
+  expect send(connection, "{brands(brand)}\n{units}") == "{ok}\n{ok}"
+}
+
+fn item(title: Str, price: Str = "100", category: Str = "Kola") -> Text {
+  `{"op":"item","id":"7",` + "\"title\":\"{title}\",\"category\":\"{category}\",\"price\":{price}}"
+}
+
+fn is_held(reply: Str) -> Bool {
+  reply.contains(`"status":"needs_review"`) and not reply.contains("unit_price")
+}
+
 fn review(title: Str, total: Int) -> Text {
   `{"op":"review","category":"Kola","unit":"ml",` + "\"title\":\"{title}\",\"total\":{total}}"
 }
@@ -28,6 +46,109 @@ fn replaced(total: Int) -> Text {
   `{"type":"ok","previous":{"quantity":{"pack_count":1,"total":`
     + "{total}"
     + `,"unit":"ml"},"reviewer":"ayla"}}`
+}
+
+test "an item becomes a listing" {
+  with_server(() => {
+    begin_job("job")
+    expect send("job", item("PINAR SÜT %3 YAĞLI 6X200ML", "49.90"))
+      == `{"type":"listing","id":"7","status":"priced","title":"Pınar Süt %3 Yağlı 6 x 200 ml",`
+        + `"brand":"Pınar","quantity":{"pack_count":6,"total":1200,"unit":"ml"},`
+        + `"unit_price":41.58,"per":"l","flags":[],`
+        + `"numbers":[{"text":"%3","role":"fat"},{"text":"6X200ML","role":"size"}]}`
+
+    flagged = send("job", item("KOLA 1 L", "0.10"))
+    expect flagged.contains(`"status":"flagged"`)
+    expect flagged.contains(`"unit_price":0.10,"per":"l","flags":["unit_price_too_low"]`)
+  })
+}
+
+test "a title is held until it's reviewed, and again once the review is forgotten" {
+  with_server(() => {
+    begin_job("job")
+    sign_in("a")
+    held = send("job", item("KOLA 4'LÜ 1 L"))
+    expect is_held(held)
+    expect held.contains(`[{"pack_count":4,"total":4000,"unit":"ml"},{"pack_count":4,"total":1000,`)
+
+    expect send("a", review("KOLA 4'LÜ 1 L", 4000)) == ok
+    expect send("job", item("KOLA 4'LÜ 1 L", "120"))
+      .contains(`"unit_price":30.00,"per":"l","flags":[],"reviewer":"ayla"`)
+    expect is_held(send("job", item("KOLA 6'LI 1 L")))
+    expect is_held(send("job", item("KOLA 4'LÜ 1 L", category: "Dondurma")))
+
+    expect send("a", `{"op":"forget_review","title":"KOLA 4'LÜ 1 L","category":"Kola"}`)
+      == replaced(4000)
+    expect send("job", item("KOLA 4'LÜ 1 L")) == held
+  })
+}
+
+test "a bad line gets an error in its turn, and the stream goes on" {
+  bad = each(
+    item("SU", "-1"),
+    item("SU", "1.005"),
+    item("SU", "1e99"),
+    item(" "),
+    item("A".repeat(1001)),
+  )
+  with_server(() => {
+    begin_job("job")
+    replies = send("job", "{item("SU 1 L")}\n{bad}\nmerhaba\n{item("SU 2 L")}")
+    [first, refused, garbled, last] = replies.lines() else panic("expected four replies")
+    expect first.contains(`"unit_price":100.00`) and last.contains(`"unit_price":50.00`)
+    expect refused.starts_with(`{"type":"error","id":"7","code":"bad_request"`)
+    expect garbled.starts_with(`{"type":"error","code":"bad_request"`)
+  })
+}
+
+test "items need both lists, and a bad list leaves the old one in place" {
+  with_server(() => {
+    sign_in("job")
+    for list in [brands("Pınar"), units] {
+      expect send("job", item("SU 1 L")).contains(`"code":"missing_list"`)
+      expect send("job", list) == ok
+    }
+
+    expect send("job", brands("&")).contains(`"code":"bad_list"`)
+    expect send("job", item("PINAR SU 1 L")).contains(`"brand":"Pınar"`)
+  })
+}
+
+test "jobs that run at once each use their own lists" {
+  with_server(() => {
+    replies = simulate(only: [], () => tasks.map(["Coca-Cola", "Coca Cola"], name => {
+      begin_job(name, brand: name)
+      send(name, item("COCACOLA 1 L"))
+    }))
+
+    expect replies[0].contains(`"brand":"Coca-Cola"`) and replies[1].contains(`"brand":"Coca Cola"`)
+  })
+}
+
+test "whatever fails, a confirmed review is kept" {
+  with_server(() => {
+    sign_in("a")
+    reply = simulate(() => send("a", review("KOLA 4'LÜ 1 L", 4000)))
+    power_loss()
+    start([])
+
+    begin_job("job")
+    after = send("job", item("KOLA 4'LÜ 1 L"))
+    expect if is_held(after) {
+      reply != ok
+    } else {
+      after.contains(`"unit_price":25.00`) and not reply.contains("not_saved")
+    }
+  })
+}
+
+test "a review that can't be saved prices nothing" {
+  with_server(() => {
+    begin_job("job")
+    set_disk_fault(:full)
+    expect send("job", review("KOLA 4'LÜ 1 L", 4000)).contains(`"code":"not_saved"`)
+    expect is_held(send("job", item("KOLA 4'LÜ 1 L")))
+  })
 }
 
 test "a stranger is turned away, and their later lines aren't run" {

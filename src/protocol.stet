@@ -1,9 +1,15 @@
 // Requests and replies. Each is one line of JSON.
 import json { Json }
 import unicode
+import ./brands
+import ./categories
+import ./listing { Listing }
 import ./names { Name }
+import ./price { Lira, Price }
 import ./quantity { Amount, Measure, PackCount, Quantity }
 import ./reviews { Review }
+import ./units
+import ./verdict { Flag }
 
 pub const max_greeting_size = 1024
 pub const max_line_size = 4 << 20
@@ -17,8 +23,21 @@ pub type Greeting = hello(Hello)
 pub Greeting is Json { tag = :member("op") }
 pub data Hello { token: Text }
 
-pub type Request = review(ReviewRequest)
+pub type Request =
+  | brands(BrandList)
+  | units(UnitList)
+  | categories(CategoryList)
+  | item(ItemRequest)
+  | review(ReviewRequest)
+  | forget_review(ForgetRequest)
+
 pub Request is Json { tag = :member("op") }
+
+pub data BrandList { brands: List<brands.Entry> }
+pub data UnitList { units: List<units.Entry> }
+pub data CategoryList { categories: List<categories.Entry> }
+pub data ItemRequest { id: Name? = none, title: Title, category: Name, price: Price }
+pub data ForgetRequest { title: Title, category: Name }
 
 pub data ReviewRequest {
   title: Title,
@@ -28,15 +47,75 @@ pub data ReviewRequest {
   unit: Measure,
 }
 
-pub type Reply = ok(Done) | error(Problem)
+data Identified is Json { id: Name }
+
+// The id of a request that was refused, if that much of it can be read.
+pub fn id_in(line: [u8]) -> Text? { json.try_decode<Identified>(line.utf8_lossy())?.id }
+
+pub type Reply = ok(Done) | listing(ListingReply) | error(Problem)
 pub Reply is Json { tag = :member("type") }
 
 // `previous` is the review that a request replaced.
 pub data Done { previous: ReviewReply? = none }
 pub data ReviewReply { quantity: QuantityReply, reviewer: Text }
 
-pub type ErrorCode = unauthorized | bad_request | too_long | not_saved | maybe_saved | busy
-pub data Problem { code: ErrorCode, message: Text }
+pub type ErrorCode =
+  | unauthorized
+  | bad_request
+  | bad_list
+  | missing_list
+  | too_long
+  | not_saved
+  | maybe_saved
+  | busy
+
+pub data Problem { id: Text?, code: ErrorCode, message: Text }
+
+pub type Status = priced | flagged | needs_review | no_quantity
+
+pub data ListingReply {
+  id: Text?,
+  status: Status,
+  title: Text,
+  brand: Text?,
+  quantity: QuantityReply? = none,
+  unit_price: Lira? = none,
+  per: Text? = none,
+  flags: List<Flag>? = none,
+  candidates: List<QuantityReply>? = none,
+  reviewer: Text?,
+  numbers: List<listing.Number>,
+}
+
+pub fn listing_reply(id: Text?, made: Listing, reviewer: Text?) -> ListingReply {
+  // The reply has the verdict's unit price and flags, and no price that the verdict withheld.
+  claim match made.verdict {
+    :priced(priced) => {
+      result.unit_price == priced.unit_price
+        and result.flags == priced.flags
+        and result.status == if priced.flags.is_empty() { :priced } else { :flagged }
+    }
+    :needs_review(_) => result.unit_price is none and result.status is :needs_review
+    :no_quantity => result.unit_price is none and result.status is :no_quantity
+  }
+
+  Listing { title, brand, numbers, .. } = made
+  base = ListingReply { id, status: :no_quantity, title, brand, reviewer, numbers }
+  match made.verdict {
+    :priced(priced) => ListingReply {
+      ..base,
+      status: if priced.flags.is_empty() { :priced } else { :flagged },
+      quantity: quantity_reply(priced.quantity),
+      unit_price: priced.unit_price,
+      per: priced.quantity.unit.basis,
+      flags: priced.flags,
+    }
+    :needs_review(candidates) => {
+      ListingReply { ..base, status: :needs_review, candidates: candidates.map(quantity_reply) }
+    }
+    :no_quantity => base
+  }
+}
 
 pub data QuantityReply { pack_count: Int, total: json.RawJson, unit: Measure }
 
@@ -51,6 +130,8 @@ fn quantity_reply(quantity: Quantity) -> QuantityReply {
   QuantityReply { pack_count: quantity.pack_count, total, unit: quantity.unit }
 }
 
-pub fn error(code: ErrorCode, message: Str) -> Reply { :error(Problem { code, message }) }
+pub fn error(code: ErrorCode, message: Str, id: Text? = none) -> Reply {
+  :error(Problem { id, code, message })
+}
 
 pub fn Reply.line(self) -> Text { "{json.encode(self)}\n" }

@@ -18,12 +18,16 @@ pub State is saved_state.Stored {
 
 fn key_of(category: Str, title: Str) -> (Text, Text) { (turkish.key(category), turkish.key(title)) }
 
-// Returns once the review is on disk, with the one that it replaced.
-pub fn save(category: Str, title: Str, review: Review) -> Review? {
+pub fn find(category: Str, title: Str) -> Review? {
+  database.state().reviews.get(key_of(category, title))
+}
+
+// Saves a review, or removes it if given none. Returns the previous one, once that's on disk.
+pub fn set(category: Str, title: Str, review: Review?) -> Review? {
   key = key_of(category, title)
   database.change(rules.no_caller(), (state, _) => {
     previous = state.reviews.get(key)
-    state.reviews.put(key, review)
+    if review is some(it) { state.reviews.put(key, it) } else { state.reviews.remove(key) }
     previous
   })
 }

@@ -4,12 +4,12 @@ import net
 import server/auth_throttle
 import server/config
 import server/listener
-import ./protocol { Done, Greeting, Reply, Request, ReviewRequest }
-import ./quantity { Quantity }
-import ./reviews { Review }
+import ./protocol { Done, Greeting, Reply }
+import ./session { Session }
 
 pub const options: listener.Options = listener.Options {
   files_per_connection: 0,
+  memory_per_connection: 64 << 20,  // for the largest lists, while they're being read
   idle_timeout: 10m,
   read_timeout: 1m,
   shutdown_timeout: 4s,
@@ -18,6 +18,7 @@ pub const options: listener.Options = listener.Options {
 pub fn handle_connection(edit connection: listener.Connection, tokens: config.Tokens) {
   // Closing the connection keeps a client that speaks some other protocol from going on.
   caller = sign_in(edit connection, tokens) else return
+  var session = Session { caller }
   loop {
     connection.mark_idle()  // A shutdown doesn't wait for a connection that is between requests.
     line = connection.read_line(protocol.max_line_size) catch :too_long {
@@ -26,7 +27,7 @@ pub fn handle_connection(edit connection: listener.Connection, tokens: config.To
       continue
     }
 
-    connection.send(respond(caller, line).line())
+    connection.send(session.respond(line).line())
   }
 }
 
@@ -47,25 +48,6 @@ fn sign_in(edit connection: listener.Connection, tokens: config.Tokens) -> Text?
 
   connection.send(reply.line())
   if outcome is :valid(name) { name } else { none }
-}
-
-fn respond(caller: Str, line: [u8]) -> Reply {
-  request = json.decode_strict<Request>(line) catch e { return protocol.error(:bad_request, "{e}") }
-
-  match request {
-    :review(review) => save_review(caller, review)
-  }
-}
-
-fn save_review(reviewer: Str, request: ReviewRequest) -> Reply {
-  ReviewRequest { title, category, pack_count, total, unit } = request
-  review = Review { quantity: Quantity { pack_count, total, unit }, reviewer }
-  previous = reviews.save(category, title, review) catch e {
-    Log.line("can't save a review: {e}")
-    return protocol.error(if e.had_no_effect() { :not_saved } else { :maybe_saved }, "try again")
-  }
-
-  :ok(Done { previous: previous.map(it => protocol.review_reply(it)) })
 }
 
 pub fn send_goodbye(socket: net.Conn, reason: listener.EndReason) {

@@ -1,0 +1,66 @@
+// Carries out one signed-in caller's requests. Each connection has its own lists.
+import json
+import ./brands { Brands }
+import ./categories { Categories }
+import ./listing
+import ./names { BadList }
+import ./protocol { Done, ItemRequest, Reply, Request }
+import ./quantity { Quantity }
+import ./reviews { Review }
+import ./units { Units }
+
+pub data Session {
+  caller: Text,
+  brands: Brands? = none,
+  units: Units? = none,
+  categories: Categories = Categories.empty(),
+}
+
+pub fn Session.respond(edit self, line: [u8]) -> Reply {
+  request = json.decode_strict<Request>(line) catch e {
+    return protocol.error(:bad_request, "{e}", protocol.id_in(line))
+  }
+
+  @run(request) catch BadList(bad) { protocol.error(:bad_list, "{bad.name} {bad.problem}") }
+}
+
+fn Session.run(edit self, request: Request) -> Reply {
+  match request {
+    :brands(list) => @brands = Brands(list.brands)
+    :units(list) => @units = Units(list.units)
+    :categories(list) => @categories = Categories(list.categories)
+    :item(item) => return @answer(item)
+    :review(it) => {
+      quantity = Quantity { pack_count: it.pack_count, total: it.total, unit: it.unit }
+      return set_review(it.category, it.title, Review { quantity, reviewer: @caller })
+    }
+    :forget_review(it) => return set_review(it.category, it.title, none)
+  }
+
+  :ok(Done {})
+}
+
+fn Session.answer(self, request: ItemRequest) -> Reply {
+  ItemRequest { id, title, category, price } = request
+  known_brands = @brands else return protocol.error(:missing_list, "send the brands first", id)
+  known_units = @units else return protocol.error(:missing_list, "send the units first", id)
+  review = reviews.find(category, title)
+  item = listing.Item {
+    title,
+    category: @categories.for_item(category, title),
+    price,
+    reviewed: review?.quantity,
+  }
+
+  made = listing.of(item, known_brands, known_units)
+  :listing(protocol.listing_reply(id, made, review?.reviewer))
+}
+
+fn set_review(category: Str, title: Str, review: Review?) -> Reply {
+  previous = reviews.set(category, title, review) catch e {
+    Log.line("can't save a review: {e}")
+    return protocol.error(if e.had_no_effect() { :not_saved } else { :maybe_saved }, "try again")
+  }
+
+  :ok(Done { previous: previous.map(it => protocol.review_reply(it)) })
+}

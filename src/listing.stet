@@ -29,6 +29,6 @@ pub fn of(item: Item, brands: Brands, units: Units) -> Listing {
     title: tidy.rewrite(title, brand, found),
     brand: brand?.name,
     numbers: found.map(it => Number { text: title.text(it.span), role: it.meaning.role() }),
-    verdict: verdict.decide(readings.of(title, found), item.category, item.reviewed, item.price),
+    verdict: verdict.decide(readings.of(found), item.category, item.reviewed, item.price),
   }
 }

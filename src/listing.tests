@@ -54,7 +54,10 @@ test "the category decides whether a second reading is plausible" {
 test "a doubtful result is flagged" {
   expect outcome("SÜT 200 L", "Süt")
     == "200000 ml at 0.50, size_too_large, total_too_large, unit_price_too_low"
-  expect outcome("SU 2 ŞİŞE 1 L", "Su") == "1000 ml at 100.00, unexplained_number"
+}
+
+test "a number that nothing explains may be a second quantity" {
+  expect outcome(each("SU 2 ŞİŞE 1 L", "PEYNİR 500 GRM 2'Lİ", "MENDİL 3'LÜ 156 YAPRAK")) == "review"
 }
 
 test "a brand's number isn't a quantity, and a brand can't hide one" {

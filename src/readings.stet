@@ -1,15 +1,10 @@
 // Puts a title's mentions together into every quantity that it might mean.
 import ./mentions { Meaning, Mention }
 import ./quantity { Quantity }
-import ./tokens { Tokens }
 
 // No two `candidates` have the same amount. A title `is_unclear` if the right answer may not be
 // among them, or if nothing but a person could choose it.
-pub data Readings {
-  candidates: List<Quantity> = [],
-  is_unclear: Bool = false,
-  has_unexplained_number: Bool = false,
-}
+pub data Readings { candidates: List<Quantity> = [], is_unclear: Bool = false }
 
 // A none is a quantity that was out of range.
 fn Readings.add(edit self, candidate: Quantity?) {
@@ -34,12 +29,9 @@ data Parts {
   is_unclear: Bool = false,
 }
 
-pub fn of(title: Tokens, found: [Mention]) -> Readings {
+pub fn of(found: [Mention]) -> Readings {
   parts = parts_of(found)
-  var readings = Readings {
-    is_unclear: parts.is_unclear or has_stray_number(title, found),
-    has_unexplained_number: found.any(it => it.meaning is :unexplained),
-  }
+  var readings = Readings { is_unclear: parts.is_unclear }
 
   readings.add_packs(parts.sizes, without_repeats(parts.counts, parts.sizes))
   for one in parts.bare_units {
@@ -60,7 +52,8 @@ fn parts_of(found: [Mention]) -> Parts {
       :drained(weight) => parts.drained.push(weight)
       :bare_unit(one) => parts.bare_units.push(one)
       :possible_bonus(_) | :percent_bonus(_) | :unreadable => parts.is_unclear = true
-      :detail(_) | :unexplained => {}
+      :unexplained => parts.is_unclear = true  // It may be a count, as in "SODA 6 200 ML".
+      :detail(_) => {}
     }
   }
 
@@ -112,22 +105,6 @@ fn drained_totals(net: Quantity, drained: Quantity) -> List<Quantity> {
   ]
   if drained.pack_count == 1 and drained.times(net.pack_count) is some(all) { totals.push(all) }
   totals.filter(it => net.total * min_drained_percent <= it.total * 100 and it.total <= net.total)
-}
-
-// An unexplained number may have come loose from the quantity, as in "SODA 6 200 ML", "KOLA 2 5 LT"
-// or "UN KG 5".
-fn has_stray_number(title: Tokens, found: [Mention]) -> Bool {
-  for at, mention in found {
-    if mention.meaning is not :unexplained { continue }
-    if found.any(it => it.meaning is :bare_unit(_)) { return true }
-    next = found.get(at + 1) else continue
-    is_size = next.meaning is :amount(amount) and amount.unit is not :piece
-    if is_size and title.between(mention.span, next.span).all(it => it.kind is :mark) {
-      return true
-    }
-  }
-
-  false
 }
 
 // Leaves out the counts that say nothing new: a count of one, or the 6'LI of "6X200 ML 6'LI".

@@ -1,8 +1,9 @@
 import ./samples { quantity_text, sample_units }
+import ./tokens
 
 fn shown(text: Str) -> Text {
   title = tokens.split(text, sample_units())
-  readings = of(title, mentions.find(title, false))
+  readings = of(mentions.find(title, false))
   candidates = readings.candidates.map(quantity_text).join(" or ")
   if readings.is_unclear { "unclear: {candidates}" } else { candidates }
 }

@@ -11,7 +11,6 @@ pub type Flag =
   | total_too_large
   | unit_price_too_low
   | unit_price_too_high
-  | unexplained_number
 
 pub data Priced { quantity: Quantity, unit_price: Lira, flags: List<Flag> }
 pub type Verdict = priced(Priced) | needs_review(candidates: List<Quantity>) | no_quantity
@@ -56,11 +55,9 @@ pub fn decide(
 
   claim if result is :priced(priced) { is_unit_price(priced.unit_price, price, priced.quantity) }
 
-  // A result is flagged exactly when it's implausible, or has a number that nobody has explained.
+  // A result is flagged exactly when it's implausible.
   claim if result is :priced(priced) {
-    priced.flags.is_empty()
-      == (is_plausible_result(priced, category)
-        and (reviewed is not none or not readings.has_unexplained_number))
+    priced.flags.is_empty() == is_plausible_result(priced, category)
   }
 
   quantity = (reviewed else sole_reading(readings, category)) else {
@@ -75,7 +72,6 @@ pub fn decide(
   if quantity.total > max_total { flags.push(:total_too_large) }
   if unit_price < limits.min_unit_price or unit_price == 0 { flags.push(:unit_price_too_low) }
   if unit_price > limits.max_unit_price { flags.push(:unit_price_too_high) }
-  if reviewed is none and readings.has_unexplained_number { flags.push(:unexplained_number) }
   :priced(Priced { quantity, unit_price, flags })
 }
 

@@ -63,6 +63,7 @@ fn word_after(title: Tokens, span: Span) -> Str {
 }
 
 fn percent_bonus(title: Tokens, span: Span) -> Meaning? {
+  if title.keyword(span.end + 1) is "sizma" | "bitter" { return none }  // %100 EKSTRA SIZMA
   is_more = word_after(title, span) is "fazla" | "ekstra" | "extra"
     or (title.keyword(span.end) == "daha" and title.keyword(span.end + 1) is "fazla" | "cok")
   if not is_more and not is_free(title, span) { return none }

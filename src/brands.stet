@@ -49,7 +49,12 @@ pub fn Brands.find(self, title: Tokens, reserved: [Span]) -> Match? {
   keys = title.all.map(token => key_of(token.text))
   for start in 0..keys.size {
     if keys[start].is_empty() or title.is_word_ending(start) { continue }
-    if @longest_at(keys, start, reserved) is some(found) { return found }
+    if @longest_at(keys, start, reserved) is some(found) {
+      // A name such as Yes! brings its own last mark.
+      end = found.span.end
+      has_last_mark = title.has_kind(end, :mark) and found.name.ends_with(title.keyword(end))
+      return Match { ..found, span: Span { start, end: if has_last_mark { end + 1 } else { end } } }
+    }
   }
 
   none

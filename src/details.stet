@@ -86,7 +86,7 @@ fn read_number_first(title: Tokens, at: Int) -> Detail? {
   }
 
   if phrase.value is not :no_unit { return none }
-  end = if title.keyword(phrase.end) == "'" {
+  end = if title.keyword(phrase.end) is "'" | "." {
     phrase.end + 1
   } else {
     skip_leaning_plus(title, phrase.end)
@@ -106,21 +106,24 @@ fn skip_leaning_plus(title: Tokens, at: Int) -> Int {
 
 table topic_before_number(keyword: Str) -> Topic? {
   "no" or "numara" or "beden" or "boy" or "size" => :size_number
-  "spf" or "faktor" or "ph" => :rating
-  "omega" or "tip"          => :formula
-  else                      => none
+  "midi" or "maxi" or "junior" => :size_number
+  "spf" or "faktor" or "ph"    => :rating
+  "omega" or "tip"             => :formula
+  else                         => none
 }
 
 table topic_after_number(keyword: Str) -> Topic? {
   "no" or "numara" or "beden" or "boy"   => :size_number
+  "midi" or "maxi" or "junior"           => :size_number
+  "sinif" or "kalite"                    => :rating
   "ay" or "aylik" or "yas" or "yil" or "yillik" => :age
   "kat" or "katli"                       => :layers
   "mm" or "cm" or "m" or "mt" or "metre" => :length
   "yikama"                               => :washes
   "devam" or "bebek" or "tahilli" or "bicakli" or "etki" => :formula
-  "u1" or "i1"                           => :formula  // as in 3Ü1 ARADA
+  "arada" or "u1" or "i1"                => :formula  // as in 3Ü1 ARADA
   "spf" or "faktor" or "w" or "watt" or "v" or "volt" => :rating
-  "al" or "ode" or "tl"                  => :offer
+  "al" or "ode" or "urun" or "tl"        => :offer
   "kcal" or "kalori"                     => :nutrient
   else                                   => none
 }

@@ -23,7 +23,9 @@ pub fn of(item: Item, brands: Brands, units: Units) -> Listing {
   brand = brands.find(title, found.filter(it => it.meaning.is_quantity()).map(it => it.span))
 
   // The 7 of 7UP needs no other explanation.
-  if brand is some(matched) { found.retain(it => not it.span.overlaps(matched.span)) }
+  if brand is some(matched) {
+    found.retain(it => it.meaning.is_quantity() or not it.span.overlaps(matched.span))
+  }
 
   Listing {
     title: tidy.rewrite(title, brand, found),

@@ -27,6 +27,7 @@ test "titles are tidied" {
   expect tidied("LIPTON 3'Ü 1 ARADA 10’LU EKO PAKET") == "Lipton 3'ü 1 Arada 10'lu Eko Paket"
   expect tidied("PINAR'IN TONU 2*(70+10)GR (SÜZME:52GR)")
     == "Pınar'ın Tonu 2 x (70+10) g (Süzme:52 g)"
+  expect tidied("YES! PİL AA 1,5V") == "Yes! Pil AA 1,5V"
   expect tidied("YUMURTA L BOY B12 (KG)") == "Yumurta L Boy B12 (kg)"
 }
 
@@ -63,4 +64,17 @@ test "a number that nothing explains may be a second quantity" {
 test "a brand's number isn't a quantity, and a brand can't hide one" {
   expect outcome(each("7UP 500 ML", "EGE 35 500 ML")) == "500 ml at 200.00"
   expect outcome("EGE 35 G") == "35 g at 2857.14"
+}
+
+test "words that look like part of a quantity, and aren't" {
+  expect outcome("BEBEK BEZİ 6 X LARGE") == "review"
+  expect outcome(
+    each("BEBEK BEZİ NO 6 X-LARGE 50'Lİ", "BEBEK BEZİ MAXİ 4 50'Lİ", "HEPSİ 1 ARADA 50'Lİ")
+  ) == "50 piece in 50 at 2.00"
+  expect outcome("%100 EKSTRA SIZMA ZEYTİNYAĞI 1 L") == "1000 ml at 100.00"
+  expect outcome("DOMATES 1.SINIF KG") == "1000 g at 100.00"
+}
+
+test "a count in words isn't overlooked" {
+  expect outcome(each("KOLA ÇİFT PAKET 1 L", "KOLA İKİ X 1 L", "KOLA İKİLİ 1 L")) == "review"
 }

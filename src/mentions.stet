@@ -42,6 +42,10 @@ fn read(title: Tokens, start: Int, is_by_piece: Bool) -> Mention? {
     return Mention { span: Span { start, end: detail.end }, meaning: :detail(detail.topic) }
   }
 
+  if is_spelled_out(title, start) {
+    return Mention { span: Span { start, end: start + 2 }, meaning: :unreadable }
+  }
+
   phrase = phrases.read(title, start) else return read_bare_unit(title, start)
   span = Span { start, end: phrase.end }
   meaning: Meaning = match phrase.value {
@@ -59,10 +63,6 @@ fn read(title: Tokens, start: Int, is_by_piece: Bool) -> Mention? {
 // nothing about what's in it.
 fn read_bare_unit(title: Tokens, at: Int) -> Mention? {
   unit = try title.unit(at)
-  if number_words.has(title.keyword(at - 1)) {
-    return Mention { span: Span { start: at - 1, end: at + 1 }, meaning: :unreadable }
-  }
-
   means_one = match unit.measure {
     :g | :ml => unit.amount == 1000 and title.keyword(at).size > 1
     :piece => title.keyword(at) is "adet" | "ad" | "adt" | "tane" | "demet"
@@ -73,9 +73,15 @@ fn read_bare_unit(title: Tokens, at: Int) -> Mention? {
   Mention { span: Span { start: at, end: at + 1 }, meaning: :bare_unit(one) }
 }
 
+// BEŞ KİLO, İKİ X or ÇİFT PAKET. We only need to know that these aren't one of something.
+fn is_spelled_out(title: Tokens, at: Int) -> Bool {
+  is_before_unit = title.unit(at + 1) is not none or title.keyword(at + 1) is "x" | "paket"
+  is_before_unit and number_words.has(title.keyword(at))
+}
+
 const number_words: List<Text> = [
   "bir", "iki", "uc", "dort", "bes", "alti", "yedi", "sekiz", "dokuz", "on", "yirmi", "otuz",
-  "kirk", "elli", "altmis", "yetmis", "seksen", "doksan", "yuz", "bin", "bucuk", "ceyrek",
+  "kirk", "elli", "altmis", "yetmis", "seksen", "doksan", "yuz", "bin", "bucuk", "ceyrek", "cift",
 ]
 
 // The name that a reply gives this meaning.

@@ -83,6 +83,7 @@ pub fn is_fraction(title: Tokens, at: Int) -> Bool { read_fraction(title, at) is
 table spelled_count(keyword: Str) -> Str? {
   "tekli"   => "1"
   "ikili"   => "2"
+  "ciftli"  => "2"
   "uclu"    => "3"
   "dortlu"  => "4"
   "besli"   => "5"

@@ -31,6 +31,7 @@ pub fn sample_brands() -> Brands {
     brands.Entry { name: "Eti Form" },
     brands.Entry { name: "Coca-Cola" },
     brands.Entry { name: "7UP" },
+    brands.Entry { name: "Yes!" },
     brands.Entry { name: "Ege 35" },
     brands.Entry { name: "Lipton", aliases: ["LIPTON"] },
   ])

@@ -48,11 +48,13 @@ const vowels = ascii_set("aeiou")
 
 fn recased(title: Tokens, at: Int) -> Text {
   word = title.all[at]
+  is_acronym = word.keyword.find_in(vowels) is none or word.keyword is "uht" | "aa" | "aaa" | "led"
+  if is_acronym { return word.text }
+
   is_ending = title.is_word_ending(at) or (not word.is_spaced and title.has_kind(at - 1, :number))
   if is_ending or (at > 0 and word.keyword is "ve" | "ile" | "veya") {
     return turkish.lower(word.text)
   }
 
-  is_acronym = word.keyword.find_in(vowels) is none or word.keyword is "uht" | "aa" | "aaa" | "led"
-  if is_acronym { word.text } else { turkish.capitalize(word.text) }
+  turkish.capitalize(word.text)
 }

@@ -69,7 +69,8 @@ pub fn split(title: Str, units: Units) -> Tokens {
     next = runs.get(at + 1)
     is_before_number = next?.kind is some(:number) or next?.text == "("
     is_after_number = tokens.last()?.kind is some(:number)
-    if run.keyword is "x" | "×" | "*" and (is_before_number or is_after_number) {
+    is_sign = run.keyword is "x" | "×" | "*" and not is_clothing_size(runs[at + 1..])
+    if is_sign and (is_before_number or is_after_number) {
       tokens.push(Token { ..run, kind: :times })
     } else if run.kind is :word {
       push_word(edit tokens, run, is_before_number, units)
@@ -82,6 +83,11 @@ pub fn split(title: Str, units: Units) -> Tokens {
   }
 
   Tokens { all: tokens }
+}
+
+// Whether the runs after an X make it the size X-LARGE.
+fn is_clothing_size(rest: [Token]) -> Bool {
+  rest.first_items(2).any(it => it.keyword is "large" | "small")
 }
 
 fn ends_in_lone_letter(tokens: [Token]) -> Bool {

@@ -1,3 +1,5 @@
+import random
+import sim
 import ./categories { Categories }
 import ./samples { quantity_text, sample_brands, sample_units }
 
@@ -77,4 +79,71 @@ test "words that look like part of a quantity, and aren't" {
 
 test "a count in words isn't overlooked" {
   expect outcome(each("KOLA ÇİFT PAKET 1 L", "KOLA İKİ X 1 L", "KOLA İKİLİ 1 L")) == "review"
+}
+
+// ## Generated titles
+
+type Count = Int where 2 <= it <= 24
+type Grams = Int where 1 <= it <= 999
+
+test "a title that's written from a known quantity reads back as it" (count: Count, grams: Grams) {
+  space = sim.one_of(["", " "])
+  unit = space + sim.one_of(["G", "GR", "gr.", "GRAM"])
+  times = space + sim.one_of(["X", "x", "*"]) + space
+  (written, total) = match Sim.below(7) {
+    0 => ("{grams}{unit}", grams)
+    1 => ("{count}{times}{grams}{unit}", count * grams)
+    2 => ("{grams}{unit}{times}{count}", count * grams)
+    3 => ("({count}+1){times}{grams}{unit}", (count + 1) * grams)
+    4 => ("{count} KG + {grams}{unit} HEDİYE", count * 1000 + grams)
+    5 => ("{count},{grams.zero_pad(3)}{space}KG", count * 1000 + grams)
+    else => ("{grams * 2}{unit} (SÜZME {grams}{unit})", grams)
+  }
+
+  detail = sim.one_of([
+    "%3,5 YAĞLI", "%100", "4 NUMARA", "NO:5", "NO:4+", "7-14 KG", "6+ AY", "3'Ü 1 ARADA",
+  ])
+  title = if Sim.below(2) == 0 { "7UP {detail} {written}" } else { "7UP {written} {detail}" }
+
+  :priced(priced) = listing_of(title).verdict else panic("{title} wasn't priced")
+  expect (title, priced.quantity.total.units, priced.quantity.unit)
+    == (title, total * 1_000_000, :g)
+}
+
+test "a title with two different sizes is never priced" (first: Grams, more: Grams) {
+  gap = sim.one_of([" ", " PEYNİR ", " / ", " - ", ", ", " (", " VE ", " %45 YAĞLI "])
+  expect outcome("PINAR {first} G{gap}{first + more} GR") == "review"
+  expect outcome("PINAR {first + more} GR{gap}{first} G") == "review"
+}
+
+const fragments: List<Text> = [
+  "0", "1", "2", "6", "500", "1,5", "1.000", "999999999", "0,000001", "½", "G", "KG", "MG", "ML",
+  "L", "ADET", "RULO", "'LI", "Lİ", "X", "*", "+", "+", "-", "/", "(", ")", "%", ".", "'", "!",
+  "SÜZME", "AĞIRLIK", "HEDİYE", "YARIM", "İKİ", "İKİLİ", "NO", "NUMARA", "IŞIK", "incir", "ılık",
+  "İLE", "PINAR", "7UP", "YES", "EGE 35",
+]
+
+fn dots(text: Str) -> List<Bool> {
+  text.char_list().filter(c => c is 'I' | 'ı' | 'İ' | 'i').map(c => c is 'İ' | 'i')
+}
+
+fn digits(text: Str) -> List<Char> { text.char_list().filter(c => c.is_digit()) }
+
+test "any jumble gets a listing that keeps each I's dot and every digit" (seed: u32) {
+  var rng = random.new(seed)
+  for _ in 0..100 {
+    var title = ""
+    for _ in 0..=rng.below(12) {
+      title.add(fragments[rng.below(fragments.size)] + " ".repeat(rng.below(2)))
+    }
+
+    for category in ["Diğer", "Yumurta"] {
+      made = listing_of(title, category)
+      expect (title, dots(made.title), digits(made.title)) == (title, dots(title), digits(title))
+    }
+  }
+}
+
+test "any text gets a listing" (title: Text, category: Text, price: Price) {
+  _ = listing_of(title, category, price)
 }

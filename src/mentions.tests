@@ -38,7 +38,7 @@ test "other details" {
 
 test "bare units" {
   expect roles("DOMATES KG") == "KG=bare_unit"
-  expect roles("MARUL (AD.)") == "AD=bare_unit"
+  expect roles("MARUL (AD.)") == "AD.=bare_unit"
   expect roles("ELDİVEN L EKO PAKET GR") == ""
   expect roles("UN BEŞ KİLO") == "BEŞ KİLO=unreadable"
 }

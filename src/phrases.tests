@@ -18,6 +18,7 @@ expect shown(each("0.125 G", "125 MG")) == "0.125 g"
 expect shown(each("6X200 ML", "200ML*6", "6'LI X 200 ML", "200 ML × 6 AD", "(5+1)X200ML"))
   == "1200 ml in 6"
 
+expect shown(each("80GR.X2", "2 AD. X 80 GR.")) == "160 g in 2"
 expect shown("4X6X200 ML") == "4800 ml in 24"
 expect shown(each("500+100 G", "500 + 100 G")) == "600 g"
 expect shown("2X(500+100) G") == "1200 g in 2"

@@ -29,7 +29,6 @@ pub fn rewrite(title: Tokens, brand: brands.Match?, found: [Mention]) -> Text {
       }
       :count_ending => tidied.add(turkish.lower(token.text))
       :times => append(edit tidied, "x", is_set_apart or is_after_text)
-      :mark if token.text == "." and is_after_break => continue  // the dot of 500 GR.
       :mark => append(edit tidied, token.text, is_set_apart or title.has_kind(at - 1, :times))
     }
 

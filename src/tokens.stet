@@ -77,6 +77,8 @@ pub fn split(title: Str, units: Units) -> Tokens {
     } else if run.kind is :number and not run.is_spaced and ends_in_lone_letter(tokens) {
       letter = tokens.remove(tokens.size - 1)  // A code such as B12 or A4 is one word.
       tokens.push(Token(:word, letter.text + run.text, letter.is_spaced))
+    } else if run.text == "." and not run.is_spaced and tokens.last()?.kind is some(:unit(_)) {
+      tokens[tokens.size - 1].text.add(".")  // The dot of GR. is part of the unit.
     } else {
       tokens.push(run)
     }

@@ -14,7 +14,7 @@ fn shown(title: Str) -> Text {
 
 expect shown("SÜT6X200ML") == "SÜT #6 [times] #200 [ml]"
 expect shown("200MLX6") == "#200 [ml] [times] #6"
-expect shown("6LIX1,5LT.") == "#6 [pack of] [times] #1,5 [L] ."
+expect shown("6LIX1,5LT.") == "#6 [pack of] [times] #1,5 [L]"
 expect shown("MAX 6 X LARGE") == "MAX #6 X LARGE"
 expect shown("X TRA 2X GÜÇLÜ") == "X TRA #2 [times] GÜÇLÜ"
 expect shown("X LARGE") == "X LARGE"

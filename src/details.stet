@@ -44,7 +44,7 @@ fn read_label_first(title: Tokens, at: Int) -> Detail? {
   number_at = if title.keyword(at + 1) is ":" | "." | "-" { at + 2 } else { at + 1 }
   if not title.has_kind(number_at, :number) { return none }
 
-  // The number in BÜYÜK BOY 500 G is a quantity after all, but not the one in NO:4 PAKET.
+  // The number in MAXI 500 G is a quantity after all, but not the one in NO:4 PAKET.
   is_sure = title.keyword(at) is "no" | "numara" | "beden" and title.keyword(number_at).size == 1
   if not is_sure and (try phrases.read(title, number_at)).value is not :no_unit { return none }
   Detail { topic, end: skip_leaning_plus(title, number_at + 1) }
@@ -104,8 +104,9 @@ fn skip_leaning_plus(title: Tokens, at: Int) -> Int {
   if title.keyword(at) == "+" and not title.is_spaced(at) { at + 1 } else { at }
 }
 
+// BOY isn't here, since the 2 of "BÜYÜK BOY 2 KUTU" is a count.
 table topic_before_number(keyword: Str) -> Topic? {
-  "no" or "numara" or "beden" or "boy" or "size" => :size_number
+  "no" or "numara" or "beden"  => :size_number
   "midi" or "maxi" or "junior" => :size_number
   "spf" or "faktor" or "ph"    => :rating
   "omega" or "tip"             => :formula
@@ -115,14 +116,15 @@ table topic_before_number(keyword: Str) -> Topic? {
 table topic_after_number(keyword: Str) -> Topic? {
   "no" or "numara" or "beden" or "boy"   => :size_number
   "midi" or "maxi" or "junior"           => :size_number
-  "sinif" or "kalite"                    => :rating
-  "ay" or "aylik" or "yas" or "yil" or "yillik" => :age
+  "ay" or "aylik" or "yas" or "yillik"   => :age
   "kat" or "katli"                       => :layers
   "mm" or "cm" or "m" or "mt" or "metre" => :length
   "yikama"                               => :washes
-  "devam" or "bebek" or "tahilli" or "bicakli" or "etki" => :formula
+  "devam" or "bebek" or "etki"           => :formula
+  "tahilli" or "bicakli"                 => :formula
   "arada" or "u1" or "i1"                => :formula  // as in 3Ü1 ARADA
-  "spf" or "faktor" or "w" or "watt" or "v" or "volt" => :rating
+  "sinif" or "spf" or "faktor"           => :rating
+  "w" or "watt" or "v" or "volt"         => :rating
   "al" or "ode" or "urun" or "tl"        => :offer
   "kcal" or "kalori"                     => :nutrient
   else                                   => none

@@ -60,6 +60,7 @@ test "a doubtful result is flagged" {
 }
 
 test "a number that nothing explains may be a second quantity" {
+  expect outcome(each("BÜYÜK BOY 2 KUTU 500 G", "KING SIZE 2 KUTU 80 G")) == "review"
   expect outcome(each("SU 2 ŞİŞE 1 L", "PEYNİR 500 GRM 2'Lİ", "MENDİL 3'LÜ 156 YAPRAK")) == "review"
 }
 

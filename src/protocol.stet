@@ -12,7 +12,7 @@ import ./units
 import ./verdict { Flag }
 
 pub const max_greeting_size = 1024
-pub const max_line_size = 4 << 20
+pub const max_line_size = 2 << 20
 
 pub type Title = Text
   where it.size <= 1000 and not unicode.trim(it).is_empty(),

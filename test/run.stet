@@ -1,0 +1,71 @@
+// Runs the built server on its largest inputs, with several jobs streaming at once.
+import exec
+import net
+import settings
+import tasks
+import server/listener
+
+const token = "0123456789abcdef"
+const max_line_size = 2 << 20
+const ok = `{"type":"ok"}`
+
+fn expect_reply(edit connection: listener.Connection, part: Str) {
+  reply = connection.read_line(1 << 20).utf8_lossy()
+  if not reply.contains(part) {
+    Log.line("expected {part} in {reply}")
+    panic("a reply was wrong")
+  }
+}
+
+fn ask(edit connection: listener.Connection, line: Str, expected: Str) {
+  connection.send("{line}\n")
+  expect_reply(edit connection, expected)
+}
+
+// A list of brands that fills a whole line.
+fn largest_brand_list() -> Text {
+  var line = `{"op":"brands","brands":[{"name":"Pınar"}`
+  while line.size < max_line_size - 100 { line.add(`,{"name":"Marka ` + "{line.size}" + `"}`) }
+  line + " ".repeat(max_line_size - line.size - 2) + "]}"
+}
+
+fn item(id: Int, title: Str) -> Text {
+  `{"op":"item","category":"Süt","price":49.90,` + "\"id\":\"{id}\",\"title\":\"{title}\"}"
+}
+
+fn run_job(port: net.Port, brands: Str) {
+  socket = net.connect("127.0.0.1", port)
+  var connection = listener.wrap_outgoing(socket.id(), 1m)
+  ask(edit connection, `{"op":"hello","token":"` + token + `"}`, ok)
+  ask(edit connection, `{"op":"units","units":[{"symbol":"ml","unit":"ml"}]}`, ok)
+  ask(edit connection, brands, ok)
+  ask(edit connection, brands + " ", `"code":"too_long"`)
+  ask(edit connection, item(0, "1ML 2ML ".repeat(125)), `"status":"needs_review"`)
+
+  for first in 0..10_000 by 100 {
+    batch = List.filled_by(100, i => item(first + i, "PINAR SÜT %3 YAĞLI 6X200ML") + "\n")
+    connection.send(batch.join(""))
+    for id in first..first + 100 {
+      expect_reply(edit connection, "\"id\":\"{id}\",\"status\":\"priced\"")
+    }
+  }
+}
+
+fn main() {
+  program = Env.get("PROGRAM") else panic("PROGRAM isn't set")
+  port = settings.port("PORT") else panic("PORT isn't set")
+  command = exec.any_program("env", [
+    "TOKENS=job:{token}",
+    copy Str(program),
+    "--listen",
+    "127.0.0.1:{port}",
+  ])
+  :started(server) = exec.start(command, exec.Start { output: :pipe, error: :inherit })
+    else panic("the server didn't start")
+  if Exec.stream(server, :output)?.next() is none { panic("the server didn't start") }
+
+  brands = largest_brand_list()
+  _ = tasks.map_index(8, _ => run_job(port, brands))
+
+  if exec.stop(server, :term, 10s) is not :exited(0) { panic("the server didn't stop cleanly") }
+}

@@ -1,10 +1,13 @@
 # Notes
 
 ## Open questions
-- **Where are titles reviewed?** The spec doesn't say. The server saves each reviewer's answer, but
-  keeps no queue: the catalog job gets `needs_review` with the candidates, and shows them to someone.
+- **Is the size beside a count always that of one pack?** We don't assume so, since "4'LÜ 1 L" is
+  usually four liters but "25'Lİ 50 G" is usually 50 g. Both readings stand unless the category's
+  sizes rule one out. This holds many titles for review, and narrower sizes will hold fewer.
 - **What is plausible?** The spec gives no numbers. The built-in ranges are guesses, and the catalog
   job can replace them for any category.
+- **Where are titles reviewed, and by whom?** The server saves each answer, but keeps no queue: the
+  job gets `needs_review` with the candidates, and shows them to someone. Any token may review.
 - **Does a drained weight or a net weight set the unit price?** The drained weight does.
 
 ## Rules that must always hold
@@ -15,3 +18,25 @@
 5. An implausible result is always flagged.
 6. A review that was confirmed isn't lost, and settles only the title that was reviewed.
 7. Every title gets one answer, in order, from my own job's lists, even if another title is bad.
+
+## Other rules
+- The price never chooses between two readings. Two implausible readings need a review too.
+- So does any number that nothing explains (SU 2 ŞİŞE 1 L, if ŞİŞE isn't a unit), a quantity with no
+  sure value (0 G, BEŞ KİLO), and two counts with no X between them (3 PAKET 56'LI).
+- A comma or a dot is a decimal point, but 1.500 G is 1500 g, and 1,500 G needs a review.
+- A bonus after a plus is added (500+100 G, 3+1). One that may be included already (%20 BEDAVA), or
+  be another product (500 ML + 200 ML KREM), needs a review. An offer such as 3 AL 2 ÖDE is ignored.
+- A drained weight has to be 40% to 100% of the net weight, which also decides whether it's of one
+  can or of the whole multipack. Otherwise the title needs a review.
+- A bare KG, LT or ADET means one of it. A bare L or PAKET doesn't.
+- A range, such as 7-14 KG, is never a quantity.
+- In goods that are sold by the piece, no weight or volume is a quantity. Diapers and bin bags are
+  known by their names (BEZİ, ÇÖP TORBASI) if their category isn't known.
+- The pack count of 30'LU eggs is 30, and that of 3X56 ADET is 3.
+- Brands, units, categories and reviews match whatever their case, but I and İ differ. So LIPTON
+  matches Lipton only as an alias, and a foreign word such as LIGHT becomes Lıght. Only the server's
+  own keywords, such as HEDIYE and SUZME, are also known without their Turkish letters.
+- The brand is the first in the title, and the longest there. Its spaces and punctuation don't count.
+- A tidy title keeps the supplier's words and digits in order, and spells the brand and the units as
+  the lists do.
+- A review is of one title in one category, at any price. The latest wins, and can still be flagged.

@@ -1,2 +1,80 @@
 # Pack sizes from titles
-A TCP server that turns Turkish product titles into tidy listings with comparable unit prices.
+A TCP server that reads Turkish suppliers' product titles. For each one it returns a tidy title, the
+brand, the pack count, the total amount and a price per kilogram, liter or piece.
+
+## Running it
+    stet build
+    TOKENS=ayla:replace-with-a-random-token DATA=data tmp/main --listen 127.0.0.1:7070
+
+`TOKENS` lists the callers as `name:token,…`, and `DATA` is the folder where reviews are saved.
+Nothing is encrypted, so keep the server on a private network.
+
+## An example
+Send these lines, with `nc 127.0.0.1 7070` for instance:
+
+    {"op":"hello","token":"replace-with-a-random-token"}
+    {"op":"brands","brands":[{"name":"Pınar"},{"name":"Lipton","aliases":["LIPTON"]}]}
+    {"op":"units","units":[{"symbol":"ml","unit":"ml"},{"symbol":"L","aliases":["LT"],"amount":1000,"unit":"ml"}]}
+    {"op":"item","id":"1","title":"PINAR SÜT %3,5 YAĞLI 6X200ML","category":"Süt","price":49.90}
+    {"op":"item","id":"2","title":"KOLA 4'LÜ 1 LT","category":"Gazlı İçecek","price":150}
+    {"op":"review","title":"KOLA 4'LÜ 1 LT","category":"Gazlı İçecek","pack_count":4,"total":4000,"unit":"ml"}
+    {"op":"item","id":"2","title":"KOLA 4'LÜ 1 LT","category":"Gazlı İçecek","price":150}
+
+The replies are:
+
+    {"type":"ok"}
+    {"type":"ok"}
+    {"type":"ok"}
+    {"type":"listing","id":"1","status":"priced","title":"Pınar Süt %3,5 Yağlı 6 x 200 ml","brand":"Pınar","quantity":{"pack_count":6,"total":1200,"unit":"ml"},"unit_price":41.58,"per":"l","flags":[],"numbers":[{"text":"%3,5","role":"fat"},{"text":"6X200ML","role":"size"}]}
+    {"type":"listing","id":"2","status":"needs_review","title":"Kola 4'lü 1 L","candidates":[{"pack_count":4,"total":4000,"unit":"ml"},{"pack_count":4,"total":1000,"unit":"ml"}],"numbers":[{"text":"4'LÜ","role":"count"},{"text":"1 LT","role":"size"}]}
+    {"type":"ok"}
+    {"type":"listing","id":"2","status":"priced","title":"Kola 4'lü 1 L","quantity":{"pack_count":4,"total":4000,"unit":"ml"},"unit_price":37.50,"per":"l","flags":[],"reviewer":"ayla","numbers":[{"text":"4'LÜ","role":"count"},{"text":"1 LT","role":"size"}]}
+
+## The protocol
+Each line of JSON, in UTF-8, gets one line in reply, in order. You needn't wait for a reply before
+you send more, but keep reading while you send. Ten idle minutes close the connection.
+
+| `op` | Fields (`?` is optional) | What it does |
+|-|-|-|
+| `hello` | `token` | Signs in. Any other first line closes the connection. |
+| `brands` | `brands`: `name`, `aliases?` | Replaces this connection's brands. Items need it, though it may be empty. |
+| `units` | `units`: `symbol`, `aliases?`, `amount?`, `unit` | Replaces its units. Items need it. List counting words too, such as ADET and RULO. |
+| `categories` | `categories`: `name`, `unit`, `min_size?`, `max_size?`, `min_unit_price?`, `max_unit_price?` | Says what's plausible, in place of the defaults in src/categories.stet. It's optional. |
+| `item` | `id?`, `title`, `category`, `price` | Returns a listing. |
+| `review` | `title`, `category`, `pack_count?`, `total`, `unit` | Saves the true quantity of a supplier's title, for every connection. The reply has any `previous` review. |
+| `forget_review` | `title`, `category` | Removes it again. |
+
+A `unit` is `g`, `ml` or `piece`, and amounts are in that unit, above 0 and up to a billion, with up
+to six decimal places. A category's sizes are those of one pack, or else the number of pieces. Prices
+are in lira, from 0 to 10,000,000, with up to two places. A line may have 2 MiB, a title 1,000 bytes,
+and a name or an id 200.
+
+| A listing's `status` | Meaning |
+|-|-|
+| `priced` | It has a `quantity`, and a `unit_price` `per` `kg`, `l` or `piece`. |
+| `flagged` | The same, but it's implausible. Its `flags` are among `unexpected_unit`, `size_too_small`, `size_too_large`, `total_too_large`, `unit_price_too_low` and `unit_price_too_high`. |
+| `needs_review` | There's no unit price. `candidates` has any readings that were found. Send the item again after a `review`. |
+| `no_quantity` | The title gives no amount. A `review` can supply one. |
+
+An error is `{"type":"error","code":…,"message":…}`, with the item's `id` if that could be read. The
+codes are `bad_request`, `bad_list`, `missing_list`, `too_long`, `not_saved` and `maybe_saved`, after
+which the stream goes on, and `unauthorized` and `busy`, which end it. Any request is safe to repeat.
+
+NOTES.md says how titles are read.
+
+## What's proved, and what's tested
+Proved:
+- A unit price is the kuruş nearest to the exact price divided by the amount, with a tie going up.
+- An unreviewed title isn't priced if two of the readings found in it are plausible, or if it was
+  found to be unclear. A clear title with one reading is priced, and a reviewed one is priced by the
+  reviewer's quantity. Finding the readings, and the review, is only tested.
+- A result is flagged exactly when it's outside its category's unit or limits, has a unit price of
+  0, or is over 100 kg, 100 liters or 100,000 pieces. Looking up those limits is only tested.
+- Changing a letter's case keeps İ with i, and I with ı. That a whole title does is only tested.
+
+Only tested:
+- Which numbers are quantities, the brands and the tidy titles, on examples and on generated titles.
+  No real supplier's feed was available to try.
+- Signing in, the JSON and the order of replies, and that jobs don't see each other's lists.
+- That a confirmed review survives crashes, power cuts and a failing disk, in simulation.
+- The longest lines and titles, with eight jobs at once, on the built server.

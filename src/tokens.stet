@@ -73,7 +73,11 @@ pub fn split(title: Str, units: Units) -> Tokens {
     if is_sign and (is_before_number or is_after_number) {
       tokens.push(Token { ..run, kind: :times })
     } else if run.kind is :word {
-      push_word(edit tokens, run, is_before_number, units)
+      if is_before_number {
+        push_word_before_number(edit tokens, run, units)
+      } else {
+        push_word(edit tokens, run, units)
+      }
     } else if run.kind is :number and not run.is_spaced and ends_in_lone_letter(tokens) {
       letter = tokens.remove(tokens.size - 1)  // A code such as B12 or A4 is one word.
       tokens.push(Token(:word, letter.text + run.text, letter.is_spaced))
@@ -96,16 +100,20 @@ fn ends_in_lone_letter(tokens: [Token]) -> Bool {
   tokens.last() is some(last) and last.kind is :word and last.text.char_count() == 1
 }
 
-fn push_word(edit tokens: List<Token>, word: Token, is_before_number: Bool, units: Units) {
-  // The X of 200MLX6 is a times sign, but not that of MAX 6.
-  if is_before_number and word.keyword.ends_with("x") {
+// The X of 200MLX6 is a times sign, but not that of MAX 6.
+fn push_word_before_number(edit tokens: List<Token>, word: Token, units: Units) {
+  if word.keyword.ends_with("x") {
     stem = Token(:word, word.text[..word.text.size - 1], word.is_spaced)
     if is_count_ending(stem) or units.find(stem.text) is not none {
-      push_word(edit tokens, stem, false, units)
+      push_word(edit tokens, stem, units)
       return tokens.push(Token(:times, word.text.last_bytes(1), false))
     }
   }
 
+  push_word(edit tokens, word, units)
+}
+
+fn push_word(edit tokens: List<Token>, word: Token, units: Units) {
   if is_count_ending(word) {
     joiners = if tokens.last()?.text is some("'" | "\"" | "." | "-" | ",") { 1 } else { 0 }
     if tokens.get(tokens.size - joiners - 1)?.kind is some(:number) {

@@ -31,7 +31,8 @@
 - A bare KG, LT or ADET means one of it. A bare L or PAKET doesn't.
 - A range, such as 7-14 KG, is never a quantity.
 - In goods that are sold by the piece, no weight or volume is a quantity. Diapers and bin bags are
-  known by their names (BEZİ, ÇÖP TORBASI) if their category isn't known.
+  known by their names (BEZİ, ÇÖP TORBASI) in any category. If neither the title nor the category
+  says so, as with PRİMA 11 KG under Bebek, the server can't tell, and takes the weight as written.
 - The pack count of 30'LU eggs is 30, and that of 3X56 ADET is 3.
 - Brands, units, categories and reviews match whatever their case, but I and İ differ. So LIPTON
   matches Lipton only as an alias, and a foreign word such as LIGHT becomes Lıght. Only the server's

@@ -1,4 +1,5 @@
 // What's plausible in each category.
+import unicode
 import ./names { BadList, Name }
 import ./price { Price }
 import ./quantity { Amount, Measure }
@@ -95,10 +96,19 @@ pub fn Categories.new(entries: [Entry]) -> Categories {
 // Goods whose kilograms and liters are what they hold, whatever category they're filed under.
 const holders: List<Text> = ["bezi", "kulot bez", "cop torbasi", "cop poseti", "buzdolabi poseti"]
 
+fn names_holder(text: Str) -> Bool {
+  var words = " "
+  for c in turkish.ascii_spelling(text).chars {
+    words.push_char(if unicode.is_letter(c) { c } else { ' ' })
+  }
+
+  words.add(" ")
+  holders.any(holder => words.contains(" {holder} "))
+}
+
 pub fn Categories.for_item(self, name: Str, title: Str) -> Category {
   key = turkish.key(name)
-  if (@by_key.get(key) else built_in.get(key)) is some(category) { return category }
-  words = turkish.ascii_spelling(" {key} {turkish.clean(title)} ")
-  is_holder = holders.any(holder => words.contains(" {holder} "))
-  if is_holder { :known(:piece, general_limits(:piece)) } else { :unknown }
+  listed = @by_key.get(key) else built_in.get(key) else Category.unknown
+  if listed.is_by_piece() or not names_holder("{key} {turkish.clean(title)}") { return listed }
+  :known(:piece, general_limits(:piece))
 }

@@ -2,6 +2,11 @@ expect Categories.empty().for_item("GAZLI İÇECEK", "KOLA").limits(:ml).min_siz
 expect Categories.empty().for_item("Süt", "SÜT TOZU").limits(:g) == general_limits(:g)
 expect Categories.empty().for_item("Şarküteri", "BEZ SUCUK") == :unknown
 expect Categories.empty().for_item("Bebek", "PRİMA BEBEK BEZİ").is_by_piece()
+
+expect Categories.empty()
+  .for_item(each("Bebek", "Un"), each("BEZİ,11 KG", "BEBEK BEZİ11KG"))
+  .is_by_piece()
+
 expect Categories.empty().for_item("Bebek > Bebek Bezi", "PRİMA").is_by_piece()
 
 test "the job's category replaces a built-in one" {

@@ -117,6 +117,7 @@ table topic_after_number(keyword: Str) -> Topic? {
   "no" or "numara" or "beden" or "boy"   => :size_number
   "midi" or "maxi" or "junior"           => :size_number
   "ay" or "aylik" or "yas" or "yillik"   => :age
+  "yagli"                                => :fat
   "kat" or "katli"                       => :layers
   "mm" or "cm" or "m" or "mt" or "metre" => :length
   "yikama"                               => :washes

@@ -10,6 +10,7 @@ test "percentages" {
   expect roles("YARIM YAĞLI % 1.5 200ML") == "% 1.5=fat; 200ML=size"
   expect roles("ELMA SUYU 100% 1 L") == "100%=percentage; 1 L=size"
   expect roles("ELMA SUYU 100 % 1 L") == "100 %=percentage; 1 L=size"
+  expect roles("SÜT 3,5 YAĞLI 1 L") == "3,5 YAĞLI=fat; 1 L=size"
   expect roles("SÜT %3 LT") == "%3=percentage; LT=bare_unit"
 }
 

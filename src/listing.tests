@@ -10,9 +10,9 @@ fn listing_of(title: Str, category: Str = "Diğer", price: Price = 100) -> Listi
 
 fn tidied(title: Str) -> Text { listing_of(title).title }
 
-// What 100 lira buys.
-fn outcome(title: Str, category: Str = "Diğer") -> Text {
-  match listing_of(title, category).verdict {
+// What the price buys.
+fn outcome(title: Str, category: Str = "Diğer", price: Price = 100) -> Text {
+  match listing_of(title, category, price).verdict {
     :priced(priced) => {
       flags = priced.flags.map(flag => ", {flag.name}").join("")
       "{quantity_text(priced.quantity)} at {priced.unit_price}{flags}"
@@ -80,6 +80,17 @@ test "words that look like part of a quantity, and aren't" {
 
 test "a count in words isn't overlooked" {
   expect outcome(each("KOLA ÇİFT PAKET 1 L", "KOLA İKİ X 1 L", "KOLA İKİLİ 1 L")) == "review"
+}
+
+test "lengths joined by a times sign are a measurement" {
+  film = each("30 CM X 15 M", "30CM*15M", "30CMX15M")
+  expect outcome("STREÇ FİLM {film}", "Mutfak", 60) == "no quantity"
+}
+
+test "a count after a measurement is the number of pieces" {
+  expect outcome("ÇÖP TORBASI 55 CM X 60 CM 20'Lİ", "Mutfak", 45) == "20 piece in 20 at 2.25"
+  expect outcome(each("FOLYO 30 CM X 15 M X 2 ADET", "FOLYO 15 M X 2"), "Mutfak", 45)
+    == "2 piece in 2 at 22.50"
 }
 
 // ## Generated titles

@@ -128,6 +128,61 @@ test "a title with two different sizes is never priced" (first: Grams, more: Gra
   expect outcome("PINAR {first + more} GR{gap}{first} G") == "review"
 }
 
+fn any_space() -> Str { sim.one_of(["", " "]) }
+
+fn any_times() -> Text { any_space() + sim.one_of(["X", "x", "*", "×"]) + any_space() }
+
+fn any_length_unit() -> Text {
+  any_space() + sim.one_of(["MM", "CM", "cm", "CM.", "SANTİM", "M", "MT", "MTR", "METRE"])
+}
+
+// One to three lengths. The last has a unit, and each of the others may.
+fn any_measurement() -> Text {
+  var written = ""
+  for _ in 0..Sim.below(3) {
+    written += "{1 + Sim.below(120)}{sim.one_of(["", any_length_unit()])}{any_times()}"
+  }
+
+  written + sim.one_of(["5", "15", "300", "1,5", "15+5", "(15+5)", "8-10"]) + any_length_unit()
+}
+
+// A way to write a count, and the quantity that it means.
+fn any_count(count: Count) -> (Text, Text) {
+  match Sim.below(5) {
+    0 => ("{count} ADET", "{count} piece in {count}")
+    1 => ("{count}'Lİ", "{count} piece in {count}")
+    2 => ("{count}+1 ADET", "{count + 1} piece in {count + 1}")
+    3 => ("{count}'Lİ{any_times()}2 PAKET", "{count * 2} piece in {count}")
+    else => ("2{any_times()}{count} ADET", "{count * 2} piece in 2")
+  }
+}
+
+// The quantity that a title is priced by, or why it isn't priced.
+fn reading(title: Str, category: Str = "Diğer") -> Text {
+  outcome(title, category).cut_text(" at ").0
+}
+
+test "a length is never the number of pieces" (is_after_times: Bool) {
+  for _ in 0..20 {
+    lead = if is_after_times { any_times() } else { "" }
+    title = "{sim.one_of(["FOLYO", "ÇÖP TORBASI", "STREÇ MAXİ"])} {lead}{any_measurement()}"
+    expect (title, reading(title)) == (title, "no quantity")
+  }
+}
+
+test "a measurement before or after a count doesn't change it" (count: Count) {
+  for _ in 0..20 {
+    (written, meant) = any_count(count)
+    gap = sim.one_of([" ", " - ", any_times()])
+    for title in [
+      "FOLYO {any_measurement()}{gap}{written}",
+      "FOLYO {written}{gap}{any_measurement()}",
+    ] {
+      expect (title, reading(title)) == (title, meant)
+    }
+  }
+}
+
 const fragments: List<Text> = [
   "0", "1", "2", "6", "500", "1,5", "1.000", "999999999", "0,000001", "½", "G", "KG", "MG", "ML",
   "L", "ADET", "RULO", "'LI", "Lİ", "X", "*", "+", "+", "-", "/", "(", ")", "%", ".", "'", "!",

@@ -1,6 +1,9 @@
 # Notes
 
 ## Open questions
+- **Is a bare number after one length a count or a second side?** FOLYO 15 M X 2 is 2 pieces, but
+  55 CM X 60 has the same shape. After a lone length in centimeters or less, we hold a number of two
+  or more digits for review. Any other is a count, even the 3 of a 2 M X 3 tarpaulin.
 - **Is the size beside a count always that of one pack?** We don't assume so, since "4'LÜ 1 L" is
   usually four liters but "25'Lİ 50 G" is usually 50 g. Both readings stand unless the category's
   sizes rule one out. This holds many titles for review, and narrower sizes will hold fewer.
@@ -18,6 +21,8 @@
 5. An implausible result is always flagged.
 6. A review that was confirmed isn't lost, and settles only the title that was reviewed.
 7. Every title gets one answer, in order, from my own job's lists, even if another title is bad.
+8. A length is never taken for the number of pieces that I'm buying.
+9. Putting a product's measurements before its count doesn't change the count.
 
 ## Other rules
 - The price never chooses between two readings. Two implausible readings need a review too.
@@ -30,6 +35,8 @@
   can or of the whole multipack. Otherwise the title needs a review.
 - A bare KG, LT or ADET means one of it. A bare L or PAKET doesn't.
 - A range, such as 7-14 KG, is never a quantity.
+- Lengths joined by a times sign are a measurement, up to the last unit (55X60 CM, 30CMX15M). A count
+  may be joined on at either end (15 M X 2, 2 ADET X 15 M), but 2 X 15 M is a measurement.
 - In goods that are sold by the piece, no weight or volume is a quantity. Diapers and bin bags are
   known by their names (BEZİ, ÇÖP TORBASI) in any category. If neither the title nor the category
   says so, as with PRİMA 11 KG under Bebek, the server can't tell, and takes the weight as written.

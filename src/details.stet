@@ -1,4 +1,5 @@
 // Recognizes the numbers that describe a product, and not how much of it there is.
+import ./lengths
 import ./phrases
 import ./tokens { Tokens }
 
@@ -21,6 +22,7 @@ pub type Topic =
 pub data Detail { topic: Topic, end: Int }
 
 pub fn read(title: Tokens, at: Int) -> Detail? {
+  if lengths.measurement_end(title, at) is some(end) { return Detail { topic: :length, end } }
   read_percentage(title, at)
     else read_label_first(title, at)
     else read_range(title, at)
@@ -74,7 +76,7 @@ fn read_range(title: Tokens, at: Int) -> Detail? {
   Detail { topic: :range, end }
 }
 
-// 4+ NUMARA, 55X60 CM, 3'Ü 1 ARADA or 3'LÜ ETKİ.
+// 4+ NUMARA, 3'Ü 1 ARADA or 3'LÜ ETKİ.
 fn read_number_first(title: Tokens, at: Int) -> Detail? {
   phrase = try phrases.read(title, at)
   if phrase.value is :quantity(found) and found.unit is :piece {
@@ -114,19 +116,18 @@ table topic_before_number(keyword: Str) -> Topic? {
 }
 
 table topic_after_number(keyword: Str) -> Topic? {
-  "no" or "numara" or "beden" or "boy"   => :size_number
-  "midi" or "maxi" or "junior"           => :size_number
-  "ay" or "aylik" or "yas" or "yillik"   => :age
-  "yagli"                                => :fat
-  "kat" or "katli"                       => :layers
-  "mm" or "cm" or "m" or "mt" or "metre" => :length
-  "yikama"                               => :washes
-  "devam" or "bebek" or "etki"           => :formula
-  "tahilli" or "bicakli"                 => :formula
-  "arada" or "u1" or "i1"                => :formula  // as in 3Ü1 ARADA
-  "sinif" or "spf" or "faktor"           => :rating
-  "w" or "watt" or "v" or "volt"         => :rating
-  "al" or "ode" or "urun" or "tl"        => :offer
-  "kcal" or "kalori"                     => :nutrient
-  else                                   => none
+  "no" or "numara" or "beden" or "boy" => :size_number
+  "midi" or "maxi" or "junior"         => :size_number
+  "ay" or "aylik" or "yas" or "yillik" => :age
+  "yagli"                              => :fat
+  "kat" or "katli"                     => :layers
+  "yikama"                             => :washes
+  "devam" or "bebek" or "etki"         => :formula
+  "tahilli" or "bicakli"               => :formula
+  "arada" or "u1" or "i1"              => :formula  // as in 3Ü1 ARADA
+  "sinif" or "spf" or "faktor"         => :rating
+  "w" or "watt" or "v" or "volt"       => :rating
+  "al" or "ode" or "urun" or "tl"      => :offer
+  "kcal" or "kalori"                   => :nutrient
+  else                                 => if lengths.is_unit(keyword) { :length } else { none }
 }

@@ -29,6 +29,7 @@ test "titles are tidied" {
   expect tidied("LIPTON 3'Ü 1 ARADA 10’LU EKO PAKET") == "Lipton 3'ü 1 Arada 10'lu Eko Paket"
   expect tidied("PINAR'IN TONU 2*(70+10)GR (SÜZME:52GR)")
     == "Pınar'ın Tonu 2 x (70+10) g (Süzme:52 g)"
+  expect tidied(each("FİLM 30CMX15M", "FİLM 30CM*15M")) == "Film 30CM x 15M"
   expect tidied("YES! PİL AA 1,5V") == "Yes! Pil AA 1,5V"
   expect tidied("YUMURTA L BOY B12 (KG)") == "Yumurta L Boy B12 (kg)"
 }
@@ -91,6 +92,32 @@ test "a count after a measurement is the number of pieces" {
   expect outcome("ÇÖP TORBASI 55 CM X 60 CM 20'Lİ", "Mutfak", 45) == "20 piece in 20 at 2.25"
   expect outcome(each("FOLYO 30 CM X 15 M X 2 ADET", "FOLYO 15 M X 2"), "Mutfak", 45)
     == "2 piece in 2 at 22.50"
+}
+
+test "a number that may be a count or a length is held" {
+  expect reading(each("ÖRTÜ 140 CM X 180", "ÖRTÜ 90CM.X60 X 2 ADET", "FOLYO 30CMX5M2ADET"))
+    == "review"
+  expect reading(each("FOLYO 30 CM X 2", "FOLYO 15MX2", "FOLYO X2 - 15 M")) == "2 piece in 2"
+  expect reading(each("POŞET 55X60 CM X 20", "POŞET 55 CM X 60 CM X 20", "FOLYO 15 M X 20"))
+    == "20 piece in 20"
+}
+
+test "an M that's a size doesn't make a count into a length" {
+  expect reading(each("YUMURTA X30 M BOY", "KÜLOT X 30 M BEDEN")) == "30 piece in 30"
+  expect reading(each("YUMURTA 15'Lİ X 2 M BOY", "KÜLOT 15'Lİ X 2 M BEDEN")) == "30 piece in 2"
+  expect reading("FOLYO 30 CM EN X 15 M BOY") == "no quantity"
+}
+
+test "a length isn't a count even if the job lists its unit as one" {
+  meters = Units([units.Entry { symbol: "m", unit: :piece }])
+  item = Item { title: each("FOLYO 15 M", "FOLYO 30 CM X 15 M"), category: :unknown, price: 60 }
+  expect of(item, sample_brands(), meters).verdict == :no_quantity
+}
+
+test "a word that the job lists as a weight isn't a length" {
+  tonnes = Units([units.Entry { symbol: "MT", amount: 1_000_000, unit: :g }])
+  item = Item { title: "UN 1 MT", category: :unknown, price: 60 }
+  expect of(item, sample_brands(), tonnes).verdict is :priced(it) and it.quantity.total == 1_000_000
 }
 
 // ## Generated titles

@@ -1,6 +1,7 @@
 // Goes through a title, and says what each of its numbers means.
 import ./bonuses
 import ./details { Topic }
+import ./lengths
 import ./phrases
 import ./quantity { Amount, Quantity }
 import ./tokens { Span, Tokens }
@@ -44,6 +45,10 @@ fn read(title: Tokens, start: Int, is_by_piece: Bool) -> Mention? {
 
   if is_spelled_out(title, start) {
     return Mention { span: Span { start, end: start + 2 }, meaning: :unreadable }
+  }
+
+  if lengths.may_be_length(title, start) {
+    return Mention { span: Span { start, end: start + 2 }, meaning: :unexplained }
   }
 
   phrase = phrases.read(title, start) else return read_bare_unit(title, start)

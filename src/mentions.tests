@@ -31,6 +31,7 @@ test "other details" {
   expect roles("SPF 50+ 200 ML") == "SPF 50+=rating; 200 ML=size"
   expect roles("6-12 AY BÜYÜK BOY 500 G") == "6-12 AY=age; 500 G=size"
   expect roles("3 KATLI 55X60 CM 40 YIKAMA") == "3 KATLI=layers; 55X60 CM=length; 40 YIKAMA=washes"
+  expect roles("30 CM. X 15 M X 2") == "30 CM. X 15 M=length; X 2=count"
   expect roles("26 G PROTEİN 1 KG PROTEİN TOZU") == "26 G=nutrient; 1 KG=size"
   expect roles("BRÜT AĞIRLIK: 700 G NET 680 G") == "700 G=gross_weight; 680 G=size"
   expect roles("BARDAK 6X200 ML", is_by_piece: true) == "6X200 ML=count"

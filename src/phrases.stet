@@ -1,4 +1,5 @@
 // Reads one phrase of numbers, such as 1,5 LT, 6X200 ML, 12'Lİ or 500+100 G, without its context.
+import ./lengths
 import ./quantity { Amount, Millionths, Quantity }
 import ./tokens { Tokens }
 import ./units { Unit }
@@ -13,11 +14,14 @@ data Term { numerals: List<Text>, unit: Unit?, is_bracketed: Bool = false, end: 
 
 const one_piece = Unit { symbol: "", amount: 1, measure: :piece }
 
+// No part of a measurement is in a phrase, so that of "2 ADET X 15 M" ends at the X.
 pub fn read(title: Tokens, start: Int) -> Phrase? {
+  if lengths.measurement_end(title, start) is not none { return none }
   has_leading_times = title.has_kind(start, :times)
   first = try read_term(title, if has_leading_times { start + 1 } else { start })
   var terms: List<Term> = [first], end = first.end
   while title.has_kind(end, :times) and read_term(title, end + 1) is some(term) {
+    if lengths.measurement_end(title, end) is not none { break }
     end = term.end
     terms.push(term)
   }
@@ -59,7 +63,7 @@ fn read_term(title: Tokens, start: Int) -> Term? {
 }
 
 // The plus of "4+ 50'Lİ" leans on the 4, and adds nothing.
-fn is_addition(title: Tokens, at: Int) -> Bool {
+pub fn is_addition(title: Tokens, at: Int) -> Bool {
   title.keyword(at) == "+"
     and title.has_kind(at + 1, :number)
     and (title.is_spaced(at) or not title.is_spaced(at + 1))

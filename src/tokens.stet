@@ -1,5 +1,6 @@
 // Splits a title into words, numbers, units and marks, even where they're run together.
 import unicode
+import ./lengths
 import ./turkish
 import ./units { Unit, Units }
 
@@ -100,11 +101,13 @@ fn ends_in_lone_letter(tokens: [Token]) -> Bool {
   tokens.last() is some(last) and last.kind is :word and last.text.char_count() == 1
 }
 
-// The X of 200MLX6 is a times sign, but not that of MAX 6.
+// The X of 200MLX6 or 15MX2 is a times sign, but not that of MAX 6 or MX 3.
 fn push_word_before_number(edit tokens: List<Token>, word: Token, units: Units) {
   if word.keyword.ends_with("x") {
     stem = Token(:word, word.text[..word.text.size - 1], word.is_spaced)
-    if is_count_ending(stem) or units.find(stem.text) is not none {
+    is_length = lengths.is_unit(stem.keyword)
+      and (tokens.last()?.kind is some(:number) or tokens.last()?.text == ")")
+    if is_length or is_count_ending(stem) or units.find(stem.text) is not none {
       push_word(edit tokens, stem, units)
       return tokens.push(Token(:times, word.text.last_bytes(1), false))
     }

@@ -14,6 +14,7 @@ fn shown(title: Str) -> Text {
 
 expect shown("SÜT6X200ML") == "SÜT #6 [times] #200 [ml]"
 expect shown("200MLX6") == "#200 [ml] [times] #6"
+expect shown("MX3 30CMX15MX2") == "MX #3 #30 CM [times] #15 M [times] #2"
 expect shown("6LIX1,5LT.") == "#6 [pack of] [times] #1,5 [L]"
 expect shown("MAX 6 X LARGE") == "MAX #6 X LARGE"
 expect shown("X TRA 2X GÜÇLÜ") == "X TRA #2 [times] GÜÇLÜ"

@@ -120,6 +120,17 @@ test "a word that the job lists as a weight isn't a length" {
   expect of(item, sample_brands(), tonnes).verdict is :priced(it) and it.quantity.total == 1_000_000
 }
 
+test "a count after a lettered size is read" {
+  expect outcome("EMİCİ KÜLOT M BEDEN 9 ADET", "Sağlık", 200) == "9 piece in 9 at 22.22"
+  expect outcome("HASTA BEZİ {each("L BEDEN 8'Lİ", "BÜYÜK BEDEN 8 ADET")}", "Sağlık", 200)
+    == "8 piece in 8 at 25.00"
+  expect outcome("HASTA BEZİ L BEDEN 2X30 ADET", "Sağlık", 200) == "60 piece in 2 at 3.33"
+}
+
+test "a numbered size isn't part of the count" {
+  expect outcome("BEBEK BEZİ BEDEN 4 X 50 ADET", "Bebek", 400) == "50 piece in 50 at 8.00"
+}
+
 // ## Generated titles
 
 type Count = Int where 2 <= it <= 24

@@ -221,6 +221,29 @@ test "a measurement before or after a count doesn't change it" (count: Count) {
   }
 }
 
+const lettered_sizes: List<Text> = [
+  "XS", "S", "M", "L", "XL", "XXL", "SMALL", "MEDIUM", "LARGE", "KÜÇÜK", "ORTA", "BÜYÜK", "BUYUK",
+  "Medium", "XXS", "XXXL", "X-LARGE", "XLARGE", "S/M", "(M)", "L.",
+]
+
+test "a lettered size before a count doesn't change it" (count: Count) {
+  for size in lettered_sizes {
+    (written, meant) = any_count(count)
+    gap = sim.one_of([" ", "", ": ", " - ", " {any_measurement()} "])
+    title = "{sim.one_of(["EMİCİ KÜLOT", "HASTA BEZİ"])} {size} BEDEN{gap}{written}"
+    expect (title, reading(title)) == (title, meant)
+  }
+}
+
+test "whatever follows a lettered size is read as it would be without one" {
+  product = each("KORSE", "HASTA BEZİ")
+  rest = each("1 ADET", "2 KG", "3X", "2 KUTU 30'LU", "7-14 KG 8'Lİ", "38-40 2'Lİ", "NO 4 X 5 ADET")
+  for size in lettered_sizes {
+    title = "{product} {size} BEDEN {rest}"
+    expect (title, listing_of(title).verdict) == (title, listing_of("{product} {rest}").verdict)
+  }
+}
+
 const fragments: List<Text> = [
   "0", "1", "2", "6", "500", "1,5", "1.000", "999999999", "0,000001", "½", "G", "KG", "MG", "ML",
   "L", "ADET", "RULO", "'LI", "Lİ", "X", "*", "+", "+", "-", "/", "(", ")", "%", ".", "'", "!",

@@ -22,7 +22,7 @@
 6. A review that was confirmed isn't lost, and settles only the title that was reviewed.
 7. Every title gets one answer, in order, from my own job's lists, even if another title is bad.
 8. A length is never taken for the number of pieces that I'm buying.
-9. Putting a product's measurements before its count doesn't change the count.
+9. Putting a product's measurements or its lettered size before its count doesn't change the count.
 
 ## Other rules
 - The price never chooses between two readings. Two implausible readings need a review too.
@@ -37,6 +37,8 @@
 - A range, such as 7-14 KG, is never a quantity.
 - Lengths joined by a times sign are a measurement, up to the last unit (55X60 CM, 30CMX15M). A count
   may be joined on at either end (15 M X 2, 2 ADET X 15 M), but 2 X 15 M is a measurement.
+- BEDEN after a lettered size (XXS to XXXL, XSMALL to XLARGE, KÜÇÜK, ORTA, BÜYÜK) labels no number.
+  So M BEDEN 2X30 ADET is 60 pieces, and nothing explains the 38 of M BEDEN 38.
 - In goods that are sold by the piece, no weight or volume is a quantity. Diapers and bin bags are
   known by their names (BEZİ, ÇÖP TORBASI) in any category. If neither the title nor the category
   says so, as with PRİMA 11 KG under Bebek, the server can't tell, and takes the weight as written.

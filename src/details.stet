@@ -43,6 +43,7 @@ fn read_percentage(title: Tokens, at: Int) -> Detail? {
 // NO:4+, or SPF 50.
 fn read_label_first(title: Tokens, at: Int) -> Detail? {
   topic = try topic_before_number(title.keyword(at))
+  if ends_lettered_size(title, at) { return none }
   number_at = if title.keyword(at + 1) is ":" | "." | "-" { at + 2 } else { at + 1 }
   if not title.has_kind(number_at, :number) { return none }
 
@@ -51,6 +52,20 @@ fn read_label_first(title: Tokens, at: Int) -> Detail? {
   if not is_sure and (try phrases.read(title, number_at)).value is not :no_unit { return none }
   Detail { topic, end: skip_leaning_plus(title, number_at + 1) }
 }
+
+// The BEDEN of "M BEDEN 9 ADET" has its size already, and doesn't label the 9.
+fn ends_lettered_size(title: Tokens, at: Int) -> Bool {
+  has_mark = title.keyword(at - 1) is "." | "-" | ")" and not title.is_spaced(at - 1)
+  size_at = if has_mark { at - 2 } else { at - 1 }
+  title.keyword(at) == "beden"
+    and size_words.has(title.keyword(size_at))
+    and not title.is_word_ending(size_at)
+}
+
+const size_words: List<Text> = [
+  "xxs", "xs", "s", "m", "l", "xl", "xxl", "xxxl", "xsmall", "small", "medium", "large", "xlarge",
+  "kucuk", "orta", "buyuk",
+]
 
 // 7-14 KG, 7KG-14KG, 15+ KG or 15 KG ÜZERİ.
 fn read_range(title: Tokens, at: Int) -> Detail? {

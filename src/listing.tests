@@ -129,6 +129,7 @@ test "a count after a lettered size is read" {
 
 test "a numbered size isn't part of the count" {
   expect outcome("BEBEK BEZİ BEDEN 4 X 50 ADET", "Bebek", 400) == "50 piece in 50 at 8.00"
+  expect reading("{each("BABY'S", "BÜYÜK PAKET")} BEDEN 4 X 50 ADET") == "50 piece in 50"
 }
 
 // ## Generated titles

@@ -132,6 +132,25 @@ test "a numbered size isn't part of the count" {
   expect reading("{each("BABY'S", "BÜYÜK PAKET")} BEDEN 4 X 50 ADET") == "50 piece in 50"
 }
 
+test "1/N before a unit of volume is that fraction of it" {
+  expect outcome("PINAR SÜT {each("1/5 LT X 6", "6X1/5 LT")}", "Süt Ürünleri", 49.90)
+    == "1200 ml in 6 at 41.58"
+  expect outcome("PINAR SÜT 1/1 LT", "Süt Ürünleri", 49.90) == "1000 ml at 49.90"
+}
+
+test "1/N with no exact amount, or with no unit and no other size, is held" {
+  title = each("AYRAN 1/3 LT", "PINAR SÜT 1/5", "PINAR SÜT 1/5 6'LI")
+  expect outcome(title, "Süt Ürünleri", 12.50) == "review"
+  expect outcome("PINAR SÜT 1/5 200 ML", "Süt Ürünleri", 12.50) == "200 ml at 62.50"
+}
+
+test "other slashes aren't a dairy's fractions" {
+  expect outcome("MOLFİX 1/3 KG 40'LI", "Bebek", 400) == "40 piece in 40 at 10.00"
+  expect reading("SÜT 3/4 LT") == "750 ml"
+  slashed = each("1/5 KG", "2/5 LT", "1/11 LT", "1/0 LT", "1/12", "1/2 YAŞ", "1/2 BEDEN", "1/2 CM")
+  expect reading("ÜRÜN {slashed} 6'LI") == "6 piece in 6"
+}
+
 // ## Generated titles
 
 type Count = Int where 2 <= it <= 24

@@ -264,6 +264,59 @@ test "whatever follows a lettered size is read as it would be without one" {
   }
 }
 
+// The ways to write one carton of a size, or several.
+fn cartons(size: Str, count: Count, times: Str) -> List<Text> {
+  [
+    "SÜT {size}",
+    "SÜT JUNIOR {size}",
+    "SÜT %3 {size} YAĞLI",
+    "SÜT {size}{times}{count}",
+    "SÜT {count}{times}{size}",
+    "SÜT JUNIOR {size}{times}{count} ADET",
+    "SÜT {count}'LI {size}",
+    "SÜT {size} YAĞLI {count}'LI",
+    "SÜT ({size}) {count} ADET",
+  ]
+}
+
+test "1/N of a volume reads as its exact amount, or is held if it has none" (count: Count) {
+  times = any_times()
+  (unit, microliters) = sim.one_of([("LT", 1_000_000), ("L", 1_000_000), ("CL", 10_000)])
+  category = sim.one_of(["Süt", "Süt Ürünleri"])
+  for n in 1..=10 {
+    plain =
+      cartons("{microliters / n / 1000},{(microliters / n % 1000).zero_pad(3)}0 ML", count, times)
+    for at, title in cartons("1/{n}{any_space()}{unit}", count, times) {
+      if microliters % n == 0 {
+        expect (title, listing_of(title, category).verdict)
+          == (title, listing_of(plain[at], category).verdict)
+      } else {
+        expect (title, reading(title, category)) == (title, "review")
+      }
+    }
+  }
+}
+
+type Divisor = Int where 1 <= it <= 10
+
+test "1/N with no unit is held, unless another size or the piece sets the price" (
+  n: Divisor,
+  count: Count,
+) {
+  times = any_times()
+  plain = cartons("", count, times)
+  for at, title in cartons("1/{n}", count, times) {
+    for held in [title, "{title} (7 G PROTEİN)", "{title} BRÜT 210 G"] {
+      expect (held, reading(held)) == (held, "review")
+    }
+
+    for (size, category) in [("200 ML", "Süt"), ("500 G", "Diğer"), ("", "Yumurta")] {
+      expect (title, listing_of("{size} {title}", category).verdict)
+        == (title, listing_of("{size} {plain[at]}", category).verdict)
+    }
+  }
+}
+
 const fragments: List<Text> = [
   "0", "1", "2", "6", "500", "1,5", "1.000", "999999999", "0,000001", "½", "G", "KG", "MG", "ML",
   "L", "ADET", "RULO", "'LI", "Lİ", "X", "*", "+", "+", "-", "/", "(", ")", "%", ".", "'", "!",

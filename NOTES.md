@@ -29,6 +29,10 @@
 - So does any number that nothing explains (SU 2 ŞİŞE 1 L, if ŞİŞE isn't a unit), a quantity with no
   sure value (0 G, BEŞ KİLO), and two counts with no X between them (3 PAKET 56'LI).
 - A comma or a dot is a decimal point, but 1.500 G is 1500 g, and 1,500 G needs a review.
+- Before a unit of volume, 1/N, for N from 1 to 10, is that fraction of it, and needs a review if
+  that's inexact (1/3 LT). With no unit it needs a review too, unless the title's amount is a weight
+  or a volume (even a bare KG), the goods are sold by the piece, or it's a length, an age or a
+  numbered size (1/2 YAŞ). 1/2, 1/4 and 3/4 are fractions of any unit. Other slashes make ranges.
 - A bonus after a plus is added (500+100 G, 3+1). One that may be included already (%20 BEDAVA), or
   be another product (500 ML + 200 ML KREM), needs a review. An offer such as 3 AL 2 ÖDE is ignored.
 - A drained weight has to be 40% to 100% of the net weight, which also decides whether it's of one

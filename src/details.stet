@@ -49,6 +49,7 @@ fn read_label_first(title: Tokens, at: Int) -> Detail? {
 
   // The number in MAXI 500 G is a quantity after all, but not the one in NO:4 PAKET.
   is_sure = title.keyword(at) is "no" | "numara" | "beden" and title.keyword(number_at).size == 1
+  if not is_sure and phrases.is_bare_fraction(title, number_at) { return none }
   if not is_sure and (try phrases.read(title, number_at)).value is not :no_unit { return none }
   Detail { topic, end: skip_leaning_plus(title, number_at + 1) }
 }
@@ -80,11 +81,17 @@ fn read_range(title: Tokens, at: Int) -> Detail? {
     return none
   }
 
-  has_top = title.keyword(at + 1) is "-" | "–" | "/" and title.has_kind(at + 2, :number)
+  has_top = title.keyword(at + 1) is "-" | "–" | "/"
+    and title.has_kind(at + 2, :number)
+    and not phrases.is_volume_fraction(title, at + 2)
   end = if has_top { at + 3 } else { skip_leaning_plus(title, at + 1) }
   if title.unit(end) is not none { return Detail { topic: :range, end: end + 1 } }
-  if not has_top or title.has_kind(end, :count_ending) or title.has_kind(end, :times) {
-    return none
+  if not has_top or title.has_kind(end, :count_ending) { return none }
+
+  // The 6 of "4-6X200 ML" begins a multipack, but the 5 of "1/5 X 6" doesn't.
+  if title.has_kind(end, :times) {
+    is_count = phrases.read(title, end)?.value is some(:quantity(found)) and found.unit is :piece
+    if not (is_count and phrases.is_bare_fraction(title, at)) { return none }
   }
 
   if topic_after_number(title.keyword(end)) is some(topic) { return Detail { topic, end: end + 1 } }

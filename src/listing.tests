@@ -144,6 +144,14 @@ test "1/N with no exact amount, or with no unit and no other size, is held" {
   expect outcome("PINAR SÜT 1/5 200 ML", "Süt Ürünleri", 12.50) == "200 ml at 62.50"
 }
 
+test "a number that's joined to 1/N doesn't leave N as a quantity" {
+  expect reading(each("SÜT 6-1/5 LT", "SÜT 27/1/5 LT", "SODA 1/6X200 ML")) == "review"
+}
+
+test "a drained weight or a bare KG is a size too, so 1/N beside it isn't held" {
+  expect reading("PEYNİR 1/2 TENEKE {each("KG", "SÜZME AĞIRLIK 1 KG")}") == "1000 g"
+}
+
 test "other slashes aren't a dairy's fractions" {
   expect outcome("MOLFİX 1/3 KG 40'LI", "Bebek", 400) == "40 piece in 40 at 10.00"
   expect reading("SÜT 3/4 LT") == "750 ml"
@@ -321,7 +329,7 @@ const fragments: List<Text> = [
   "0", "1", "2", "6", "500", "1,5", "1.000", "999999999", "0,000001", "½", "G", "KG", "MG", "ML",
   "L", "ADET", "RULO", "'LI", "Lİ", "X", "*", "+", "+", "-", "/", "(", ")", "%", ".", "'", "!",
   "SÜZME", "AĞIRLIK", "HEDİYE", "YARIM", "İKİ", "İKİLİ", "NO", "NUMARA", "IŞIK", "incir", "ılık",
-  "İLE", "PINAR", "7UP", "YES", "EGE 35",
+  "İLE", "PINAR", "7UP", "YES", "EGE 35", "CM", "M", "BEDEN", "BOY", "1/5", "1/3",
 ]
 
 fn dots(text: Str) -> List<Bool> {

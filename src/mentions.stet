@@ -35,7 +35,20 @@ pub fn find(title: Tokens, is_by_piece: Bool) -> List<Mention> {
     }
   }
 
+  if not is_by_piece and not found.any(it => it.meaning.is_weight_or_volume()) {
+    for edit mention in found {
+      if may_be_carton_size(title, mention) { mention.meaning = :unexplained }
+    }
+  }
+
   found
+}
+
+// The 1/5 of "SÜT 1/5 6'LI" may be of a liter, but the 1/2 of "1/2 YAŞ" says what it's of.
+fn may_be_carton_size(title: Tokens, mention: Mention) -> Bool {
+  mention.meaning is :detail(topic)
+    and topic is not :length | :age | :size_number
+    and phrases.is_bare_fraction(title, mention.span.start)
 }
 
 fn read(title: Tokens, start: Int, is_by_piece: Bool) -> Mention? {
@@ -104,3 +117,10 @@ pub fn Meaning.role(self) -> Text {
 }
 
 pub fn Meaning.is_quantity(self) -> Bool { self is not :detail(_) | :unexplained }
+
+fn Meaning.is_weight_or_volume(self) -> Bool {
+  match self {
+    :amount(found) | :bare_unit(found) | :drained(found) => found.unit is not :piece
+    else => false
+  }
+}

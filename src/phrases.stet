@@ -9,8 +9,17 @@ import ./units { Unit }
 pub type Value = quantity(Quantity) | no_unit | unreadable
 pub data Phrase { value: Value, end: Int }
 
-// One factor of a phrase, which is a number or a sum of them.
-data Term { numerals: List<Text>, unit: Unit?, is_bracketed: Bool = false, end: Int }
+// One factor of a phrase, which is a number, a sum of them or a fraction.
+data Term {
+  numerals: List<Text>,
+  divisor: Divisor = 1,
+  unit: Unit?,
+  is_bracketed: Bool = false,
+  end: Int,
+}
+
+// The N of the 1/N that dairies write for a carton's size.
+type Divisor = Int where 1 <= it <= 10
 
 const one_piece = Unit { symbol: "", amount: 1, measure: :piece }
 
@@ -21,7 +30,7 @@ pub fn read(title: Tokens, start: Int) -> Phrase? {
   first = try read_term(title, if has_leading_times { start + 1 } else { start })
   var terms: List<Term> = [first], end = first.end
   while title.has_kind(end, :times) and read_term(title, end + 1) is some(term) {
-    if lengths.measurement_end(title, end) is not none { break }
+    if lengths.measurement_end(title, end) is not none or is_bare_fraction(title, end + 1) { break }
     end = term.end
     terms.push(term)
   }
@@ -70,6 +79,7 @@ pub fn is_addition(title: Tokens, at: Int) -> Bool {
 }
 
 fn read_fraction(title: Tokens, at: Int) -> Term? {
+  if read_volume_fraction(title, at) is some(term) { return term }
   (numeral, size) = match (title.keyword(at), title.keyword(at + 1), title.keyword(at + 2)) {
     ("yarim", _, _) => ("0,5", 1)
     ("1", "/", "2") => ("0,5", 3)
@@ -82,7 +92,30 @@ fn read_fraction(title: Tokens, at: Int) -> Term? {
   Term { numerals: [numeral], unit, end: at + size + 1 }
 }
 
+fn read_volume_fraction(title: Tokens, at: Int) -> Term? {
+  divisor = try read_divisor(title, at)
+  unit = try title.unit(at + 3)
+  if unit.measure is :ml { Term { numerals: ["1"], divisor, unit, end: at + 4 } } else { none }
+}
+
+fn read_divisor(title: Tokens, at: Int) -> Divisor? {
+  if title.keyword(at) != "1" or title.keyword(at + 1) != "/" { return none }
+  numeral = title.keyword(at + 2)
+  if numeral.starts_with("0") { none } else { Divisor.of(try numeral.to_int()) }
+}
+
 pub fn is_fraction(title: Tokens, at: Int) -> Bool { read_fraction(title, at) is not none }
+
+pub fn is_volume_fraction(title: Tokens, at: Int) -> Bool {
+  read_volume_fraction(title, at) is not none
+}
+
+// A 1/N with no unit, as in SÜT 1/5.
+pub fn is_bare_fraction(title: Tokens, at: Int) -> Bool {
+  read_divisor(title, at) is not none
+    and title.unit(at + 3) is none
+    and not title.has_kind(at + 3, :count_ending)
+}
 
 table spelled_count(keyword: Str) -> Str? {
   "tekli"   => "1"
@@ -132,7 +165,7 @@ fn amount_of(term: Term) -> Amount? {
     sum = try Amount.of(sum + number)
   }
 
-  quantity.exact_product(sum, unit.amount)
+  quantity.exact_quotient(try quantity.exact_product(sum, unit.amount), term.divisor)
 }
 
 // Suppliers use both a comma and a dot as the decimal point, and a dot for thousands too.

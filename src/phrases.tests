@@ -13,6 +13,8 @@ fn shown(text: Str) -> Text {
 
 expect shown(each("1,5 LT", "1.5L", "1.500 L", "1,500 L", "1.500 ML", "150 CL")) == "1500 ml"
 expect shown(each("500GR", "0,5 KG", "0.500 KG", "1/2 KG", "YARIM KİLO")) == "500 g"
+expect shown(each("1/8 LT", "1 / 8L")) == "125 ml"
+expect shown(each("1/3 LT", "1/7 ML", "6X1/6 LT")) == "unreadable"
 expect shown(each("0.125 G", "125 MG")) == "0.125 g"
 
 expect shown(each("6X200 ML", "200ML*6", "6'LI X 200 ML", "200 ML × 6 AD", "(5+1)X200ML"))

@@ -33,6 +33,13 @@ pub fn exact_product(a: Millionths, b: Millionths) -> Amount? {
   if a.mul(b, :up) == product { Amount.of(product) } else { none }
 }
 
+pub fn exact_quotient(amount: Amount, divisor: Int) -> Amount? {
+  require divisor > 0
+
+  if amount.units % divisor != 0 { return none }
+  Amount.of(Millionths.units(amount.units / divisor))
+}
+
 pub fn whole_number(amount: Amount) -> PackCount? {
   if amount % 1 == 0 { PackCount.of(amount.to_int(:down)) } else { none }
 }

@@ -159,6 +159,25 @@ test "other slashes aren't a dairy's fractions" {
   expect reading("ÜRÜN {slashed} 6'LI") == "6 piece in 6"
 }
 
+// The readings that a reviewer is offered.
+fn held_as(title: Str, category: Str) -> Text {
+  :needs_review(candidates) = listing_of(title, category, 90).verdict else return "not held"
+  candidates.map(quantity_text).join(" or ")
+}
+
+test "a multipack of small packs is held with both totals" {
+  expect held_as("ACTIMEL 6'LI 600 ML", "Süt") == "3600 ml in 6 or 600 ml in 6"
+  expect held_as("NOODLE 5'Lİ 375 G", "Makarna") == "1875 g in 5 or 375 g in 5"
+  expect held_as("DANİNO 8'Lİ 300 G", "Yoğurt") == "2400 g in 8 or 300 g in 8"
+  expect outcome("İÇİM SÜT 6'LI 200 ML", "Süt", 90) == "1200 ml in 6 at 75.00"
+}
+
+test "a small pack is flagged only below its category's smallest" {
+  expect outcome("NOODLE 5X75 G", "Makarna", 60) == "375 g in 5 at 160.00"
+  expect outcome("SÜT 60 ML", "Süt", 6) == "60 ml at 100.00"
+  expect outcome("SÜT 59 ML", "Süt", 6) == "59 ml at 101.69, size_too_small"
+}
+
 // ## Generated titles
 
 type Count = Int where 2 <= it <= 24

@@ -344,6 +344,48 @@ test "1/N with no unit is held, unless another size or the piece sets the price"
   }
 }
 
+// README.md's built-in sizes of one pack, written out apart from the code's.
+const pack_sizes: List<(Text, Text, Int, Int)> = [
+  ("Süt", "ml", 60, 5000),
+  ("Ayran", "ml", 150, 5000),
+  ("Gazlı İçecek", "ml", 150, 5000),
+  ("Maden Suyu", "ml", 150, 5000),
+  ("Meyve Suyu", "ml", 150, 5000),
+  ("Su", "ml", 100, 20_000),
+  ("Sıvı Yağ", "ml", 100, 20_000),
+  ("Yoğurt", "g", 30, 10_000),
+  ("Konserve", "g", 40, 10_000),
+  ("Çay", "g", 1, 5000),
+  ("Kahve", "g", 1, 5000),
+  ("Makarna", "g", 50, 50_000),
+  ("Un", "g", 200, 50_000),
+  ("Bakliyat", "g", 200, 50_000),
+]
+
+test "a count beside a size is priced only if just one reading gives a real pack" (count: Count) {
+  for (category, unit, least, most) in pack_sizes {
+    for size in [least, least * count - 1, least * count, most, least + Sim.below(most - least)] {
+      title = sim.one_of(["ÜRÜN {count}'Lİ {size} {unit}", "ÜRÜN {size} {unit} {count} ADET"])
+      multiplied = "{size * count} {unit} in {count}"
+      if size >= least * count {
+        expect (category, title, held_as(title, category))
+          == (category, title, "{multiplied} or {size} {unit} in {count}")
+      } else {
+        expect (category, title, reading(title, category)) == (category, title, multiplied)
+      }
+    }
+  }
+}
+
+test "a pack's size is flagged just outside its category's built-in sizes" {
+  for (category, unit, least, most) in pack_sizes {
+    expect outcome("{least - 1},9 {unit}", category).contains("size_too_small")
+    expect not outcome("{least} {unit}", category).contains("size_too")
+    expect not outcome("{most} {unit}", category).contains("size_too")
+    expect outcome("{most},1 {unit}", category).contains("size_too_large")
+  }
+}
+
 const fragments: List<Text> = [
   "0", "1", "2", "6", "500", "1,5", "1.000", "999999999", "0,000001", "½", "G", "KG", "MG", "ML",
   "L", "ADET", "RULO", "'LI", "Lİ", "X", "*", "+", "+", "-", "/", "(", ")", "%", ".", "'", "!",

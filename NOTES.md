@@ -4,14 +4,8 @@
 - **Is a bare number after one length a count or a second side?** FOLYO 15 M X 2 is 2 pieces, but
   55 CM X 60 has the same shape. After a lone length in centimeters or less, we hold a number of two
   or more digits for review. Any other is a count, even the 3 of a 2 M X 3 tarpaulin.
-- **Is the size beside a count always that of one pack?** We don't assume so, since "4'LÜ 1 L" is
-  usually four liters but "25'Lİ 50 G" is usually 50 g. Both readings stand unless the category's
-  sizes rule one out. This holds many titles for review, and narrower sizes will hold fewer.
-- **What is plausible?** The spec gives no numbers. The built-in ranges are guesses, and the catalog
-  job can replace them for any category.
-- **Where are titles reviewed, and by whom?** The server saves each answer, but keeps no queue: the
-  job gets `needs_review` with the candidates, and shows them to someone. Any token may review.
-- **Does a drained weight or a net weight set the unit price?** The drained weight does.
+- **Should a job's category that gives no sizes keep the built-in ones?** It doesn't: an entry
+  replaces the whole built-in one, so Süt sent with only price limits allows 1 ml, and not 60.
 
 ## Rules that must always hold
 1. A title with two plausible quantities gets no unit price until someone reviews it.
@@ -25,6 +19,7 @@
 9. Putting a product's measurements or its lettered size before its count doesn't change the count.
 
 ## Other rules
+- A count beside a size (4'LÜ 1 L) keeps both readings, unless the category's sizes rule one out.
 - The price never chooses between two readings. Two implausible readings need a review too.
 - So does any number that nothing explains (SU 2 ŞİŞE 1 L, if ŞİŞE isn't a unit), a quantity with no
   sure value (0 G, BEŞ KİLO), and two counts with no X between them (3 PAKET 56'LI).
@@ -35,8 +30,8 @@
   numbered size (1/2 YAŞ). 1/2, 1/4 and 3/4 are fractions of any unit. Other slashes make ranges.
 - A bonus after a plus is added (500+100 G, 3+1). One that may be included already (%20 BEDAVA), or
   be another product (500 ML + 200 ML KREM), needs a review. An offer such as 3 AL 2 ÖDE is ignored.
-- A drained weight has to be 40% to 100% of the net weight, which also decides whether it's of one
-  can or of the whole multipack. Otherwise the title needs a review.
+- A drained weight sets the unit price. It has to be 40% to 100% of the net weight, which also
+  decides whether it's of one can or of the whole multipack. Otherwise the title needs a review.
 - A bare KG, LT or ADET means one of it. A bare L or PAKET doesn't.
 - A range, such as 7-14 KG, is never a quantity.
 - Lengths joined by a times sign are a measurement, up to the last unit (55X60 CM, 30CMX15M). A count
@@ -54,3 +49,4 @@
 - A tidy title keeps the supplier's words and digits in order, and spells the brand and the units as
   the lists do.
 - A review is of one title in one category, at any price. The latest wins, and can still be flagged.
+- Any token may review. The server keeps no queue, so the job shows held titles to someone.

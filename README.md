@@ -39,7 +39,7 @@ you send more, but keep reading while you send. Ten idle minutes close the conne
 | `hello` | `token` | Signs in. Any other first line closes the connection. |
 | `brands` | `brands`: `name`, `aliases?` | Replaces this connection's brands. Items need it, though it may be empty. |
 | `units` | `units`: `symbol`, `aliases?`, `amount?`, `unit` | Replaces its units. Items need it. List counting words too, such as ADET and RULO. |
-| `categories` | `categories`: `name`, `unit`, `min_size?`, `max_size?`, `min_unit_price?`, `max_unit_price?` | Says what's plausible, in place of the defaults in src/categories.stet. It's optional. |
+| `categories` | `categories`: `name`, `unit`, `min_size?`, `max_size?`, `min_unit_price?`, `max_unit_price?` | Says what's plausible, in place of the built-in limits below. It's optional. |
 | `item` | `id?`, `title`, `category`, `price` | Returns a listing. |
 | `review` | `title`, `category`, `pack_count?`, `total`, `unit` | Saves the true quantity of a supplier's title, for every connection. The reply has any `previous` review. |
 | `forget_review` | `title`, `category` | Removes it again. |
@@ -61,6 +61,33 @@ codes are `bad_request`, `bad_list`, `missing_list`, `too_long`, `not_saved` and
 which the stream goes on, and `unauthorized` and `busy`, which end it. Any request is safe to repeat.
 
 NOTES.md says how titles are read.
+
+## The built-in limits
+| Category | Smallest pack | Largest pack |
+|-|-|-|
+| Süt | 60 ml | 5 L |
+| Ayran, Gazlı İçecek, Maden Suyu, Meyve Suyu | 150 ml | 5 L |
+| Su, Sıvı Yağ | 100 ml | 20 L |
+| Yoğurt | 30 g | 10 kg |
+| Konserve | 40 g | 10 kg |
+| Çay, Kahve | 1 g | 5 kg |
+| Makarna | 50 g | 50 kg |
+| Un, Bakliyat | 200 g | 50 kg |
+| Yumurta, Tuvalet Kağıdı, Kağıt Havlu, Çöp Torbası | 1 piece | 200 pieces |
+| Bebek Bezi | 1 piece | 500 pieces |
+| Any other | 0.1 g, 1 ml or 1 piece | 50 kg, 25 L or 2,000 pieces |
+
+A category is known by its whole name, so Süt Ürünleri is "any other". In all of them, a plausible
+unit price is 1 to 100,000 lira a kilogram or liter, or 0.01 to 10,000 a piece. A total over 100 kg,
+100 liters or 100,000 pieces is always flagged.
+
+These sizes set the flags, and choose between readings: under Süt, `6'LI 200 ML` is 1200 ml, since a
+sixth of 200 ml is too small, while `6'LI 600 ML` is held for review. No limit suits every product.
+**A multipack of still smaller packs can be misread until the job sends its own sizes.** Six bottles
+of 50 ml, written `6'LI 300 ML` under Süt, are priced as 1800 ml, with no flag.
+
+An entry in the job's `categories` replaces the whole built-in one, and a limit that it leaves out
+is that of "any other".
 
 ## What's proved, and what's tested
 Proved:

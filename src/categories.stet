@@ -53,16 +53,15 @@ fn sized(names: [Name], unit: Measure, min_size: Amount, max_size: Amount) -> Li
   names.map(name => Entry { name, unit, min_size, max_size })
 }
 
-const built_in_entries: List<Entry> = sized(
-  ["süt", "ayran", "gazlı içecek", "maden suyu", "meyve suyu"],
-  :ml,
-  150,
-  5000,
-)
+// README.md lists these. A minimum above a real pack's size gets its multipack multiplied twice.
+const built_in_entries: List<Entry> = sized(["süt"], :ml, 60, 5000)
+  + sized(["ayran", "gazlı içecek", "maden suyu", "meyve suyu"], :ml, 150, 5000)
   + sized(["su", "sıvı yağ"], :ml, 100, 20_000)
-  + sized(["yoğurt", "konserve"], :g, 40, 10_000)
+  + sized(["yoğurt"], :g, 30, 10_000)
+  + sized(["konserve"], :g, 40, 10_000)
   + sized(["çay", "kahve"], :g, 1, 5000)
-  + sized(["un", "makarna", "bakliyat"], :g, 200, 50_000)
+  + sized(["makarna"], :g, 50, 50_000)
+  + sized(["un", "bakliyat"], :g, 200, 50_000)
   + sized(["yumurta", "tuvalet kağıdı", "kağıt havlu", "çöp torbası"], :piece, 1, 200)
   + sized(["bebek bezi"], :piece, 1, 500)
 

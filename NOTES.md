@@ -26,8 +26,9 @@
 - A comma or a dot is a decimal point, but 1.500 G is 1500 g, and 1,500 G needs a review.
 - Before a unit of volume, 1/N, for N from 1 to 10, is that fraction of it, and needs a review if
   that's inexact (1/3 LT). With no unit it needs a review too, unless the title's amount is a weight
-  or a volume (even a bare KG), the goods are sold by the piece, or it's a length, an age or a
-  numbered size (1/2 YAŞ). 1/2, 1/4 and 3/4 are fractions of any unit. Other slashes make ranges.
+  or a volume (a bare KG will do, but not a bare LT), or the goods are sold by the piece. A length,
+  an age or a numbered size (1/2 CM, 1/2 YAŞ, 1/2 BEDEN) needs none.
+- 1/2, 1/4 and 3/4 are fractions of any unit. Other slashes, as in 1/3 KG, make ranges.
 - A bonus after a plus is added (500+100 G, 3+1). One that may be included already (%20 BEDAVA), or
   be another product (500 ML + 200 ML KREM), needs a review. An offer such as 3 AL 2 ÖDE is ignored.
 - A drained weight sets the unit price. It has to be 40% to 100% of the net weight, which also

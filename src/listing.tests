@@ -152,6 +152,10 @@ test "a drained weight or a bare KG is a size too, so 1/N beside it isn't held" 
   expect reading("PEYNİR 1/2 TENEKE {each("KG", "SÜZME AĞIRLIK 1 KG")}") == "1000 g"
 }
 
+test "neither a stray LT nor a word for a size explains 1/N" {
+  expect reading("SÜT 1/5{each(" (LT)", ". LT", " BOY 6'LI", " JUNIOR 6'LI")}") == "review"
+}
+
 test "other slashes aren't a dairy's fractions" {
   expect outcome("MOLFİX 1/3 KG 40'LI", "Bebek", 400) == "40 piece in 40 at 10.00"
   expect reading("SÜT 3/4 LT") == "750 ml"

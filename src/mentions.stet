@@ -47,7 +47,8 @@ pub fn find(title: Tokens, is_by_piece: Bool) -> List<Mention> {
 // The 1/5 of "SÜT 1/5 6'LI" may be of a liter, but the 1/2 of "1/2 YAŞ" says what it's of.
 fn may_be_carton_size(title: Tokens, mention: Mention) -> Bool {
   mention.meaning is :detail(topic)
-    and topic is not :length | :age | :size_number
+    and topic is not :length | :age
+    and title.keyword(mention.span.end - 1) is not "no" | "numara" | "beden"
     and phrases.is_bare_fraction(title, mention.span.start)
 }
 
@@ -118,9 +119,11 @@ pub fn Meaning.role(self) -> Text {
 
 pub fn Meaning.is_quantity(self) -> Bool { self is not :detail(_) | :unexplained }
 
+// A bare LT isn't one, since that of "1/5 (LT)" may be the fraction's own unit.
 fn Meaning.is_weight_or_volume(self) -> Bool {
   match self {
-    :amount(found) | :bare_unit(found) | :drained(found) => found.unit is not :piece
+    :amount(found) | :drained(found) => found.unit is not :piece
+    :bare_unit(one) => one.unit is :g
     else => false
   }
 }

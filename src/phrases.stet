@@ -30,7 +30,11 @@ pub fn read(title: Tokens, start: Int) -> Phrase? {
   first = try read_term(title, if has_leading_times { start + 1 } else { start })
   var terms: List<Term> = [first], end = first.end
   while title.has_kind(end, :times) and read_term(title, end + 1) is some(term) {
-    if lengths.measurement_end(title, end) is not none or is_bare_fraction(title, end + 1) { break }
+    if is_bare_fraction(title, end + 1) { break }
+
+    // The last look for a measurement went as far as the first term with a unit.
+    is_after_unit = terms[terms.size - 1].unit is not none
+    if is_after_unit and lengths.measurement_end(title, end) is not none { break }
     end = term.end
     terms.push(term)
   }

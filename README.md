@@ -102,6 +102,9 @@ Proved:
 Only tested:
 - Which numbers are quantities, the brands and the tidy titles, on examples and on generated titles.
   No real supplier's feed was available to try.
+- That a length isn't taken for a count, that a measurement or a lettered size leaves a count as it
+  is, that 1/N of a volume is exact or held, and the built-in pack sizes. NOTES.md has the titles in
+  which a length with no unit of its own can't be told from a count.
 - Signing in, the JSON and the order of replies, and that jobs don't see each other's lists.
 - That a confirmed review survives crashes, power cuts and a failing disk, in simulation.
 - The longest lines and titles, with eight jobs at once, on the built server.

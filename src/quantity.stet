@@ -26,9 +26,21 @@ pub fn Quantity.has_same_pack_size(self, other: Quantity) -> Bool {
   i128(@total.units) * other.pack_count == i128(other.total.units) * @pack_count
 }
 
+// Whether this fraction is a whole number of millionths, above 0 and up to a billion.
+spec fn makes_amount(millionths: Int, divisor: Int) -> Bool {
+  divisor > 0 and millionths % divisor == 0 and 0 < millionths <= 1_000_000_000_000_000 * divisor
+}
+
 // Each of these returns none where the result would be out of range or would need rounding.
 
 pub fn exact_product(a: Millionths, b: Millionths) -> Amount? {
+  spec exact = a.units * b.units  // in millionths of a millionth
+  claim if result is some(amount) {
+    amount.units * 1_000_000 == exact
+  } else {
+    not makes_amount(exact, 1_000_000)
+  }
+
   product = try a.mul(b, :down)
   if a.mul(b, :up) == product { Amount.of(product) } else { none }
 }
@@ -36,17 +48,31 @@ pub fn exact_product(a: Millionths, b: Millionths) -> Amount? {
 pub fn exact_quotient(amount: Amount, divisor: Int) -> Amount? {
   require divisor > 0
 
+  claim if result is some(part) {
+    part.units * divisor == amount.units
+  } else {
+    not makes_amount(amount.units, divisor)
+  }
+
   if amount.units % divisor != 0 { return none }
   Amount.of(Millionths.units(amount.units / divisor))
 }
 
 pub fn whole_number(amount: Amount) -> PackCount? {
+  claim if result is some(count) {
+    count * 1_000_000 == amount.units
+  } else {
+    amount.units % 1_000_000 != 0
+  }
+
   if amount % 1 == 0 { PackCount.of(amount.to_int(:down)) } else { none }
 }
 
 pub fn Quantity.times(self, count: PackCount) -> Quantity? {
   claim if result is some(all) {
-    all.total.units == @total.units * count and all.unit == @unit
+    all.total.units == @total.units * count
+      and all.pack_count == @pack_count * count
+      and all.unit == @unit
   } else {
     @total.units * count > 1_000_000_000_000_000 or @pack_count * count > 1_000_000_000
   }
@@ -62,7 +88,11 @@ pub fn Quantity.times(self, count: PackCount) -> Quantity? {
 pub fn Quantity.plus(self, bonus: Quantity) -> Quantity? {
   require bonus.unit == @unit
 
-  claim if result is some(all) { all.total == @total + bonus.total and all.unit == @unit }
+  claim if result is some(all) {
+    all.total == @total + bonus.total and all.unit == @unit
+  } else {
+    @total + bonus.total > 1_000_000_000 or @pack_count + bonus.pack_count > 1_000_000_000
+  }
 
   more_packs = if @has_same_pack_size(bonus) { bonus.pack_count } else { 0 }
   Quantity {
@@ -73,6 +103,16 @@ pub fn Quantity.plus(self, bonus: Quantity) -> Quantity? {
 }
 
 pub fn Quantity.plus_percent(self, percent: Amount) -> Quantity? {
+  // It also refuses a part of a piece, and a percentage with more than four decimal places.
+  spec exact = @total.units * (100_000_000 + percent.units)
+  claim if result is some(all) {
+    all.total.units * 100_000_000 == exact and all.unit == @unit
+  } else {
+    not makes_amount(exact, 100_000_000)
+      or (@unit is :piece and exact % 100_000_000_000_000 != 0)
+      or percent.units % 100 != 0
+  }
+
   total = try exact_product(@total, try exact_product(100 + percent, 0.01))
   if @unit is :piece { pieces(try whole_number(total)) } else { Quantity { ..self, total } }
 }

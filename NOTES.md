@@ -34,7 +34,11 @@
 - A drained weight sets the unit price. It has to be 40% to 100% of the net weight, which also
   decides whether it's of one can or of the whole multipack. Otherwise the title needs a review.
 - A bare KG, LT or ADET means one of it. A bare L or PAKET doesn't.
-- A range, such as 7-14 KG, is never a quantity.
+- A range, such as 7-14 KG, 7 İLE 14 KG, 15+ KG, 15 KG VE ÜSTÜ or 5 KG'A KADAR, is never a quantity.
+  Kilograms with only a sign (15 KG+, +15 KG, >15 KG) need a review, unless they're a bonus or the
+  goods are sold by the piece.
+- MİDİ, MAXİ and JUNIOR are sizes 3, 4 and 5. A count just after one needs a review if it begins with
+  that number (MAXİ 4 X 40 ADET), unless it's written as 4'LÜ.
 - Lengths joined by a times sign are a measurement, up to the last unit (55X60 CM, 30CMX15M). A count
   may be joined on at either end (15 M X 2, 2 ADET X 15 M), but 2 X 15 M is a measurement.
 - BEDEN after a lettered size (XXS to XXXL, XSMALL to XLARGE, KÜÇÜK, ORTA, BÜYÜK) labels no number.

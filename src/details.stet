@@ -1,7 +1,9 @@
 // Recognizes the numbers that describe a product, and not how much of it there is.
 import ./lengths
 import ./phrases
+import ./quantity { Measure }
 import ./tokens { Tokens }
+import ./weights
 
 pub type Topic =
   | fat
@@ -47,11 +49,35 @@ fn read_label_first(title: Tokens, at: Int) -> Detail? {
   number_at = if title.keyword(at + 1) is ":" | "." | "-" { at + 2 } else { at + 1 }
   if not title.has_kind(number_at, :number) { return none }
 
+  // Taking the 7 of MAXİ 7-14 KG would leave the 14 KG as an amount.
+  is_whole_name = title.keyword(at) is "midi" | "maxi" | "junior" | "beden"
+  if is_whole_name and weights.range_end(title, number_at) is not none { return none }
+
   // The number in MAXI 500 G is a quantity after all, but not the one in NO:4 PAKET.
-  is_sure = title.keyword(at) is "no" | "numara" | "beden" and title.keyword(number_at).size == 1
+  is_sure = title.keyword(at) is "no" | "numara" | "beden"
+    and title.keyword(number_at).size == 1
+    and size_named_before(title, number_at) is none
   if not is_sure and phrases.is_bare_fraction(title, number_at) { return none }
   if not is_sure and (try phrases.read(title, number_at)).value is not :no_unit { return none }
   Detail { topic, end: skip_leaning_plus(title, number_at + 1) }
+}
+
+// The 4 of "MAXİ 4 X 40 ADET" or "MAXİ 4 +2 KG" may be the number that a MAXİ diaper has.
+pub fn may_be_size_number(title: Tokens, at: Int, measure: Measure) -> Bool {
+  size_named_before(title, at) == title.keyword(at)
+    and not title.has_kind(at + 1, :count_ending)
+    and (measure is :piece or phrases.is_addition(title, at + 1))
+}
+
+// The number of the diaper size that's named just before `at`, with or without BEDEN.
+fn size_named_before(title: Tokens, at: Int) -> Str? {
+  word_at = if title.keyword(at - 1) is ":" | "." | "-" { at - 2 } else { at - 1 }
+  match title.keyword(if title.keyword(word_at) == "beden" { word_at - 1 } else { word_at }) {
+    "midi" => "3"
+    "maxi" => "4"
+    "junior" => "5"
+    else => none
+  }
 }
 
 // The BEDEN of "M BEDEN 9 ADET" has its size already, and doesn't label the 9.
@@ -71,6 +97,7 @@ const size_words: List<Text> = [
 // 7-14 KG, 7KG-14KG, 15+ KG or 15 KG ÜZERİ.
 fn read_range(title: Tokens, at: Int) -> Detail? {
   if not title.has_kind(at, :number) or phrases.is_fraction(title, at) { return none }
+  if weights.range_end(title, at) is some(end) { return Detail { topic: :range, end } }
   if title.unit(at + 1) is some(unit) {
     has_top = title.keyword(at + 2) == "-"
       and not title.is_spaced(at + 2)

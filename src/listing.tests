@@ -132,6 +132,13 @@ test "a numbered size isn't part of the count" {
   expect reading("{each("BABY'S", "BÜYÜK PAKET")} BEDEN 4 X 50 ADET") == "50 piece in 50"
 }
 
+test "a count after a named size is read, unless it may be that size's number" {
+  expect reading("BEBEK BEZİ MAXİ {each("", "BEDEN ")}2X40 ADET") == "80 piece in 2"
+  expect reading("BEBEK BEZİ MAXİ {each("4'LÜ", "BEDEN 4'LÜ", "BEDEN 4 4'LÜ")}") == "4 piece in 4"
+  doubtful = each("MAXİ 4 X 40 ADET", "MİDİ BEDEN: 3 X 40 ADET", "JUNIOR 5 PAKET")
+  expect reading("BEBEK BEZİ {doubtful}") == "review"
+}
+
 test "1/N before a unit of volume is that fraction of it" {
   expect outcome("PINAR SÜT {each("1/5 LT X 6", "6X1/5 LT")}", "Süt Ürünleri", 49.90)
     == "1200 ml in 6 at 41.58"
@@ -161,6 +168,18 @@ test "other slashes aren't a dairy's fractions" {
   expect reading("SÜT 3/4 LT") == "750 ml"
   slashed = each("1/5 KG", "2/5 LT", "1/11 LT", "1/0 LT", "1/12", "1/2 YAŞ", "1/2 BEDEN", "1/2 CM")
   expect reading("ÜRÜN {slashed} 6'LI") == "6 piece in 6"
+}
+
+test "a baby's weight isn't the price's weight" {
+  range = each("MAXİ 7-14 KG", "7-14+ KG", "15 KG VE ÜZERİ", "5 KG'A KADAR")
+  expect reading("PRİMA {range}", "Bebek") == "no quantity"
+  expect reading("PRİMA 6 NUMARA {each("15 KG+", "+15 KG", ">15 KG")}", "Bebek") == "review"
+}
+
+test "a net weight isn't mistaken for a baby's" {
+  expect reading(each("UN 4 KG+1 KG", "UN 4 KG+ 1 KG", "UN 4 KG (+1 KG)", "UN 5 KG + ELEK"))
+    == "5000 g"
+  expect reading(each("MAMA JUNIOR 1,2 KG", "MAMA NO 2 - 1,2 KG")) == "1200 g"
 }
 
 // The readings that a reviewer is offered.
@@ -292,6 +311,65 @@ test "whatever follows a lettered size is read as it would be without one" {
   for size in lettered_sizes {
     title = "{product} {size} BEDEN {rest}"
     expect (title, listing_of(title).verdict) == (title, listing_of("{product} {rest}").verdict)
+  }
+}
+
+// The ways to write a baby's weight that say it's a range.
+fn weight_ranges() -> List<Text> {
+  low = sim.one_of(["2", "2,5", "4", "7", "11"])
+  high = 12 + Sim.below(19)
+  kg = any_space() + sim.one_of(["KG", "kg", "Kg.", "KİLO"])
+  dash = any_space() + sim.one_of(["-", "‐", "–", "—", "−", "~", "/"]) + any_space()
+  [
+    "{low}{dash}{high}{kg}",
+    "({low}{dash}{high}{kg})",
+    "{low}{dash}{high}+{kg}",
+    "{low}{kg}-{high}{kg}",
+    "{low} {sim.one_of(["İLE", "İLA", "ILE"])} {high}{kg} ARASI",
+    "{high}{any_space()}+{kg}",
+    "{high}{kg} {sim.one_of(["", "VE "])}{sim.one_of(["ÜZERİ", "ÜSTÜ", "USTU", "ALTI"])}",
+    "{high}{kg}'{sim.one_of(["A KADAR", "DAN İTİBAREN"])}",
+  ]
+}
+
+// Those with only a sign to say so.
+fn signed_weights() -> List<Text> {
+  weight = "{2 + Sim.below(29)}{any_space()}{sim.one_of(["KG", "kg.", "KİLO"])}"
+  sign = sim.one_of(["<", ">", "≤", "≥"]) + any_space()
+  ["{weight}+", "({weight} +)", "+{weight}", "(+{weight})", "{sign}{weight}"]
+}
+
+fn any_diaper_size() -> Str {
+  sim.one_of(["", "MİDİ", "MAXİ", "JUNIOR", "MAXİ BEDEN", "MAXİ 4", "4 BEDEN", "NO:4+", "XL BEDEN"])
+}
+
+// A weight with no count, before one and after one, and what each of those titles means.
+fn diaper_titles(product: Str, weight: Str, count: Count) -> List<(Text, Text)> {
+  (written, meant) = any_count(count)
+  size = any_diaper_size()
+  is_size_too = (size, count) is ("MİDİ", 3) | ("MAXİ" | "MAXİ BEDEN", 4) | ("JUNIOR", 5)
+    and (written == "{count} ADET" or written == "{count}+1 ADET")
+  name = "{product} {size}"
+  [
+    ("{name} {weight}", "no quantity"),
+    ("{name} {weight} {written}", meant),
+    ("{name} {written} {weight}", if is_size_too { "review" } else { meant }),
+  ]
+}
+
+test "a range of weights is never the amount, even of goods not known as diapers" (count: Count) {
+  for weight in weight_ranges() {
+    for (title, meant) in diaper_titles(sim.one_of(["PRİMA", "BEBEK BEZİ"]), weight, count) {
+      expect (title, reading(title, "Bebek")) == (title, meant)
+    }
+  }
+}
+
+test "a weight with a sign is held, in goods not known as diapers" (count: Count) {
+  for weight in signed_weights() {
+    for (title, _) in diaper_titles("PRİMA", weight, count) {
+      expect (title, reading(title, "Bebek")) == (title, "review")
+    }
   }
 }
 

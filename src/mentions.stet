@@ -75,7 +75,8 @@ fn read(title: Tokens, start: Int, is_by_piece: Bool) -> Mention? {
     :quantity(_) => :detail(:item_size)
   }
 
-  Mention { span, meaning }
+  is_doubtful = meaning is :amount(amount) and details.may_be_size_number(title, start, amount.unit)
+  Mention { span, meaning: if is_doubtful { :unreadable } else { meaning } }
 }
 
 // Only some units mean "one" by themselves. A lone L is a size of egg or glove, and EKO PAKET says

@@ -1,5 +1,6 @@
 // Recognizes the weights that aren't a product's net weight.
 import ./mentions { Meaning, Mention }
+import ./phrases
 import ./tokens { Span, Tokens }
 
 // What a mention means if it's such a weight, given the mentions before it.
@@ -8,7 +9,50 @@ pub fn meaning_of(title: Tokens, mention: Mention, earlier: [Mention]) -> Meanin
   if weight.unit is not :g { return none }
   if is_nutrient(title, mention.span) { return :detail(:nutrient) }
   if title.keyword(label_before(title, mention.span)) == "brut" { return :detail(:gross_weight) }
+  if mention.span.end == mention.span.start + 2 and is_kilogram(title, mention.span.end - 1) {
+    if is_limit(title, mention.span) { return :detail(:range) }
+    if may_be_limit(title, mention.span, earlier) { return :unreadable }
+  }
+
   if is_drained(title, mention.span, earlier) { :drained(weight) } else { none }
+}
+
+// Where a range of kilograms ends, such as 7-14 KG, 7 İLE 14 KG, 7-14+ KG or 15+ KG.
+pub fn range_end(title: Tokens, start: Int) -> Int? {
+  if not title.has_kind(start, :number) { return none }
+  has_top = title.keyword(start + 1) is "-" | "‐" | "–" | "—" | "−" | "~" | "/" | "ile" | "ila"
+    and title.has_kind(start + 2, :number)
+  var at = if has_top { start + 3 } else { start + 1 }
+  if title.keyword(at) == "+" { at += 1 }
+  is_range = at > start + 1 and is_kilogram(title, at) and not phrases.is_fraction(title, start)
+  if is_range { at + 1 } else { none }
+}
+
+fn is_kilogram(title: Tokens, at: Int) -> Bool {
+  title.unit(at) is some(unit) and unit.measure is :g and unit.amount == 1000
+}
+
+// 15 KG VE ÜSTÜ, or 5 KG'A KADAR.
+fn is_limit(title: Tokens, span: Span) -> Bool {
+  word_at = match title.keyword(span.end) {
+    "ve" => span.end + 1
+    "'" => span.end + 2
+    else => span.end
+  }
+
+  title.keyword(word_at) is "uzeri" | "ustu" | "alti" | "kadar" | "itibaren"
+}
+
+// >15 KG, +15 KG or 15 KG+. A sign is less sure than a word, since a plus may join on a gift.
+fn may_be_limit(title: Tokens, span: Span, earlier: [Mention]) -> Bool {
+  Span { start, end } = span
+  has_plus_first = title.keyword(start - 1) == "+"
+    and not title.is_spaced(start)
+    and not earlier.any(it => it.meaning is :amount(base) and base.unit is :g)
+  has_plus_last = title.keyword(end) == "+"
+    and (not title.is_spaced(end) or title.keyword(end + 1) is "" | ")")
+    and not (phrases.read(title, end + 1)?.value is some(:quantity(more)) and more.unit is :g)
+  has_plus_first or has_plus_last or title.keyword(start - 1) is "<" | ">" | "≤" | "≥"
 }
 
 // 26 G PROTEİN is what's in the product, but 1 KG PROTEİN TOZU is the product.

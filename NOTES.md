@@ -39,6 +39,8 @@
   goods are sold by the piece.
 - MİDİ, MAXİ and JUNIOR are sizes 3, 4 and 5. A count just after one needs a review if it begins with
   that number (MAXİ 4 X 40 ADET), unless it's written as 4'LÜ.
+- A number after a times sign needs a review if it may begin a baby's weight, a size or a fat content
+  (40'LI X 7-14 KG, 40'LI X 4 NUMARA, 1 L X 3 YAĞLI).
 - Lengths joined by a times sign are a measurement, up to the last unit (55X60 CM, 30CMX15M). A count
   may be joined on at either end (15 M X 2, 2 ADET X 15 M), but 2 X 15 M is a measurement.
 - BEDEN after a lettered size (XXS to XXXL, XSMALL to XLARGE, KÜÇÜK, ORTA, BÜYÜK) labels no number.

@@ -93,7 +93,9 @@ pub fn Categories.new(entries: [Entry]) -> Categories {
 }
 
 // Goods whose kilograms and liters are what they hold, whatever category they're filed under.
-const holders: List<Text> = ["bezi", "kulot bez", "cop torbasi", "cop poseti", "buzdolabi poseti"]
+const holders: List<Text> = [
+  "bezi", "bezleri", "kulot bez", "cop torbasi", "cop poseti", "buzdolabi poseti",
+]
 
 fn names_holder(text: Str) -> Bool {
   var words = " "

@@ -2,7 +2,7 @@
 import ./lengths
 import ./phrases
 import ./quantity { Measure }
-import ./tokens { Tokens }
+import ./tokens { Span, Tokens }
 import ./weights
 
 pub type Topic =
@@ -54,16 +54,37 @@ fn read_label_first(title: Tokens, at: Int) -> Detail? {
   if is_whole_name and weights.range_end(title, number_at) is not none { return none }
 
   // The number in MAXI 500 G is a quantity after all, but not the one in NO:4 PAKET.
-  is_sure = title.keyword(at) is "no" | "numara" | "beden"
-    and title.keyword(number_at).size == 1
-    and size_named_before(title, number_at) is none
+  is_sure = if size_named_before(title, number_at) is some(own) {
+    own == title.keyword(number_at) and weights.begins_with_plus(title, number_at + 1)
+  } else {
+    title.keyword(at) is "no" | "numara" | "beden" and title.keyword(number_at).size == 1
+  }
+
   if not is_sure and phrases.is_bare_fraction(title, number_at) { return none }
   if not is_sure and (try phrases.read(title, number_at)).value is not :no_unit { return none }
   Detail { topic, end: skip_leaning_plus(title, number_at + 1) }
 }
 
-// The 4 of "MAXİ 4 X 40 ADET" or "MAXİ 4 +2 KG" may be the number that a MAXİ diaper has.
-pub fn may_be_size_number(title: Tokens, at: Int, measure: Measure) -> Bool {
+// Whether a phrase that reads as an amount may have taken in a detail's number, at either end.
+pub fn may_overlap(title: Tokens, phrase: Span, measure: Measure) -> Bool {
+  may_be_size_number(title, phrase.start, measure) or may_begin_detail(title, phrase.end - 1)
+}
+
+// The number after the X in "40'LI X 7-14 KG", "40'LI X 4 NUMARA" or "1 L X 3% YAĞLI".
+fn may_begin_detail(title: Tokens, at: Int) -> Bool {
+  if not title.has_kind(at, :number) { return false }
+  match title.keyword(skip_leaning_plus(title, at + 1)) {
+    "no" | "numara" | "beden" =>
+      title.keyword(at).size == 1 and read_label_first(title, at + 1) is none
+    "yagli" => true
+    "%" => not title.has_kind(at + 2, :number)
+      or (not title.is_spaced(at + 1) and title.is_spaced(at + 2))
+    else => weights.range_end(title, at) is not none
+  }
+}
+
+// The 4 of "MAXİ 4 X 40 ADET" or "MAXİ 4 + 2 KG" may be the number that a MAXİ diaper has.
+fn may_be_size_number(title: Tokens, at: Int, measure: Measure) -> Bool {
   size_named_before(title, at) == title.keyword(at)
     and not title.has_kind(at + 1, :count_ending)
     and (measure is :piece or phrases.is_addition(title, at + 1))

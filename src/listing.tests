@@ -176,6 +176,22 @@ test "a baby's weight isn't the price's weight" {
   expect reading("PRİMA 6 NUMARA {each("15 KG+", "+15 KG", ">15 KG")}", "Bebek") == "review"
 }
 
+test "a bare KG isn't the amount of goods that are sold by the piece" {
+  expect reading("BEBEK BEZİ {each("7-14 (KG)", "(7-14) KG", "KG: 7-14")}") == "no quantity"
+}
+
+expect reading("BEBEK BEZİ MAXİ 4 +5 KG 40'LI") == "40 piece in 40"
+expect reading("PRİMA MAXİ 4 {each("+2", "+ 2")} KG") == "review"
+expect reading("PRİMA 11 KG", "Bebek Bezleri") == "no quantity"
+
+test "a detail's number after a times sign isn't a count" {
+  expect reading("BEBEK BEZİ 40'LI X {each("7-14 KG", "15+ KG", "4 NUMARA", "4+ BEDEN")}")
+    == "review"
+  expect reading("SÜT 1 L X {each("3 YAĞLI", "3% YAĞLI")}") == "review"
+  expect reading("SÜT 1 L X 3{each(" %3", " % 3", "%3")} YAĞLI") == "3000 ml in 3"
+  expect reading("BEBEK BEZİ 40'LI X 2 {each("NO:4", "BEDEN 4", "7-14 KG")}") == "80 piece in 2"
+}
+
 test "a net weight isn't mistaken for a baby's" {
   expect reading(each("UN 4 KG+1 KG", "UN 4 KG+ 1 KG", "UN 4 KG (+1 KG)", "UN 5 KG + ELEK"))
     == "5000 g"
@@ -369,6 +385,58 @@ test "a weight with a sign is held, in goods not known as diapers" (count: Count
   for weight in signed_weights() {
     for (title, _) in diaper_titles("PRİMA", weight, count) {
       expect (title, reading(title, "Bebek")) == (title, "review")
+    }
+  }
+}
+
+// Those that only the kind of goods tells from a net weight, or from a price by the kilogram.
+fn unmarked_weights() -> List<Text> {
+  low = 2 + Sim.below(10)
+  high = 12 + Sim.below(19)
+  [
+    "{high} KG",
+    "{low},5KG",
+    "MAX. {high} KG",
+    "{low} KG - {high} KG",
+    "{low}KG/{high}KG",
+    "{low} KG İLE {high} KG ARASI",
+    "800 G-{low} KG",
+    "({low}-{high}) KG",
+    "(KG: {low}-{high})",
+    "3/4 KG",
+  ]
+}
+
+test "however a baby's weight is written, it doesn't change a count of diapers" (count: Count) {
+  (product, category) = sim.one_of([
+    ("PRİMA", "Bebek Bezi"),
+    ("PRİMA", "Bebek > Bebek Bezleri"),
+    ("BEBEK BEZİ", "Bebek"),
+    ("KÜLOT BEZ", "Un"),
+  ])
+  for weight in weight_ranges() + signed_weights() + unmarked_weights() {
+    for (title, meant) in diaper_titles(product, weight, count) {
+      expect (title, reading(title, category)) == (title, meant)
+    }
+  }
+}
+
+test "however a fat content is written, it doesn't change the amount" (count: Count, size: Grams) {
+  fat = sim.one_of(["0", "0,1", "1.5", "3", "3,5", "45"])
+  amount = sim.one_of(["{size} G", "{count}X{size} ML", "{size} ML X {count}", "{count}'LI", "KG"])
+  plain = listing_of("SÜT {amount}").verdict
+  for written in [
+    "%{fat}",
+    "% {fat} YAĞLI",
+    "{fat}%",
+    "{fat} % YAĞLI",
+    "{fat} YAĞLI",
+    "(%{fat} YAĞ)",
+    "YAĞ ORANI: %{fat}",
+    "MİN. %{fat}YAGLI",
+  ] {
+    for title in ["SÜT {written} {amount}", "SÜT {amount} {written}"] {
+      expect (title, listing_of(title).verdict) == (title, plain)
     }
   }
 }

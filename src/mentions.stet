@@ -65,7 +65,7 @@ fn read(title: Tokens, start: Int, is_by_piece: Bool) -> Mention? {
     return Mention { span: Span { start, end: start + 2 }, meaning: :unexplained }
   }
 
-  phrase = phrases.read(title, start) else return read_bare_unit(title, start)
+  phrase = phrases.read(title, start) else return read_bare_unit(title, start, is_by_piece)
   span = Span { start, end: phrase.end }
   meaning: Meaning = match phrase.value {
     :no_unit => :unexplained
@@ -75,13 +75,13 @@ fn read(title: Tokens, start: Int, is_by_piece: Bool) -> Mention? {
     :quantity(_) => :detail(:item_size)
   }
 
-  is_doubtful = meaning is :amount(amount) and details.may_be_size_number(title, start, amount.unit)
+  is_doubtful = meaning is :amount(amount) and details.may_overlap(title, span, amount.unit)
   Mention { span, meaning: if is_doubtful { :unreadable } else { meaning } }
 }
 
 // Only some units mean "one" by themselves. A lone L is a size of egg or glove, and EKO PAKET says
 // nothing about what's in it.
-fn read_bare_unit(title: Tokens, at: Int) -> Mention? {
+fn read_bare_unit(title: Tokens, at: Int, is_by_piece: Bool) -> Mention? {
   unit = try title.unit(at)
   means_one = match unit.measure {
     :g | :ml => unit.amount == 1000 and title.keyword(at).size > 1
@@ -89,8 +89,12 @@ fn read_bare_unit(title: Tokens, at: Int) -> Mention? {
   }
 
   if not means_one { return none }
-  one = Quantity { total: unit.amount, unit: unit.measure }
-  Mention { span: Span { start: at, end: at + 1 }, meaning: :bare_unit(one) }
+  span = Span { start: at, end: at + 1 }
+  if is_by_piece and unit.measure is not :piece {
+    return Mention { span, meaning: :detail(:item_size) }
+  }
+
+  Mention { span, meaning: :bare_unit(Quantity { total: unit.amount, unit: unit.measure }) }
 }
 
 // BEŞ KİLO, İKİ X or ÇİFT PAKET. We only need to know that these aren't one of something.

@@ -28,6 +28,11 @@ pub fn range_end(title: Tokens, start: Int) -> Int? {
   if is_range { at + 1 } else { none }
 }
 
+// The +15 KG of "MAXİ 4 +15 KG".
+pub fn begins_with_plus(title: Tokens, at: Int) -> Bool {
+  phrases.is_addition(title, at) and not title.is_spaced(at + 1) and is_kilogram(title, at + 2)
+}
+
 fn is_kilogram(title: Tokens, at: Int) -> Bool {
   title.unit(at) is some(unit) and unit.measure is :g and unit.amount == 1000
 }

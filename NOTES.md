@@ -33,7 +33,7 @@
   be another product (500 ML + 200 ML KREM), needs a review. An offer such as 3 AL 2 ÖDE is ignored.
 - A drained weight sets the unit price. It has to be 40% to 100% of the net weight, which also
   decides whether it's of one can or of the whole multipack. Otherwise the title needs a review.
-- A bare KG, LT or ADET means one of it. A bare L or PAKET doesn't.
+- A bare KG, LT or ADET means one of it. A bare L or PAKET doesn't. KG/ADET has both readings.
 - A range, such as 7-14 KG, 7 İLE 14 KG, 15+ KG, 15 KG VE ÜSTÜ or 5 KG'A KADAR, is never a quantity.
   Kilograms with only a sign (15 KG+, +15 KG, >15 KG) need a review, unless they're a bonus or the
   goods are sold by the piece.
@@ -53,6 +53,7 @@
   matches Lipton only as an alias, and a foreign word such as LIGHT becomes Lıght. Only the server's
   own keywords, such as HEDIYE and SUZME, are also known without their Turkish letters.
 - The brand is the first in the title, and the longest there. Its spaces and punctuation don't count.
+  It explains only its own numbers, so 6 X 7UP 330 ML needs a review.
 - A tidy title keeps the supplier's words and digits in order, and spells the brand and the units as
   the lists do.
 - A review is of one title in one category, at any price. The latest wins, and can still be flagged.

@@ -1,12 +1,12 @@
 // Turns one of a supplier's items into a listing.
-import ./brands { Brands }
+import ./brands { Brands, Match }
 import ./categories { Category }
-import ./mentions
+import ./mentions { Mention }
 import ./price { Price }
 import ./quantity { Quantity }
 import ./readings
 import ./tidy
-import ./tokens
+import ./tokens { Span, Tokens }
 import ./units { Units }
 import ./verdict { Verdict }
 
@@ -19,18 +19,29 @@ pub data Item { title: Str, category: Category, price: Price, reviewed: Quantity
 
 pub fn of(item: Item, brands: Brands, units: Units) -> Listing {
   title = tokens.split(item.title, units)
-  var found = mentions.find(title, item.category.is_by_piece())
-  brand = brands.find(title, found.filter(it => it.meaning.is_quantity()).map(it => it.span))
-
-  // The 7 of 7UP needs no other explanation.
-  if brand is some(matched) {
-    found.retain(it => it.meaning.is_quantity() or not it.span.overlaps(matched.span))
-  }
-
+  (brand, found) = brand_and_mentions(title, brands, item.category)
   Listing {
     title: tidy.rewrite(title, brand, found),
     brand: brand?.name,
     numbers: found.map(it => Number { text: title.text(it.span), role: it.meaning.role() }),
     verdict: verdict.decide(readings.of(found), item.category, item.reviewed, item.price),
   }
+}
+
+fn brand_and_mentions(
+  title: Tokens,
+  brands: Brands,
+  category: Category,
+) -> (Match?, List<Mention>) {
+  found = mentions.find(title, category.is_by_piece())
+  quantities = found.filter(it => it.meaning.is_quantity()).map(it => it.span)
+  brand = brands.find(title, quantities) else return (none, found)
+  (brand, found.filter_map(it => beside_brand(it, brand.span)))
+}
+
+// The 7 of 7UP needs no other explanation, but the 6 of "6 X 7UP" or "6 - 7UP" does.
+fn beside_brand(mention: Mention, brand: Span) -> Mention? {
+  if mention.meaning.is_quantity() or not mention.span.overlaps(brand) { return mention }
+  is_explained = brand.covers(mention.span) or mention.meaning is not :unexplained | :detail(:range)
+  if is_explained { none } else { Mention { ..mention, meaning: :unexplained } }
 }

@@ -70,6 +70,19 @@ test "a brand's number isn't a quantity, and a brand can't hide one" {
   expect outcome("EGE 35 G") == "35 g at 2857.14"
 }
 
+test "a brand explains its own number, and not one that's joined to it" {
+  expect outcome(each("6 X 7UP 330 ML", "6 - 7UP 330 ML", "EGE 35 X 2 500 ML")) == "review"
+}
+
+test "a bare KG and a bare ADET are rivals in either order" {
+  expect outcome(each("LİMON ADET/KG", "LİMON KG/ADET")) == "review"
+}
+
+test "a size stays a rival when it's said again as implausibly small packs" {
+  expect held_as("SÜT 500 ML 300 ML (6X50 ML)", "Süt") == "500 ml or 300 ml in 6"
+  expect held_as("YOĞURT 100 G (4X25 G) KG", "Yoğurt") == "100 g in 4 or 1000 g"
+}
+
 test "words that look like part of a quantity, and aren't" {
   expect outcome("BEBEK BEZİ 6 X LARGE") == "review"
   expect outcome(

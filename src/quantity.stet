@@ -19,6 +19,9 @@ pub fn pieces(count: PackCount) -> Quantity {
 }
 
 pub fn Quantity.has_same_amount(self, other: Quantity) -> Bool {
+  // Claims rely on this too, so it has its own: only the number of packs may differ.
+  claim result == (Quantity { ..self, pack_count: other.pack_count } == other)
+
   @total == other.total and @unit == other.unit
 }
 

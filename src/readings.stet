@@ -2,22 +2,47 @@
 import ./mentions { Meaning, Mention }
 import ./quantity { Quantity }
 
-// No two `candidates` have the same amount. A title `is_unclear` if the right answer may not be
-// among them, or if nothing but a person could choose it.
+// Two `candidates` may have the same amount in different packs, since only one of those may be
+// plausible. A title `is_unclear` if the right answer may not be among them, or if nothing but a
+// person could choose it.
 pub data Readings { candidates: List<Quantity> = [], is_unclear: Bool = false }
 
 // A none is a quantity that was out of range.
 fn Readings.add(edit self, candidate: Quantity?) {
-  found = candidate else {
-    @is_unclear = true
-    return
+  if candidate is some(found) { @candidates.push_unique(found) } else { @is_unclear = true }
+}
+
+pub spec fn has_amount(quantities: [Quantity], wanted: Quantity) -> Bool {
+  any one in quantities { one.total == wanted.total and one.unit == wanted.unit }
+}
+
+pub spec fn are_distinct(quantities: [Quantity]) -> Bool {
+  every j, later in quantities {
+    every i in 0..j {
+      quantities[i].total != later.total or quantities[i].unit != later.unit
+    }
+  }
+}
+
+// One candidate for each amount. Of "240 G" and "3X80 G", it's the one with more packs.
+pub fn Readings.distinct(self) -> List<Quantity> {
+  claim every one in result { @candidates.has(one) }
+  claim every candidate in @candidates { has_amount(result, candidate) }
+  claim are_distinct(result)
+
+  var kept = List<Quantity>()
+  for done, candidate in @candidates {
+    invariant every one in kept { @candidates.has(one) }
+    invariant every i in 0..done { has_amount(kept, @candidates[i]) }
+    invariant are_distinct(kept)
+
+    match kept.find_where(it => it.has_same_amount(candidate)) {
+      some(at) => if candidate.pack_count > kept[at].pack_count { kept[at] = candidate }
+      none => kept.push(candidate)
+    }
   }
 
-  if edit @candidates.first_where(it => it.has_same_amount(found)) is some(same) {
-    same.pack_count = max(same.pack_count, found.pack_count)
-  } else {
-    @candidates.push(found)
-  }
+  kept
 }
 
 // A title's quantities, sorted by the part that they play.
@@ -34,9 +59,10 @@ pub fn of(found: [Mention]) -> Readings {
   var readings = Readings { is_unclear: parts.is_unclear }
 
   readings.add_packs(parts.sizes, without_repeats(parts.counts, parts.sizes))
+  has_packs = not readings.candidates.is_empty()
   for one in parts.bare_units {
     // The ADET of "EKMEK 250 G ADET" adds nothing, but the KG of "PEYNİR 500 G KG" is a rival.
-    if one.unit is not :piece or readings.candidates.is_empty() { readings.add(one) }
+    if one.unit is not :piece or not has_packs { readings.add(one) }
   }
 
   readings.add_possible_bonuses(found)

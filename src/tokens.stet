@@ -19,6 +19,8 @@ pub data Span { start: Int, end: Int }
 
 pub fn Span.has(self, at: Int) -> Bool { @start <= at < @end }
 
+pub fn Span.covers(self, other: Span) -> Bool { @start <= other.start and other.end <= @end }
+
 pub fn Span.overlaps(self, other: Span) -> Bool { @start < other.end and other.start < @end }
 
 // A title's tokens. Its methods take any position, so that a reader can look ahead and behind.

@@ -34,6 +34,20 @@ spec fn is_plausible_result(priced: Priced, category: Category) -> Bool {
     and limits.min_unit_price <= priced.unit_price <= limits.max_unit_price
 }
 
+spec fn is_unrivaled(quantity: Quantity, readings: Readings, category: Category) -> Bool {
+  not readings.is_unclear
+    and readings.candidates.has(quantity)
+    and every rival in readings.candidates {
+      if is_plausible_size(rival, category) { rival.has_same_amount(quantity) }
+    }
+}
+
+spec fn is_clearly_one(readings: Readings) -> Bool {
+  not readings.is_unclear
+    and readings.candidates.first() is some(first)
+    and every other in readings.candidates { other.has_same_amount(first) }
+}
+
 pub fn decide(
   readings: Readings,
   category: Category,
@@ -42,16 +56,16 @@ pub fn decide(
 ) -> Verdict {
   // Until it's reviewed, a title is priced only by a quantity that has no plausible rival.
   claim if reviewed is none and result is :priced(priced) {
-    not readings.is_unclear
-      and readings.candidates.has(priced.quantity)
-      and every rival in readings.candidates {
-        if is_plausible_size(rival, category) { rival == priced.quantity }
-      }
+    is_unrivaled(priced.quantity, readings, category)
   }
 
   // A review settles it, and a clear title with one reading doesn't need one.
   claim if reviewed is some(answer) { result is :priced(priced) and priced.quantity == answer }
-  claim if not readings.is_unclear and readings.candidates.size == 1 { result is :priced(_) }
+  claim if is_clearly_one(readings) { result is :priced(_) }
+
+  // A reviewer is offered every amount that was found, and no other.
+  claim if result is :needs_review(offered) { offered == readings.distinct() }
+  claim if result is :no_quantity { readings.candidates.is_empty() and not readings.is_unclear }
 
   claim if result is :priced(priced) { is_unit_price(priced.unit_price, price, priced.quantity) }
 
@@ -62,7 +76,7 @@ pub fn decide(
 
   quantity = (reviewed else sole_reading(readings, category)) else {
     is_empty = readings.candidates.is_empty() and not readings.is_unclear
-    return if is_empty { :no_quantity } else { :needs_review(readings.candidates) }
+    return if is_empty { :no_quantity } else { :needs_review(readings.distinct()) }
   }
 
   unit_price = per_unit(price, quantity)
@@ -77,10 +91,21 @@ pub fn decide(
 
 // The price has no say in this. If it had, a mistyped price would choose the quantity that hid it.
 fn sole_reading(readings: Readings, category: Category) -> Quantity? {
+  claim if result is some(sole) {
+    is_unrivaled(sole, readings, category)
+  } else {
+    not is_clearly_one(readings)
+  }
+
   if readings.is_unclear { return none }
-  if readings.candidates is [only] { return only }
-  plausible = readings.candidates.filter(it => size_flag(it, category) is none)
-  if plausible is [only] { only } else { none }
+  amounts = readings.distinct()
+  if amounts is [only] { return only }
+  chosen = try amounts.first_where(it => size_flag(it, category) is none)
+  has_rival = readings.candidates.any(it => {
+    not it.has_same_amount(chosen) and size_flag(it, category) is none
+  })
+
+  if has_rival { none } else { chosen }
 }
 
 fn size_flag(quantity: Quantity, category: Category) -> Flag? {

@@ -1,6 +1,7 @@
 // Puts a title's mentions together into every quantity that it might mean.
 import ./mentions { Meaning, Mention }
 import ./quantity { Quantity }
+import ./stated
 
 // Two `candidates` may have the same amount in different packs, since only one of those may be
 // plausible. A title `is_unclear` if the right answer may not be among them, or if nothing but a
@@ -9,6 +10,11 @@ pub data Readings { candidates: List<Quantity> = [], is_unclear: Bool = false }
 
 // A none is a quantity that was out of range.
 fn Readings.add(edit self, candidate: Quantity?) {
+  claim @is_unclear == (old @is_unclear or candidate is none)
+  claim every one: Quantity {
+    @candidates.has(one) == ((old @candidates).has(one) or candidate == one)
+  }
+
   if candidate is some(found) { @candidates.push_unique(found) } else { @is_unclear = true }
 }
 
@@ -55,6 +61,21 @@ data Parts {
 }
 
 pub fn of(found: [Mention]) -> Readings {
+  // A number that's unexplained or in doubt makes a title unclear, and so does a second count.
+  claim if any it in found { stated.is_doubtful(it.meaning) } { result.is_unclear }
+  claim result.is_unclear or stated.new_counts(stated.counts(found), stated.sizes(found)).size <= 1
+
+  // Details, bare units and sizes alone never do, and nor does one count in place of the sizes.
+  claim if stated.is_simple(found)
+      and stated.needs_no_product(stated.sizes(found), stated.counts(found)) {
+    not result.is_unclear
+  }
+
+  // A clear title has every reading that its mentions allow, and no other.
+  claim result.is_unclear or every reading: Quantity {
+    result.candidates.has(reading) == stated.is_reading(reading, found)
+  }
+
   parts = parts_of(found)
   var readings = Readings { is_unclear: parts.is_unclear }
 
@@ -65,13 +86,25 @@ pub fn of(found: [Mention]) -> Readings {
     if one.unit is not :piece or not has_packs { readings.add(one) }
   }
 
-  readings.add_possible_bonuses(found)
+  if readings.is_unclear { readings.add_possible_bonuses(found) }
   readings
 }
 
 fn parts_of(found: [Mention]) -> Parts {
+  claim if any it in found { stated.is_doubtful(it.meaning) } { result.is_unclear }
+  claim if stated.is_simple(found) { not result.is_unclear }
+  claim result.counts == stated.counts(found) and result.bare_units == stated.bare_units(found)
+  claim result.is_unclear or result.sizes == stated.sizes(found)
+
   var parts = Parts {}
-  for mention in found {
+  for at, mention in found {
+    invariant parts.is_unclear or every i in 0..at { not stated.is_doubtful(found[i].meaning) }
+    invariant if stated.is_simple(found) { not parts.is_unclear and parts.drained.is_empty() }
+    invariant parts.sizes == stated.amounts(found[..at], false)
+    invariant parts.counts == stated.amounts(found[..at], true)
+    invariant parts.drained == stated.drained_weights(found[..at])
+    invariant parts.bare_units == stated.bare_units(found[..at])
+
     match mention.meaning {
       :amount(amount) => parts.list_for(amount).push(amount)
       :bonus(bonus) => parts.add_bonus(bonus)
@@ -104,6 +137,9 @@ fn Parts.add_bonus(edit self, bonus: Quantity) {
 
 // Puts the drained weight in place of the net weight.
 fn Parts.drain(edit self) {
+  claim @is_unclear
+    or (not old @is_unclear and @sizes == stated.after_draining(old @sizes, @drained))
+
   if @drained.is_empty() { return }
   nets = @sizes.filter(it => it.unit is :g)
   fitting: List<Quantity> = match (nets[..], @drained[..]) {
@@ -126,6 +162,8 @@ const min_drained_percent = 40
 
 // A multipack's drained weight may be of one can or of them all. Returns those that fit.
 fn drained_totals(net: Quantity, drained: Quantity) -> List<Quantity> {
+  claim result == stated.fitting(net, drained)
+
   var totals: List<Quantity> = [
     Quantity { ..drained, pack_count: max(net.pack_count, drained.pack_count) },
   ]
@@ -135,6 +173,10 @@ fn drained_totals(net: Quantity, drained: Quantity) -> List<Quantity> {
 
 // Leaves out the counts that say nothing new: a count of one, or the 6'LI of "6X200 ML 6'LI".
 fn without_repeats(counts: [Quantity], sizes: [Quantity]) -> List<Quantity> {
+  spec new = stated.new_counts(counts, sizes)
+  claim result
+    == if new.is_empty() and sizes.is_empty() { counts[..min(1, counts.size)] } else { new }
+
   multipacks = sizes + counts.filter(it => it != quantity.pieces(it.pack_count))
   kept = counts.filter(count => {
     count.total != 1 and not multipacks.any(it => count == quantity.pieces(it.pack_count))
@@ -144,6 +186,21 @@ fn without_repeats(counts: [Quantity], sizes: [Quantity]) -> List<Quantity> {
 }
 
 fn Readings.add_packs(edit self, sizes: [Quantity], counts: [Quantity]) {
+  proved require @candidates.is_empty()
+  claim if old @is_unclear or counts.size > 1 { @is_unclear }
+  claim if stated.needs_no_product(sizes, counts) { @is_unclear == old @is_unclear }
+  claim @is_unclear or @candidates.is_empty() == (sizes.is_empty() and counts.is_empty())
+  claim @is_unclear or every reading: Quantity {
+    @candidates.has(reading)
+      == if counts.is_empty() or sizes.is_empty() {
+        sizes.has(reading) or counts.has(reading)
+      } else {
+        any size in sizes {
+          stated.is_each_or_all(reading, size, counts[0].total.units / 1_000_000)
+        }
+      }
+  }
+
   first = counts.first() else {
     for size in sizes { @add(size) }
     return
@@ -152,16 +209,28 @@ fn Readings.add_packs(edit self, sizes: [Quantity], counts: [Quantity]) {
   // Two counts may or may not be meant to multiply.
   var all = first
   for count in counts[1..] {
+    invariant @is_unclear or all == first
+
     @is_unclear = true
     all = Quantity { ..count, pack_count: 1 }.times(number_of(all)) else return
   }
 
   if sizes.is_empty() {
-    for count in counts + [all] { @add(count) }
+    for count in counts { @add(count) }
+    @add(all)
   }
 
   // "4'LÜ 1 L" doesn't say whether the liter is each bottle or all four.
-  for size in sizes {
+  spec before = self
+  for done, size in sizes {
+    invariant if before.is_unclear or done == 0 { @is_unclear == before.is_unclear }
+    invariant @is_unclear or every reading: Quantity {
+      @candidates.has(reading)
+        == (before.candidates.has(reading) or any i in 0..done {
+          stated.is_each_or_all(reading, sizes[i], all.total.units / 1_000_000)
+        })
+    }
+
     @add(size.times(number_of(all)))
     @add(if size.pack_count == 1 { Quantity { ..size, pack_count: number_of(all) } } else { size })
   }
@@ -169,6 +238,8 @@ fn Readings.add_packs(edit self, sizes: [Quantity], counts: [Quantity]) {
 
 // Gives each candidate a rival that has all the possible bonuses on top.
 fn Readings.add_possible_bonuses(edit self, found: [Mention]) {
+  claim if old @is_unclear { @is_unclear }
+
   for candidate in copy @candidates { @add(with_possible_bonuses(candidate, found)) }
   for mention in found {
     :possible_bonus(bonus) = mention.meaning else continue

@@ -4,6 +4,7 @@ import ./details { Topic }
 import ./lengths
 import ./phrases
 import ./quantity { Amount, Quantity }
+import ./stated
 import ./tokens { Span, Tokens }
 import ./weights
 
@@ -20,10 +21,52 @@ pub type Meaning =
 
 pub data Mention { span: Span, meaning: Meaning }
 
+pub spec fn is_mentioned(at: Int, found: [Mention]) -> Bool {
+  any it in found { it.span.start <= at < it.span.end }
+}
+
+// Whether a mention agrees with the readers of details and of phrases, and with how goods are sold.
+spec fn is_founded(mention: Mention, title: Tokens, is_by_piece: Bool) -> Bool {
+  (not is_detail(title, mention.span.start) or not is_bought(mention.meaning))
+    and (not is_stray_number(title, mention.span.start) or stated.is_doubtful(mention.meaning))
+    and not (is_by_piece and is_measured(mention.meaning))
+}
+
+spec fn is_detail(title: Tokens, at: Int) -> Bool { details.read(title, at) is not none }
+
+spec fn is_stray_number(title: Tokens, at: Int) -> Bool {
+  not is_detail(title, at) and phrases.read(title, at) is some(it) and it.value is not :quantity(_)
+}
+
+spec fn is_bought(meaning: Meaning) -> Bool {
+  meaning is :amount(_) | :bare_unit(_) | :bonus(_) | :possible_bonus(_) | :drained(_)
+}
+
+spec fn is_measured(meaning: Meaning) -> Bool {
+  match meaning {
+    :amount(it) | :bare_unit(it) | :bonus(it) | :possible_bonus(it) => it.unit is not :piece
+    :drained(_) => true
+    else => false
+  }
+}
+
 // If a product `is_by_piece`, a weight or a volume is that of a baby, an egg or a bin.
 pub fn find(title: Tokens, is_by_piece: Bool) -> List<Mention> {
+  // No number is passed over.
+  claim every i, token in title.all { token.kind is not :number or is_mentioned(i, result) }
+
+  // A detail is never an amount, a number that's neither is in doubt, and goods that are sold by
+  // the piece have no weight or volume.
+  claim every it in result { is_founded(it, title, is_by_piece) }
+
   var found = List<Mention>(), at = 0
   while at < title.all.size {
+    invariant every i, token in title.all {
+      i >= at or token.kind is not :number or is_mentioned(i, found)
+    }
+
+    invariant every it in found { is_founded(it, title, is_by_piece) }
+
     if read(title, at, is_by_piece) is some(mention) {
       at = mention.span.end
       meaning = weights.meaning_of(title, mention, found)
@@ -53,6 +96,12 @@ fn may_be_carton_size(title: Tokens, mention: Mention) -> Bool {
 }
 
 fn read(title: Tokens, start: Int, is_by_piece: Bool) -> Mention? {
+  claim if result is some(it) {
+    it.span.start == start and is_founded(it, title, is_by_piece)
+  } else {
+    not title.has_kind(start, :number)
+  }
+
   if details.read(title, start) is some(detail) {
     return Mention { span: Span { start, end: detail.end }, meaning: :detail(detail.topic) }
   }

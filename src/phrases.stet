@@ -56,7 +56,7 @@ fn read_term(title: Tokens, start: Int) -> Term? {
     return Term { numerals: [numeral], unit: one_piece, end: start + 1 }
   }
 
-  is_bracketed = title.keyword(start) == "("
+  is_bracketed = title.has_kind(start, :mark) and title.keyword(start) == "("
   var at = if is_bracketed { start + 1 } else { start }
   if not title.has_kind(at, :number) { return none }
   var numerals: List<Text> = [title.keyword(at)]

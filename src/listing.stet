@@ -1,14 +1,17 @@
 // Turns one of a supplier's items into a listing.
+part proofs/listing
+
 import ./brands { Brands, Match }
 import ./categories { Category }
 import ./mentions { Mention }
-import ./price { Price }
+import ./price { Price, is_unit_price }
 import ./quantity { Quantity }
-import ./readings
+import ./readings { Readings }
+import ./stated
 import ./tidy
 import ./tokens { Span, Tokens }
 import ./units { Units }
-import ./verdict { Verdict }
+import ./verdict { Verdict, is_plausible_result, is_plausible_size }
 
 // Part of a title, and what it was taken for.
 pub data Number { text: Text, role: Text }
@@ -17,7 +20,77 @@ pub data Listing { title: Text, brand: Text?, numbers: List<Number>, verdict: Ve
 
 pub data Item { title: Str, category: Category, price: Price, reviewed: Quantity? = none }
 
+pub spec fn priced_by(made: Listing) -> Quantity? {
+  if made.verdict is :priced(priced) { priced.quantity } else { none }
+}
+
+spec fn is_sole_reading(quantity: Quantity, said: [Mention], category: Category) -> Bool {
+  every it in said { not stated.is_doubtful(it.meaning) }
+    and stated.new_counts(stated.counts(said), stated.sizes(said)).size <= 1
+    and stated.is_reading(quantity, said)
+    and every rival: Quantity {
+      if stated.is_reading(rival, said) and is_plausible_size(rival, category) {
+        rival.has_same_amount(quantity)
+      }
+    }
+}
+
+// With a bonus or a drained weight, two sizes can make one quantity, so those titles are left out.
+spec fn has_two_sizes(said: [Mention], category: Category) -> Bool {
+  stated.is_simple(said) and any first in said {
+    any second in said {
+      first.meaning is :amount(a) and second.meaning is :amount(b) and are_rivals(a, b, category)
+    }
+  }
+}
+
+spec fn are_rivals(a: Quantity, b: Quantity, category: Category) -> Bool {
+  a.unit is not :piece
+    and b.unit is not :piece
+    and not a.has_same_amount(b)
+    and is_plausible_size(a, category)
+    and is_plausible_size(b, category)
+}
+
 pub fn of(item: Item, brands: Brands, units: Units) -> Listing {
+  // A unit price is the item's own price over the quantity shown, and is flagged if implausible.
+  claim if result.verdict is :priced(priced) {
+    is_unit_price(priced.unit_price, item.price, priced.quantity)
+      and priced.flags.is_empty() == is_plausible_result(priced, item.category)
+  }
+
+  // A review sets that quantity.
+  claim if item.reviewed is some(answer) { priced_by(result) == answer }
+
+  // Without one, it's a reading of a title that has no doubtful number and no plausible rival.
+  spec said = brand_and_mentions(tokens.split(item.title, units), brands, item.category).1
+  claim if item.reviewed is none and priced_by(result) is some(quantity) {
+    is_sole_reading(quantity, said, item.category)
+  }
+
+  // A shopper never sees a price by one of two sizes that could each be right.
+  claim if item.reviewed is none and has_two_sizes(said, item.category) {
+    priced_by(result) is none
+  } by {
+    two_sizes_are_rivals(said, item.category, readings.of(said))
+  }
+
+  // Nor are diapers, or other goods that are sold by the piece, priced by a weight.
+  claim if item.reviewed is none and item.category is :known(:piece, _) {
+    priced_by(result)?.unit is none | some(:piece)
+  } by {
+    stated.only_pieces_are_read(said)
+  }
+
+  // A title with one amount is priced by it, whatever details it has.
+  claim every at, it in said {
+    if item.reviewed is none and it.meaning is :amount(amount) and stated.is_alone(said, at) {
+      priced_by(result) == amount
+    }
+  } by {
+    stated.lone_amount_is_read(said, at)
+  }
+
   title = tokens.split(item.title, units)
   (brand, found) = brand_and_mentions(title, brands, item.category)
   Listing {
@@ -33,6 +106,17 @@ fn brand_and_mentions(
   brands: Brands,
   category: Category,
 ) -> (Match?, List<Mention>) {
+  // A brand hides no quantity and no stray number but its own, and adds no quantity.
+  spec all = mentions.find(title, category is :known(:piece, _))
+  claim every it in all {
+    is_in_brand = result.0 is some(named)
+      and named.span.start <= it.span.start
+      and it.span.end <= named.span.end
+    result.1.has(it) or it.meaning is :detail(_) or (it.meaning is :unexplained and is_in_brand)
+  }
+
+  claim every it in result.1 { all.has(it) or it.meaning is :unexplained }
+
   found = mentions.find(title, category.is_by_piece())
   quantities = found.filter(it => it.meaning.is_quantity()).map(it => it.span)
   brand = brands.find(title, quantities) else return (none, found)

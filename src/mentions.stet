@@ -29,7 +29,7 @@ pub spec fn is_mentioned(at: Int, found: [Mention]) -> Bool {
 spec fn is_founded(mention: Mention, title: Tokens, is_by_piece: Bool) -> Bool {
   (not is_detail(title, mention.span.start) or not is_bought(mention.meaning))
     and (not is_stray_number(title, mention.span.start) or stated.is_doubtful(mention.meaning))
-    and not (is_by_piece and is_measured(mention.meaning))
+    and not (is_by_piece and stated.is_measured(mention.meaning))
 }
 
 spec fn is_detail(title: Tokens, at: Int) -> Bool { details.read(title, at) is not none }
@@ -40,14 +40,6 @@ spec fn is_stray_number(title: Tokens, at: Int) -> Bool {
 
 spec fn is_bought(meaning: Meaning) -> Bool {
   meaning is :amount(_) | :bare_unit(_) | :bonus(_) | :possible_bonus(_) | :drained(_)
-}
-
-spec fn is_measured(meaning: Meaning) -> Bool {
-  match meaning {
-    :amount(it) | :bare_unit(it) | :bonus(it) | :possible_bonus(it) => it.unit is not :piece
-    :drained(_) => true
-    else => false
-  }
 }
 
 // If a product `is_by_piece`, a weight or a volume is that of a baby, an egg or a bin.

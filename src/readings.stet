@@ -11,6 +11,7 @@ pub data Readings { candidates: List<Quantity> = [], is_unclear: Bool = false }
 // A none is a quantity that was out of range.
 fn Readings.add(edit self, candidate: Quantity?) {
   claim @is_unclear == (old @is_unclear or candidate is none)
+  claim (old @candidates).is_prefix_of(@candidates)
   claim every one: Quantity {
     @candidates.has(one) == ((old @candidates).has(one) or candidate == one)
   }
@@ -75,6 +76,14 @@ pub fn of(found: [Mention]) -> Readings {
   claim result.is_unclear or every reading: Quantity {
     result.candidates.has(reading) == stated.is_reading(reading, found)
   }
+
+  // None of those is left out for being too large to hold.
+  claim result.is_unclear
+    or stated.has_multiples(
+      result.candidates,
+      stated.sizes(found),
+      stated.new_counts(stated.counts(found), stated.sizes(found)),
+    )
 
   parts = parts_of(found)
   var readings = Readings { is_unclear: parts.is_unclear }
@@ -188,6 +197,7 @@ fn without_repeats(counts: [Quantity], sizes: [Quantity]) -> List<Quantity> {
 fn Readings.add_packs(edit self, sizes: [Quantity], counts: [Quantity]) {
   proved require @candidates.is_empty()
   claim if old @is_unclear or counts.size > 1 { @is_unclear }
+  claim @is_unclear or stated.has_multiples(@candidates, sizes, counts)
   claim if stated.needs_no_product(sizes, counts) { @is_unclear == old @is_unclear }
   claim @is_unclear or @candidates.is_empty() == (sizes.is_empty() and counts.is_empty())
   claim @is_unclear or every reading: Quantity {
@@ -224,6 +234,12 @@ fn Readings.add_packs(edit self, sizes: [Quantity], counts: [Quantity]) {
   spec before = self
   for done, size in sizes {
     invariant if before.is_unclear or done == 0 { @is_unclear == before.is_unclear }
+    invariant @is_unclear or every i in 0..done {
+      any one in @candidates {
+        stated.is_multiple(one, sizes[i], all.total.units / 1_000_000)
+      }
+    }
+
     invariant @is_unclear or every reading: Quantity {
       @candidates.has(reading)
         == (before.candidates.has(reading) or any i in 0..done {

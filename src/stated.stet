@@ -7,6 +7,14 @@ pub spec fn is_doubtful(meaning: Meaning) -> Bool {
   meaning is not :amount(_) | :bonus(_) | :drained(_) | :bare_unit(_) | :detail(_)
 }
 
+pub spec fn is_measured(meaning: Meaning) -> Bool {
+  match meaning {
+    :amount(it) | :bare_unit(it) | :bonus(it) | :possible_bonus(it) => it.unit is not :piece
+    :drained(_) => true
+    else => false
+  }
+}
+
 pub spec fn is_simple(found: [Mention]) -> Bool {
   every it in found { it.meaning is :amount(_) | :bare_unit(_) | :detail(_) }
 }
@@ -40,6 +48,13 @@ pub spec fn is_multiple(all: Quantity, one: Quantity, count: Int) -> Bool {
   all.unit == one.unit
     and all.total.units == one.total.units * count
     and all.pack_count == one.pack_count * count
+}
+
+pub spec fn has_multiples(readings: [Quantity], sized: [Quantity], counted: [Quantity]) -> Bool {
+  count = counted.first() else return true
+  every size in sized {
+    any all in readings { is_multiple(all, size, count.total.units / 1_000_000) }
+  }
 }
 
 // A count says nothing new if it's 1, or if it's how many packs a multipack already has.
@@ -103,4 +118,52 @@ pub spec fn drained_weights(found: [Mention]) -> [Quantity] {
 
 pub spec fn bare_units(found: [Mention]) -> [Quantity] {
   found.flat_map(it => if it.meaning is :bare_unit(one) { [one] } else { [] })
+}
+
+// Whether every mention but this one is a detail.
+pub spec fn is_alone(found: [Mention], at: Int) -> Bool {
+  every i, it in found { i == at or it.meaning is :detail(_) }
+}
+
+pub proof fn lone_amount_is_read(found: [Mention], at: Int) {
+  claim if found.get(at)?.meaning is some(:amount(amount)) and is_alone(found, at) {
+    needs_no_product(sizes(found), counts(found))
+      and is_reading(amount, found)
+      and every reading: Quantity { is_reading(reading, found) == (reading == amount) }
+  }
+
+  if is_alone(found, at) and found.get(at)?.meaning is some(:amount(amount)) {
+    lone_amount_is_listed(found, at, amount)
+  }
+}
+
+proof fn lone_amount_is_listed(found: [Mention], at: Int, amount: Quantity) {
+  require at >= 0, is_alone(found, at), at >= found.size or found[at].meaning == :amount(amount)
+
+  claim drained_weights(found).is_empty() and bare_units(found).is_empty()
+  claim amounts(found, amount.unit is not :piece).is_empty()
+  claim amounts(found, amount.unit is :piece) == if at < found.size { [amount] } else { [] }
+
+  if not found.is_empty() { lone_amount_is_listed(found[..found.size - 1], at, amount) }
+}
+
+pub proof fn sizes_are_listed(found: [Mention]) {
+  require is_simple(found)
+
+  claim drained_weights(found).is_empty()
+  claim every it in found {
+    if it.meaning is :amount(size) and size.unit is not :piece { amounts(found, false).has(size) }
+  }
+
+  if not found.is_empty() { sizes_are_listed(found[..found.size - 1]) }
+}
+
+pub proof fn only_pieces_are_read(found: [Mention]) {
+  require every it in found { not is_measured(it.meaning) }
+
+  claim drained_weights(found).is_empty() and amounts(found, false).is_empty()
+  claim every it in bare_units(found) { it.unit is :piece }
+  claim every it in counts(found) { it.unit is :piece }
+
+  if not found.is_empty() { only_pieces_are_read(found[..found.size - 1]) }
 }

@@ -19,14 +19,14 @@ pub type Verdict = priced(Priced) | needs_review(candidates: List<Quantity>) | n
 // "25 KG 5 ADET" would be priced as five bags of 5 kg.
 const max_total = 100_000
 
-spec fn is_plausible_size(quantity: Quantity, category: Category) -> Bool {
+pub spec fn is_plausible_size(quantity: Quantity, category: Category) -> Bool {
   limits = category.limits(quantity.unit)
   packs = if quantity.unit is :piece { 1 } else { quantity.pack_count }
   category.expects(quantity.unit)
     and limits.min_size.units * packs <= quantity.total.units <= limits.max_size.units * packs
 }
 
-spec fn is_plausible_result(priced: Priced, category: Category) -> Bool {
+pub spec fn is_plausible_result(priced: Priced, category: Category) -> Bool {
   limits = category.limits(priced.quantity.unit)
   is_plausible_size(priced.quantity, category)
     and priced.quantity.total <= 100_000

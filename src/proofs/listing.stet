@@ -1,0 +1,43 @@
+// Lemmas for the claims in listing.stet.
+part of listing
+
+// A count multiplies both sizes, which leaves them different, and their packs as plausible.
+proof fn two_sizes_are_rivals(said: [Mention], category: Category, all: Readings) {
+  require has_two_sizes(said, category), all == readings.of(said)
+
+  claim all.is_unclear or any a in all.candidates {
+    any b in all.candidates { are_rivals(a, b, category) }
+  }
+
+  stated.sizes_are_listed(said)
+  sizes = stated.sizes(said)
+  prove any a in sizes {
+    any b in sizes { are_rivals(a, b, category) }
+  }
+
+  if all.is_unclear { return }
+  a = sizes.first_where(it => any other in sizes { are_rivals(it, other, category) }) else return
+  b = sizes.first_where(it => are_rivals(a, it, category)) else return
+  if stated.new_counts(stated.counts(said), sizes).first() is some(counted) {
+    count = counted.total.units / 1_000_000
+    all_a = all.candidates.first_where(it => stated.is_multiple(it, a, count)) else return
+    all_b = all.candidates.first_where(it => stated.is_multiple(it, b, count)) else return
+    multiple_is_plausible(all_a, a, count, category)
+    multiple_is_plausible(all_b, b, count, category)
+    prove are_rivals(all_a, all_b, category)
+  } else {
+    prove all.candidates.has(a) and all.candidates.has(b)
+  }
+}
+
+proof fn multiple_is_plausible(all: Quantity, one: Quantity, count: Int, category: Category) {
+  require stated.is_multiple(all, one, count), one.unit is not :piece
+  require is_plausible_size(one, category)
+
+  claim is_plausible_size(all, category)
+
+  limits = category.limits(one.unit)
+  prove count >= 1
+  prove limits.min_size.units * one.pack_count * count <= one.total.units * count
+  prove one.total.units * count <= limits.max_size.units * one.pack_count * count
+}

@@ -20,7 +20,7 @@ pub data Listing { title: Text, brand: Text?, numbers: List<Number>, verdict: Ve
 
 pub data Item { title: Str, category: Category, price: Price, reviewed: Quantity? = none }
 
-pub spec fn priced_by(made: Listing) -> Quantity? {
+spec fn priced_by(made: Listing) -> Quantity? {
   if made.verdict is :priced(priced) { priced.quantity } else { none }
 }
 

@@ -9,7 +9,7 @@ import ./price { Lira, Price }
 import ./quantity { Amount, Measure, PackCount, Quantity }
 import ./reviews { Review }
 import ./units
-import ./verdict { Flag }
+import ./verdict { Flag, Priced }
 
 pub const max_greeting_size = 1024
 pub const max_line_size = 2 << 20
@@ -87,17 +87,48 @@ pub data ListingReply {
   numbers: List<listing.Number>,
 }
 
-pub fn listing_reply(id: Text?, made: Listing, reviewer: Text?) -> ListingReply {
-  // The reply has the verdict's unit price and flags, and no price that the verdict withheld.
-  claim match made.verdict {
-    :priced(priced) => {
-      result.unit_price == priced.unit_price
-        and result.flags == priced.flags
-        and result.status == if priced.flags.is_empty() { :priced } else { :flagged }
+// Whether a reply says just what a listing does, and so has no price that the verdict withheld.
+pub spec fn reports(reply: ListingReply, made: Listing) -> Bool {
+  reply.title == made.title
+    and reply.brand == made.brand
+    and reply.numbers == made.numbers
+    and match made.verdict {
+      :priced(priced) => reports_price(reply, priced) and reply.candidates is none
+      :needs_review(found) =>
+        reply.status is :needs_review and is_unpriced(reply) and offers(reply, found)
+      :no_quantity =>
+        reply.status is :no_quantity and is_unpriced(reply) and reply.candidates is none
     }
-    :needs_review(_) => result.unit_price is none and result.status is :needs_review
-    :no_quantity => result.unit_price is none and result.status is :no_quantity
-  }
+}
+
+spec fn reports_price(reply: ListingReply, priced: Priced) -> Bool {
+  reply.quantity is some(shown)
+    and shows(shown, priced.quantity)
+    and reply.unit_price == priced.unit_price
+    and (shown.unit, reply.per) is (:g, some("kg")) | (:ml, some("l")) | (:piece, some("piece"))
+    and reply.flags == priced.flags
+    and reply.status == if priced.flags.is_empty() { :priced } else { :flagged }
+}
+
+spec fn is_unpriced(reply: ListingReply) -> Bool {
+  reply.unit_price is none and reply.quantity is none and reply.per is none and reply.flags is none
+}
+
+spec fn offers(reply: ListingReply, candidates: [Quantity]) -> Bool {
+  reply.candidates is some(shown)
+    and shown.size == candidates.size
+    and every i, candidate in candidates { shows(shown[i], candidate) }
+}
+
+spec fn shows(shown: QuantityReply, quantity: Quantity) -> Bool {
+  shown.pack_count == quantity.pack_count
+    and shown.unit == quantity.unit
+    and json_number(quantity.total) is some(total)
+    and identical(shown.total, total)
+}
+
+pub fn listing_reply(id: Text?, made: Listing, reviewer: Text?) -> ListingReply {
+  claim reports(result, made) and result.id == id and result.reviewer == reviewer
 
   Listing { title, brand, numbers, .. } = made
   base = ListingReply { id, status: :no_quantity, title, brand, reviewer, numbers }
@@ -124,10 +155,15 @@ pub fn review_reply(review: Review) -> ReviewReply {
 }
 
 fn quantity_reply(quantity: Quantity) -> QuantityReply {
-  // As a Decimal, the total would be written with all six places.
-  total = json.RawJson.read_json(quantity.total.text().without_trailing_zeros())
-    else panic("a decimal is a JSON number")
+  claim shows(result, quantity)
+
+  total = json_number(quantity.total) else panic("a decimal is a JSON number")
   QuantityReply { pack_count: quantity.pack_count, total, unit: quantity.unit }
+}
+
+// As a Decimal, an amount would be written with all six places. Its digits are only tested.
+fn json_number(amount: Amount) -> json.RawJson? {
+  json.RawJson.read_json(amount.text().without_trailing_zeros())
 }
 
 pub fn error(code: ErrorCode, message: Str, id: Text? = none) -> Reply {

@@ -41,6 +41,28 @@ fn Session.run(edit self, request: Request) -> Reply {
 }
 
 fn Session.answer(self, request: ItemRequest) -> Reply {
+  // With both lists, the reply is the listing of this item, by this job's lists and this title's
+  // review. So all that listing.of claims holds of it.
+  claim if @brands is some(own_brands) and @units is some(own_units) {
+    any reviews.find(in_category, of_title) returned saved {
+      asked = listing.Item {
+        title: request.title,
+        category: @categories.for_item(request.category, request.title),
+        price: request.price,
+        reviewed: saved?.quantity,
+      }
+
+      in_category == request.category
+        and of_title == request.title
+        and result is :listing(reply)
+        and reply.id == request.id
+        and reply.reviewer == saved?.reviewer
+        and protocol.reports(reply, listing.of(asked, own_brands, own_units))
+    }
+  } else {
+    result is :error(problem) and problem.code is :missing_list and problem.id == request.id
+  }
+
   ItemRequest { id, title, category, price } = request
   known_brands = @brands else return protocol.error(:missing_list, "send the brands first", id)
   known_units = @units else return protocol.error(:missing_list, "send the units first", id)

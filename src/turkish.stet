@@ -1,9 +1,20 @@
 // Turkish text. It has two letters where English has one: İ goes with i, and I goes with ı.
+part proofs/turkish
+
 import unicode
+
+// For each I in a text, in order, whether it has a dot.
+pub spec fn dots(text: [u8]) -> [Bool] { utf8_chars(text).flat_map(code => dot_of(code)) }
+
+pub spec fn dot_of(code: Int) -> [Bool] {
+  if code == Int('İ') or code == Int('i') { return [true] }
+  if code == Int('I') or code == Int('ı') { [false] } else { [] }
+}
 
 pub fn lower_char(c: Char) -> Char {
   claim if c is 'İ' | 'i' { result == 'i' }
   claim if c is 'I' | 'ı' { result == 'ı' }
+  claim dot_of(Int(result)) == dot_of(Int(c)) by { nothing_else_lowers_to_i(c) }
 
   match c {
     'İ' => 'i'
@@ -15,6 +26,7 @@ pub fn lower_char(c: Char) -> Char {
 pub fn upper_char(c: Char) -> Char {
   claim if c is 'İ' | 'i' { result == 'İ' }
   claim if c is 'I' | 'ı' { result == 'I' }
+  claim dot_of(Int(result)) == dot_of(Int(c)) by { nothing_else_raises_to_i(c) }
 
   match c {
     'İ' | 'i' => 'İ'
@@ -24,18 +36,35 @@ pub fn upper_char(c: Char) -> Char {
 }
 
 pub fn lower(text: Str) -> Text {
+  claim dots(result) == dots(text)
+
   var lowered = ""
-  for c in text.chars { lowered.push_char(lower_char(c)) }
+  for c in text.chars {
+    invariant dots(lowered) + dots(_rest) == dots(text)
+
+    lowered.push_char(lower_char(c))
+  }
+
   lowered
 }
 
 pub fn capitalize(word: Str) -> Text {
+  claim dots(result) == dots(word)
+
   var capitalized = ""
   for c in word.chars {
-    capitalized.push_char(if capitalized.is_empty() { upper_char(c) } else { lower_char(c) })
+    invariant dots(capitalized) + dots(_rest) == dots(word)
+
+    push(edit capitalized, if capitalized.is_empty() { upper_char(c) } else { lower_char(c) })
   }
 
   capitalized
+}
+
+pub fn push(edit text: Text, c: Char) {
+  claim dots(text) == dots(old text) + dot_of(Int(c))
+
+  text.push_char(c)
 }
 
 // Drops invisible characters, leaves single spaces between words, and joins each letter to its

@@ -1,7 +1,7 @@
 // Splits a title into words, numbers, units and marks, even where they're run together.
 import unicode
 import ./lengths
-import ./turkish
+import ./turkish { dot_of, dots }
 import ./units { Unit, Units }
 
 // A `count_ending` is the 'LI of 6'LI, which means "pack of".
@@ -25,6 +25,13 @@ pub fn Span.overlaps(self, other: Span) -> Bool { @start < other.end and other.s
 
 // A title's tokens. Its methods take any position, so that a reader can look ahead and behind.
 pub type Tokens { pub readonly all: List<Token> }
+  claim signs_have_no_i(@all)
+
+pub spec fn signs_have_no_i(tokens: [Token]) -> Bool {
+  every token in tokens { token.kind is not :times or dots(token.text).is_empty() }
+}
+
+pub spec fn dots_in(tokens: [Token]) -> [Bool] { tokens.flat_map(token => dots(token.text)) }
 
 // This is empty beyond either end.
 pub fn Tokens.keyword(self, at: Int) -> Str {
@@ -66,32 +73,53 @@ pub fn Tokens.text(self, span: Span) -> Text {
 }
 
 pub fn split(title: Str, units: Units) -> Tokens {
+  claim dots_in(result.all) == dots(turkish.clean(title))
+
   runs = runs_of(turkish.clean(title))
   var tokens = List<Token>()
   for at, run in runs {
-    next = runs.get(at + 1)
-    is_before_number = next?.kind is some(:number) or next?.text == "("
-    is_after_number = tokens.last()?.kind is some(:number)
-    is_sign = run.keyword is "x" | "×" | "*" and not is_clothing_size(runs[at + 1..])
-    if is_sign and (is_before_number or is_after_number) {
-      tokens.push(Token { ..run, kind: :times })
-    } else if run.kind is :word {
-      if is_before_number {
-        push_word_before_number(edit tokens, run, units)
-      } else {
-        push_word(edit tokens, run, units)
-      }
-    } else if run.kind is :number and not run.is_spaced and ends_in_lone_letter(tokens) {
-      letter = tokens.remove(tokens.size - 1)  // A code such as B12 or A4 is one word.
-      tokens.push(Token(:word, letter.text + run.text, letter.is_spaced))
-    } else if run.text == "." and not run.is_spaced and tokens.last()?.kind is some(:unit(_)) {
-      tokens[tokens.size - 1].text.add(".")  // The dot of GR. is part of the unit.
-    } else {
-      tokens.push(run)
-    }
+    invariant dots_in(tokens) == dots_in(runs[..at]) and signs_have_no_i(tokens)
+
+    push_run(edit tokens, run, runs[at + 1..], units)
   }
 
   Tokens { all: tokens }
+}
+
+// Whether `now` has the I's of `before`, and then those of the run.
+spec fn has_added(now: [Token], before: [Token], run: Token) -> Bool {
+  dots_in(now) == dots_in(before) + dots(run.text)
+    and (signs_have_no_i(now) or not signs_have_no_i(before))
+}
+
+fn push_run(edit tokens: List<Token>, run: Token, rest: [Token], units: Units) {
+  proved require run.kind is not :times
+
+  claim has_added(tokens, old tokens, run)
+
+  next = rest.first()
+  is_before_number = next?.kind is some(:number) or next?.text == "("
+  is_after_number = tokens.last()?.kind is some(:number)
+  is_sign = run.text is "X" | "x" | "×" | "*" and not is_clothing_size(rest)
+  if is_sign and (is_before_number or is_after_number) {
+    tokens.push(Token { ..run, kind: :times })
+  } else if run.kind is :word {
+    if is_before_number {
+      push_word_before_number(edit tokens, run, units)
+    } else {
+      push_word(edit tokens, run, units)
+    }
+  } else if run.kind is :number and not run.is_spaced and ends_in_lone_letter(tokens) {
+    letter = tokens.remove(tokens.size - 1)  // A code such as B12 or A4 is one word.
+    proof turkish.dots_join(letter.text, run.text)
+    tokens.push(Token(:word, letter.text + run.text, letter.is_spaced))
+  } else if run.text == "." and not run.is_spaced and tokens.last()?.kind is some(:unit(_)) {
+    var unit = tokens.remove(tokens.size - 1)
+    turkish.add(edit unit.text, run.text)  // The dot of GR. is part of the unit.
+    tokens.push(unit)
+  } else {
+    tokens.push(run)
+  }
 }
 
 // Whether the runs after an X make it the size X-LARGE.
@@ -105,13 +133,17 @@ fn ends_in_lone_letter(tokens: [Token]) -> Bool {
 
 // The X of 200MLX6 or 15MX2 is a times sign, but not that of MAX 6 or MX 3.
 fn push_word_before_number(edit tokens: List<Token>, word: Token, units: Units) {
-  if word.keyword.ends_with("x") {
+  claim has_added(tokens, old tokens, word)
+
+  sign = word.text.last_bytes(1)
+  if sign is "X" | "x" {
+    proof turkish.dots_cut(word.text, word.text.size - 1)
     stem = Token(:word, word.text[..word.text.size - 1], word.is_spaced)
     is_length = lengths.is_unit(stem.keyword)
       and (tokens.last()?.kind is some(:number) or tokens.last()?.text == ")")
     if is_length or is_count_ending(stem) or units.find(stem.text) is not none {
       push_word(edit tokens, stem, units)
-      return tokens.push(Token(:times, word.text.last_bytes(1), false))
+      return tokens.push(Token(:times, sign, false))
     }
   }
 
@@ -119,10 +151,13 @@ fn push_word_before_number(edit tokens: List<Token>, word: Token, units: Units) 
 }
 
 fn push_word(edit tokens: List<Token>, word: Token, units: Units) {
+  claim has_added(tokens, old tokens, word)
+
   if is_count_ending(word) {
     joiners = if tokens.last()?.text is some("'" | "\"" | "." | "-" | ",") { 1 } else { 0 }
     if tokens.get(tokens.size - joiners - 1)?.kind is some(:number) {
       tokens.truncate(tokens.size - joiners)
+      proof turkish.dots_join("'", word.text)
       return tokens.push(Token(:count_ending, "'{word.text}", false))
     }
   }
@@ -137,22 +172,43 @@ fn is_count_ending(word: Token) -> Bool { word.keyword is "li" | "lu" }
 
 // Splits clean text into runs of letters, runs of digits and single marks.
 fn runs_of(text: Str) -> List<Token> {
+  claim dots_in(result) == dots(text)
+  claim every run in result { run.kind is not :times }
+
+  proof turkish.dots_of_words(text)
   var runs = List<Token>()
   for chunk in text.words() {
-    chars = chunk.char_list()
-    var run = "", is_spaced = true
-    for at, c in chars {
-      kind = kind_at(chars, at)
-      run.push_char(if c is '’' | '‘' | '`' | '´' { '\'' } else { c })
-      if kind is :mark or at + 1 == chars.size or kind_at(chars, at + 1) != kind {
-        runs.push(Token(kind, run, is_spaced))
-        run.clear()
-        is_spaced = false
-      }
-    }
+    invariant dots_in(runs) + _rest.remaining().flat_map(word => dots(word)) == dots(text)
+    invariant every run in runs { run.kind is not :times }
+
+    push_runs_of(edit runs, chunk)
   }
 
   runs
+}
+
+fn push_runs_of(edit runs: List<Token>, chunk: Str) {
+  proved require every it in runs { it.kind is not :times }
+
+  claim dots_in(runs) == dots_in(old runs) + dots(chunk)
+  claim every it in runs { it.kind is not :times }
+
+  chars = chunk.char_list()
+  var run = "", is_spaced = true
+  for at, c in chars {
+    invariant dots_in(runs) + dots(run)
+      == dots_in(old runs) + utf8_chars(chunk)[..at].flat_map(code => dot_of(code))
+    invariant at < chars.size or run.is_empty()
+    invariant every it in runs { it.kind is not :times }
+
+    kind = kind_at(chars, at)
+    turkish.push(edit run, if c is '’' | '‘' | '`' | '´' { '\'' } else { c })
+    if kind is :mark or at + 1 == chars.size or kind_at(chars, at + 1) != kind {
+      runs.push(Token(kind, run, is_spaced))
+      run.clear()
+      is_spaced = false
+    }
+  }
 }
 
 fn kind_at(chars: [Char], at: Int) -> Kind {

@@ -61,10 +61,19 @@ pub fn capitalize(word: Str) -> Text {
   capitalized
 }
 
+// These two are Text's own `push_char` and `add`, with claims about the dots.
+
 pub fn push(edit text: Text, c: Char) {
   claim dots(text) == dots(old text) + dot_of(Int(c))
 
   text.push_char(c)
+}
+
+pub fn add(edit text: Text, more: Str) {
+  claim dots(text) == dots(old text) + dots(more)
+
+  proof dots_join(text, more)
+  text.add(more)
 }
 
 // Drops invisible characters, leaves single spaces between words, and joins each letter to its

@@ -10,6 +10,7 @@ import ./readings { Readings }
 import ./stated
 import ./tidy
 import ./tokens { Span, Tokens }
+import ./turkish
 import ./units { Units }
 import ./verdict { Verdict, is_plausible_result, is_plausible_size }
 
@@ -89,6 +90,13 @@ pub fn of(item: Item, brands: Brands, units: Units) -> Listing {
     }
   } by {
     stated.lone_amount_is_read(said, at)
+  }
+
+  // The tidy title has the supplier's I's, each with or without its dot, unless a list respells
+  // one.
+  spec words = tokens.split(item.title, units)
+  claim if tidy.lists_agree(words, brand_and_mentions(words, brands, item.category).0) {
+    turkish.dots(result.title) == turkish.dots(turkish.clean(item.title))
   }
 
   title = tokens.split(item.title, units)

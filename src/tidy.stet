@@ -1,12 +1,47 @@
 // Rewrites a title for shoppers. It keeps every word and number, in the supplier's order.
 import ./brands
-import ./mentions { Mention }
-import ./tokens { Tokens }
-import ./turkish
+import ./mentions { Mention, is_mentioned }
+import ./tokens { Tokens, dots_in }
+import ./turkish { dots }
+
+// The dots of the first `count` tokens. They're the supplier's, except in the brand and in the
+// units of a mention, which the job's lists spell.
+spec fn wanted_dots(title: Tokens, brand: brands.Match?, found: [Mention], count: Int) -> [Bool] {
+  decreases count
+
+  at = count - 1
+  token = title.all.get(at) else return []
+  earlier = wanted_dots(title, brand, found, at)
+  if brand is some(it) and it.span.start <= at < it.span.end {
+    return if at == it.span.start { earlier + dots(it.name) } else { earlier }
+  }
+
+  if token.kind is :unit(unit) and is_mentioned(at, found) { return earlier + dots(unit.symbol) }
+  earlier + dots(token.text)
+}
+
+// Whether the lists spell the brand and units with the title's own I's, unlike LIPTON or KİLO.
+pub spec fn lists_agree(title: Tokens, brand: brands.Match?) -> Bool {
+  units_agree = every token in title.all {
+    if token.kind is :unit(unit) { dots(unit.symbol) == dots(token.text) }
+  }
+
+  it = brand else return units_agree
+  units_agree
+    and 0 <= it.span.start < it.span.end <= title.all.size
+    and dots(it.name) == dots_in(title.all[it.span.start..it.span.end])
+}
 
 pub fn rewrite(title: Tokens, brand: brands.Match?, found: [Mention]) -> Text {
+  claim dots(result) == wanted_dots(title, brand, found, title.all.size)
+  claim if lists_agree(title, brand) { dots(result) == dots_in(title.all) } by {
+    suppliers_dots_are_wanted(title, brand, found, title.all.size)
+  }
+
   var tidied = "", is_after_break = false
   for at, token in title.all {
+    invariant dots(tidied) == wanted_dots(title, brand, found, at)
+
     if brand is some(it) and it.span.has(at) {
       if at == it.span.start {
         append(edit tidied, it.name, token.is_spaced or is_after_break)
@@ -27,7 +62,7 @@ pub fn rewrite(title: Tokens, brand: brands.Match?, found: [Mention]) -> Text {
         begins_quantity = mention is some(it) and it.span.start == at and it.meaning.is_quantity()
         append(edit tidied, token.text, is_set_apart or (begins_quantity and is_after_text))
       }
-      :count_ending => tidied.add(turkish.lower(token.text))
+      :count_ending => turkish.add(edit tidied, turkish.lower(token.text))
       :times => append(edit tidied, "x", is_set_apart or is_after_text)
       :mark => append(edit tidied, token.text, is_set_apart or title.has_kind(at - 1, :times))
     }
@@ -39,13 +74,19 @@ pub fn rewrite(title: Tokens, brand: brands.Match?, found: [Mention]) -> Text {
 }
 
 fn append(edit tidied: Text, text: Str, is_spaced: Bool) {
-  if is_spaced and not tidied.is_empty() { tidied.add(" ") }
-  tidied.add(text)
+  claim dots(tidied) == dots(old tidied) + dots(text)
+
+  if is_spaced and not tidied.is_empty() { turkish.push(edit tidied, ' ') }
+  turkish.add(edit tidied, text)
 }
 
 const vowels = ascii_set("aeiou")
 
 fn recased(title: Tokens, at: Int) -> Text {
+  require 0 <= at < title.all.size
+
+  claim dots(result) == dots(title.all[at].text)
+
   word = title.all[at]
   is_acronym = word.keyword.find_in(vowels) is none or word.keyword is "uht" | "aa" | "aaa" | "led"
   if is_acronym { return word.text }
@@ -56,4 +97,25 @@ fn recased(title: Tokens, at: Int) -> Text {
   }
 
   turkish.capitalize(word.text)
+}
+
+proof fn suppliers_dots_are_wanted(
+  title: Tokens,
+  brand: brands.Match?,
+  found: [Mention],
+  count: Int,
+) {
+  require lists_agree(title, brand), 0 <= count <= title.all.size
+  decreases count
+
+  // The whole brand is written at its first token.
+  spec reach = if brand is some(it) and it.span.start < count < it.span.end {
+    it.span.end
+  } else {
+    count
+  }
+
+  claim wanted_dots(title, brand, found, count) == dots_in(title.all[..reach])
+
+  if count > 0 { suppliers_dots_are_wanted(title, brand, found, count - 1) }
 }

@@ -17,3 +17,21 @@ test "every letter of the alphabet has its own capital" {
   expect upper_char(small) == capital and upper_char(capital) == capital
   expect lower_char(capital) == small and lower_char(small) == small
 }
+
+// Each way to type an I, and what may come between two, with what cleaning has to leave of it.
+table Typed        | raw: Str           | cleaned: Str {
+  capital          | "I"                | "I"
+  dotted_capital   | "İ"                | "İ"
+  small            | "ı"                | "ı"
+  dotted_small     | "i"                | "i"
+  separate_dot     | "I\u{307}"         | "İ"
+  distant_dot      | "I\u{200b}\u{307}" | "İ"
+  second_dot       | "i\u{307}"         | "i"
+  separate_cedilla | "S\u{327}"         | "Ş"
+  soft_hyphen      | "\u{ad}"           | ""
+  spaces           | "A\u{a0}\tA"       | "A A"
+}
+
+test "cleaning keeps the dot of an I, however it was typed" (letters: List<Typed>) {
+  expect clean(letters.map(it => it.raw).join("")) == letters.map(it => it.cleaned).join("")
+}

@@ -20,3 +20,11 @@ expect Categories([Entry { name: "Un", unit: :g, min_size: 9, max_size: 8 }]) fa
 expect Categories([Entry { name: "Un", unit: :g }, Entry { name: "UN", unit: :g }]) fails BadList {
   ..,
 }
+
+test "any other category has the limits that README.md gives" {
+  by_weight = Limits { min_size: 0.1, max_size: 50_000, min_unit_price: 1, max_unit_price: 100_000 }
+  expect Category.unknown.limits(:g) == by_weight
+  expect Category.unknown.limits(:ml) == Limits { ..by_weight, min_size: 1, max_size: 25_000 }
+  expect Category.unknown.limits(:piece)
+    == Limits { min_size: 1, max_size: 2000, min_unit_price: 0.01, max_unit_price: 10_000 }
+}

@@ -549,6 +549,20 @@ test "a pack's size is flagged just outside its category's built-in sizes" {
   }
 }
 
+test "a count is flagged just above its category's built-in largest" {
+  (category, most) = each(
+    ("Yumurta", 200),
+    ("Tuvalet Kağıdı", 200),
+    ("Kağıt Havlu", 200),
+    ("Çöp Torbası", 200),
+    ("Bebek Bezi", 500),
+    ("Diğer", 2000),
+  )
+  expect not outcome("1 ADET", category).contains("size_too")
+  expect not outcome("{most} ADET", category).contains("size_too")
+  expect outcome("{most + 1} ADET", category).contains("size_too_large")
+}
+
 const fragments: List<Text> = [
   "0", "1", "2", "6", "500", "1,5", "1.000", "999999999", "0,000001", "½", "G", "KG", "MG", "ML",
   "L", "ADET", "RULO", "'LI", "Lİ", "X", "*", "+", "+", "-", "/", "(", ")", "%", ".", "'", "!",

@@ -125,6 +125,102 @@ test "jobs that run at once each use their own lists" {
   })
 }
 
+test "jobs that run at once each use their own units and limits" {
+  with_server(() => {
+    replies = simulate(
+      only: [],
+      () => tasks.map([(250, 500), (1000, 50)], ((bottle, max_price)) => {
+        job = "job {bottle}"
+        begin_job(job)
+        unit = `{"op":"units","units":[{"symbol":"ŞİŞE","unit":"ml","amount":`
+        limit = `{"op":"categories","categories":[{"name":"Kola","unit":"ml","max_unit_price":`
+        expect send(job, unit + "{bottle}}]}") == ok
+        expect send(job, limit + "{max_price}}]}") == ok
+        send(job, item("KOLA 1 ŞİŞE"))
+      }),
+    )
+
+    expect replies[0].contains(`"unit_price":400.00,"per":"l","flags":[]`)
+    expect replies[1].contains(`"unit_price":100.00,"per":"l","flags":["unit_price_too_high"]`)
+  })
+}
+
+test "each of a job's limits flags a result just past it" {
+  with_server(() => {
+    begin_job("job")
+    limits = `{"op":"categories","categories":[{"name":"KOLA","unit":"ml",`
+      + `"min_size":200,"max_size":2000,"min_unit_price":10,"max_unit_price":90}]}`
+    expect send("job", limits) == ok
+    for (title, price, flags) in [
+      ("200 ML", "18", ""),
+      ("2 L", "20", ""),
+      ("199 ML", "10", `"size_too_small"`),
+      ("2001 ML", "100", `"size_too_large"`),
+      ("1 L", "9.99", `"unit_price_too_low"`),
+      ("1 L", "90.01", `"unit_price_too_high"`),
+    ] {
+      expect send("job", item(title, price)).contains("\"flags\":[{flags}]")
+    }
+  })
+}
+
+test "a title with no amount gets a listing with no price" {
+  with_server(() => {
+    begin_job("job")
+    expect send("job", item("KOLA"))
+      == `{"type":"listing","id":"7","status":"no_quantity","title":"Kola","numbers":[]}`
+  })
+}
+
+// Items whose reviews a careless key would mix up.
+table Product | category: Str | title: Str {
+  plain       | "Su"          | "SIRMA 4'LÜ 1,5 L"
+  dotted      | "Su"          | "SİRMA 4'LÜ 1,5 L"
+  no_comma    | "Su"          | "SIRMA 4'LÜ 15 L"
+  refiled     | "Soda"        | "SIRMA 4'LÜ 1,5 L"
+  shifted     | "Su Sırma"    | "4'LÜ 1,5 L"
+}
+
+type Action = review(Product) | forget(Product) | power_cut
+type Actions = List<Action> where it.size <= 8
+
+test "the server agrees with a plain map of reviews" (actions: Actions) {
+  with_server(() => {
+    begin_job("job")
+    var job = "job", totals = Map<Product, Int>()
+    for at, action in actions {
+      match action {
+        :review(it) | :forget(it) => {
+          op = if action is :review(_) {
+            totals[it] = 101 + at
+            `{"op":"review","unit":"ml","total":` + "{101 + at}"
+          } else {
+            _ = totals.swap_remove(it)
+            `{"op":"forget_review"`
+          }
+
+          request = "{op},\"category\":\"{it.category}\",\"title\":\"{it.title}\"}"
+          expect send(job, request).starts_with(`{"type":"ok"`)
+        }
+        :power_cut => {
+          power_loss()
+          start([])
+          job = "job {at}"
+          begin_job(job)
+        }
+      }
+
+      for it in Product.all {
+        reply = send(job, item(it.title, category: it.category))
+        expect match totals.get(it) {
+          some(total) => reply.contains(`"quantity":{"pack_count":1,"total":` + "{total},")
+          none => is_held(reply)
+        }
+      }
+    }
+  })
+}
+
 test "whatever fails, a confirmed review is kept" {
   with_server(() => {
     sign_in("a")

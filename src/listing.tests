@@ -320,6 +320,19 @@ test "a measurement before or after a count doesn't change it" (count: Count) {
   }
 }
 
+test "a stray number holds any title, wherever it stands" (stray: Count, count: Count) {
+  parts: List<Text> = [
+    sim.one_of(["PINAR", "7UP", "EGE 35"]),
+    sim.one_of(["SODA", "%3,5 YAĞLI", "7-14 KG", "55X60 CM"]),
+    sim.one_of(["200 ML", "{count}X80 G", "(KG)", "1 KG + 100 G", any_count(count).0]),
+  ]
+  expect outcome(parts.join(" ")).contains(" at ")
+  for at in 0..=parts.size {
+    title = "{parts[..at].join(" ")} {stray} {parts[at..].join(" ")}"
+    expect (title, outcome(title)) == (title, "review")
+  }
+}
+
 const lettered_sizes: List<Text> = [
   "XS", "S", "M", "L", "XL", "XXL", "SMALL", "MEDIUM", "LARGE", "KÜÇÜK", "ORTA", "BÜYÜK", "BUYUK",
   "Medium", "XXS", "XXXL", "X-LARGE", "XLARGE", "S/M", "(M)", "L.",

@@ -1,3 +1,4 @@
+import sim
 import ./samples { quantity_text, sample_units }
 
 fn shown(text: Str) -> Text {
@@ -40,3 +41,19 @@ expect shown(each("0X200 ML", "2 KG X 3 L", "2X500+100 G", "4+50'Lİ")) == "unre
 
 expect shown(each("0,0001 MG", "1,0000001 G", "99999999999999999999 G", "99999X99999X99999 G"))
   == "unreadable"
+
+type Hundredths = Int where 1 <= it <= 99_999
+type Packs = Int where 1 <= it <= 48
+
+fn numeral(number: Hundredths) -> Text {
+  "{number / 100}{sim.one_of([",", "."])}{(number % 100).zero_pad(2)}"
+}
+
+test "a phrase's total is what whole numbers give" (a: Hundredths, b: Hundredths, packs: Packs) {
+  for (unit, thousandths) in [("MG", 1), ("G", 1000), ("CL", 10_000), ("KG", 1_000_000)] {
+    text = "{packs}X({numeral(max(a, b))}+{numeral(min(a, b))}) {unit}"
+    some(:quantity(found)) =
+      read(tokens.split(text, sample_units()), 0)?.value else panic("{text} wasn't read")
+    expect (text, found.total.units) == (text, packs * (a + b) * thousandths * 10)
+  }
+}

@@ -88,3 +88,9 @@ test "strained yogurt and honey have no drained weight" {
   expect shown(each("KAYMAK 200 G BAL SÜZME 150 G", "KAYMAK 200 G 150 G SÜZME BAL"))
     == "200 g or 150 g"
 }
+
+test "a second net weight, or an amount that can't be exact, makes the title unclear" {
+  expect shown("TURŞU 700 G 680 G SÜZME 400 G") == "unclear: 700 g or 680 g or 400 g"
+  expect shown("CİPS 100 G %{each("0", "0,0000001")} BEDAVA") == "unclear: 100 g"
+  expect shown("UN 1000000 KG + 1 G") == "unclear: 1000000000 g"
+}

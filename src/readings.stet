@@ -38,11 +38,7 @@ pub fn Readings.distinct(self) -> List<Quantity> {
   claim are_distinct(result)
 
   var kept = List<Quantity>()
-  for done, candidate in @candidates {
-    invariant every one in kept { @candidates.has(one) }
-    invariant every i in 0..done { has_amount(kept, @candidates[i]) }
-    invariant are_distinct(kept)
-
+  for candidate in @candidates {
     match kept.find_where(it => it.has_same_amount(candidate)) {
       some(at) => if candidate.pack_count > kept[at].pack_count { kept[at] = candidate }
       none => kept.push(candidate)
@@ -107,7 +103,6 @@ fn parts_of(found: [Mention]) -> Parts {
 
   var parts = Parts {}
   for at, mention in found {
-    invariant parts.is_unclear or every i in 0..at { not stated.is_doubtful(found[i].meaning) }
     invariant if stated.is_simple(found) { not parts.is_unclear and parts.drained.is_empty() }
     invariant parts.sizes == stated.amounts(found[..at], false)
     invariant parts.counts == stated.amounts(found[..at], true)

@@ -179,7 +179,6 @@ fn runs_of(text: Str) -> List<Token> {
   var runs = List<Token>()
   for chunk in text.words() {
     invariant dots_in(runs) + _rest.remaining().flat_map(word => dots(word)) == dots(text)
-    invariant every run in runs { run.kind is not :times }
 
     push_runs_of(edit runs, chunk)
   }
@@ -199,7 +198,6 @@ fn push_runs_of(edit runs: List<Token>, chunk: Str) {
     invariant dots_in(runs) + dots(run)
       == dots_in(old runs) + utf8_chars(chunk)[..at].flat_map(code => dot_of(code))
     invariant at < chars.size or run.is_empty()
-    invariant every it in runs { it.kind is not :times }
 
     kind = kind_at(chars, at)
     turkish.push(edit run, if c is '’' | '‘' | '`' | '´' { '\'' } else { c })

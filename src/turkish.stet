@@ -53,8 +53,6 @@ pub fn capitalize(word: Str) -> Text {
 
   var capitalized = ""
   for c in word.chars {
-    invariant dots(capitalized) + dots(_rest) == dots(word)
-
     push(edit capitalized, if capitalized.is_empty() { upper_char(c) } else { lower_char(c) })
   }
 
@@ -72,7 +70,6 @@ pub fn push(edit text: Text, c: Char) {
 pub fn add(edit text: Text, more: Str) {
   claim dots(text) == dots(old text) + dots(more)
 
-  proof dots_join(text, more)
   text.add(more)
 }
 

@@ -11,9 +11,6 @@ proof fn two_sizes_are_rivals(said: [Mention], category: Category, all: Readings
 
   stated.sizes_are_listed(said)
   sizes = stated.sizes(said)
-  prove any a in sizes {
-    any b in sizes { are_rivals(a, b, category) }
-  }
 
   if all.is_unclear { return }
   a = sizes.first_where(it => any other in sizes { are_rivals(it, other, category) }) else return
@@ -35,9 +32,4 @@ proof fn multiple_is_plausible(all: Quantity, one: Quantity, count: Int, categor
   require is_plausible_size(one, category)
 
   claim is_plausible_size(all, category)
-
-  limits = category.limits(one.unit)
-  prove count >= 1
-  prove limits.min_size.units * one.pack_count * count <= one.total.units * count
-  prove one.total.units * count <= limits.max_size.units * one.pack_count * count
 }

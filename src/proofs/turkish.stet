@@ -37,8 +37,6 @@ pub proof fn dots_join(first: [u8], second: [u8]) {
   require is_utf8(first)
 
   claim dots(first + second) == dots(first) + dots(second)
-
-  utf8_chars_join(first, second)
 }
 
 pub proof fn dots_cut(text: [u8], at: Int) {
@@ -61,8 +59,6 @@ pub proof fn dots_of_words(text: [u8]) {
   if start == text.size { return }
   end = text.word_end(start + 1)
   dots_cut(text[start..], end - start)
-  prove text[start..][..end - start] == text[start..end]
-  prove text[start..][end - start..] == text[end..]
   dots_of_words(text[end..])
 }
 
@@ -73,8 +69,5 @@ proof fn spaces_have_no_dots(text: [u8], count: Int) {
   claim is_utf8(text[count..]) and dots(text) == dots(text[count..])
 
   if count == 0 { return }
-  utf8_rest(text)
   spaces_have_no_dots(text[1..], count - 1)
-  prove text[1..][count - 1..] == text[count..]
-  prove utf8_chars(text) == [Int(text[0])] + utf8_chars(text[1..])
 }

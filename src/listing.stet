@@ -125,6 +125,10 @@ fn brand_and_mentions(
 
   claim every it in result.1 { all.has(it) or it.meaning is :unexplained }
 
+  // Their order matters too, since a bonus adds to the amount before it.
+  claim result.1.filter(it => it.meaning.is_quantity())
+    == all.filter(it => it.meaning.is_quantity())
+
   found = mentions.find(title, category.is_by_piece())
   quantities = found.filter(it => it.meaning.is_quantity()).map(it => it.span)
   brand = brands.find(title, quantities) else return (none, found)

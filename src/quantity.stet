@@ -97,6 +97,11 @@ pub fn Quantity.plus(self, bonus: Quantity) -> Quantity? {
     @total + bonus.total > 1_000_000_000 or @pack_count + bonus.pack_count > 1_000_000_000
   }
 
+  claim if result is some(all) {
+    is_whole_packs = bonus.total.units * @pack_count == @total.units * bonus.pack_count
+    all.pack_count == @pack_count + if is_whole_packs { bonus.pack_count } else { 0 }
+  }
+
   more_packs = if @has_same_pack_size(bonus) { bonus.pack_count } else { 0 }
   Quantity {
     pack_count: try PackCount.of(@pack_count + more_packs),

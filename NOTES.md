@@ -6,6 +6,11 @@
   or more digits for review. Any other is a count, even the 3 of a 2 M X 3 tarpaulin.
 - **Should a job's category that gives no sizes keep the built-in ones?** It doesn't: an entry
   replaces the whole built-in one, so Süt sent with only price limits allows 1 ml, and not 60.
+- **Is a count that equals a multipack's a repeat?** We say so, as in 6X200 ML 6'LI. So 2X160 G
+  2 PAKET is priced as 320 g, though it could be 640 g, and 2X160 G 3 PAKET is held.
+- **Can we assume that a diaper's title or category says what it is?** Rule 4 relies on that. Under
+  Bebek, PRİMA 11 KG and PRİMA MAX 15 KG look like net weights, and PRİMA 7-14 (KG) like KARİDES
+  16-20 (KG), so they're priced by weight. Likewise 3 G YAĞ is a size, as 500 G YAĞ is.
 
 ## Rules that must always hold
 1. A title with two plausible quantities gets no unit price until someone reviews it.
@@ -46,8 +51,7 @@
 - BEDEN after a lettered size (XXS to XXXL, XSMALL to XLARGE, KÜÇÜK, ORTA, BÜYÜK) labels no number.
   So M BEDEN 2X30 ADET is 60 pieces, and nothing explains the 38 of M BEDEN 38.
 - In goods that are sold by the piece, no weight or volume is a quantity. Diapers and bin bags are
-  known by their names (BEZİ, ÇÖP TORBASI) in any category. If neither the title nor the category
-  says so, as with PRİMA 11 KG under Bebek, the server can't tell, and takes the weight as written.
+  known by their names (BEZİ, BEZLERİ, ÇÖP TORBASI) in any category.
 - The pack count of 30'LU eggs is 30, and that of 3X56 ADET is 3.
 - Brands, units, categories and reviews match whatever their case, but I and İ differ. So LIPTON
   matches Lipton only as an alias, and a foreign word such as LIGHT becomes Lıght. Only the server's

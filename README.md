@@ -90,21 +90,45 @@ An entry in the job's `categories` replaces the whole built-in one, and a limit 
 is that of "any other".
 
 ## What's proved, and what's tested
+A title is split into words, its numbers are given roles (size, count, bonus, detail and so on), the
+roles give its readings, and those give the reply. The proofs cover the way from the roles to the
+reply's fields, for any call that doesn't panic. Giving each number its role is mostly only tested.
+
 Proved:
-- A unit price is the kuruş nearest to the exact price divided by the amount, with a tie going up.
-- An unreviewed title isn't priced if two of the readings found in it are plausible, or if it was
-  found to be unclear. A clear title with one reading is priced, and a reviewed one is priced by the
-  reviewer's quantity. Finding the readings, and the review, is only tested.
-- A result is flagged exactly when it's outside its category's unit or limits, has a unit price of
-  0, or is over 100 kg, 100 liters or 100,000 pieces. Looking up those limits is only tested.
-- Changing a letter's case keeps İ with i, and I with ı. That a whole title does is only tested.
+- **Rival quantities.** An unreviewed title is priced only by a reading that its roles allow, and only
+  if no other amount that they allow is plausible. src/stated.stet defines those readings. So a title
+  that gives two different plausible sizes, and no bonus or drained weight, isn't priced.
+- **Stray numbers.** Every number is within some phrase, detail or other part that gets a role. A
+  phrase that reads as neither a quantity nor a detail keeps an unreviewed title from being priced,
+  unless it lies within the brand. Where each part and the brand end is only tested.
+- **Titles do get priced.** One with a single amount, and otherwise only details, is priced by that
+  amount. A reviewed one is priced by the reviewer's quantity. Looking up the review is only tested.
+- **Exact arithmetic.** A unit price is the kuruş nearest to the item's price divided by the amount,
+  with a tie going up. Multiplying or dividing an amount, or adding a bonus or a percentage, gives
+  the exact answer or none. Reading a phrase's digits, and combining them so, is only tested.
+- **Details.** What's recognized as a fat content, a size or a range such as 7-14 KG gives no amount.
+  Unreviewed goods that are sold by the piece are never priced by a weight or a volume. Recognizing
+  the details, and such goods, is only tested.
+- **Flags.** A result is flagged exactly when it's outside its category's unit or limits, has a unit
+  price of 0, or is over 100 kg, 100 liters or 100,000 pieces. Looking up those limits is only tested.
+- **The dots of I.** Changing the case of a letter or a word keeps İ with i and I with ı, and turns no
+  other letter into one. A tidy title has the supplier's I's in order, each dotted as it was, except
+  that the brand and the units have those of the job's lists. The first step, which drops invisible
+  characters and joins a separately typed dot to its I, is only tested.
+- **The reply.** A job that has sent both lists gets, for an item, the listing made from that item and
+  that job's lists. The reply has its id, title, brand, status, quantity, unit price, `per` and flags,
+  or else no price and one candidate for each amount found. Writing a total's digits is only tested.
 
 Only tested:
-- Which numbers are quantities, the brands and the tidy titles, on examples and on generated titles.
-  No real supplier's feed was available to try.
+- Which numbers are quantities, the brands and the rest of a tidy title, on examples and on generated
+  titles. No real supplier's feed was available to try.
+- That a baby's weight, written in 23 ways, doesn't change a count of diapers, and that a fat content,
+  written in 8, doesn't change the amount. NOTES.md has those that can't be told from a net weight.
 - That a length isn't taken for a count, that a measurement or a lettered size leaves a count as it
-  is, that 1/N of a volume is exact or held, and the built-in pack sizes. NOTES.md has the titles in
+  is, that 1/N of a volume is exact or held, and the built-in limits. NOTES.md has the titles in
   which a length with no unit of its own can't be told from a count.
+- That no title makes the server panic.
 - Signing in, the JSON and the order of replies, and that jobs don't see each other's lists.
-- That a confirmed review survives crashes, power cuts and a failing disk, in simulation.
+- That a review settles only its own title and category, and that a confirmed one survives crashes,
+  power cuts and a failing disk, in simulation.
 - The longest lines and titles, with eight jobs at once, on the built server.

@@ -100,7 +100,8 @@ Proved:
   that gives two different plausible sizes, and no bonus or drained weight, isn't priced.
 - **Stray numbers.** Every number is within some phrase, detail or other part that gets a role. A
   phrase that reads as neither a quantity nor a detail keeps an unreviewed title from being priced,
-  unless it lies within the brand. Where each part and the brand end is only tested.
+  unless it lies within the brand. Telling a number from a code such as B12, and finding where each
+  part and the brand end, is only tested.
 - **Titles do get priced.** One with a single amount, and otherwise only details, is priced by that
   amount. A reviewed one is priced by the reviewer's quantity. Looking up the review is only tested.
 - **Exact arithmetic.** A unit price is the kuruş nearest to the item's price divided by the amount,

@@ -230,6 +230,13 @@ test "a small pack is flagged only below its category's smallest" {
   expect outcome("SÜT 59 ML", "Süt", 6) == "59 ml at 101.69, size_too_small"
 }
 
+test "two packs of a twin pack are held with both totals" {
+  expect held_as("TON 2X160 G 2 PAKET", "Konserve") == "640 g in 4 or 320 g in 2"
+  expect held_as("TON 2X160 G (SÜZME 104 G) X 2", "Konserve") == "416 g in 4 or 208 g in 2"
+  expect reading("TON 2X160 G 2'Lİ 2 PAKET") == "review"
+  expect reading(each("TON 2X160 G 2'Lİ PAKET", "TON İKİLİ 160 G + 160 G")) == "320 g in 2"
+}
+
 // ## Generated titles
 
 type Count = Int where 2 <= it <= 24

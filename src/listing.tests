@@ -583,6 +583,25 @@ test "a count is flagged just above its category's built-in largest" {
   expect outcome("{most + 1} ADET", category).contains("size_too_large")
 }
 
+test "so many of a multipack are held with both totals, however many it has" (grams: Grams) {
+  for inner in 2..=6 {
+    for outer in 2..=6 {
+      multipack = sim.one_of(["{inner}X{grams} G", "{grams} G X {inner}"])
+      count = "{outer} {sim.one_of(["PAKET", "ADET", "PK."])}"
+      both = "{outer * inner * grams} g in {outer * inner} or {inner * grams} g in {inner}"
+      for title in [
+        "{count} TON {multipack}",
+        "TON {multipack} {count}",
+        "TON ({multipack}) X {outer}{sim.one_of(["", "'Lİ"])}",
+      ] {
+        expect (title, held_as(title, "Diğer")) == (title, both)
+      }
+
+      expect (inner, count, reading("MENDİL {inner}X56 ADET {count}")) == (inner, count, "review")
+    }
+  }
+}
+
 const fragments: List<Text> = [
   "0", "1", "2", "6", "500", "1,5", "1.000", "999999999", "0,000001", "½", "G", "KG", "MG", "ML",
   "L", "ADET", "RULO", "'LI", "Lİ", "X", "*", "+", "+", "-", "/", "(", ")", "%", ".", "'", "!",

@@ -6,8 +6,8 @@
   or more digits for review. Any other is a count, even the 3 of a 2 M X 3 tarpaulin.
 - **Should a job's category that gives no sizes keep the built-in ones?** It doesn't: an entry
   replaces the whole built-in one, so Süt sent with only price limits allows 1 ml, and not 60.
-- **Is a count that equals a multipack's a repeat?** We say so, as in 6X200 ML 6'LI. So 2X160 G
-  2 PAKET is priced as 320 g, though it could be 640 g, and 2X160 G 3 PAKET is held.
+- **Does 6'LI beside 6X200 ML only repeat it?** We say so, even in 6X200 ML 6'LI KOLİ, which could be
+  six six-packs. A count that's written any other way (2X160 G 2 PAKET, 6X200 ML 6 ADET) is held.
 - **Can we assume that a diaper's title or category says what it is?** Rule 4 relies on that. Under
   Bebek, PRİMA 11 KG and PRİMA MAX 15 KG look like net weights, and PRİMA 7-14 (KG) like KARİDES
   16-20 (KG), so they're priced by weight. Likewise 3 G YAĞ is a size, as 500 G YAĞ is.

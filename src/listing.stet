@@ -27,7 +27,7 @@ spec fn priced_by(made: Listing) -> Quantity? {
 
 spec fn is_sole_reading(quantity: Quantity, said: [Mention], category: Category) -> Bool {
   every it in said { not stated.is_doubtful(it.meaning) }
-    and stated.new_counts(stated.counts(said), stated.sizes(said)).size <= 1
+    and stated.new_counts(said).size <= 1
     and stated.is_reading(quantity, said)
     and every rival: Quantity {
       if stated.is_reading(rival, said) and is_plausible_size(rival, category) {

@@ -19,7 +19,8 @@ pub type Meaning =
   | unexplained  // a number with nothing to say what it is
   | unreadable   // a quantity with no sure value
 
-pub data Mention { span: Span, meaning: Meaning }
+// One that `is_pack_of` says how many a pack holds (6'LI), and not how many are sold (6 PAKET).
+pub data Mention { span: Span, meaning: Meaning, is_pack_of: Bool = false }
 
 pub spec fn is_mentioned(at: Int, found: [Mention]) -> Bool {
   any it in found { it.span.start <= at < it.span.end }
@@ -64,7 +65,7 @@ pub fn find(title: Tokens, is_by_piece: Bool) -> List<Mention> {
       meaning = weights.meaning_of(title, mention, found)
         else bonuses.meaning_of(title, mention, found)
         else mention.meaning
-      found.push(Mention { span: mention.span, meaning })
+      found.push(Mention { ..mention, meaning })
     } else {
       at += 1
     }
@@ -117,7 +118,8 @@ fn read(title: Tokens, start: Int, is_by_piece: Bool) -> Mention? {
   }
 
   is_doubtful = meaning is :amount(amount) and details.may_overlap(title, span, amount.unit)
-  Mention { span, meaning: if is_doubtful { :unreadable } else { meaning } }
+  is_pack_of = phrases.is_pack_of(title, start)
+  Mention { span, meaning: if is_doubtful { :unreadable } else { meaning }, is_pack_of }
 }
 
 // Only some units mean "one" by themselves. A lone L is a size of egg or glove, and EKO PAKET says

@@ -121,6 +121,11 @@ pub fn is_bare_fraction(title: Tokens, at: Int) -> Bool {
     and not title.has_kind(at + 3, :count_ending)
 }
 
+// 6'LI, or ALTILI.
+pub fn is_pack_of(title: Tokens, at: Int) -> Bool {
+  title.has_kind(at + 1, :count_ending) or spelled_count(title.keyword(at)) is not none
+}
+
 table spelled_count(keyword: Str) -> Str? {
   "tekli"   => "1"
   "ikili"   => "2"

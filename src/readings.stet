@@ -60,7 +60,7 @@ data Parts {
 pub fn of(found: [Mention]) -> Readings {
   // A number that's unexplained or in doubt makes a title unclear, and so does a second count.
   claim if any it in found { stated.is_doubtful(it.meaning) } { result.is_unclear }
-  claim result.is_unclear or stated.new_counts(stated.counts(found), stated.sizes(found)).size <= 1
+  claim result.is_unclear or stated.new_counts(found).size <= 1
 
   // Details, bare units and sizes alone never do, and nor does one count in place of the sizes.
   claim if stated.is_simple(found)
@@ -75,16 +75,12 @@ pub fn of(found: [Mention]) -> Readings {
 
   // None of those is left out for being too large to hold.
   claim result.is_unclear
-    or stated.has_multiples(
-      result.candidates,
-      stated.sizes(found),
-      stated.new_counts(stated.counts(found), stated.sizes(found)),
-    )
+    or stated.has_multiples(result.candidates, stated.sizes(found), stated.new_counts(found))
 
   parts = parts_of(found)
   var readings = Readings { is_unclear: parts.is_unclear }
 
-  readings.add_packs(parts.sizes, without_repeats(parts.counts, parts.sizes))
+  readings.add_packs(parts.sizes, without_repeats(parts.counts, parts.sizes, found))
   has_packs = not readings.candidates.is_empty()
   for one in parts.bare_units {
     // The ADET of "EKMEK 250 G ADET" adds nothing, but the KG of "PEYNİR 500 G KG" is a rival.
@@ -176,17 +172,25 @@ fn drained_totals(net: Quantity, drained: Quantity) -> List<Quantity> {
 }
 
 // Leaves out the counts that say nothing new: a count of one, or the 6'LI of "6X200 ML 6'LI".
-fn without_repeats(counts: [Quantity], sizes: [Quantity]) -> List<Quantity> {
-  spec new = stated.new_counts(counts, sizes)
-  claim result
-    == if new.is_empty() and sizes.is_empty() { counts[..min(1, counts.size)] } else { new }
+fn without_repeats(counts: [Quantity], sizes: [Quantity], found: [Mention]) -> List<Quantity> {
+  spec new = stated.new_counts(found)
+  claim if counts == stated.counts(found) and sizes == stated.sizes(found) {
+    result == if new.is_empty() and sizes.is_empty() { counts[..min(1, counts.size)] } else { new }
+  }
 
   multipacks = sizes + counts.filter(it => it != quantity.pieces(it.pack_count))
   kept = counts.filter(count => {
-    count.total != 1 and not multipacks.any(it => count == quantity.pieces(it.pack_count))
+    matches = multipacks.any(it => count == quantity.pieces(it.pack_count))
+    count.total != 1 and not (matches and is_only_pack_of(count, found))
   })
 
   if kept.is_empty() and sizes.is_empty() { copy counts.first_items(1) } else { kept }
+}
+
+// "2X160 G 2'Lİ" is one twin pack, but "2X160 G 2 PAKET" may be two.
+fn is_only_pack_of(count: Quantity, found: [Mention]) -> Bool {
+  found.any(it => it.meaning == :amount(count))
+    and not found.any(it => it.meaning == :amount(count) and not it.is_pack_of)
 }
 
 fn Readings.add_packs(edit self, sizes: [Quantity], counts: [Quantity]) {

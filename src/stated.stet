@@ -26,13 +26,14 @@ pub spec fn needs_no_product(sized: [Quantity], counted: [Quantity]) -> Bool {
 // Whether a clear title with these mentions can be read as this quantity.
 pub spec fn is_reading(reading: Quantity, found: [Mention]) -> Bool {
   has_packs = not (sizes(found).is_empty() and counts(found).is_empty())
-  is_pack_reading(reading, sizes(found), counts(found))
+  is_pack_reading(reading, found)
     or (bare_units(found).has(reading) and not (reading.unit is :piece and has_packs))
 }
 
-pub spec fn is_pack_reading(reading: Quantity, sized: [Quantity], counted: [Quantity]) -> Bool {
-  new = new_counts(counted, sized).first()
-  if sized.is_empty() { return (new else counted.first()) == reading }
+pub spec fn is_pack_reading(reading: Quantity, found: [Mention]) -> Bool {
+  sized = sizes(found)
+  new = new_counts(found).first()
+  if sized.is_empty() { return (new else counts(found).first()) == reading }
   count = new else return sized.has(reading)
   any size in sized { is_each_or_all(reading, size, count.total.units / 1_000_000) }
 }
@@ -57,12 +58,20 @@ pub spec fn has_multiples(readings: [Quantity], sized: [Quantity], counted: [Qua
   }
 }
 
-// A count says nothing new if it's 1, or if it's how many packs a multipack already has.
-pub spec fn new_counts(counted: [Quantity], sized: [Quantity]) -> [Quantity] {
-  counted.filter(count => count.total != 1 and not is_repeat(count, counted, sized))
+// A count says nothing new if it's 1, or if it's a "pack of" as many as a multipack already has.
+pub spec fn new_counts(found: [Mention]) -> [Quantity] {
+  counts(found).filter(count => {
+    count.total != 1
+      and not (is_pack_of(count, found) and matches_multipack(count, counts(found), sizes(found)))
+  })
 }
 
-pub spec fn is_repeat(count: Quantity, counted: [Quantity], sized: [Quantity]) -> Bool {
+pub spec fn is_pack_of(count: Quantity, found: [Mention]) -> Bool {
+  is_written = any it in found { it.meaning == :amount(count) }
+  is_written and every it in found { it.meaning != :amount(count) or it.is_pack_of }
+}
+
+pub spec fn matches_multipack(count: Quantity, counted: [Quantity], sized: [Quantity]) -> Bool {
   in_size = any size in sized { size.pack_count == count.pack_count }
   in_count = any other in counted { not is_plain(other) and other.pack_count == count.pack_count }
   is_plain(count) and (in_size or in_count)

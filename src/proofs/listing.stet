@@ -15,7 +15,7 @@ proof fn two_sizes_are_rivals(said: [Mention], category: Category, all: Readings
   if all.is_unclear { return }
   a = sizes.first_where(it => any other in sizes { are_rivals(it, other, category) }) else return
   b = sizes.first_where(it => are_rivals(a, it, category)) else return
-  if stated.new_counts(stated.counts(said), sizes).first() is some(counted) {
+  if stated.new_counts(said).first() is some(counted) {
     count = counted.total.units / 1_000_000
     all_a = all.candidates.first_where(it => stated.is_multiple(it, a, count)) else return
     all_b = all.candidates.first_where(it => stated.is_multiple(it, b, count)) else return

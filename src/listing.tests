@@ -237,6 +237,13 @@ test "two packs of a twin pack are held with both totals" {
   expect reading(each("TON 2X160 G 2'Lİ PAKET", "TON İKİLİ 160 G + 160 G")) == "320 g in 2"
 }
 
+test "a size that's been given doesn't take the count's number as well" {
+  expect reading("ÇORAP TEK BEDEN 3 ADET") == "3 piece in 3"
+  size = each("NO:4 BEDEN", "MAXİ 4 BEDEN", "MAXİ 4 NUMARA", "YENİDOĞAN BEDEN")
+  expect reading("BEBEK BEZİ {size} 2X40 ADET") == "80 piece in 2"
+  expect reading("BEBEK BEZİ MİNİ {each("", "BEDEN ")}2 X 40 ADET") == "review"
+}
+
 // ## Generated titles
 
 type Count = Int where 2 <= it <= 24

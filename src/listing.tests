@@ -1,6 +1,7 @@
 import random
 import sim
 import ./categories { Categories }
+import ./quantity { Millionths }
 import ./samples { quantity_text, sample_brands, sample_units }
 
 fn listing_of(title: Str, category: Str = "Diğer", price: Price = 100) -> Listing {
@@ -605,6 +606,38 @@ test "so many of a multipack are held with both totals, however many it has" (gr
       }
 
       expect (inner, count, reading("MENDİL {inner}X56 ADET {count}")) == (inner, count, "review")
+    }
+  }
+}
+
+test "a size before BEDEN or NUMARA, however it's given, doesn't change the count" (count: Count) {
+  number = "{1 + Sim.below(7)}{sim.one_of(["", "+"])}"
+  numbered = ["", "NO:", "NO ", "BEDEN ", "MİDİ ", "MAXİ ", "JUNIOR-"].map(lead => {
+    "{lead}{number} {sim.one_of(["BEDEN", "NUMARA", "NO"])}"
+  })
+
+  for size in numbered + ["TEK BEDEN", "STANDART BEDEN", "STD. BEDEN", "BATTAL BEDEN"] {
+    (written, meant) = any_count(count)
+    title = "KÜLOT {size} {written}"
+    expect (title, reading(title)) == (title, meant)
+  }
+}
+
+test "a count after a diaper size's name is read, or held if it begins with that size" {
+  (name, own) = each(
+    ("YENİDOĞAN", 1),
+    ("YENİ DOĞAN", 1),
+    ("MİNİ", 2),
+    ("MİDİ", 3),
+    ("MAXİ", 4),
+    ("MAXİ PLUS", 4),
+    ("JUNIOR", 5),
+  )
+  for packs in 1..=9 {
+    for title in ["BEZ {name} {packs}X40 ADET", "BEZ {name} BEDEN {packs} X 40 ADET"] {
+      meant =
+        quantity_text(Quantity { pack_count: packs, total: 40 * Millionths(packs), unit: :piece })
+      expect (title, reading(title)) == (title, if packs == own { "review" } else { meant })
     }
   }
 }

@@ -42,14 +42,15 @@
 - A range, such as 7-14 KG, 7 İLE 14 KG, 15+ KG, 15 KG VE ÜSTÜ or 5 KG'A KADAR, is never a quantity.
   Kilograms with only a sign (15 KG+, +15 KG, >15 KG) need a review, unless they're a bonus or the
   goods are sold by the piece.
-- MİDİ, MAXİ and JUNIOR are sizes 3, 4 and 5. A count just after one needs a review if it begins with
-  that number (MAXİ 4 X 40 ADET), unless it's written as 4'LÜ.
+- YENİDOĞAN, MİNİ, MİDİ, MAXİ and JUNIOR are sizes 1 to 5. A count just after one needs a review if
+  it begins with that number (MAXİ 4 X 40 ADET), unless it's written as 4'LÜ.
 - A number after a times sign needs a review if it may begin a baby's weight, a size or a fat content
   (40'LI X 7-14 KG, 40'LI X 4 NUMARA, 1 L X 3 YAĞLI).
 - Lengths joined by a times sign are a measurement, up to the last unit (55X60 CM, 30CMX15M). A count
   may be joined on at either end (15 M X 2, 2 ADET X 15 M), but 2 X 15 M is a measurement.
-- BEDEN after a lettered size (XXS to XXXL, XSMALL to XLARGE, KÜÇÜK, ORTA, BÜYÜK) labels no number.
-  So M BEDEN 2X30 ADET is 60 pieces, and nothing explains the 38 of M BEDEN 38.
+- BEDEN after a lettered size (XXS to XXXL, XSMALL to XLARGE, KÜÇÜK to BATTAL, TEK, STANDART) labels no
+  number. So M BEDEN 2X30 ADET is 60 pieces, and nothing explains the 38 of M BEDEN 38. MAXİ 4 BEDEN
+  2X30 ADET is 60 too. Otherwise a digit after BEDEN, NO or NUMARA is a size, even in NO:5 ADET.
 - In goods that are sold by the piece, no weight or volume is a quantity. Diapers and bin bags are
   known by their names (BEZİ, BEZLERİ, ÇÖP TORBASI) in any category.
 - The pack count of 30'LU eggs is 30, and that of 3X56 ADET is 3.

@@ -57,7 +57,9 @@ fn read_label_first(title: Tokens, at: Int) -> Detail? {
   is_sure = if size_named_before(title, number_at) is some(own) {
     own == title.keyword(number_at) and weights.begins_with_plus(title, number_at + 1)
   } else {
-    title.keyword(at) is "no" | "numara" | "beden" and title.keyword(number_at).size == 1
+    title.keyword(at) is "no" | "numara" | "beden"
+      and title.keyword(number_at).size == 1
+      and not follows_numbered_size(title, at)
   }
 
   if not is_sure and phrases.is_bare_fraction(title, number_at) { return none }
@@ -92,13 +94,30 @@ fn may_be_size_number(title: Tokens, at: Int, measure: Measure) -> Bool {
 
 // The number of the diaper size that's named just before `at`, with or without BEDEN.
 fn size_named_before(title: Tokens, at: Int) -> Str? {
-  word_at = if title.keyword(at - 1) is ":" | "." | "-" { at - 2 } else { at - 1 }
-  match title.keyword(if title.keyword(word_at) == "beden" { word_at - 1 } else { word_at }) {
+  var word_at = label_before(title, at)
+  if title.keyword(word_at) == "beden" { word_at -= 1 }
+  if title.keyword(word_at) == "plus" { word_at -= 1 }
+  match title.keyword(word_at) {
+    "yenidogan" => "1"
+    "dogan" if title.keyword(word_at - 1) == "yeni" => "1"
+    "mini" => "2"
     "midi" => "3"
     "maxi" => "4"
     "junior" => "5"
     else => none
   }
+}
+
+// Where the label of the number at `at` would be, as in NO 4 or NO:4.
+fn label_before(title: Tokens, at: Int) -> Int {
+  if title.keyword(at - 1) is ":" | "." | "-" { at - 2 } else { at - 1 }
+}
+
+// The BEDEN of "MAXİ 4 BEDEN" or "NO:4+ BEDEN".
+fn follows_numbered_size(title: Tokens, at: Int) -> Bool {
+  number_at = if title.keyword(at - 1) == "+" { at - 2 } else { at - 1 }
+  title.has_kind(number_at, :number)
+    and topic_before_number(title.keyword(label_before(title, number_at))) == :size_number
 }
 
 // The BEDEN of "M BEDEN 9 ADET" has its size already, and doesn't label the 9.
@@ -112,7 +131,7 @@ fn ends_lettered_size(title: Tokens, at: Int) -> Bool {
 
 const size_words: List<Text> = [
   "xxs", "xs", "s", "m", "l", "xl", "xxl", "xxxl", "xsmall", "small", "medium", "large", "xlarge",
-  "kucuk", "orta", "buyuk",
+  "kucuk", "orta", "buyuk", "battal", "tek", "standart", "std",
 ]
 
 // 7-14 KG, 7KG-14KG, 15+ KG or 15 KG ÜZERİ.

@@ -245,6 +245,12 @@ test "a size that's been given doesn't take the count's number as well" {
   expect reading("BEBEK BEZİ MİNİ {each("", "BEDEN ")}2 X 40 ADET") == "review"
 }
 
+test "a number that's run on to a letter isn't lost" {
+  expect reading(each("ELDİVEN M100 ADET", "KOLA P2,5 LT", "KOLA K6X330 ML", "SU P6LI 1 L"))
+    == "review"
+  expect reading(each("KAĞIT A4 500 ADET", "VİTAMİN B12 500'LÜ")) == "500 piece in 500"
+}
+
 // ## Generated titles
 
 type Count = Int where 2 <= it <= 24

@@ -648,6 +648,16 @@ test "a count after a diaper size's name is read, or held if it begins with that
   }
 }
 
+test "running an amount on to a letter never gets it priced as another" (count: Count) {
+  for letter in "ABCÇDEFGĞHIİJKLMNOÖPRSŞTUÜVYZ".chars {
+    for amount in ["{count} KG", "{count},5LT", "{count}{any_times()}330 ML", any_count(count).0] {
+      title = "ÜRÜN {letter}{amount}"
+      is_unit = letter is 'G' | 'L'
+      expect (title, reading(title)) == (title, if is_unit { reading(amount) } else { "review" })
+    }
+  }
+}
+
 const fragments: List<Text> = [
   "0", "1", "2", "6", "500", "1,5", "1.000", "999999999", "0,000001", "½", "G", "KG", "MG", "ML",
   "L", "ADET", "RULO", "'LI", "Lİ", "X", "*", "+", "+", "-", "/", "(", ")", "%", ".", "'", "!",

@@ -103,6 +103,10 @@ fn read(title: Tokens, start: Int, is_by_piece: Bool) -> Mention? {
     return Mention { span: Span { start, end: start + 2 }, meaning: :unreadable }
   }
 
+  if may_hide_amount(title, start) {
+    return Mention { span: Span { start, end: start + 1 }, meaning: :unexplained }
+  }
+
   if lengths.may_be_length(title, start) {
     return Mention { span: Span { start, end: start + 2 }, meaning: :unexplained }
   }
@@ -138,6 +142,17 @@ fn read_bare_unit(title: Tokens, at: Int, is_by_piece: Bool) -> Mention? {
   }
 
   Mention { span, meaning: :bare_unit(Quantity { total: unit.amount, unit: unit.measure }) }
+}
+
+// Whether a code is followed by what would follow an amount's number, as in M100 ADET or K6X330 ML.
+fn may_hide_amount(title: Tokens, at: Int) -> Bool {
+  is_code = title.has_kind(at, :word) and title.keyword(at).chars.any(tokens.is_numeric)
+  ending_at = if title.keyword(at + 1) == "'" { at + 2 } else { at + 1 }
+  is_code
+    and (title.unit(at + 1) is not none
+      or title.has_kind(at + 1, :times)
+      or title.keyword(ending_at) is "li" | "lu" | "lix" | "lux"
+      or phrases.is_addition(title, at + 1))
 }
 
 // BEŞ KİLO, İKİ X or ÇİFT PAKET. We only need to know that these aren't one of something.

@@ -251,6 +251,17 @@ test "a number that's run on to a letter isn't lost" {
   expect reading(each("KAĞIT A4 500 ADET", "VİTAMİN B12 500'LÜ")) == "500 piece in 500"
 }
 
+test "a times sign before layers, washes or volts doesn't multiply by them" {
+  title = each("HAVLU 12 RULO X 2 KATLI", "DETERJAN 1,5 KG X 10 YIKAMA", "PİL 4'LÜ X 9 V")
+  expect reading(title) == "review"
+  expect reading("PRİMA 40'LI X 2 {each("BEBEK BEZİ", "MAXİ", "- 4 NUMARA")}") == "80 piece in 2"
+  expect reading("KREM 50 ML X 2 SPF 30") == "100 ml in 2"
+}
+
+test "a detail doesn't take in the count before it" {
+  expect reading(each("KAHVE 10 X 3'Ü 1 ARADA 18 G", "DETERJAN 2X26 YIKAMA 1690 ML")) == "review"
+}
+
 // ## Generated titles
 
 type Count = Int where 2 <= it <= 24

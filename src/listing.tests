@@ -1,6 +1,7 @@
 import random
 import sim
 import ./categories { Categories }
+import ./details { Topic }
 import ./quantity { Millionths }
 import ./samples { quantity_text, sample_brands, sample_units }
 
@@ -665,6 +666,36 @@ test "running an amount on to a letter never gets it priced as another" (count: 
       title = "ÜRÜN {letter}{amount}"
       is_unit = letter is 'G' | 'L'
       expect (title, reading(title)) == (title, if is_unit { reading(amount) } else { "review" })
+    }
+  }
+}
+
+// Details that begin with their number. A new topic has to say which it has.
+fn numbers_about(topic: Topic) -> List<Text> {
+  match topic {
+    :fat => ["3 YAĞLI"]
+    :percentage => ["70% KAKAO"]
+    :size_number => ["4 NUMARA", "4+ BEDEN", "4 MAXİ", "2 BOY"]
+    :age => ["6 AY", "6+ AY", "6-12 AY", "3 YAŞ"]
+    :layers => ["2 KATLI", "3 KAT"]
+    :washes => ["26 YIKAMA"]
+    :formula => ["3'Ü 1 ARADA", "2IN1", "3'LÜ ETKİ", "5 TAHILLI", "2 DEVAM SÜTÜ"]
+    :range => ["7-14 KG", "53-62 G", "38-40"]
+    :rating => ["9 V", "60 W", "50 SPF", "2. SINIF"]
+    :offer => ["3 AL 2 ÖDE", "20 TL"]
+    :nutrient => ["90 KCAL"]
+
+    // These have a unit, and tests of their own.
+    :length | :gross_weight | :item_size => []
+  }
+}
+
+test "a detail leaves an amount alone, but a times sign before it needs a review" (count: Count) {
+  for detail in Topic.all.flat_map(numbers_about) {
+    amount = sim.one_of(["500 G", "2X1 L", "12 RULO", "{count}'Lİ"])
+    expect (detail, reading("{amount} {detail}")) == (detail, reading(amount))
+    for title in ["{amount}{any_times()}{detail}", "{count}{any_times()}{detail} 100 G"] {
+      expect (title, reading(title)) == (title, "review")
     }
   }
 }

@@ -46,8 +46,8 @@
   goods are sold by the piece.
 - YENİDOĞAN, MİNİ, MİDİ, MAXİ and JUNIOR are sizes 1 to 5. A count just after one needs a review if
   it begins with that number (MAXİ 4 X 40 ADET), unless it's written as 4'LÜ.
-- A number after a times sign needs a review if it may begin a baby's weight, a size or a fat content
-  (40'LI X 7-14 KG, 40'LI X 4 NUMARA, 1 L X 3 YAĞLI).
+- A number after a times sign needs a review if it may begin any detail but a length (40'LI X 7-14 KG,
+  12'Lİ X 2 KATLI, 2X26 YIKAMA).
 - Lengths joined by a times sign are a measurement, up to the last unit (55X60 CM, 30CMX15M). A count
   may be joined on at either end (15 M X 2, 2 ADET X 15 M), but 2 X 15 M is a measurement.
 - BEDEN after a lettered size (XXS to XXXL, XSMALL to XLARGE, KÜÇÜK to BATTAL, TEK, STANDART) labels no

@@ -72,16 +72,22 @@ pub fn may_overlap(title: Tokens, phrase: Span, measure: Measure) -> Bool {
   may_be_size_number(title, phrase.start, measure) or may_begin_detail(title, phrase.end - 1)
 }
 
-// The number after the X in "40'LI X 7-14 KG", "40'LI X 4 NUMARA" or "1 L X 3% YAĞLI".
+// The number after the X in "40'LI X 7-14 KG", "12'Lİ X 2 KATLI" or "1 L X 3% YAĞLI".
 fn may_begin_detail(title: Tokens, at: Int) -> Bool {
+  if title.has_kind(at, :count_ending) { return read_number_first(title, at - 1) is not none }
   if not title.has_kind(at, :number) { return false }
-  match title.keyword(skip_leaning_plus(title, at + 1)) {
-    "no" | "numara" | "beden" =>
-      title.keyword(at).size == 1 and read_label_first(title, at + 1) is none
-    "yagli" => true
+  if read_label_first(title, at + 1) is not none { return false }  // The label has its own number.
+  if weights.range_end(title, at) is not none { return true }
+  word_at = skip_leaning_plus(title, at + 1)
+  match title.keyword(word_at) {
+    "no" | "numara" | "beden" => title.keyword(at).size == 1
+    "midi" | "maxi" | "junior" => size_named(title, word_at) == title.keyword(at)
+    "bebek" | "urun" => false  // These name what's counted.
+    "-" | "–" | "/" => not title.is_spaced(word_at) and read_range(title, at) is not none
     "%" => not title.has_kind(at + 2, :number)
       or (not title.is_spaced(at + 1) and title.is_spaced(at + 2))
-    else => weights.range_end(title, at) is not none
+    // A phrase ends before any measurement, so what looks like a length here isn't one.
+    else => read_number_first(title, at) is some(detail) and detail.topic is not :length
   }
 }
 
@@ -97,9 +103,13 @@ fn size_named_before(title: Tokens, at: Int) -> Str? {
   var word_at = label_before(title, at)
   if title.keyword(word_at) == "beden" { word_at -= 1 }
   if title.keyword(word_at) == "plus" { word_at -= 1 }
-  match title.keyword(word_at) {
+  size_named(title, word_at)
+}
+
+fn size_named(title: Tokens, at: Int) -> Str? {
+  match title.keyword(at) {
     "yenidogan" => "1"
-    "dogan" if title.keyword(word_at - 1) == "yeni" => "1"
+    "dogan" if title.keyword(at - 1) == "yeni" => "1"
     "mini" => "2"
     "midi" => "3"
     "maxi" => "4"
@@ -168,6 +178,7 @@ fn read_range(title: Tokens, at: Int) -> Detail? {
 // 4+ NUMARA, 3'Ü 1 ARADA or 3'LÜ ETKİ.
 fn read_number_first(title: Tokens, at: Int) -> Detail? {
   phrase = try phrases.read(title, at)
+  if phrase.end > at + 2 { return none }  // The 10 of "10 X 3'Ü 1 ARADA" may be a count.
   if phrase.value is :quantity(found) and found.unit is :piece {
     return if title.keyword(phrase.end) == "etki" {
       Detail { topic: :formula, end: phrase.end + 1 }

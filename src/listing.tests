@@ -263,6 +263,15 @@ test "a detail doesn't take in the count before it" {
   expect reading(each("KAHVE 10 X 3'Ü 1 ARADA 18 G", "DETERJAN 2X26 YIKAMA 1690 ML")) == "review"
 }
 
+test "a sun factor or a grade isn't part of the amount" {
+  title = each("KREM SPF 50+50 ML", "KREM SPF 50 X 200 ML", "MAKARNA NO:12 X 500 G")
+  expect reading(title) == "review"
+  expect reading("OMEGA 3'LÜ SÜT 100 ML", "Süt") == "review"
+  expect reading("TABAK NO:12 ADET") == "review"
+  expect reading(each("KREM 50 SPF 2X50 ML", "NÖTR PH 100 ML")).starts_with("100 ml")
+  expect reading("YUMURTA OMEGA 10'LU") == "10 piece in 10"
+}
+
 // ## Generated titles
 
 type Count = Int where 2 <= it <= 24

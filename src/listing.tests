@@ -709,6 +709,16 @@ test "a detail leaves an amount alone, but a times sign before it needs a review
   }
 }
 
+test "a labeled number is never multiplied into the amount, or added to it" (number: Count) {
+  for label in ["SPF", "FAKTÖR", "PH", "OMEGA", "TİP", "NO", "NUMARA", "BEDEN"] {
+    for joiner in [any_times(), "+", " + "] {
+      title = "KREM {label}{sim.one_of(["", " ", ":", "-"])}{number}{joiner}2 ML"
+      is_size = label is "NO" | "NUMARA" | "BEDEN" and number < 10
+      expect (title, reading(title)) == (title, if is_size { "2 ml" } else { "review" })
+    }
+  }
+}
+
 const fragments: List<Text> = [
   "0", "1", "2", "6", "500", "1,5", "1.000", "999999999", "0,000001", "½", "G", "KG", "MG", "ML",
   "L", "ADET", "RULO", "'LI", "Lİ", "X", "*", "+", "+", "-", "/", "(", ")", "%", ".", "'", "!",

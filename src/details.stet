@@ -69,7 +69,9 @@ fn read_label_first(title: Tokens, at: Int) -> Detail? {
 
 // Whether a phrase that reads as an amount may have taken in a detail's number, at either end.
 pub fn may_overlap(title: Tokens, phrase: Span, measure: Measure) -> Bool {
-  may_be_size_number(title, phrase.start, measure) or may_begin_detail(title, phrase.end - 1)
+  may_be_size_number(title, phrase.start, measure)
+    or may_be_labeled(title, phrase.start, measure)
+    or may_begin_detail(title, phrase.end - 1)
 }
 
 // The number after the X in "40'LI X 7-14 KG", "12'Lİ X 2 KATLI" or "1 L X 3% YAĞLI".
@@ -96,6 +98,22 @@ fn may_be_size_number(title: Tokens, at: Int, measure: Measure) -> Bool {
   size_named_before(title, at) == title.keyword(at)
     and not title.has_kind(at + 1, :count_ending)
     and (measure is :piece or phrases.is_addition(title, at + 1))
+}
+
+// The 50 of "SPF 50+50 ML", the 12 of "NO:12 ADET" or the 3 of "OMEGA 3'LÜ".
+fn may_be_labeled(title: Tokens, at: Int, measure: Measure) -> Bool {
+  label_at = label_before(title, at)
+  if not title.has_kind(at, :number) or not lacks_number(title, label_at) { return false }
+  if title.has_kind(at + 1, :times) or phrases.is_addition(title, at + 1) { return true }
+  measure is :piece and (title.keyword(label_at), title.keyword(at)) is ("no", _) | ("omega", "3")
+}
+
+// Whether this is a label whose number hasn't been given, as it has in 50 SPF, M BEDEN and MAXİ.
+fn lacks_number(title: Tokens, at: Int) -> Bool {
+  topic_before_number(title.keyword(at)) is not none
+    and number_before(title, at) is none
+    and not ends_lettered_size(title, at)
+    and size_named_before(title, at + 1) is none
 }
 
 // The number of the diaper size that's named just before `at`, with or without BEDEN.
@@ -125,9 +143,14 @@ fn label_before(title: Tokens, at: Int) -> Int {
 
 // The BEDEN of "MAXİ 4 BEDEN" or "NO:4+ BEDEN".
 fn follows_numbered_size(title: Tokens, at: Int) -> Bool {
+  number_at = number_before(title, at) else return false
+  topic_before_number(title.keyword(label_before(title, number_at))) == :size_number
+}
+
+// Where the number just before a label is, as in 4 BEDEN or 4+ BEDEN.
+fn number_before(title: Tokens, at: Int) -> Int? {
   number_at = if title.keyword(at - 1) == "+" { at - 2 } else { at - 1 }
-  title.has_kind(number_at, :number)
-    and topic_before_number(title.keyword(label_before(title, number_at))) == :size_number
+  if title.has_kind(number_at, :number) { number_at } else { none }
 }
 
 // The BEDEN of "M BEDEN 9 ADET" has its size already, and doesn't label the 9.

@@ -272,6 +272,12 @@ test "a sun factor or a grade isn't part of the amount" {
   expect reading("YUMURTA OMEGA 10'LU") == "10 piece in 10"
 }
 
+test "twice as absorbent isn't two rolls" {
+  expect reading("KAĞIT HAVLU 2X DAHA EMİCİ", "Kağıt Havlu") == "review"
+  expect reading("AYRAN 2X PROTEİN 250 ML", "Ayran") == "review"
+  expect reading(each("6 X PINAR SÜT 200 ML", "SÜT 200 ML 6X"), "Süt") == "1200 ml in 6"
+}
+
 // ## Generated titles
 
 type Count = Int where 2 <= it <= 24

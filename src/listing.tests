@@ -725,6 +725,16 @@ test "a labeled number is never multiplied into the amount, or added to it" (num
   }
 }
 
+test "so many times some quality is held, in any category and beside any size" (count: Count) {
+  for (category, unit, least, _) in pack_sizes {
+    quality = sim.one_of(["PROTEİN", "KONSANTRE", "GÜÇLÜ", "KAKAOLU", "UZUN ÖMÜRLÜ"])
+    boast = "{sim.one_of(["{count}X", "{count} X DAHA", "X{count} DAHA"])} {quality}"
+    for title in [boast, "{boast} {least} {unit}", "{least} {unit} {boast}"] {
+      expect (category, title, reading(title, category)) == (category, title, "review")
+    }
+  }
+}
+
 const fragments: List<Text> = [
   "0", "1", "2", "6", "500", "1,5", "1.000", "999999999", "0,000001", "½", "G", "KG", "MG", "ML",
   "L", "ADET", "RULO", "'LI", "Lİ", "X", "*", "+", "+", "-", "/", "(", ")", "%", ".", "'", "!",

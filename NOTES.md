@@ -49,6 +49,7 @@
 - A number after a times sign needs a review if it may begin any detail but a length (40'LI X 7-14 KG,
   12'Lİ X 2 KATLI, 2X26 YIKAMA).
 - So does an amount that may begin with a label's number (SPF 50+50 ML, NO:12 X 500 G, OMEGA 3'LÜ).
+- So does 2X before a word (2X PROTEİN), and 2 X or X2 before DAHA. 6 X PINAR SÜT is a count.
 - Lengths joined by a times sign are a measurement, up to the last unit (55X60 CM, 30CMX15M). A count
   may be joined on at either end (15 M X 2, 2 ADET X 15 M), but 2 X 15 M is a measurement.
 - BEDEN after a lettered size (XXS to XXXL, XSMALL to XLARGE, KÜÇÜK to BATTAL, TEK, STANDART) labels no

@@ -72,6 +72,14 @@ pub fn may_overlap(title: Tokens, phrase: Span, measure: Measure) -> Bool {
   may_be_size_number(title, phrase.start, measure)
     or may_be_labeled(title, phrase.start, measure)
     or may_begin_detail(title, phrase.end - 1)
+    or may_be_boast(title, phrase.end - 1)
+}
+
+// Whether the phrase that ends with this token may be the 2X of "2X PROTEİN" or "2 X DAHA EMİCİ".
+fn may_be_boast(title: Tokens, at: Int) -> Bool {
+  is_sign = title.has_kind(at, :times)
+  if title.keyword(at + 1) == "daha" { return is_sign or title.has_kind(at, :number) }
+  is_sign and not title.is_spaced(at) and title.has_kind(at + 1, :word)
 }
 
 // The number after the X in "40'LI X 7-14 KG", "12'Lİ X 2 KATLI" or "1 L X 3% YAĞLI".

@@ -278,6 +278,13 @@ test "twice as absorbent isn't two rolls" {
   expect reading(each("6 X PINAR SÜT 200 ML", "SÜT 200 ML 6X"), "Süt") == "1200 ml in 6"
 }
 
+test "a count in words is read whole" {
+  expect reading("SODA {each("ON İKİLİ", "ONİKİLİ")} 200 ML", "Maden Suyu") == "2400 ml in 12"
+  expect reading("YUMURTA OTUZLU ADET", "Yumurta") == "30 piece in 30"
+  expect reading(each("SU İKİ ŞİŞE 1 L", "MENDİL YÜZ YİRMİLİ")) == "review"
+  expect reading("ÇİFT YÜZLÜ BANT İKİLİ") == "2 piece in 2"
+}
+
 // ## Generated titles
 
 type Count = Int where 2 <= it <= 24

@@ -742,6 +742,19 @@ test "so many times some quality is held, in any category and beside any size" (
   }
 }
 
+test "every count from 2 to 99 reads in words as it does in digits" {
+  tens = ["", "ON", "YİRMİ", "OTUZ", "KIRK", "ELLİ", "ALTMIŞ", "YETMİŞ", "SEKSEN", "DOKSAN"]
+  endings = ["", "LU", "Lİ", "LU", "LI", "Lİ", "LI", "Lİ", "Lİ", "LI"]
+  ones = ["", "BİRLİ", "İKİLİ", "ÜÇLÜ", "DÖRTLÜ", "BEŞLİ", "ALTILI", "YEDİLİ", "SEKİZLİ", "DOKUZLU"]
+  space = each("", " ")
+  rest = each("", " 200 ML", " X 200 ML")
+  for n in 2..=99 {
+    words = tens[n / 10] + if n % 10 == 0 { "{endings[n / 10]}" } else { space + ones[n % 10] }
+    expect (words, outcome("SODA {words}{rest}", "Maden Suyu"))
+      == (words, outcome("SODA {n}'Lİ{rest}", "Maden Suyu"))
+  }
+}
+
 const fragments: List<Text> = [
   "0", "1", "2", "6", "500", "1,5", "1.000", "999999999", "0,000001", "½", "G", "KG", "MG", "ML",
   "L", "ADET", "RULO", "'LI", "Lİ", "X", "*", "+", "+", "-", "/", "(", ")", "%", ".", "'", "!",

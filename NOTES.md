@@ -30,6 +30,8 @@
   sure value (0 G, BEŞ KİLO), and two counts with no X between them (3 PAKET 56'LI).
 - A letter with a number run on is a code (B12, A4). It needs a review if that number could begin an
   amount (M100 ADET, K6X330 ML).
+- A "pack of" may be in words up to 99 (ALTILI, ON İKİLİ). YÜZLÜ isn't one. Another number in words
+  needs a review before a unit, X, PAKET, KUTU, ŞİŞE or KOLİ, and elsewhere is just a word.
 - A comma or a dot is a decimal point, but 1.500 G is 1500 g, and 1,500 G needs a review.
 - Before a unit of volume, 1/N, for N from 1 to 10, is that fraction of it, and needs a review if
   that's inexact (1/3 LT). With no unit it needs a review too, unless the title's amount is a weight

@@ -2,6 +2,7 @@
 import ./bonuses
 import ./details { Topic }
 import ./lengths
+import ./number_words
 import ./phrases
 import ./quantity { Amount, Quantity }
 import ./stated
@@ -99,7 +100,7 @@ fn read(title: Tokens, start: Int, is_by_piece: Bool) -> Mention? {
     return Mention { span: Span { start, end: detail.end }, meaning: :detail(detail.topic) }
   }
 
-  if is_spelled_out(title, start) {
+  if number_words.is_unread_amount(title, start) {
     return Mention { span: Span { start, end: start + 2 }, meaning: :unreadable }
   }
 
@@ -154,17 +155,6 @@ fn may_hide_amount(title: Tokens, at: Int) -> Bool {
       or title.keyword(ending_at) is "li" | "lu" | "lix" | "lux"
       or phrases.is_addition(title, at + 1))
 }
-
-// BEŞ KİLO, İKİ X or ÇİFT PAKET. We only need to know that these aren't one of something.
-fn is_spelled_out(title: Tokens, at: Int) -> Bool {
-  is_before_unit = title.unit(at + 1) is not none or title.keyword(at + 1) is "x" | "paket"
-  is_before_unit and number_words.has(title.keyword(at))
-}
-
-const number_words: List<Text> = [
-  "bir", "iki", "uc", "dort", "bes", "alti", "yedi", "sekiz", "dokuz", "on", "yirmi", "otuz",
-  "kirk", "elli", "altmis", "yetmis", "seksen", "doksan", "yuz", "bin", "bucuk", "ceyrek", "cift",
-]
 
 // The name that a reply gives this meaning.
 pub fn Meaning.role(self) -> Text {

@@ -1,5 +1,6 @@
 // Reads one phrase of numbers, such as 1,5 LT, 6X200 ML, 12'Lİ or 500+100 G, without its context.
 import ./lengths
+import ./number_words
 import ./quantity { Amount, Millionths, Quantity }
 import ./tokens { Tokens }
 import ./units { Unit }
@@ -52,8 +53,8 @@ pub fn read(title: Tokens, start: Int) -> Phrase? {
 
 fn read_term(title: Tokens, start: Int) -> Term? {
   if read_fraction(title, start) is some(term) { return term }
-  if spelled_count(title.keyword(start)) is some(numeral) {
-    return Term { numerals: [numeral], unit: one_piece, end: start + 1 }
+  if number_words.read_pack_of(title, start) is some(pack) {
+    return Term { numerals: ["{pack.count}"], unit: one_piece, end: pack.end }
   }
 
   is_bracketed = title.has_kind(start, :mark) and title.keyword(start) == "("
@@ -123,20 +124,7 @@ pub fn is_bare_fraction(title: Tokens, at: Int) -> Bool {
 
 // 6'LI, or ALTILI.
 pub fn is_pack_of(title: Tokens, at: Int) -> Bool {
-  title.has_kind(at + 1, :count_ending) or spelled_count(title.keyword(at)) is not none
-}
-
-table spelled_count(keyword: Str) -> Str? {
-  "tekli"   => "1"
-  "ikili"   => "2"
-  "ciftli"  => "2"
-  "uclu"    => "3"
-  "dortlu"  => "4"
-  "besli"   => "5"
-  "altili"  => "6"
-  "sekizli" => "8"
-  "onlu"    => "10"
-  else      => none
+  title.has_kind(at + 1, :count_ending) or number_words.read_pack_of(title, at) is not none
 }
 
 // One term gives the size of a pack, and the others count packs.

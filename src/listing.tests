@@ -285,6 +285,11 @@ test "a count in words is read whole" {
   expect reading("ÇİFT YÜZLÜ BANT İKİLİ") == "2 piece in 2"
 }
 
+test "a weight that the title hints is a baby's is held" {
+  expect reading("PRİMA {each("MAX 15 KG", "7-14 (KG)", "4 BEDEN 11 KG")}", "Bebek") == "review"
+  expect reading(each("ZEYTİN 201-230 (KG)", "MAKARNA 5 NUMARA 1 KG")) == "1000 g"
+}
+
 // ## Generated titles
 
 type Count = Int where 2 <= it <= 24

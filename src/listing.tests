@@ -760,6 +760,20 @@ test "every count from 2 to 99 reads in words as it does in digits" {
   }
 }
 
+test "kilograms that may be a limit, a range or a wearer's are held in any goods" (high: Count) {
+  range = "{1 + Sim.below(high - 1)}{sim.one_of(["-", " - ", "–", "/"])}{high}"
+  limits = ["MAX", "MAX.", "MAKS:", "MAKSİMUM", "AZAMİ", "EN FAZLA", "EN ÇOK", "MİN.", "EN AZ"].map(
+    word => "{word} {high}{any_space()}KG"
+  )
+  sized = ["4 BEDEN", "4+ BEDEN", "BEDEN 4", "BEDEN:5"].flat_map(size => [
+    "{size} {high} KG",
+    "{high} KG {size}",
+  ])
+  for weight in limits + sized + ["{range} (KG)", "({range}) KG", "(KG: {range})"] {
+    expect (weight, reading("PRİMA {weight}", "Bebek")) == (weight, "review")
+  }
+}
+
 const fragments: List<Text> = [
   "0", "1", "2", "6", "500", "1,5", "1.000", "999999999", "0,000001", "½", "G", "KG", "MG", "ML",
   "L", "ADET", "RULO", "'LI", "Lİ", "X", "*", "+", "+", "-", "/", "(", ")", "%", ".", "'", "!",

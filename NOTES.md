@@ -9,8 +9,9 @@
 - **Does 6'LI beside 6X200 ML only repeat it?** We say so, even in 6X200 ML 6'LI KOLİ, which could be
   six six-packs. A count that's written any other way (2X160 G 2 PAKET, 6X200 ML 6 ADET) is held.
 - **Can we assume that a diaper's title or category says what it is?** Rule 4 relies on that. Under
-  Bebek, PRİMA 11 KG and PRİMA MAX 15 KG look like net weights, and PRİMA 7-14 (KG) like KARİDES
-  16-20 (KG), so they're priced by weight. Likewise 3 G YAĞ is a size, as 500 G YAĞ is.
+  Bebek, PRİMA 11 KG and PRİMA 4 NUMARA 11 KG are written just as a detergent or a formula is, so
+  they're priced by weight. We could instead let the job mark a brand as sold by the piece.
+  Likewise 3 G YAĞ is a size, as 500 G YAĞ is.
 
 ## Rules that must always hold
 1. A title with two plausible quantities gets no unit price until someone reviews it.
@@ -45,7 +46,8 @@
 - A bare KG, LT or ADET means one of it. A bare L or PAKET doesn't. KG/ADET has both readings.
 - A range, such as 7-14 KG, 7 İLE 14 KG, 15+ KG, 15 KG VE ÜSTÜ or 5 KG'A KADAR, is never a quantity.
   Kilograms with only a sign (15 KG+, +15 KG, >15 KG) need a review, unless they're a bonus or the
-  goods are sold by the piece.
+  goods are sold by the piece. So do those after MAX, MİN or EN FAZLA (even OMO MAX 5 KG), those in a
+  title with a numbered BEDEN, and a bare KG beside a range below 100 (even KARİDES 16-20 (KG)).
 - YENİDOĞAN, MİNİ, MİDİ, MAXİ and JUNIOR are sizes 1 to 5. A count just after one needs a review if
   it begins with that number (MAXİ 4 X 40 ADET), unless it's written as 4'LÜ.
 - A number after a times sign needs a review if it may begin any detail but a length (40'LI X 7-14 KG,

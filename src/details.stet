@@ -144,6 +144,18 @@ fn size_named(title: Tokens, at: Int) -> Str? {
   }
 }
 
+// Whether the goods are worn, as 4 BEDEN or BEDEN 4 shows. NUMARA is used of pasta and formula too.
+pub fn has_numbered_body_size(title: Tokens) -> Bool {
+  for at, token in title.all {
+    if token.keyword != "beden" { continue }
+    if number_before(title, at) is not none or read_label_first(title, at) is not none {
+      return true
+    }
+  }
+
+  false
+}
+
 // Where the label of the number at `at` would be, as in NO 4 or NO:4.
 fn label_before(title: Tokens, at: Int) -> Int {
   if title.keyword(at - 1) is ":" | "." | "-" { at - 2 } else { at - 1 }

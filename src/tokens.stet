@@ -60,6 +60,13 @@ pub fn Tokens.skip_marks(self, start: Int) -> Int {
   at
 }
 
+// The last position before `end` that doesn't hold a mark.
+pub fn Tokens.skip_marks_before(self, end: Int) -> Int {
+  var at = end - 1
+  while @has_kind(at, :mark) { at -= 1 }
+  at
+}
+
 pub fn Tokens.between(self, first: Span, second: Span) -> [Token] { @all[first.end..second.start] }
 
 pub fn Tokens.text(self, span: Span) -> Text {

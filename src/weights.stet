@@ -1,17 +1,24 @@
 // Recognizes the weights that aren't a product's net weight.
+import ./details
 import ./mentions { Meaning, Mention }
 import ./phrases
 import ./tokens { Span, Tokens }
 
 // What a mention means if it's such a weight, given the mentions before it.
 pub fn meaning_of(title: Tokens, mention: Mention, earlier: [Mention]) -> Meaning? {
+  if mention.meaning is :bare_unit(_) and may_be_unit_of_range(title, mention.span.start) {
+    return :unreadable
+  }
+
   :amount(weight) = mention.meaning else return none
   if weight.unit is not :g { return none }
   if is_nutrient(title, mention.span) { return :detail(:nutrient) }
   if title.keyword(label_before(title, mention.span)) == "brut" { return :detail(:gross_weight) }
   if mention.span.end == mention.span.start + 2 and is_kilogram(title, mention.span.end - 1) {
     if is_limit(title, mention.span) { return :detail(:range) }
-    if may_be_limit(title, mention.span, earlier) { return :unreadable }
+    if may_be_limit(title, mention.span, earlier) or details.has_numbered_body_size(title) {
+      return :unreadable
+    }
   }
 
   if is_drained(title, mention.span, earlier) { :drained(weight) } else { none }
@@ -20,12 +27,24 @@ pub fn meaning_of(title: Tokens, mention: Mention, earlier: [Mention]) -> Meanin
 // Where a range of kilograms ends, such as 7-14 KG, 7 İLE 14 KG, 7-14+ KG or 15+ KG.
 pub fn range_end(title: Tokens, start: Int) -> Int? {
   if not title.has_kind(start, :number) { return none }
-  has_top = title.keyword(start + 1) is "-" | "‐" | "–" | "—" | "−" | "~" | "/" | "ile" | "ila"
-    and title.has_kind(start + 2, :number)
-  var at = if has_top { start + 3 } else { start + 1 }
+  var at = if is_from_and_to(title, start) { start + 3 } else { start + 1 }
   if title.keyword(at) == "+" { at += 1 }
   is_range = at > start + 1 and is_kilogram(title, at) and not phrases.is_fraction(title, start)
   if is_range { at + 1 } else { none }
+}
+
+fn is_from_and_to(title: Tokens, at: Int) -> Bool {
+  title.has_kind(at, :number)
+    and title.keyword(at + 1) is "-" | "‐" | "–" | "—" | "−" | "~" | "/" | "ile" | "ila"
+    and title.has_kind(at + 2, :number)
+}
+
+// The KG of "7-14 (KG)" or "KG: 7-14". No baby's weight has three digits, as an olive's grade does.
+fn may_be_unit_of_range(title: Tokens, at: Int) -> Bool {
+  is_kilogram(title, at)
+    and [title.skip_marks_before(at) - 2, title.skip_marks(at + 1)].any(start => {
+      is_from_and_to(title, start) and not (title.keyword(start + 2).to_int() is some(100..))
+    })
 }
 
 // The +15 KG of "MAXİ 4 +15 KG".
@@ -48,7 +67,7 @@ fn is_limit(title: Tokens, span: Span) -> Bool {
   title.keyword(word_at) is "uzeri" | "ustu" | "alti" | "kadar" | "itibaren"
 }
 
-// >15 KG, +15 KG or 15 KG+. A sign is less sure than a word, since a plus may join on a gift.
+// >15 KG, +15 KG, 15 KG+ or MAX 15 KG. But a plus may join on a gift, and MAX may end a name.
 fn may_be_limit(title: Tokens, span: Span, earlier: [Mention]) -> Bool {
   Span { start, end } = span
   has_plus_first = title.keyword(start - 1) == "+"
@@ -57,7 +76,15 @@ fn may_be_limit(title: Tokens, span: Span, earlier: [Mention]) -> Bool {
   has_plus_last = title.keyword(end) == "+"
     and (not title.is_spaced(end) or title.keyword(end + 1) is "" | ")")
     and not (phrases.read(title, end + 1)?.value is some(:quantity(more)) and more.unit is :g)
-  has_plus_first or has_plus_last or title.keyword(start - 1) is "<" | ">" | "≤" | "≥"
+  has_plus_first
+    or has_plus_last
+    or title.keyword(start - 1) is "<" | ">" | "≤" | "≥"
+    or means_most_or_least(title, title.skip_marks_before(start))
+}
+
+fn means_most_or_least(title: Tokens, at: Int) -> Bool {
+  title.keyword(at) is "max" | "maks" | "maximum" | "maksimum" | "azami" | "min" | "minimum"
+    or (title.keyword(at - 1) == "en" and title.keyword(at) is "fazla" | "cok" | "az")
 }
 
 // 26 G PROTEİN is what's in the product, but 1 KG PROTEİN TOZU is the product.

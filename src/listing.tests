@@ -290,6 +290,12 @@ test "a weight that the title hints is a baby's is held" {
   expect reading(each("ZEYTİN 201-230 (KG)", "MAKARNA 5 NUMARA 1 KG")) == "1000 g"
 }
 
+test "grams of fat aren't the net weight, and nor is a net weight grams of protein" {
+  expect reading("YOĞURT {each("3 G YAĞ", "YAĞ ORANI 3 G", "PROTEİN: 15 G")}") == "review"
+  expect reading("YOĞURT 500 G PROTEİNLİ + 30 G GRANOLA") == "review"
+  expect reading(each("ZEYTİN YAĞI 50 G", "PROTEİN BAR 50 G", "50 G PROTEİN BAR")) == "50 g"
+}
+
 // ## Generated titles
 
 type Count = Int where 2 <= it <= 24

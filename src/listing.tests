@@ -780,6 +780,28 @@ test "kilograms that may be a limit, a range or a wearer's are held in any goods
   }
 }
 
+type Serving = Int where 1 <= it <= 99
+
+test "no title is priced by its grams of a nutrient" (grams: Serving) {
+  for nutrient in ["YAĞ", "PROTEİN", "LİF", "KAFEİN"] {
+    labels = ["", ":", " ORANI", " MİKTARI:", " İÇERİĞİ"].map(it => "{nutrient}{it} {grams} G")
+    for written in labels
+        + ["{grams} G {nutrient}", "({grams},5GR. {nutrient})", "{grams}G YAĞLI"] {
+      expect (written, outcome("YOĞURT {written}").contains(" at ")) == (written, false)
+    }
+  }
+}
+
+test "a weight that's too much for a nutrient is never passed over" (more: Grams, other: Serving) {
+  for net in ["{99 + more} G", "{more} KG", "4X{more} G"] {
+    expect (net, reading("{net} YAĞLI PEYNİR")) == (net, reading(net))
+    for word in ["PROTEİN", "PROTEİNLİ", "LİF", "KAFEİN", "YAĞ"] {
+      title = "{net} {word} + {other} G GRANOLA"
+      expect (title, reading(title)) == (title, "review")
+    }
+  }
+}
+
 const fragments: List<Text> = [
   "0", "1", "2", "6", "500", "1,5", "1.000", "999999999", "0,000001", "½", "G", "KG", "MG", "ML",
   "L", "ADET", "RULO", "'LI", "Lİ", "X", "*", "+", "+", "-", "/", "(", ")", "%", ".", "'", "!",

@@ -11,7 +11,6 @@
 - **Can we assume that a diaper's title or category says what it is?** Rule 4 relies on that. Under
   Bebek, PRİMA 11 KG and PRİMA 4 NUMARA 11 KG are written just as a detergent or a formula is, so
   they're priced by weight. We could instead let the job mark a brand as sold by the piece.
-  Likewise 3 G YAĞ is a size, as 500 G YAĞ is.
 
 ## Rules that must always hold
 1. A title with two plausible quantities gets no unit price until someone reviews it.
@@ -43,6 +42,8 @@
   be another product (500 ML + 200 ML KREM), needs a review. An offer such as 3 AL 2 ÖDE is ignored.
 - A drained weight sets the unit price. It has to be 40% to 100% of the net weight, which also
   decides whether it's of one can or of the whole multipack. Otherwise the title needs a review.
+- Less than 100 g before PROTEİN, KAFEİN or LİF is a nutrient, and more needs a review. Less than
+  100 g after one of those, or on either side of YAĞ, needs a review too. 500 G YAĞ is a size.
 - A bare KG, LT or ADET means one of it. A bare L or PAKET doesn't. KG/ADET has both readings.
 - A range, such as 7-14 KG, 7 İLE 14 KG, 15+ KG, 15 KG VE ÜSTÜ or 5 KG'A KADAR, is never a quantity.
   Kilograms with only a sign (15 KG+, +15 KG, >15 KG) need a review, unless they're a bonus or the

@@ -42,6 +42,8 @@ fn read_percentage(title: Tokens, at: Int) -> Detail? {
   Detail { topic: if is_fat { :fat } else { :percentage }, end: at + 2 }
 }
 
+pub fn is_percentage(title: Tokens, at: Int) -> Bool { read_percentage(title, at) is not none }
+
 // NO:4+, or SPF 50.
 fn read_label_first(title: Tokens, at: Int) -> Detail? {
   topic = try topic_before_number(title.keyword(at))

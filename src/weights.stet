@@ -12,7 +12,12 @@ pub fn meaning_of(title: Tokens, mention: Mention, earlier: [Mention]) -> Meanin
 
   :amount(weight) = mention.meaning else return none
   if weight.unit is not :g { return none }
-  if is_nutrient(title, mention.span) { return :detail(:nutrient) }
+  could_be_nutrient = weight.pack_count == 1 and weight.total < 100  // They're given per 100 g.
+  if is_nutrient(title, mention.span) {
+    return if could_be_nutrient { :detail(:nutrient) } else { :unreadable }
+  }
+
+  if could_be_nutrient and may_be_nutrient(title, mention.span) { return :unreadable }
   if title.keyword(label_before(title, mention.span)) == "brut" { return :detail(:gross_weight) }
   if mention.span.end == mention.span.start + 2 and is_kilogram(title, mention.span.end - 1) {
     if is_limit(title, mention.span) { return :detail(:range) }
@@ -92,6 +97,21 @@ fn is_nutrient(title: Tokens, span: Span) -> Bool {
   title.keyword(span.end) is "protein" | "proteinli" | "kafein" | "lif"
     and title.keyword(span.end + 1) is not "tozu" | "bar" | "bari"
 }
+
+// 3 G YAĞ or PROTEİN: 15 G. But a sachet of oil or of protein is written the same way.
+fn may_be_nutrient(title: Tokens, span: Span) -> Bool {
+  var label = title.skip_marks_before(span.start)
+  if means_content(title.keyword(label)) { label -= 1 }
+  if title.keyword(label) is "yag" | "protein" | "kafein" | "lif" {
+    return not details.is_percentage(title, label - 2)  // as in (%3 YAĞ) 50 G
+  }
+
+  var value_at = span.end + 1
+  while means_content(title.keyword(value_at)) or title.keyword(value_at) == ":" { value_at += 1 }
+  title.keyword(span.end) is "yag" | "yagli" and not details.is_percentage(title, value_at)
+}
+
+fn means_content(keyword: Str) -> Bool { keyword is "orani" | "miktari" | "icerigi" }
 
 // SÜZME also names a kind of yogurt, cheese and honey. So by itself, it only means "drained" when
 // it comes straight after a net weight.

@@ -296,6 +296,10 @@ test "grams of fat aren't the net weight, and nor is a net weight grams of prote
   expect reading(each("ZEYTİN YAĞI 50 G", "PROTEİN BAR 50 G", "50 G PROTEİN BAR")) == "50 g"
 }
 
+test "a label after its weight doesn't make the net weight the gross one" {
+  expect held_as("ZEYTİN 1000 G BRÜT 800 G NET", "Diğer") == "1000 g or 800 g"
+}
+
 // ## Generated titles
 
 type Count = Int where 2 <= it <= 24

@@ -806,6 +806,20 @@ test "a weight that's too much for a nutrient is never passed over" (more: Grams
   }
 }
 
+test "of a net and a gross weight, the gross one never sets the price" (grams: Grams, jar: Grams) {
+  net = "{grams} G"
+  gross = "{grams + jar} G"
+  label = each("BRÜT", "(BRÜT)", "BRÜT AĞIRLIK", "BRUT /")
+  for (title, meant) in [
+    ("NET {net} {label} {gross}", "{grams} g"),
+    ("{label} {gross} NET {net}", "{grams} g"),
+    ("{gross} {label} {net} NET", "review"),
+    ("{net} NET {gross} {label}", "review"),
+  ] {
+    expect (title, reading(title)) == (title, meant)
+  }
+}
+
 const fragments: List<Text> = [
   "0", "1", "2", "6", "500", "1,5", "1.000", "999999999", "0,000001", "½", "G", "KG", "MG", "ML",
   "L", "ADET", "RULO", "'LI", "Lİ", "X", "*", "+", "+", "-", "/", "(", ")", "%", ".", "'", "!",

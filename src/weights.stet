@@ -2,6 +2,7 @@
 import ./details
 import ./mentions { Meaning, Mention }
 import ./phrases
+import ./quantity { Quantity }
 import ./tokens { Span, Tokens }
 
 // What a mention means if it's such a weight, given the mentions before it.
@@ -18,7 +19,7 @@ pub fn meaning_of(title: Tokens, mention: Mention, earlier: [Mention]) -> Meanin
   }
 
   if could_be_nutrient and may_be_nutrient(title, mention.span) { return :unreadable }
-  if title.keyword(label_before(title, mention.span)) == "brut" { return :detail(:gross_weight) }
+  if is_gross(title, mention.span, weight, earlier) { return :detail(:gross_weight) }
   if mention.span.end == mention.span.start + 2 and is_kilogram(title, mention.span.end - 1) {
     if is_limit(title, mention.span) { return :detail(:range) }
     if may_be_limit(title, mention.span, earlier) or details.has_numbered_body_size(title) {
@@ -112,6 +113,14 @@ fn may_be_nutrient(title: Tokens, span: Span) -> Bool {
 }
 
 fn means_content(keyword: Str) -> Bool { keyword is "orani" | "miktari" | "icerigi" }
+
+// A gross weight is never the lighter, so in "1000 G BRÜT 800 G NET" it isn't the 800.
+fn is_gross(title: Tokens, span: Span, weight: Quantity, earlier: [Mention]) -> Bool {
+  is_lighter = earlier.last()?.meaning is some(:amount(other))
+    and other.unit is :g
+    and weight.total < other.total
+  title.keyword(label_before(title, span)) == "brut" and not is_lighter
+}
 
 // SÜZME also names a kind of yogurt, cheese and honey. So by itself, it only means "drained" when
 // it comes straight after a net weight.

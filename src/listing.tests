@@ -300,6 +300,12 @@ test "a label after its weight doesn't make the net weight the gross one" {
   expect held_as("ZEYTİN 1000 G BRÜT 800 G NET", "Diğer") == "1000 g or 800 g"
 }
 
+test "what a plus joins on isn't a count of the product, or its drained weight" {
+  expect reading("SÜT {each("200 ML + 4 ADET PİPET", "6X200 ML + 1 ADET")}", "Süt") == "review"
+  expect reading("PETEK BAL 850 G + SÜZME 460 G") == "review"
+  expect reading("SÜT 200 ML 1+ YAŞ 6'LI", "Süt") == "1200 ml in 6"
+}
+
 // ## Generated titles
 
 type Count = Int where 2 <= it <= 24

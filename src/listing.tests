@@ -826,6 +826,29 @@ test "of a net and a gross weight, the gross one never sets the price" (grams: G
   }
 }
 
+test "a size and a count of what may be a second item are held in any category" (count: Count) {
+  for (category, unit, least, _) in pack_sizes {
+    size = "{least} {unit}"
+    pieces = "{sim.one_of([1, Int(count)])} {sim.one_of(["ADET", "PAKET"])}"
+    plus = "{any_space()}+{any_space()}"
+    for title in [
+      "{size}{plus}{pieces}",
+      "{size} SADE{plus}{pieces} KAŞIK",
+      "{size}{plus}KAŞIK {count}'Lİ",
+      "KAŞIK {pieces}{plus}{size}",
+      "{size} {pieces} KAŞIK HEDİYE",
+    ] {
+      expect (category, title, reading(title, category)) == (category, title, "review")
+    }
+  }
+}
+
+test "a second item is never the first one's drained weight" (grams: Grams) {
+  second = each("SÜZME {grams} G", "{grams} G SÜZME", "({grams} G SÜZME)")
+  title = "BAL {2 * grams} G{any_space()}{each("+", "&")}{any_space()}{second}"
+  expect (title, reading(title)) == (title, "review")
+}
+
 const fragments: List<Text> = [
   "0", "1", "2", "6", "500", "1,5", "1.000", "999999999", "0,000001", "½", "G", "KG", "MG", "ML",
   "L", "ADET", "RULO", "'LI", "Lİ", "X", "*", "+", "+", "-", "/", "(", ")", "%", ".", "'", "!",

@@ -40,6 +40,8 @@
 - 1/2, 1/4 and 3/4 are fractions of any unit. Other slashes, as in 1/3 KG, make ranges.
 - A bonus after a plus is added (500+100 G, 3+1). One that may be included already (%20 BEDAVA), or
   be another product (500 ML + 200 ML KREM), needs a review. An offer such as 3 AL 2 ÖDE is ignored.
+- A size and a count may be of two things, and need a review, if a plus is between them or the count
+  is of a gift (200 ML + 4 ADET, 200 ML 4 ADET PİPET HEDİYE). So may 850 G + SÜZME 460 G.
 - A drained weight sets the unit price. It has to be 40% to 100% of the net weight, which also
   decides whether it's of one can or of the whole multipack. Otherwise the title needs a review.
 - Less than 100 g before PROTEİN, KAFEİN or LİF is a nutrient, and more needs a review. Less than

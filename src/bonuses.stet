@@ -44,11 +44,33 @@ fn follows_plus(title: Tokens, first: Span, second: Span) -> Bool {
 // Whether two amounts may be two things in one bundle, as in "ŞAMPUAN 500 ML KREM 500 ML".
 fn is_another_item(title: Tokens, first: Mention, span: Span, amount: Quantity) -> Bool {
   :amount(base) = first.meaning else return false
+  if (base.unit is :piece) != (amount.unit is :piece) {
+    return has_plus_between(title, first.span, span) or counts_gifts(title, span, amount)
+  }
+
   if base.unit != amount.unit { return false }
   title.between(first.span, span).any(it => {
     it.keyword is "+" | "&" | "ve"
       or (base == amount and it.kind is :word and it.keyword is not "net" | "toplam")
   })
+}
+
+// The plus of "200 ML + PİPET 4 ADET", but not that of "200 ML 1+ YAŞ 6'LI".
+fn has_plus_between(title: Tokens, first: Span, second: Span) -> Bool {
+  for at in first.end..second.start {
+    if title.keyword(at) != "+" { continue }
+    leans_on_detail = at > first.end and title.has_kind(at - 1, :number) and not title.is_spaced(at)
+    if not leans_on_detail { return true }
+  }
+
+  false
+}
+
+// 4 ADET PİPET HEDİYE. In "6'LI OYUNCAK HEDİYELİ", the count is still the product's.
+fn counts_gifts(title: Tokens, span: Span, amount: Quantity) -> Bool {
+  amount.unit is :piece
+    and title.unit(span.end - 1) is not none
+    and is_free(title, Span { ..span, end: span.end + 1 })
 }
 
 fn is_free(title: Tokens, span: Span) -> Bool {

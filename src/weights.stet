@@ -131,6 +131,7 @@ fn is_drained(title: Tokens, span: Span, earlier: [Mention]) -> Bool {
 
   net = earlier.last() else return false
   if not (net.meaning is :amount(weight) and weight.unit is :g) { return false }
+  if title.between(net.span, span).any(it => it.keyword is "+" | "&") { return false }
   after_net = title.skip_marks(net.span.end)
   if has_label { return after_net == label }
 

@@ -306,6 +306,12 @@ test "what a plus joins on isn't a count of the product, or its drained weight" 
   expect reading("SÜT 200 ML 1+ YAŞ 6'LI", "Süt") == "1200 ml in 6"
 }
 
+test "a bonus isn't added twice, or left out" {
+  expect held_as("ÇAY 600 G (+100 G HEDİYE DAHİL)", "Çay") == "600 g or 700 g"
+  expect held_as("ÇAY 500 G + %20", "Çay") == "500 g or 600 g"
+  expect reading("ÇAY 500 G + %20 İNDİRİM") == "500 g"
+}
+
 // ## Generated titles
 
 type Count = Int where 2 <= it <= 24

@@ -855,6 +855,19 @@ test "a second item is never the first one's drained weight" (grams: Grams) {
   expect (title, reading(title)) == (title, "review")
 }
 
+test "a bonus that may be included is offered both ways" (tens: Count) {
+  included = "{sim.one_of(["HEDİYE", "BEDAVA"])} {sim.one_of(["DAHİL", "(DAHİLDİR)"])}"
+  for bonus in [
+    "+{any_space()}{10 * tens} G {included}",
+    "+{any_space()}%10",
+    "(+10%)",
+    "%10 BEDAVA",
+  ] {
+    expect (bonus, held_as("ÇAY {100 * tens} G {bonus}", "Çay"))
+      == (bonus, "{100 * tens} g or {110 * tens} g")
+  }
+}
+
 const fragments: List<Text> = [
   "0", "1", "2", "6", "500", "1,5", "1.000", "999999999", "0,000001", "½", "G", "KG", "MG", "ML",
   "L", "ADET", "RULO", "'LI", "Lİ", "X", "*", "+", "+", "-", "/", "(", ")", "%", ".", "'", "!",

@@ -38,8 +38,9 @@
   or a volume (a bare KG will do, but not a bare LT), or the goods are sold by the piece. A length,
   an age or a numbered size (1/2 CM, 1/2 YAŞ, 1/2 BEDEN) needs none.
 - 1/2, 1/4 and 3/4 are fractions of any unit. Other slashes, as in 1/3 KG, make ranges.
-- A bonus after a plus is added (500+100 G, 3+1). One that may be included already (%20 BEDAVA), or
-  be another product (500 ML + 200 ML KREM), needs a review. An offer such as 3 AL 2 ÖDE is ignored.
+- A bonus after a plus is added (500+100 G, 3+1). One that may be included already (%20 BEDAVA, +%20,
+  HEDİYE DAHİL), or be another product (500 ML + 200 ML KREM), needs a review. An offer such as 3 AL
+  2 ÖDE is ignored.
 - A size and a count may be of two things, and need a review, if a plus is between them or the count
   is of a gift (200 ML + 4 ADET, 200 ML 4 ADET PİPET HEDİYE). So may 850 G + SÜZME 460 G.
 - A drained weight sets the unit price. It has to be 40% to 100% of the net weight, which also

@@ -33,7 +33,12 @@ fn is_sure_bonus(title: Tokens, span: Span, amount: Quantity, earlier: [Mention]
 
   is_same_measure
     and follows_plus(title, last.span, span)
-    and (is_free(title, span) or not title.has_kind(title.skip_marks(span.end), :word))
+    and not title.all[span.end..].any(it => it.keyword is "dahil" | "dahildir")
+    and (is_free(title, span) or not is_before_word(title, span))
+}
+
+fn is_before_word(title: Tokens, span: Span) -> Bool {
+  title.has_kind(title.skip_marks(span.end), :word)
 }
 
 fn follows_plus(title: Tokens, first: Span, second: Span) -> Bool {
@@ -88,6 +93,7 @@ fn percent_bonus(title: Tokens, span: Span) -> Meaning? {
   if title.keyword(span.end + 1) is "sizma" | "bitter" { return none }  // %100 EKSTRA SIZMA
   is_more = word_after(title, span) is "fazla" | "ekstra" | "extra"
     or (title.keyword(span.end) == "daha" and title.keyword(span.end + 1) is "fazla" | "cok")
+    or (title.keyword(span.start - 1) == "+" and not is_before_word(title, span))
   if not is_more and not is_free(title, span) { return none }
   numeral = title.keyword(title.skip_marks(span.start)).replace(",", ".")
   number = Millionths.read(numeral) else return :unreadable

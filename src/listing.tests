@@ -312,6 +312,11 @@ test "a bonus isn't added twice, or left out" {
   expect reading("ÇAY 500 G + %20 İNDİRİM") == "500 g"
 }
 
+test "a gift of cloths doesn't make a detergent sold by the piece" {
+  expect reading("DETERJAN 4 KG + TEMİZLİK BEZİ 3'LÜ") == "review"
+  expect reading("YÜZEY TEMİZLEYİCİ 2X2,5 L TEMİZLİK BEZİ HEDİYELİ") == "review"
+}
+
 // ## Generated titles
 
 type Count = Int where 2 <= it <= 24

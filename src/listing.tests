@@ -873,6 +873,23 @@ test "a bonus that may be included is offered both ways" (tens: Count) {
   }
 }
 
+test "goods that are sold by the piece hide their own size, and not another item's" (n: Count) {
+  for name in ["BEBEK BEZİ", "TEMİZLİK BEZLERİ", "ÇÖP TORBASI", "BUZDOLABI POŞETİ"] {
+    size = "{n} {sim.one_of(["KG", "LT", "ML"])}"
+    plus = sim.one_of(["+", " + ", " +"])
+    for (title, meant) in [
+      ("JEL {size}{plus}{name} {n}'Lİ", "review"),
+      ("JEL 2X{size} {name} HEDİYELİ", "review"),
+      ("JEL {size} {n}'Lİ {name} BEDAVA", "review"),
+      ("{size} {name} {n}'Lİ", "{n} piece in {n}"),
+      ("{size}+ {name} {n}'Lİ + MENDİL HEDİYE", "{n} piece in {n}"),
+      ("{name} {n}'Lİ {size}{plus}{name} ÇANTASI", "{n} piece in {n}"),
+    ] {
+      expect (title, reading(title, sim.one_of(["Diğer", "Un"]))) == (title, meant)
+    }
+  }
+}
+
 const fragments: List<Text> = [
   "0", "1", "2", "6", "500", "1,5", "1.000", "999999999", "0,000001", "½", "G", "KG", "MG", "ML",
   "L", "ADET", "RULO", "'LI", "Lİ", "X", "*", "+", "+", "-", "/", "(", ")", "%", ".", "'", "!",

@@ -65,7 +65,8 @@
   number. So M BEDEN 2X30 ADET is 60 pieces, and nothing explains the 38 of M BEDEN 38. MAXİ 4 BEDEN
   2X30 ADET is 60 too. Otherwise a digit after BEDEN, NO or NUMARA is a size, even in NO:5 ADET.
 - In goods that are sold by the piece, no weight or volume is a quantity. Diapers and bin bags are
-  known by their names (BEZİ, BEZLERİ, ÇÖP TORBASI) in any category.
+  known by their names (BEZİ, BEZLERİ, ÇÖP TORBASI) in any category. A size before that name needs a
+  review if a plus is between them, or the name is a gift's (DETERJAN 4 KG + TEMİZLİK BEZİ).
 - The pack count of 30'LU eggs is 30, and that of 3X56 ADET is 3.
 - Brands, units, categories and reviews match whatever their case, but I and İ differ. So LIPTON
   matches Lipton only as an alias, and a foreign word such as LIGHT becomes Lıght. Only the server's

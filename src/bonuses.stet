@@ -1,5 +1,7 @@
 // Recognizes amounts that come on top of another, as in "500 G + 100 G HEDİYE".
+import ./categories
 import ./mentions { Meaning, Mention }
+import ./phrases
 import ./quantity { Amount, Millionths, Quantity }
 import ./tokens { Span, Tokens }
 
@@ -76,6 +78,17 @@ fn counts_gifts(title: Tokens, span: Span, amount: Quantity) -> Bool {
   amount.unit is :piece
     and title.unit(span.end - 1) is not none
     and is_free(title, Span { ..span, end: span.end + 1 })
+}
+
+// Whether the goods that are sold by the piece only come with the item that has this size, as in
+// "DETERJAN 4 KG + TEMİZLİK BEZİ" or "DETERJAN 4 KG TEMİZLİK BEZİ HEDİYELİ".
+pub fn is_before_added_holder(title: Tokens, size: Span) -> Bool {
+  name = categories.find_holder(title) else return false
+  for at in size.end..name.start {
+    if phrases.is_joining_plus(title, at) { return true }
+  }
+
+  size.end < name.end and is_free(title, name)
 }
 
 fn is_free(title: Tokens, span: Span) -> Bool {

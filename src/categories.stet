@@ -3,6 +3,7 @@ import unicode
 import ./names { BadList, Name }
 import ./price { Price }
 import ./quantity { Amount, Measure }
+import ./tokens { Span, Tokens }
 import ./turkish
 
 // A size is that of one pack, in grams or milliliters, or else the number of pieces.
@@ -96,6 +97,21 @@ pub fn Categories.new(entries: [Entry]) -> Categories {
 const holders: List<Text> = [
   "bezi", "bezleri", "kulot bez", "cop torbasi", "cop poseti", "buzdolabi poseti",
 ]
+
+// The first name of such goods in a title.
+pub fn find_holder(title: Tokens) -> Span? {
+  for start, token in title.all {
+    if token.kind is not :word { continue }
+    for holder in holders {
+      (first, second) = holder.cut(' ')
+      if token.keyword != first { continue }
+      if second is none { return Span { start, end: start + 1 } }
+      if second == title.keyword(start + 1) { return Span { start, end: start + 2 } }
+    }
+  }
+
+  none
+}
 
 fn names_holder(text: Str) -> Bool {
   var words = " "

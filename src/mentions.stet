@@ -118,6 +118,7 @@ fn read(title: Tokens, start: Int, is_by_piece: Bool) -> Mention? {
     :no_unit => :unexplained
     :unreadable => :unreadable
     :quantity(found) if found.unit is :piece or not is_by_piece => :amount(found)
+    :quantity(_) if bonuses.is_before_added_holder(title, span) => :unreadable
     :quantity(found) if found.pack_count > 1 => :amount(quantity.pieces(found.pack_count))
     :quantity(_) => :detail(:item_size)
   }

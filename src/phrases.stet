@@ -76,11 +76,13 @@ fn read_term(title: Tokens, start: Int) -> Term? {
   Term { numerals, unit, is_bracketed, end: if unit is none { at } else { at + 1 } }
 }
 
-// The plus of "4+ 50'Lİ" leans on the 4, and adds nothing.
 pub fn is_addition(title: Tokens, at: Int) -> Bool {
-  title.keyword(at) == "+"
-    and title.has_kind(at + 1, :number)
-    and (title.is_spaced(at) or not title.is_spaced(at + 1))
+  is_joining_plus(title, at) and title.has_kind(at + 1, :number)
+}
+
+// The plus of "4+ 50'Lİ" leans on the 4, and joins nothing on.
+pub fn is_joining_plus(title: Tokens, at: Int) -> Bool {
+  title.keyword(at) == "+" and (title.is_spaced(at) or not title.is_spaced(at + 1))
 }
 
 fn read_fraction(title: Tokens, at: Int) -> Term? {

@@ -317,6 +317,11 @@ test "a gift of cloths doesn't make a detergent sold by the piece" {
   expect reading("YÜZEY TEMİZLEYİCİ 2X2,5 L TEMİZLİK BEZİ HEDİYELİ") == "review"
 }
 
+test "a slimming tea doesn't weigh a kilogram" {
+  expect reading("KİLO KONTROL ÇAYI") == "no quantity"
+  expect tidied("KİLO KONTROL ÇAYI") == "Kilo Kontrol Çayı"
+}
+
 // ## Generated titles
 
 type Count = Int where 2 <= it <= 24

@@ -895,6 +895,15 @@ test "goods that are sold by the piece hide their own size, and not another item
   }
 }
 
+test "KİLO is an amount when it's the product's, and not when it's the shopper's" (grams: Grams) {
+  amount = sim.one_of(["", "{grams} G", "{grams}'Lİ", "KİLO", "(KİLO)", "KİLO FİYATI"])
+  expect reading("ÇAY KİLO{sim.one_of(["", " FİYATI", " İLE", " YERLİ", " ALMAN"])}") == "1000 g"
+  for aim in ["KONTROL", "KONTROLÜ", "ALDIRICI", "ALMA", "VERDİRİCİ", "VERME", "YÖNETİMİ"] {
+    title = "KİLO {aim} ÇAYI {amount}"
+    expect (title, outcome(title)) == (title, outcome("ÇAY {amount}"))
+  }
+}
+
 const fragments: List<Text> = [
   "0", "1", "2", "6", "500", "1,5", "1.000", "999999999", "0,000001", "½", "G", "KG", "MG", "ML",
   "L", "ADET", "RULO", "'LI", "Lİ", "X", "*", "+", "+", "-", "/", "(", ")", "%", ".", "'", "!",

@@ -49,6 +49,7 @@
   100 g after one of those, or on either side of YAĞ, needs a review too. 500 G YAĞ is a size.
 - A weight after BRÜT isn't the amount. If it's less than the weight before it, though, it's a rival.
 - A bare KG, LT or ADET means one of it. A bare L or PAKET doesn't. KG/ADET has both readings.
+  The KİLO of KİLO KONTROL, KİLO ALDIRICI and the like is just a word.
 - A range, such as 7-14 KG, 7 İLE 14 KG, 15+ KG, 15 KG VE ÜSTÜ or 5 KG'A KADAR, is never a quantity.
   Kilograms with only a sign (15 KG+, +15 KG, >15 KG) need a review, unless they're a bonus or the
   goods are sold by the piece. So do those after MAX, MİN or EN FAZLA (even OMO MAX 5 KG), those in a

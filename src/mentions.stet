@@ -137,7 +137,7 @@ fn read_bare_unit(title: Tokens, at: Int, is_by_piece: Bool) -> Mention? {
     :piece => title.keyword(at) is "adet" | "ad" | "adt" | "tane" | "demet"
   }
 
-  if not means_one { return none }
+  if not means_one or weights.is_body_weight(title, at) { return none }
   span = Span { start: at, end: at + 1 }
   if is_by_piece and unit.measure is not :piece {
     return Mention { span, meaning: :detail(:item_size) }

@@ -53,6 +53,15 @@ fn may_be_unit_of_range(title: Tokens, at: Int) -> Bool {
     })
 }
 
+// The KİLO of KİLO KONTROL ÇAYI.
+pub fn is_body_weight(title: Tokens, at: Int) -> Bool {
+  title.keyword(at) == "kilo" and diet_words.has(title.keyword(at + 1))
+}
+
+const diet_words: List<Text> = [
+  "kontrol", "kontrolu", "yonetimi", "aldirici", "alma", "verdirici", "verme",
+]
+
 // The +15 KG of "MAXİ 4 +15 KG".
 pub fn begins_with_plus(title: Tokens, at: Int) -> Bool {
   phrases.is_addition(title, at) and not title.is_spaced(at + 1) and is_kilogram(title, at + 2)

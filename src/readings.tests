@@ -40,6 +40,7 @@ test "a number that may belong to the quantity makes the title unclear" {
   expect shown("SODA 6 200 ML") == "unclear: 200 ml"
   expect shown(each("KOLA 2 5 LT", "KOLA 2, 5 LT", "KOLA 2'5 LT")) == "unclear: 5000 ml"
   expect shown(each("UN KG 5", "UN 5. KG")) == "unclear: 1000 g"
+  expect shown("SU (.5 LT)") == "unclear: "
   expect shown("SU 1 L 0 ADET") == "unclear: 1000 ml"
   expect shown("SU 1000 L 999999999 ADET") == "unclear: 1000000 ml in 999999999"
 }

@@ -904,6 +904,15 @@ test "KİLO is an amount when it's the product's, and not when it's the shopper'
   }
 }
 
+test "a leading point isn't dropped after a mark that opens an amount" (digits: Count) {
+  for lead in [" ", " (", " [", " NET:", " 6*", " 6×"] {
+    title = "SU{lead}{sim.one_of([".", ","])}{digits} LT"
+    expect (title, held_as(title, "Su")) == (title, "")
+  }
+
+  expect reading("SU{each(",", " NET.", " (PET),")}{digits} LT") == "{digits}000 ml"
+}
+
 const fragments: List<Text> = [
   "0", "1", "2", "6", "500", "1,5", "1.000", "999999999", "0,000001", "½", "G", "KG", "MG", "ML",
   "L", "ADET", "RULO", "'LI", "Lİ", "X", "*", "+", "+", "-", "/", "(", ")", "%", ".", "'", "!",

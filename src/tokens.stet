@@ -222,7 +222,7 @@ fn kind_at(chars: [Char], at: Int) -> Kind {
 
   // A leading point is kept too, so that ",5 LT" isn't taken for five liters.
   is_in_number = chars[at] is '.' | ','
-    and (at == 0 or chars[at - 1].is_digit())
+    and (at == 0 or chars[at - 1] is '0'..='9' | '(' | '[' | ':' | '*' | '×')
     and chars.get(at + 1) is some('0'..='9')
   if is_in_number { :number } else { :mark }
 }

@@ -51,6 +51,12 @@ fn run_job(port: net.Port, brands: Str) {
       expect_reply(edit connection, "\"id\":\"{id}\",\"status\":\"priced\"")
     }
   }
+
+  // A file's last line often has no newline.
+  connection.send(item(0, "PINAR SÜT 200 ML"))
+  connection.flush()
+  Net.shutdown(socket.id())
+  expect_reply(edit connection, `"status":"priced"`)
 }
 
 fn main() {

@@ -33,12 +33,16 @@ fn item(id: Int, title: Str) -> Text {
   `{"op":"item","category":"Süt","price":49.90,` + "\"id\":\"{id}\",\"title\":\"{title}\"}"
 }
 
-fn run_job(port: net.Port, brands: Str) {
-  socket = net.connect("127.0.0.1", port)
-  var connection = listener.wrap_outgoing(socket.id(), 1m)
+fn begin_job(edit connection: listener.Connection, brands: Str) {
   ask(edit connection, `{"op":"hello","token":"` + token + `"}`, ok)
   ask(edit connection, `{"op":"units","units":[{"symbol":"ml","unit":"ml"}]}`, ok)
   ask(edit connection, brands, ok)
+}
+
+fn run_job(port: net.Port, brands: Str) {
+  socket = net.connect("127.0.0.1", port)
+  var connection = listener.wrap_outgoing(socket.id(), 1m)
+  begin_job(edit connection, brands)
   ask(edit connection, brands + " ", `"code":"too_long"`)
   ask(edit connection, item(0, "1ML 2ML ".repeat(125)), `"status":"needs_review"`)
   ask(edit connection, item(0, "1/5X".repeat(250)), `"status":"needs_review"`)
@@ -51,12 +55,32 @@ fn run_job(port: net.Port, brands: Str) {
       expect_reply(edit connection, "\"id\":\"{id}\",\"status\":\"priced\"")
     }
   }
+}
 
-  // A file's last line often has no newline.
-  connection.send(item(0, "PINAR SÜT 200 ML"))
+// A file's last line often has no newline.
+fn end_streams(port: net.Port) {
+  whole = item(0, "SÜT 200 ML")
+  lines: List<(Text, Text)> = [
+    (whole, `"status":"priced"`),
+    (whole.trim_suffix("}"), `"code":"bad_request"`),
+    (whole + " ".repeat(max_line_size), `"code":"too_long"`),
+    (`{"op":"review","title":"SU","category":"Su","total":500,"unit":"ml"}`, `"type":"ok"`),
+  ]
+  for (line, expected) in lines {
+    for ending in ["\n", "\r\n", "\r", ""] { end_stream(port, line + ending, expected) }
+  }
+}
+
+fn end_stream(port: net.Port, last_line: Str, expected: Str) {
+  socket = net.connect("127.0.0.1", port)
+  var connection = listener.wrap_outgoing(socket.id(), 1m)
+  begin_job(edit connection, `{"op":"brands","brands":[]}`)
+  connection.send(last_line)
   connection.flush()
   Net.shutdown(socket.id())
-  expect_reply(edit connection, `"status":"priced"`)
+  expect_reply(edit connection, expected)
+  _ = connection.read_some(1) catch :closed { return }
+  panic("a line got two replies")
 }
 
 fn main() {
@@ -74,6 +98,7 @@ fn main() {
 
   brands = largest_brand_list()
   _ = tasks.map_index(8, _ => run_job(port, brands))
+  end_streams(port)
 
   if exec.stop(server, :term, 10s) is not :exited(0) { panic("the server didn't stop cleanly") }
 }

@@ -32,7 +32,8 @@ The replies are:
 
 ## The protocol
 Each line of JSON, in UTF-8, gets one line in reply, in order. You needn't wait for a reply before
-you send more, but keep reading while you send. Ten idle minutes close the connection.
+you send more, but keep reading while you send. The last line needs no newline if you then close your
+sending side. Ten idle minutes close the connection.
 
 | `op` | Fields (`?` is optional) | What it does |
 |-|-|-|

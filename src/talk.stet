@@ -21,13 +21,21 @@ pub fn handle_connection(edit connection: listener.Connection, tokens: config.To
   var session = Session { caller }
   loop {
     connection.mark_idle()  // A shutdown doesn't wait for a connection that is between requests.
-    line = connection.read_line(protocol.max_line_size) catch :too_long {
-      connection.skip_line()
+    line = read_request(edit connection) catch :too_long {
       connection.send(protocol.error(:too_long, "the line is too long").line())
+      connection.skip_line()  // This comes second, since the stream may end before the line does.
       continue
     }
 
     connection.send(session.respond(line).line())
+  }
+}
+
+// A stream's last line needs no newline. One that was cut short isn't JSON, so it's refused.
+fn read_request(edit connection: listener.Connection) -> List<u8> {
+  connection.read_line(protocol.max_line_size) catch :closed {
+    if connection.buffered_size() > protocol.max_line_size { fail listener.EndReason.too_long }
+    connection.read_some(protocol.max_line_size)
   }
 }
 

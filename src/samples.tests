@@ -36,3 +36,9 @@ pub fn sample_brands() -> Brands {
     brands.Entry { name: "Lipton", aliases: ["LIPTON"] },
   ])
 }
+
+// A different short word for each number.
+pub fn nth_word(n: Int) -> Text {
+  last = "{Char(u8(Int('a') + n % 26))}"
+  if n < 26 { last } else { nth_word(n / 26) + last }
+}

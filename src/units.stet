@@ -8,25 +8,30 @@ import ./turkish
 pub data Entry { symbol: Name, aliases: List<Name> = [], amount: Amount = 1, unit: Measure }
 
 pub data Unit { symbol: Text, amount: Amount, measure: Measure }
-pub type Units { by_spelling: Map<Text, Unit> }
+
+// `by_spelling` holds positions in `all`.
+pub type Units { all: List<Unit>, by_spelling: Map<Text, Int> }
 
 pub fn Units.new(entries: [Entry]) -> Units {
-  var by_spelling = Map<Text, Unit>()
-  for entry in entries {
-    unit = Unit { symbol: turkish.clean(entry.symbol), amount: entry.amount, measure: entry.unit }
+  all = entries.map(it => {
+    Unit { symbol: turkish.clean(it.symbol), amount: it.amount, measure: it.unit }
+  })
+
+  var by_spelling = Map<Text, Int>()
+  for position, entry in entries {
     for spelling in [entry.symbol] + entry.aliases {
       key = turkish.key(spelling)
       if key.is_empty() or key == "x" or not key.chars.all(unicode.is_letter) {
         fail BadList { name: spelling, problem: "must be one word of letters, and not X" }
       }
 
-      if by_spelling.get_or_insert(key, unit) != unit {
+      if all[by_spelling.get_or_insert(key, position)] != all[position] {
         fail BadList { name: spelling, problem: "names two units" }
       }
     }
   }
 
-  Units { by_spelling }
+  Units { all, by_spelling }
 }
 
-pub fn Units.find(self, word: Str) -> Unit? { @by_spelling.get(turkish.lower(word)) }
+pub fn Units.find(self, word: Str) -> Unit? { @all[try @by_spelling.get(turkish.lower(word))] }

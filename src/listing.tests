@@ -241,6 +241,7 @@ test "two packs of a twin pack are held with both totals" {
 
 test "a size that's been given doesn't take the count's number as well" {
   expect reading("ÇORAP TEK BEDEN 3 ADET") == "3 piece in 3"
+  expect reading("BEBEK BEZİ MAXİ 4 NO:4 X 40 ADET") == "review"
   size = each("NO:4 BEDEN", "MAXİ 4 BEDEN", "MAXİ 4 NUMARA", "YENİDOĞAN BEDEN")
   expect reading("BEBEK BEZİ {size} 2X40 ADET") == "80 piece in 2"
   expect reading("BEBEK BEZİ MİNİ {each("", "BEDEN ")}2 X 40 ADET") == "review"

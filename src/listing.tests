@@ -689,15 +689,21 @@ test "so many of a multipack are held with both totals, however many it has" (gr
 }
 
 test "a size before BEDEN or NUMARA, however it's given, doesn't change the count" (count: Count) {
-  number = "{1 + Sim.below(7)}{sim.one_of(["", "+"])}"
-  numbered = ["", "NO:", "NO ", "BEDEN ", "MİDİ ", "MAXİ ", "JUNIOR-"].map(lead => {
-    "{lead}{number} {sim.one_of(["BEDEN", "NUMARA", "NO"])}"
-  })
-
-  for size in numbered + ["TEK BEDEN", "STANDART BEDEN", "STD. BEDEN", "BATTAL BEDEN"] {
+  number = 1 + Sim.below(7)
+  numbered = "{number}{sim.one_of(["", "+"])} {sim.one_of(["BEDEN", "NUMARA", "NO"])}"
+  for size in [numbered, "TEK BEDEN", "STANDART BEDEN", "STD. BEDEN", "BATTAL BEDEN"] {
     (written, meant) = any_count(count)
     title = "KÜLOT {size} {written}"
     expect (title, reading(title)) == (title, meant)
+  }
+
+  // With a label on each side, the second may be saying the size again.
+  for lead in ["NO:", "NO ", "BEDEN ", "MİDİ ", "MAXİ ", "JUNIOR-"] {
+    (written, meant) = any_count(count)
+    title = "KÜLOT {lead}{numbered}{sim.one_of([" ", ":"])}{written}"
+    may_be_size =
+      written.strip_prefix("{number}") is some(rest) and rest.get(0) is not some('0'..='9' | '\'')
+    expect (title, reading(title)) == (title, if may_be_size { "review" } else { meant })
   }
 }
 

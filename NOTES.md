@@ -64,7 +64,8 @@
   may be joined on at either end (15 M X 2, 2 ADET X 15 M), but 2 X 15 M is a measurement.
 - BEDEN after a lettered size (XXS to XXXL, XSMALL to XLARGE, KÜÇÜK to BATTAL, TEK, STANDART) labels no
   number. So M BEDEN 2X30 ADET is 60 pieces, and nothing explains the 38 of M BEDEN 38. MAXİ 4 BEDEN
-  2X30 ADET is 60 too. Otherwise a digit after BEDEN, NO or NUMARA is a size, even in NO:5 ADET.
+  2X30 ADET is 60 too, but MAXİ 4 NO:4 X 30 ADET needs a review. Otherwise a digit after BEDEN, NO or
+  NUMARA is a size, even in NO:5 ADET.
 - In goods that are sold by the piece, no weight or volume is a quantity. Diapers and bin bags are
   known by their names (BEZİ, BEZLERİ, ÇÖP TORBASI) in any category. A size before that name needs a
   review if a plus is between them, or the name is a gift's (DETERJAN 4 KG + TEMİZLİK BEZİ).

@@ -61,7 +61,7 @@ fn read_label_first(title: Tokens, at: Int) -> Detail? {
   } else {
     title.keyword(at) is "no" | "numara" | "beden"
       and title.keyword(number_at).size == 1
-      and not follows_numbered_size(title, at)
+      and size_numbered_before(title, number_at) is none
   }
 
   if not is_sure and phrases.is_bare_fraction(title, number_at) { return none }
@@ -105,8 +105,9 @@ fn may_begin_detail(title: Tokens, at: Int) -> Bool {
 
 // The 4 of "MAXİ 4 X 40 ADET" or "MAXİ 4 + 2 KG" may be the number that a MAXİ diaper has.
 fn may_be_size_number(title: Tokens, at: Int, measure: Measure) -> Bool {
+  if title.has_kind(at + 1, :count_ending) { return false }
+  if size_numbered_before(title, at) == title.keyword(at) { return true }
   size_named_before(title, at) == title.keyword(at)
-    and not title.has_kind(at + 1, :count_ending)
     and (measure is :piece or phrases.is_addition(title, at + 1))
 }
 
@@ -163,10 +164,14 @@ fn label_before(title: Tokens, at: Int) -> Int {
   if title.keyword(at - 1) is ":" | "." | "-" { at - 2 } else { at - 1 }
 }
 
-// The BEDEN of "MAXİ 4 BEDEN" or "NO:4+ BEDEN".
-fn follows_numbered_size(title: Tokens, at: Int) -> Bool {
-  number_at = number_before(title, at) else return false
-  topic_before_number(title.keyword(label_before(title, number_at))) == :size_number
+// The number of the size that's between two labels just before `at`: MAXİ 4 BEDEN, or NO:4+ BEDEN.
+fn size_numbered_before(title: Tokens, at: Int) -> Str? {
+  number_at = try number_before(title, label_before(title, at))
+  has_labels = [number_at, at].all(it => {
+    topic_before_number(title.keyword(label_before(title, it))) == :size_number
+  })
+
+  if has_labels { title.keyword(number_at) } else { none }
 }
 
 // Where the number just before a label is, as in 4 BEDEN or 4+ BEDEN.

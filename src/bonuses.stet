@@ -12,6 +12,7 @@ pub fn meaning_of(title: Tokens, mention: Mention, earlier: [Mention]) -> Meanin
     :amount(amount) => {
       if is_sure_bonus(title, span, amount, earlier) { return :bonus(amount) }
       is_second_item = earlier.any(it => is_another_item(title, it, span, amount))
+        or may_count_another_item(title, span, amount, earlier)
       if is_free(title, span) or is_second_item { :possible_bonus(amount) } else { none }
     }
     :detail(:percentage) => percent_bonus(title, span)
@@ -51,10 +52,6 @@ fn follows_plus(title: Tokens, first: Span, second: Span) -> Bool {
 // Whether two amounts may be two things in one bundle, as in "ŞAMPUAN 500 ML KREM 500 ML".
 fn is_another_item(title: Tokens, first: Mention, span: Span, amount: Quantity) -> Bool {
   :amount(base) = first.meaning else return false
-  if (base.unit is :piece) != (amount.unit is :piece) {
-    return has_plus_between(title, first.span, span) or counts_gifts(title, span, amount)
-  }
-
   if base.unit != amount.unit { return false }
   title.between(first.span, span).any(it => {
     it.keyword is "+" | "&" | "ve"
@@ -62,15 +59,30 @@ fn is_another_item(title: Tokens, first: Mention, span: Span, amount: Quantity) 
   })
 }
 
-// The plus of "200 ML + PİPET 4 ADET", but not that of "200 ML 1+ YAŞ 6'LI".
-fn has_plus_between(title: Tokens, first: Span, second: Span) -> Bool {
-  for at in first.end..second.start {
+// Whether a size and a count may be of two things, as in "SÜT 200 ML + 4 ADET PİPET".
+fn may_count_another_item(title: Tokens, span: Span, amount: Quantity, earlier: [Mention]) -> Bool {
+  last = earlier.last_where(it => it.meaning is :amount(_) | :bonus(_)) else return false
+  has_both = earlier.any(it => {
+    it.meaning is :amount(base) and (base.unit is :piece) != (amount.unit is :piece)
+  })
+
+  has_both
+    and (plus_between(title, last.span, span) is not none or counts_gifts(title, span, amount))
+}
+
+// The last plus that may join two items, unlike those of 1+ YAŞ, 40 + 4 and ÇİLEK+MUZ.
+fn plus_between(title: Tokens, first: Span, second: Span) -> Int? {
+  for at in reverse first.end..second.start {
     if title.keyword(at) != "+" { continue }
-    leans_on_detail = at > first.end and title.has_kind(at - 1, :number) and not title.is_spaced(at)
-    if not leans_on_detail { return true }
+    is_in_number = title.has_kind(at - 1, :number)
+      and (not title.is_spaced(at) or (at + 1 < second.start and title.has_kind(at + 1, :number)))
+    is_in_name = title.has_kind(at - 1, :word)
+      and title.has_kind(at + 1, :word)
+      and not (title.is_spaced(at) or title.is_spaced(at + 1))
+    if at == first.end or not (is_in_number or is_in_name) { return at }
   }
 
-  false
+  none
 }
 
 // 4 ADET PİPET HEDİYE. In "6'LI OYUNCAK HEDİYELİ", the count is still the product's.
@@ -84,11 +96,8 @@ fn counts_gifts(title: Tokens, span: Span, amount: Quantity) -> Bool {
 // "DETERJAN 4 KG + TEMİZLİK BEZİ" or "DETERJAN 4 KG TEMİZLİK BEZİ HEDİYELİ".
 pub fn is_before_added_holder(title: Tokens, size: Span) -> Bool {
   name = categories.find_holder(title) else return false
-  for at in size.end..name.start {
-    if phrases.is_joining_plus(title, at) { return true }
-  }
-
-  size.end < name.end and is_free(title, name)
+  is_added = plus_between(title, size, name) is some(at) and phrases.is_joining_plus(title, at)
+  is_added or (size.end <= name.start and is_free(title, name))
 }
 
 fn is_free(title: Tokens, span: Span) -> Bool {

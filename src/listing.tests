@@ -323,6 +323,17 @@ test "a slimming tea doesn't weigh a kilogram" {
   expect tidied("KİLO KONTROL ÇAYI") == "Kilo Kontrol Çayı"
 }
 
+test "a plus in a flavor or a bonus joins on no second item" {
+  expect reading(each("SÜT 200 ML ÇİLEK+MUZ 6'LI", "SÜT 4'LÜ + 2 ADET 200 ML"), "Süt")
+    == "1200 ml in 6"
+  expect reading("PRİMA 11 KG {each("40+4 ADET", "40 + 4'LÜ", "GECE+GÜNDÜZ 44'LÜ")} BEBEK BEZİ")
+    == "44 piece in 44"
+}
+
+test "a range that has its own unit doesn't need a bare KG" {
+  expect reading(each("KARPUZ KG 5-7 KG", "HAMSİ KG (10-15 G)", "PEYNİR KG 6-8 AY")) == "1000 g"
+}
+
 // ## Generated titles
 
 type Count = Int where 2 <= it <= 24

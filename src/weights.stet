@@ -49,7 +49,9 @@ fn is_from_and_to(title: Tokens, at: Int) -> Bool {
 fn may_be_unit_of_range(title: Tokens, at: Int) -> Bool {
   is_kilogram(title, at)
     and [title.skip_marks_before(at) - 2, title.skip_marks(at + 1)].any(start => {
-      is_from_and_to(title, start) and not (title.keyword(start + 2).to_int() is some(100..))
+      is_from_and_to(title, start)
+        and title.keyword(start + 2).to_int() is not some(100..)
+        and not (details.read(title, start) is some(range) and range.end > start + 3)
     })
 }
 

@@ -99,7 +99,9 @@ reply's fields, for any call that doesn't panic. Giving each number its role is 
 Proved:
 - **Rival quantities.** An unreviewed title is priced only by a reading that its roles allow, and only
   if no other amount that they allow is plausible. src/stated.stet defines those readings. So a title
-  that gives two different plausible sizes, and no bonus or drained weight, isn't priced.
+  that gives two different plausible sizes, and no bonus or drained weight, isn't priced. A plausible
+  size beside a count such as 2 PAKET, with no bonus of its own, is priced by their product or not at
+  all. Telling that from a 2'Lİ, which may repeat a multipack's count, is only tested.
 - **Stray numbers.** Every number is within some phrase, detail or other part that gets a role. A
   phrase that reads as neither a quantity nor a detail keeps an unreviewed title from being priced,
   unless it lies within the brand. Telling a number from a code such as B12, and finding where each
@@ -121,6 +123,9 @@ Proved:
 - **The reply.** A job that has sent both lists gets, for an item, the listing made from that item and
   that job's lists. The reply has its id, title, brand, status, quantity, unit price, `per` and flags,
   or else no price and one candidate for each amount found. Writing a total's digits is only tested.
+- **Reviews.** No request is run until its connection has given a valid token. A review is handed to
+  the store with the title, category and quantity that were sent, and confirmed only once the store
+  has taken it.
 
 Only tested:
 - Which numbers are quantities, the brands and the rest of a tidy title, on examples and on generated
@@ -131,7 +136,8 @@ Only tested:
   is, that 1/N of a volume is exact or held, and the built-in limits. NOTES.md has the titles in
   which a length with no unit of its own can't be told from a count.
 - That no title makes the server panic.
-- Signing in, the JSON and the order of replies, and that jobs don't see each other's lists.
+- That a review is signed with its token's name, the JSON and the order of replies, and that jobs
+  don't see each other's lists.
 - That a review settles only its own title and category, and that a confirmed one survives crashes,
   power cuts and a failing disk, in simulation.
 - The longest lines and titles, with eight jobs at once, on the built server.

@@ -45,6 +45,21 @@ spec fn has_two_sizes(said: [Mention], category: Category) -> Bool {
   }
 }
 
+// As in "2X160 G 2 PAKET". Only a count such as 2'Lİ can be taken to repeat the multipack's.
+spec fn may_sell_several(
+  said: [Mention],
+  size: Quantity,
+  count: Quantity,
+  category: Category,
+) -> Bool {
+  stated.sizes(said).has(size)
+    and size.unit is not :piece
+    and is_plausible_size(size, category)
+    and stated.counts(said).has(count)
+    and count.total > 1
+    and any it in said { it.meaning == :amount(count) and not it.is_pack_of }
+}
+
 spec fn are_rivals(a: Quantity, b: Quantity, category: Category) -> Bool {
   a.unit is not :piece
     and b.unit is not :piece
@@ -74,6 +89,17 @@ pub fn of(item: Item, brands: Brands, units: Units) -> Listing {
     priced_by(result) is none
   } by {
     two_sizes_are_rivals(said, item.category, readings.of(said))
+  }
+
+  // Nor by the size of one pack, where the title may be selling several.
+  claim every size: Quantity, count: Quantity {
+    if item.reviewed is none
+        and may_sell_several(said, size, count, item.category)
+        and priced_by(result) is some(quantity) {
+      quantity.total.units == size.total.units * (count.total.units / 1_000_000)
+    }
+  } by {
+    several_are_a_reading(said, size, count, item.category, readings.of(said))
   }
 
   // Nor are diapers, or other goods that are sold by the piece, priced by a weight.

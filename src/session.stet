@@ -25,6 +25,25 @@ pub fn Session.respond(edit self, line: [u8]) -> Reply {
 }
 
 fn Session.run(edit self, request: Request) -> Reply {
+  // What's saved is just what the reviewer sent, for their own title and under their own name.
+  claim before reviews.set(category, title, saved) {
+    match request {
+      :review(it) => (category, title) == (it.category, it.title)
+        and saved is some(review)
+        and review.reviewer == old @caller
+        and review.quantity.total == it.total
+        and review.quantity.unit == it.unit
+        and review.quantity.pack_count == it.pack_count
+      :forget_review(it) => (category, title) == (it.category, it.title) and saved is none
+      else => false
+    }
+  }
+
+  // It's confirmed only once the store has taken it.
+  claim if succeeds and request is :review(_) | :forget_review(_) and result is :ok(_) {
+    reviews.set returned _
+  }
+
   match request {
     :brands(list) => @brands = Brands(list.brands)
     :units(list) => @units = Units(list.units)

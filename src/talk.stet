@@ -16,6 +16,10 @@ pub const options: listener.Options = listener.Options {
 }
 
 pub fn handle_connection(edit connection: listener.Connection, tokens: config.Tokens) {
+  claim before Session.respond(_, _) {
+    auth_throttle.verify_token_text(_, _, tokens) returned :valid(_)
+  }
+
   // Closing the connection keeps a client that speaks some other protocol from going on.
   caller = sign_in(edit connection, tokens) else return
   var session = Session { caller }

@@ -27,6 +27,29 @@ proof fn two_sizes_are_rivals(said: [Mention], category: Category, all: Readings
   }
 }
 
+proof fn several_are_a_reading(
+  said: [Mention],
+  size: Quantity,
+  count: Quantity,
+  category: Category,
+  all: Readings,
+) {
+  require all == readings.of(said)
+
+  spec number = count.total.units / 1_000_000
+  claim if may_sell_several(said, size, count, category) and not all.is_unclear {
+    any it in all.candidates {
+      stated.is_multiple(it, size, number) and is_plausible_size(it, category)
+    }
+  }
+
+  if all.is_unclear or not may_sell_several(said, size, count, category) { return }
+  prove stated.new_counts(said).has(count)
+  prove stated.new_counts(said).first() == count
+  several = all.candidates.first_where(it => stated.is_multiple(it, size, number)) else return
+  multiple_is_plausible(several, size, number, category)
+}
+
 proof fn multiple_is_plausible(all: Quantity, one: Quantity, count: Int, category: Category) {
   require stated.is_multiple(all, one, count), one.unit is not :piece
   require is_plausible_size(one, category)

@@ -100,6 +100,8 @@ fn parts_of(found: [Mention]) -> Parts {
   var parts = Parts {}
   for at, mention in found {
     invariant if stated.is_simple(found) { not parts.is_unclear and parts.drained.is_empty() }
+
+    // The prover can find some of these itself, but together they say what each list holds.
     invariant parts.sizes == stated.amounts(found[..at], false)
     invariant parts.counts == stated.amounts(found[..at], true)
     invariant parts.drained == stated.drained_weights(found[..at])

@@ -22,8 +22,6 @@ proof fn two_sizes_are_rivals(said: [Mention], category: Category, all: Readings
     multiple_is_plausible(all_a, a, count, category)
     multiple_is_plausible(all_b, b, count, category)
     prove are_rivals(all_a, all_b, category)
-  } else {
-    prove all.candidates.has(a) and all.candidates.has(b)
   }
 }
 
@@ -44,8 +42,6 @@ proof fn several_are_a_reading(
   }
 
   if all.is_unclear or not may_sell_several(said, size, count, category) { return }
-  prove stated.new_counts(said).has(count)
-  prove stated.new_counts(said).first() == count
   several = all.candidates.first_where(it => stated.is_multiple(it, size, number)) else return
   multiple_is_plausible(several, size, number, category)
 }

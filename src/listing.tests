@@ -935,7 +935,8 @@ const fragments: List<Text> = [
   "0", "1", "2", "6", "500", "1,5", "1.000", "999999999", "0,000001", "½", "G", "KG", "MG", "ML",
   "L", "ADET", "RULO", "'LI", "Lİ", "X", "*", "+", "+", "-", "/", "(", ")", "%", ".", "'", "!",
   "SÜZME", "AĞIRLIK", "HEDİYE", "YARIM", "İKİ", "İKİLİ", "NO", "NUMARA", "IŞIK", "incir", "ılık",
-  "İLE", "PINAR", "7UP", "YES", "EGE 35", "CM", "M", "BEDEN", "BOY", "1/5", "1/3",
+  "İLE", "PINAR", "7UP", "YES", "EGE 35", "CM", "M", "BEDEN", "BOY", "1/5", "1/3", "ON", "MAXİ",
+  "SPF", "KAT", "ETKİ", "DAHA", "YAĞ", "PROTEİN", "BRÜT", "BEZİ", "DAHİL", ":",
 ]
 
 fn dots(text: Str) -> List<Bool> {

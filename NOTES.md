@@ -6,11 +6,22 @@
   or more digits for review. Any other is a count, even the 3 of a 2 M X 3 tarpaulin.
 - **Should a job's category that gives no sizes keep the built-in ones?** It doesn't: an entry
   replaces the whole built-in one, so Süt sent with only price limits allows 1 ml, and not 60.
-- **Does 6'LI beside 6X200 ML only repeat it?** We say so, even in 6X200 ML 6'LI KOLİ, which could be
-  six six-packs. A count that's written any other way (2X160 G 2 PAKET, 6X200 ML 6 ADET) is held.
+- **Does 6'LI beside 6X200 ML only repeat it?** We say so, even in 6X200 ML 6'LI KOLİ, which could
+  be six six-packs. A count that's written any other way (2X160 G 2 PAKET, 6X200 ML 6 ADET) is held.
 - **Can we assume that a diaper's title or category says what it is?** Rule 4 relies on that. Under
   Bebek, PRİMA 11 KG and PRİMA 4 NUMARA 11 KG are written just as a detergent or a formula is, so
   they're priced by weight. We could instead let the job mark a brand as sold by the piece.
+- **Should a count after a times sign be held when any other word follows it?** It isn't, so that
+  200 ML X 6 KUTU is priced. But then 2'Lİ X 500 GRM is 1000 pieces if GRM isn't a listed unit, and
+  330 ML X 7UP is seven cans.
+- **Do suppliers write a case as 24/330 ML, or a stage as 2 - 800 G?** We take both for ranges, so
+  KOLA 24/330 ML ADET is one piece, which is flagged only in a category that has another unit.
+- **Is the digit of BEDEN 3 ADET a size or a count?** With no known size before it we say a size, as
+  in NO:5 ADET. So ÇOCUK BEDEN 3 ADET is one piece.
+- **Should TOPLAM outrank a category's smallest pack?** It doesn't, so under Süt, 6'LI TOPLAM 300 ML
+  is priced as 1800 ml.
+- **May a gross weight set the price when it's the only weight?** 1 KG BRÜT does, and BRÜT 1 KG
+  doesn't.
 
 ## Rules that must always hold
 1. A title with two plausible quantities gets no unit price until someone reviews it.
@@ -38,34 +49,35 @@
   or a volume (a bare KG will do, but not a bare LT), or the goods are sold by the piece. A length,
   an age or a numbered size (1/2 CM, 1/2 YAŞ, 1/2 BEDEN) needs none.
 - 1/2, 1/4 and 3/4 are fractions of any unit. Other slashes, as in 1/3 KG, make ranges.
-- A bonus after a plus is added (500+100 G, 3+1). One that may be included already (%20 BEDAVA, +%20,
-  HEDİYE DAHİL), or be another product (500 ML + 200 ML KREM), needs a review. An offer such as 3 AL
-  2 ÖDE is ignored.
+- A bonus after a plus is added (500+100 G, 3+1). One that may be included already (%20 BEDAVA,
+  +%20, HEDİYE DAHİL), or be another product (500 ML + 200 ML KREM), needs a review. An offer such
+  as 3 AL 2 ÖDE is ignored.
 - A size and a count may be of two things, and need a review, if a plus is between them or the count
   is of a gift (200 ML + 4 ADET, 200 ML 4 ADET PİPET HEDİYE). So may 850 G + SÜZME 460 G.
 - A drained weight sets the unit price. It has to be 40% to 100% of the net weight, which also
   decides whether it's of one can or of the whole multipack. Otherwise the title needs a review.
 - Less than 100 g before PROTEİN, KAFEİN or LİF is a nutrient, and more needs a review. Less than
   100 g after one of those, or on either side of YAĞ, needs a review too. 500 G YAĞ is a size.
-- A weight after BRÜT isn't the amount. If it's less than the weight before it, though, it's a rival.
+- A weight after BRÜT isn't the amount. If it's less than the weight before it, though, it's a
+  rival.
 - A bare KG, LT or ADET means one of it. A bare L or PAKET doesn't. KG/ADET has both readings.
   The KİLO of KİLO KONTROL, KİLO ALDIRICI and the like is just a word.
 - A range, such as 7-14 KG, 7 İLE 14 KG, 15+ KG, 15 KG VE ÜSTÜ or 5 KG'A KADAR, is never a quantity.
   Kilograms with only a sign (15 KG+, +15 KG, >15 KG) need a review, unless they're a bonus or the
-  goods are sold by the piece. So do those after MAX, MİN or EN FAZLA (even OMO MAX 5 KG), those in a
-  title with a numbered BEDEN, and a bare KG beside a range below 100 (even KARİDES 16-20 (KG)).
+  goods are sold by the piece. So do those after MAX, MİN or EN FAZLA (even OMO MAX 5 KG), those in
+  a title with a numbered BEDEN, and a bare KG beside a range below 100 (even KARİDES 16-20 (KG)).
 - YENİDOĞAN, MİNİ, MİDİ, MAXİ and JUNIOR are sizes 1 to 5. A count just after one needs a review if
   it begins with that number (MAXİ 4 X 40 ADET), unless it's written as 4'LÜ.
-- A number after a times sign needs a review if it may begin any detail but a length (40'LI X 7-14 KG,
-  12'Lİ X 2 KATLI, 2X26 YIKAMA).
+- A number after a times sign needs a review if it may begin any detail but a length (40'LI X 7-14
+  KG, 12'Lİ X 2 KATLI, 2X26 YIKAMA).
 - So does an amount that may begin with a label's number (SPF 50+50 ML, NO:12 X 500 G, OMEGA 3'LÜ).
 - So does 2X before a word (2X PROTEİN), and 2 X or X2 before DAHA. 6 X PINAR SÜT is a count.
-- Lengths joined by a times sign are a measurement, up to the last unit (55X60 CM, 30CMX15M). A count
-  may be joined on at either end (15 M X 2, 2 ADET X 15 M), but 2 X 15 M is a measurement.
-- BEDEN after a lettered size (XXS to XXXL, XSMALL to XLARGE, KÜÇÜK to BATTAL, TEK, STANDART) labels no
-  number. So M BEDEN 2X30 ADET is 60 pieces, and nothing explains the 38 of M BEDEN 38. MAXİ 4 BEDEN
-  2X30 ADET is 60 too, but MAXİ 4 NO:4 X 30 ADET needs a review. Otherwise a digit after BEDEN, NO or
-  NUMARA is a size, even in NO:5 ADET.
+- Lengths joined by a times sign are a measurement, up to the last unit (55X60 CM, 30CMX15M). A
+  count may be joined on at either end (15 M X 2, 2 ADET X 15 M), but 2 X 15 M is a measurement.
+- BEDEN after a lettered size (XXS to XXXL, XSMALL to XLARGE, KÜÇÜK to BATTAL, TEK, STANDART) labels
+  no number. So M BEDEN 2X30 ADET is 60 pieces, and nothing explains the 38 of M BEDEN 38. MAXİ 4
+  BEDEN 2X30 ADET is 60 too, but MAXİ 4 NO:4 X 30 ADET needs a review. With no size before it, one
+  digit after BEDEN, NO or NUMARA is a size.
 - In goods that are sold by the piece, no weight or volume is a quantity. Diapers and bin bags are
   known by their names (BEZİ, BEZLERİ, ÇÖP TORBASI) in any category. A size before that name needs a
   review if a plus is between them, or the name is a gift's (DETERJAN 4 KG + TEMİZLİK BEZİ).
@@ -73,8 +85,8 @@
 - Brands, units, categories and reviews match whatever their case, but I and İ differ. So LIPTON
   matches Lipton only as an alias, and a foreign word such as LIGHT becomes Lıght. Only the server's
   own keywords, such as HEDIYE and SUZME, are also known without their Turkish letters.
-- The brand is the first in the title, and the longest there. Its spaces and punctuation don't count.
-  It explains only its own numbers, so 6 X 7UP 330 ML needs a review.
+- The brand is the first in the title, and the longest there. Its spaces and punctuation don't
+  count. It explains only its own numbers, so 6 X 7UP 330 ML needs a review.
 - A tidy title keeps the supplier's words and digits in order, and spells the brand and the units as
   the lists do.
 - A review is of one title in one category, at any price. The latest wins, and can still be flagged.

@@ -33,8 +33,8 @@ The replies are:
 
 ## The protocol
 Each line of JSON, in UTF-8, gets one line in reply, in order. You needn't wait for a reply before
-you send more, but keep reading while you send. The last line needs no newline if you then close your
-sending side. Ten idle minutes close the connection.
+you send more, but keep reading while you send. The last line needs no newline if you then close
+your sending side. Ten idle minutes close the connection.
 
 | `op` | Fields (`?` is optional) | What it does |
 |-|-|-|
@@ -111,9 +111,10 @@ Proved:
 - **Exact arithmetic.** A unit price is the kuruş nearest to the item's price divided by the amount,
   with a tie going up. Multiplying or dividing an amount, or adding a bonus or a percentage, gives
   the exact answer or none. Reading a phrase's digits, and combining them so, is only tested.
-- **Details.** What's recognized as a fat content, a size or a range such as 7-14 KG gives no amount.
+- **Details.** No amount begins where a fat content, a size or a range such as 7-14 KG is recognized.
   Unreviewed goods that are sold by the piece are never priced by a weight or a volume. Recognizing
-  the details, and such goods, is only tested.
+  the details and such goods is only tested, and so is keeping a detail's number out of an amount
+  that it's joined to, as in 12'Lİ X 2 KATLI or SPF 50+50 ML.
 - **Flags.** A result is flagged exactly when it's outside its category's unit or limits, has a unit
   price of 0, or is over 100 kg, 100 liters or 100,000 pieces. Looking up those limits is only tested.
 - **The dots of I.** Changing the case of a letter or a word keeps İ with i and I with ı, and turns no
@@ -135,9 +136,12 @@ Only tested:
 - That a length isn't taken for a count, that a measurement or a lettered size leaves a count as it
   is, that 1/N of a volume is exact or held, and the built-in limits. NOTES.md has the titles in
   which a length with no unit of its own can't be told from a count.
+- That a count in words reads as its digits do, and that a gift, a boast such as 2X, a gross weight
+  or a few grams of a nutrient doesn't set the price. NOTES.md has the wordings that are known.
 - That no title makes the server panic.
 - That a review is signed with its token's name, the JSON and the order of replies, and that jobs
   don't see each other's lists.
 - That a review settles only its own title and category, and that a confirmed one survives crashes,
   power cuts and a failing disk, in simulation.
-- The longest lines and titles, with eight jobs at once, on the built server.
+- The longest lines and titles, with eight jobs at once, on the built server, and that the largest
+  lists fit in a connection's memory.

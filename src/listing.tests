@@ -3,7 +3,7 @@ import sim
 import ./categories { Categories }
 import ./details { Topic }
 import ./quantity { Millionths }
-import ./samples { quantity_text, sample_brands, sample_units }
+import ./samples { few_units, quantity_text, sample_brands, sample_units }
 
 fn listing_of(title: Str, category: Str = "Diğer", price: Price = 100) -> Listing {
   item = Item { title, category: Categories.empty().for_item(category, title), price }
@@ -14,7 +14,17 @@ fn tidied(title: Str) -> Text { listing_of(title).title }
 
 // What the price buys.
 fn outcome(title: Str, category: Str = "Diğer", price: Price = 100) -> Text {
-  match listing_of(title, category, price).verdict {
+  verdict_text(listing_of(title, category, price).verdict)
+}
+
+// What 90 lira buys, for a job that lists few units.
+fn for_90(title: Str, category: Str = "Gıda") -> Text {
+  item = Item { title, category: Categories.empty().for_item(category, title), price: 90 }
+  verdict_text(of(item, sample_brands(), few_units()).verdict)
+}
+
+fn verdict_text(decided: Verdict) -> Text {
+  match decided {
     :priced(priced) => {
       flags = priced.flags.map(flag => ", {flag.name}").join("")
       "{quantity_text(priced.quantity)} at {priced.unit_price}{flags}"
@@ -332,6 +342,13 @@ test "a plus in a flavor or a bonus joins on no second item" {
 
 test "a range that has its own unit doesn't need a bare KG" {
   expect reading(each("KARPUZ KG 5-7 KG", "HAMSİ KG (10-15 G)", "PEYNİR KG 6-8 AY")) == "1000 g"
+}
+
+test "a size with an unlisted unit isn't a count" {
+  title = each("SU 4 ADET X 5 LİTRELİK", "MAKARNA 2'Lİ X 500 GRM", "HAVLU 12 RULO X 150 YAPRAK")
+  expect for_90(title) == "review"
+  expect for_90("ISLAK HAVLU 90'LI X 3 KUTU") == "270 piece in 3 at 0.33"
+  expect for_90("SÜT 200 ML X 6 ÇİLEKLİ") == "1200 ml in 6 at 75.00"
 }
 
 // ## Generated titles

@@ -948,6 +948,37 @@ test "a leading point isn't dropped after a mark that opens an amount" (digits: 
   expect reading("SU{each(",", " NET.", " (PET),")}{digits} LT") == "{digits}000 ml"
 }
 
+// Letters that spell no unit and no keyword.
+fn any_unknown_word() -> Text {
+  sim.one_of(["GRM", "LİTRELİK", "YAPRAK", "KUTULUK", "Q{samples.nth_word(Sim.below(20_000))}Q"])
+}
+
+test "a number that an unknown word may measure is never a number of pieces" (n: Count) {
+  for lead in ["4 ADET", "2'Lİ", "İKİLİ ", "2X6 RULO", "", "15 M", "53-62 G"] {
+    number = sim.one_of(["{n}", "{n}+1", "({n}+1)"])
+    gap = sim.one_of(["", " ", " (", "-", "'", ". "])
+    title = "ÜRÜN {lead}{any_times()}{number}{gap}{any_unknown_word()}"
+    for category in ["Gıda", "Su", "Kağıt Havlu"] {
+      expect (title, for_90(title, category)) == (title, "review")
+    }
+  }
+}
+
+test "a container after a count, or any word after a size's count, changes nothing" (n: Count) {
+  for word in ["PAKET", "KUTU", "ŞİŞE", "SISE", "KOLİ", "(Koli)"] {
+    counted = "ÜRÜN {sim.one_of(["4 ADET", "90'LI", "", "15 M"])}{any_times()}{n}"
+    expect for_90(counted).contains(" piece ")
+    expect (counted, for_90("{counted} {word}")) == (counted, for_90(counted))
+  }
+
+  for category in ["Süt", "Çöp Torbası"] {
+    sized = "ÜRÜN {sim.one_of(["100 ML", "1/5 LT", "2X80 G"])}{any_times()}{n}"
+    expect for_90("{sized} {any_unknown_word()}", category) == for_90(sized, category)
+  }
+
+  expect reading("SÜT (100 ML){any_times()}{n} {any_unknown_word()}", "Süt") == "{n}00 ml in {n}"
+}
+
 const fragments: List<Text> = [
   "0", "1", "2", "6", "500", "1,5", "1.000", "999999999", "0,000001", "½", "G", "KG", "MG", "ML",
   "L", "ADET", "RULO", "'LI", "Lİ", "X", "*", "+", "+", "-", "/", "(", ")", "%", ".", "'", "!",

@@ -11,9 +11,6 @@
 - **Can we assume that a diaper's title or category says what it is?** Rule 4 relies on that. Under
   Bebek, PRİMA 11 KG and PRİMA 4 NUMARA 11 KG are written just as a detergent or a formula is, so
   they're priced by weight. We could instead let the job mark a brand as sold by the piece.
-- **Should a count after a times sign be held when any other word follows it?** It isn't, so that
-  200 ML X 6 KUTU is priced. But then 2'Lİ X 500 GRM is 1000 pieces if GRM isn't a listed unit, and
-  330 ML X 7UP is seven cans.
 - **Do suppliers write a case as 24/330 ML, or a stage as 2 - 800 G?** We take both for ranges, so
   KOLA 24/330 ML ADET is one piece, which is flagged only in a category that has another unit.
 - **Is the digit of BEDEN 3 ADET a size or a count?** With no known size before it we say a size, as
@@ -70,6 +67,9 @@
   it begins with that number (MAXİ 4 X 40 ADET), unless it's written as 4'LÜ.
 - A number after a times sign needs a review if it may begin any detail but a length (40'LI X 7-14
   KG, 12'Lİ X 2 KATLI, 2X26 YIKAMA).
+- So does a bare one that would give a number of pieces, if a word follows it, even past a mark
+  (2'Lİ X 500 GRM, X30 M BOY). A listed unit, PAKET, KUTU, ŞİŞE or KOLİ may follow it, and any word
+  may follow a weight or a volume times a count (200 ML X 6 ÇİLEKLİ).
 - So does an amount that may begin with a label's number (SPF 50+50 ML, NO:12 X 500 G, OMEGA 3'LÜ).
 - So does 2X before a word (2X PROTEİN), and 2 X or X2 before DAHA. 6 X PINAR SÜT is a count.
 - Lengths joined by a times sign are a measurement, up to the last unit (55X60 CM, 30CMX15M). A

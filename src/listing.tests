@@ -128,8 +128,9 @@ test "a number that may be a count or a length is held" {
 }
 
 test "an M that's a size doesn't make a count into a length" {
-  expect reading(each("YUMURTA X30 M BOY", "KÜLOT X 30 M BEDEN")) == "30 piece in 30"
-  expect reading(each("YUMURTA 15'Lİ X 2 M BOY", "KÜLOT 15'Lİ X 2 M BEDEN")) == "30 piece in 2"
+  size = each("M BOY", "M BEDEN")
+  expect reading("ÜRÜN 60 G X 30 {size}") == "1800 g in 30"
+  expect reading("ÜRÜN {each("X30", "X 30", "15'Lİ X 2")} {size}") == "review"
   expect reading("FOLYO 30 CM EN X 15 M BOY") == "no quantity"
 }
 
@@ -214,7 +215,10 @@ test "a detail's number after a times sign isn't a count" {
     == "review"
   expect reading("SÜT 1 L X {each("3 YAĞLI", "3% YAĞLI")}") == "review"
   expect reading("SÜT 1 L X 3{each(" %3", " % 3", "%3")} YAĞLI") == "3000 ml in 3"
-  expect reading("BEBEK BEZİ 40'LI X 2 {each("NO:4", "BEDEN 4", "7-14 KG")}") == "80 piece in 2"
+  expect reading("BEBEK BEZİ 40'LI X 2 7-14 KG") == "80 piece in 2"
+  label = each("NO:4", "BEDEN 4")
+  expect reading("ÜRÜN 40 ML X 2 {label}") == "80 ml in 2"
+  expect reading("BEBEK BEZİ 40'LI X 2 {label}") == "review"
 }
 
 test "a net weight isn't mistaken for a baby's" {
@@ -266,7 +270,9 @@ test "a number that's run on to a letter isn't lost" {
 test "a times sign before layers, washes or volts doesn't multiply by them" {
   title = each("HAVLU 12 RULO X 2 KATLI", "DETERJAN 1,5 KG X 10 YIKAMA", "PİL 4'LÜ X 9 V")
   expect reading(title) == "review"
-  expect reading("PRİMA 40'LI X 2 {each("BEBEK BEZİ", "MAXİ", "- 4 NUMARA")}") == "80 piece in 2"
+  expect reading("PRİMA 40'LI X 2 - 4 NUMARA") == "80 piece in 2"
+  expect reading("PRİMA 40'LI X 2 {each("BEBEK BEZİ", "MAXİ")}") == "review"
+  expect reading("ÜRÜN 40 ML X 2 {each("BEBEK YAĞI", "MAXİ")}") == "80 ml in 2"
   expect reading("KREM 50 ML X 2 SPF 30") == "100 ml in 2"
 }
 

@@ -7,6 +7,7 @@ import ./phrases
 import ./quantity { Amount, Quantity }
 import ./stated
 import ./tokens { Span, Tokens }
+import ./units
 import ./weights
 
 pub type Meaning =
@@ -63,10 +64,7 @@ pub fn find(title: Tokens, is_by_piece: Bool) -> List<Mention> {
 
     if read(title, at, is_by_piece) is some(mention) {
       at = mention.span.end
-      meaning = weights.meaning_of(title, mention, found)
-        else bonuses.meaning_of(title, mention, found)
-        else mention.meaning
-      found.push(Mention { ..mention, meaning })
+      found.push(Mention { ..mention, meaning: meaning_in_context(title, mention, found) })
     } else {
       at += 1
     }
@@ -79,6 +77,31 @@ pub fn find(title: Tokens, is_by_piece: Bool) -> List<Mention> {
   }
 
   found
+}
+
+fn meaning_in_context(title: Tokens, mention: Mention, earlier: [Mention]) -> Meaning {
+  if may_have_unlisted_unit(title, mention, earlier) { return :unreadable }
+  weights.meaning_of(title, mention, earlier)
+    else bonuses.meaning_of(title, mention, earlier)
+    else mention.meaning
+}
+
+// The 500 of "2'Lİ X 500 GRM" may be a size, but the 6 of "(200 ML) X 6 ÇİLEKLİ" multiplies one.
+fn may_have_unlisted_unit(title: Tokens, mention: Mention, earlier: [Mention]) -> Bool {
+  word_at = title.skip_marks(mention.span.end)
+  if mention.meaning is not :amount(_) or not title.has_kind(word_at, :word) { return false }
+  if units.is_container(title.keyword(word_at)) { return false }
+
+  start = mention.span.start
+  multiplies_size = title.has_kind(start, :times)
+    and earlier.last() is some(size)
+    and size.meaning.is_weight_or_volume()
+    and title.skip_marks(size.span.end) == start
+  not multiplies_size
+    and phrases.read(title, start) is some(phrase)
+    and phrase.ends_in_factor
+    and phrase.value is :quantity(written)
+    and written.unit is :piece
 }
 
 // The 1/5 of "SÜT 1/5 6'LI" may be of a liter, but the 1/2 of "1/2 YAŞ" says what it's of.

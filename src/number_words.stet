@@ -1,5 +1,6 @@
 // Numbers that are written as words.
 import ./tokens { Tokens }
+import ./units
 
 const ones: List<Text> = ["bir", "iki", "uc", "dort", "bes", "alti", "yedi", "sekiz", "dokuz"]
 
@@ -39,7 +40,8 @@ pub fn is_unread_amount(title: Tokens, at: Int) -> Bool {
   word = title.keyword(at)
   if word is "yuz" | "bin" and read_pack_of(title, at + 1) is not none { return true }
   is_before_unit = title.unit(at + 1) is not none
-    or title.keyword(at + 1) is "x" | "paket" | "kutu" | "sise" | "koli"
+    or title.keyword(at + 1) == "x"
+    or units.is_container(title.keyword(at + 1))
   is_before_unit
     and (ones.has(word) or tens.has(word) or word is "yuz" | "bin" | "bucuk" | "ceyrek" | "cift")
 }

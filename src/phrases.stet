@@ -8,7 +8,9 @@ import ./units { Unit }
 // With `no_unit`, nothing in the phrase says that it's a quantity. An `unreadable` phrase is
 // written as one, but has no sure value, like 0 G or 2,5'Lİ.
 pub type Value = quantity(Quantity) | no_unit | unreadable
-pub data Phrase { value: Value, end: Int }
+
+// One that `ends_in_factor` ends with a times sign and a bare number, as 2'Lİ X 3 does.
+pub data Phrase { value: Value, end: Int, ends_in_factor: Bool = false }
 
 // One factor of a phrase, which is a number, a sum of them or a fraction.
 data Term {
@@ -48,7 +50,12 @@ pub fn read(title: Tokens, start: Int) -> Phrase? {
     if has_trailing_times { end += 1 }
   }
 
-  Phrase { value: if multiply(terms) is some(it) { :quantity(it) } else { :unreadable }, end }
+  last = terms[terms.size - 1]
+  Phrase {
+    value: if multiply(terms) is some(it) { :quantity(it) } else { :unreadable },
+    end,
+    ends_in_factor: (has_leading_times or terms.size > 1) and last.unit is none and last.end == end,
+  }
 }
 
 fn read_term(title: Tokens, start: Int) -> Term? {

@@ -35,3 +35,6 @@ pub fn Units.new(entries: [Entry]) -> Units {
 }
 
 pub fn Units.find(self, word: Str) -> Unit? { @all[try @by_spelling.get(turkish.lower(word))] }
+
+// These words follow a count, whether or not the job lists them.
+pub fn is_container(keyword: Str) -> Bool { keyword is "paket" | "kutu" | "sise" | "koli" }

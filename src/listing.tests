@@ -357,6 +357,11 @@ test "a size with an unlisted unit isn't a count" {
   expect for_90("SÜT 200 ML X 6 ÇİLEKLİ") == "1200 ml in 6 at 75.00"
 }
 
+test "a brand's number doesn't multiply a size" {
+  expect for_90("330 ML X 7UP") == "review"
+  expect tidied("330 ML X 7UP") == "330 ml x 7UP"
+}
+
 // ## Generated titles
 
 type Count = Int where 2 <= it <= 24

@@ -990,6 +990,28 @@ test "a container after a count, or any word after a size's count, changes nothi
   expect reading("SÜT (100 ML){any_times()}{n} {any_unknown_word()}", "Süt") == "{n}00 ml in {n}"
 }
 
+test "no brand's number is a factor of the amount, on either side of a times sign" (n: Count) {
+  amount = sim.one_of(["330 ML", "30X80 G", "1/5 LT", "(1 KG)", "40 ADET"])
+  bonus = sim.one_of(["", " + 30 ML HEDİYE", " + 1 ADET"])
+  category = Categories.empty().for_item(sim.one_of(["Gıda", "Süt", "Yumurta"]), "")
+  plain = Item { title: amount, category, price: 90 }
+  for (name, title) in [
+    ("{n}Gün", "{amount}{any_times()}{n}{any_space()}GÜN{bonus}"),
+    ("Ege {n}", "EGE {n}{any_times()}{amount}{bonus}"),
+    ("X{n}", "{amount} X{n}{bonus}"),
+  ] {
+    listed = Brands([brands.Entry { name }, brands.Entry { name: "Pınar" }])
+    for (written, brand) in [(title, name), ("PINAR {title}", "Pınar")] {
+      made = of(Item { ..plain, title: written }, listed, sample_units())
+      expect (written, verdict_text(made.verdict), made.brand) == (written, "review", some(brand))
+    }
+  }
+
+  // Elsewhere, the same number is a count.
+  expect reading("7UP 330 ML{any_times()}7") == "2310 ml in 7"
+  expect reading("EGE 35 35{any_times()}{n} G") == "{35 * n} g in 35"
+}
+
 const fragments: List<Text> = [
   "0", "1", "2", "6", "500", "1,5", "1.000", "999999999", "0,000001", "½", "G", "KG", "MG", "ML",
   "L", "ADET", "RULO", "'LI", "Lİ", "X", "*", "+", "+", "-", "/", "(", ")", "%", ".", "'", "!",

@@ -86,7 +86,8 @@
   matches Lipton only as an alias, and a foreign word such as LIGHT becomes Lıght. Only the server's
   own keywords, such as HEDIYE and SUZME, are also known without their Turkish letters.
 - The brand is the first in the title, and the longest there. Its spaces and punctuation don't
-  count. It explains only its own numbers, so 6 X 7UP 330 ML needs a review.
+  count. It explains only its own numbers, so 6 X 7UP 330 ML needs a review. So does an amount
+  that's multiplied by the number in any listed brand (330 ML X 7UP, EGE 35 X 2 ADET).
 - A tidy title keeps the supplier's words and digits in order, and spells the brand and the units as
   the lists do.
 - A review is of one title in one category, at any price. The latest wins, and can still be flagged.

@@ -48,8 +48,7 @@ pub fn Brands.new(entries: [Entry]) -> Brands {
 pub fn Brands.find(self, title: Tokens, reserved: [Span]) -> Match? {
   keys = title.all.map(token => key_of(token.text))
   for start in 0..keys.size {
-    if keys[start].is_empty() or title.is_word_ending(start) { continue }
-    if @longest_at(keys, start, reserved) is some(found) {
+    if @longest_at(title, keys, start, reserved) is some(found) {
       // A name such as Yes! brings its own last mark.
       end = found.span.end
       has_last_mark = title.has_kind(end, :mark) and found.name.ends_with(title.keyword(end))
@@ -60,7 +59,19 @@ pub fn Brands.find(self, title: Tokens, reserved: [Span]) -> Match? {
   none
 }
 
-fn Brands.longest_at(self, keys: [Text], start: Int, reserved: [Span]) -> Match? {
+// Every place where a title may name a brand, even within a quantity.
+pub fn Brands.spans_in(self, title: Tokens) -> List<Span> {
+  keys = title.all.map(token => key_of(token.text))
+  var spans = List<Span>()
+  for start in 0..keys.size {
+    if @longest_at(title, keys, start, []) is some(found) { spans.push(found.span) }
+  }
+
+  spans
+}
+
+fn Brands.longest_at(self, title: Tokens, keys: [Text], start: Int, reserved: [Span]) -> Match? {
+  if keys[start].is_empty() or title.is_word_ending(start) { return none }
   var key = "", longest: Match? = none
   for at in start..keys.size {
     if keys[at].is_empty() { continue }

@@ -141,7 +141,7 @@ fn brand_and_mentions(
   category: Category,
 ) -> (Match?, List<Mention>) {
   // A brand hides no quantity and no stray number but its own, and adds no quantity.
-  spec all = mentions.find(title, category is :known(:piece, _))
+  spec all = mentions.find(title, category is :known(:piece, _), brands.spans_in(title))
   claim every it in all {
     is_in_brand = result.0 is some(named)
       and named.span.start <= it.span.start
@@ -155,9 +155,13 @@ fn brand_and_mentions(
   claim result.1.filter(it => it.meaning.is_quantity())
     == all.filter(it => it.meaning.is_quantity())
 
-  found = mentions.find(title, category.is_by_piece())
-  quantities = found.filter(it => it.meaning.is_quantity()).map(it => it.span)
-  brand = brands.find(title, quantities) else return (none, found)
+  spans = brands.spans_in(title)
+  found = mentions.find(title, category.is_by_piece(), spans)
+  reserved = found.filter(it => {
+    it.meaning.is_quantity() and not mentions.has_count_in_brand(title, it, spans)
+  })
+
+  brand = brands.find(title, reserved.map(it => it.span)) else return (none, found)
   (brand, found.filter_map(it => beside_brand(it, brand.span)))
 }
 

@@ -46,7 +46,8 @@ spec fn is_bought(meaning: Meaning) -> Bool {
 }
 
 // If a product `is_by_piece`, a weight or a volume is that of a baby, an egg or a bin.
-pub fn find(title: Tokens, is_by_piece: Bool) -> List<Mention> {
+// `brands` are the places where the title may name one.
+pub fn find(title: Tokens, is_by_piece: Bool, brands: [Span]) -> List<Mention> {
   // No number is passed over.
   claim every i, token in title.all { token.kind is not :number or is_mentioned(i, result) }
 
@@ -64,7 +65,7 @@ pub fn find(title: Tokens, is_by_piece: Bool) -> List<Mention> {
 
     if read(title, at, is_by_piece) is some(mention) {
       at = mention.span.end
-      found.push(Mention { ..mention, meaning: meaning_in_context(title, mention, found) })
+      found.push(Mention { ..mention, meaning: meaning_in_context(title, mention, found, brands) })
     } else {
       at += 1
     }
@@ -79,11 +80,30 @@ pub fn find(title: Tokens, is_by_piece: Bool) -> List<Mention> {
   found
 }
 
-fn meaning_in_context(title: Tokens, mention: Mention, earlier: [Mention]) -> Meaning {
+fn meaning_in_context(
+  title: Tokens,
+  mention: Mention,
+  earlier: [Mention],
+  brands: [Span],
+) -> Meaning {
+  if has_count_in_brand(title, mention, brands) { return :unreadable }
   if may_have_unlisted_unit(title, mention, earlier) { return :unreadable }
   weights.meaning_of(title, mention, earlier)
     else bonuses.meaning_of(title, mention, earlier)
     else mention.meaning
+}
+
+// Whether a quantity is multiplied by a brand's number, as in "330 ML X 7UP" or "EGE 35 X 500 ML".
+pub fn has_count_in_brand(title: Tokens, mention: Mention, brands: [Span]) -> Bool {
+  Span { start, end } = mention.span
+  is_product = mention.meaning.is_quantity() and title.all[start..end].any(it => it.kind is :times)
+  if not is_product { return false }
+  for at in start..end {
+    is_count = title.has_kind(at, :number) and title.unit(at + 1)?.measure is not some(:g | :ml)
+    if is_count and brands.any(it => it.has(at)) { return true }
+  }
+
+  false
 }
 
 // The 500 of "2'Lİ X 500 GRM" may be a size, but the 6 of "(200 ML) X 6 ÇİLEKLİ" multiplies one.

@@ -2,7 +2,7 @@ import ./samples { sample_units }
 
 fn roles(text: Str, is_by_piece: Bool = false) -> Text {
   title = tokens.split(text, sample_units())
-  find(title, is_by_piece).map(it => "{title.text(it.span)}={it.meaning.role()}").join("; ")
+  find(title, is_by_piece, []).map(it => "{title.text(it.span)}={it.meaning.role()}").join("; ")
 }
 
 test "percentages" {

@@ -3,7 +3,7 @@ import ./tokens
 
 fn shown(text: Str) -> Text {
   title = tokens.split(text, sample_units())
-  readings = of(mentions.find(title, false))
+  readings = of(mentions.find(title, false, []))
   candidates = readings.distinct().map(quantity_text).join(" or ")
   if readings.is_unclear { "unclear: {candidates}" } else { candidates }
 }

@@ -362,6 +362,23 @@ test "a brand's number doesn't multiply a size" {
   expect tidied("330 ML X 7UP") == "330 ml x 7UP"
 }
 
+test "two numbers that aren't a range aren't dropped as one" {
+  title = each(
+    "MISIR 3'LÜ 210/140 G",
+    "MISIR 340/285 G",
+    "KOLA 24/330 ML ADET",
+    "APTAMİL 2 - 800 G 2'Lİ",
+    "LEVREK 100-501 GR ADET",
+  )
+  expect for_90(title) == "review"
+}
+
+test "a range of weights still leaves the amount alone" {
+  expect for_90("LEVREK 100-500 GR ADET") == "1 piece at 90.00"
+  expect for_90("YUMURTA 53/62 GR 30'LU") == "30 piece in 30 at 3.00"
+  expect for_90("KÖPEK MAMASI {each("1-10", "0-10")} KG IRKLAR 3 KG") == "3000 g at 30.00"
+}
+
 // ## Generated titles
 
 type Count = Int where 2 <= it <= 24

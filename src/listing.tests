@@ -1029,6 +1029,39 @@ test "no brand's number is a factor of the amount, on either side of a times sig
   expect reading("EGE 35 35{any_times()}{n} G") == "{35 * n} g in 35"
 }
 
+// A number of tenths, with either decimal point, or with a dot for its thousands.
+fn any_numeral(tenths: Int, has_thousands: Bool) -> Text {
+  whole = tenths / 10
+  if tenths % 10 != 0 { return "{whole}{sim.one_of([",", "."])}{tenths % 10}" }
+  is_grouped = has_thousands and whole >= 1000 and Sim.below(2) == 0
+  if is_grouped { "{whole / 1000}.{(whole % 1000).zero_pad(3)}" } else { "{whole}" }
+}
+
+test "two weights or volumes are passed over only if they could be a range" (first: Grams) {
+  low = 10 * first
+  for unit in ["G", "MG", "KG", "ML", "LT"] {
+    for high in [0, low - 1, low, low + 1, 5 * low, 5 * low + 1, 10 * Sim.below(9000)] {
+      top = any_numeral(high, unit is not "KG" | "LT") + any_space() + unit
+      dash = sim.one_of(["-", "–", "/", " - ", " / ", "{unit}-"])
+      pair = "{first}{dash}{top}"
+      if first == 1 and dash.contains("/") { continue }  // Fractions have their own tests.
+
+      is_range = high > low and (unit == "KG" or high <= 5 * low)
+      rest = sim.one_of(["", "ADET", "3'LÜ", "750 G"])
+      title = sim.one_of(["ÜRÜN {pair} {rest}", "ÜRÜN {rest} {pair}"])
+      expect (title, reading(title)) == (title, if is_range { reading(rest) } else { "review" })
+      expect (title, reading(title, "Yumurta")) == (title, reading(rest, "Yumurta"))
+    }
+  }
+}
+
+test "falling numbers are held with any dash, and only before a weight or a volume" (n: Count) {
+  expect reading("ÜRÜN {n + 1}{each("‐", "—", "−")}{n}{each("", "+")} KG 3'LÜ") == "review"
+  for rest in ["", "AY", "CM", "ADET"] {
+    expect reading("ÜRÜN 750 G {n + 1}/{n} {rest}") == "750 g"
+  }
+}
+
 const fragments: List<Text> = [
   "0", "1", "2", "6", "500", "1,5", "1.000", "999999999", "0,000001", "½", "G", "KG", "MG", "ML",
   "L", "ADET", "RULO", "'LI", "Lİ", "X", "*", "+", "+", "-", "/", "(", ")", "%", ".", "'", "!",

@@ -11,8 +11,6 @@
 - **Can we assume that a diaper's title or category says what it is?** Rule 4 relies on that. Under
   Bebek, PRİMA 11 KG and PRİMA 4 NUMARA 11 KG are written just as a detergent or a formula is, so
   they're priced by weight. We could instead let the job mark a brand as sold by the piece.
-- **Do suppliers write a case as 24/330 ML, or a stage as 2 - 800 G?** We take both for ranges, so
-  KOLA 24/330 ML ADET is one piece, which is flagged only in a category that has another unit.
 - **Is the digit of BEDEN 3 ADET a size or a count?** With no known size before it we say a size, as
   in NO:5 ADET. So ÇOCUK BEDEN 3 ADET is one piece.
 - **Should TOPLAM outrank a category's smallest pack?** It doesn't, so under Süt, 6'LI TOPLAM 300 ML
@@ -46,6 +44,9 @@
   or a volume (a bare KG will do, but not a bare LT), or the goods are sold by the piece. A length,
   an age or a numbered size (1/2 CM, 1/2 YAŞ, 1/2 BEDEN) needs none.
 - 1/2, 1/4 and 3/4 are fractions of any unit. Other slashes, as in 1/3 KG, make ranges.
+- Two weights or volumes with a slash or a dash are a range only if the second is the larger, and,
+  unless they're kilograms, at most five times the first. Otherwise (210/140 G, 24/330 ML) they need
+  a review, unless the goods are sold by the piece.
 - A bonus after a plus is added (500+100 G, 3+1). One that may be included already (%20 BEDAVA,
   +%20, HEDİYE DAHİL), or be another product (500 ML + 200 ML KREM), needs a review. An offer such
   as 3 AL 2 ÖDE is ignored.

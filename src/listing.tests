@@ -192,8 +192,9 @@ test "neither a stray LT nor a word for a size explains 1/N" {
 test "other slashes aren't a dairy's fractions" {
   expect outcome("MOLFİX 1/3 KG 40'LI", "Bebek", 400) == "40 piece in 40 at 10.00"
   expect reading("SÜT 3/4 LT") == "750 ml"
-  slashed = each("1/5 KG", "2/5 LT", "1/11 LT", "1/0 LT", "1/12", "1/2 YAŞ", "1/2 BEDEN", "1/2 CM")
+  slashed = each("1/5 KG", "2/5 LT", "1/12", "1/2 YAŞ", "1/2 BEDEN", "1/2 CM")
   expect reading("ÜRÜN {slashed} 6'LI") == "6 piece in 6"
+  expect held_as("ÜRÜN {each("1/11 LT", "1/0 LT")} 6'LI", "Diğer") == "6 piece in 6"
 }
 
 test "a baby's weight isn't the price's weight" {

@@ -140,7 +140,7 @@ fn read(title: Tokens, start: Int, is_by_piece: Bool) -> Mention? {
   }
 
   if details.read(title, start) is some(detail) {
-    return Mention { span: Span { start, end: detail.end }, meaning: :detail(detail.topic) }
+    return mention_of_detail(title, Span { start, end: detail.end }, detail.topic, is_by_piece)
   }
 
   if number_words.is_unread_amount(title, start) {
@@ -169,6 +169,12 @@ fn read(title: Tokens, start: Int, is_by_piece: Bool) -> Mention? {
   is_doubtful = meaning is :amount(amount) and details.may_overlap(title, span, amount.unit)
   is_pack_of = phrases.is_pack_of(title, start)
   Mention { span, meaning: if is_doubtful { :unreadable } else { meaning }, is_pack_of }
+}
+
+// What's written as a detail may hold an amount instead.
+fn mention_of_detail(title: Tokens, span: Span, topic: Topic, is_by_piece: Bool) -> Mention {
+  is_doubtful = topic is :range and not is_by_piece and weights.is_false_range(title, span)
+  Mention { span, meaning: if is_doubtful { :unexplained } else { :detail(topic) } }
 }
 
 // Only some units mean "one" by themselves. A lone L is a size of egg or glove, and EKO PAKET says

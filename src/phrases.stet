@@ -189,3 +189,9 @@ fn parse_numeral(numeral: Str, unit: Unit) -> Amount? {
 
   Amount.of(try Millionths.read(dotted))
 }
+
+// One end of a range sets no price, so unlike an amount it may be 0, 05 or 1,500.
+pub fn parse_bound(numeral: Str, unit: Unit) -> Millionths? {
+  if parse_numeral(numeral, unit) is some(amount) { return amount }
+  Millionths.read(numeral.replace(",", "."))
+}

@@ -41,8 +41,25 @@ pub fn range_end(title: Tokens, start: Int) -> Int? {
 
 fn is_from_and_to(title: Tokens, at: Int) -> Bool {
   title.has_kind(at, :number)
-    and title.keyword(at + 1) is "-" | "‐" | "–" | "—" | "−" | "~" | "/" | "ile" | "ila"
+    and (is_dash_or_slash(title.keyword(at + 1)) or title.keyword(at + 1) is "~" | "ile" | "ila")
     and title.has_kind(at + 2, :number)
+}
+
+fn is_dash_or_slash(keyword: Str) -> Bool { keyword is "-" | "‐" | "–" | "—" | "−" | "/" }
+
+// Kilograms have no such limit, since a pet food may suit breeds of 1-10 KG.
+const max_range_ratio = 5
+
+// Whether what's written as a range of weight or volume is something else, such as the net and
+// drained weights of 210/140 G, or the case of 24/330 ML.
+pub fn is_false_range(title: Tokens, range: Span) -> Bool {
+  unit = title.unit(range.end - 1) else return false
+  mark_at = if title.unit(range.start + 1) is none { range.start + 1 } else { range.start + 2 }
+  if unit.measure is :piece or not is_dash_or_slash(title.keyword(mark_at)) { return false }
+  low = phrases.parse_bound(title.keyword(range.start), unit) else return true
+  high = phrases.parse_bound(title.keyword(mark_at + 1), unit) else return true
+  is_too_wide = high.units > i128(low.units) * max_range_ratio
+  high <= low or (is_too_wide and not is_kilogram(title, range.end - 1))
 }
 
 // The KG of "7-14 (KG)" or "KG: 7-14". No baby's weight has three digits, as an olive's grade does.

@@ -380,6 +380,16 @@ test "a range of weights still leaves the amount alone" {
   expect for_90("KÖPEK MAMASI {each("1-10", "0-10")} KG IRKLAR 3 KG") == "3000 g at 30.00"
 }
 
+test "a size after a count and TOPLAM is the total" {
+  expect for_90("SÜT 6'LI TOPLAM 300 ML", "Süt") == "300 ml in 6 at 300.00, size_too_small"
+  expect for_90("GOFRET 5'Lİ (TOPLAM: 180 G)") == "180 g in 5 at 500.00"
+}
+
+test "TOPLAM anywhere else holds a count beside a size, but not a multipack" {
+  expect for_90(each("SÜT 6'LI 300 ML TOPLAM", "SÜT TOPLAM 300 ML 6'LI"), "Süt") == "review"
+  expect for_90("SÜT 6X200 ML TOPLAM 1200 ML", "Süt") == "1200 ml in 6 at 75.00"
+}
+
 // ## Generated titles
 
 type Count = Int where 2 <= it <= 24

@@ -1073,6 +1073,99 @@ test "falling numbers are held with any dash, and only before a weight or a volu
   }
 }
 
+fn any_plain_count(count: Count) -> Text {
+  sim.one_of(["{count}'Lİ", "{count} ADET", "{count} PAKET", "({count}'LI KUTU)"])
+}
+
+// Sizes that a category takes as one pack's, as all the packs', as either and as neither.
+fn sizes_around(least: Int, most: Int, count: Count) -> List<Int> {
+  [least + 1, least * count - 1, least * count, most, most + 1, most * count + 1]
+}
+
+test "a total after its count reads as that many equal packs, in any category" (count: Count) {
+  for (category, unit, least, most) in pack_sizes {
+    for size in sizes_around(least, most, count) {
+      label = sim.one_of(["TOPLAM ", "TOPLAM", "TOPLAM:", "(Toplam : ", "SADE - TOPLAM "])
+      title = "ÜRÜN {any_plain_count(count)} {label}{size} {unit}"
+      expect (title, reading(title, category)) == (title, "{size} {unit} in {count}")
+      expect (title, outcome(title, category).contains("size_too"))
+        == (title, not (least * count <= size <= most * count))
+    }
+  }
+}
+
+test "a count and a size are held with TOPLAM in any other place, in any category" (count: Count) {
+  (category, unit, least, most) = sim.one_of(pack_sizes)
+  for size in sizes_around(least, most, count) {
+    words: List<Text> = [any_plain_count(count), "SADE", "{size} {unit}"]
+    for parts in [words, words.reversed()] {
+      for at in 0..=parts.size {
+        if parts == words and at == 2 { continue }
+        title = "{parts[..at].join(" ")} TOPLAM {parts[at..].join(" ")}"
+        expect (title, reading(title, category)) == (title, "review")
+      }
+    }
+  }
+}
+
+test "a total is held where a bonus, a multipack or a second size would multiply it" (n: Count) {
+  for (category, unit, least, _) in pack_sizes {
+    total = "{least} {unit}"
+    count = any_plain_count(n)
+    label = sim.one_of(["TOPLAM", "TOPLAM:", "TOPLAM NET", "TOPLAM MİKTAR:", "TOPLAMDA"])
+    for title in [
+      "{count} {label} {total} + 0,1 {unit} HEDİYE",
+      "{count} {label} {least}+0,1 {unit}",
+      "{label} {least}+0,1 {unit} {count}",
+      "{count} {least}+0,1 {unit} TOPLAM",
+      "{count} {total} + 0,1 {unit} HEDİYE (TOPLAM)",
+      "{least}+0,1 {unit} (TOPLAM) {count}",
+      "{n}+1 ADET {label} {total}",
+      "{n} ADET + 1 ADET HEDİYE {label} {total}",
+      "2X{n} ADET {label} {total}",
+      "1 PAKET {count} {label} {total}",
+      "{count} {label} {total} ({total})",
+      "{label} {total}{any_times()}{n}",
+      "{n}'Lİ {label} {total}{any_times()}{n} ADET",
+      "{label} 120 ADET{any_times()}{n}",
+    ] {
+      expect (category, title, reading(title, category)) == (category, title, "review")
+    }
+  }
+
+  drained = each("TOPLAM 100 G SÜZME 60 G", "100 G TOPLAM SÜZME AĞIRLIK 60 G")
+  expect reading("MISIR {n}'Lİ {drained}", "Konserve") == "review"
+}
+
+test "TOPLAM changes nothing else about a multipack, a bonus or several sizes" (n: Count) {
+  for (category, unit, least, most) in pack_sizes + [("Yumurta", "g", 50, 60)] {
+    for title in [
+      "TOPLAM {n}X{least} {unit}",
+      "{least} {unit} X {n} TOPLAM {n * least} {unit}",
+      "{n * least} {unit} TOPLAM ({least} {unit} X {n})",
+      "{n}'Lİ TOPLAM {n * least} {unit} ({n}X{least} {unit})",
+      "{n}'Lİ {least} {unit} TOPLAM {n * least} {unit}",
+      "{n}'Lİ TOPLAM {most} {unit} + 1 {unit} HEDİYE",
+      "TOPLAM {n}+1 ADET {least} {unit}",
+      "{least}+0,1 {unit} TOPLAM {n} ADET",
+      "TOPLAM {least} {unit} + 1 {unit}",
+      "TOPLAM {least} {unit}",
+      "TOPLAM {n} PAKET X 6 ADET",
+    ] {
+      expect (title, listing_of(title, category).verdict)
+        == (title, listing_of(title.replace("TOPLAM", ""), category).verdict)
+    }
+  }
+
+  total = each("TOPLAM 5400 ML", "(5400 ML TOPLAM)", "TOPLAM HACİM 5,4 LT", "TOPLAM 5,6 KG")
+  expect reading("SÜT 27'Lİ {each("200", "180+20")} ML {total}", "Süt") == "5400 ml in 27"
+}
+
+test "a bare unit can't replace a stated total" {
+  expect reading("SÜT 6'LI TOPLAM {each(30, 300, 600)} ML (LT)", "Süt") == "review"
+  expect reading("SÜT 6'LI TOPLAM 1000 ML {each("(LT)", "ADET")}", "Süt") == "1000 ml in 6"
+}
+
 const fragments: List<Text> = [
   "0", "1", "2", "6", "500", "1,5", "1.000", "999999999", "0,000001", "½", "G", "KG", "MG", "ML",
   "L", "ADET", "RULO", "'LI", "Lİ", "X", "*", "+", "+", "-", "/", "(", ")", "%", ".", "'", "!",

@@ -13,8 +13,6 @@
   they're priced by weight. We could instead let the job mark a brand as sold by the piece.
 - **Is the digit of BEDEN 3 ADET a size or a count?** With no known size before it we say a size, as
   in NO:5 ADET. So ÇOCUK BEDEN 3 ADET is one piece.
-- **Should TOPLAM outrank a category's smallest pack?** It doesn't, so under Süt, 6'LI TOPLAM 300 ML
-  is priced as 1800 ml.
 - **May a gross weight set the price when it's the only weight?** 1 KG BRÜT does, and BRÜT 1 KG
   doesn't.
 
@@ -28,12 +26,19 @@
 7. Every title gets one answer, in order, from my own job's lists, even if another title is bad.
 8. A length is never taken for the number of pieces that I'm buying.
 9. Putting a product's measurements or its lettered size before its count doesn't change the count.
+10. An amount that's stated as the total of a count is never multiplied by that count.
 
 ## Other rules
 - A count beside a size (4'LÜ 1 L) keeps both readings, unless the category's sizes rule one out.
 - The price never chooses between two readings. Two implausible readings need a review too.
 - So does any number that nothing explains (SU 2 ŞİŞE 1 L, if ŞİŞE isn't a unit), a quantity with no
   sure value (0 G, BEŞ KİLO), and two counts with no X between them (3 PAKET 56'LI).
+- After one count, one plain size that directly follows TOPLAM (a colon may come between) is the
+  total, and the count is the pack count. The category can only flag it. With TOPLAM anywhere else,
+  with TOPLAMDA or TOPLAMI, or with a rival bare KG or LT, such a count and size need a review.
+- A title with a multipack, a bonus, a drained weight or several sizes is read without its TOPLAM,
+  but needs a review if its price would multiply what may be the total (6'LI TOPLAM 250+50 ML,
+  TOPLAM 300 ML X 6). TOPLAM 6X50 ML is 300 ml.
 - A letter with a number run on is a code (B12, A4). It needs a review if that number could begin an
   amount (M100 ADET, K6X330 ML).
 - A "pack of" may be in words up to 99 (ALTILI, ON İKİLİ). YÜZLÜ isn't one. Another number in words

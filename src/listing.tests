@@ -1135,6 +1135,7 @@ test "a total is held where a bonus, a multipack or a second size would multiply
 
   drained = each("TOPLAM 100 G SÜZME 60 G", "100 G TOPLAM SÜZME AĞIRLIK 60 G")
   expect reading("MISIR {n}'Lİ {drained}", "Konserve") == "review"
+  expect reading("TON {n}X160 G TOPLAM SÜZME AĞIRLIK 104 G") == "review"
 }
 
 test "TOPLAM changes nothing else about a multipack, a bonus or several sizes" (n: Count) {
@@ -1151,6 +1152,8 @@ test "TOPLAM changes nothing else about a multipack, a bonus or several sizes" (
       "TOPLAM {least} {unit} + 1 {unit}",
       "TOPLAM {least} {unit}",
       "TOPLAM {n} PAKET X 6 ADET",
+      "TOPLAM {n}X160 G SÜZME 104 G",
+      "{n}X160 G TOPLAM SÜZME AĞIRLIK {n * 104} G",
     ] {
       expect (title, listing_of(title, category).verdict)
         == (title, listing_of(title.replace("TOPLAM", ""), category).verdict)

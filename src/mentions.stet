@@ -7,6 +7,7 @@ import ./phrases
 import ./quantity { Amount, Quantity }
 import ./stated
 import ./tokens { Span, Tokens }
+import ./totals
 import ./units
 import ./weights
 
@@ -22,7 +23,14 @@ pub type Meaning =
   | unreadable   // a quantity with no sure value
 
 // One that `is_pack_of` says how many a pack holds (6'LI), and not how many are sold (6 PAKET).
-pub data Mention { span: Span, meaning: Meaning, is_pack_of: Bool = false }
+// One that `is_compound` is a multipack or has a bonus within it (6X200 ML, 500+100 G).
+pub data Mention {
+  span: Span,
+  meaning: Meaning,
+  is_pack_of: Bool = false,
+  is_compound: Bool = false,
+  total_label: totals.Label = :absent,
+}
 
 pub spec fn is_mentioned(at: Int, found: [Mention]) -> Bool {
   any it in found { it.span.start <= at < it.span.end }
@@ -77,6 +85,10 @@ pub fn find(title: Tokens, is_by_piece: Bool, brands: [Span]) -> List<Mention> {
     }
   }
 
+  if totals.has_label(title) {
+    for i in 0..found.size { found[i].total_label = totals.label_of(title, found, i) }
+  }
+
   found
 }
 
@@ -88,6 +100,7 @@ fn meaning_in_context(
 ) -> Meaning {
   if has_count_in_brand(title, mention, brands) { return :unreadable }
   if may_have_unlisted_unit(title, mention, earlier) { return :unreadable }
+  if totals.may_be_multiplied(title, mention) { return :unreadable }
   weights.meaning_of(title, mention, earlier)
     else bonuses.meaning_of(title, mention, earlier)
     else mention.meaning
@@ -167,8 +180,12 @@ fn read(title: Tokens, start: Int, is_by_piece: Bool) -> Mention? {
   }
 
   is_doubtful = meaning is :amount(amount) and details.may_overlap(title, span, amount.unit)
-  is_pack_of = phrases.is_pack_of(title, start)
-  Mention { span, meaning: if is_doubtful { :unreadable } else { meaning }, is_pack_of }
+  Mention {
+    span,
+    meaning: if is_doubtful { :unreadable } else { meaning },
+    is_pack_of: phrases.is_pack_of(title, start),
+    is_compound: phrase.is_compound,
+  }
 }
 
 // What's written as a detail may hold an amount instead.
@@ -223,7 +240,7 @@ pub fn Meaning.role(self) -> Text {
 pub fn Meaning.is_quantity(self) -> Bool { self is not :detail(_) | :unexplained }
 
 // A bare LT isn't one, since that of "1/5 (LT)" may be the fraction's own unit.
-fn Meaning.is_weight_or_volume(self) -> Bool {
+pub fn Meaning.is_weight_or_volume(self) -> Bool {
   match self {
     :amount(found) | :drained(found) => found.unit is not :piece
     :bare_unit(one) => one.unit is :g

@@ -9,8 +9,9 @@ import ./units { Unit }
 // written as one, but has no sure value, like 0 G or 2,5'Lİ.
 pub type Value = quantity(Quantity) | no_unit | unreadable
 
-// One that `ends_in_factor` ends with a times sign and a bare number, as 2'Lİ X 3 does.
-pub data Phrase { value: Value, end: Int, ends_in_factor: Bool = false }
+// One that `ends_in_factor` ends with a times sign and a bare number, as 2'Lİ X 3 does. One that
+// `is_compound` multiplies or adds several numbers.
+pub data Phrase { value: Value, end: Int, ends_in_factor: Bool = false, is_compound: Bool = false }
 
 // One factor of a phrase, which is a number, a sum of them or a fraction.
 data Term {
@@ -55,6 +56,7 @@ pub fn read(title: Tokens, start: Int) -> Phrase? {
     value: if multiply(terms) is some(it) { :quantity(it) } else { :unreadable },
     end,
     ends_in_factor: (has_leading_times or terms.size > 1) and last.unit is none and last.end == end,
+    is_compound: terms.size > 1 or first.numerals.size > 1,
   }
 }
 

@@ -5,8 +5,13 @@ import ./stated
 
 // Two `candidates` may have the same amount in different packs, since only one of those may be
 // plausible. A title `is_unclear` if the right answer may not be among them, or if nothing but a
-// person could choose it.
-pub data Readings { candidates: List<Quantity> = [], is_unclear: Bool = false }
+// person could choose it. Nor may anything else choose one of the `multiplied_totals`, each of
+// which is the title's count times what may be its total.
+pub data Readings {
+  candidates: List<Quantity> = [],
+  is_unclear: Bool = false,
+  multiplied_totals: List<Quantity> = [],
+}
 
 // A none is a quantity that was out of range.
 fn Readings.add(edit self, candidate: Quantity?) {
@@ -54,6 +59,7 @@ data Parts {
   counts: List<Quantity> = [],
   drained: List<Quantity> = [],
   bare_units: List<Quantity> = [],
+  totals: List<Quantity> = [],  // the sizes that TOPLAM may label, and what's made from those
   is_unclear: Bool = false,
 }
 
@@ -80,15 +86,54 @@ pub fn of(found: [Mention]) -> Readings {
   parts = parts_of(found)
   var readings = Readings { is_unclear: parts.is_unclear }
 
-  readings.add_packs(parts.sizes, without_repeats(parts.counts, parts.sizes, found))
+  is_labeled = is_labeled_pair(parts, found)
+  is_total_stated = is_labeled and ends_in_total(found)
+  counts = without_repeats(parts.counts, parts.sizes, found)
+  if is_total_stated {
+    readings.add(Quantity { ..parts.sizes[0], pack_count: number_of(parts.counts[0]) })
+  } else {
+    readings.add_packs(parts.sizes, counts)
+  }
+
   has_packs = not readings.candidates.is_empty()
   for one in parts.bare_units {
     // The ADET of "EKMEK 250 G ADET" adds nothing, but the KG of "PEYNİR 500 G KG" is a rival.
     if one.unit is not :piece or not has_packs { readings.add(one) }
   }
 
+  // The category's sizes have no say in such a title, even if the total's rival is a bare KG.
+  if is_labeled and (not is_total_stated or readings.distinct().size > 1) {
+    readings.is_unclear = true
+  }
+
   if readings.is_unclear { readings.add_possible_bonuses(found) }
-  readings
+  Readings { ..readings, multiplied_totals: multiplied_totals(parts) }
+}
+
+fn multiplied_totals(parts: Parts) -> List<Quantity> {
+  // This leaves out the 500 of "TOPLAM 500 G + 500 G", which its bonus has replaced.
+  totals = parts.totals.filter(it => parts.sizes.has(it) or parts.drained.has(it))
+
+  // A multipack's own count is a factor too, since it may multiply a drained weight.
+  factors = parts.counts.map(number_of) + parts.sizes.map(it => it.pack_count)
+  factors.filter(it => it > 1).flat_map(factor => totals.filter_map(it => it.times(factor)))
+}
+
+// Whether a title has TOPLAM, one count and one size, with no multipack, bonus or drained weight.
+fn is_labeled_pair(parts: Parts, found: [Mention]) -> Bool {
+  parts.counts.size == 1
+    and parts.sizes.size == 1
+    and found.any(it => it.total_label is not :absent)
+    and found.all(it => match it.meaning {
+      :amount(_) => not it.is_compound
+      :bonus(_) | :possible_bonus(_) | :percent_bonus(_) | :drained(_) => false
+      :bare_unit(_) | :detail(_) | :unexplained | :unreadable => true
+    })
+}
+
+fn ends_in_total(found: [Mention]) -> Bool {
+  last = found.last_where(it => it.meaning is :amount(_)) else return false
+  last.total_label is :just_before and last.meaning.is_weight_or_volume()
 }
 
 fn parts_of(found: [Mention]) -> Parts {
@@ -116,6 +161,8 @@ fn parts_of(found: [Mention]) -> Parts {
       :unexplained => parts.is_unclear = true  // It may be a count, as in "SODA 6 200 ML".
       :detail(_) => {}
     }
+
+    if mention.total_label is :nearby | :just_before { parts.add_total(mention.meaning) }
   }
 
   parts.drain()
@@ -126,10 +173,20 @@ fn Parts.list_for(self, amount: Quantity) -> edit List<Quantity> {
   if amount.unit is :piece { @counts } else { @sizes }
 }
 
+// Call this once the mention has been added, since a bonus's label is that of the sum.
+fn Parts.add_total(edit self, meaning: Meaning) {
+  match meaning {
+    :amount(size) | :drained(size) if size.unit is not :piece => @totals.push(size)
+    :bonus(bonus) if bonus.unit is not :piece => @totals.extend(@sizes.last_items(1))
+    else => {}
+  }
+}
+
 fn Parts.add_bonus(edit self, bonus: Quantity) {
   base = @list_for(bonus).pop() else panic("a bonus follows an amount of its own measure")
   sum = base.plus(bonus)
   @list_for(bonus).push(sum else base)
+  if @totals.has(base) { @totals.push(sum else base) }
 
   // In "2X500 G + 100 G", each pack may have the bonus.
   if sum is none or (base.pack_count > 1 and not base.has_same_pack_size(bonus)) {
@@ -156,6 +213,7 @@ fn Parts.drain(edit self) {
   } else {
     @sizes.retain(it => it.unit is not :g)
     @sizes += fitting
+    if @totals.any(it => it.unit is :g) { @totals += fitting }
   }
 }
 

@@ -99,8 +99,8 @@ fn sole_reading(readings: Readings, category: Category) -> Quantity? {
 
   if readings.is_unclear { return none }
   amounts = readings.distinct()
-  if amounts is [only] { return only }
-  chosen = try amounts.first_where(it => size_flag(it, category) is none)
+  chosen = try amounts.first_where(it => amounts.size == 1 or size_flag(it, category) is none)
+  if readings.multiplied_totals.any(it => it.has_same_amount(chosen)) { return none }
   has_rival = readings.candidates.any(it => {
     not it.has_same_amount(chosen) and size_flag(it, category) is none
   })

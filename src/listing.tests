@@ -390,6 +390,11 @@ test "TOPLAM anywhere else holds a count beside a size, but not a multipack" {
   expect for_90("SÜT 6X200 ML TOPLAM 1200 ML", "Süt") == "1200 ml in 6 at 75.00"
 }
 
+test "a lone gross weight doesn't set the price" {
+  expect for_90(each("ZEYTİN 1 KG BRÜT", "ZEYTİN 1 KG (BRÜT)")) == "review"
+  expect for_90("ZEYTİN 800 G BRÜT 1 KG") == "800 g at 112.50"
+}
+
 // ## Generated titles
 
 type Count = Int where 2 <= it <= 24

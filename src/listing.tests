@@ -1174,6 +1174,31 @@ test "a bare unit can't replace a stated total" {
   expect reading("SÜT 6'LI TOPLAM 1000 ML {each("(LT)", "ADET")}", "Süt") == "1000 ml in 6"
 }
 
+test "a lone weight before BRÜT is held, whatever else the title has" (grams: Grams, n: Count) {
+  for weight in ["{grams} G", "({n} KG)", "{n}X{grams}GR.", "{grams} G X {n}", "YARIM KİLO", "KG"] {
+    for rest in [
+      "",
+      "ADET",
+      "{n}'Lİ",
+      "%3 YAĞLI",
+      "SADE 5 G PROTEİN",
+      "3-5 G",
+      "SADE 1 LT",
+      "/KG",
+    ] {
+      label = sim.one_of(["BRÜT", "(BRÜT)", "[Brut]", "( BRÜT AĞIRLIK )", "- BRÜT"])
+      title = sim.one_of(["ÜRÜN {weight} {label} {rest}", "{rest} SADE {weight} {label}"])
+      category = sim.one_of(["Gıda", "Konserve", "Un", "Sıvı Yağ"])
+      expect (category, title, reading(title, category)) == (category, title, "review")
+    }
+  }
+
+  // These have an amount that the gross weight is no rival to.
+  expect reading("ZEYTİN {2 * grams} G BRÜT SÜZME AĞIRLIK {grams} G") == "{grams} g"
+  expect reading("ZEYTİN KG BRÜT {1000 + grams} G") == "1000 g"
+  expect reading("BEBEK BEZİ {n}'Lİ {grams} G BRÜT") == "{n} piece in {n}"
+}
+
 const fragments: List<Text> = [
   "0", "1", "2", "6", "500", "1,5", "1.000", "999999999", "0,000001", "½", "G", "KG", "MG", "ML",
   "L", "ADET", "RULO", "'LI", "Lİ", "X", "*", "+", "+", "-", "/", "(", ")", "%", ".", "'", "!",

@@ -13,8 +13,6 @@
   they're priced by weight. We could instead let the job mark a brand as sold by the piece.
 - **Is the digit of BEDEN 3 ADET a size or a count?** With no known size before it we say a size, as
   in NO:5 ADET. So ÇOCUK BEDEN 3 ADET is one piece.
-- **May a gross weight set the price when it's the only weight?** 1 KG BRÜT does, and BRÜT 1 KG
-  doesn't.
 
 ## Rules that must always hold
 1. A title with two plausible quantities gets no unit price until someone reviews it.
@@ -62,7 +60,8 @@
 - Less than 100 g before PROTEİN, KAFEİN or LİF is a nutrient, and more needs a review. Less than
   100 g after one of those, or on either side of YAĞ, needs a review too. 500 G YAĞ is a size.
 - A weight after BRÜT isn't the amount. If it's less than the weight before it, though, it's a
-  rival.
+  rival. A title's only weight needs a review if BRÜT follows it, with at most marks between them.
+  A nutrient or a range doesn't count as a second weight.
 - A bare KG, LT or ADET means one of it. A bare L or PAKET doesn't. KG/ADET has both readings.
   The KİLO of KİLO KONTROL, KİLO ALDIRICI and the like is just a word.
 - A range, such as 7-14 KG, 7 İLE 14 KG, 15+ KG, 15 KG VE ÜSTÜ or 5 KG'A KADAR, is never a quantity.

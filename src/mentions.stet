@@ -85,6 +85,10 @@ pub fn find(title: Tokens, is_by_piece: Bool, brands: [Span]) -> List<Mention> {
     }
   }
 
+  if found.find_where(it => weights.is_lone_gross(title, it, found)) is some(gross_at) {
+    found[gross_at].meaning = :unreadable
+  }
+
   if totals.has_label(title) {
     for i in 0..found.size { found[i].total_label = totals.label_of(title, found, i) }
   }

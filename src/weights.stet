@@ -150,6 +150,22 @@ fn is_gross(title: Tokens, span: Span, weight: Quantity, earlier: [Mention]) -> 
   title.keyword(label_before(title, span)) == "brut" and not is_lighter
 }
 
+// The 1 KG of "ZEYTİN 1 KG BRÜT". In "800 G BRÜT 1 KG", the label is the other weight's.
+pub fn is_lone_gross(title: Tokens, mention: Mention, found: [Mention]) -> Bool {
+  title.keyword(title.skip_marks(mention.span.end)) == "brut"
+    and (is_goods_weight(mention.meaning)
+      or (mention.meaning is :bare_unit(one) and one.unit is :g))
+    and not found.any(it => it.span != mention.span and is_goods_weight(it.meaning))
+}
+
+// A nutrient, a range or a bare KG isn't a second weight.
+fn is_goods_weight(meaning: Meaning) -> Bool {
+  match meaning {
+    :amount(it) | :bonus(it) | :possible_bonus(it) | :drained(it) => it.unit is :g
+    else => meaning is :detail(:gross_weight)
+  }
+}
+
 // SÜZME also names a kind of yogurt, cheese and honey. So by itself, it only means "drained" when
 // it comes straight after a net weight.
 fn is_drained(title: Tokens, span: Span, earlier: [Mention]) -> Bool {

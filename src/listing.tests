@@ -395,6 +395,12 @@ test "a lone gross weight doesn't set the price" {
   expect for_90("ZEYTİN 800 G BRÜT 1 KG") == "800 g at 112.50"
 }
 
+test "a digit after BEDEN that may be the count is held" {
+  expect for_90("ÇORAP ÇOCUK BEDEN {each("3 ADET", "3'LÜ")}") == "review"
+  expect for_90("ÇORAP TEK BEDEN 3 ADET") == "3 piece in 3 at 30.00"
+  expect for_90("FIRÇA NO:5 ADET") == "1 piece at 90.00"
+}
+
 // ## Generated titles
 
 type Count = Int where 2 <= it <= 24

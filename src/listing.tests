@@ -1205,6 +1205,23 @@ test "a lone weight before BRÜT is held, whatever else the title has" (grams: G
   expect reading("BEBEK BEZİ {n}'Lİ {grams} G BRÜT") == "{n} piece in {n}"
 }
 
+test "a count after BEDEN is never lost, whatever word is before it" {
+  for digit in 1..=9 {
+    for ending in [" ADET", "AD.", " RULO", " PAKET", " DÜZİNE", "'LÜ", " Lİ", "LU"] {
+      lead = sim.one_of(["", "ÇOCUK", "YETİŞKİN", "3-4 YAŞ", any_unknown_word()])
+      count = "{sim.one_of([" ", "", ":", ": ", "-"])}{digit}{ending}"
+      rest = sim.one_of(["", " X 2 ADET", " X 50 G", " 50 G", " 40'LI"])
+      title = "{lead} BEDEN{count}{rest}"
+      expect (title, reading(title, sim.one_of(["Diğer", "Bebek Bezi"]))) == (title, "review")
+
+      numbered = "{lead} {sim.one_of(["NO", "NUMARA"])}{count} 40'LI"
+      expect (numbered, reading(numbered)) == (numbered, "40 piece in 40")
+    }
+
+    expect reading("ÇOCUK BEDEN {digit} 40 ADET") == "40 piece in 40"
+  }
+}
+
 const fragments: List<Text> = [
   "0", "1", "2", "6", "500", "1,5", "1.000", "999999999", "0,000001", "½", "G", "KG", "MG", "ML",
   "L", "ADET", "RULO", "'LI", "Lİ", "X", "*", "+", "+", "-", "/", "(", ")", "%", ".", "'", "!",

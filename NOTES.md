@@ -11,8 +11,6 @@
 - **Can we assume that a diaper's title or category says what it is?** Rule 4 relies on that. Under
   Bebek, PRİMA 11 KG and PRİMA 4 NUMARA 11 KG are written just as a detergent or a formula is, so
   they're priced by weight. We could instead let the job mark a brand as sold by the piece.
-- **Is the digit of BEDEN 3 ADET a size or a count?** With no known size before it we say a size, as
-  in NO:5 ADET. So ÇOCUK BEDEN 3 ADET is one piece.
 
 ## Rules that must always hold
 1. A title with two plausible quantities gets no unit price until someone reviews it.
@@ -82,7 +80,8 @@
 - BEDEN after a lettered size (XXS to XXXL, XSMALL to XLARGE, KÜÇÜK to BATTAL, TEK, STANDART) labels
   no number. So M BEDEN 2X30 ADET is 60 pieces, and nothing explains the 38 of M BEDEN 38. MAXİ 4
   BEDEN 2X30 ADET is 60 too, but MAXİ 4 NO:4 X 30 ADET needs a review. With no size before it, one
-  digit after BEDEN, NO or NUMARA is a size.
+  digit after BEDEN, NO or NUMARA is a size. But after BEDEN, it needs a review if a listed counting
+  unit or a "pack of" ending follows it (ÇOCUK BEDEN 3 ADET, BEDEN 3'LÜ).
 - In goods that are sold by the piece, no weight or volume is a quantity. Diapers and bin bags are
   known by their names (BEZİ, BEZLERİ, ÇÖP TORBASI) in any category. A size before that name needs a
   review if a plus is between them, or the name is a gift's (DETERJAN 4 KG + TEMİZLİK BEZİ).

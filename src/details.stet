@@ -69,6 +69,14 @@ fn read_label_first(title: Tokens, at: Int) -> Detail? {
   Detail { topic, end: skip_leaning_plus(title, number_at + 1) }
 }
 
+// Whether a detail that reads as a size may end in the count, as in "ÇOCUK BEDEN 3 ADET". After a
+// known size, BEDEN begins no such detail.
+pub fn may_end_in_count(title: Tokens, detail: Span) -> Bool {
+  title.keyword(detail.start) == "beden"
+    and title.has_kind(detail.end - 1, :number)
+    and (title.has_kind(detail.end, :count_ending) or title.unit(detail.end)?.measure == :piece)
+}
+
 // Whether a phrase that reads as an amount may have taken in a detail's number, at either end.
 pub fn may_overlap(title: Tokens, phrase: Span, measure: Measure) -> Bool {
   may_be_size_number(title, phrase.start, measure)

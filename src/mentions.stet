@@ -194,6 +194,10 @@ fn read(title: Tokens, start: Int, is_by_piece: Bool) -> Mention? {
 
 // What's written as a detail may hold an amount instead.
 fn mention_of_detail(title: Tokens, span: Span, topic: Topic, is_by_piece: Bool) -> Mention {
+  if details.may_end_in_count(title, span) {
+    return Mention { span: Span { ..span, end: span.end + 1 }, meaning: :unexplained }
+  }
+
   is_doubtful = topic is :range and not is_by_piece and weights.is_false_range(title, span)
   Mention { span, meaning: if is_doubtful { :unexplained } else { :detail(topic) } }
 }

@@ -18,7 +18,8 @@ test "diapers" {
   expect roles("4 NUMARA 7-14 KG 52 ADET") == "4 NUMARA=size_number; 7-14 KG=range; 52 ADET=count"
   expect roles("NO:4+ 50'Lİ") == "NO:4+=size_number; 50'Lİ=count"
   expect roles("NO 4-52'Lİ") == "NO 4=size_number; 52'Lİ=count"
-  expect roles("40'LI BEDEN 4 PAKET") == "40'LI=count; BEDEN 4=size_number"
+  expect roles("40'LI NO 4 PAKET") == "40'LI=count; NO 4=size_number"
+  expect roles("40'LI BEDEN 4 PAKET") == "40'LI=count; BEDEN 4 PAKET=unexplained"
   expect roles("4+ BEDEN 15+ KG") == "4+ BEDEN=size_number; 15+ KG=range"
   expect roles("7KG-14KG 15 KG ÜZERİ") == "7KG-14KG=range; 15 KG ÜZERİ=range"
   expect roles("11 KG 40'LI", is_by_piece: true) == "11 KG=item_size; 40'LI=count"

@@ -52,7 +52,8 @@ spec fn may_sell_several(
   count: Quantity,
   category: Category,
 ) -> Bool {
-  stated.sizes(said).has(size)
+  not stated.states_total(said)
+    and stated.sizes(said).has(size)
     and size.unit is not :piece
     and is_plausible_size(size, category)
     and stated.counts(said).has(count)
@@ -102,6 +103,22 @@ pub fn of(item: Item, brands: Brands, units: Units) -> Listing {
     several_are_a_reading(said, size, count, item.category, readings.of(said))
   }
 
+  // Nor by a count times what the title may be calling its total.
+  claim every multiple: Quantity {
+    if item.reviewed is none
+        and stated.multiplies_total(multiple, said)
+        and priced_by(result) is some(quantity) {
+      not quantity.has_same_amount(multiple)
+    }
+  }
+
+  // Whatever the category, a count and a size with TOPLAM are priced only by a total that it
+  // states.
+  claim if item.reviewed is none and priced_by(result) is some(quantity) {
+    not stated.has_stray_label(said)
+      and (not stated.states_total(said) or stated.is_stated_total(quantity, said))
+  }
+
   // Nor are diapers, or other goods that are sold by the piece, priced by a weight.
   claim if item.reviewed is none and item.category is :known(:piece, _) {
     priced_by(result)?.unit is none | some(:piece)
@@ -116,6 +133,14 @@ pub fn of(item: Item, brands: Brands, units: Units) -> Listing {
     }
   } by {
     stated.lone_amount_is_read(said, at)
+  }
+
+  // So is one with a count and its stated total.
+  claim if item.reviewed is none
+      and stated.states_total(said)
+      and stated.is_simple(said)
+      and stated.bare_units(said).is_empty() {
+    priced_by(result) is not none
   }
 
   // The tidy title has the supplier's I's, each with or without its dot, unless a list respells

@@ -71,7 +71,7 @@ pub fn of(found: [Mention]) -> Readings {
   // Details, bare units and sizes alone never do, and nor does one count in place of the sizes.
   claim if stated.is_simple(found)
       and stated.needs_no_product(stated.sizes(found), stated.counts(found)) {
-    not result.is_unclear
+    not result.is_unclear and result.multiplied_totals.is_empty()
   }
 
   // A clear title has every reading that its mentions allow, and no other.
@@ -81,54 +81,55 @@ pub fn of(found: [Mention]) -> Readings {
 
   // None of those is left out for being too large to hold.
   claim result.is_unclear
+    or stated.states_total(found)
     or stated.has_multiples(result.candidates, stated.sizes(found), stated.new_counts(found))
 
-  parts = parts_of(found)
-  var readings = Readings { is_unclear: parts.is_unclear }
-
-  is_labeled = is_labeled_pair(parts, found)
-  is_total_stated = is_labeled and ends_in_total(found)
-  counts = without_repeats(parts.counts, parts.sizes, found)
-  if is_total_stated {
-    readings.add(Quantity { ..parts.sizes[0], pack_count: number_of(parts.counts[0]) })
-  } else {
-    readings.add_packs(parts.sizes, counts)
+  // With TOPLAM, a count and a size are clear only if it states their total, and that has no rival.
+  claim if stated.has_stray_label(found) { result.is_unclear }
+  claim if stated.states_total(found) {
+    if result.is_unclear {
+      not stated.is_simple(found) or not stated.bare_units(found).is_empty()
+    } else {
+      result.candidates is [only] and stated.is_stated_total(only, found)
+    }
   }
 
+  // Every multiple of what may be a total is marked, and a stated total itself isn't.
+  claim result.is_unclear or every reading: Quantity {
+    if stated.multiplies_total(reading, found) {
+      stated.states_total(found) or result.multiplied_totals.has(reading)
+    }
+  }
+
+  claim if stated.states_total(found) { result.multiplied_totals.is_empty() }
+
+  parts = parts_of(found)
+  is_pair = is_plain_pair(parts, found)
+  prove is_pair == stated.is_plain_pair(found)
+  prove (is_pair and ends_in_total(found)) == stated.states_total(found)
+  if is_pair and ends_in_total(found) { return of_stated_total(parts) }
+
+  has_stray_label = is_pair and found.any(it => it.total_label is not :absent)
+  var readings = Readings { is_unclear: parts.is_unclear or has_stray_label }
+
+  readings.add_packs(parts.sizes, without_repeats(parts.counts, parts.sizes, found))
   has_packs = not readings.candidates.is_empty()
   for one in parts.bare_units {
     // The ADET of "EKMEK 250 G ADET" adds nothing, but the KG of "PEYNİR 500 G KG" is a rival.
     if one.unit is not :piece or not has_packs { readings.add(one) }
   }
 
-  // The category's sizes have no say in such a title, even if the total's rival is a bare KG.
-  if is_labeled and (not is_total_stated or readings.distinct().size > 1) {
-    readings.is_unclear = true
-  }
-
   if readings.is_unclear { readings.add_possible_bonuses(found) }
   Readings { ..readings, multiplied_totals: multiplied_totals(parts) }
 }
 
-fn multiplied_totals(parts: Parts) -> List<Quantity> {
-  // This leaves out the 500 of "TOPLAM 500 G + 500 G", which its bonus has replaced.
-  totals = parts.totals.filter(it => parts.sizes.has(it) or parts.drained.has(it))
-
-  // A multipack's own count is a factor too, since it may multiply a drained weight.
-  factors = parts.counts.map(number_of) + parts.sizes.map(it => it.pack_count)
-  factors.filter(it => it > 1).flat_map(factor => totals.filter_map(it => it.times(factor)))
-}
-
-// Whether a title has TOPLAM, one count and one size, with no multipack, bonus or drained weight.
-fn is_labeled_pair(parts: Parts, found: [Mention]) -> Bool {
-  parts.counts.size == 1
-    and parts.sizes.size == 1
-    and found.any(it => it.total_label is not :absent)
-    and found.all(it => match it.meaning {
-      :amount(_) => not it.is_compound
-      :bonus(_) | :possible_bonus(_) | :percent_bonus(_) | :drained(_) => false
-      :bare_unit(_) | :detail(_) | :unexplained | :unreadable => true
-    })
+// One count and one size, with no multipack, bonus or drained weight.
+fn is_plain_pair(parts: Parts, found: [Mention]) -> Bool {
+  parts.counts.size == 1 and parts.sizes.size == 1 and found.all(it => match it.meaning {
+    :amount(_) => not it.is_compound
+    :bonus(_) | :possible_bonus(_) | :percent_bonus(_) | :drained(_) => false
+    :bare_unit(_) | :detail(_) | :unexplained | :unreadable => true
+  })
 }
 
 fn ends_in_total(found: [Mention]) -> Bool {
@@ -136,11 +137,60 @@ fn ends_in_total(found: [Mention]) -> Bool {
   last.total_label is :just_before and last.meaning.is_weight_or_volume()
 }
 
+// A rival bare KG makes the title unclear, so that the category's sizes can't choose it instead.
+fn of_stated_total(parts: Parts) -> Readings {
+  total = Quantity { ..parts.sizes[0], pack_count: number_of(parts.counts[0]) }
+  rivals = parts.bare_units.filter(it => it.unit is not :piece and not it.has_same_amount(total))
+  Readings { candidates: [total] + rivals, is_unclear: parts.is_unclear or not rivals.is_empty() }
+}
+
+// A count multiplies a size, and a multipack's own count may multiply its drained weight.
+fn multiplied_totals(parts: Parts) -> List<Quantity> {
+  claim every size in parts.sizes {
+    every count in parts.counts {
+      if parts.totals.has(size) and count.total > 1 and size.times(number_of(count)) is some(all) {
+        result.has(all)
+      }
+    }
+  }
+
+  sizes = parts.totals.filter(it => parts.sizes.has(it))
+  drained = parts.totals.filter(it => parts.drained.has(it))
+  multiples(sizes, parts.counts.map(number_of))
+    + multiples(drained, parts.sizes.map(it => it.pack_count))
+}
+
+fn multiples(amounts: [Quantity], factors: [quantity.PackCount]) -> List<Quantity> {
+  claim if amounts.is_empty() or factors.is_empty() { result.is_empty() }
+  claim every amount in amounts {
+    every factor in factors {
+      if factor > 1 and amount.times(factor) is some(all) { result.has(all) }
+    }
+  }
+
+  var products = List<Quantity>()
+  for amount in amounts {
+    for factor in factors {
+      if factor > 1 and amount.times(factor) is some(all) { products.push(all) }
+    }
+  }
+
+  products
+}
+
 fn parts_of(found: [Mention]) -> Parts {
   claim if any it in found { stated.is_doubtful(it.meaning) } { result.is_unclear }
   claim if stated.is_simple(found) { not result.is_unclear }
   claim result.counts == stated.counts(found) and result.bare_units == stated.bare_units(found)
   claim result.is_unclear or result.sizes == stated.sizes(found)
+  claim if every it in found { it.meaning is not :drained(_) } {
+    result.sizes == stated.sizes(found)
+  }
+
+  claim result.drained == stated.drained_weights(found)
+  claim every size: Quantity {
+    if stated.is_labeled(size, found) { result.totals.has(size) }
+  }
 
   var parts = Parts {}
   for at, mention in found {
@@ -151,6 +201,9 @@ fn parts_of(found: [Mention]) -> Parts {
     invariant parts.counts == stated.amounts(found[..at], true)
     invariant parts.drained == stated.drained_weights(found[..at])
     invariant parts.bare_units == stated.bare_units(found[..at])
+    invariant every size: Quantity {
+      if stated.is_labeled(size, found[..at]) { parts.totals.has(size) }
+    }
 
     match mention.meaning {
       :amount(amount) => parts.list_for(amount).push(amount)

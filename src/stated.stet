@@ -25,6 +25,13 @@ pub spec fn needs_no_product(sized: [Quantity], counted: [Quantity]) -> Bool {
 
 // Whether a clear title with these mentions can be read as this quantity.
 pub spec fn is_reading(reading: Quantity, found: [Mention]) -> Bool {
+  if states_total(found) {
+    is_rival = bare_units(found).has(reading)
+      and reading.unit is not :piece
+      and not reading.has_same_amount(sizes(found)[0])
+    return is_stated_total(reading, found) or is_rival
+  }
+
   has_packs = not (sizes(found).is_empty() and counts(found).is_empty())
   is_pack_reading(reading, found)
     or (bare_units(found).has(reading) and not (reading.unit is :piece and has_packs))
@@ -36,6 +43,50 @@ pub spec fn is_pack_reading(reading: Quantity, found: [Mention]) -> Bool {
   if sized.is_empty() { return (new else counts(found).first()) == reading }
   count = new else return sized.has(reading)
   any size in sized { is_each_or_all(reading, size, count.total.units / 1_000_000) }
+}
+
+// One count and one size, with no multipack, bonus or drained weight.
+pub spec fn is_plain_pair(found: [Mention]) -> Bool {
+  counts(found).size == 1 and sizes(found).size == 1 and every it in found {
+    it.meaning is not :bonus(_) | :possible_bonus(_) | :percent_bonus(_) | :drained(_)
+      and not (it.meaning is :amount(_) and it.is_compound)
+  }
+}
+
+// Whether such a pair's size comes second, and directly after TOPLAM.
+pub spec fn states_total(found: [Mention]) -> Bool {
+  is_plain_pair(found)
+    and found.last_where(it => it.meaning is :amount(_)) is some(second)
+    and is_measured(second.meaning)
+    and second.total_label is :just_before
+}
+
+pub spec fn has_stray_label(found: [Mention]) -> Bool {
+  is_plain_pair(found)
+    and not states_total(found)
+    and any it in found { it.total_label is not :absent }
+}
+
+pub spec fn is_stated_total(reading: Quantity, found: [Mention]) -> Bool {
+  sizes(found).first() is some(size)
+    and counts(found).first() is some(count)
+    and reading.has_same_amount(size)
+    and reading.pack_count * 1_000_000 == count.total.units
+}
+
+// Whether a reading is one of the title's counts times a size that TOPLAM may label.
+pub spec fn multiplies_total(reading: Quantity, found: [Mention]) -> Bool {
+  any size in sizes(found) {
+    is_labeled(size, found) and any count in counts(found) {
+      count.total > 1 and is_multiple(reading, size, count.total.units / 1_000_000)
+    }
+  }
+}
+
+pub spec fn is_labeled(size: Quantity, found: [Mention]) -> Bool {
+  size.unit is not :piece and any it in found {
+    it.meaning == :amount(size) and it.total_label is :nearby | :just_before
+  }
 }
 
 // A size beside a count is that of each pack, or of them all.

@@ -2,7 +2,7 @@
 import ./categories { Category }
 import ./price { Lira, Price, is_unit_price, per_unit }
 import ./quantity { Quantity }
-import ./readings { Readings }
+import ./readings { Readings, has_amount }
 
 pub type Flag =
   | unexpected_unit
@@ -37,6 +37,7 @@ pub spec fn is_plausible_result(priced: Priced, category: Category) -> Bool {
 spec fn is_unrivaled(quantity: Quantity, readings: Readings, category: Category) -> Bool {
   not readings.is_unclear
     and readings.candidates.has(quantity)
+    and not has_amount(readings.multiplied_totals, quantity)
     and every rival in readings.candidates {
       if is_plausible_size(rival, category) { rival.has_same_amount(quantity) }
     }
@@ -45,6 +46,7 @@ spec fn is_unrivaled(quantity: Quantity, readings: Readings, category: Category)
 spec fn is_clearly_one(readings: Readings) -> Bool {
   not readings.is_unclear
     and readings.candidates.first() is some(first)
+    and not has_amount(readings.multiplied_totals, first)
     and every other in readings.candidates { other.has_same_amount(first) }
 }
 

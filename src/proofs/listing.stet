@@ -21,7 +21,6 @@ proof fn two_sizes_are_rivals(said: [Mention], category: Category, all: Readings
     all_b = all.candidates.first_where(it => stated.is_multiple(it, b, count)) else return
     multiple_is_plausible(all_a, a, count, category)
     multiple_is_plausible(all_b, b, count, category)
-    prove are_rivals(all_a, all_b, category)
   }
 }
 

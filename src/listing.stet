@@ -166,7 +166,7 @@ fn brand_and_mentions(
   category: Category,
 ) -> (Match?, List<Mention>) {
   // A brand hides no quantity and no stray number but its own, and adds no quantity.
-  spec all = mentions.find(title, category is :known(:piece, _), brands.spans_in(title))
+  spec all = mentions.find(title, category is :known(:piece, _), brand_spans(title, brands))
   claim every it in all {
     is_in_brand = result.0 is some(named)
       and named.span.start <= it.span.start
@@ -180,7 +180,7 @@ fn brand_and_mentions(
   claim result.1.filter(it => it.meaning.is_quantity())
     == all.filter(it => it.meaning.is_quantity())
 
-  spans = brands.spans_in(title)
+  spans = brand_spans(title, brands)
   found = mentions.find(title, category.is_by_piece(), spans)
   reserved = found.filter(it => {
     it.meaning.is_quantity() and not mentions.has_count_in_brand(title, it, spans)
@@ -188,6 +188,11 @@ fn brand_and_mentions(
 
   brand = brands.find(title, reserved.map(it => it.span)) else return (none, found)
   (brand, found.filter_map(it => beside_brand(it, brand.span)))
+}
+
+// Only a times sign can make a brand's number a factor, so other titles are spared this search.
+fn brand_spans(title: Tokens, brands: Brands) -> List<Span> {
+  if title.all.any(it => it.kind is :times) { brands.spans_in(title) } else { [] }
 }
 
 // The 7 of 7UP needs no other explanation, but the 6 of "6 X 7UP" or "6 - 7UP" does.

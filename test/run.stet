@@ -47,6 +47,7 @@ fn run_job(port: net.Port, brands: Str) {
   ask(edit connection, item(0, "1ML 2ML ".repeat(125)), `"status":"needs_review"`)
   ask(edit connection, item(0, "1/5X".repeat(250)), `"status":"needs_review"`)
   ask(edit connection, item(0, "1X".repeat(499) + "1M"), `"status":"no_quantity"`)
+  ask(edit connection, item(0, "TOPLAM2ML2LI ".repeat(76)), `"status":"needs_review"`)
 
   for first in 0..10_000 by 100 {
     batch = List.filled_by(100, i => item(first + i, "PINAR SÜT %3 YAĞLI 6X200ML") + "\n")

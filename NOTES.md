@@ -1,16 +1,12 @@
 # Notes
 
 ## Open questions
-- **Is a bare number after one length a count or a second side?** FOLYO 15 M X 2 is 2 pieces, but
-  55 CM X 60 has the same shape. After a lone length in centimeters or less, we hold a number of two
-  or more digits for review. Any other is a count, even the 3 of a 2 M X 3 tarpaulin.
-- **Should a job's category that gives no sizes keep the built-in ones?** It doesn't: an entry
-  replaces the whole built-in one, so Süt sent with only price limits allows 1 ml, and not 60.
-- **Does 6'LI beside 6X200 ML only repeat it?** We say so, even in 6X200 ML 6'LI KOLİ, which could
-  be six six-packs. A count that's written any other way (2X160 G 2 PAKET, 6X200 ML 6 ADET) is held.
-- **Can we assume that a diaper's title or category says what it is?** Rule 4 relies on that. Under
-  Bebek, PRİMA 11 KG and PRİMA 4 NUMARA 11 KG are written just as a detergent or a formula is, so
-  they're priced by weight. We could instead let the job mark a brand as sold by the piece.
+- **Is the 300 ML of TOPLAM 300 ML X 6 the total of those six?** It may be, so we hold it by rule 10,
+  though it's a multipack. TOPLAM 6 X 300 ML is 1800 ml.
+- **Should a word after X 2 hold a title that another rule would settle?** It does, so FOLYO 15 M X 2
+  EKONOMİK and GOFRET X5 TOPLAM 180 G need a review.
+- **Does a gross weight hold goods that are sold by the piece?** It doesn't, since no weight sets
+  their price. BEBEK BEZİ 40'LI 2 KG BRÜT is 40 pieces.
 
 ## Rules that must always hold
 1. A title with two plausible quantities gets no unit price until someone reviews it.
@@ -26,6 +22,8 @@
 
 ## Other rules
 - A count beside a size (4'LÜ 1 L) keeps both readings, unless the category's sizes rule one out.
+- A "pack of" beside a multipack of as many only repeats it, even in 6X200 ML 6'LI KOLİ. A count
+  that's written any other way (2X160 G 2 PAKET, 6X200 ML 6 ADET) needs a review.
 - The price never chooses between two readings. Two implausible readings need a review too.
 - So does any number that nothing explains (SU 2 ŞİŞE 1 L, if ŞİŞE isn't a unit), a quantity with no
   sure value (0 G, BEŞ KİLO), and two counts with no X between them (3 PAKET 56'LI).
@@ -77,6 +75,8 @@
 - So does 2X before a word (2X PROTEİN), and 2 X or X2 before DAHA. 6 X PINAR SÜT is a count.
 - Lengths joined by a times sign are a measurement, up to the last unit (55X60 CM, 30CMX15M). A
   count may be joined on at either end (15 M X 2, 2 ADET X 15 M), but 2 X 15 M is a measurement.
+  After a lone length in centimeters or less, a bare number of two or more digits needs a review
+  (55 CM X 60). Any other is read as a count.
 - BEDEN after a lettered size (XXS to XXXL, XSMALL to XLARGE, KÜÇÜK to BATTAL, TEK, STANDART) labels
   no number. So M BEDEN 2X30 ADET is 60 pieces, and nothing explains the 38 of M BEDEN 38. MAXİ 4
   BEDEN 2X30 ADET is 60 too, but MAXİ 4 NO:4 X 30 ADET needs a review. With no size before it, one

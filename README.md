@@ -84,12 +84,29 @@ unit price is 1 to 100,000 lira a kilogram or liter, or 0.01 to 10,000 a piece. 
 100 liters or 100,000 pieces is always flagged.
 
 These sizes set the flags, and choose between readings: under Süt, `6'LI 200 ML` is 1200 ml, since a
-sixth of 200 ml is too small, while `6'LI 600 ML` is held for review. No limit suits every product.
-**A multipack of still smaller packs can be misread until the job sends its own sizes.** Six bottles
-of 50 ml, written `6'LI 300 ML` under Süt, are priced as 1800 ml, with no flag.
+sixth of 200 ml is too small, while `6'LI 600 ML` is held for review. They never replace a total
+that's stated as in `6'LI TOPLAM 300 ML`.
 
 An entry in the job's `categories` replaces the whole built-in one, and a limit that it leaves out
 is that of "any other".
+
+## Titles that can still be misread
+These are the kinds that we know of. Each can get a wrong price with no flag, until a `review`
+corrects it.
+
+| Kind | Example | Read as |
+|-|-|-|
+| A case or two weights that could be a range | `GOFRET 24/40 G`, `UN 2/25 KG`, `MISIR 140/210 G` | A range, so 1 piece with ADET, 3 with 3'LÜ, and no quantity alone |
+| Two numbers with no listed unit just after them | `MISIR 3'LÜ 210/140 GRM` | 3 pieces |
+| Packs below the category's smallest, until the job sends its own sizes | Six bottles of 50 ml as `6'LI 300 ML`, under Süt | 1800 ml |
+| A total in other words, or as a multipack's last number | `6'LI TOP. 300 ML` under Süt, `6 X 300 ML TOPLAM` | 1800 ml |
+| A case of multipacks, with both counts the same | `6X200 ML 6'LI KOLİ` | One six-pack |
+| A second side with no unit | `BRANDA 2 M X 3` | 3 pieces |
+| A size times a number that isn't a count | `DETERJAN 1 KG X 10 ÖLÇEK`, or `330 ML X 7UP` if 7UP isn't a listed brand | 10 kg, seven cans |
+| A unit in brackets, after a times sign and a number | `MAKARNA 2'Lİ X 500 (GR)` | 1000 pieces |
+| A baby's weight, where neither the title nor the category names diapers | `PRİMA 11 KG` or `PRİMA 4 NUMARA 11 KG`, under Bebek | 11 kg |
+| A gross weight that's said twice, or apart from BRÜT | `1 KG BRÜT (1000 G)`, `1 KG TENEKE BRÜT` | 1 kg |
+| A count whose first number could be a size | `FIRÇA NO:5 ADET`, `ÇOCUK BEDEN 3+1 ADET`, `ÇOCUK BEDEN 2X3 ADET` | 1, 1 and 3 pieces |
 
 ## What's proved, and what's tested
 A title is split into words, its numbers are given roles (size, count, bonus, detail and so on), the
@@ -101,7 +118,14 @@ Proved:
   if no other amount that they allow is plausible. src/stated.stet defines those readings. So a title
   that gives two different plausible sizes, and no bonus or drained weight, isn't priced. A plausible
   size beside a count such as 2 PAKET, with no bonus of its own, is priced by their product or not at
-  all. Telling that from a 2'Lİ, which may repeat a multipack's count, is only tested.
+  all, unless it's their stated total. Telling that count from a 2'Lİ, which may repeat a multipack's,
+  is only tested.
+- **Stated totals.** An unreviewed title with TOPLAM, one plain count and one plain size is priced
+  only if the size comes second and directly after TOPLAM, and then by that size in that many packs,
+  whatever the category. It does get that price if its other numbers are details and it has no bare
+  unit. No unreviewed title is priced by a separate count times a size that TOPLAM may label.
+  Finding what TOPLAM labels is only tested, and so is not multiplying a total that has a bonus
+  added after it, is drained, or is within a multipack (TOPLAM 300 ML X 6).
 - **Stray numbers.** Every number is within some phrase, detail or other part that gets a role. A
   phrase that reads as neither a quantity nor a detail keeps an unreviewed title from being priced,
   unless it lies within the brand. Telling a number from a code such as B12, and finding where each
@@ -132,10 +156,11 @@ Only tested:
 - Which numbers are quantities, the brands and the rest of a tidy title, on examples and on generated
   titles. No real supplier's feed was available to try.
 - That a baby's weight, written in 23 ways, doesn't change a count of diapers, and that a fat content,
-  written in 8, doesn't change the amount. NOTES.md has those that can't be told from a net weight.
+  written in 8, doesn't change the amount.
 - That a length isn't taken for a count, that a measurement or a lettered size leaves a count as it
-  is, that 1/N of a volume is exact or held, and the built-in limits. NOTES.md has the titles in
-  which a length with no unit of its own can't be told from a count.
+  is, that 1/N of a volume is exact or held, and the built-in limits.
+- That a title is held if its count may be a size in an unlisted unit, a brand's number or the size
+  after BEDEN, or if it has two weights or volumes that can't be a range.
 - That a count in words reads as its digits do, and that a gift, a boast such as 2X, a gross weight
   or a few grams of a nutrient doesn't set the price. NOTES.md has the wordings that are known.
 - That no title makes the server panic.

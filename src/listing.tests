@@ -1227,7 +1227,7 @@ const fragments: List<Text> = [
   "L", "ADET", "RULO", "'LI", "Lİ", "X", "*", "+", "+", "-", "/", "(", ")", "%", ".", "'", "!",
   "SÜZME", "AĞIRLIK", "HEDİYE", "YARIM", "İKİ", "İKİLİ", "NO", "NUMARA", "IŞIK", "incir", "ılık",
   "İLE", "PINAR", "7UP", "YES", "EGE 35", "CM", "M", "BEDEN", "BOY", "1/5", "1/3", "ON", "MAXİ",
-  "SPF", "KAT", "ETKİ", "DAHA", "YAĞ", "PROTEİN", "BRÜT", "BEZİ", "DAHİL", ":",
+  "SPF", "KAT", "ETKİ", "DAHA", "YAĞ", "PROTEİN", "BRÜT", "BEZİ", "DAHİL", ":", "TOPLAM", "KUTU",
 ]
 
 fn dots(text: Str) -> List<Bool> {

@@ -1,12 +1,13 @@
 # Notes
 
 ## Open questions
-- **Is the 300 ML of TOPLAM 300 ML X 6 the total of those six?** It may be, so we hold it by rule 10,
-  though it's a multipack. TOPLAM 6 X 300 ML is 1800 ml.
-- **Should a word after X 2 hold a title that another rule would settle?** It does, so FOLYO 15 M X 2
-  EKONOMİK and GOFRET X5 TOPLAM 180 G need a review.
-- **Does a gross weight hold goods that are sold by the piece?** It doesn't, since no weight sets
-  their price. BEBEK BEZİ 40'LI 2 KG BRÜT is 40 pieces.
+- **Is a number in words one of a term's numbers?** It is, wherever we'd read it as one, so the term
+  Yedili Baharat works as 7'li Baharat does. But a term İkili, listed only to mend the spelling
+  IKILI, then hides a real count. For `#` and `bad_list`, a word is never a number.
+- **Is a match still in `numbers` if a quantity or a detail reaches outside it?** It is, beside that
+  one's own entry. So 24-48 SAAT has 24-48 as `range` and 48 SAAT as `term`.
+- **Does a bonus reach outside a match?** It does if a plus joins it to its amount. So with the term
+  100 G Hediye, 500 G + 100 G HEDİYE needs a review, but 500 G (100 G HEDİYE) is 500 g.
 
 ## Rules that must always hold
 1. A title with two plausible quantities gets no unit price until someone reviews it.
@@ -19,6 +20,9 @@
 8. A length is never taken for the number of pieces that I'm buying.
 9. Putting a product's measurements or its lettered size before its count doesn't change the count.
 10. An amount that's stated as the total of a count is never multiplied by that count.
+11. A number within one of my terms is never taken for any part of the amount that I'm buying.
+12. A title in which none of my terms matches gets the same reply as with no terms.
+13. A term never adds, drops or changes a digit in the tidy title.
 
 ## Other rules
 - A count beside a size (4'LÜ 1 L) keeps both readings, unless the category's sizes rule one out.
@@ -57,7 +61,8 @@
   100 g after one of those, or on either side of YAĞ, needs a review too. 500 G YAĞ is a size.
 - A weight after BRÜT isn't the amount. If it's less than the weight before it, though, it's a
   rival. A title's only weight needs a review if BRÜT follows it, with at most marks between them.
-  A nutrient or a range doesn't count as a second weight.
+  A nutrient or a range doesn't count as a second weight. BRÜT doesn't hold goods that are sold by
+  the piece.
 - A bare KG, LT or ADET means one of it. A bare L or PAKET doesn't. KG/ADET has both readings.
   The KİLO of KİLO KONTROL, KİLO ALDIRICI and the like is just a word.
 - A range, such as 7-14 KG, 7 İLE 14 KG, 15+ KG, 15 KG VE ÜSTÜ or 5 KG'A KADAR, is never a quantity.
@@ -70,7 +75,8 @@
   KG, 12'Lİ X 2 KATLI, 2X26 YIKAMA).
 - So does a bare one that would give a number of pieces, if a word follows it, even past a mark
   (2'Lİ X 500 GRM, X30 M BOY). A listed unit, PAKET, KUTU, ŞİŞE or KOLİ may follow it, and any word
-  may follow a weight or a volume times a count (200 ML X 6 ÇİLEKLİ).
+  may follow a weight or a volume times a count (200 ML X 6 ÇİLEKLİ). This holds a title that another
+  rule would settle (FOLYO 15 M X 2 EKONOMİK, GOFRET X5 TOPLAM 180 G).
 - So does an amount that may begin with a label's number (SPF 50+50 ML, NO:12 X 500 G, OMEGA 3'LÜ).
 - So does 2X before a word (2X PROTEİN), and 2 X or X2 before DAHA. 6 X PINAR SÜT is a count.
 - Lengths joined by a times sign are a measurement, up to the last unit (55X60 CM, 30CMX15M). A
@@ -87,12 +93,27 @@
   review if a plus is between them, or the name is a gift's (DETERJAN 4 KG + TEMİZLİK BEZİ).
 - The pack count of 30'LU eggs is 30, and that of 3X56 ADET is 3.
 - Brands, units, categories and reviews match whatever their case, but I and İ differ. So LIPTON
-  matches Lipton only as an alias, and a foreign word such as LIGHT becomes Lıght. Only the server's
-  own keywords, such as HEDIYE and SUZME, are also known without their Turkish letters.
+  matches Lipton only as an alias, and a foreign word such as LIGHT becomes Lıght unless a term
+  spells it. Only the server's own keywords, such as HEDIYE and SUZME, are also known without their
+  Turkish letters.
 - The brand is the first in the title, and the longest there. Its spaces and punctuation don't
   count. It explains only its own numbers, so 6 X 7UP 330 ML needs a review. So does an amount
   that's multiplied by the number in any listed brand (330 ML X 7UP, EGE 35 X 2 ADET).
-- A tidy title keeps the supplier's words and digits in order, and spells the brand and the units as
-  the lists do.
-- A review is of one title in one category, at any price. The latest wins, and can still be flagged.
+- A tidy title keeps the supplier's words and digits in order, and spells the brand, the units and
+  the terms as the lists do.
+- A term matches entire words and numbers. Marks count, but spaces beside a number or a mark don't.
+  So 7'li doesn't match 7Lİ or 7-Lİ, though every kind of apostrophe reads as '. Of matches that
+  overlap, the first in the title wins, then the longest, then the first in the list.
+- A match takes all of a code or none of it, so B12, B 12 and B# match B12, but Vitamin B doesn't
+  match VİTAMİN B12. It can't begin at an ending (the IN of PINAR'IN, the LU of 10 LU), and one that
+  ends in a unit takes in that unit's dot. `#` stands for 48, 0,8 or ,8, but not for ½.
+- A match is spelled as its term, unless it overlaps the brand. A space is added where that would
+  run two words or two numbers together. A brand can begin at a match's start, but not later in it.
+- A match's numbers, with their units and endings inside it, neither set the amount nor hold the
+  title. Its other words and marks are read as usual, including a bare KG that follows no number.
+- A title needs a review if a quantity has one of a match's numbers and reaches outside it (TOTAL 12
+  X 75 ML, or M100 ADET with the term M100), and that quantity isn't offered as a candidate. A detail
+  that reaches outside, even a nutrient or a baby's weight, is read as it is with no terms.
+- A review is of one title in one category, at any price and with any terms. The latest wins, and can
+  still be flagged.
 - Any token may review. The server keeps no queue, so the job shows held titles to someone.

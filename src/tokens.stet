@@ -7,8 +7,10 @@ import ./units { Unit, Units }
 // A `count_ending` is the 'LI of 6'LI, which means "pack of".
 pub type Kind = word | number | unit(Unit) | count_ending | times | mark
 
-// `keyword` is the text's ASCII spelling, and `is_spaced` says that a space comes before it.
-pub data Token { kind: Kind, text: Text, keyword: Text, is_spaced: Bool }
+// `keyword` is the text's ASCII spelling, and `is_spaced` says that a space comes before it. A
+// count ending's `text` always has an apostrophe, so `written` keeps the supplier's mark and
+// spaces.
+pub data Token { kind: Kind, text: Text, keyword: Text, is_spaced: Bool, written: Text? = none }
 
 fn Token.new(kind: Kind, text: Str, is_spaced: Bool) -> Token {
   Token { kind, text, keyword: turkish.ascii_spelling(text), is_spaced }
@@ -77,6 +79,15 @@ pub fn Tokens.text(self, span: Span) -> Text {
   }
 
   text
+}
+
+// Unlike `text`, this leaves 7 Lİ as it is.
+pub fn Tokens.as_written(self, span: Span) -> Text {
+  with_spaces(@all[span.start..span.end]).trim_start()
+}
+
+fn with_spaces(tokens: [Token]) -> Text {
+  tokens.map(it => it.written else if it.is_spaced { " {it.text}" } else { it.text }).join("")
 }
 
 pub fn split(title: Str, units: Units) -> Tokens {
@@ -163,9 +174,10 @@ fn push_word(edit tokens: List<Token>, word: Token, units: Units) {
   if is_count_ending(word) {
     joiners = if tokens.last()?.text is some("'" | "\"" | "." | "-" | ",") { 1 } else { 0 }
     if tokens.get(tokens.size - joiners - 1)?.kind is some(:number) {
+      written = with_spaces(tokens.last_items(joiners) + [word])
       tokens.truncate(tokens.size - joiners)
       proof turkish.dots_join("'", word.text)
-      return tokens.push(Token(:count_ending, "'{word.text}", false))
+      return tokens.push(Token { ..Token(:count_ending, "'{word.text}", false), written })
     }
   }
 
@@ -178,7 +190,7 @@ fn push_word(edit tokens: List<Token>, word: Token, units: Units) {
 fn is_count_ending(word: Token) -> Bool { word.keyword is "li" | "lu" }
 
 // Splits clean text into runs of letters, runs of digits and single marks.
-fn runs_of(text: Str) -> List<Token> {
+pub fn runs_of(text: Str) -> List<Token> {
   claim dots_in(result) == dots(text)
   claim every run in result { run.kind is not :times }
 

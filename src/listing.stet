@@ -8,6 +8,7 @@ import ./price { Price, is_unit_price }
 import ./quantity { Quantity }
 import ./readings { Readings }
 import ./stated
+import ./terms { Terms }
 import ./tidy
 import ./tokens { Span, Tokens }
 import ./turkish
@@ -19,7 +20,13 @@ pub data Number { text: Text, role: Text }
 
 pub data Listing { title: Text, brand: Text?, numbers: List<Number>, verdict: Verdict }
 
-pub data Item { title: Str, category: Category, price: Price, reviewed: Quantity? = none }
+pub data Item {
+  title: Str,
+  category: Category,
+  category_name: Str = "",
+  price: Price,
+  reviewed: Quantity? = none,
+}
 
 spec fn priced_by(made: Listing) -> Quantity? {
   if made.verdict is :priced(priced) { priced.quantity } else { none }
@@ -69,7 +76,7 @@ spec fn are_rivals(a: Quantity, b: Quantity, category: Category) -> Bool {
     and is_plausible_size(b, category)
 }
 
-pub fn of(item: Item, brands: Brands, units: Units) -> Listing {
+pub fn of(item: Item, brands: Brands, units: Units, terms: Terms = Terms.empty()) -> Listing {
   // A unit price is the item's own price over the quantity shown, and is flagged if implausible.
   claim if result.verdict is :priced(priced) {
     is_unit_price(priced.unit_price, item.price, priced.quantity)
@@ -146,14 +153,17 @@ pub fn of(item: Item, brands: Brands, units: Units) -> Listing {
   // The tidy title has the supplier's I's, each with or without its dot, unless a list respells
   // one.
   spec words = tokens.split(item.title, units)
-  claim if tidy.lists_agree(words, brand_and_mentions(words, brands, item.category).0) {
+  spec matched = terms.find(words, item.category_name)
+  claim if tidy.lists_agree(words, brand_and_mentions(words, brands, item.category).0, matched) {
     turkish.dots(result.title) == turkish.dots(turkish.clean(item.title))
   }
 
   title = tokens.split(item.title, units)
+  matches = terms.find(title, item.category_name)
   (brand, found) = brand_and_mentions(title, brands, item.category)
+  respelled = matches.filter(it => not (brand is some(named) and named.span.overlaps(it.span)))
   Listing {
-    title: tidy.rewrite(title, brand, found),
+    title: tidy.rewrite(title, brand, respelled, found),
     brand: brand?.name,
     numbers: found.map(it => Number { text: title.text(it.span), role: it.meaning.role() }),
     verdict: verdict.decide(readings.of(found), item.category, item.reviewed, item.price),

@@ -2,6 +2,7 @@ import random
 import sim
 import ./categories { Categories }
 import ./details { Topic }
+import ./names { Name }
 import ./quantity { Millionths }
 import ./samples { few_units, quantity_text, sample_brands, sample_units }
 
@@ -1253,4 +1254,63 @@ test "any jumble gets a listing that keeps each I's dot and every digit" (seed: 
 
 test "any text gets a listing" (title: Text, category: Text, price: Price) {
   _ = listing_of(title, category, price)
+}
+
+// ## The job's terms
+
+const trade_terms: List<terms.Entry> = [
+  terms.Entry { text: "Light", aliases: ["LIGHT"] },
+  terms.Entry { text: "# Saat", aliases: ["#H"] },
+  terms.Entry { text: "# Asit" },
+  terms.Entry { text: "Total 12" },
+  terms.Entry { text: "Bebelac 3" },
+  terms.Entry { text: "Dana Eti" },
+  terms.Entry { text: "Bebek Bezi", aliases: ["BEBEK BEZI"] },
+  terms.Entry { text: "3+1", categories: ["Kahve"] },
+  terms.Entry { text: "7'li Baharat" },
+]
+
+// The listing of an item at 90 lira.
+fn with_terms(title: Str, category: Str = "Gıda", entries: [terms.Entry] = trade_terms) -> Listing {
+  limits = Categories.empty().for_item(category, title)
+  item = Item { title, category: limits, category_name: category, price: 90 }
+  names: List<Name> = ["Pınar", "Eti", "Bebelac", "Colgate"]
+  of(item, Brands(names.map(name => brands.Entry { name })), sample_units(), Terms(entries))
+}
+
+fn with_term(text: Name, title: Str, category: Str = "Gıda") -> Listing {
+  with_terms(title, category, [terms.Entry { text }])
+}
+
+fn Listing.outcome(self) -> Text { verdict_text(@verdict) }
+
+test "a match is spelled as its term" {
+  milk = with_terms("PINAR LIGHT SÜT 1 LT")
+  expect (milk.title, milk.outcome()) == ("Pınar Light Süt 1 L", "1000 ml at 90.00")
+  diapers = with_terms("BEBEK BEZI 11 KG 40'LI")
+  expect (diapers.title, diapers.outcome()) == ("Bebek Bezi 11 kg 40'lı", "40 piece in 40 at 2.25")
+  expect with_terms("DEODORANT 72H 150 ML").title == "Deodorant 72 Saat 150 ml"
+  expect with_terms("(LIGHT) LIGHT'IN 24-48H").title == "(Light) Light'ın 24-48 Saat"
+  expect with_terms("TOTAL12X75ML TOTAL 12 Lİ").title == "Total 12 x 75 ml Total 12'li"
+  expect with_term("pH #gr", "JEL PH 5,5 GR.PET").title == "Jel pH 5,5gr Pet"
+  expect with_terms("NESCAFE3+1", "Kahve").title == "Nescafe 3+1"
+}
+
+test "a match that overlaps the brand is spelled as it is with no terms" {
+  expect with_term("PINAR süt", "PINAR SÜT PINAR SÜT").title == "Pınar Süt PINAR süt"
+  expect with_term("PINAR 200 GR", "PINAR200GR").title == "Pınar 200 g"
+}
+
+test "a term's spelling doesn't run into a word or a number beside it" {
+  (title, shown) = each(
+    ("50 SPF200", "SPF 50 200"),
+    ("50 SPF,200 ML", "SPF 50, 200 ml"),
+    ("KREM50 SPF", "Krem SPF 50"),
+    ("2SÜRE 48PINAR", "2 48 Saat Pınar"),
+  )
+  entries = [
+    terms.Entry { text: "SPF #", aliases: ["# SPF"] },
+    terms.Entry { text: "# Saat", aliases: ["SÜRE #"] },
+  ]
+  expect with_terms(title, entries: entries).title == shown
 }

@@ -145,6 +145,45 @@ test "jobs that run at once each use their own units and limits" {
   })
 }
 
+fn terms(entries: Str) -> Text { `{"op":"terms","terms":[` + entries + "]}" }
+
+const light = `{"text":"Light","aliases":["LIGHT"]}`
+
+test "jobs that run at once each use their own terms, in the terms' own categories" {
+  jobs: List<(Text, Text)> = [
+    ("Light", light),
+    ("LIGHT", `{"text":"LIGHT","categories":["KOLA"]}`),
+    ("lıght", `{"text":"LIGHT","categories":["Süt"]},{"text":"lıght"}`),
+    ("Lıght", ""),
+  ]
+  with_server(() => {
+    _ = simulate(only: [], () => tasks.map(jobs, ((shown, entries)) => {
+      begin_job(shown)
+      if entries != "" { expect send(shown, terms(entries)) == ok }
+      expect send(shown, item("PINAR LIGHT SÜT 1 LT")).contains("\"Pınar {shown} Süt 1 L\"")
+    }))
+  })
+}
+
+test "terms may come first, a bad list leaves them in place, and an empty one removes them" {
+  with_server(() => {
+    sign_in("job")
+    for list in [terms(light), brands("Pınar"), units] { expect send("job", list) == ok }
+    for (entry, problem) in [
+      (`{"text":"#"}`, `"bad_list","message":"# `),
+      (`{"text":"Total 12","aliases":["TOTAL 21"]}`, `"bad_list","message":"TOTAL 21 `),
+      (`{"text":"# Saat","aliases":["48H"]}`, `"bad_list","message":"48H `),
+      (`{"text":"Sade","categories":[" "]}`, `"bad_request"`),
+    ] {
+      expect send("job", terms(entry)).contains(problem)
+      expect send("job", item("PINAR LIGHT SÜT 1 LT")).contains("Pınar Light Süt 1 L")
+    }
+
+    expect send("job", terms("")) == ok
+    expect send("job", item("PINAR LIGHT SÜT 1 LT")).contains("Pınar Lıght Süt 1 L")
+  })
+}
+
 test "each of a job's limits flags a result just past it" {
   with_server(() => {
     begin_job("job")

@@ -1,4 +1,4 @@
-// What the lists of units, brands and categories have in common.
+// What the lists of units, brands, categories and terms have in common.
 import unicode
 
 pub type Name = Text

@@ -8,6 +8,7 @@ import ./names { Name }
 import ./price { Lira, Price }
 import ./quantity { Amount, Measure, PackCount, Quantity }
 import ./reviews { Review }
+import ./terms
 import ./units
 import ./verdict { Flag, Priced }
 
@@ -27,6 +28,7 @@ pub type Request =
   | brands(BrandList)
   | units(UnitList)
   | categories(CategoryList)
+  | terms(TermList)
   | item(ItemRequest)
   | review(ReviewRequest)
   | forget_review(ForgetRequest)
@@ -36,6 +38,7 @@ pub Request is Json { tag = :member("op") }
 pub data BrandList { brands: List<brands.Entry> }
 pub data UnitList { units: List<units.Entry> }
 pub data CategoryList { categories: List<categories.Entry> }
+pub data TermList { terms: List<terms.Entry> }
 pub data ItemRequest { id: Name? = none, title: Title, category: Name, price: Price }
 pub data ForgetRequest { title: Title, category: Name }
 

@@ -7,6 +7,7 @@ import ./names { BadList }
 import ./protocol { Done, ItemRequest, Reply, Request }
 import ./quantity { Quantity }
 import ./reviews { Review }
+import ./terms { Terms }
 import ./units { Units }
 
 pub data Session {
@@ -14,6 +15,7 @@ pub data Session {
   brands: Brands? = none,
   units: Units? = none,
   categories: Categories = Categories.empty(),
+  terms: Terms = Terms.empty(),
 }
 
 pub fn Session.respond(edit self, line: [u8]) -> Reply {
@@ -48,6 +50,7 @@ fn Session.run(edit self, request: Request) -> Reply {
     :brands(list) => @brands = Brands(list.brands)
     :units(list) => @units = Units(list.units)
     :categories(list) => @categories = Categories(list.categories)
+    :terms(list) => @terms = Terms(list.terms)
     :item(item) => return @answer(item)
     :review(it) => {
       quantity = Quantity { pack_count: it.pack_count, total: it.total, unit: it.unit }
@@ -67,6 +70,7 @@ fn Session.answer(self, request: ItemRequest) -> Reply {
       asked = listing.Item {
         title: request.title,
         category: @categories.for_item(request.category, request.title),
+        category_name: request.category,
         price: request.price,
         reviewed: saved?.quantity,
       }
@@ -76,7 +80,7 @@ fn Session.answer(self, request: ItemRequest) -> Reply {
         and result is :listing(reply)
         and reply.id == request.id
         and reply.reviewer == saved?.reviewer
-        and protocol.reports(reply, listing.of(asked, own_brands, own_units))
+        and protocol.reports(reply, listing.of(asked, own_brands, own_units, @terms))
     }
   } else {
     result is :error(problem) and problem.code is :missing_list and problem.id == request.id
@@ -89,11 +93,12 @@ fn Session.answer(self, request: ItemRequest) -> Reply {
   item = listing.Item {
     title,
     category: @categories.for_item(category, title),
+    category_name: category,
     price,
     reviewed: review?.quantity,
   }
 
-  made = listing.of(item, known_brands, known_units)
+  made = listing.of(item, known_brands, known_units, @terms)
   :listing(protocol.listing_reply(id, made, review?.reviewer))
 }
 

@@ -44,10 +44,12 @@ pub fn Brands.new(entries: [Entry]) -> Brands {
 }
 
 // Finds the first brand in a title, and the longest that starts there. It can't use a token that's
-// `reserved`, or a brand could hide a quantity.
-pub fn Brands.find(self, title: Tokens, reserved: [Span]) -> Match? {
+// `reserved`, or a brand could hide a quantity. Nor can it begin partway through one of the
+// `terms`.
+pub fn Brands.find(self, title: Tokens, reserved: [Span], terms: [Span] = []) -> Match? {
   keys = title.all.map(token => key_of(token.text))
   for start in 0..keys.size {
+    if terms.any(it => it.start < start < it.end) { continue }
     if @longest_at(title, keys, start, reserved) is some(found) {
       // A name such as Yes! brings its own last mark.
       end = found.span.end

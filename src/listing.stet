@@ -87,7 +87,9 @@ pub fn of(item: Item, brands: Brands, units: Units, terms: Terms = Terms.empty()
   claim if item.reviewed is some(answer) { priced_by(result) == answer }
 
   // Without one, it's a reading of a title that has no doubtful number and no plausible rival.
-  spec said = brand_and_mentions(tokens.split(item.title, units), brands, item.category).1
+  spec words = tokens.split(item.title, units)
+  spec matched = terms.find(words, item.category_name)
+  spec said = brand_and_mentions(words, brands, item.category, matched).1
   claim if item.reviewed is none and priced_by(result) is some(quantity) {
     is_sole_reading(quantity, said, item.category)
   }
@@ -152,15 +154,17 @@ pub fn of(item: Item, brands: Brands, units: Units, terms: Terms = Terms.empty()
 
   // The tidy title has the supplier's I's, each with or without its dot, unless a list respells
   // one.
-  spec words = tokens.split(item.title, units)
-  spec matched = terms.find(words, item.category_name)
-  claim if tidy.lists_agree(words, brand_and_mentions(words, brands, item.category).0, matched) {
+  claim if tidy.lists_agree(
+    words,
+    brand_and_mentions(words, brands, item.category, matched).0,
+    matched,
+  ) {
     turkish.dots(result.title) == turkish.dots(turkish.clean(item.title))
   }
 
   title = tokens.split(item.title, units)
   matches = terms.find(title, item.category_name)
-  (brand, found) = brand_and_mentions(title, brands, item.category)
+  (brand, found) = brand_and_mentions(title, brands, item.category, matches)
   respelled = matches.filter(it => not (brand is some(named) and named.span.overlaps(it.span)))
   Listing {
     title: tidy.rewrite(title, brand, respelled, found),
@@ -174,6 +178,7 @@ fn brand_and_mentions(
   title: Tokens,
   brands: Brands,
   category: Category,
+  matches: [terms.Match],
 ) -> (Match?, List<Mention>) {
   // A brand hides no quantity and no stray number but its own, and adds no quantity.
   spec all = mentions.find(title, category is :known(:piece, _), brand_spans(title, brands))
@@ -196,7 +201,8 @@ fn brand_and_mentions(
     it.meaning.is_quantity() and not mentions.has_count_in_brand(title, it, spans)
   })
 
-  brand = brands.find(title, reserved.map(it => it.span)) else return (none, found)
+  brand = brands.find(title, reserved.map(it => it.span), matches.map(it => it.span))
+    else return (none, found)
   (brand, found.filter_map(it => beside_brand(it, brand.span)))
 }
 

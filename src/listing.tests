@@ -1314,3 +1314,12 @@ test "a term's spelling doesn't run into a word or a number beside it" {
   ]
   expect with_terms(title, entries: entries).title == shown
 }
+
+test "a brand that begins partway through a match is passed over" {
+  beef = with_terms("DANA ETİ KUŞBAŞI KG")
+  expect (beef.brand, beef.outcome()) == (none, "1000 g at 90.00")
+  packed = with_terms("DANA ETİ PINAR 500 G")
+  expect (packed.brand, packed.outcome()) == (some("Pınar"), "500 g at 180.00")
+  expect with_terms("DANA ETİ ETİ").brand == "Eti"
+  expect with_terms("BEBELAC 3 900 GR").brand == "Bebelac"
+}

@@ -63,6 +63,14 @@ pub fn find(title: Tokens, is_by_piece: Bool, brands: [Span]) -> List<Mention> {
   // the piece have no weight or volume.
   claim every it in result { is_founded(it, title, is_by_piece) }
 
+  in_context(title, read_all(title, is_by_piece), is_by_piece, brands)
+}
+
+// What each mention means by itself.
+pub fn read_all(title: Tokens, is_by_piece: Bool) -> List<Mention> {
+  claim every i, token in title.all { token.kind is not :number or is_mentioned(i, result) }
+  claim every it in result { is_founded(it, title, is_by_piece) }
+
   var found = List<Mention>(), at = 0
   while at < title.all.size {
     invariant every i, token in title.all {
@@ -73,10 +81,25 @@ pub fn find(title: Tokens, is_by_piece: Bool, brands: [Span]) -> List<Mention> {
 
     if read(title, at, is_by_piece) is some(mention) {
       at = mention.span.end
-      found.push(Mention { ..mention, meaning: meaning_in_context(title, mention, found, brands) })
+      found.push(mention)
     } else {
       at += 1
     }
+  }
+
+  found
+}
+
+// What those mentions mean beside each other.
+pub fn in_context(
+  title: Tokens,
+  take alone: List<Mention>,
+  is_by_piece: Bool,
+  brands: [Span],
+) -> List<Mention> {
+  var found = alone
+  for i in 0..found.size {
+    found[i].meaning = meaning_in_context(title, found[i], found[..i], brands)
   }
 
   if not is_by_piece and not found.any(it => it.meaning.is_weight_or_volume()) {

@@ -40,6 +40,18 @@ fn is_sure_bonus(title: Tokens, span: Span, amount: Quantity, earlier: [Mention]
     and (is_free(title, span) or not is_before_word(title, span))
 }
 
+// Whether a plus adds a bonus, or what may be one, to the amount just before it.
+pub fn is_added_to(title: Tokens, bonus: Mention, base: Mention) -> Bool {
+  is_same_measure = match (base.meaning, bonus.meaning) {
+    (:amount(first) | :bonus(first), :bonus(more) | :possible_bonus(more)) =>
+      first.unit == more.unit
+    (:amount(_) | :bonus(_), :percent_bonus(_)) => true
+    else => false
+  }
+
+  is_same_measure and follows_plus(title, base.span, bonus.span)
+}
+
 fn is_before_word(title: Tokens, span: Span) -> Bool {
   title.has_kind(title.skip_marks(span.end), :word)
 }

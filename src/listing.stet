@@ -8,6 +8,7 @@ import ./price { Price, is_unit_price }
 import ./quantity { Quantity }
 import ./readings { Readings }
 import ./stated
+import ./term_numbers
 import ./terms { Terms }
 import ./tidy
 import ./tokens { Span, Tokens }
@@ -89,7 +90,7 @@ pub fn of(item: Item, brands: Brands, units: Units, terms: Terms = Terms.empty()
   // Without one, it's a reading of a title that has no doubtful number and no plausible rival.
   spec words = tokens.split(item.title, units)
   spec matched = terms.find(words, item.category_name)
-  spec said = brand_and_mentions(words, brands, item.category, matched).1
+  spec said = parse(words, brands, item.category, matched).found
   claim if item.reviewed is none and priced_by(result) is some(quantity) {
     is_sole_reading(quantity, said, item.category)
   }
@@ -154,56 +155,73 @@ pub fn of(item: Item, brands: Brands, units: Units, terms: Terms = Terms.empty()
 
   // The tidy title has the supplier's I's, each with or without its dot, unless a list respells
   // one.
-  claim if tidy.lists_agree(
-    words,
-    brand_and_mentions(words, brands, item.category, matched).0,
-    matched,
-  ) {
+  claim if tidy.lists_agree(words, parse(words, brands, item.category, matched).brand, matched) {
     turkish.dots(result.title) == turkish.dots(turkish.clean(item.title))
   }
 
   title = tokens.split(item.title, units)
   matches = terms.find(title, item.category_name)
-  (brand, found) = brand_and_mentions(title, brands, item.category, matches)
+  Parsed { brand, found, plain, described } = parse(title, brands, item.category, matches)
   respelled = matches.filter(it => not (brand is some(named) and named.span.overlaps(it.span)))
   Listing {
-    title: tidy.rewrite(title, brand, respelled, found),
+    title: tidy.rewrite(title, brand, respelled, plain),
     brand: brand?.name,
-    numbers: found.map(it => Number { text: title.text(it.span), role: it.meaning.role() }),
+    numbers: numbers_in(title, found, described),
     verdict: verdict.decide(readings.of(found), item.category, item.reviewed, item.price),
   }
 }
 
-fn brand_and_mentions(
-  title: Tokens,
-  brands: Brands,
-  category: Category,
-  matches: [terms.Match],
-) -> (Match?, List<Mention>) {
-  // A brand hides no quantity and no stray number but its own, and adds no quantity.
-  spec all = mentions.find(title, category is :known(:piece, _), brand_spans(title, brands))
-  claim every it in all {
-    is_in_brand = result.0 is some(named)
-      and named.span.start <= it.span.start
-      and it.span.end <= named.span.end
-    result.1.has(it) or it.meaning is :detail(_) or (it.meaning is :unexplained and is_in_brand)
+// A term's entry stands for all the mentions within it.
+fn numbers_in(title: Tokens, found: [Mention], described: [Span]) -> List<Number> {
+  var entries = described.map(it => (it.start, Number { text: title.as_written(it), role: "term" }))
+  for it in found {
+    if described.any(term => term.covers(it.span)) { continue }
+    entries.push((it.span.start, Number { text: title.text(it.span), role: it.meaning.role() }))
   }
 
-  claim every it in result.1 { all.has(it) or it.meaning is :unexplained }
+  entries.sort_by(it => it.0)
+  entries.map(it => it.1)
+}
+
+// `described` has the matches that have numbers. `found` has the mentions that those leave, and
+// `plain` has the mentions with no terms, by which the rest of the title is still spelled.
+data Parsed { brand: Match?, found: List<Mention>, plain: List<Mention>, described: List<Span> }
+
+fn parse(title: Tokens, brands: Brands, category: Category, matches: [terms.Match]) -> Parsed {
+  // A brand hides no quantity and no stray number but its own, and adds no quantity.
+  spec is_by_piece = category is :known(:piece, _)
+  spec named_at = brand_spans(title, brands)
+  spec unaided = mentions.find(title, is_by_piece, named_at)
+  spec all = term_numbers.reread(title, unaided, result.described, is_by_piece, named_at)
+  claim every it in all {
+    is_in_brand = result.brand is some(named)
+      and named.span.start <= it.span.start
+      and it.span.end <= named.span.end
+    result.found.has(it) or it.meaning is :detail(_) or (it.meaning is :unexplained and is_in_brand)
+  }
+
+  claim every it in result.found { all.has(it) or it.meaning is :unexplained }
 
   // Their order matters too, since a bonus adds to the amount before it.
-  claim result.1.filter(it => it.meaning.is_quantity())
+  claim result.found.filter(it => it.meaning.is_quantity())
     == all.filter(it => it.meaning.is_quantity())
 
+  matched = matches.map(it => it.span)
+  described = matched.filter(it => term_numbers.has_number(title, it))
   spans = brand_spans(title, brands)
-  found = mentions.find(title, category.is_by_piece(), spans)
+  plain = mentions.find(title, category.is_by_piece(), spans)
+  found = term_numbers.reread(title, plain, described, category.is_by_piece(), spans)
   reserved = found.filter(it => {
     it.meaning.is_quantity() and not mentions.has_count_in_brand(title, it, spans)
   })
 
-  brand = brands.find(title, reserved.map(it => it.span), matches.map(it => it.span))
-    else return (none, found)
-  (brand, found.filter_map(it => beside_brand(it, brand.span)))
+  brand = brands.find(title, reserved.map(it => it.span), matched)
+  Parsed { brand, found: all_beside(found, brand), plain: all_beside(plain, brand), described }
+}
+
+fn all_beside(take all: List<Mention>, brand: Match?) -> List<Mention> {
+  named = brand else return all
+  all.filter_map(it => beside_brand(it, named.span))
 }
 
 // Only a times sign can make a brand's number a factor, so other titles are spared this search.

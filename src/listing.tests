@@ -230,10 +230,7 @@ test "a net weight isn't mistaken for a baby's" {
 }
 
 // The readings that a reviewer is offered.
-fn held_as(title: Str, category: Str) -> Text {
-  :needs_review(candidates) = listing_of(title, category, 90).verdict else return "not held"
-  candidates.map(quantity_text).join(" or ")
-}
+fn held_as(title: Str, category: Str) -> Text { listing_of(title, category, 90).candidates() }
 
 test "a multipack of small packs is held with both totals" {
   expect held_as("ACTIMEL 6'LI 600 ML", "Süt") == "3600 ml in 6 or 600 ml in 6"
@@ -1323,3 +1320,103 @@ test "a brand that begins partway through a match is passed over" {
   expect with_terms("DANA ETİ ETİ").brand == "Eti"
   expect with_terms("BEBELAC 3 900 GR").brand == "Bebelac"
 }
+
+fn Listing.roles(self) -> Text { @numbers.map(it => "{it.text}={it.role}").join("; ") }
+
+fn Listing.candidates(self) -> Text {
+  :needs_review(found) = @verdict else return "not held"
+  found.map(quantity_text).join(" or ")
+}
+
+test "a term's numbers neither set the amount nor hold the title" {
+  (title, meant) = each(
+    ("DEODORANT 72H 150 ML", "150 ml at 600.00"),
+    ("DEODORANT 48SAAT 150 ML", "150 ml at 600.00"),
+    ("DEODORANT 24-48 SAAT 150 ML", "150 ml at 600.00"),
+    ("DEODORANT 150 ML + 48 SAAT", "150 ml at 600.00"),
+    ("ZEYTİNYAĞI 0,8 ASİT 750 ML", "750 ml at 120.00"),
+    ("DEODORANT 48 SAAT", "no quantity"),
+    ("DEODORANT 48 SAATLİK 150 ML", "review"),
+    ("COLGATE TOTAL 12 2X75 ML", "150 ml in 2 at 600.00"),
+    ("COLGATE TOTAL 125 ML", "125 ml at 720.00"),
+    ("NESCAFE 3+1 18 GR", "review"),
+    ("7'Lİ BAHARAT 50 G", "50 g at 1800.00"),
+    ("BEBELAC 3 900 GR", "900 g at 100.00"),
+  )
+  expect with_terms(title).outcome() == meant
+}
+
+test "the rest of a title is read as if a term's numbers were words" {
+  expect with_terms("DEODORANT 48 SAAT 2'Lİ 150 ML").candidates() == "300 ml in 2 or 150 ml in 2"
+  expect with_terms("NESCAFE 3+1 18 GR", "KAHVE").outcome() == "18 g at 5000.00"
+  expect with_term("3+1", "3+1 SÜTLÜ VE KÖPÜKLÜ 10'LU").outcome() == "10 piece in 10 at 9.00"
+  expect with_term("# G Tuz", "5 G TUZ ZEYTİN 1 KG BRÜT").outcome() == "review"
+  expect with_term("1/2 Yağlı # G", "1/2 YAĞLI 200 G 6'LI").outcome() == "6 piece in 6 at 15.00"
+}
+
+test "a match with numbers is one entry, as the supplier wrote it" {
+  expect with_terms("LIGHT 72H 150 ML").roles() == "72H=term; 150 ML=size"
+  expect with_terms("900 GR BEBELAC 3").roles() == "900 GR=size; BEBELAC 3=term"
+  expect with_term("Omega 3 6 9", "OMEGA 3 6 9").roles() == "OMEGA 3 6 9=term"
+  expect with_term("7li Baharat", "7 Lİ BAHARAT").roles() == "7 Lİ BAHARAT=term"
+  expect with_terms("24-48 SAAT").roles() == "24-48=range; 48 SAAT=term"
+  expect with_terms("TOTAL 12 X 75 ML").roles() == "TOTAL 12=term; 12 X 75 ML=unreadable"
+}
+
+test "a term's number is no part of the amount, however it's written" {
+  text: Name = each(
+    "Yedili Baharat",
+    "Yarım Kilo",
+    "Beş Kilo",
+    "2x Güçlü",
+    "%20 Bedava",
+    "6x200 Ml",
+    "1/5 Kutu",
+    "M100 Adet",
+    "K6x330 Ml",
+    "5 (Kg)",
+    "%3 Lt",
+    "Kg: 7-14",
+    "500 G + 100 G Hediye",
+    "210/140 G",
+  )
+  expect with_term(text, "ÜRÜN {text} SADE 50 G").outcome() == "50 g at 1800.00"
+  expect with_term(text, "ÜRÜN {text}").outcome() == "no quantity"
+}
+
+test "a quantity that reaches outside a match is held" {
+  (text, title) = each(
+    ("Total 12", "COLGATE TOTAL 12 ADET"),
+    ("Total 12", "COLGATE TOTAL 12 X 75 ML"),
+    ("Total 12", "TOTAL 12'Lİ"),
+    ("Total 12", "TOTAL 12+3 ML"),
+    ("# Saat", "150 ML X 48 SAAT"),
+    ("İkili Bakım", "ON İKİLİ BAKIM"),
+    ("M100", "M100 ADET"),
+    ("M100 Adet", "M100 ADET X 2"),
+    ("K6x", "K6X330 ML"),
+    ("100 G Hediye", "500 G + 100 G HEDİYE"),
+    ("Çay 500 G", "ÇAY 500 G + 100 G HEDİYE"),
+    ("Jel 500 Ml", "JEL 500 ML + 200 ML KREM"),
+    ("%# Bedava", "500 G + %20 BEDAVA"),
+  )
+  expect with_term(text, title).outcome() == "review"
+}
+
+expect with_terms("TOTAL 12 X 75 ML").candidates() == ""
+expect with_term("100 G Hediye", "500 G (100 G HEDİYE)").outcome() == "500 g at 180.00"
+
+test "a match's words bear on the rest of the title, and a detail may reach outside it" {
+  (text, title, meant) = each(
+    ("Toplam", "SÜT 6'LI TOPLAM 600 ML", "600 ml in 6 at 150.00"),
+    ("# Gün Toplam", "SÜT 6'LI 7 GÜN TOPLAM 600 ML", "600 ml in 6 at 150.00"),
+    ("No 2 Süzme", "500 G NO 2 SÜZME AĞIRLIK 300 G", "300 g at 300.00"),
+    ("Bezi 360", "BEBEK BEZİ 360 11 KG 40'LI", "40 piece in 40 at 2.25"),
+    ("Brüt # Kg", "ZEYTİN 800 G BRÜT 1 KG", "800 g at 112.50"),
+    ("1. Kalite Kg", "ELMA 1. KALİTE KG", "1000 g at 90.00"),
+    ("Fit 26", "FİT 26 G PROTEİN 500 G", "500 g at 180.00"),
+  )
+  expect with_term(text, title).outcome() == meant
+}
+
+expect with_term("Toplam # Gün", "6'LI TOPLAM 7 GÜN 250+50 ML", "Süt").outcome() == "review"

@@ -184,6 +184,22 @@ test "terms may come first, a bad list leaves them in place, and an empty one re
   })
 }
 
+test "a review sets a title's quantity, whatever terms a job has" {
+  title = "COLGATE TOTAL 12 X 75 ML"
+  with_server(() => {
+    for job in ["terms", "none"] { begin_job(job) }
+    expect send("terms", terms(`{"text":"Total 12"}`)) == ok
+    expect is_held(send("terms", item(title)))
+
+    expect send("terms", review(title, 900).trim_suffix("}") + `,"pack_count":12}`) == ok
+    for job in ["terms", "none"] {
+      expect send(job, item(title, "90")).contains(
+        `{"pack_count":12,"total":900,"unit":"ml"},"unit_price":100.00,"per":"l","flags":[],"reviewer"`
+      )
+    }
+  })
+}
+
 test "each of a job's limits flags a result just past it" {
   with_server(() => {
     begin_job("job")

@@ -165,7 +165,7 @@ fn may_have_unlisted_unit(title: Tokens, mention: Mention, earlier: [Mention]) -
 }
 
 // The 1/5 of "SÜT 1/5 6'LI" may be of a liter, but the 1/2 of "1/2 YAŞ" says what it's of.
-fn may_be_carton_size(title: Tokens, mention: Mention) -> Bool {
+pub fn may_be_carton_size(title: Tokens, mention: Mention) -> Bool {
   mention.meaning is :detail(topic)
     and topic is not :length | :age
     and title.keyword(mention.span.end - 1) is not "no" | "numara" | "beden"
@@ -252,6 +252,16 @@ fn may_hide_amount(title: Tokens, at: Int) -> Bool {
       or title.has_kind(at + 1, :times)
       or title.keyword(ending_at) is "li" | "lu" | "lix" | "lux"
       or phrases.is_addition(title, at + 1))
+}
+
+// Where the amount that such a code may begin would end.
+pub fn hidden_amount_end(title: Tokens, at: Int) -> Int? {
+  if not may_hide_amount(title, at) { return none }
+  var end = at + 1
+  while phrases.is_addition(title, end) { end += 2 }
+  if title.keyword(end) == "'" { end += 1 }
+  if title.unit(end) is not none or title.keyword(end).trim_prefix("'") is "li" | "lu" { end += 1 }
+  if title.has_kind(end, :times) { phrases.read(title, end)?.end else (end + 1) } else { end }
 }
 
 // The name that a reply gives this meaning.

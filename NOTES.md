@@ -106,7 +106,7 @@
   overlap, the first in the title wins, then the longest, then the first in the list.
 - A match takes all of a code or none of it, so B12, B 12 and B# match B12, but Vitamin B doesn't
   match VİTAMİN B12. It can't begin at an ending (the IN of PINAR'IN, the LU of 10 LU), and one that
-  ends in a unit takes in that unit's dot. `#` stands for 48, 0,8 or ,8, but not for ½.
+  ends in a unit takes in that unit's dot. `#` never stands for ½.
 - A match is spelled as its term, unless it overlaps the brand. A space is added where that would
   run two words or two numbers together. A brand can begin at a match's start, but not later in it.
 - A match's numbers, with their units and endings inside it, neither set the amount nor hold the

@@ -1420,3 +1420,52 @@ test "a match's words bear on the rest of the title, and a detail may reach outs
 }
 
 expect with_term("Toplam # Gün", "6'LI TOPLAM 7 GÜN 250+50 ML", "Süt").outcome() == "review"
+
+fn any_fragments(most: Int) -> List<Text> {
+  List.filled_by(Sim.below(most + 1), _ => sim.one_of(fragments) + any_space())
+}
+
+test "a term that's cut from a jumble keeps every digit, and changes nothing unless it matches" (
+  is_by_piece: Bool,
+) {
+  category = if is_by_piece { "Yumurta" } else { "Gıda" }
+  for _ in 0..30 {
+    text = any_fragments(4).join("").trim_end() + sim.one_of(fragments)
+    title = any_fragments(4).join("") + text + any_space() + any_fragments(4).join("")
+    alias = text.replace("500", "#")
+    entries = [terms.Entry { text: "Yeni {alias}", aliases: [alias] }]
+    listed = Terms(entries) catch _ { continue }
+    made = with_terms(title, category, entries)
+    expect (alias, title, digits(made.title)) == (alias, title, digits(title))
+    if listed.find(tokens.split(title, sample_units()), category).is_empty() {
+      expect (alias, made) == (alias, with_terms(title, category, []))
+    }
+  }
+}
+
+test "no jumble's amount or candidates depend on the number in a term" (is_by_piece: Bool) {
+  category = if is_by_piece { "Yumurta" } else { "Süt" }
+  for _ in 0..30 {
+    text: Name = sim.one_of([
+      "# Saat", "Total #", "Total # G", "#'li", "# Adet", "# G Hediye", "Süzme # G", "%# Bedava",
+      "30+#", "#x", "Total x#", "Total B#",
+    ])
+    around = "{any_fragments(4).join("")} {text} {any_fragments(4).join("")}"
+    title = sim.one_of(["{around}", "100 G {around}", "{around} 100 G"])
+    first = with_term(text, title.replace("#", "17"), category)
+    second = with_term(text, title.replace("#", "19"), category)
+
+    // The jumble may have a match of its own, which overlaps this one.
+    if first.numbers.any(it => it.role == "term" and it.text.contains("17")) {
+      expect (title, first.verdict) == (title, second.verdict)
+    }
+  }
+}
+
+test "any text is refused as a term, or matches itself" (text: Name) {
+  listed = Terms([terms.Entry { text }]) catch _ { return }
+  title = text.replace("#", " 48 ")
+  expect listed.find(tokens.split(title, sample_units()), "").map(it => it.text)
+    == [turkish.clean(text).replace("#", "48")]
+  expect digits(with_term(text, title).title) == digits(title)
+}

@@ -28,10 +28,10 @@ pub fn Terms.new(entries: [Entry]) -> Terms {
   var all = List<Term>(), spellings = List<Spelling>()
   for position, entry in entries {
     text = turkish.clean(entry.text)
-    numbers = numbers_in(tokens.runs_of(text))
+    numbers = numbers_in(runs_in(text))
     all.push(Term { text, categories: Set.of(entry.categories.map(it => turkish.key(it))) })
     for spelling in [entry.text] + entry.aliases {
-      runs = tokens.runs_of(turkish.clean(spelling))
+      runs = runs_in(turkish.clean(spelling))
       if runs.all(is_number) {
         fail BadList { name: spelling, problem: "has nothing but numbers, # and spaces" }
       }
@@ -50,6 +50,20 @@ pub fn Terms.new(entries: [Entry]) -> Terms {
   Terms { all, spellings }
 }
 
+// Spaces beside a mark don't count, so the point of "NO .5" is a mark, as that of "NO.5" is.
+fn runs_in(text: Str) -> List<Token> {
+  var runs = List<Token>()
+  for run in take tokens.runs_of(text) {
+    if run.kind is :number and run.text[0] is '.' | ',' {
+      runs.append(tokens.runs_of("{run.text[..1]} {run.text[1..]}"))
+    } else {
+      runs.push(run)
+    }
+  }
+
+  runs
+}
+
 fn is_number(run: Token) -> Bool { run.kind is :number or run.text == "#" }
 
 fn numbers_in(runs: [Token]) -> List<Text> { runs.filter(is_number).map(it => it.text) }
@@ -64,7 +78,8 @@ pub fn Terms.find(self, title: Tokens, category: Str) -> List<Match> {
     if pieces[at].can_begin and @longest_at(pieces[at..], category_key) is some((term, size)) {
       matched = pieces[at..at + size]
       span = Span { start: matched[0].token, end: matched[size - 1].token + 1 }
-      matches.push(Match { text: with_numbers(@all[term].text, matched), span })
+      point = if pieces.get(at - 1)?.token == span.start { pieces[at - 1].key } else { "" }
+      matches.push(Match { text: point + with_numbers(@all[term].text, matched), span })
       at += size
     } else {
       at += 1
@@ -116,7 +131,7 @@ fn Terms.spelled_as(self, prefix: Prefix, category: Str) -> Int? {
   none
 }
 
-// A word, a number or a mark of a title. Some tokens have two, as B12, GR. and 'LI do. The X of
+// A word, a number or a mark of a title. Some tokens have two, as B12, GR., ,5 and 'LI do. The X of
 // 200MLX6 `is_run_on`, because a term is split without the units, and has MLX as one word.
 data Piece { key: Text, number: Text?, token: Int, can_begin: Bool, can_end: Bool, is_run_on: Bool }
 
@@ -133,13 +148,13 @@ fn pieces_of(title: Tokens) -> List<Piece> {
       and not token.is_spaced
       and pieces.last() is some(last)
       and last.key.chars.all(unicode.is_letter)
-    runs = tokens.runs_of(token.written else token.text)
+    runs = runs_in(token.written else token.text)
     for i, run in runs {
       pieces.push(Piece {
         key: turkish.lower(run.text),
         number: if run.kind is :number { run.text } else { none },
         token: at,
-        can_begin: i == 0 and not is_ending,
+        can_begin: (i == 0 and not is_ending) or token.kind is :number,
         can_end: i == runs.size - 1 or token.kind is :unit(_),
         is_run_on,
       })
@@ -152,12 +167,12 @@ fn pieces_of(title: Tokens) -> List<Piece> {
 // Every spelling of a term has as many numbers as its text, so each of the match's has a place.
 fn with_numbers(text: Str, matched: [Piece]) -> Text {
   numbers = matched.filter_map(it => it.number)
-  var shown = "", used = 0
-  for run in tokens.runs_of(text) {
-    if run.is_spaced and not shown.is_empty() { shown.add(" ") }
-    shown.add(if is_number(run) { numbers[used] } else { run.text })
-    if is_number(run) { used += 1 }
+  var shown = "", rest: Str = text
+  for at, own in numbers_in(runs_in(text)) {
+    (before, after) = rest.cut_text(own)
+    shown.add(before + numbers[at])
+    rest = after else panic("a text has its own numbers, in order")
   }
 
-  shown
+  shown + rest
 }

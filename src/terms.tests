@@ -28,6 +28,7 @@ test "# stands for one number in digits" {
 
 test "marks count, but spaces beside a number or a mark don't" {
   expect matches(["3+1", "H & S"], "3 + 1 H&S") == "3 + 1=3+1; H&S=H & S"
+  expect matches([each("No.5", "No.#")], "NO .5 NO. 5") == "NO .5=No.5; NO. 5=No.5"
   expect matches(["3+1", "Dana Eti", "4x4"], each("3-1", "3 1", "31", "DANA-ETİ", "4*4")) == ""
 }
 
@@ -35,6 +36,10 @@ test "the mark of a count's ending counts too" {
   expect matches(["7'li"], "7’Lİ 7 ' Lİ") == "7'Lİ=7'li; 7 ' Lİ=7'li"
   expect matches(["7'li", "Li"], each("7Lİ", "7 Lİ", "7-Lİ", "7'LI")) == ""
   expect matches_of([Entry { text: "7'li", aliases: ["7Lİ"] }], "7 Lİ") == "7 Lİ=7'li"
+}
+
+test "a term is shown with its own kind of apostrophe" {
+  expect matches(["#’li", "`"], "7'Lİ '") == "7'Lİ=7’li; '=`"
 }
 
 test "a code is matched whole" {

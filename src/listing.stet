@@ -187,24 +187,36 @@ fn numbers_in(title: Tokens, found: [Mention], described: [Span]) -> List<Number
 // `plain` has the mentions with no terms, by which the rest of the title is still spelled.
 data Parsed { brand: Match?, found: List<Mention>, plain: List<Mention>, described: List<Span> }
 
+spec fn may_hide(brand: Match?, mention: Mention) -> Bool {
+  is_in_brand = brand is some(named)
+    and named.span.start <= mention.span.start
+    and mention.span.end <= named.span.end
+  mention.meaning is :detail(_) or (mention.meaning is :unexplained and is_in_brand)
+}
+
 fn parse(title: Tokens, brands: Brands, category: Category, matches: [terms.Match]) -> Parsed {
   // A brand hides no quantity and no stray number but its own, and adds no quantity.
   spec is_by_piece = category is :known(:piece, _)
   spec named_at = brand_spans(title, brands)
   spec unaided = mentions.find(title, is_by_piece, named_at)
   spec all = term_numbers.reread(title, unaided, result.described, is_by_piece, named_at)
-  claim every it in all {
-    is_in_brand = result.brand is some(named)
-      and named.span.start <= it.span.start
-      and it.span.end <= named.span.end
-    result.found.has(it) or it.meaning is :detail(_) or (it.meaning is :unexplained and is_in_brand)
-  }
-
+  claim every it in all { result.found.has(it) or may_hide(result.brand, it) }
   claim every it in result.found { all.has(it) or it.meaning is :unexplained }
 
   // Their order matters too, since a bonus adds to the amount before it.
   claim result.found.filter(it => it.meaning.is_quantity())
     == all.filter(it => it.meaning.is_quantity())
+
+  // No number within a match is any part of the amount.
+  claim every it in result.found {
+    every term in matches {
+      not (mentions.is_bought(it.meaning) and term_numbers.share_number(title, it.span, term.span))
+    }
+  }
+
+  claim if is_by_piece {
+    every it in result.found { not stated.is_measured(it.meaning) }
+  }
 
   matched = matches.map(it => it.span)
   described = matched.filter(it => term_numbers.has_number(title, it))
@@ -220,6 +232,11 @@ fn parse(title: Tokens, brands: Brands, category: Category, matches: [terms.Matc
 }
 
 fn all_beside(take all: List<Mention>, brand: Match?) -> List<Mention> {
+  claim every it in old all { result.has(it) or may_hide(brand, it) }
+  claim every it in result { (old all).has(it) or it.meaning is :unexplained }
+  claim result.filter(it => it.meaning.is_quantity())
+    == (old all).filter(it => it.meaning.is_quantity())
+
   named = brand else return all
   all.filter_map(it => beside_brand(it, named.span))
 }

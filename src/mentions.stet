@@ -49,8 +49,20 @@ spec fn is_stray_number(title: Tokens, at: Int) -> Bool {
   not is_detail(title, at) and phrases.read(title, at) is some(it) and it.value is not :quantity(_)
 }
 
-spec fn is_bought(meaning: Meaning) -> Bool {
+pub spec fn is_bought(meaning: Meaning) -> Bool {
   meaning is :amount(_) | :bare_unit(_) | :bonus(_) | :possible_bonus(_) | :drained(_)
+}
+
+// Context can set an amount aside or put it in doubt, but it makes none, and ends no doubt.
+pub spec fn refines(now: Mention, alone: Mention) -> Bool {
+  now.span == alone.span
+    and (is_bought(alone.meaning) or not is_bought(now.meaning))
+    and (stated.is_measured(alone.meaning) or not stated.is_measured(now.meaning))
+    and (stated.is_doubtful(now.meaning) or not stated.is_doubtful(alone.meaning))
+}
+
+pub spec fn all_refine(now: [Mention], alone: [Mention]) -> Bool {
+  now.size == alone.size and every i, it in now { refines(it, alone[i]) }
 }
 
 // If a product `is_by_piece`, a weight or a volume is that of a baby, an egg or a bin.
@@ -62,6 +74,7 @@ pub fn find(title: Tokens, is_by_piece: Bool, brands: [Span]) -> List<Mention> {
   // A detail is never an amount, a number that's neither is in doubt, and goods that are sold by
   // the piece have no weight or volume.
   claim every it in result { is_founded(it, title, is_by_piece) }
+  claim all_refine(result, read_all(title, is_by_piece))
 
   in_context(title, read_all(title, is_by_piece), is_by_piece, brands)
 }
@@ -97,6 +110,8 @@ pub fn in_context(
   is_by_piece: Bool,
   brands: [Span],
 ) -> List<Mention> {
+  claim all_refine(result, old alone)
+
   var found = alone
   for i in 0..found.size {
     found[i].meaning = meaning_in_context(title, found[i], found[..i], brands)

@@ -1,11 +1,41 @@
 // Keeps the numbers within the job's terms out of a title's amount.
 import ./bonuses
-import ./mentions { Meaning, Mention }
+import ./mentions { Meaning, Mention, is_bought, refines }
 import ./number_words
 import ./phrases
+import ./stated
 import ./tokens { Span, Tokens }
 
+pub spec fn share_number(title: Tokens, a: Span, b: Span) -> Bool {
+  any at, token in title.all {
+    token.kind is :number and a.start <= at < a.end and b.start <= at < b.end
+  }
+}
+
+// Whether a mention takes one of the terms' numbers for any part of the amount.
+spec fn buys_term(title: Tokens, mention: Mention, terms: [Span]) -> Bool {
+  is_bought(mention.meaning) and any term in terms { share_number(title, mention.span, term) }
+}
+
+spec fn is_within(span: Span, terms: [Span]) -> Bool {
+  any term in terms { term.start <= span.start and span.end <= term.end }
+}
+
+spec fn reaches_outside(title: Tokens, plain: [Mention], terms: [Span]) -> Bool {
+  any it in plain {
+    buys_term(title, it, terms) and not is_within(it.span, terms)
+  }
+}
+
+spec fn has_doubt(found: [Mention]) -> Bool {
+  any it in found { stated.is_doubtful(it.meaning) }
+}
+
 pub fn has_number(title: Tokens, span: Span) -> Bool {
+  claim result or every at, token in title.all {
+    token.kind is not :number or not (span.start <= at < span.end)
+  }
+
   for at in span.start..span.end {
     if is_number(title, at) { return true }
   }
@@ -15,7 +45,8 @@ pub fn has_number(title: Tokens, span: Span) -> Bool {
 
 // This includes a code such as B12, and the words that we read as numbers, such as YEDİLİ.
 fn is_number(title: Tokens, at: Int) -> Bool {
-  title.keyword(at).chars.any(tokens.is_numeric)
+  title.has_kind(at, :number)
+    or title.keyword(at).chars.any(tokens.is_numeric)
     or number_words.read_pack_of(title, at) is not none
     or number_words.is_unread_amount(title, at)
     or phrases.is_fraction(title, at)
@@ -31,9 +62,38 @@ pub fn reread(
   is_by_piece: Bool,
   brands: [Span],
 ) -> List<Mention> {
+  spec all = mentions.read_all(title, is_by_piece)
+  proved require mentions.all_refine(plain, all)
+
+  claim if terms.is_empty() { result == plain }
+  claim every it in result { not buys_term(title, it, terms) }
+
+  // A term makes no amount, and hides nothing that isn't wholly within it.
+  claim every it in result {
+    any alone in all { refines(it, alone) }
+  }
+
+  claim every alone in all {
+    is_within(alone.span, terms) or any it in result { refines(it, alone) }
+  }
+
+  // An amount that has a term's number, and reaches outside it, leaves the title in doubt.
+  claim if reaches_outside(title, plain, terms) { has_doubt(result) }
+
   if terms.is_empty() { return plain }
   var kept = List<Mention>()
   for at, alone in mentions.read_all(title, is_by_piece) {
+    invariant every it in kept { not buys_term(title, it, terms) }
+    invariant every it in kept {
+      any one in all { refines(it, one) }
+    }
+
+    invariant every i in 0..at {
+      is_within(all[i].span, terms) or any it in kept { refines(it, all[i]) }
+    }
+
+    invariant if reaches_outside(title, plain[..at], terms) { has_doubt(kept) }
+
     match terms.first_where(it => belongs_to(title, plain[at], it)) {
       none => kept.push(alone)
       some(term) => if remaining_meaning(title, plain, at, term) is some(meaning) {
@@ -48,13 +108,11 @@ pub fn reread(
 // Whether a mention has one of a term's numbers, or is their unit, as in "5 (KG)" and "KG: 7-14".
 fn belongs_to(title: Tokens, mention: Mention, term: Span) -> Bool {
   Span { start, end } = mention.span
-  if mention.meaning is :bare_unit(_) {
-    before = title.skip_marks_before(start)
-    return term.has(start) and term.has(before) and is_number(title, before)
-  }
-
+  shared = Span { start: max(start, term.start), end: min(end, term.end) }
+  if has_number(title, shared) { return true }
+  before = title.skip_marks_before(start)
   term.covers(mention.span)
-    or has_number(title, Span { start: max(start, term.start), end: min(end, term.end) })
+    and (mention.meaning is not :bare_unit(_) or (term.has(before) and is_number(title, before)))
 }
 
 // What's left of a mention that belongs to a term. A detail stays, because the BRÜT of
@@ -75,11 +133,11 @@ fn reach(title: Tokens, plain: [Mention], at: Int) -> Span {
   var span = mention.span
   if mentions.hidden_amount_end(title, span.start) is some(end) { span.end = max(span.end, end) }
   if plain.get(at - 1) is some(base) and bonuses.is_added_to(title, mention, base) {
-    span.start = base.span.start
+    span.start = min(span.start, base.span.start)
   }
 
   if plain.get(at + 1) is some(bonus) and bonuses.is_added_to(title, bonus, mention) {
-    span.end = bonus.span.end
+    span.end = max(span.end, bonus.span.end)
   }
 
   span

@@ -51,3 +51,18 @@ proof fn multiple_is_plausible(all: Quantity, one: Quantity, count: Int, categor
 
   claim is_plausible_size(all, category)
 }
+
+// A title in which no term matches gets the same listing as with no terms.
+pub proof fn unmatched_terms_change_nothing(
+  item: Item,
+  brands: Brands,
+  units: Units,
+  terms: Terms,
+) {
+  claim if tokens.split(item.title, units) returns title
+      and terms.find(title, item.category_name) returns matches
+      and of(item, brands, units, terms) returns made
+      and of(item, brands, units, Terms.empty()) returns plain {
+    if matches.is_empty() { made == plain }
+  }
+}

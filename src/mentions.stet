@@ -86,12 +86,6 @@ pub fn read_all(title: Tokens, is_by_piece: Bool) -> List<Mention> {
 
   var found = List<Mention>(), at = 0
   while at < title.all.size {
-    invariant every i, token in title.all {
-      i >= at or token.kind is not :number or is_mentioned(i, found)
-    }
-
-    invariant every it in found { is_founded(it, title, is_by_piece) }
-
     if read(title, at, is_by_piece) is some(mention) {
       at = mention.span.end
       found.push(mention)

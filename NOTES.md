@@ -110,7 +110,7 @@
 - A match is spelled as its term, unless it overlaps the brand. A space is added where that would
   run two words or two numbers together. A brand can begin at a match's start, but not later in it.
 - A match's numbers, with their units and endings inside it, neither set the amount nor hold the
-  title. Its other words and marks are read as usual, including a bare KG that follows no number.
+  title. Its other words and marks are read as usual, including a bare KG that's beside none of them.
 - A title needs a review if a quantity has one of a match's numbers and reaches outside it (TOTAL 12
   X 75 ML, or M100 ADET with the term M100), and that quantity isn't offered as a candidate. A detail
   that reaches outside, even a nutrient or a baby's weight, is read as it is with no terms.

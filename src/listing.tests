@@ -1377,6 +1377,7 @@ test "a term's number is no part of the amount, however it's written" {
     "5 (Kg)",
     "%3 Lt",
     "Kg: 7-14",
+    "Kg: 5",
     "500 G + 100 G Hediye",
     "210/140 G",
   )

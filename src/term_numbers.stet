@@ -105,14 +105,15 @@ pub fn reread(
   mentions.in_context(title, kept, is_by_piece, brands)
 }
 
-// Whether a mention has one of a term's numbers, or is their unit, as in "5 (KG)" and "KG: 7-14".
+// Whether a mention has one of a term's numbers, or is their unit, as in "5 (KG)" and "KG: 5".
 fn belongs_to(title: Tokens, mention: Mention, term: Span) -> Bool {
   Span { start, end } = mention.span
   shared = Span { start: max(start, term.start), end: min(end, term.end) }
   if has_number(title, shared) { return true }
-  before = title.skip_marks_before(start)
+  neighbors = [title.skip_marks_before(start), title.skip_marks(end)]
   term.covers(mention.span)
-    and (mention.meaning is not :bare_unit(_) or (term.has(before) and is_number(title, before)))
+    and (mention.meaning is not :bare_unit(_)
+      or neighbors.any(at => term.has(at) and is_number(title, at)))
 }
 
 // What's left of a mention that belongs to a term. A detail stays, because the BRÜT of

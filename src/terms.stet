@@ -73,50 +73,61 @@ pub fn Terms.find(self, title: Tokens, category: Str) -> List<Match> {
   if @all.is_empty() { return [] }
   category_key = turkish.key(category)
   pieces = pieces_of(title)
-  var matches = List<Match>(), at = 0
-  while at < pieces.size {
-    if pieces[at].can_begin and @longest_at(pieces[at..], category_key) is some((term, size)) {
-      matched = pieces[at..at + size]
-      span = Span { start: matched[0].token, end: matched[size - 1].token + 1 }
-      point = if pieces.get(at - 1)?.token == span.start { pieces[at - 1].key } else { "" }
-      matches.push(Match { text: point + with_numbers(@all[term].text, matched), span })
-      at += size
-    } else {
-      at += 1
-    }
+  whole_list = Prefix { spellings: @spellings, size: 0 }
+  var matches = List<Match>(), end = 0
+  for at, first in pieces {
+    if at < end or not first.can_begin { continue }
+    best = @best_fit(whole_list, pieces, at, category_key) else continue
+    end = best.end
+    point = if pieces.get(at - 1)?.token == first.token { pieces[at - 1].key } else { "" }
+    matches.push(Match {
+      text: point + with_numbers(@all[best.term].text, pieces[at..end]),
+      span: Span { start: first.token, end: pieces[end - 1].token + 1 },
+    })
   }
 
   matches
 }
 
-// The term with the longest match at the start of `pieces`, and how many of them it takes.
-fn Terms.longest_at(self, pieces: [Piece], category: Str) -> (Int, Int)? {
-  var prefixes: List<Prefix> = [Prefix { spellings: @spellings, size: 0 }]
-  var longest: (Int, Int)? = none
-  for at, piece in pieces {
-    var longer = List<Prefix>()
-    for prefix in prefixes {
-      before = if at == 0 or piece.is_run_on { prefix } else { prefix.followed_by(" ") }
-      longer.push(before.followed_by(piece.key))
-      if piece.is_in_digits() { longer.push(before.followed_by(any_number)) }
+// A term that matches a title's pieces up to `end`.
+data Fit { term: Int, end: Int }
+
+// The best match that goes on from `prefix` with the piece at `at`.
+fn Terms.best_fit(self, prefix: Prefix, pieces: [Piece], at: Int, category: Str) -> Fit? {
+  piece = try pieces.get(at)
+  before = if prefix.size == 0 or piece.is_run_on { prefix } else { prefix.followed_by(" ") }
+  keys: [Str; 2] = [piece.key, any_number]
+  var best: Fit? = none
+  for key in keys.first_items(if piece.is_in_digits() { 2 } else { 1 }) {
+    longer = before.followed_by(key)
+    if longer.spellings.is_empty() { continue }
+    if piece.can_end and @spelled_as(longer, category) is some(term) {
+      best = better(best, Fit { term, end: at + 1 })
     }
 
-    prefixes = longer.filter(it => not it.spellings.is_empty())
-    if prefixes.is_empty() { break }
-    if piece.can_end and prefixes.filter_map(it => @spelled_as(it, category)).min() is some(term) {
-      longest = (term, at + 1)
-    }
+    if @best_fit(longer, pieces, at + 1, category) is some(fit) { best = better(best, fit) }
   }
 
-  longest
+  best
+}
+
+// The longest, and then the first in the list.
+fn better(best: Fit?, other: Fit) -> Fit {
+  if best is some(it) and (it.end, -it.term) > (other.end, -other.term) { it } else { other }
 }
 
 // The spellings whose keys begin with the same `size` bytes.
 data Prefix { spellings: [Spelling], size: Int }
 
-fn Prefix.followed_by(self, more: Str) -> Prefix {
-  rest = @spellings[@spellings.partition_point(it => it.key[@size..] < more)..]
-  count = rest.partition_point(it => it.key[@size..].starts_with(more))
+fn Prefix.followed_by(self, more: [u8]) -> Prefix {
+  rest = @spellings[@spellings.partition_point(it => it.key.bytes[@size..] < more)..]
+  has_any = rest.first() is some(first) and first.key.bytes[@size..].starts_with(more)
+  count = if has_any {
+    rest.partition_point(it => it.key.bytes[@size..].starts_with(more))
+  } else {
+    0
+  }
+
   Prefix { spellings: rest[..count], size: @size + more.size }
 }
 
@@ -148,7 +159,8 @@ fn pieces_of(title: Tokens) -> List<Piece> {
       and not token.is_spaced
       and pieces.last() is some(last)
       and last.key.chars.all(unicode.is_letter)
-    runs = runs_in(token.written else token.text)
+    split: List<Token> = if is_one_run(token) { [] } else { runs_in(token.written else token.text) }
+    runs = if split.is_empty() { title.all[at..at + 1] } else { split[..] }
     for i, run in runs {
       pieces.push(Piece {
         key: turkish.lower(run.text),
@@ -164,8 +176,19 @@ fn pieces_of(title: Tokens) -> List<Piece> {
   pieces
 }
 
+// Most tokens are, and splitting them again would take much of the search's time.
+fn is_one_run(token: Token) -> Bool {
+  match token.kind {
+    :word | :unit(_) => token.text.chars.all(unicode.is_letter)
+    :number => token.text[0] is not '.' | ','
+    :count_ending => false
+    :times | :mark => true
+  }
+}
+
 // Every spelling of a term has as many numbers as its text, so each of the match's has a place.
 fn with_numbers(text: Str, matched: [Piece]) -> Text {
+  if not text.has('#') { return text }
   numbers = matched.filter_map(it => it.number)
   var shown = "", rest: Str = text
   for at, own in numbers_in(runs_in(text)) {

@@ -8,7 +8,7 @@ brand, the pack count, the total amount and a price per kilogram, liter or piece
 
 `TOKENS` lists the callers as `name:token,…`, and `DATA` is the folder where reviews are saved.
 Nothing is encrypted, so keep the server on a private network. It admits one connection for each
-288 MB of memory, since the largest lists can take half of that.
+352 MB of memory, since the largest lists can take half of that.
 
 ## An example
 Send these lines, with `nc 127.0.0.1 7070` for instance:

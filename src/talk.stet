@@ -9,7 +9,7 @@ import ./session { Session }
 
 pub const options: listener.Options = listener.Options {
   files_per_connection: 0,
-  memory_per_connection: 144 << 20,  // for the largest lists, while they're being read
+  memory_per_connection: 176 << 20,  // for the largest lists, while they're being read
   idle_timeout: 10m,
   read_timeout: 1m,
   shutdown_timeout: 4s,

@@ -18,6 +18,9 @@ test "the largest lists, sent again and again, fit in a connection's memory" {
     full_line(`{"op":"brands","brands":[`, `{"name":`, "}", "]}"),
     full_line(`{"op":"units","units":[`, `{"unit":"g","symbol":`, "}", "]}"),
     full_line(`{"op":"categories","categories":[`, `{"unit":"g","name":`, "}", "]}"),
+    full_line(`{"op":"terms","terms":[`, `{"text":`, "}", "]}"),
+    full_line(`{"op":"terms","terms":[{"text":"q","categories":[`, "", "", "]}]}"),
+    full_line(`{"op":"terms","terms":[{"text":"` + name + `","aliases":[`, "", "", "]}]}"),
     full_line(`{"op":"brands","brands":[{"name":"` + name + `","aliases":[`, "", "", "]}]}"),
     full_line(
       `{"op":"units","units":[{"symbol":"` + name + `","aliases":[`,

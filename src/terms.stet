@@ -6,8 +6,13 @@ import ./turkish
 
 pub data Entry { text: Name, aliases: List<Name> = [], categories: List<Name> = [] }
 
-// One with no `categories` applies in all of them.
-data Term { text: Text, categories: Set<Text> }
+// `categories` has their keys, sorted, which takes less memory than a Set.
+data Term { text: Text, categories: List<Text> }
+
+fn Term.applies_in(self, category: Str) -> Bool {
+  @categories.is_empty()
+    or @categories.get(@categories.partition_point(it => it < category)) == category
+}
 
 // A text or an alias. Its `key` has its words, numbers and marks in lower case, with a space
 // between them, and `term` is a position in the list.
@@ -29,7 +34,9 @@ pub fn Terms.new(entries: [Entry]) -> Terms {
   for position, entry in entries {
     text = turkish.clean(entry.text)
     numbers = numbers_in(runs_in(text))
-    all.push(Term { text, categories: Set.of(entry.categories.map(it => turkish.key(it))) })
+    var categories = entry.categories.map(it => turkish.key(it))
+    categories.sort()
+    all.push(Term { text, categories })
     for spelling in [entry.text] + entry.aliases {
       runs = runs_in(turkish.clean(spelling))
       if runs.all(is_number) {
@@ -135,8 +142,7 @@ fn Prefix.followed_by(self, more: [u8]) -> Prefix {
 fn Terms.spelled_as(self, prefix: Prefix, category: Str) -> Int? {
   for spelling in prefix.spellings {
     if spelling.key.size > prefix.size { break }
-    categories = @all[spelling.term].categories
-    if categories.is_empty() or categories.has(category) { return spelling.term }
+    if @all[spelling.term].applies_in(category) { return spelling.term }
   }
 
   none

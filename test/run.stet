@@ -29,6 +29,14 @@ fn largest_brand_list() -> Text {
   line + " ".repeat(max_line_size - line.size - 2) + "]}"
 }
 
+// A list of terms that all but fills one.
+fn largest_term_list() -> Text {
+  var line = `{"op":"terms","terms":[{"text":"%# Yağlı"},{"text":"# Saat","aliases":["#H"]}`
+  line.add(`,{"text":"` + "#-".repeat(100) + `"}`)
+  while line.size < max_line_size - 100 { line.add(`,{"text":"Süt %` + "{line.size}" + `"}`) }
+  line + "]}"
+}
+
 fn item(id: Int, title: Str) -> Text {
   `{"op":"item","category":"Süt","price":49.90,` + "\"id\":\"{id}\",\"title\":\"{title}\"}"
 }
@@ -39,7 +47,7 @@ fn begin_job(edit connection: listener.Connection, brands: Str) {
   ask(edit connection, brands, ok)
 }
 
-fn run_job(port: net.Port, brands: Str) {
+fn run_job(port: net.Port, brands: Str, terms: Str) {
   socket = net.connect("127.0.0.1", port)
   var connection = listener.wrap_outgoing(socket.id(), 1m)
   begin_job(edit connection, brands)
@@ -48,7 +56,15 @@ fn run_job(port: net.Port, brands: Str) {
   ask(edit connection, item(0, "1/5X".repeat(250)), `"status":"needs_review"`)
   ask(edit connection, item(0, "1X".repeat(499) + "1M"), `"status":"no_quantity"`)
   ask(edit connection, item(0, "TOPLAM2ML2LI ".repeat(76)), `"status":"needs_review"`)
+  stream_items(edit connection)
 
+  ask(edit connection, terms, ok)
+  ask(edit connection, item(0, "1H ".repeat(331) + "200 ML"), `"status":"priced"`)
+  ask(edit connection, item(0, "1-".repeat(500)), `"status":"no_quantity"`)
+  stream_items(edit connection)
+}
+
+fn stream_items(edit connection: listener.Connection) {
   for first in 0..10_000 by 100 {
     batch = List.filled_by(100, i => item(first + i, "PINAR SÜT %3 YAĞLI 6X200ML") + "\n")
     connection.send(batch.join(""))
@@ -98,7 +114,8 @@ fn main() {
   if Exec.stream(server, :output)?.next() is none { panic("the server didn't start") }
 
   brands = largest_brand_list()
-  _ = tasks.map_index(8, _ => run_job(port, brands))
+  terms = largest_term_list()
+  _ = tasks.map_index(8, _ => run_job(port, brands, terms))
   end_streams(port)
 
   if exec.stop(server, :term, 10s) is not :exited(0) { panic("the server didn't stop cleanly") }

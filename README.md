@@ -42,6 +42,7 @@ your sending side. Ten idle minutes close the connection.
 | `brands` | `brands`: `name`, `aliases?` | Replaces this connection's brands. Items need it, though it may be empty. |
 | `units` | `units`: `symbol`, `aliases?`, `amount?`, `unit` | Replaces its units. Items need it. List counting words too, such as ADET and RULO. |
 | `categories` | `categories`: `name`, `unit`, `min_size?`, `max_size?`, `min_unit_price?`, `max_unit_price?` | Says what's plausible, in place of the built-in limits below. It's optional. |
+| `terms` | `terms`: `text`, `aliases?`, `categories?` | Replaces its terms, which are described below. It's optional. |
 | `item` | `id?`, `title`, `category`, `price` | Returns a listing. |
 | `review` | `title`, `category`, `pack_count?`, `total`, `unit` | Saves the true quantity of a supplier's title, for every connection. The reply has any `previous` review. |
 | `forget_review` | `title`, `category` | Removes it again. |
@@ -49,7 +50,7 @@ your sending side. Ten idle minutes close the connection.
 A `unit` is `g`, `ml` or `piece`, and amounts are in that unit, above 0 and up to a billion, with up
 to six decimal places. A category's sizes are those of one pack, or else the number of pieces. Prices
 are in lira, from 0 to 10,000,000, with up to two places. A line may have 2 MiB, a title 1,000 bytes,
-and a name or an id 200.
+and a name, an id or any string of a term 200.
 
 | A listing's `status` | Meaning |
 |-|-|
@@ -63,6 +64,30 @@ codes are `bad_request`, `bad_list`, `missing_list`, `too_long`, `not_saved` and
 which the stream goes on, and `unauthorized` and `busy`, which end it. Any request is safe to repeat.
 
 NOTES.md says how titles are read.
+
+## Terms
+A term teaches the server one of the trade's words. After the lists in the example above, send:
+
+    {"op":"terms","terms":[{"text":"Light","aliases":["LIGHT"]},{"text":"# Saat","aliases":["#H"]},{"text":"Dana Eti"},{"text":"3+1","categories":["Kahve"]}]}
+    {"op":"item","title":"LIGHT DEODORANT 72H 150 ML","category":"Bakım","price":90}
+
+The replies are:
+
+    {"type":"ok"}
+    {"type":"listing","status":"priced","title":"Light Deodorant 72 Saat 150 ml","quantity":{"pack_count":1,"total":150,"unit":"ml"},"unit_price":600.00,"per":"l","flags":[],"numbers":[{"text":"72H","role":"term"},{"text":"150 ML","role":"size"}]}
+
+- A term matches its text or an alias, as entire words and numbers, in any case, with I and İ
+  distinct. `#` is any one number in digits. Marks count, so `7'li` needs the alias `7Lİ` to match
+  that. A term with `categories` applies only in those.
+- The tidy title spells a match as the term's `text`, unless it overlaps the brand. No brand begins
+  partway through a match, so `DANA ETİ` isn't Eti's.
+- A match's numbers only describe the product, even those in words, so don't list a real count such
+  as `İkili` for its spelling. If one may be part of a quantity that goes on outside the match, as
+  with `Total 12` in `TOTAL 12 X 75 ML`, the title needs a review.
+- The reply is `bad_list`, and the old list stays, if a text or an alias has only numbers, `#` and
+  spaces, or if an alias hasn't its text's numbers and `#`s in the same order.
+
+With 5,000 terms, a title takes about a third longer than with none.
 
 ## The built-in limits
 | Category | Smallest pack | Largest pack |
@@ -126,10 +151,14 @@ Proved:
   unit. No unreviewed title is priced by a separate count times a size that TOPLAM may label.
   Finding what TOPLAM labels is only tested, and so is not multiplying a total that has a bonus
   added after it, is drained, or is within a multipack (TOPLAM 300 ML X 6).
-- **Stray numbers.** Every number is within some phrase, detail or other part that gets a role. A
-  phrase that reads as neither a quantity nor a detail keeps an unreviewed title from being priced,
-  unless it lies within the brand. Telling a number from a code such as B12, and finding where each
-  part and the brand end, is only tested.
+- **Stray numbers.** Every number is within some phrase, detail, term or other part that gets a role.
+  A phrase that reads as neither a quantity nor a detail keeps an unreviewed title from being priced,
+  unless it lies within the brand or a term. Telling a number from a code such as B12, and finding
+  where each part and the brand end, is only tested.
+- **Terms.** No size, count, bonus or drained weight that prices a title has a number in digits that's
+  within a match. One that would have, and reaches outside the match, is marked as doubtful. A title
+  in which no match is found gets the same listing as with no terms. Finding the matches is only
+  tested, and so are numbers in words or in codes, and a bonus that a plus joins across a match's edge.
 - **Titles do get priced.** One with a single amount, and otherwise only details, is priced by that
   amount. A reviewed one is priced by the reviewer's quantity. Looking up the review is only tested.
 - **Exact arithmetic.** A unit price is the kuruş nearest to the item's price divided by the amount,
@@ -143,8 +172,8 @@ Proved:
   price of 0, or is over 100 kg, 100 liters or 100,000 pieces. Looking up those limits is only tested.
 - **The dots of I.** Changing the case of a letter or a word keeps İ with i and I with ı, and turns no
   other letter into one. A tidy title has the supplier's I's in order, each dotted as it was, except
-  that the brand and the units have those of the job's lists. The first step, which drops invisible
-  characters and joins a separately typed dot to its I, is only tested.
+  that the brand, the units and the terms have those of the job's lists. The first step, which drops
+  invisible characters and joins a separately typed dot to its I, is only tested.
 - **The reply.** A job that has sent both lists gets, for an item, the listing made from that item and
   that job's lists. The reply has its id, title, brand, status, quantity, unit price, `per` and flags,
   or else no price and one candidate for each amount found. Writing a total's digits is only tested.
@@ -163,6 +192,8 @@ Only tested:
   after BEDEN, or if it has two weights or volumes that can't be a range.
 - That a count in words reads as its digits do, and that a gift, a boast such as 2X, a gross weight
   or a few grams of a nutrient doesn't set the price. NOTES.md has the wordings that are known.
+- That a term keeps every digit of a tidy title, its entry in `numbers`, and which lists of terms are
+  refused. The matches are compared with those of a slow model.
 - That no title makes the server panic.
 - That a review is signed with its token's name, the JSON and the order of replies, and that jobs
   don't see each other's lists.

@@ -100,6 +100,7 @@ pub fn Terms.find(self, title: Tokens, category: Str) -> List<Match> {
 data Fit { term: Int, end: Int }
 
 // The best match that goes on from `prefix` with the piece at `at`.
+// allow(may-not-terminate): each call takes one more piece, and a spelling has at most 200.
 fn Terms.best_fit(self, prefix: Prefix, pieces: [Piece], at: Int, category: Str) -> Fit? {
   piece = try pieces.get(at)
   before = if prefix.size == 0 or piece.is_run_on { prefix } else { prefix.followed_by(" ") }

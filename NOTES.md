@@ -1,13 +1,14 @@
 # Notes
 
 ## Open questions
-- **Is a number in words one of a term's numbers?** It is, wherever we'd read it as one, so the term
-  Yedili Baharat works as 7'li Baharat does. But a term İkili, listed only to mend the spelling
-  IKILI, then hides a real count. For `#` and `bad_list`, a word is never a number.
-- **Is a match still in `numbers` if a quantity or a detail reaches outside it?** It is, beside that
-  one's own entry. So 24-48 SAAT has 24-48 as `range` and 48 SAAT as `term`.
-- **Does a bonus reach outside a match?** It does if a plus joins it to its amount. So with the term
-  100 G Hediye, 500 G + 100 G HEDİYE needs a review, but 500 G (100 G HEDİYE) is 500 g.
+- **May a case count multiply a stated total by its own count?** The ticket multiplies every total,
+  but rule 10 forbids it for SÜT 6'LI TOPLAM 1200 ML with a case count of 6, where the column may
+  only repeat the title's 6. Rule 10 wins, so that item needs a review. A reviewed quantity is then
+  multiplied like any other, to 7200 ml here. So if the column was a repeat, the job should leave it
+  out, and not confirm the title.
+- **Should the same count be held without TOPLAM too?** It isn't, since the ticket says to multiply.
+  So SÜT 6X200 ML with a case count of 6 is 7200 ml, with no flag. That's wrong if a supplier fills
+  the column with the title's own count.
 
 ## Rules that must always hold
 1. A title with two plausible quantities gets no unit price until someone reviews it.
@@ -23,6 +24,8 @@
 11. A number within one of my terms is never taken for any part of the amount that I'm buying.
 12. A title in which none of my terms matches gets the same reply as with no terms.
 13. A term never adds, drops or changes a digit in the tidy title.
+14. An item with a case count of 1 gets the same reply as with none.
+15. A case count never changes the tidy title, the brand, or the reply to any other item.
 
 ## Other rules
 - A count beside a size (4'LÜ 1 L) keeps both readings, unless the category's sizes rule one out.
@@ -111,9 +114,20 @@
   run two words or two numbers together. A brand can begin at a match's start, but not later in it.
 - A match's numbers, with their units and endings inside it, neither set the amount nor hold the
   title. Its other words and marks are read as usual, including a bare KG that's beside none of them.
+  A number in words is one of its numbers wherever we'd read it as one, but never for `#` or
+  `bad_list`.
 - A title needs a review if a quantity has one of a match's numbers and reaches outside it (TOTAL 12
   X 75 ML, or M100 ADET with the term M100), and that quantity isn't offered as a candidate. A detail
   that reaches outside, even a nutrient or a baby's weight, is read as it is with no terms.
-- A review is of one title in one category, at any price and with any terms. The latest wins, and can
-  still be flagged.
+  Either has its own entry in `numbers`, beside the match's. A bonus reaches outside if a plus joins
+  it to its amount (500 G + 100 G HEDİYE with the term 100 G Hediye), but not in 500 G (100 G HEDİYE).
+- A case count multiplies the title's quantity, or the reviewer's, once that's been settled. It never
+  chooses between readings. A null is no case count, and 24.0 is 24.
+- An unreviewed title with TOPLAM beside a quantity needs a review if a case count above 1 equals its
+  pack count (6X200 ML TOPLAM 1200 ML with 6, TOPLAM 3X56 ADET with 3), or if the case would come to
+  one of the title's counts times what may be its total.
+- An item that's held for its case count, or for a case over a billion, has the title's own readings
+  as its candidates, since a review is of the title.
+- A review is of one title in one category, at any price, with any terms and any case count. The
+  latest wins, and can still be flagged.
 - Any token may review. The server keeps no queue, so the job shows held titles to someone.

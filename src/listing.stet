@@ -5,7 +5,7 @@ import ./brands { Brands, Match }
 import ./categories { Category }
 import ./mentions { Mention }
 import ./price { Price, is_unit_price }
-import ./quantity { Quantity }
+import ./quantity { CaseCount, Quantity }
 import ./readings { Readings }
 import ./stated
 import ./term_numbers
@@ -26,6 +26,7 @@ pub data Item {
   category: Category,
   category_name: Str = "",
   price: Price,
+  case_count: CaseCount = 1,
   reviewed: Quantity? = none,
 }
 
@@ -167,7 +168,13 @@ pub fn of(item: Item, brands: Brands, units: Units, terms: Terms = Terms.empty()
     title: tidy.rewrite(title, brand, respelled, plain),
     brand: brand?.name,
     numbers: numbers_in(title, found, described),
-    verdict: verdict.decide(readings.of(found), item.category, item.reviewed, item.price),
+    verdict: verdict.decide(
+      readings.of(found),
+      item.category,
+      item.reviewed,
+      item.price,
+      item.case_count,
+    ),
   }
 }
 

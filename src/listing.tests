@@ -1470,3 +1470,65 @@ test "any text is refused as a term, or matches itself" (text: Name) {
     == [turkish.clean(text).replace("#", "48")]
   expect digits(with_term(text, title).title) == digits(title)
 }
+
+fn case_of(
+  case_count: CaseCount,
+  title: Str,
+  category: Str = "Gıda",
+  price: Price = 90,
+  reviewed: Quantity? = none,
+) -> Listing {
+  item = Item {
+    title,
+    category: Categories.empty().for_item(category, title),
+    price,
+    case_count,
+    reviewed,
+  }
+
+  of(item, sample_brands(), few_units())
+}
+
+test "a case is priced by the title's total times its count" {
+  expect case_of(24, "KOLA 330 ML", "Gazlı İçecek", 480).outcome() == "7920 ml in 24 at 60.61"
+  expect case_of(4, "SÜT 6X200 ML", "Süt", 200).outcome() == "4800 ml in 24 at 41.67"
+  expect case_of(12, "MISIR 340 G (SÜZME 285 G)", "Konserve", 500).outcome()
+    == "3420 g in 12 at 146.20"
+}
+
+test "a case of pieces has as many packs as its count, and the sizes judge one of them" {
+  expect case_of(12, "YUMURTA 30'LU", "Yumurta", 1500).outcome() == "360 piece in 12 at 4.17"
+  expect case_of(1, "YUMURTA 30'LU", "Yumurta", 1500).outcome() == "30 piece in 30 at 50.00"
+  expect case_of(2, "MENDİL 3X56 ADET").outcome() == "336 piece in 2 at 0.27"
+  expect case_of(2, "YUMURTA 201 ADET", "Yumurta").outcome()
+    == "402 piece in 2 at 0.22, size_too_large"
+}
+
+test "a whole case is flagged for its total or its unit price" {
+  expect case_of(5, "UN 25 KG", "Un", 3000).outcome() == "125000 g in 5 at 24.00, total_too_large"
+  expect case_of(24, "SU 500 ML", "Su", 10).outcome()
+    == "12000 ml in 24 at 0.83, unit_price_too_low"
+}
+
+test "a case count doesn't settle a title, but multiplies its review" {
+  title = "KOLA 4'LÜ 1 LT"
+  expect case_of(3, title, "Gazlı İçecek", 450).candidates() == "4000 ml in 4 or 1000 ml in 4"
+  reviewed = Quantity { pack_count: 4, total: 4000, unit: :ml }
+  expect case_of(3, title, "Gazlı İçecek", 450, reviewed).outcome() == "12000 ml in 12 at 37.50"
+}
+
+expect case_of(5, "KARPUZ", "Meyve").outcome() == "no quantity"
+expect case_of(1000, "UN 2000 KG", "Un").outcome() == "review"
+
+test "a case count changes no jumble's words, and nothing about one that has no price" (
+  case_count: CaseCount,
+) {
+  for _ in 0..30 {
+    title = any_fragments(6).join("")
+    category = sim.one_of(["Gıda", "Süt", "Yumurta"])
+    plain = case_of(1, title, category)
+    made = case_of(case_count, title, category)
+    verdict = if plain.verdict is :priced(_) { made.verdict } else { plain.verdict }
+    expect (title, made) == (title, Listing { ..plain, verdict })
+  }
+}

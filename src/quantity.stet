@@ -14,6 +14,9 @@ pub type Amount = Millionths where 0 < it <= 1_000_000_000
 pub data Quantity { pack_count: PackCount = 1, total: Amount, unit: Measure }
 pub type PackCount = Int where 1 <= it <= 1_000_000_000
 
+// How many of a title's goods the price is for.
+pub type CaseCount = Int where 1 <= it <= 1000
+
 pub fn pieces(count: PackCount) -> Quantity {
   Quantity { pack_count: count, total: Millionths(count), unit: :piece }
 }
@@ -85,6 +88,12 @@ pub fn Quantity.times(self, count: PackCount) -> Quantity? {
     total: try Amount.of(Millionths.units(try @total.units.checked_mul(count))),
     unit: @unit,
   }
+}
+
+// Of pieces, the case count becomes the pack count, as the 3 of "3X56 ADET" does.
+pub fn Quantity.in_case(self, count: CaseCount) -> Quantity? {
+  one = if @unit is :piece and count > 1 { Quantity { ..self, pack_count: 1 } } else { self }
+  one.times(count)
 }
 
 // A bonus of whole packs adds to the count, and any other makes the packs bigger.

@@ -19,3 +19,17 @@ test "a percentage makes the packs bigger, or adds whole pieces" {
   expect pieces(10).plus_percent(25) is none
   expect Quantity { total: 0.000001, unit: :g }.plus_percent(50) is none
 }
+
+test "a case may have a billion packs, or a total of a billion, and no more" {
+  most = Quantity { pack_count: 1_000_000, total: 1_000_000, unit: :g }
+  expect most.in_case(1000)
+    == Quantity { pack_count: 1_000_000_000, total: 1_000_000_000, unit: :g }
+  expect Quantity { ..most, total: 1_000_000.000001 }.in_case(1000) is none
+  expect Quantity { ..most, pack_count: 1_000_001 }.in_case(1000) is none
+}
+
+test "a case of pieces has its own pack count, however many packs the title has" {
+  expect pieces(30).in_case(1) == pieces(30)
+  expect Quantity { ..pieces(30), pack_count: each(1, 30, 1_000_000_000) }.in_case(12)
+    == Quantity { pack_count: 12, total: 360, unit: :piece }
+}

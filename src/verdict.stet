@@ -1,7 +1,7 @@
 // Decides whether a title gets a unit price, and what's suspicious about it.
 import ./categories { Category }
 import ./price { Lira, Price, is_unit_price, per_unit }
-import ./quantity { Quantity }
+import ./quantity { CaseCount, Quantity }
 import ./readings { Readings, has_amount }
 
 pub type Flag =
@@ -12,7 +12,10 @@ pub type Flag =
   | unit_price_too_low
   | unit_price_too_high
 
-pub data Priced { quantity: Quantity, unit_price: Lira, flags: List<Flag> }
+// `own` is the title's quantity, and `quantity` is what the price buys, which may be a case of
+// those.
+pub data Priced { own: Quantity, quantity: Quantity, unit_price: Lira, flags: List<Flag> }
+
 pub type Verdict = priced(Priced) | needs_review(candidates: List<Quantity>) | no_quantity
 
 // 100 kilograms or liters. This only flags a total, and doesn't choose between readings, or
@@ -28,7 +31,7 @@ pub spec fn is_plausible_size(quantity: Quantity, category: Category) -> Bool {
 
 pub spec fn is_plausible_result(priced: Priced, category: Category) -> Bool {
   limits = category.limits(priced.quantity.unit)
-  is_plausible_size(priced.quantity, category)
+  is_plausible_size(priced.own, category)
     and priced.quantity.total <= 100_000
     and priced.unit_price > 0
     and limits.min_unit_price <= priced.unit_price <= limits.max_unit_price
@@ -55,6 +58,7 @@ pub fn decide(
   category: Category,
   reviewed: Quantity?,
   price: Price,
+  case_count: CaseCount = 1,
 ) -> Verdict {
   // Until it's reviewed, a title is priced only by a quantity that has no plausible rival.
   claim if reviewed is none and result is :priced(priced) {
@@ -76,19 +80,20 @@ pub fn decide(
     priced.flags.is_empty() == is_plausible_result(priced, category)
   }
 
-  quantity = (reviewed else sole_reading(readings, category)) else {
+  own = (reviewed else sole_reading(readings, category)) else {
     is_empty = readings.candidates.is_empty() and not readings.is_unclear
     return if is_empty { :no_quantity } else { :needs_review(readings.distinct()) }
   }
 
+  quantity = own.in_case(case_count) else return :needs_review(readings.distinct())
   unit_price = per_unit(price, quantity)
   limits = category.limits(quantity.unit)
   var flags = List<Flag>()
-  if size_flag(quantity, category) is some(flag) { flags.push(flag) }
+  if size_flag(own, category) is some(flag) { flags.push(flag) }
   if quantity.total > max_total { flags.push(:total_too_large) }
   if unit_price < limits.min_unit_price or unit_price == 0 { flags.push(:unit_price_too_low) }
   if unit_price > limits.max_unit_price { flags.push(:unit_price_too_high) }
-  :priced(Priced { quantity, unit_price, flags })
+  :priced(Priced { own, quantity, unit_price, flags })
 }
 
 // The price has no say in this. If it had, a mistyped price would choose the quantity that hid it.

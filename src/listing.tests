@@ -1532,3 +1532,34 @@ test "a case count changes no jumble's words, and nothing about one that has no 
     expect (title, made) == (title, Listing { ..plain, verdict })
   }
 }
+
+test "a case count that may repeat a total's count is held, and any other multiplies" (n: Count) {
+  total = "{n * 200} ML"
+  for title in [
+    "{n}{sim.one_of(["'Lİ", " ADET"])} TOPLAM {total}",
+    "{n}X200 ML TOPLAM {total}",
+    "{total} TOPLAM (200 ML X {n})",
+    "TOPLAM {n}X200 ML",
+    "TOPLAM {n}X200 ADET",
+  ] {
+    unit = if title.ends_with("ADET") { "piece" } else { "ml" }
+    expect (title, case_of(n, title).candidates()) == (title, "{n * 200} {unit} in {n}")
+    for other in [1, n - 1, n + 1, 2 * n] {
+      expect (title, case_of(other, title).outcome().words().first())
+        == (title, "{other * n * 200}")
+    }
+  }
+}
+
+test "nor may a case come to a count times a total that wasn't the chosen reading" {
+  title = "SÜT 6'LI 200 ML TOPLAM 36 LT"
+  expect case_of(180, title, "Süt").outcome() == "review"
+  expect case_of(2, title, "Süt").outcome() == "2400 ml in 12 at 37.50"
+}
+
+test "a title's own count is multiplied if it has no TOPLAM, or has been reviewed" {
+  expect case_of(6, "SÜT 6X200 ML", "Süt").outcome() == "7200 ml in 36 at 12.50"
+  reviewed = Quantity { pack_count: 6, total: 1200, unit: :ml }
+  expect case_of(6, "SÜT 6'LI TOPLAM 1200 ML", "Süt", 90, reviewed).outcome()
+    == "7200 ml in 36 at 12.50"
+}

@@ -6,11 +6,13 @@ import ./stated
 // Two `candidates` may have the same amount in different packs, since only one of those may be
 // plausible. A title `is_unclear` if the right answer may not be among them, or if nothing but a
 // person could choose it. Nor may anything else choose one of the `multiplied_totals`, each of
-// which is the title's count times what may be its total.
+// which is the title's count times what may be its total. It `has_total` if TOPLAM may label any of
+// its quantities.
 pub data Readings {
   candidates: List<Quantity> = [],
   is_unclear: Bool = false,
   multiplied_totals: List<Quantity> = [],
+  has_total: Bool = false,
 }
 
 // A none is a quantity that was out of range.
@@ -119,7 +121,8 @@ pub fn of(found: [Mention]) -> Readings {
   }
 
   if readings.is_unclear { readings.add_possible_bonuses(found) }
-  Readings { ..readings, multiplied_totals: multiplied_totals(parts) }
+  has_total = found.any(it => it.meaning.is_quantity() and it.total_label is :nearby | :just_before)
+  Readings { ..readings, multiplied_totals: multiplied_totals(parts), has_total }
 }
 
 // One count and one size, with no multipack, bonus or drained weight.
@@ -140,7 +143,8 @@ fn ends_in_total(found: [Mention]) -> Bool {
 fn of_stated_total(parts: Parts) -> Readings {
   total = Quantity { ..parts.sizes[0], pack_count: number_of(parts.counts[0]) }
   rivals = parts.bare_units.filter(it => it.unit is not :piece and not it.has_same_amount(total))
-  Readings { candidates: [total] + rivals, is_unclear: parts.is_unclear or not rivals.is_empty() }
+  is_unclear = parts.is_unclear or not rivals.is_empty()
+  Readings { candidates: [total] + rivals, is_unclear, has_total: true }
 }
 
 // A count multiplies a size, and a multipack's own count may multiply its drained weight.

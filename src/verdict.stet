@@ -86,6 +86,10 @@ pub fn decide(
   }
 
   quantity = own.in_case(case_count) else return :needs_review(readings.distinct())
+  if reviewed is none and case_count > 1 and multiplies_total(readings, own, quantity, case_count) {
+    return :needs_review(readings.distinct())
+  }
+
   unit_price = per_unit(price, quantity)
   limits = category.limits(quantity.unit)
   var flags = List<Flag>()
@@ -113,6 +117,12 @@ fn sole_reading(readings: Readings, category: Category) -> Quantity? {
   })
 
   if has_rival { none } else { chosen }
+}
+
+// A supplier's column may only repeat the 6 of "6'LI TOPLAM 1200 ML".
+fn multiplies_total(readings: Readings, own: Quantity, case: Quantity, count: CaseCount) -> Bool {
+  (readings.has_total and count == own.pack_count)
+    or readings.multiplied_totals.any(it => it.has_same_amount(case))
 }
 
 fn size_flag(quantity: Quantity, category: Category) -> Flag? {

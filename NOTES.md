@@ -122,7 +122,8 @@
   Either has its own entry in `numbers`, beside the match's. A bonus reaches outside if a plus joins
   it to its amount (500 G + 100 G HEDİYE with the term 100 G Hediye), but not in 500 G (100 G HEDİYE).
 - A case count multiplies the title's quantity, or the reviewer's, once that's been settled. It never
-  chooses between readings. A null is no case count, and 24.0 is 24.
+  chooses between readings. A null is no case count. Like a `pack_count`, it's written with no
+  point, so 24.0 gets `bad_request`.
 - An unreviewed title with TOPLAM beside a quantity needs a review if a case count above 1 equals its
   pack count (6X200 ML TOPLAM 1200 ML with 6, TOPLAM 3X56 ADET with 3), or if the case would come to
   one of the title's counts times what may be its total.

@@ -219,6 +219,58 @@ test "each of a job's limits flags a result just past it" {
   })
 }
 
+fn by_case(line: Str, case_count: Str) -> Text {
+  line.trim_suffix("}") + ",\"case_count\":{case_count}}"
+}
+
+test "a case count multiplies its own item, and not the next" {
+  cola = item("KOLA 330 ML", "480", "Gazlı İçecek")
+  start = `{"type":"listing","id":"7","status":"priced","title":"Kola 330 ml","quantity":`
+  end = `,"per":"l","flags":[],"numbers":[{"text":"330 ML","role":"size"}]}`
+  with_server(() => {
+    begin_job("job")
+    expect send("job", by_case(cola, "24"))
+      == start + `{"pack_count":24,"total":7920,"unit":"ml"},"unit_price":60.61` + end
+
+    for line in [cola, by_case(cola, "1"), by_case(cola, "null")] {
+      expect send("job", line)
+        == start + `{"pack_count":1,"total":330,"unit":"ml"},"unit_price":1454.55` + end
+    }
+  })
+}
+
+test "a review is of the title, and each job's case count multiplies it" {
+  cola = item("KOLA 4'LÜ 1 LT", "450", "Gazlı İçecek")
+  jobs: List<(Text, Text)> = [
+    (by_case(cola, "3"), `{"pack_count":12,"total":12000,"unit":"ml"},"unit_price":37.50,`),
+    (cola, `{"pack_count":4,"total":4000,"unit":"ml"},"unit_price":112.50,`),
+  ]
+  with_server(() => {
+    begin_job("job")
+    held = send("job", by_case(cola, "3"))
+    expect is_held(held) and held == send("job", cola)
+
+    answer = `{"op":"review","title":"KOLA 4'LÜ 1 LT","category":"Gazlı İçecek",`
+      + `"pack_count":4,"total":4000,"unit":"ml"}`
+    expect send("job", answer) == ok
+    _ = simulate(only: [], () => tasks.map(jobs, ((line, priced)) => {
+      begin_job(line)
+      expect send(line, line).contains(priced)
+    }))
+  })
+}
+
+test "a case count that isn't a whole number from 1 to 1000 is refused, and the stream goes on" {
+  bad = each("0", "1001", "2.5", `"24"`, "-1", "1e99", "24.0", `""`, "true")
+  with_server(() => {
+    begin_job("job")
+    replies = send("job", "{by_case(item("SU 1 L"), bad)}\n{by_case(item("SU 2 ML"), "1000")}")
+    [refused, next] = replies.lines() else panic("expected two replies")
+    expect refused.starts_with(`{"type":"error","id":"7","code":"bad_request"`)
+    expect next.contains(`{"pack_count":1000,"total":2000,"unit":"ml"},"unit_price":50.00`)
+  })
+}
+
 test "a title with no amount gets a listing with no price" {
   with_server(() => {
     begin_job("job")

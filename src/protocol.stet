@@ -6,7 +6,7 @@ import ./categories
 import ./listing { Listing }
 import ./names { Name }
 import ./price { Lira, Price }
-import ./quantity { Amount, Measure, PackCount, Quantity }
+import ./quantity { Amount, CaseCount, Measure, PackCount, Quantity }
 import ./reviews { Review }
 import ./terms
 import ./units
@@ -39,8 +39,15 @@ pub data BrandList { brands: List<brands.Entry> }
 pub data UnitList { units: List<units.Entry> }
 pub data CategoryList { categories: List<categories.Entry> }
 pub data TermList { terms: List<terms.Entry> }
-pub data ItemRequest { id: Name? = none, title: Title, category: Name, price: Price }
 pub data ForgetRequest { title: Title, category: Name }
+
+pub data ItemRequest {
+  id: Name? = none,
+  title: Title,
+  category: Name,
+  price: Price,
+  case_count: CaseCount? = none,
+}
 
 pub data ReviewRequest {
   title: Title,

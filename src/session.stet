@@ -72,6 +72,7 @@ fn Session.answer(self, request: ItemRequest) -> Reply {
         category: @categories.for_item(request.category, request.title),
         category_name: request.category,
         price: request.price,
+        case_count: request.case_count else 1,
         reviewed: saved?.quantity,
       }
 
@@ -86,7 +87,7 @@ fn Session.answer(self, request: ItemRequest) -> Reply {
     result is :error(problem) and problem.code is :missing_list and problem.id == request.id
   }
 
-  ItemRequest { id, title, category, price } = request
+  ItemRequest { id, title, category, price, case_count } = request
   known_brands = @brands else return protocol.error(:missing_list, "send the brands first", id)
   known_units = @units else return protocol.error(:missing_list, "send the units first", id)
   review = reviews.find(category, title)
@@ -95,6 +96,7 @@ fn Session.answer(self, request: ItemRequest) -> Reply {
     category: @categories.for_item(category, title),
     category_name: category,
     price,
+    case_count: case_count else 1,
     reviewed: review?.quantity,
   }
 

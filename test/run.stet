@@ -41,6 +41,8 @@ fn item(id: Int, title: Str) -> Text {
   `{"op":"item","category":"Süt","price":49.90,` + "\"id\":\"{id}\",\"title\":\"{title}\"}"
 }
 
+fn largest_case(title: Str) -> Text { item(0, title).trim_suffix("}") + `,"case_count":1000}` }
+
 fn begin_job(edit connection: listener.Connection, brands: Str) {
   ask(edit connection, `{"op":"hello","token":"` + token + `"}`, ok)
   ask(edit connection, `{"op":"units","units":[{"symbol":"ml","unit":"ml"}]}`, ok)
@@ -56,6 +58,8 @@ fn run_job(port: net.Port, brands: Str, terms: Str) {
   ask(edit connection, item(0, "1/5X".repeat(250)), `"status":"needs_review"`)
   ask(edit connection, item(0, "1X".repeat(499) + "1M"), `"status":"no_quantity"`)
   ask(edit connection, item(0, "TOPLAM2ML2LI ".repeat(76)), `"status":"needs_review"`)
+  ask(edit connection, largest_case("SÜT ".repeat(197) + "1000X1000ML"), `"total":1000000000,`)
+  ask(edit connection, largest_case("SÜT ".repeat(197) + "1001X1000ML"), `"status":"needs_review"`)
   stream_items(edit connection)
 
   ask(edit connection, terms, ok)

@@ -5,7 +5,7 @@ import ./brands { Brands, Match }
 import ./categories { Category }
 import ./mentions { Mention }
 import ./price { Price, is_unit_price }
-import ./quantity { CaseCount, Quantity }
+import ./quantity { CaseCount, Quantity, fits_case, is_case_of }
 import ./readings { Readings }
 import ./stated
 import ./term_numbers
@@ -30,8 +30,9 @@ pub data Item {
   reviewed: Quantity? = none,
 }
 
+// The title's own quantity, before any case count.
 spec fn priced_by(made: Listing) -> Quantity? {
-  if made.verdict is :priced(priced) { priced.quantity } else { none }
+  if made.verdict is :priced(priced) { priced.own } else { none }
 }
 
 spec fn is_sole_reading(quantity: Quantity, said: [Mention], category: Category) -> Bool {
@@ -85,8 +86,16 @@ pub fn of(item: Item, brands: Brands, units: Units, terms: Terms = Terms.empty()
       and priced.flags.is_empty() == is_plausible_result(priced, item.category)
   }
 
-  // A review sets that quantity.
-  claim if item.reviewed is some(answer) { priced_by(result) == answer }
+  // That's a case of the title's quantity, and with a case count of 1 it's the title's quantity.
+  claim if result.verdict is :priced(priced) {
+    is_case_of(priced.quantity, priced.own, item.case_count)
+      and (item.case_count > 1 or priced.quantity == priced.own)
+  }
+
+  // A review sets the title's quantity.
+  claim if item.reviewed is some(answer) {
+    priced_by(result) == if fits_case(answer, item.case_count) { some(answer) } else { none }
+  }
 
   // Without one, it's a reading of a title that has no doubtful number and no plausible rival.
   spec words = tokens.split(item.title, units)
@@ -118,9 +127,25 @@ pub fn of(item: Item, brands: Brands, units: Units, terms: Terms = Terms.empty()
   claim every multiple: Quantity {
     if item.reviewed is none
         and stated.multiplies_total(multiple, said)
-        and priced_by(result) is some(quantity) {
-      not quantity.has_same_amount(multiple)
+        and result.verdict is :priced(priced) {
+      not priced.own.has_same_amount(multiple) and not priced.quantity.has_same_amount(multiple)
     }
+  } by {
+    total_is_not_multiplied(said, multiple, item, readings.of(said), result.verdict)
+  }
+
+  // Nor does a total get multiplied by its count when that comes in the supplier's column.
+  claim if item.reviewed is none
+      and stated.states_total(said)
+      and stated.counts(said)[0].total.units == item.case_count * 1_000_000
+      and result.verdict is :priced(priced) {
+    priced.quantity.has_same_amount(stated.sizes(said)[0])
+  }
+
+  claim if item.reviewed is none
+      and stated.has_total(said)
+      and priced_by(result) is some(quantity) {
+    item.case_count == 1 or item.case_count != quantity.pack_count
   }
 
   // Whatever the category, a count and a size with TOPLAM are priced only by a total that it
@@ -137,9 +162,13 @@ pub fn of(item: Item, brands: Brands, units: Units, terms: Terms = Terms.empty()
     stated.only_pieces_are_read(said)
   }
 
-  // A title with one amount is priced by it, whatever details it has.
+  // A title with one amount is priced by it, whatever details it has. For when its case is too, see
+  // case_count_only_multiplies.
   claim every at, it in said {
-    if item.reviewed is none and it.meaning is :amount(amount) and stated.is_alone(said, at) {
+    if item.reviewed is none
+        and item.case_count == 1
+        and it.meaning is :amount(amount)
+        and stated.is_alone(said, at) {
       priced_by(result) == amount
     }
   } by {
@@ -148,6 +177,7 @@ pub fn of(item: Item, brands: Brands, units: Units, terms: Terms = Terms.empty()
 
   // So is one with a count and its stated total.
   claim if item.reviewed is none
+      and item.case_count == 1
       and stated.states_total(said)
       and stated.is_simple(said)
       and stated.bare_units(said).is_empty() {

@@ -90,8 +90,27 @@ pub fn Quantity.times(self, count: PackCount) -> Quantity? {
   }
 }
 
+pub spec fn packs_in_case(one: Quantity, count: Int) -> Int {
+  if one.unit is :piece and count > 1 { count } else { one.pack_count * count }
+}
+
+pub spec fn is_case_of(all: Quantity, one: Quantity, count: Int) -> Bool {
+  all.unit == one.unit
+    and all.total.units == one.total.units * count
+    and all.pack_count == packs_in_case(one, count)
+}
+
+// Whether neither the case's total nor its pack count is over a billion.
+pub spec fn fits_case(one: Quantity, count: Int) -> Bool {
+  one.total.units * count <= 1_000_000_000_000_000 and packs_in_case(one, count) <= 1_000_000_000
+}
+
 // Of pieces, the case count becomes the pack count, as the 3 of "3X56 ADET" does.
 pub fn Quantity.in_case(self, count: CaseCount) -> Quantity? {
+  claim (result is not none) == fits_case(self, count)
+  claim if result is some(all) { is_case_of(all, self, count) }
+  claim if count == 1 { result == self }
+
   one = if @unit is :piece and count > 1 { Quantity { ..self, pack_count: 1 } } else { self }
   one.times(count)
 }

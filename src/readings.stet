@@ -104,6 +104,8 @@ pub fn of(found: [Mention]) -> Readings {
   }
 
   claim if stated.states_total(found) { result.multiplied_totals.is_empty() }
+  claim result.has_total == stated.has_total(found)
+  claim result.has_total or result.multiplied_totals.is_empty()
 
   parts = parts_of(found)
   is_pair = is_plain_pair(parts, found)
@@ -191,6 +193,7 @@ fn parts_of(found: [Mention]) -> Parts {
   }
 
   claim result.drained == stated.drained_weights(found)
+  claim stated.has_total(found) or result.totals.is_empty()
   claim every size: Quantity {
     if stated.is_labeled(size, found) { result.totals.has(size) }
   }
@@ -204,6 +207,7 @@ fn parts_of(found: [Mention]) -> Parts {
     invariant parts.counts == stated.amounts(found[..at], true)
     invariant parts.drained == stated.drained_weights(found[..at])
     invariant parts.bare_units == stated.bare_units(found[..at])
+    invariant stated.has_total(found) or parts.totals.is_empty()
     invariant every size: Quantity {
       if stated.is_labeled(size, found[..at]) { parts.totals.has(size) }
     }

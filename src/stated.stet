@@ -89,6 +89,13 @@ pub spec fn is_labeled(size: Quantity, found: [Mention]) -> Bool {
   }
 }
 
+// Whether TOPLAM may label any of a title's quantities.
+pub spec fn has_total(found: [Mention]) -> Bool {
+  any it in found {
+    it.meaning is not :detail(_) | :unexplained and it.total_label is :nearby | :just_before
+  }
+}
+
 // A size beside a count is that of each pack, or of them all.
 pub spec fn is_each_or_all(reading: Quantity, size: Quantity, count: Int) -> Bool {
   packs = if size.pack_count == 1 { count } else { size.pack_count }

@@ -1,7 +1,7 @@
 // Decides whether a title gets a unit price, and what's suspicious about it.
 import ./categories { Category }
 import ./price { Lira, Price, is_unit_price, per_unit }
-import ./quantity { CaseCount, Quantity }
+import ./quantity { CaseCount, Quantity, fits_case, is_case_of }
 import ./readings { Readings, has_amount }
 
 pub type Flag =
@@ -62,12 +62,26 @@ pub fn decide(
 ) -> Verdict {
   // Until it's reviewed, a title is priced only by a quantity that has no plausible rival.
   claim if reviewed is none and result is :priced(priced) {
-    is_unrivaled(priced.quantity, readings, category)
+    is_unrivaled(priced.own, readings, category)
   }
 
   // A review settles it, and a clear title with one reading doesn't need one.
-  claim if reviewed is some(answer) { result is :priced(priced) and priced.quantity == answer }
-  claim if is_clearly_one(readings) { result is :priced(_) }
+  claim if reviewed is some(answer) {
+    if fits_case(answer, case_count) {
+      result is :priced(priced) and priced.own == answer
+    } else {
+      result is :needs_review(_)
+    }
+  }
+
+  claim if is_clearly_one(readings) and case_count == 1 { result is :priced(_) }
+
+  // The price is for a case of that quantity, and a case doesn't multiply a total by its count.
+  claim if result is :priced(priced) { is_case_of(priced.quantity, priced.own, case_count) }
+  claim if reviewed is none and result is :priced(priced) {
+    not has_amount(readings.multiplied_totals, priced.quantity)
+      and not (readings.has_total and case_count > 1 and case_count == priced.own.pack_count)
+  }
 
   // A reviewer is offered every amount that was found, and no other.
   claim if result is :needs_review(offered) { offered == readings.distinct() }

@@ -45,6 +45,34 @@ proof fn several_are_a_reading(
   multiple_is_plausible(several, size, number, category)
 }
 
+// A stated total's multiple isn't marked, but only a case count equal to its count could give that.
+proof fn total_is_not_multiplied(
+  said: [Mention],
+  multiple: Quantity,
+  item: Item,
+  all: Readings,
+  decided: Verdict,
+) {
+  require all == readings.of(said)
+  require decided == verdict.decide(all, item.category, item.reviewed, item.price, item.case_count)
+
+  claim if item.reviewed is none
+      and stated.multiplies_total(multiple, said)
+      and decided is :priced(priced) {
+    not priced.own.has_same_amount(multiple) and not priced.quantity.has_same_amount(multiple)
+  }
+
+  :priced(priced) = decided else return
+  if item.reviewed is not none or not stated.multiplies_total(multiple, said) { return }
+  if stated.states_total(said) {
+    prove stated.is_stated_total(priced.own, said)
+    prove priced.own.pack_count > 1 and item.case_count != priced.own.pack_count
+    prove multiple.total.units == priced.own.total.units * priced.own.pack_count
+  } else {
+    prove all.multiplied_totals.has(multiple)
+  }
+}
+
 proof fn multiple_is_plausible(all: Quantity, one: Quantity, count: Int, category: Category) {
   require stated.is_multiple(all, one, count), one.unit is not :piece
   require is_plausible_size(one, category)
@@ -64,5 +92,28 @@ pub proof fn unmatched_terms_change_nothing(
       and of(item, brands, units, terms) returns made
       and of(item, brands, units, Terms.empty()) returns plain {
     if matches.is_empty() { made == plain }
+  }
+}
+
+// Compares an item's listing with the one that it gets without its case count.
+pub proof fn case_count_only_multiplies(item: Item, brands: Brands, units: Units, terms: Terms) {
+  claim if of(item, brands, units, terms) returns made
+      and of(Item { ..item, case_count: 1 }, brands, units, terms) returns plain {
+    made == Listing { ..plain, verdict: made.verdict } and match priced_by(plain) {
+      some(own) => priced_by(made) == own or made.verdict is :needs_review(_)
+      none => made == plain
+    }
+  }
+
+  // A case is held only if it's too large, or may multiply a total by its count.
+  claim if tokens.split(item.title, units) returns title
+      and terms.find(title, item.category_name) returns matches
+      and parse(title, brands, item.category, matches) returns parsed
+      and of(item, brands, units, terms) returns made
+      and of(Item { ..item, case_count: 1 }, brands, units, terms) returns plain
+      and priced_by(plain) is some(own)
+      and fits_case(own, item.case_count) {
+    is_another_count = stated.states_total(parsed.found) and item.case_count != own.pack_count
+    if is_another_count or not stated.has_total(parsed.found) { priced_by(made) == own }
   }
 }

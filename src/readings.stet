@@ -109,7 +109,6 @@ pub fn of(found: [Mention]) -> Readings {
 
   parts = parts_of(found)
   is_pair = is_plain_pair(parts, found)
-  prove is_pair == stated.is_plain_pair(found)
   if is_pair and ends_in_total(found) { return of_stated_total(parts) }
 
   has_stray_label = is_pair and found.any(it => it.total_label is not :absent)

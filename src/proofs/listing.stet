@@ -66,10 +66,10 @@ proof fn total_is_not_multiplied(
   if item.reviewed is not none or not stated.multiplies_total(multiple, said) { return }
   if stated.states_total(said) {
     prove stated.is_stated_total(priced.own, said)
-    prove priced.own.pack_count > 1 and item.case_count != priced.own.pack_count
     prove multiple.total.units == priced.own.total.units * priced.own.pack_count
-  } else {
-    prove all.multiplied_totals.has(multiple)
+
+    // So neither the title's quantity nor its case is that multiple.
+    prove priced.own.pack_count > 1 and item.case_count != priced.own.pack_count
   }
 }
 

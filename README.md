@@ -43,7 +43,7 @@ your sending side. Ten idle minutes close the connection.
 | `units` | `units`: `symbol`, `aliases?`, `amount?`, `unit` | Replaces its units. Items need it. List counting words too, such as ADET and RULO. |
 | `categories` | `categories`: `name`, `unit`, `min_size?`, `max_size?`, `min_unit_price?`, `max_unit_price?` | Says what's plausible, in place of the built-in limits below. It's optional. |
 | `terms` | `terms`: `text`, `aliases?`, `categories?` | Replaces its terms, which are described below. It's optional. |
-| `item` | `id?`, `title`, `category`, `price` | Returns a listing. |
+| `item` | `id?`, `title`, `category`, `price`, `case_count?` | Returns a listing. A case count is described below. |
 | `review` | `title`, `category`, `pack_count?`, `total`, `unit` | Saves the true quantity of a supplier's title, for every connection. The reply has any `previous` review. |
 | `forget_review` | `title`, `category` | Removes it again. |
 
@@ -64,6 +64,29 @@ codes are `bad_request`, `bad_list`, `missing_list`, `too_long`, `not_saved` and
 which the stream goes on, and `unauthorized` and `busy`, which end it. Any request is safe to repeat.
 
 NOTES.md says how titles are read.
+
+## Goods sold by the case
+If an item's price is for a whole case, give the case's count as its `case_count`. That's a whole
+number from 1 to 1,000, and any other number, or a string, gets `bad_request`. After the lists in the
+example above, send:
+
+    {"op":"item","id":"3","title":"KOLA 330 ML","category":"Gazlı İçecek","price":480,"case_count":24}
+
+The reply is:
+
+    {"type":"listing","id":"3","status":"priced","title":"Kola 330 ml","quantity":{"pack_count":24,"total":7920,"unit":"ml"},"unit_price":60.61,"per":"l","flags":[],"numbers":[{"text":"330 ML","role":"size"}]}
+
+- The title's `total` and `pack_count` are multiplied by the case count. For pieces, a case count
+  above 1 becomes the pack count, so 12 of `YUMURTA 30'LU` are 360 pieces in 12 packs.
+- A category's sizes judge the title's own quantity. The limits on the total and on the unit price
+  judge the whole case.
+- A review is of the title, so give it the title's quantity and not the case's. It's multiplied in
+  the same way. `candidates` are the title's too.
+- A title that needs a review, or has no quantity, gets the same reply as with no case count.
+- The status is `needs_review` if the case's total or pack count would be over a billion.
+- So it is if the case count may only repeat the count of a stated total, as 6 may with
+  `SÜT 6'LI TOPLAM 1200 ML`. After a review, the case count does multiply it. So if it was a repeat,
+  send the item again without it.
 
 ## Terms
 A term teaches the server one of the trade's words. After the lists in the example above, send:
@@ -126,6 +149,7 @@ corrects it.
 | Packs below the category's smallest, until the job sends its own sizes | Six bottles of 50 ml as `6'LI 300 ML`, under Süt | 1800 ml |
 | A total in other words, or as a multipack's last number | `6'LI TOP. 300 ML` under Süt, `6 X 300 ML TOPLAM` | 1800 ml |
 | A case of multipacks, with both counts the same | `6X200 ML 6'LI KOLİ` | One six-pack |
+| A case count that only repeats the title's count, with no TOPLAM. Leave it out, since a review is multiplied too | `SÜT 6X200 ML` with a `case_count` of 6 | 7200 ml |
 | A second side with no unit | `BRANDA 2 M X 3` | 3 pieces |
 | A size times a number that isn't a count | `DETERJAN 1 KG X 10 ÖLÇEK`, or `330 ML X 7UP` if 7UP isn't a listed brand | 10 kg, seven cans |
 | A unit in brackets, after a times sign and a number | `MAKARNA 2'Lİ X 500 (GR)` | 1000 pieces |
@@ -137,6 +161,7 @@ corrects it.
 A title is split into words, its numbers are given roles (size, count, bonus, detail and so on), the
 roles give its readings, and those give the reply. The proofs cover the way from the roles to the
 reply's fields, for any call that doesn't panic. Giving each number its role is mostly only tested.
+A title is "priced by" its own quantity, which any case count then multiplies.
 
 Proved:
 - **Rival quantities.** An unreviewed title is priced only by a reading that its roles allow, and only
@@ -147,8 +172,9 @@ Proved:
   is only tested.
 - **Stated totals.** An unreviewed title with TOPLAM, one plain count and one plain size is priced
   only if the size comes second and directly after TOPLAM, and then by that size in that many packs,
-  whatever the category. It does get that price if its other numbers are details and it has no bare
-  unit. No unreviewed title is priced by a separate count times a size that TOPLAM may label.
+  whatever the category. With no case count, it does get that price if its other numbers are details
+  and it has no bare unit. No unreviewed title, or case of one, is priced by a separate count times a
+  size that TOPLAM may label.
   Finding what TOPLAM labels is only tested, and so is not multiplying a total that has a bonus
   added after it, is drained, or is within a multipack (TOPLAM 300 ML X 6).
 - **Stray numbers.** Every number is within some phrase, detail, term or other part that gets a role.
@@ -159,8 +185,16 @@ Proved:
   within a match. One that would have, and reaches outside the match, is marked as doubtful. A title
   in which no match is found gets the same listing as with no terms. Finding the matches is only
   tested, and so are numbers in words or in codes, and a bonus that a plus joins across a match's edge.
-- **Titles do get priced.** One with a single amount, and otherwise only details, is priced by that
-  amount. A reviewed one is priced by the reviewer's quantity. Looking up the review is only tested.
+- **Titles do get priced.** With no case count, one with a single amount, and otherwise only details,
+  is priced by that amount. A reviewed one is priced by the reviewer's quantity, unless its case is
+  over a billion. Looking up the review is only tested.
+- **Cases.** A priced item's total is exactly its title's times the case count, with the pack count
+  that's described above. No case count is the same as 1, which leaves the quantity as it is. A case
+  count never changes the tidy title, the brand, `numbers` or which reading is chosen, nor anything
+  about a title that gets no price without it. A title that's priced without it is still priced, unless
+  the case is over a billion or TOPLAM may label one of its quantities, when it may need a review
+  instead. If it's unreviewed and has such a TOPLAM, it's never multiplied by its own pack count.
+  Which case counts are refused, and that one doesn't affect the next item, is only tested.
 - **Exact arithmetic.** A unit price is the kuruş nearest to the item's price divided by the amount,
   with a tie going up. Multiplying or dividing an amount, or adding a bonus or a percentage, gives
   the exact answer or none. Reading a phrase's digits, and combining them so, is only tested.
@@ -169,7 +203,8 @@ Proved:
   the details and such goods is only tested, and so is keeping a detail's number out of an amount
   that it's joined to, as in 12'Lİ X 2 KATLI or SPF 50+50 ML.
 - **Flags.** A result is flagged exactly when it's outside its category's unit or limits, has a unit
-  price of 0, or is over 100 kg, 100 liters or 100,000 pieces. Looking up those limits is only tested.
+  price of 0, or is over 100 kg, 100 liters or 100,000 pieces. The sizes judge the title's quantity,
+  and the rest judge the case. Looking up those limits is only tested.
 - **The dots of I.** Changing the case of a letter or a word keeps İ with i and I with ı, and turns no
   other letter into one. A tidy title has the supplier's I's in order, each dotted as it was, except
   that the brand, the units and the terms have those of the job's lists. The first step, which drops

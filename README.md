@@ -158,63 +158,74 @@ corrects it.
 | A count whose first number could be a size | `FIRÇA NO:5 ADET`, `ÇOCUK BEDEN 3+1 ADET`, `ÇOCUK BEDEN 2X3 ADET` | 1, 1 and 3 pieces |
 
 ## What's proved, and what's tested
-A title is split into words, its numbers are given roles (size, count, bonus, detail and so on), the
-roles give its readings, and those give the reply. The proofs cover the way from the roles to the
-reply's fields, for any call that doesn't panic. Giving each number its role is mostly only tested.
-A title is "priced by" its own quantity, which any case count then multiplies.
+The server first gives each number in a title a role, such as a size, a count, a bonus, or a detail
+like a fat content. The roles give the title's possible quantities, or readings, and those give the
+reply. **The proofs mostly take the roles as given.** Choosing a number's role, and noticing a number
+that's in words or in a code such as B12, are only tested. So a title can meet every rule below and
+still get a wrong price, as those in the table above do.
+
+Below, a title is "priced" if it gets a unit price, flagged or not. It's "priced by" its own quantity,
+which any case count then multiplies. The proofs hold for any call that doesn't panic.
 
 Proved:
-- **Rival quantities.** An unreviewed title is priced only by a reading that its roles allow, and only
-  if no other amount that they allow is plausible. src/stated.stet defines those readings. So a title
-  that gives two different plausible sizes, and no bonus or drained weight, isn't priced. A plausible
-  size beside a count such as 2 PAKET, with no bonus of its own, is priced by their product or not at
-  all, unless it's their stated total. Telling that count from a 2'Lİ, which may repeat a multipack's,
-  is only tested.
+- **Rival quantities.** An unreviewed title is priced only by one of its readings, and only if no
+  reading with another amount is plausible. src/stated.stet defines the readings.
+  - So a title with two different plausible sizes, and no bonus or drained weight, isn't priced.
+  - A plausible size beside a count such as 2 PAKET, with no bonus of its own, is priced by their
+    product or not at all, unless it's their stated total. Telling that count from a 2'Lİ, which may
+    repeat a multipack's, is only tested.
+  - "Plausible" means only that a reading fits the category's unit and pack sizes. A true amount that
+    doesn't fit can lose to a wrong one that does, with no flag.
 - **Stated totals.** An unreviewed title with TOPLAM, one plain count and one plain size is priced
-  only if the size comes second and directly after TOPLAM, and then by that size in that many packs,
-  whatever the category. With no case count, it does get that price if its other numbers are details
-  and it has no bare unit. No unreviewed title, or case of one, is priced by a separate count times a
-  size that TOPLAM may label.
-  Finding what TOPLAM labels is only tested, and so is not multiplying a total that has a bonus
-  added after it, is drained, or is within a multipack (TOPLAM 300 ML X 6).
-- **Stray numbers.** Every number is within some phrase, detail, term or other part that gets a role.
-  A phrase that reads as neither a quantity nor a detail keeps an unreviewed title from being priced,
-  unless it lies within the brand or a term. Telling a number from a code such as B12, and finding
-  where each part and the brand end, is only tested.
-- **Terms.** No size, count, bonus or drained weight that prices a title has a number in digits that's
-  within a match. One that would have, and reaches outside the match, is marked as doubtful. A title
-  in which no match is found gets the same listing as with no terms. Finding the matches is only
-  tested, and so are numbers in words or in codes, and a bonus that a plus joins across a match's edge.
-- **Titles do get priced.** With no case count, one with a single amount, and otherwise only details,
-  is priced by that amount. A reviewed one is priced by the reviewer's quantity, unless its case is
-  over a billion. Looking up the review is only tested.
+  only if it's written as in `6'LI TOPLAM 1200 ML`, with the size second and directly after TOPLAM.
+  It's then priced by that size in that many packs, whatever the category.
+  - With no case count, it does get that price if its other numbers are details and it has no bare unit.
+  - No unreviewed title, or case of one, is priced by a separate count times a size that TOPLAM may
+    label. Finding what TOPLAM labels is only tested. So is not multiplying a total that has a bonus
+    added after it, is drained, or is within a multipack (`TOPLAM 300 ML X 6`).
+  - In any other title, the total needn't set the price. Under Süt, `1 L (TOPLAM 12 L)` is one liter.
+- **Stray numbers.** No number in digits is passed over. One that reads as neither a quantity nor a
+  detail keeps an unreviewed title from being priced, unless it lies within the brand or a term.
+  Finding where a quantity, a detail or the brand ends is only tested.
+- **Terms.** Where a term matches, its numbers in digits are no part of the quantity that prices the
+  title. An amount that has one of them, and reaches outside the match, counts as a stray number. A
+  title in which no match is found gets the same listing as with no terms. Finding the matches is only
+  tested, and so is a bonus that a plus joins across a match's edge.
+- **Titles do get priced.** With no case count, a title with a single size or count, and otherwise
+  only details, is priced by it. A reviewed title is priced by the reviewer's quantity, unless its case
+  is over a billion. Looking up the review is only tested.
 - **Cases.** A priced item's total is exactly its title's times the case count, with the pack count
-  that's described above. No case count is the same as 1, which leaves the quantity as it is. A case
-  count never changes the tidy title, the brand, `numbers` or which reading is chosen, nor anything
-  about a title that gets no price without it. A title that's priced without it is still priced, unless
-  the case is over a billion or TOPLAM may label one of its quantities, when it may need a review
-  instead. If it's unreviewed and has such a TOPLAM, it's never multiplied by its own pack count.
-  Which case counts are refused, and that one doesn't affect the next item, is only tested.
+  that's described above. Leaving the case count out is the same as giving 1, which changes nothing.
+  - A case count never changes the tidy title, the brand, `numbers` or which reading is chosen. It
+    changes nothing for a title that gets no price without it.
+  - A title that's priced without it is still priced, unless the case is over a billion or TOPLAM may
+    label one of its quantities. Then it may need a review instead.
+  - An unreviewed title with such a TOPLAM isn't priced if a case count above 1 equals its pack count.
+    That's the whole pack count, so the 24 of `4X6X200 ML TOPLAM 4800 ML`, and not its 4 or its 6.
+  - Which case counts are refused, and that one doesn't affect the next item, is only tested.
 - **Exact arithmetic.** A unit price is the kuruş nearest to the item's price divided by the amount,
   with a tie going up. Multiplying or dividing an amount, or adding a bonus or a percentage, gives
-  the exact answer or none. Reading a phrase's digits, and combining them so, is only tested.
-- **Details.** No amount begins where a fat content, a size or a range such as 7-14 KG is recognized.
-  Unreviewed goods that are sold by the piece are never priced by a weight or a volume. Recognizing
-  the details and such goods is only tested, and so is keeping a detail's number out of an amount
-  that it's joined to, as in 12'Lİ X 2 KATLI or SPF 50+50 ML.
+  the exact answer or none. Reading a title's digits, and choosing what to multiply or add within
+  `6X200 ML` or `500+100 G`, is only tested.
+- **Details.** No amount begins where a fat content, a diaper size or a range such as 7-14 KG is
+  recognized. Unreviewed goods that are sold by the piece are never priced by a weight or a volume.
+  Recognizing the details and such goods is only tested, and so is keeping a detail's number out of an
+  amount that it's joined to, as in `12'Lİ X 2 KATLI` or `SPF 50+50 ML`.
 - **Flags.** A result is flagged exactly when it's outside its category's unit or limits, has a unit
   price of 0, or is over 100 kg, 100 liters or 100,000 pieces. The sizes judge the title's quantity,
-  and the rest judge the case. Looking up those limits is only tested.
+  and the rest judge the case. Which flags it gets, and looking up the limits, are only tested.
 - **The dots of I.** Changing the case of a letter or a word keeps İ with i and I with ı, and turns no
   other letter into one. A tidy title has the supplier's I's in order, each dotted as it was, except
-  that the brand, the units and the terms have those of the job's lists. The first step, which drops
-  invisible characters and joins a separately typed dot to its I, is only tested.
-- **The reply.** A job that has sent both lists gets, for an item, the listing made from that item and
-  that job's lists. The reply has its id, title, brand, status, quantity, unit price, `per` and flags,
-  or else no price and one candidate for each amount found. Writing a total's digits is only tested.
-- **Reviews.** No request is run until its connection has given a valid token. A review is handed to
-  the store with the title, category and quantity that were sent, and confirmed only once the store
-  has taken it.
+  that the brand, the units and the terms have those of the job's lists. That matching a title to
+  those lists tells I from İ is only tested. So is the first step, which drops invisible characters
+  and joins a separately typed dot to its I.
+- **The reply.** An item is answered with the listing made from that item and its connection's lists.
+  The reply has its id, title, brand, status, quantity, unit price, `per` and flags, or else no price
+  and one candidate for each amount found. Reading the request, keeping the lists that were sent and
+  writing a total's digits are only tested.
+- **Reviews.** No request is run until its connection has given a valid token. The code that saves a
+  review is given the title, category and quantity that were sent, and the review is confirmed only
+  once that code has finished with no error. That it's then really saved is only tested.
 
 Only tested:
 - Which numbers are quantities, the brands and the rest of a tidy title, on examples and on generated

@@ -74,3 +74,103 @@ These follow the rules as they're written, but each can show a shopper a wrong p
 - **Are README.md's "Titles that can still be misread" acceptable?** I tried every row, and each is
   misread as it says. `PRİMA 4 NUMARA 11 KG`, under Bebek, breaks rule 4 of NOTES.md, and
   `BRANDA 2 M X 3` breaks rule 8.
+
+## 2027-01-08, second review, at 08467a1
+The code is as it was for the review above, so its bugs and questions still stand, and aren't repeated
+here. I sent the built server over 500 more titles, with brands, terms, more units and the job's own
+categories. These found nothing wrong:
+- Prices in odd JSON forms, a repeated field, deep nesting, a request sent in two parts, and the
+  extremes of a review's total.
+- Four callers reviewing one title at once. Their 2,000 `previous` reviews made one unbroken chain.
+- The data folder reached through a link, opened by a second server, or replaced while in use, and its
+  files cut, changed or removed after a clean stop. The server kept every review, or refused to start
+  or to save. If the journal is cut short by hand after a kill, the server starts with the reviews
+  before the cut, and logs only a torn last line.
+- Lists of 90,000 brands, 60,000 categories and 48,000 terms, each read in under a second. The slowest
+  title took 4 seconds, against 32,768 terms that I built to overlap, which no real job would send.
+
+### Bugs, worst first
+The units are g (GR), kg (KİLO), ml, L (LT, LİTRE), adet and rulo, with no brands, terms or categories
+unless they're named. Each wrong price has the status `priced` and no flag, and isn't among README.md's
+known misreadings.
+
+1. **One free bottle is counted once for every pack.** `KOLA 12'Lİ 330 ML + 1 LT HEDİYE`, under Gazlı
+   İçecek, at 360 lira.
+   - Right: a review, as `KOLA 12X330 ML + 1 LT HEDİYE` and `KOLA 330 ML 12'Lİ + 1 LT HEDİYE` get. Twelve
+     cans and a free liter are 4960 ml, at 72.58.
+   - Got: 15960 ml at 22.56.
+   - Also: `SU 12'Lİ 500 ML + 500 ML HEDİYE`, under Su, is held, but its candidates are 12000 ml and
+     1000 ml. The 6500 ml that `SU 12X500 ML + 500 ML HEDİYE` gets isn't offered.
+2. **A count of one is overruled by another count.** `KOLA 330 ML 1 ADET (KOLİ İÇİ 24 ADET)`, under
+   Gazlı İçecek, at 20 lira.
+   - Right: a review, which NOTES.md requires for two counts with no X between them, and which the same
+     title gets with `2 ADET`. This is one can, at 60.61.
+   - Got: 24 packs and 7920 ml, at 2.53.
+   - Also: `KAĞIT HAVLU 1 RULO = 6 RULO`, under Kağıt Havlu, is 6 rolls, while `2 RULO = 6 RULO` is held.
+     `BEBEK BEZİ 1 ADET (40'LI PAKETTEN)`, under Bebek Bezi, is 40 diapers.
+3. **The count of a gift multiplies the product, if the gift comes first or has two words.**
+   `SÜT 200 ML 4 ADET RENKLİ PİPET HEDİYE`, under Süt, at 20 lira.
+   - Right: a review, which NOTES.md requires where the count is of a gift, and which the title gets
+     without RENKLİ. This is one carton, at 100.00.
+   - Got: 800 ml at 25.00.
+   - Also: `4 ADET PİPET HEDİYELİ SÜT 200 ML` gets the same, and
+     `KOLA 330 ML 4 ADET CAM BARDAK HEDİYELİ`, under Gazlı İçecek, is four cans.
+4. **BEZİ in a title overrules the job's own category, and its limits.** With the category
+   `{"name":"Deterjan","unit":"g"}`, send `TEMİZLİK BEZİ HEDİYELİ DETERJAN 2X4 KG` under it, at 800 lira.
+   - Right: 8000 g at 100.00, or a review, as it gets with the free cloth named last. NOTES.md knows a
+     diaper by its name in any category, but this is detergent, and the job said that it's sold by weight.
+   - Got: 2 pieces at 400.00, without `unexpected_unit`. Once it's reviewed as 8000 g, that right answer
+     is flagged `unexpected_unit`.
+   - Also: with `{"name":"Bakım","unit":"ml","max_unit_price":500}`, `BEBEK BEZİ PİŞİK KREMİ 2X100 ML` at
+     200 lira is 2 pieces with no flag. `PİŞİK KREMİ 2X100 ML` is 1000.00 a liter, and flagged.
+5. **The "per 100 g" of a fat or protein content is taken for the amount.** `YOĞURT 100 G'DA %3 YAĞ`,
+   under Yoğurt, at 60 lira.
+   - Right: no quantity, or a review, as `YOĞURT 100 G'DA 3 G YAĞ` gets. The title says "3% fat in 100 g",
+     and gives no size. Rule 4 of NOTES.md keeps a fat content out of the amount.
+   - Got: 100 g at 600.00.
+   - Also: `YOĞURT 100 G'DA 10 G PROTEİN` gets the same, and `SÜT 6'LI (100 ML'DE 6 G PROTEİN)`, under
+     Süt, is 600 ml.
+6. **A count in words is dropped if it has an apostrophe.** `KOLA 330 ML ALTI'LI`, under Gazlı İçecek,
+   at 120 lira.
+   - Right: 1980 ml at 60.61, as `ALTILI` gets, or a review. README.md says that a count in words reads
+     as its digits do, and those are written `6'LI`.
+   - Got: one can, at 363.64.
+   - Also: so are `ALTI LI` and `ON İKİ'Lİ`. `KOLA 330 ML YİRMİ-DÖRTLÜ` is 4 cans, and not 24.
+7. **A number in an offer or a minimum order multiplies the size.** `KOLA 330 ML 3 ADET AL 2 ÖDE`, under
+   Gazlı İçecek, at 30 lira.
+   - Right: one can at 90.91, as `KOLA 330 ML 3 AL 2 ÖDE` gets, or a review. NOTES.md says that such an
+     offer is ignored.
+   - Got: 990 ml at 30.30.
+   - Also: `KOLA 330 ML (EN AZ 6 ADET)` and `KOLA 330 ML 6 ADET VE ÜZERİ` are six cans, while
+     `KOLA 330 ML 6 ADET ÜZERİ` is one.
+8. **A gift of strained yogurt is taken for the drained weight.** `YOĞURT 1 KG SÜZME 500 G HEDİYE`, under
+   Yoğurt, at 150 lira.
+   - Right: a review, as it gets with a plus before SÜZME. The 500 g is marked as free, so this is 1 kg
+     or 1.5 kg.
+   - Got: 500 g at 300.00.
+9. **A half is misread in two spellings.** `UN 1-1/2 KG`, under Un, at 60 lira.
+   - Right: 1500 g at 40.00, or a review, as `UN 1 1/2 KG` and `KOLA 1-1/2 LT` get.
+   - Got: 2000 g at 30.00.
+   - Also: `PEYNİR YARIM (KG)`, under Peynir, is 1000 g, while `PEYNİR 1/2 (KG)` is held.
+10. **A brand with digits rewrites a number that isn't the brand.** With the brands 555 and 3M, send
+    `PEYNİR %55,5 YAĞLI 500 G`.
+    - Right: `Peynir %55,5 Yağlı 500 g`, with no brand. A brand's punctuation doesn't count, but this
+      comma is the decimal point of a fat content.
+    - Got: `Peynir %555 Yağlı 500 g`, with the brand 555. The unit price is right.
+    - Also: `STREÇ FİLM 30 CM X 3 M` is `Streç Film 30 CM x 3M`, with the brand 3M.
+
+### For the owner to decide
+These follow the rules as they're written, but each can show a shopper a wrong price with no flag.
+- **Should a count that doesn't count the goods be held?** `UN YEDİLİ TAHIL 1 KG`, a seven-grain flour,
+  is 7 kg under Un, and `DİŞ FIRÇASI ÜÇLÜ KORUMA` is 3 brushes. A term would settle each wording.
+- **Should DÜZİNE by itself be a dozen?** `SU 500 ML DÜZİNE` is one bottle, even if the job lists düzine
+  as 12 pieces. So is `TON BALIĞI 160 G İKİZ PAKET` one can.
+- **Should a case or a packet be priced as a piece?** README.md says to list counting words. With koli
+  and paket listed, `YUMURTA 1 KOLİ` is one egg, and `BEBEK BEZİ 4 NUMARA 2 PAKET` is two diapers.
+- **Should two sides with no CM be held before a unit?** `ÇÖP TORBASI 80X110 KG`, which is bags sold by
+  the kilogram, is 80 pieces. `PEÇETE 33X33 ADET` is 1,089.
+- **May a term with `#` take a title's only size?** With the term `# g Protein`,
+  `WHEY 900 G PROTEİN TOZU 2'Lİ` is 2 pieces. With `Aptamil #`, so is `APTAMİL 800 GRM 2'Lİ`, which is
+  held without the term.
+- **Should a number after a letter and a comma be held?** `SU O,5 LT`, with the letter O typed for a
+  zero, is 5 liters.

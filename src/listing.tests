@@ -1563,3 +1563,20 @@ test "a title's own count is multiplied if it has no TOPLAM, or has been reviewe
   expect case_of(6, "SÜT 6'LI TOPLAM 1200 ML", "Süt", 90, reviewed).outcome()
     == "7200 ml in 36 at 12.50"
 }
+
+test "a case count that repeats a count in the title is held" {
+  expect case_of(12, "KOLA 12X330 ML", "Gazlı İçecek", 240).outcome() == "confirm"
+  expect case_of(2, "KOLA 12X330 ML", "Gazlı İçecek", 480).outcome() == "7920 ml in 24 at 60.61"
+  expect case_of(each(4, 6, 24), "SÜT 4X6X200 ML TOPLAM 4800 ML", "Süt").outcome() == "confirm"
+  expect case_of(30, "YUMURTA 30'LU", "Yumurta").outcome() == "confirm"
+  expect case_of(each(3, 56, 168), "ISLAK HAVLU 3X56 ADET", "Bebek").outcome() == "confirm"
+}
+
+test "a review doesn't lift the hold on a case count" {
+  reviewed = Quantity { pack_count: 6, total: 1200, unit: :ml }
+  expect case_of(6, "SÜT 6'LI TOPLAM 1200 ML", "Süt", 90, reviewed).outcome() == "confirm"
+  expect case_of(1, "SÜT 6'LI TOPLAM 1200 ML", "Süt", 90, reviewed).outcome()
+    == "1200 ml in 6 at 75.00"
+  expect case_of(4, "SÜT 6'LI TOPLAM 1200 ML", "Süt", 360, reviewed).outcome()
+    == "4800 ml in 24 at 75.00"
+}

@@ -271,6 +271,65 @@ test "a case count that isn't a whole number from 1 to 1000 is refused, and the 
   })
 }
 
+fn confirmed(line: Str, value: Str = "true") -> Text {
+  line.trim_suffix("}") + ",\"case_confirmed\":{value}}"
+}
+
+fn is_held_for_case(reply: Str) -> Bool {
+  is_held(reply) and reply.contains(`"reason":"case_count"`)
+}
+
+test "a case count that repeats the title's count is held, unless that very item confirms it" {
+  cola = by_case(item("KOLA 12X330 ML", "2880", "Gazlı İçecek"), "12")
+  with_server(() => {
+    begin_job("job")
+    held = send("job", cola)
+    expect is_held_for_case(held)
+    expect held.contains(`"candidates":[{"pack_count":12,"total":3960,"unit":"ml"}]`)
+
+    priced = send("job", confirmed(cola))
+    expect priced.contains(`{"pack_count":144,"total":47520,"unit":"ml"},"unit_price":60.61`)
+    expect not priced.contains("reason")
+    for line in [cola, confirmed(cola, "false"), confirmed(cola, "null")] {
+      expect send("job", line) == held
+    }
+
+    for bad in [`"yes"`, `"true"`, "1", "0", "[]"] {
+      expect send("job", confirmed(cola, bad))
+        .starts_with(`{"type":"error","id":"7","code":"bad_request"`)
+    }
+  })
+}
+
+test "a title that's held for itself has no reason, and confirming its case doesn't settle it" {
+  cola = item("KOLA 4'LÜ 1 LT", "450", "Gazlı İçecek")
+  case = by_case(cola, each("3", "4"))
+  with_server(() => {
+    begin_job("job")
+    held = send("job", cola)
+    expect is_held(held) and not held.contains("reason")
+    for line in [case, confirmed(case), confirmed(cola)] { expect send("job", line) == held }
+  })
+}
+
+test "a reviewed total is multiplied by its count only for the job that confirms the case" {
+  milk = by_case(item("SÜT 6'LI TOPLAM 1200 ML", "540", "Süt"), "6")
+  jobs: List<(Text, Text)> = [
+    (milk, `"reason":"case_count"`),
+    (confirmed(milk), `{"pack_count":36,"total":7200,"unit":"ml"},"unit_price":75.00,`),
+  ]
+  with_server(() => {
+    sign_in("a")
+    answer = `{"op":"review","title":"SÜT 6'LI TOPLAM 1200 ML","category":"Süt",`
+      + `"pack_count":6,"total":1200,"unit":"ml"}`
+    expect send("a", answer) == ok
+    _ = simulate(only: [], () => tasks.map(jobs, ((line, part)) => {
+      begin_job(line)
+      expect send(line, line).contains(part)
+    }))
+  })
+}
+
 test "a title with no amount gets a listing with no price" {
   with_server(() => {
     begin_job("job")

@@ -5,7 +5,7 @@ import ./brands { Brands, Match }
 import ./categories { Category }
 import ./mentions { Mention }
 import ./price { Price, is_unit_price }
-import ./quantity { CaseCount, Quantity, fits_case, is_case_of }
+import ./quantity { CaseCount, Quantity, fits_case, is_case_of, is_counted_by }
 import ./readings { Readings }
 import ./stated
 import ./term_numbers
@@ -146,6 +146,11 @@ pub fn of(item: Item, brands: Brands, units: Units, terms: Terms = Terms.empty()
       and stated.has_total(said)
       and priced_by(result) is some(quantity) {
     item.case_count == 1 or item.case_count != quantity.pack_count
+  }
+
+  // Reviewed or not, no title's packs or pieces are multiplied by their own number.
+  claim if item.case_count > 1 and priced_by(result) is some(own) {
+    not is_counted_by(own, item.case_count)
   }
 
   // Whatever the category, a count and a size with TOPLAM are priced only by a total that it

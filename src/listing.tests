@@ -1580,3 +1580,40 @@ test "a review doesn't lift the hold on a case count" {
   expect case_of(4, "SÜT 6'LI TOPLAM 1200 ML", "Süt", 360, reviewed).outcome()
     == "4800 ml in 24 at 75.00"
 }
+
+// Titles, each with its category, the counts that it writes, and its pack count or pieces.
+fn counted_titles(a: Count, b: Count) -> List<(Text, Text, List<Int>, List<Int>)> {
+  x = any_times()
+  [
+    ("{a}{x}250 ML", "Gıda", [a], []),
+    ("250 ML{x}{a}", "Gıda", [a], []),
+    ("{a}{x}{b}{x}250 ML", "Gıda", [a, b], [a * b]),
+    ("{a}{x}{b}'Lİ 100 ML", "Süt", [a, b], [a * b]),
+    ("{a}{x}{b}'Lİ TOPLAM {a * b * 100} ML", "Süt", [a, b], [a * b]),
+    ("({a}+1){x}250 ML", "Gıda", [a, a + 1], []),
+    ("{a}{x}250 ML + {b}{x}250 ML HEDİYE", "Gıda", [a, b], [a + b]),
+    ("{a}{x}160 G SÜZME 104 G", "Konserve", [a], []),
+    ("{any_plain_count(a)}", "Gıda", [a], []),
+    ("ON İKİLİ{x}{a} ADET", "Gıda", [12, a], [12 * a]),
+    ("{a}{x}{b} ADET", "Gıda", [a, b], [a * b]),
+    ("{a}'Lİ + {b} RULO HEDİYE", "Gıda", [a, b], [a + b]),
+    ("{a}{x}{b}{x}250 ML", "Yumurta", [a, b], [a * b]),
+    ("%{a} YAĞLI {b} KATLI {a}{x}{b} CM 7UP {a} G", "Gıda", [], []),
+    ("{a} KG + {b} G HEDİYE", "Gıda", [], []),
+  ]
+}
+
+test "a case count is held just when it's a count of the title or of its review" (
+  a: Count,
+  b: Count,
+) {
+  review = Quantity { pack_count: 5, total: 35, unit: :piece }
+  for (title, category, written, worked_out) in counted_titles(a, b) {
+    for n in [a, b, a + 1, a + b, a * b, 5, 7, 12, 35, 250].filter(it => it > 1) {
+      plain = case_of(n, "ÜRÜN {title}", category).outcome()
+      reviewed = case_of(n, "ÜRÜN {title}", category, 90, review).outcome()
+      expect (title, n, plain.contains(" at "), reviewed.contains(" at "))
+        == (title, n, not (written + worked_out).has(n), not (written + [5, 35]).has(n))
+    }
+  }
+}

@@ -100,6 +100,11 @@ pub spec fn is_case_of(all: Quantity, one: Quantity, count: Int) -> Bool {
     and all.pack_count == packs_in_case(one, count)
 }
 
+// Whether this is a quantity's pack count, or its number of pieces.
+pub spec fn is_counted_by(one: Quantity, count: Int) -> Bool {
+  one.pack_count == count or (one.unit is :piece and one.total.units == count * 1_000_000)
+}
+
 // Whether neither the case's total nor its pack count is over a billion.
 pub spec fn fits_case(one: Quantity, count: Int) -> Bool {
   one.total.units * count <= 1_000_000_000_000_000 and packs_in_case(one, count) <= 1_000_000_000

@@ -1,14 +1,7 @@
 # Notes
 
 ## Open questions
-- **May a case count multiply a stated total by its own count?** The ticket multiplies every total,
-  but rule 10 forbids it for SÜT 6'LI TOPLAM 1200 ML with a case count of 6, where the column may
-  only repeat the title's 6. Rule 10 wins, so that item needs a review. A reviewed quantity is then
-  multiplied like any other, to 7200 ml here. So if the column was a repeat, the job should leave it
-  out, and not confirm the title.
-- **Should the same count be held without TOPLAM too?** It isn't, since the ticket says to multiply.
-  So SÜT 6X200 ML with a case count of 6 is 7200 ml, with no flag. That's wrong if a supplier fills
-  the column with the title's own count.
+None.
 
 ## Rules that must always hold
 1. A title with two plausible quantities gets no unit price until someone reviews it.
@@ -20,12 +13,14 @@
 7. Every title gets one answer, in order, from my own job's lists, even if another title is bad.
 8. A length is never taken for the number of pieces that I'm buying.
 9. Putting a product's measurements or its lettered size before its count doesn't change the count.
-10. An amount that's stated as the total of a count is never multiplied by that count.
+10. An amount that's stated as the total of a count is never multiplied by that count, unless I
+    confirm the case.
 11. A number within one of my terms is never taken for any part of the amount that I'm buying.
 12. A title in which none of my terms matches gets the same reply as with no terms.
 13. A term never adds, drops or changes a digit in the tidy title.
 14. An item with a case count of 1 gets the same reply as with none.
 15. A case count never changes the tidy title, the brand, or the reply to any other item.
+16. A case count that equals the title's count multiplies nothing until I confirm it.
 
 ## Other rules
 - A count beside a size (4'LÜ 1 L) keeps both readings, unless the category's sizes rule one out.
@@ -124,11 +119,13 @@
 - A case count multiplies the title's quantity, or the reviewer's, once that's been settled. It never
   chooses between readings. A null is no case count. Like a `pack_count`, it's written with no
   point, so 24.0 gets `bad_request`.
-- An unreviewed title with TOPLAM beside a quantity needs a review if a case count above 1 equals its
-  pack count (6X200 ML TOPLAM 1200 ML with 6, TOPLAM 3X56 ADET with 3), or if the case would come to
-  one of the title's counts times what may be its total.
+- A title's counts, which a case count may repeat, are its numbers that aren't a weight, a volume, a
+  detail, the brand's or a term's. A sum has each part and the whole, so (5+1)X200 ML has 5 and 6. In
+  a reviewed title, they include a number that nothing explains (the 6 of SODA 6 200 ML).
+- A case count is held too, even after a review, if the case would come to one of the title's counts
+  times what may be its total. A case over a billion is held with no `reason`, confirmed or not.
 - An item that's held for its case count, or for a case over a billion, has the title's own readings
   as its candidates, since a review is of the title.
 - A review is of one title in one category, at any price, with any terms and any case count. The
-  latest wins, and can still be flagged.
+  latest wins, and can still be flagged, or held for its case count.
 - Any token may review. The server keeps no queue, so the job shows held titles to someone.

@@ -14,7 +14,7 @@ import ./tidy
 import ./tokens { Span, Tokens }
 import ./turkish
 import ./units { Units }
-import ./verdict { Verdict, is_plausible_result, is_plausible_size }
+import ./verdict { Case, Verdict, is_plausible_result, is_plausible_size }
 
 // Part of a title, and what it was taken for.
 pub data Number { text: Text, role: Text }
@@ -27,6 +27,7 @@ pub data Item {
   category_name: Str = "",
   price: Price,
   case_count: CaseCount = 1,
+  is_case_confirmed: Bool = false,
   reviewed: Quantity? = none,
 }
 
@@ -92,9 +93,17 @@ pub fn of(item: Item, brands: Brands, units: Units, terms: Terms = Terms.empty()
       and (item.case_count > 1 or priced.quantity == priced.own)
   }
 
-  // A review sets the title's quantity.
+  // A review sets the title's quantity, though its case may still have to be confirmed.
   claim if item.reviewed is some(answer) {
-    priced_by(result) == if fits_case(answer, item.case_count) { some(answer) } else { none }
+    if fits_case(answer, item.case_count) {
+      priced_by(result) == answer or result.verdict is :needs_confirmation(_)
+    } else {
+      result.verdict is :needs_review(_)
+    }
+  }
+
+  claim if result.verdict is :needs_confirmation(_) {
+    item.case_count > 1 and not item.is_case_confirmed
   }
 
   // Without one, it's a reading of a title that has no doubtful number and no plausible rival.
@@ -123,34 +132,37 @@ pub fn of(item: Item, brands: Brands, units: Units, terms: Terms = Terms.empty()
     several_are_a_reading(said, size, count, item.category, readings.of(said))
   }
 
-  // Nor by a count times what the title may be calling its total.
+  // Nor by a count times what the title may be calling its total, unless that's a confirmed case.
   claim every multiple: Quantity {
     if item.reviewed is none
         and stated.multiplies_total(multiple, said)
         and result.verdict is :priced(priced) {
-      not priced.own.has_same_amount(multiple) and not priced.quantity.has_same_amount(multiple)
+      not priced.own.has_same_amount(multiple)
+        and (item.is_case_confirmed or not priced.quantity.has_same_amount(multiple))
     }
   } by {
-    total_is_not_multiplied(said, multiple, item, readings.of(said), result.verdict)
+    total_is_not_multiplied(
+      said,
+      multiple,
+      item,
+      case_for(item, words, said),
+      readings.of(said),
+      result.verdict,
+    )
   }
 
   // Nor does a total get multiplied by its count when that comes in the supplier's column.
   claim if item.reviewed is none
+      and not item.is_case_confirmed
       and stated.states_total(said)
       and stated.counts(said)[0].total.units == item.case_count * 1_000_000
       and result.verdict is :priced(priced) {
     priced.quantity.has_same_amount(stated.sizes(said)[0])
   }
 
-  claim if item.reviewed is none
-      and stated.has_total(said)
-      and priced_by(result) is some(quantity) {
-    item.case_count == 1 or item.case_count != quantity.pack_count
-  }
-
-  // Reviewed or not, no title's packs or pieces are multiplied by their own number.
-  claim if item.case_count > 1 and priced_by(result) is some(own) {
-    not is_counted_by(own, item.case_count)
+  // Reviewed or not, no title is multiplied by one of its own counts until that's confirmed.
+  claim if item.case_count > 1 and not item.is_case_confirmed and priced_by(result) is some(own) {
+    not is_counted_by(own, item.case_count) and not mentions.has_count(words, said, item.case_count)
   }
 
   // Whatever the category, a count and a size with TOPLAM are priced only by a total that it
@@ -208,9 +220,15 @@ pub fn of(item: Item, brands: Brands, units: Units, terms: Terms = Terms.empty()
       item.category,
       item.reviewed,
       item.price,
-      item.case_count,
+      case_for(item, title, found),
     ),
   }
+}
+
+fn case_for(item: Item, title: Tokens, found: [Mention]) -> Case {
+  count = item.case_count
+  is_in_title = count > 1 and mentions.has_count(title, found, count)
+  Case { count, is_confirmed: item.is_case_confirmed, is_in_title }
 }
 
 // A term's entry stands for all the mentions within it.

@@ -31,6 +31,7 @@ fn verdict_text(decided: Verdict) -> Text {
       "{quantity_text(priced.quantity)} at {priced.unit_price}{flags}"
     }
     :needs_review(_) => "review"
+    :needs_confirmation(_) => "confirm"
     :no_quantity => "no quantity"
   }
 }
@@ -1324,7 +1325,7 @@ test "a brand that begins partway through a match is passed over" {
 fn Listing.roles(self) -> Text { @numbers.map(it => "{it.text}={it.role}").join("; ") }
 
 fn Listing.candidates(self) -> Text {
-  :needs_review(found) = @verdict else return "not held"
+  :needs_review(found) | :needs_confirmation(found) = @verdict else return "not held"
   found.map(quantity_text).join(" or ")
 }
 
@@ -1477,12 +1478,14 @@ fn case_of(
   category: Str = "Gıda",
   price: Price = 90,
   reviewed: Quantity? = none,
+  is_case_confirmed: Bool = false,
 ) -> Listing {
   item = Item {
     title,
     category: Categories.empty().for_item(category, title),
     price,
     case_count,
+    is_case_confirmed,
     reviewed,
   }
 
@@ -1553,14 +1556,15 @@ test "a case count that may repeat a total's count is held, and any other multip
 
 test "nor may a case come to a count times a total that wasn't the chosen reading" {
   title = "SÜT 6'LI 200 ML TOPLAM 36 LT"
-  expect case_of(180, title, "Süt").outcome() == "review"
+  expect case_of(180, title, "Süt").outcome() == "confirm"
   expect case_of(2, title, "Süt").outcome() == "2400 ml in 12 at 37.50"
 }
 
-test "a title's own count is multiplied if it has no TOPLAM, or has been reviewed" {
-  expect case_of(6, "SÜT 6X200 ML", "Süt").outcome() == "7200 ml in 36 at 12.50"
-  reviewed = Quantity { pack_count: 6, total: 1200, unit: :ml }
-  expect case_of(6, "SÜT 6'LI TOPLAM 1200 ML", "Süt", 90, reviewed).outcome()
+test "a title's own count is multiplied once the case is confirmed" {
+  expect case_of(6, "SÜT 6X200 ML", "Süt", is_case_confirmed: true).outcome()
+    == "7200 ml in 36 at 12.50"
+  reviewed: Quantity? = each(none, Quantity { pack_count: 6, total: 1200, unit: :ml })
+  expect case_of(6, "SÜT 6'LI TOPLAM 1200 ML", "Süt", 90, reviewed, true).outcome()
     == "7200 ml in 36 at 12.50"
 }
 
@@ -1572,6 +1576,13 @@ test "a case count that repeats a count in the title is held" {
   expect case_of(each(3, 56, 168), "ISLAK HAVLU 3X56 ADET", "Bebek").outcome() == "confirm"
 }
 
+test "in a reviewed title, a number in doubt may be the count, but a brand's isn't" {
+  reviewed = Quantity { total: 1200, unit: :ml }
+  title = each("SODA 6 200 ML", "SODA 6 ŞİŞE 200 ML", "SODA 6'LI X 200 MLT", "SODA 6/200 ML")
+  expect case_of(6, title, reviewed: reviewed).outcome() == "confirm"
+  expect case_of(7, "7UP 1 LT %7 BEDAVA", reviewed: reviewed).outcome() == "8400 ml in 7 at 10.71"
+}
+
 test "a review doesn't lift the hold on a case count" {
   reviewed = Quantity { pack_count: 6, total: 1200, unit: :ml }
   expect case_of(6, "SÜT 6'LI TOPLAM 1200 ML", "Süt", 90, reviewed).outcome() == "confirm"
@@ -1579,6 +1590,10 @@ test "a review doesn't lift the hold on a case count" {
     == "1200 ml in 6 at 75.00"
   expect case_of(4, "SÜT 6'LI TOPLAM 1200 ML", "Süt", 360, reviewed).outcome()
     == "4800 ml in 24 at 75.00"
+
+  // This 12 is neither written nor the reviewer's, but it's the count of the total.
+  twins = Quantity { pack_count: 2, total: 1200, unit: :ml }
+  expect case_of(12, "SÜT 2X6'LI TOPLAM 1200 ML", "Süt", 90, twins).outcome() == "confirm"
 }
 
 // Titles, each with its category, the counts that it writes, and its pack count or pieces.
@@ -1589,12 +1604,12 @@ fn counted_titles(a: Count, b: Count) -> List<(Text, Text, List<Int>, List<Int>)
     ("250 ML{x}{a}", "Gıda", [a], []),
     ("{a}{x}{b}{x}250 ML", "Gıda", [a, b], [a * b]),
     ("{a}{x}{b}'Lİ 100 ML", "Süt", [a, b], [a * b]),
-    ("{a}{x}{b}'Lİ TOPLAM {a * b * 100} ML", "Süt", [a, b], [a * b]),
+    ("{a}{x}{b}'Lİ TOPLAM {a * b * 2} LT", "Süt", [a, b], [a * b]),
     ("({a}+1){x}250 ML", "Gıda", [a, a + 1], []),
     ("{a}{x}250 ML + {b}{x}250 ML HEDİYE", "Gıda", [a, b], [a + b]),
     ("{a}{x}160 G SÜZME 104 G", "Konserve", [a], []),
-    ("{any_plain_count(a)}", "Gıda", [a], []),
-    ("ON İKİLİ{x}{a} ADET", "Gıda", [12, a], [12 * a]),
+    ("{a}{sim.one_of(["'Lİ", " ADET", " RULO"])}", "Gıda", [a], []),
+    ("ON İKİLİ {x}{a} ADET", "Gıda", [12, a], [12 * a]),
     ("{a}{x}{b} ADET", "Gıda", [a, b], [a * b]),
     ("{a}'Lİ + {b} RULO HEDİYE", "Gıda", [a, b], [a + b]),
     ("{a}{x}{b}{x}250 ML", "Yumurta", [a, b], [a * b]),

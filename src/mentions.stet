@@ -273,6 +273,13 @@ pub fn hidden_amount_end(title: Tokens, at: Int) -> Int? {
   if title.has_kind(end, :times) { phrases.read(title, end)?.end else (end + 1) } else { end }
 }
 
+// Whether a title has this count. A number that's in doubt may be one, and a review doesn't say.
+pub fn has_count(title: Tokens, found: [Mention], count: Int) -> Bool {
+  found.any(it => {
+    it.meaning is not :detail(_) | :percent_bonus(_) and phrases.has_count(title, it.span, count)
+  })
+}
+
 // The name that a reply gives this meaning.
 pub fn Meaning.role(self) -> Text {
   match self {

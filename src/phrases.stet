@@ -2,7 +2,7 @@
 import ./lengths
 import ./number_words
 import ./quantity { Amount, Millionths, Quantity }
-import ./tokens { Tokens }
+import ./tokens { Span, Tokens }
 import ./units { Unit }
 
 // With `no_unit`, nothing in the phrase says that it's a quantity. An `unreadable` phrase is
@@ -136,6 +136,25 @@ pub fn is_bare_fraction(title: Tokens, at: Int) -> Bool {
 // 6'LI, or ALTILI.
 pub fn is_pack_of(title: Tokens, at: Int) -> Bool {
   title.has_kind(at + 1, :count_ending) or number_words.read_pack_of(title, at) is not none
+}
+
+// Whether a number in a span that's no weight or volume is this count, as it's written or as it
+// adds up. So "2X(5+1)X200 ML" has 2, 5, 1 and 6.
+pub fn has_count(title: Tokens, span: Span, count: Int) -> Bool {
+  var at = span.start
+  while at < span.end {
+    term = read_term(title, at) else {
+      at += 1
+      continue
+    }
+
+    numbers = term.numerals.map(it => parse_numeral(it, one_piece)) + [amount_of(term)]
+    is_count = numbers.any(it => it is some(number) and quantity.whole_number(number) == count)
+    if is_count and not is_measured(term) { return true }
+    at = term.end
+  }
+
+  false
 }
 
 // One term gives the size of a pack, and the others count packs.

@@ -47,6 +47,7 @@ pub data ItemRequest {
   category: Name,
   price: Price,
   case_count: CaseCount? = none,
+  case_confirmed: Bool? = none,
 }
 
 pub data ReviewRequest {
@@ -83,9 +84,13 @@ pub data Problem { id: Text?, code: ErrorCode, message: Text }
 
 pub type Status = priced | flagged | needs_review | no_quantity
 
+// Why an item is held, if it's for something that a review of its title won't settle.
+pub type Reason = | case_count
+
 pub data ListingReply {
   id: Text?,
   status: Status,
+  reason: Reason? = none,
   title: Text,
   brand: Text?,
   quantity: QuantityReply? = none,
@@ -102,9 +107,10 @@ pub spec fn reports(reply: ListingReply, made: Listing) -> Bool {
   reply.title == made.title
     and reply.brand == made.brand
     and reply.numbers == made.numbers
+    and (reply.reason == :case_count) == (made.verdict is :needs_confirmation(_))
     and match made.verdict {
       :priced(priced) => reports_price(reply, priced) and reply.candidates is none
-      :needs_review(found) =>
+      :needs_review(found) | :needs_confirmation(found) =>
         reply.status is :needs_review and is_unpriced(reply) and offers(reply, found)
       :no_quantity =>
         reply.status is :no_quantity and is_unpriced(reply) and reply.candidates is none
@@ -153,6 +159,12 @@ pub fn listing_reply(id: Text?, made: Listing, reviewer: Text?) -> ListingReply 
     }
     :needs_review(candidates) => {
       ListingReply { ..base, status: :needs_review, candidates: candidates.map(quantity_reply) }
+    }
+    :needs_confirmation(candidates) => ListingReply {
+      ..base,
+      status: :needs_review,
+      reason: :case_count,
+      candidates: candidates.map(quantity_reply),
     }
     :no_quantity => base
   }

@@ -6,13 +6,11 @@ import ./stated
 // Two `candidates` may have the same amount in different packs, since only one of those may be
 // plausible. A title `is_unclear` if the right answer may not be among them, or if nothing but a
 // person could choose it. Nor may anything else choose one of the `multiplied_totals`, each of
-// which is the title's count times what may be its total. It `has_total` if TOPLAM may label any of
-// its quantities.
+// which is the title's count times what may be its total.
 pub data Readings {
   candidates: List<Quantity> = [],
   is_unclear: Bool = false,
   multiplied_totals: List<Quantity> = [],
-  has_total: Bool = false,
 }
 
 // A none is a quantity that was out of range.
@@ -104,8 +102,7 @@ pub fn of(found: [Mention]) -> Readings {
   }
 
   claim if stated.states_total(found) { result.multiplied_totals.is_empty() }
-  claim result.has_total == stated.has_total(found)
-  claim result.has_total or result.multiplied_totals.is_empty()
+  claim stated.has_total(found) or result.multiplied_totals.is_empty()
 
   parts = parts_of(found)
   is_pair = is_plain_pair(parts, found)
@@ -122,8 +119,7 @@ pub fn of(found: [Mention]) -> Readings {
   }
 
   if readings.is_unclear { readings.add_possible_bonuses(found) }
-  has_total = found.any(it => it.meaning.is_quantity() and it.total_label is :nearby | :just_before)
-  Readings { ..readings, multiplied_totals: multiplied_totals(parts), has_total }
+  Readings { ..readings, multiplied_totals: multiplied_totals(parts) }
 }
 
 // One count and one size, with no multipack, bonus or drained weight.
@@ -145,7 +141,7 @@ fn of_stated_total(parts: Parts) -> Readings {
   total = Quantity { ..parts.sizes[0], pack_count: number_of(parts.counts[0]) }
   rivals = parts.bare_units.filter(it => it.unit is not :piece and not it.has_same_amount(total))
   is_unclear = parts.is_unclear or not rivals.is_empty()
-  Readings { candidates: [total] + rivals, is_unclear, has_total: true }
+  Readings { candidates: [total] + rivals, is_unclear }
 }
 
 // A count multiplies a size, and a multipack's own count may multiply its drained weight.

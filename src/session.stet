@@ -73,6 +73,7 @@ fn Session.answer(self, request: ItemRequest) -> Reply {
         category_name: request.category,
         price: request.price,
         case_count: request.case_count else 1,
+        is_case_confirmed: request.case_confirmed == true,
         reviewed: saved?.quantity,
       }
 
@@ -87,7 +88,7 @@ fn Session.answer(self, request: ItemRequest) -> Reply {
     result is :error(problem) and problem.code is :missing_list and problem.id == request.id
   }
 
-  ItemRequest { id, title, category, price, case_count } = request
+  ItemRequest { id, title, category, price, case_count, case_confirmed } = request
   known_brands = @brands else return protocol.error(:missing_list, "send the brands first", id)
   known_units = @units else return protocol.error(:missing_list, "send the units first", id)
   review = reviews.find(category, title)
@@ -97,6 +98,7 @@ fn Session.answer(self, request: ItemRequest) -> Reply {
     category_name: category,
     price,
     case_count: case_count else 1,
+    is_case_confirmed: case_confirmed == true,
     reviewed: review?.quantity,
   }
 

@@ -1,7 +1,7 @@
 // Decides whether a title gets a unit price, and what's suspicious about it.
 import ./categories { Category }
 import ./price { Lira, Price, is_unit_price, per_unit }
-import ./quantity { CaseCount, Quantity, fits_case, is_case_of }
+import ./quantity { CaseCount, Quantity, fits_case, is_case_of, is_counted_by }
 import ./readings { Readings, has_amount }
 
 pub type Flag =
@@ -16,7 +16,14 @@ pub type Flag =
 // those.
 pub data Priced { own: Quantity, quantity: Quantity, unit_price: Lira, flags: List<Flag> }
 
-pub type Verdict = priced(Priced) | needs_review(candidates: List<Quantity>) | no_quantity
+pub type Verdict =
+  | priced(Priced)
+  | needs_review(candidates: List<Quantity>)
+  | needs_confirmation(candidates: List<Quantity>)  // The case count may repeat the title's count.
+  | no_quantity
+
+// An item's case count. It `is_in_title` if the title has the same count.
+pub data Case { count: CaseCount = 1, is_confirmed: Bool = false, is_in_title: Bool = false }
 
 // 100 kilograms or liters. This only flags a total, and doesn't choose between readings, or
 // "25 KG 5 ADET" would be priced as five bags of 5 kg.
@@ -53,12 +60,23 @@ spec fn is_clearly_one(readings: Readings) -> Bool {
     and every other in readings.candidates { other.has_same_amount(first) }
 }
 
+// Whether a case of this quantity may take one count twice.
+pub spec fn may_repeat(case: Case, own: Quantity, readings: Readings) -> Bool {
+  multiplies_total = any it in readings.multiplied_totals {
+    it.unit == own.unit and it.total.units == own.total.units * case.count
+  }
+
+  case.count > 1
+    and not case.is_confirmed
+    and (case.is_in_title or is_counted_by(own, case.count) or multiplies_total)
+}
+
 pub fn decide(
   readings: Readings,
   category: Category,
   reviewed: Quantity?,
   price: Price,
-  case_count: CaseCount = 1,
+  case: Case = Case {},
 ) -> Verdict {
   // Until it's reviewed, a title is priced only by a quantity that has no plausible rival.
   claim if reviewed is none and result is :priced(priced) {
@@ -67,24 +85,29 @@ pub fn decide(
 
   // A review settles it, and a clear title with one reading doesn't need one.
   claim if reviewed is some(answer) {
-    if fits_case(answer, case_count) {
-      result is :priced(priced) and priced.own == answer
-    } else {
+    if not fits_case(answer, case.count) {
       result is :needs_review(_)
+    } else if may_repeat(case, answer, readings) {
+      result is :needs_confirmation(_)
+    } else {
+      result is :priced(priced) and priced.own == answer
     }
   }
 
-  claim if is_clearly_one(readings) and case_count == 1 { result is :priced(_) }
+  claim if is_clearly_one(readings) and case.count == 1 { result is :priced(_) }
 
-  // The price is for a case of that quantity, and a case doesn't multiply a total by its count.
-  claim if result is :priced(priced) { is_case_of(priced.quantity, priced.own, case_count) }
-  claim if reviewed is none and result is :priced(priced) {
-    not has_amount(readings.multiplied_totals, priced.quantity)
-      and not (readings.has_total and case_count > 1 and case_count == priced.own.pack_count)
+  // The price is for a case of that quantity, and a case doesn't repeat a count until it's
+  // confirmed.
+  claim if result is :priced(priced) {
+    is_case_of(priced.quantity, priced.own, case.count)
+      and not may_repeat(case, priced.own, readings)
   }
 
   // A reviewer is offered every amount that was found, and no other.
-  claim if result is :needs_review(offered) { offered == readings.distinct() }
+  claim if result is :needs_review(offered) | :needs_confirmation(offered) {
+    offered == readings.distinct()
+  }
+
   claim if result is :no_quantity { readings.candidates.is_empty() and not readings.is_unclear }
 
   claim if result is :priced(priced) { is_unit_price(priced.unit_price, price, priced.quantity) }
@@ -99,9 +122,9 @@ pub fn decide(
     return if is_empty { :no_quantity } else { :needs_review(readings.distinct()) }
   }
 
-  quantity = own.in_case(case_count) else return :needs_review(readings.distinct())
-  if reviewed is none and case_count > 1 and multiplies_total(readings, own, quantity, case_count) {
-    return :needs_review(readings.distinct())
+  quantity = own.in_case(case.count) else return :needs_review(readings.distinct())
+  if case.count > 1 and not case.is_confirmed and repeats_count(case, own, quantity, readings) {
+    return :needs_confirmation(readings.distinct())
   }
 
   unit_price = per_unit(price, quantity)
@@ -133,10 +156,12 @@ fn sole_reading(readings: Readings, category: Category) -> Quantity? {
   if has_rival { none } else { chosen }
 }
 
-// A supplier's column may only repeat the 6 of "6'LI TOPLAM 1200 ML".
-fn multiplies_total(readings: Readings, own: Quantity, case: Quantity, count: CaseCount) -> Bool {
-  (readings.has_total and count == own.pack_count)
-    or readings.multiplied_totals.any(it => it.has_same_amount(case))
+// A supplier's column may only repeat the 12 of "12X330 ML", or the 6 of "6'LI TOPLAM 1200 ML".
+fn repeats_count(case: Case, own: Quantity, all: Quantity, readings: Readings) -> Bool {
+  case.is_in_title
+    or own.pack_count == case.count
+    or own.has_same_amount(quantity.pieces(case.count))
+    or readings.multiplied_totals.any(it => it.has_same_amount(all))
 }
 
 fn size_flag(quantity: Quantity, category: Category) -> Flag? {

@@ -13,8 +13,10 @@ fn bottles(pack_count: PackCount, total: Amount) -> Quantity {
 }
 
 fn flags_of(quantity: Quantity, price: Price, case_count: CaseCount = 1) -> List<Flag> {
-  :priced(priced) = decide(Readings { candidates: [quantity] }, drinks, none, price, case_count)
-    else panic("one reading is always priced")
+  :priced(priced) = decide(Readings { candidates: [quantity] }, drinks, none, price, Case {
+    count: case_count,
+  }) else panic("one reading is always priced")
+
   priced.flags
 }
 
@@ -59,5 +61,6 @@ test "the sizes judge a title's own quantity, and the other limits judge its cas
 test "a case that's too large is held with the title's own readings, even after a review" {
   readings = Readings { candidates: [bottles(1, 2_000_000)] }
   reviewed: Quantity? = each(none, bottles(1_000_001, 1000))
-  expect decide(readings, drinks, reviewed, 60, 1000) == :needs_review(readings.candidates)
+  expect decide(readings, drinks, reviewed, 60, Case { count: 1000 })
+    == :needs_review(readings.candidates)
 }

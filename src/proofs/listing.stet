@@ -50,16 +50,18 @@ proof fn total_is_not_multiplied(
   said: [Mention],
   multiple: Quantity,
   item: Item,
+  case: Case,
   all: Readings,
   decided: Verdict,
 ) {
   require all == readings.of(said)
-  require decided == verdict.decide(all, item.category, item.reviewed, item.price, item.case_count)
+  require decided == verdict.decide(all, item.category, item.reviewed, item.price, case)
 
   claim if item.reviewed is none
       and stated.multiplies_total(multiple, said)
       and decided is :priced(priced) {
-    not priced.own.has_same_amount(multiple) and not priced.quantity.has_same_amount(multiple)
+    not priced.own.has_same_amount(multiple)
+      and (case.is_confirmed or not priced.quantity.has_same_amount(multiple))
   }
 
   :priced(priced) = decided else return
@@ -69,7 +71,7 @@ proof fn total_is_not_multiplied(
     prove multiple.total.units == priced.own.total.units * priced.own.pack_count
 
     // So neither the title's quantity nor its case is that multiple.
-    prove priced.own.pack_count > 1 and item.case_count != priced.own.pack_count
+    prove priced.own.pack_count > 1 and (case.is_confirmed or case.count != priced.own.pack_count)
   }
 }
 
@@ -100,12 +102,13 @@ pub proof fn case_count_only_multiplies(item: Item, brands: Brands, units: Units
   claim if of(item, brands, units, terms) returns made
       and of(Item { ..item, case_count: 1 }, brands, units, terms) returns plain {
     made == Listing { ..plain, verdict: made.verdict } and match priced_by(plain) {
-      some(own) => priced_by(made) == own or made.verdict is :needs_review(_)
+      some(own) =>
+        priced_by(made) == own or made.verdict is :needs_review(_) | :needs_confirmation(_)
       none => made == plain
     }
   }
 
-  // A case is held only if it's too large, or may multiply a total by its count.
+  // A case that isn't too large is priced, unless it may repeat a count and isn't confirmed.
   claim if tokens.split(item.title, units) returns title
       and terms.find(title, item.category_name) returns matches
       and parse(title, brands, item.category, matches) returns parsed
@@ -113,7 +116,25 @@ pub proof fn case_count_only_multiplies(item: Item, brands: Brands, units: Units
       and of(Item { ..item, case_count: 1 }, brands, units, terms) returns plain
       and priced_by(plain) is some(own)
       and fits_case(own, item.case_count) {
-    is_another_count = stated.states_total(parsed.found) and item.case_count != own.pack_count
-    if is_another_count or not stated.has_total(parsed.found) { priced_by(made) == own }
+    is_another_count = not is_counted_by(own, item.case_count)
+      and not mentions.has_count(title, parsed.found, item.case_count)
+      and (stated.states_total(parsed.found) or not stated.has_total(parsed.found))
+    priced_by(made) == own
+      or (made.verdict is :needs_confirmation(_)
+        and not item.is_case_confirmed
+        and not is_another_count)
+  }
+}
+
+// Confirming a case only lifts the hold on its count.
+pub proof fn confirming_does_nothing_else(item: Item, brands: Brands, units: Units, terms: Terms) {
+  claim if of(Item { ..item, is_case_confirmed: true }, brands, units, terms) returns confirmed
+      and of(Item { ..item, is_case_confirmed: false }, brands, units, terms) returns plain {
+    if plain.verdict is :needs_confirmation(_) {
+      confirmed.verdict is :priced(_)
+        and confirmed == Listing { ..plain, verdict: confirmed.verdict }
+    } else {
+      confirmed == plain
+    }
   }
 }

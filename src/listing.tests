@@ -400,6 +400,28 @@ test "a digit after BEDEN that may be the count is held" {
   expect for_90("FIRÇA NO:5 ADET") == "1 piece at 90.00"
 }
 
+test "a gift of another product doesn't get into the amount" {
+  (title, category) = each(
+    ("BEBEK BEZİ 40'LI + 56'LI HEDİYE ISLAK MENDİL", "Bebek Bezi"),
+    ("ÇAY 1 KG + 500 G HEDİYE ŞEKER", "Çay"),
+    ("SÜT 200 ML 4 ADET RENKLİ PİPET HEDİYE", "Süt"),
+    ("DİŞ FIRÇASI + 15 ML DİŞ MACUNU HEDİYE", "Bakım"),
+    ("DİŞ FIRÇASI (15 ML DİŞ MACUNU HEDİYELİ)", "Bakım"),
+    ("15 ML DİŞ MACUNU HEDİYELİ DİŞ FIRÇASI", "Bakım"),
+    ("KOLA 12'Lİ 330 ML + 1 LT HEDİYE", "Gazlı İçecek"),
+    ("YOĞURT 1 KG SÜZME 500 G HEDİYE", "Yoğurt"),
+  )
+  expect for_90(title, category) == "review"
+}
+
+test "a bonus of the same product, or a gift with no amount, leaves a title priced" {
+  bonus = "ÇAY 1 KG + 500 G {each("HEDİYE", "HEDİYELİ PAKET")}"
+  expect (outcome(bonus, "Çay", 300), for_90(bonus)) == ("1500 g at 200.00", "1500 g at 60.00")
+  glass = each("ÇAY 1 KG CAM BARDAK HEDİYELİ", "BARDAK HEDİYELİ ÇAY 1 KG")
+  expect outcome(glass, "Çay", 300) == "1000 g at 300.00"
+  expect outcome("SU 12X500 ML + 500 ML HEDİYE", "Su", 130) == "6500 ml in 13 at 20.00"
+}
+
 // ## Generated titles
 
 type Count = Int where 2 <= it <= 24

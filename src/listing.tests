@@ -965,6 +965,68 @@ test "a size and a count of what may be a second item are held in any category" 
   }
 }
 
+fn any_gift_word() -> Str {
+  sim.one_of([
+    "HEDİYE", "HEDİYELİ", "Hediyeli", "HEDIYE", "BEDAVA", "ÜCRETSİZ", "BONUS", "HEDİYESİ",
+  ])
+}
+
+fn any_amount(n: Count) -> Text {
+  sim.one_of(["{n}00 G", "{n}00 ML", "{n}X200 ML", "{n}'Lİ", "{n} ADET", "2X{n} ADET", "İKİLİ"])
+}
+
+// A gift's amount, its name and a gift word, in each order.
+fn gifts_of(amount: Str) -> List<Text> {
+  name = sim.one_of(["ŞEKER", "CAM BARDAK", "RENKLİ KAĞIT PİPET", "PAKET ÇAY"])
+  word = any_gift_word()
+  [
+    "{amount} {name} {word}",
+    "{amount} {word} {name}",
+    "{name} {amount} {word}",
+    "{name} {word} {amount}",
+    "{word} {amount} {name}",
+    "{word} {name} {amount}",
+  ]
+}
+
+test "a title with a gift's amount is held, wherever the gift and its words stand" (
+  a: Count,
+  b: Count,
+) {
+  category = sim.one_of(["Gıda", "Süt", "Çay", "Gazlı İçecek"])
+  product = "ÜRÜN {any_amount(a)}"
+  for gift in gifts_of(any_amount(b)) {
+    for title in [
+      "{product} {gift}",
+      "{product} + {gift}",
+      "{product} ({gift})",
+      "{gift} {product}",
+      "ÜRÜN{any_space()}+{any_space()}{gift}",
+      "ÜRÜN ({gift})",
+      "ÜRÜN [(YENİ) {gift}]",
+    ] {
+      expect (title, reading(title, category)) == (title, "review")
+    }
+  }
+
+  title = "{any_amount(b)} CAM BARDAK {any_gift_word()} ÜRÜN"
+  expect (title, reading(title, category)) == (title, "review")
+}
+
+test "a gift with no amount changes nothing, first or last in a title with one amount" (n: Count) {
+  lead = sim.one_of(["", "(YENİ)", "%3 YAĞLI", "4+ NUMARA", "15+ KG", "(7-14 KG)"])
+  product = "ÜRÜN {lead} {sim.one_of([any_amount(n), "({n}+1)X200 ML", "KG"])}"
+  gift = "CAM BARDAK {any_gift_word()}"
+  for title in [
+    "{gift} {product}",
+    "{product} {gift}",
+    "{product} + {gift} PAKET",
+    "{product} ({gift})!",
+  ] {
+    expect (title, outcome(title)) == (title, outcome(product))
+  }
+}
+
 test "a second item is never the first one's drained weight" (grams: Grams) {
   second = each("SÜZME {grams} G", "{grams} G SÜZME", "({grams} G SÜZME)")
   title = "BAL {2 * grams} G{any_space()}{each("+", "&")}{any_space()}{second}"

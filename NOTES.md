@@ -53,6 +53,14 @@ None.
   as 3 AL 2 ÖDE is ignored.
 - A size and a count may be of two things, and need a review, if a plus is between them or the count
   is of a gift (200 ML + 4 ADET, 200 ML 4 ADET PİPET HEDİYE). So may 850 G + SÜZME 460 G.
+- The gift words are HEDİYE, HEDİYELİ, BEDAVA, ÜCRETSİZ, BONUS, HEDİYESİ, HEDİYEDİR, BEDAVADIR and
+  ÜCRETSİZDİR. An amount here is a size, a count, a multipack or a drained weight, but not a bare KG
+  or a detail. A title with a gift word needs a review if:
+  - an amount comes before the gift word, and any word but PAKET after it, even a detail's;
+  - its only amount is inside brackets, or anywhere after a plus, other than that of 4+ NUMARA, 15 KG+
+    or a term such as 3+1; or
+  - it has several amounts, unless they're one amount and one bonus that a plus adds to it, with no
+    word but a listed unit between that bonus and the gift word.
 - A drained weight sets the unit price. It has to be 40% to 100% of the net weight, which also
   decides whether it's of one can or of the whole multipack. Otherwise the title needs a review.
 - Less than 100 g before PROTEİN, KAFEİN or LİF is a nutrient, and more needs a review. Less than

@@ -1,5 +1,6 @@
 // Recognizes amounts that come on top of another, as in "500 G + 100 G HEDİYE".
 import ./categories
+import ./gifts
 import ./mentions { Meaning, Mention }
 import ./phrases
 import ./quantity { Amount, Millionths, Quantity }
@@ -112,9 +113,7 @@ pub fn is_before_added_holder(title: Tokens, size: Span) -> Bool {
   is_added or (size.end <= name.start and is_free(title, name))
 }
 
-fn is_free(title: Tokens, span: Span) -> Bool {
-  word_after(title, span) is "hediye" | "hediyeli" | "bedava" | "ucretsiz" | "bonus"
-}
+fn is_free(title: Tokens, span: Span) -> Bool { gifts.means_free(word_after(title, span)) }
 
 // This passes over the ending in "%20'Sİ BEDAVA".
 fn word_after(title: Tokens, span: Span) -> Str {

@@ -38,6 +38,7 @@ spec fn priced_by(made: Listing) -> Quantity? {
 
 spec fn is_sole_reading(quantity: Quantity, said: [Mention], category: Category) -> Bool {
   every it in said { not stated.is_doubtful(it.meaning) }
+    and not stated.has_dispute(said)
     and stated.new_counts(said).size <= 1
     and stated.is_reading(quantity, said)
     and every rival: Quantity {
@@ -179,12 +180,13 @@ pub fn of(item: Item, brands: Brands, units: Units, terms: Terms = Terms.empty()
     stated.only_pieces_are_read(said)
   }
 
-  // A title with one amount is priced by it, whatever details it has. For when its case is too, see
-  // case_count_only_multiplies.
+  // A title with one amount that's undisputed is priced by it, whatever details it has. For when
+  // its case is too, see case_count_only_multiplies.
   claim every at, it in said {
     if item.reviewed is none
         and item.case_count == 1
         and it.meaning is :amount(amount)
+        and not stated.has_dispute(said)
         and stated.is_alone(said, at) {
       priced_by(result) == amount
     }
@@ -197,6 +199,7 @@ pub fn of(item: Item, brands: Brands, units: Units, terms: Terms = Terms.empty()
       and item.case_count == 1
       and stated.states_total(said)
       and stated.is_simple(said)
+      and not stated.has_dispute(said)
       and stated.bare_units(said).is_empty() {
     priced_by(result) is not none
   }

@@ -410,8 +410,16 @@ test "a gift of another product doesn't get into the amount" {
     ("15 ML DİŞ MACUNU HEDİYELİ DİŞ FIRÇASI", "Bakım"),
     ("KOLA 12'Lİ 330 ML + 1 LT HEDİYE", "Gazlı İçecek"),
     ("YOĞURT 1 KG SÜZME 500 G HEDİYE", "Yoğurt"),
+    ("BEBEK BEZİ 40'LI + 2'Lİ RULO HAVLU HEDİYE", "Bebek Bezi"),
+    ("BEBEK BEZİ 40'LI + 56'LI 2 KATLI MENDİL HEDİYE", "Bebek Bezi"),
   )
   expect for_90(title, category) == "review"
+}
+
+test "a reviewer is offered the product's amount without the gift" {
+  expect held_as("BEBEK BEZİ 40'LI + 56'LI HEDİYE ISLAK MENDİL", "Bebek Bezi")
+    == "96 piece in 96 or 40 piece in 40"
+  expect held_as("SÜT 6'LI 200 ML OYUNCAK HEDİYELİ", "Süt") == "1200 ml in 6 or 200 ml in 6"
 }
 
 test "a bonus of the same product, or a gift with no amount, leaves a title priced" {
@@ -445,6 +453,12 @@ test "a title that's written from a known quantity reads back as it" (count: Cou
     "%3,5 YAĞLI", "%100", "4 NUMARA", "NO:5", "NO:4+", "7-14 KG", "6+ AY", "3'Ü 1 ARADA",
   ])
   title = if Sim.below(2) == 0 { "7UP {detail} {written}" } else { "7UP {written} {detail}" }
+
+  // A word after a gift word may name the gift.
+  if title.contains("HEDİYE {detail}") and detail != "%100" {
+    expect (title, outcome(title)) == (title, "review")
+    return
+  }
 
   :priced(priced) = listing_of(title).verdict else panic("{title} wasn't priced")
   expect (title, priced.quantity.total.units, priced.quantity.unit)
@@ -1490,6 +1504,8 @@ test "a quantity that reaches outside a match is held" {
 }
 
 expect with_terms("TOTAL 12 X 75 ML").candidates() == ""
+expect with_terms("NESCAFE 3+1 18 GR KUPA HEDİYELİ", "Kahve").outcome() == "18 g at 5000.00"
+expect with_term("100 G Hediye", "4 KG + 500 G + 100 G HEDİYE").outcome() == "review"
 expect with_term("100 G Hediye", "500 G (100 G HEDİYE)").outcome() == "500 g at 180.00"
 
 test "a match's words bear on the rest of the title, and a detail may reach outside it" {

@@ -1,6 +1,7 @@
 // Goes through a title, and says what each of its numbers means.
 import ./bonuses
 import ./details { Topic }
+import ./gifts
 import ./lengths
 import ./number_words
 import ./phrases
@@ -24,11 +25,13 @@ pub type Meaning =
 
 // One that `is_pack_of` says how many a pack holds (6'LI), and not how many are sold (6 PAKET).
 // One that `is_compound` is a multipack or has a bonus within it (6X200 ML, 500+100 G).
+// An amount `is_disputed` if the rest of the title leaves it unsure whether that's what is bought.
 pub data Mention {
   span: Span,
   meaning: Meaning,
   is_pack_of: Bool = false,
   is_compound: Bool = false,
+  is_disputed: Bool = false,
   total_label: totals.Label = :absent,
 }
 
@@ -119,6 +122,12 @@ pub fn in_context(
 
   if found.find_where(it => weights.is_lone_gross(title, it, found)) is some(gross_at) {
     found[gross_at].meaning = :unreadable
+  }
+
+  if gifts.may_have_amount(title, found) {
+    for edit mention in found {
+      mention.is_disputed = mention.meaning is :amount(_) | :drained(_)
+    }
   }
 
   if totals.has_label(title) {

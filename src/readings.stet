@@ -68,8 +68,12 @@ pub fn of(found: [Mention]) -> Readings {
   claim if any it in found { stated.is_doubtful(it.meaning) } { result.is_unclear }
   claim result.is_unclear or stated.new_counts(found).size <= 1
 
+  // So does a disputed amount.
+  claim if stated.has_dispute(found) { result.is_unclear }
+
   // Details, bare units and sizes alone never do, and nor does one count in place of the sizes.
   claim if stated.is_simple(found)
+      and not stated.has_dispute(found)
       and stated.needs_no_product(stated.sizes(found), stated.counts(found)) {
     not result.is_unclear and result.multiplied_totals.is_empty()
   }
@@ -88,7 +92,9 @@ pub fn of(found: [Mention]) -> Readings {
   claim if stated.has_stray_label(found) { result.is_unclear }
   claim if stated.states_total(found) {
     if result.is_unclear {
-      not stated.is_simple(found) or not stated.bare_units(found).is_empty()
+      not stated.is_simple(found)
+        or stated.has_dispute(found)
+        or not stated.bare_units(found).is_empty()
     } else {
       result.candidates is [only] and stated.is_stated_total(only, found)
     }
@@ -118,7 +124,11 @@ pub fn of(found: [Mention]) -> Readings {
     if one.unit is not :piece or not has_packs { readings.add(one) }
   }
 
-  if readings.is_unclear { readings.add_possible_bonuses(found) }
+  if readings.is_unclear {
+    readings.add_possible_bonuses(found)
+    readings.add_disputed(found)
+  }
+
   Readings { ..readings, multiplied_totals: multiplied_totals(parts) }
 }
 
@@ -180,7 +190,8 @@ fn multiples(amounts: [Quantity], factors: [quantity.PackCount]) -> List<Quantit
 
 fn parts_of(found: [Mention]) -> Parts {
   claim if any it in found { stated.is_doubtful(it.meaning) } { result.is_unclear }
-  claim if stated.is_simple(found) { not result.is_unclear }
+  claim if stated.is_simple(found) { result.is_unclear == stated.has_dispute(found) }
+  claim if stated.has_dispute(found) { result.is_unclear }
   claim result.counts == stated.counts(found) and result.bare_units == stated.bare_units(found)
   claim result.is_unclear or result.sizes == stated.sizes(found)
   claim if every it in found { it.meaning is not :drained(_) } {
@@ -193,9 +204,11 @@ fn parts_of(found: [Mention]) -> Parts {
     if stated.is_labeled(size, found) { result.totals.has(size) }
   }
 
-  var parts = Parts {}
+  var parts = Parts { is_unclear: found.any(it => it.is_disputed) }
   for at, mention in found {
-    invariant if stated.is_simple(found) { not parts.is_unclear and parts.drained.is_empty() }
+    invariant if stated.is_simple(found) {
+      parts.is_unclear == stated.has_dispute(found) and parts.drained.is_empty()
+    }
 
     // The prover can find some of these itself, but together they say what each list holds.
     invariant parts.sizes == stated.amounts(found[..at], false)
@@ -374,6 +387,16 @@ fn Readings.add_possible_bonuses(edit self, found: [Mention]) {
   for mention in found {
     :possible_bonus(bonus) = mention.meaning else continue
     if @candidates.all(it => it.unit != bonus.unit) { @add(bonus) }
+  }
+}
+
+// A disputed amount may be all that's bought, as the 40 of "40'LI + 56'LI HEDİYE MENDİL" is.
+fn Readings.add_disputed(edit self, found: [Mention]) {
+  claim @is_unclear == old @is_unclear
+
+  for mention in found {
+    :amount(amount) = mention.meaning else continue
+    if mention.is_disputed and @candidates.any(it => it.unit == amount.unit) { @add(amount) }
   }
 }
 

@@ -48,7 +48,7 @@ test "a number that may belong to the quantity makes the title unclear" {
 test "a bonus after a plus is added" {
   expect shown(each("ÇAY 500 G + 100 G HEDİYE", "ÇAY 500GR.+100GR.", "ÇAY 500 G (+100 G BEDAVA)"))
     == "600 g"
-  expect shown("DETERJAN 4 KG + 500 G + 500 G HEDİYELİ") == "5000 g"
+  expect shown("DETERJAN 4 KG + 500 G + 500 G") == "5000 g"
   expect shown("SODA 4X200 ML + 2X200 ML BEDAVA") == "1200 ml in 6"
   expect shown("HAVLU 32'Lİ + 8 RULO HEDİYE") == "40 piece in 40"
 }
@@ -57,6 +57,7 @@ test "a bonus that may be included already, or be another product, is left to a 
   expect shown("DETERJAN 750 ML (250 ML HEDİYE)") == "unclear: 750 ml or 1000 ml"
   expect shown(each("CİPS 100 G %20 DAHA FAZLA", "CİPS 100 G %20'Sİ BEDAVA"))
     == "unclear: 100 g or 120 g"
+  expect shown("DETERJAN 4 KG + 500 G + 500 G HEDİYELİ") == "unclear: 5000 g or 4000 g"
   expect shown("ŞAMPUAN 500 ML + 200 ML KREM") == "unclear: 500 ml or 700 ml"
   expect shown("ŞAMPUAN 500 ML KREM 500 ML") == "unclear: 500 ml or 1000 ml in 2"
   expect shown("ÇAY 2X500 G + 100 G HEDİYE") == "unclear: 1100 g in 2"

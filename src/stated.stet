@@ -19,6 +19,10 @@ pub spec fn is_simple(found: [Mention]) -> Bool {
   every it in found { it.meaning is :amount(_) | :bare_unit(_) | :detail(_) }
 }
 
+pub spec fn has_dispute(found: [Mention]) -> Bool {
+  any it in found { it.is_disputed }
+}
+
 pub spec fn needs_no_product(sized: [Quantity], counted: [Quantity]) -> Bool {
   counted.is_empty() or (sized.is_empty() and counted.size == 1)
 }

@@ -430,6 +430,18 @@ test "a bonus of the same product, or a gift with no amount, leaves a title pric
   expect outcome("SU 12X500 ML + 500 ML HEDİYE", "Su", 130) == "6500 ml in 13 at 20.00"
 }
 
+test "another size doesn't overrule the one that follows TOPLAM" {
+  milk = each("SÜT 1 L (TOPLAM 12 L)", "SÜT 1 L TOPLAMDA 12 L")
+  expect held_as(milk, "Süt") == "1000 ml or 12000 ml"
+  expect held_as("SÜT (LT) TOPLAMI: 12 L", "Süt") == "12000 ml or 1000 ml"
+  expect held_as("KOLA 6X330 ML KOLİ TOPLAM 7920 ML", "Gazlı İçecek") == "1980 ml in 6 or 7920 ml"
+}
+
+test "a total that agrees with the other size, or is drained, still gets its price" {
+  expect outcome("SÜT 12X1 L TOPLAM 12 L", "Süt", 480) == "12000 ml in 12 at 40.00"
+  expect outcome("MISIR TOPLAM 340 G SÜZME 285 G", "Konserve", 50) == "285 g at 175.44"
+}
+
 // ## Generated titles
 
 type Count = Int where 2 <= it <= 24

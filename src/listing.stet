@@ -173,6 +173,18 @@ pub fn of(item: Item, brands: Brands, units: Units, terms: Terms = Terms.empty()
       and (not stated.states_total(said) or stated.is_stated_total(quantity, said))
   }
 
+  // Of several sizes, none overrules the one that follows TOPLAM, and a reviewer is offered that
+  // one.
+  claim every total: Quantity {
+    if item.reviewed is none and stated.calls_total(total, said) {
+      match result.verdict {
+        :priced(priced) => priced.own.has_same_amount(total)
+        :needs_review(offered) | :needs_confirmation(offered) => readings.has_amount(offered, total)
+        :no_quantity => false
+      }
+    }
+  }
+
   // Nor are diapers, or other goods that are sold by the piece, priced by a weight.
   claim if item.reviewed is none and item.category is :known(:piece, _) {
     priced_by(result)?.unit is none | some(:piece)

@@ -1284,6 +1284,35 @@ test "TOPLAM changes nothing else about a multipack, a bonus or several sizes" (
   expect reading("SÜT 27'Lİ {each("200", "180+20")} ML {total}", "Süt") == "5400 ml in 27"
 }
 
+test "of several sizes, the one after TOPLAM sets the price or is offered for review" (n: Count) {
+  for (category, unit, least, most) in pack_sizes {
+    other_unit = if unit == "g" { "ML" } else { "G" }
+    for total in [least - 1, n * least, n * least + 1, most + 1, n * most].filter(it => it > 0) {
+      label =
+        sim.one_of(["TOPLAM", "TOPLAMDA", "TOPLAMI", "Toplam"]) + sim.one_of([" ", ":", " : "])
+      said = "{label}{total} {unit}"
+      size = sim.one_of([
+        "{least} {unit}",
+        "{most} {unit}",
+        "{n}X{least} {unit}",
+        "{n}'Lİ {least} {unit}",
+        "{least}+0,5 {unit}",
+        "{least} {other_unit}",
+        "{most} G SÜZME {most - 1} G",
+      ])
+      title = sim.one_of(["{size} ({said})", "{said} {size}", "{size} VE {said}"])
+      amounts: List<Quantity> = match listing_of(title, category).verdict {
+        :priced(priced) => [priced.quantity]
+        :needs_review(offered) | :needs_confirmation(offered) => offered
+        :no_quantity => []
+      }
+
+      has_total = amounts.any(it => it.total == Millionths(total) and it.unit.name == unit)
+      expect (category, title, has_total) == (category, title, true)
+    }
+  }
+}
+
 test "a bare unit can't replace a stated total" {
   expect reading("SÜT 6'LI TOPLAM {each(30, 300, 600)} ML (LT)", "Süt") == "review"
   expect reading("SÜT 6'LI TOPLAM 1000 ML {each("(LT)", "ADET")}", "Süt") == "1000 ml in 6"

@@ -100,6 +100,20 @@ pub spec fn has_total(found: [Mention]) -> Bool {
   }
 }
 
+// Whether a title has several sizes, and calls this one its total.
+pub spec fn calls_total(size: Quantity, found: [Mention]) -> Bool {
+  found.count(it => size_of(it.meaning) is not none) > 1
+    and any it in found { it.is_called_total and size_of(it.meaning) == size }
+}
+
+// A bonus or a drained weight isn't a size of its own, though what may be a second item is.
+spec fn size_of(meaning: Meaning) -> Quantity? {
+  match meaning {
+    :amount(it) | :bare_unit(it) | :possible_bonus(it) if it.unit is not :piece => it
+    else => none
+  }
+}
+
 // A size beside a count is that of each pack, or of them all.
 pub spec fn is_each_or_all(reading: Quantity, size: Quantity, count: Int) -> Bool {
   packs = if size.pack_count == 1 { count } else { size.pack_count }

@@ -28,8 +28,12 @@ fn takes_label_before(title: Tokens, mention: Mention) -> Bool {
     or (directly_follows_label(title, mention.span.start) and not mention.is_pack_of)
 }
 
-fn directly_follows_label(title: Tokens, at: Int) -> Bool {
-  title.keyword(if title.keyword(at - 1) == ":" { at - 2 } else { at - 1 }) == "toplam"
+fn directly_follows_label(title: Tokens, at: Int) -> Bool { word_before(title, at) == "toplam" }
+
+pub fn is_called_total(title: Tokens, at: Int) -> Bool { means_total(word_before(title, at)) }
+
+fn word_before(title: Tokens, at: Int) -> Str {
+  title.keyword(if title.keyword(at - 1) == ":" { at - 2 } else { at - 1 })
 }
 
 // Whether a multipack begins with what may be its total, as "TOPLAM 300 ML X 6" does. In

@@ -21,6 +21,7 @@ None.
 14. An item with a case count of 1 gets the same reply as with none.
 15. A case count never changes the tidy title, the brand, or the reply to any other item.
 16. A case count that equals the title's count multiplies nothing until I confirm it.
+17. Of several sizes, none overrules the one that follows TOPLAM.
 
 ## Other rules
 - A count beside a size (4'LÜ 1 L) keeps both readings, unless the category's sizes rule one out.
@@ -35,6 +36,9 @@ None.
 - A title with a multipack, a bonus, a drained weight or several sizes is read without its TOPLAM,
   but needs a review if its price would multiply what may be the total (6'LI TOPLAM 250+50 ML,
   TOPLAM 300 ML X 6). TOPLAM 6X50 ML is 300 ml.
+- If one of several sizes directly follows TOPLAM, TOPLAMDA or TOPLAMI (a colon may come between), the
+  title needs a review unless it's read as that total, and that size is among the candidates. A bare
+  KG or LT is a second size here, but a bonus or a drained weight isn't.
 - A letter with a number run on is a code (B12, A4). It needs a review if that number could begin an
   amount (M100 ADET, K6X330 ML).
 - A "pack of" may be in words up to 99 (ALTILI, ON İKİLİ). YÜZLÜ isn't one. Another number in words

@@ -14,7 +14,9 @@ import ./tidy
 import ./tokens { Span, Tokens }
 import ./turkish
 import ./units { Units }
-import ./verdict { Case, Verdict, is_plausible_result, is_plausible_size }
+import ./verdict {
+  Case, Verdict, is_clearly_one, is_plausible_result, is_plausible_size, respects_total,
+}
 
 // Part of a title, and what it was taken for.
 pub data Number { text: Text, role: Text }
@@ -177,11 +179,7 @@ pub fn of(item: Item, brands: Brands, units: Units, terms: Terms = Terms.empty()
   // one.
   claim every total: Quantity {
     if item.reviewed is none and stated.calls_total(total, said) {
-      match result.verdict {
-        :priced(priced) => priced.own.has_same_amount(total)
-        :needs_review(offered) | :needs_confirmation(offered) => readings.has_amount(offered, total)
-        :no_quantity => false
-      }
+      respects_total(result.verdict, total)
     }
   }
 
@@ -189,7 +187,7 @@ pub fn of(item: Item, brands: Brands, units: Units, terms: Terms = Terms.empty()
   claim if item.reviewed is none and item.category is :known(:piece, _) {
     priced_by(result)?.unit is none | some(:piece)
   } by {
-    stated.only_pieces_are_read(said)
+    only_pieces_are_candidates(said, readings.of(said))
   }
 
   // A title with one amount that's undisputed is priced by it, whatever details it has. For when
@@ -203,7 +201,7 @@ pub fn of(item: Item, brands: Brands, units: Units, terms: Terms = Terms.empty()
       priced_by(result) == amount
     }
   } by {
-    stated.lone_amount_is_read(said, at)
+    lone_amount_is_clear(said, at, readings.of(said))
   }
 
   // So is one with a count and its stated total.
@@ -214,6 +212,8 @@ pub fn of(item: Item, brands: Brands, units: Units, terms: Terms = Terms.empty()
       and not stated.has_dispute(said)
       and stated.bare_units(said).is_empty() {
     priced_by(result) is not none
+  } by {
+    stated_total_is_clear(said, readings.of(said))
   }
 
   // The tidy title has the supplier's I's, each with or without its dot, unless a list respells

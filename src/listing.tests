@@ -1258,7 +1258,7 @@ test "a total is held where a bonus, a multipack or a second size would multiply
   expect reading("TON {n}X160 G TOPLAM SÜZME AĞIRLIK 104 G") == "review"
 }
 
-test "TOPLAM changes nothing else about a multipack, a bonus or several sizes" (n: Count) {
+test "TOPLAM changes nothing else about a multipack, a bonus or sizes that agree" (n: Count) {
   for (category, unit, least, most) in pack_sizes + [("Yumurta", "g", 50, 60)] {
     for title in [
       "TOPLAM {n}X{least} {unit}",
@@ -1281,7 +1281,8 @@ test "TOPLAM changes nothing else about a multipack, a bonus or several sizes" (
   }
 
   total = each("TOPLAM 5400 ML", "(5400 ML TOPLAM)", "TOPLAM HACİM 5,4 LT", "TOPLAM 5,6 KG")
-  expect reading("SÜT 27'Lİ {each("200", "180+20")} ML {total}", "Süt") == "5400 ml in 27"
+  expect reading("SÜT 27'Lİ {each("200", "180+20")} ML {total}", "Süt")
+    == if total.ends_with("KG") { "review" } else { "5400 ml in 27" }
 }
 
 test "of several sizes, the one after TOPLAM sets the price or is offered for review" (n: Count) {
@@ -1696,7 +1697,7 @@ test "a case count that may repeat a total's count is held, and any other multip
 }
 
 test "nor may a case come to a count times a total that wasn't the chosen reading" {
-  title = "SÜT 6'LI 200 ML TOPLAM 36 LT"
+  title = "SÜT 6'LI 200 ML TOPLAM HACİM 36 LT"
   expect case_of(180, title, "Süt").outcome() == "confirm"
   expect case_of(2, title, "Süt").outcome() == "2400 ml in 12 at 37.50"
 }

@@ -6,11 +6,13 @@ import ./stated
 // Two `candidates` may have the same amount in different packs, since only one of those may be
 // plausible. A title `is_unclear` if the right answer may not be among them, or if nothing but a
 // person could choose it. Nor may anything else choose one of the `multiplied_totals`, each of
-// which is the title's count times what may be its total.
+// which is the title's count times what may be its total. The `called_totals` are those of several
+// sizes that follow TOPLAM, and nothing but a person may overrule one.
 pub data Readings {
   candidates: List<Quantity> = [],
   is_unclear: Bool = false,
   multiplied_totals: List<Quantity> = [],
+  called_totals: List<Quantity> = [],
 }
 
 // A none is a quantity that was out of range.
@@ -51,6 +53,21 @@ pub fn Readings.distinct(self) -> List<Quantity> {
   }
 
   kept
+}
+
+// What a reviewer is offered. That includes a called total that's no reading of the title.
+pub fn Readings.offered(self) -> List<Quantity> {
+  claim every one in result { @candidates.has(one) or @called_totals.has(one) }
+  claim every candidate in @candidates { has_amount(result, candidate) }
+  claim every total in @called_totals { has_amount(result, total) }
+  claim are_distinct(result)
+
+  var all = @distinct()
+  for total in @called_totals {
+    if not all.any(it => it.has_same_amount(total)) { all.push(total) }
+  }
+
+  all
 }
 
 // A title's quantities, sorted by the part that they play.
@@ -110,9 +127,16 @@ pub fn of(found: [Mention]) -> Readings {
   claim if stated.states_total(found) { result.multiplied_totals.is_empty() }
   claim stated.has_total(found) or result.multiplied_totals.is_empty()
 
+  // Of several sizes, each one that follows TOPLAM is marked.
+  claim every total: Quantity {
+    result.called_totals.has(total) == stated.calls_total(total, found)
+  }
+
   parts = parts_of(found)
   is_pair = is_plain_pair(parts, found)
-  if is_pair and ends_in_total(found) { return of_stated_total(parts) }
+  if is_pair and ends_in_total(found) {
+    return Readings { ..of_stated_total(parts), called_totals: called_totals(found) }
+  }
 
   has_stray_label = is_pair and found.any(it => it.total_label is not :absent)
   var readings = Readings { is_unclear: parts.is_unclear or has_stray_label }
@@ -129,7 +153,23 @@ pub fn of(found: [Mention]) -> Readings {
     readings.add_disputed(found)
   }
 
-  Readings { ..readings, multiplied_totals: multiplied_totals(parts) }
+  Readings {
+    ..readings,
+    multiplied_totals: multiplied_totals(parts),
+    called_totals: called_totals(found),
+  }
+}
+
+fn called_totals(found: [Mention]) -> List<Quantity> {
+  claim every total: Quantity { result.has(total) == stated.calls_total(total, found) }
+
+  if found.count(it => own_size(it.meaning) is not none) < 2 { return [] }
+  found.filter_map(it => if it.is_called_total { own_size(it.meaning) } else { none })
+}
+
+fn own_size(meaning: Meaning) -> Quantity? {
+  :amount(size) | :bare_unit(size) | :possible_bonus(size) = meaning else return none
+  if size.unit is :piece { none } else { size }
 }
 
 // One count and one size, with no multipack, bonus or drained weight.

@@ -243,6 +243,16 @@ pub proof fn sizes_are_listed(found: [Mention]) {
   if not found.is_empty() { sizes_are_listed(found[..found.size - 1]) }
 }
 
+pub proof fn called_totals_are_listed(found: [Mention]) {
+  claim every total: Quantity {
+    if is_simple(found) and calls_total(total, found) {
+      total.unit is not :piece and (sizes(found).has(total) or bare_units(found).has(total))
+    }
+  }
+
+  if is_simple(found) { sizes_are_listed(found) }
+}
+
 pub proof fn only_pieces_are_read(found: [Mention]) {
   require every it in found { not is_measured(it.meaning) }
 

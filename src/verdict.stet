@@ -48,16 +48,27 @@ spec fn is_unrivaled(quantity: Quantity, readings: Readings, category: Category)
   not readings.is_unclear
     and readings.candidates.has(quantity)
     and not has_amount(readings.multiplied_totals, quantity)
+    and every total in readings.called_totals { total.has_same_amount(quantity) }
     and every rival in readings.candidates {
       if is_plausible_size(rival, category) { rival.has_same_amount(quantity) }
     }
 }
 
-spec fn is_clearly_one(readings: Readings) -> Bool {
+pub spec fn is_clearly_one(readings: Readings) -> Bool {
   not readings.is_unclear
     and readings.candidates.first() is some(first)
     and not has_amount(readings.multiplied_totals, first)
+    and every total in readings.called_totals { total.has_same_amount(first) }
     and every other in readings.candidates { other.has_same_amount(first) }
+}
+
+// Whether a title is priced by this total, or else a reviewer is offered it.
+pub spec fn respects_total(decided: Verdict, total: Quantity) -> Bool {
+  match decided {
+    :priced(priced) => priced.own.has_same_amount(total)
+    :needs_review(offered) | :needs_confirmation(offered) => has_amount(offered, total)
+    :no_quantity => false
+  }
 }
 
 // Whether a case of this quantity may take one count twice.
@@ -83,6 +94,10 @@ pub fn decide(
     is_unrivaled(priced.own, readings, category)
   }
 
+  claim if reviewed is none {
+    every total in readings.called_totals { respects_total(result, total) }
+  }
+
   // A review settles it, and a clear title with one reading doesn't need one.
   claim if reviewed is some(answer) {
     if not fits_case(answer, case.count) {
@@ -105,7 +120,7 @@ pub fn decide(
 
   // A reviewer is offered every amount that was found, and no other.
   claim if result is :needs_review(offered) | :needs_confirmation(offered) {
-    offered == readings.distinct()
+    offered == readings.offered()
   }
 
   claim if result is :no_quantity { readings.candidates.is_empty() and not readings.is_unclear }
@@ -118,13 +133,17 @@ pub fn decide(
   }
 
   own = (reviewed else sole_reading(readings, category)) else {
-    is_empty = readings.candidates.is_empty() and not readings.is_unclear
-    return if is_empty { :no_quantity } else { :needs_review(readings.distinct()) }
+    offered = readings.offered()
+    return if offered.is_empty() and not readings.is_unclear {
+      :no_quantity
+    } else {
+      :needs_review(offered)
+    }
   }
 
-  quantity = own.in_case(case.count) else return :needs_review(readings.distinct())
+  quantity = own.in_case(case.count) else return :needs_review(readings.offered())
   if case.count > 1 and not case.is_confirmed and repeats_count(case, own, quantity, readings) {
-    return :needs_confirmation(readings.distinct())
+    return :needs_confirmation(readings.offered())
   }
 
   unit_price = per_unit(price, quantity)
@@ -149,6 +168,7 @@ fn sole_reading(readings: Readings, category: Category) -> Quantity? {
   amounts = readings.distinct()
   chosen = try amounts.first_where(it => amounts.size == 1 or size_flag(it, category) is none)
   if readings.multiplied_totals.any(it => it.has_same_amount(chosen)) { return none }
+  if not readings.called_totals.all(it => it.has_same_amount(chosen)) { return none }
   has_rival = readings.candidates.any(it => {
     not it.has_same_amount(chosen) and size_flag(it, category) is none
   })

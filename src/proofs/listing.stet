@@ -75,6 +75,37 @@ proof fn total_is_not_multiplied(
   }
 }
 
+proof fn only_pieces_are_candidates(said: [Mention], all: Readings) {
+  require all == readings.of(said)
+  require every it in said { not stated.is_measured(it.meaning) }
+
+  claim all.is_unclear or every it in all.candidates { it.unit is :piece }
+
+  stated.only_pieces_are_read(said)
+}
+
+proof fn lone_amount_is_clear(said: [Mention], at: Int, all: Readings) {
+  require all == readings.of(said)
+
+  claim if said.get(at)?.meaning is some(:amount(amount))
+      and stated.is_alone(said, at)
+      and not stated.has_dispute(said) {
+    is_clearly_one(all) and every it in all.candidates { it == amount }
+  }
+
+  stated.lone_amount_is_read(said, at)
+  stated.called_totals_are_listed(said)
+}
+
+proof fn stated_total_is_clear(said: [Mention], all: Readings) {
+  require all == readings.of(said), stated.states_total(said), stated.is_simple(said)
+  require not stated.has_dispute(said), stated.bare_units(said).is_empty()
+
+  claim is_clearly_one(all)
+
+  stated.called_totals_are_listed(said)
+}
+
 proof fn multiple_is_plausible(all: Quantity, one: Quantity, count: Int, category: Category) {
   require stated.is_multiple(all, one, count), one.unit is not :piece
   require is_plausible_size(one, category)

@@ -442,6 +442,15 @@ test "a total that agrees with the other size, or is drained, still gets its pri
   expect outcome("MISIR TOPLAM 340 G SÜZME 285 G", "Konserve", 50) == "285 g at 175.44"
 }
 
+test "the size L isn't liters" {
+  expect outcome("HASTA BEZİ 4X30 L BEDEN", "Sağlık") == "review"
+  expect outcome("YUMURTA 2X15 L BOY", "Yumurta") == "review"
+  expect outcome("YUMURTA 15 L BOY", "Kahvaltılık") == "review"
+  expect outcome("HASTA BEZİ 4X30 ADET L BEDEN", "Sağlık", 1200) == "120 piece in 4 at 10.00"
+  expect outcome("KOLA 2,5 L BÜYÜK BOY", "Gazlı İçecek", 75) == "2500 ml at 30.00"
+  expect outcome("KOLA 2,5 LT BOY", "Gazlı İçecek", 75) == "2500 ml at 30.00"
+}
+
 // ## Generated titles
 
 type Count = Int where 2 <= it <= 24

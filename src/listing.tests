@@ -1399,6 +1399,20 @@ test "any jumble gets a listing that keeps each I's dot and every digit" (seed: 
   }
 }
 
+test "before BEDEN or BOY, L gets what XL does, whatever is around it" (n: Count) {
+  for _ in 0..30 {
+    lead = sim.one_of(["{n}", "{n} ", "4X{n} ", "{n}'Lİ X 2 ", "1/5 ", "İKİ ", "{n}-30 ", ""])
+    before = "{any_fragments(3).join("")} {lead}"
+    label = sim.one_of([" ", ". ", "-"]) + sim.one_of(["BEDEN", "BOY", "Boy"])
+    after = "{label} {any_fragments(3).join("")}"
+    title = before + sim.one_of(["L", "l"]) + after
+    for category in ["Gıda", "Su", "Yumurta"] {
+      expect (title, listing_of(title, category).verdict)
+        == (title, listing_of("{before}XL{after}", category).verdict)
+    }
+  }
+}
+
 test "any text gets a listing" (title: Text, category: Text, price: Price) {
   _ = listing_of(title, category, price)
 }

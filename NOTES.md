@@ -98,6 +98,8 @@ None.
   BEDEN 2X30 ADET is 60 too, but MAXİ 4 NO:4 X 30 ADET needs a review. With no size before it, one
   digit after BEDEN, NO or NUMARA is a size. But after BEDEN, it needs a review if a listed counting
   unit or a "pack of" ending follows it (ÇOCUK BEDEN 3 ADET, BEDEN 3'LÜ).
+- An L directly before BEDEN or BOY, even as L. BOY or L-BEDEN, is a lettered size and never liters.
+  The title is read as it is with XL, so 4X30 L BEDEN needs a review.
 - In goods that are sold by the piece, no weight or volume is a quantity. Diapers and bin bags are
   known by their names (BEZİ, BEZLERİ, ÇÖP TORBASI) in any category. A size before that name needs a
   review if a plus is between them, or the name is a gift's (DETERJAN 4 KG + TEMİZLİK BEZİ).

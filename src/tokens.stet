@@ -121,7 +121,7 @@ fn push_run(edit tokens: List<Token>, run: Token, rest: [Token], units: Units) {
   is_sign = run.text is "X" | "x" | "×" | "*" and not is_clothing_size(rest)
   if is_sign and (is_before_number or is_after_number) {
     tokens.push(Token { ..run, kind: :times })
-  } else if run.kind is :word {
+  } else if run.kind is :word and not is_size_l(run, rest) {
     if is_before_number {
       push_word_before_number(edit tokens, run, units)
     } else {
@@ -143,6 +143,13 @@ fn push_run(edit tokens: List<Token>, run: Token, rest: [Token], units: Units) {
 // Whether the runs after an X make it the size X-LARGE.
 fn is_clothing_size(rest: [Token]) -> Bool {
   rest.first_items(2).any(it => it.keyword is "large" | "small")
+}
+
+// The L of L BEDEN, L. BOY or L-BEDEN stays a word, as XL does, though the job lists it as a unit.
+fn is_size_l(run: Token, rest: [Token]) -> Bool {
+  if run.keyword != "l" { return false }
+  has_mark = rest.first() is some(next) and next.keyword is "." | "-" and not next.is_spaced
+  rest.get(if has_mark { 1 } else { 0 }) is some(label) and label.keyword is "beden" | "boy"
 }
 
 fn ends_in_lone_letter(tokens: [Token]) -> Bool {

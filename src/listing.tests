@@ -451,6 +451,18 @@ test "the size L isn't liters" {
   expect outcome("KOLA 2,5 LT BOY", "Gazlı İçecek", 75) == "2500 ml at 30.00"
 }
 
+test "a larger count doesn't overrule a count of one" {
+  can = each("KOLA 330 ML 1 ADET (KOLİ İÇİ 24 ADET)", "KOLA 330 ML (KOLİ İÇİ 24 ADET) 1 ADET")
+  expect outcome(can, "Gazlı İçecek") == "review"
+  expect held_as("KAĞIT HAVLU 1 RULO = 6 RULO", "Kağıt Havlu") == "6 piece in 6 or 1 piece"
+}
+
+test "one pack of several is still priced by what it holds" {
+  eggs = each("YUMURTA 30'LU 1 ADET", "YUMURTA 1 ADET X 30'LU")
+  expect outcome(eggs, "Yumurta", 150) == "30 piece in 30 at 5.00"
+  expect outcome("1 ADET SÜT 6X200 ML", "Süt", 90) == "1200 ml in 6 at 75.00"
+}
+
 // ## Generated titles
 
 type Count = Int where 2 <= it <= 24

@@ -1214,6 +1214,46 @@ test "falling numbers are held with any dash, and only before a weight or a volu
   }
 }
 
+fn any_count_of_one() -> Str {
+  sim.one_of(["1 ADET", "1AD.", "1 PAKET", "1 RULO", "1'Lİ", "TEKLİ"])
+}
+
+test "a count of one and a larger count are held, in either order and with anything between" (
+  n: Count,
+) {
+  one = any_count_of_one()
+  larger = sim.one_of([any_count(n).0, "ON İKİLİ", "1 DÜZİNE"])
+  (size, category) = sim.one_of([("", "Gıda"), ("", "Yumurta"), ("100 ML", "Süt")])
+  for gap in [
+    " (KOLİ İÇİ ", " = ", " / ", ", ", " SADE ", " X LARGE ", " 55X60 CM ", " 4+ BEDEN ",
+  ] {
+    for counts in ["{one} {larger}", "{one}{gap}{larger}", "{larger}{gap}{one}"] {
+      title = "ÜRÜN {size} {counts}"
+      expect (title, reading(title, category)) == (title, "review")
+    }
+  }
+}
+
+test "a count of one changes nothing just after a count, past a times sign or by a multipack" (
+  n: Count,
+) {
+  one = any_count_of_one()
+  category = sim.one_of(["Gıda", "Süt", "Yumurta"])
+  for (title, plain) in [
+    ("{n}'Lİ {one}", "{n}'Lİ"),
+    ("2X{n} ADET {one}", "2X{n} ADET"),
+    ("{one} KOLİ X {n}", "X {n}"),
+    ("{one} X ALTILI", "ALTILI"),
+    ("1 X KOLİ {n}'Lİ", "{n}'Lİ"),
+    ("({n}'Lİ) X 1", "{n}'Lİ"),
+    ("{one} SADE {n}X200 ML", "{n}X200 ML"),
+    ("200 ML X {n} ({one})", "200 ML X {n}"),
+    ("{one} (1 ADET)", "1 ADET"),
+  ] {
+    expect (title, outcome("ÜRÜN {title}", category)) == (title, outcome("ÜRÜN {plain}", category))
+  }
+}
+
 fn any_plain_count(count: Count) -> Text {
   sim.one_of(["{count}'Lİ", "{count} ADET", "{count} PAKET", "({count}'LI KUTU)"])
 }

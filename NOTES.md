@@ -30,6 +30,9 @@ None.
 - The price never chooses between two readings. Two implausible readings need a review too.
 - So does any number that nothing explains (SU 2 ŞİŞE 1 L, if ŞİŞE isn't a unit), a quantity with no
   sure value (0 G, BEŞ KİLO), and two counts with no X between them (3 PAKET 56'LI).
+- A count of one and a larger count need a review, unless a times sign or a plus is between them, or
+  the one directly follows the other (30'LU 1 ADET). A measurement's times sign (55X60 CM) won't do.
+  Neither a multipack with a size (6X200 ML) nor a bare ADET is a count here.
 - After one count, one plain size that directly follows TOPLAM (a colon may come between) is the
   total, and the count is the pack count. The category can only flag it. With TOPLAM anywhere else,
   with TOPLAMDA or TOPLAMI, or with a rival bare KG or LT, such a count and size need a review.

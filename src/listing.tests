@@ -458,8 +458,8 @@ test "a larger count doesn't overrule a count of one" {
 }
 
 test "one pack of several is still priced by what it holds" {
-  eggs = each("YUMURTA 30'LU 1 ADET", "YUMURTA 1 ADET X 30'LU")
-  expect outcome(eggs, "Yumurta", 150) == "30 piece in 30 at 5.00"
+  expect outcome("YUMURTA 30'LU 1 ADET", "Yumurta", 150) == "30 piece in 30 at 5.00"
+  expect outcome("YUMURTA 1 ADET X 30'LU", "Yumurta", 150) == "30 piece at 5.00"
   expect outcome("1 ADET SÜT 6X200 ML", "Süt", 90) == "1200 ml in 6 at 75.00"
 }
 

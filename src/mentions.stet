@@ -4,6 +4,7 @@ import ./details { Topic }
 import ./gifts
 import ./lengths
 import ./number_words
+import ./ones
 import ./phrases
 import ./quantity { Amount, Quantity }
 import ./stated
@@ -126,10 +127,10 @@ pub fn in_context(
     found[gross_at].meaning = :unreadable
   }
 
-  if gifts.may_have_amount(title, found) {
-    for edit mention in found {
-      mention.is_disputed = mention.meaning is :amount(_) | :drained(_)
-    }
+  has_gift = gifts.may_have_amount(title, found)
+  for i in 0..found.size {
+    may_be_gift = has_gift and found[i].meaning is :amount(_) | :drained(_)
+    found[i].is_disputed = may_be_gift or ones.is_rival(title, found[i], found)
   }
 
   if totals.has_label(title) {

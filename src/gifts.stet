@@ -16,6 +16,7 @@ fn find_gift_word(title: Tokens, start: Int) -> Int? {
   start + try title.all[start..].find_where(it => is_gift_word(it.keyword))
 }
 
+// Whether any of a title's amounts may be a gift's. Only one amount, or one and its bonus, is safe.
 pub fn may_have_amount(title: Tokens, found: [Mention]) -> Bool {
   if find_gift_word(title, 0) is none { return false }
   amounts = found.filter(it => it.meaning is :amount(_) | :bonus(_) | :drained(_))
@@ -54,7 +55,8 @@ fn is_after_plus(title: Tokens, found: [Mention], start: Int) -> Bool {
 
 // The plus of "4+ NUMARA" or "15 KG+", or of a term such as 3+1, whose numbers have no mention.
 fn is_part_of_number(title: Tokens, found: [Mention], at: Int) -> Bool {
-  is_after_number = title.has_kind(at - 1, :number) or title.unit(at - 1) is not none
+  is_after_number =
+    title.has_kind(if title.unit(at - 1) is none { at - 1 } else { at - 2 }, :number)
   is_before_term = title.has_kind(at + 1, :number) and not found.any(it => it.span.has(at + 1))
   is_after_number and (is_before_term or not phrases.is_joining_plus(title, at))
 }

@@ -408,6 +408,7 @@ test "a gift of another product doesn't get into the amount" {
     ("DİŞ FIRÇASI + 15 ML DİŞ MACUNU HEDİYE", "Bakım"),
     ("DİŞ FIRÇASI (15 ML DİŞ MACUNU HEDİYELİ)", "Bakım"),
     ("15 ML DİŞ MACUNU HEDİYELİ DİŞ FIRÇASI", "Bakım"),
+    ("DİŞ FIRÇASI ADET+ 15 ML DİŞ MACUNU HEDİYE", "Bakım"),
     ("KOLA 12'Lİ 330 ML + 1 LT HEDİYE", "Gazlı İçecek"),
     ("YOĞURT 1 KG SÜZME 500 G HEDİYE", "Yoğurt"),
     ("BEBEK BEZİ 40'LI + 2'Lİ RULO HAVLU HEDİYE", "Bebek Bezi"),

@@ -43,6 +43,8 @@ fn item(id: Int, title: Str) -> Text {
 
 fn largest_case(title: Str) -> Text { item(0, title).trim_suffix("}") + `,"case_count":1000}` }
 
+fn confirmed(line: Str) -> Text { line.trim_suffix("}") + `,"case_confirmed":true}` }
+
 fn begin_job(edit connection: listener.Connection, brands: Str) {
   ask(edit connection, `{"op":"hello","token":"` + token + `"}`, ok)
   ask(edit connection, `{"op":"units","units":[{"symbol":"ml","unit":"ml"}]}`, ok)
@@ -58,8 +60,12 @@ fn run_job(port: net.Port, brands: Str, terms: Str) {
   ask(edit connection, item(0, "1/5X".repeat(250)), `"status":"needs_review"`)
   ask(edit connection, item(0, "1X".repeat(499) + "1M"), `"status":"no_quantity"`)
   ask(edit connection, item(0, "TOPLAM2ML2LI ".repeat(76)), `"status":"needs_review"`)
-  ask(edit connection, largest_case("SÜT ".repeat(197) + "1000X1000ML"), `"total":1000000000,`)
   ask(edit connection, largest_case("SÜT ".repeat(197) + "1001X1000ML"), `"status":"needs_review"`)
+  ask(edit connection, item(0, "1LI ".repeat(125) + "2LI ".repeat(125)), `"status":"needs_review"`)
+  ask(edit connection, item(0, "4+ ".repeat(327) + "+ 1ML SU BEDAVA"), `"status":"needs_review"`)
+  repeated = largest_case("SÜT ".repeat(197) + "1000X1000ML")
+  ask(edit connection, repeated, `"reason":"case_count"`)
+  ask(edit connection, confirmed(repeated), `"total":1000000000,`)
   stream_items(edit connection)
 
   ask(edit connection, terms, ok)

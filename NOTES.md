@@ -4,6 +4,8 @@
 None.
 
 ## Rules that must always hold
+README.md's table of titles that can still be misread says which of these each kind limits.
+
 1. A title with two plausible quantities gets no unit price until someone reviews it.
 2. A unit price is the exact price divided by the exact amount, rounded once.
 3. Changing case never puts a dot on an I or takes one off.

@@ -43,7 +43,7 @@ your sending side. Ten idle minutes close the connection.
 | `units` | `units`: `symbol`, `aliases?`, `amount?`, `unit` | Replaces its units. Items need it. List counting words too, such as ADET and RULO. |
 | `categories` | `categories`: `name`, `unit`, `min_size?`, `max_size?`, `min_unit_price?`, `max_unit_price?` | Says what's plausible, in place of the built-in limits below. It's optional. |
 | `terms` | `terms`: `text`, `aliases?`, `categories?` | Replaces its terms, which are described below. It's optional. |
-| `item` | `id?`, `title`, `category`, `price`, `case_count?` | Returns a listing. A case count is described below. |
+| `item` | `id?`, `title`, `category`, `price`, `case_count?`, `case_confirmed?` | Returns a listing. A case count is described below. |
 | `review` | `title`, `category`, `pack_count?`, `total`, `unit` | Saves the true quantity of a supplier's title, for every connection. The reply has any `previous` review. |
 | `forget_review` | `title`, `category` | Removes it again. |
 
@@ -56,7 +56,7 @@ and a name, an id or any string of a term 200.
 |-|-|
 | `priced` | It has a `quantity`, and a `unit_price` `per` `kg`, `l` or `piece`. |
 | `flagged` | The same, but it's implausible. Its `flags` are among `unexpected_unit`, `size_too_small`, `size_too_large`, `total_too_large`, `unit_price_too_low` and `unit_price_too_high`. |
-| `needs_review` | There's no unit price. `candidates` has any readings that were found. Send the item again after a `review`. |
+| `needs_review` | There's no unit price. `candidates` has any readings that were found. Send the item again after a `review`, or if it has a `reason`, see "Goods sold by the case". |
 | `no_quantity` | The title gives no amount. A `review` can supply one. |
 
 An error is `{"type":"error","code":…,"message":…}`, with the item's `id` if that could be read. The
@@ -84,9 +84,19 @@ The reply is:
   the same way. `candidates` are the title's too.
 - A title that needs a review, or has no quantity, gets the same reply as with no case count.
 - The status is `needs_review` if the case's total or pack count would be over a billion.
-- So it is if the case count may only repeat the count of a stated total, as 6 may with
-  `SÜT 6'LI TOPLAM 1200 ML`. After a review, the case count does multiply it. So if it was a repeat,
-  send the item again without it.
+
+Some suppliers copy the title's own count into that column. So an item that would be priced is held if
+its case count is above 1 and equals a count in its title, its pack count or its number of pieces. For
+a reviewed title, the last two are the reviewer's. It's also held if the case would come to a count
+times what may be the title's total. `KOLA 12X330 ML` with 12 gets:
+
+    {"type":"listing","status":"needs_review","reason":"case_count","title":"Kola 12 x 330 ml","candidates":[{"pack_count":12,"total":3960,"unit":"ml"}],"numbers":[{"text":"12X330 ML","role":"size"}]}
+
+No other reply has a `reason`, and a `review` doesn't lift these holds. Send the item again:
+- without its case count, if the column was a repeat; or
+- with `"case_confirmed":true`, if the case is real. The count then multiplies even a stated total.
+  That field does nothing else, and isn't remembered. False and null are as none, and any other value
+  gets `bad_request`.
 
 ## Terms
 A term teaches the server one of the trade's words. After the lists in the example above, send:
@@ -133,29 +143,50 @@ unit price is 1 to 100,000 lira a kilogram or liter, or 0.01 to 10,000 a piece. 
 
 These sizes set the flags, and choose between readings: under Süt, `6'LI 200 ML` is 1200 ml, since a
 sixth of 200 ml is too small, while `6'LI 600 ML` is held for review. They never replace a total
-that's stated as in `6'LI TOPLAM 300 ML`.
+that's stated as in `6'LI TOPLAM 300 ML` or `1 L (TOPLAM 12 L)`.
 
 An entry in the job's `categories` replaces the whole built-in one, and a limit that it leaves out
 is that of "any other".
 
 ## Titles that can still be misread
 These are the kinds that we know of. Each can get a wrong price with no flag, until a `review`
-corrects it.
+corrects it. The last column says which of NOTES.md's "Rules that must always hold" it limits: that
+rule isn't kept for such a title. A dash is a wrong price that breaks none of them.
 
-| Kind | Example | Read as |
-|-|-|-|
-| A case or two weights that could be a range | `GOFRET 24/40 G`, `UN 2/25 KG`, `MISIR 140/210 G` | A range, so 1 piece with ADET, 3 with 3'LÜ, and no quantity alone |
-| Two numbers with no listed unit just after them | `MISIR 3'LÜ 210/140 GRM` | 3 pieces |
-| Packs below the category's smallest, until the job sends its own sizes | Six bottles of 50 ml as `6'LI 300 ML`, under Süt | 1800 ml |
-| A total in other words, or as a multipack's last number | `6'LI TOP. 300 ML` under Süt, `6 X 300 ML TOPLAM` | 1800 ml |
-| A case of multipacks, with both counts the same | `6X200 ML 6'LI KOLİ` | One six-pack |
-| A case count that only repeats the title's count, with no TOPLAM. Leave it out, since a review is multiplied too | `SÜT 6X200 ML` with a `case_count` of 6 | 7200 ml |
-| A second side with no unit | `BRANDA 2 M X 3` | 3 pieces |
-| A size times a number that isn't a count | `DETERJAN 1 KG X 10 ÖLÇEK`, or `330 ML X 7UP` if 7UP isn't a listed brand | 10 kg, seven cans |
-| A unit in brackets, after a times sign and a number | `MAKARNA 2'Lİ X 500 (GR)` | 1000 pieces |
-| A baby's weight, where neither the title nor the category names diapers | `PRİMA 11 KG` or `PRİMA 4 NUMARA 11 KG`, under Bebek | 11 kg |
-| A gross weight that's said twice, or apart from BRÜT | `1 KG BRÜT (1000 G)`, `1 KG TENEKE BRÜT` | 1 kg |
-| A count whose first number could be a size | `FIRÇA NO:5 ADET`, `ÇOCUK BEDEN 3+1 ADET`, `ÇOCUK BEDEN 2X3 ADET` | 1, 1 and 3 pieces |
+| Kind | Example | Read as | Limits |
+|-|-|-|-|
+| A case or two weights that could be a range | `GOFRET 24/40 G`, `UN 2/25 KG`, `MISIR 140/210 G` | A range, so 1 piece with ADET, 3 with 3'LÜ, and no quantity alone | 1 |
+| Two numbers with no listed unit just after them | `MISIR 3'LÜ 210/140 GRM` | 3 pieces | 1 |
+| Packs below the category's smallest, until the job sends its own sizes | Six bottles of 50 ml as `6'LI 300 ML`, under Süt | 1800 ml | 1 |
+| Any other true reading that the category's limits rule out | `TATLANDIRICI 300'LÜ 18 G` under Şeker, `ÇAY 20'Lİ 18 G` under Çay, `SÜT TOZU 400 G (4 LT SÜT YAPAR)` under Süt | 5400 g, 360 g and 4 L | 1 |
+| A total in other words, or as a multipack's last number | `6'LI TOP. 300 ML` under Süt, `6 X 300 ML TOPLAM` | 1800 ml | 1, 10 |
+| A total beside another size, that doesn't directly follow TOPLAM | `SÜT 1 L TOPLAM HACİM 12 L` or `SÜT 1 L (12 L TOPLAM)`, under Süt | 1 L | 1, 17 |
+| A case of multipacks, with both counts the same | `6X200 ML 6'LI KOLİ` | One six-pack | 1 |
+| A case count that repeats a count that the title doesn't give, or that we can't read and the review left out. Leave it out, since a review is multiplied too | With a `case_count` of 6, `SÜT TOPLAM 1200 ML`, or `SU ALTI ŞİŞE 1 L` reviewed as 6000 ml with no `pack_count` | 7200 ml and 36 L | 10, 16 |
+| A gift that has the title's only amount, with no plus or bracket before it | `DİŞ FIRÇASI 15 ML DİŞ MACUNU HEDİYELİ`, `DİŞ FIRÇASI HEDİYE 15 ML MACUN` | 15 ml | – |
+| A gift with no gift word that we know | `DİŞ FIRÇASI + 15 ML MACUN PROMOSYONLU` | 15 ml | – |
+| Other goods with BEZİ in their title, even if the job's category gives a unit | `TEMİZLİK BEZİ HEDİYELİ DETERJAN 2X4 KG`, `BEBEK BEZİ PİŞİK KREMİ 2X100 ML` | 2 pieces, without the category's limits, and a right review is flagged | 1, 5 |
+| One from a case, where the one is a bare ADET, is in a multipack or directly follows the count | `KOLA 330 ML ADET (KOLİ İÇİ 24 ADET)`, `KOLA 1X330 ML (KOLİ İÇİ 24 ADET)`, `KOLA 330 ML KOLİ İÇİ 24 ADET 1 ADET` | 24 cans | 1 |
+| A count in an offer or a minimum order | `KOLA 330 ML 3 ADET AL 2 ÖDE`, `KOLA 330 ML (EN AZ 6 ADET)` | 3 and 6 cans | 1 |
+| A count that doesn't count the goods, until a term says so | `UN YEDİLİ TAHIL 1 KG` under Un, `DİŞ FIRÇASI ÜÇLÜ KORUMA` | 7 kg and 3 pieces | 1 |
+| A count that looks like a range or a code | `KOLA 330 ML 24/1`, `SU 500 ML K12` | One can or bottle | 1 |
+| A number in words that's run together, or has a mark or a space in it | `UN YİRMİBEŞ KG`, `SU 500 ML ONİKİ ADET`, `KOLA ALTILIX330 ML`, `KOLA 330 ML ALTI'LI`, `KOLA 330 ML YİRMİ-DÖRTLÜ` | 1 kg, one bottle, one can, one can and 4 cans | 1, 16 |
+| DÜZİNE or İKİZ with no number | `SU 500 ML DÜZİNE`, `TON BALIĞI 160 G İKİZ PAKET` | One bottle or can | 1 |
+| A case or a packet, if the job lists that word as a piece | `YUMURTA 1 KOLİ`, `BEBEK BEZİ 4 NUMARA 2 PAKET` | 1 egg and 2 diapers | – |
+| A half after a dash, or before a unit in brackets | `UN 1-1/2 KG`, `PEYNİR YARIM (KG)` | 2 kg and 1 kg | 1 |
+| The letter O for a zero | `SU O,5 LT` | 5 L | – |
+| The size L with no BEDEN or BOY just after it | `HASTA BEZİ 4X30 L`, `YUMURTA 15 L` under Kahvaltılık | 4 pieces and 15 L | 1, 4 |
+| A second side with no unit | `BRANDA 2 M X 3` | 3 pieces | 8 |
+| Two sides with no CM, before a unit | `ÇÖP TORBASI 80X110 KG`, `PEÇETE 33X33 ADET` | 80 and 1,089 pieces | 8, 9 |
+| A size times a number that isn't a count | `DETERJAN 1 KG X 10 ÖLÇEK`, or `330 ML X 7UP` if 7UP isn't a listed brand | 10 kg, seven cans | 1 |
+| A unit in brackets, after a times sign and a number | `MAKARNA 2'Lİ X 500 (GR)` | 1000 pieces | 1 |
+| A baby's weight, where neither the title nor the category names diapers | `PRİMA 11 KG` or `PRİMA 4 NUMARA 11 KG`, under Bebek | 11 kg | 4 |
+| The "per 100 g" of a fat or protein content | `YOĞURT 100 G'DA %3 YAĞ` | 100 g | 4 |
+| An age or a grade that's written like a weight | `KEDİ MAMASI 7+1,5 KG`, `A4 KAĞIT 80 GR/M2` | 8.5 kg and 80 g | 1 |
+| A gross weight that's said twice, or apart from BRÜT | `1 KG BRÜT (1000 G)`, `1 KG TENEKE BRÜT` | 1 kg | – |
+| A count whose first number could be a size | `FIRÇA NO:5 ADET`, `ÇOCUK BEDEN 3+1 ADET`, `ÇOCUK BEDEN 2X3 ADET` | 1, 1 and 3 pieces | 1 |
+| A count or a size that a term's `#` takes | `APTAMİL 2 KUTU 800 G` with `Aptamil #`, if KUTU isn't listed. `WHEY 900 G PROTEİN TOZU 2'Lİ` with `# g Protein` | 800 g and 2 pieces | 1 |
+| Digits that spell a brand, once their punctuation is dropped. A review doesn't correct this | `PEYNİR %55,5 YAĞLI 500 G` with the brand 555, `STREÇ FİLM 30 CM X 3 M` with 3M | That brand, and `%555 Yağlı` or `3M` in the tidy title. The price is right | – |
 
 ## What's proved, and what's tested
 The server first gives each number in a title a role, such as a size, a count, a bonus, or a detail
@@ -174,16 +205,21 @@ Proved:
   - A plausible size beside a count such as 2 PAKET, with no bonus of its own, is priced by their
     product or not at all, unless it's their stated total. Telling that count from a 2'Lİ, which may
     repeat a multipack's, is only tested.
+  - Nor is a title priced if one of its amounts is disputed, as one that may be a gift's is, or a count
+    of one beside a larger count. Finding those is only tested.
   - "Plausible" means only that a reading fits the category's unit and pack sizes. A true amount that
     doesn't fit can lose to a wrong one that does, with no flag.
 - **Stated totals.** An unreviewed title with TOPLAM, one plain count and one plain size is priced
   only if it's written as in `6'LI TOPLAM 1200 ML`, with the size second and directly after TOPLAM.
   It's then priced by that size in that many packs, whatever the category.
-  - With no case count, it does get that price if its other numbers are details and it has no bare unit.
-  - No unreviewed title, or case of one, is priced by a separate count times a size that TOPLAM may
-    label. Finding what TOPLAM labels is only tested. So is not multiplying a total that has a bonus
-    added after it, is drained, or is within a multipack (`TOPLAM 300 ML X 6`).
-  - In any other title, the total needn't set the price. Under Süt, `1 L (TOPLAM 12 L)` is one liter.
+  - With no case count, it does get that price if its other numbers are details, it has no bare unit
+    and no amount is disputed.
+  - No unreviewed title, or unconfirmed case of one, is priced by a separate count times a size that
+    TOPLAM may label. Finding what TOPLAM labels is only tested. So is not multiplying a total that has
+    a bonus added after it, is drained, or is within a multipack (`TOPLAM 300 ML X 6`).
+  - If an unreviewed title has several sizes, and one directly follows TOPLAM, TOPLAMDA or TOPLAMI, it's
+    priced by that amount, or else held with that amount among its candidates. Finding the word before
+    a size is only tested.
 - **Stray numbers.** No number in digits is passed over. One that reads as neither a quantity nor a
   detail keeps an unreviewed title from being priced, unless it lies within the brand or a term.
   Finding where a quantity, a detail or the brand ends is only tested.
@@ -191,17 +227,20 @@ Proved:
   title. An amount that has one of them, and reaches outside the match, counts as a stray number. A
   title in which no match is found gets the same listing as with no terms. Finding the matches is only
   tested, and so is a bonus that a plus joins across a match's edge.
-- **Titles do get priced.** With no case count, a title with a single size or count, and otherwise
-  only details, is priced by it. A reviewed title is priced by the reviewer's quantity, unless its case
-  is over a billion. Looking up the review is only tested.
+- **Titles do get priced.** With no case count, a title with a single size or count that isn't
+  disputed, and otherwise only details, is priced by it. A reviewed title is priced by the reviewer's
+  quantity, unless its case is over a billion or is held for its count. Looking up the review is only tested.
 - **Cases.** A priced item's total is exactly its title's times the case count, with the pack count
   that's described above. Leaving the case count out is the same as giving 1, which changes nothing.
   - A case count never changes the tidy title, the brand, `numbers` or which reading is chosen. It
     changes nothing for a title that gets no price without it.
-  - A title that's priced without it is still priced, unless the case is over a billion or TOPLAM may
-    label one of its quantities. Then it may need a review instead.
-  - An unreviewed title with such a TOPLAM isn't priced if a case count above 1 equals its pack count.
-    That's the whole pack count, so the 24 of `4X6X200 ML TOPLAM 4800 ML`, and not its 4 or its 6.
+  - Reviewed or not, an item isn't priced if an unconfirmed case count above 1 equals its pack count,
+    its number of pieces or a count that was found in its title. Finding those counts, such as the 4
+    and the 6 of `4X6X200 ML`, is only tested.
+  - A title that's priced without it is still priced, unless the case is over a billion or is held for
+    its count. That hold needs an unconfirmed case count that's one of those counts, or else a TOPLAM
+    that may label one of the title's quantities.
+  - Confirming a case gets an item that's held for its count priced, and changes no other listing.
   - Which case counts are refused, and that one doesn't affect the next item, is only tested.
 - **Exact arithmetic.** A unit price is the kuruş nearest to the item's price divided by the amount,
   with a tie going up. Multiplying or dividing an amount, or adding a bonus or a percentage, gives
@@ -221,8 +260,8 @@ Proved:
   and joins a separately typed dot to its I.
 - **The reply.** An item is answered with the listing made from that item and its connection's lists.
   The reply has its id, title, brand, status, quantity, unit price, `per` and flags, or else no price
-  and one candidate for each amount found. Reading the request, keeping the lists that were sent and
-  writing a total's digits are only tested.
+  and one candidate for each amount found. It has a `reason` just when it's held for its case count.
+  Reading the request, keeping the lists that were sent and writing a total's digits are only tested.
 - **Reviews.** No request is run until its connection has given a valid token. The code that saves a
   review is given the title, category and quantity that were sent, and the review is confirmed only
   once that code has finished with no error. That it's then really saved is only tested.
@@ -238,6 +277,7 @@ Only tested:
   after BEDEN, or if it has two weights or volumes that can't be a range.
 - That a count in words reads as its digits do, and that a gift, a boast such as 2X, a gross weight
   or a few grams of a nutrient doesn't set the price. NOTES.md has the wordings that are known.
+- That an L before BEDEN or BOY gets what XL does, and that a count of one beside a larger count is held.
 - That a term keeps every digit of a tidy title, its entry in `numbers`, and which lists of terms are
   refused. The matches are compared with those of a slow model.
 - That no title makes the server panic.

@@ -1,4 +1,6 @@
 # Reviews
+The owner has settled every bug and question in the two reviews of 2027-01-08. Those that weren't fixed
+are in README.md's table of titles that can still be misread.
 
 ## 2027-01-08, at 5771524
 I sent the built server about 350 handwritten titles, with and without terms and case counts. The bugs

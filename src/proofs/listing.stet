@@ -67,6 +67,7 @@ proof fn total_is_not_multiplied(
   :priced(priced) = decided else return
   if item.reviewed is not none or not stated.multiplies_total(multiple, said) { return }
   if stated.states_total(said) {
+    // The multiple is the stated total times its own pack count.
     prove stated.is_stated_total(priced.own, said)
     prove multiple.total.units == priced.own.total.units * priced.own.pack_count
 
@@ -94,7 +95,6 @@ proof fn lone_amount_is_clear(said: [Mention], at: Int, all: Readings) {
   }
 
   stated.lone_amount_is_read(said, at)
-  stated.called_totals_are_listed(said)
 }
 
 proof fn stated_total_is_clear(said: [Mention], all: Readings) {

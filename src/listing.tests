@@ -1,365 +1,344 @@
 import random
 import sim
-import ./categories { Categories }
 import ./details { Topic }
 import ./names { Name }
 import ./quantity { Millionths }
-import ./samples { few_units, quantity_text, sample_brands, sample_units }
-
-fn listing_of(title: Str, category: Str = "Diğer", price: Price = 100) -> Listing {
-  item = Item { title, category: Categories.empty().for_item(category, title), price }
-  of(item, sample_brands(), sample_units())
-}
-
-fn tidied(title: Str) -> Text { listing_of(title).title }
-
-// What the price buys.
-fn outcome(title: Str, category: Str = "Diğer", price: Price = 100) -> Text {
-  verdict_text(listing_of(title, category, price).verdict)
-}
-
-// What 90 lira buys, for a job that lists few units.
-fn for_90(title: Str, category: Str = "Gıda") -> Text {
-  item = Item { title, category: Categories.empty().for_item(category, title), price: 90 }
-  verdict_text(of(item, sample_brands(), few_units()).verdict)
-}
-
-fn verdict_text(decided: Verdict) -> Text {
-  match decided {
-    :priced(priced) => {
-      flags = priced.flags.map(flag => ", {flag.name}").join("")
-      "{quantity_text(priced.quantity)} at {priced.unit_price}{flags}"
-    }
-    :needs_review(_) => "review"
-    :needs_confirmation(_) => "confirm"
-    :no_quantity => "no quantity"
-  }
-}
+import ./listing_tests/jobs { Job, few_units, outcome_of, usual, with_terms }
+import ./samples { quantity_text }
 
 test "titles are tidied" {
-  expect tidied("PINAR  UHT SÜT %3,5 YAĞLI 6X200ML.") == "Pınar UHT Süt %3,5 Yağlı 6 x 200 ml"
-  expect tidied("İÇİM ISPANAKLI VE İNCİRLİ 4 LÜ") == "İçim Ispanaklı ve İncirli 4'lü"
-  expect tidied("COCA COLA2,5LT.PET") == "Coca-Cola 2,5 L Pet"
-  expect tidied("LIPTON 3'Ü 1 ARADA 10’LU EKO PAKET") == "Lipton 3'ü 1 Arada 10'lu Eko Paket"
-  expect tidied("PINAR'IN TONU 2*(70+10)GR (SÜZME:52GR)")
+  expect usual.listing("PINAR  UHT SÜT %3,5 YAĞLI 6X200ML.").title
+    == "Pınar UHT Süt %3,5 Yağlı 6 x 200 ml"
+  expect usual.listing("İÇİM ISPANAKLI VE İNCİRLİ 4 LÜ").title == "İçim Ispanaklı ve İncirli 4'lü"
+  expect usual.listing("COCA COLA2,5LT.PET").title == "Coca-Cola 2,5 L Pet"
+  expect usual.listing("LIPTON 3'Ü 1 ARADA 10’LU EKO PAKET").title
+    == "Lipton 3'ü 1 Arada 10'lu Eko Paket"
+  expect usual.listing("PINAR'IN TONU 2*(70+10)GR (SÜZME:52GR)").title
     == "Pınar'ın Tonu 2 x (70+10) g (Süzme:52 g)"
-  expect tidied(each("FİLM 30CMX15M", "FİLM 30CM*15M")) == "Film 30CM x 15M"
-  expect tidied("YES! PİL AA 1,5V") == "Yes! Pil AA 1,5V"
-  expect tidied("YUMURTA L BOY B12 (KG)") == "Yumurta L Boy B12 (kg)"
+  expect usual.listing(each("FİLM 30CMX15M", "FİLM 30CM*15M")).title == "Film 30CM x 15M"
+  expect usual.listing("YES! PİL AA 1,5V").title == "Yes! Pil AA 1,5V"
+  expect usual.listing("YUMURTA L BOY B12 (KG)").title == "Yumurta L Boy B12 (kg)"
 }
 
 test "titles are priced" {
-  expect outcome("PINAR SÜT %3,5 YAĞLI 6X200 ML", "Süt") == "1200 ml in 6 at 83.33"
-  expect outcome("TON BALIĞI 2X160 G (SÜZME 104 G)", "Konserve") == "208 g in 2 at 480.77"
-  expect outcome("RİZE ÇAYI 1 KG + 250 G HEDİYE", "Çay") == "1250 g at 80.00"
-  expect outcome("BEBEK BEZİ 4 NUMARA 7-14 KG 50'Lİ") == "50 piece in 50 at 2.00"
-  expect outcome("PRİMA 6 BEDEN 15 KG+ 40 ADET", "Bebek Bezi") == "40 piece in 40 at 2.50"
-  expect outcome("ÇÖP TORBASI 55X60 CM 30 LT 20'Lİ") == "20 piece in 20 at 5.00"
-  expect outcome("YUMURTA 30'LU M BOY 53-62 G", "Yumurta") == "30 piece in 30 at 3.33"
-  expect outcome("SALKIM DOMATES KG") == "1000 g at 100.00"
-  expect outcome("BEBEK BEZİ 11 KG") == "no quantity"
+  expect usual.outcome("PINAR SÜT %3,5 YAĞLI 6X200 ML", "Süt", 100) == "1200 ml in 6 at 83.33"
+  expect usual.outcome("TON BALIĞI 2X160 G (SÜZME 104 G)", "Konserve", 100)
+    == "208 g in 2 at 480.77"
+  expect usual.outcome("RİZE ÇAYI 1 KG + 250 G HEDİYE", "Çay", 100) == "1250 g at 80.00"
+  expect usual.outcome("BEBEK BEZİ 4 NUMARA 7-14 KG 50'Lİ", price: 100) == "50 piece in 50 at 2.00"
+  expect usual.outcome("PRİMA 6 BEDEN 15 KG+ 40 ADET", "Bebek Bezi", 100)
+    == "40 piece in 40 at 2.50"
+  expect usual.outcome("ÇÖP TORBASI 55X60 CM 30 LT 20'Lİ", price: 100) == "20 piece in 20 at 5.00"
+  expect usual.outcome("YUMURTA 30'LU M BOY 53-62 G", "Yumurta", 100) == "30 piece in 30 at 3.33"
+  expect usual.outcome("SALKIM DOMATES KG", price: 100) == "1000 g at 100.00"
+  expect usual.outcome("BEBEK BEZİ 11 KG") == "no quantity"
 }
 
 test "the category decides whether a second reading is plausible" {
-  expect outcome("SÜT 6'LI 200 ML", "Süt") == "1200 ml in 6 at 83.33"
-  expect outcome("MİNİ DONDURMA 6'LI 200 ML") == "review"
-  expect outcome("KOLA 4'LÜ 1 L", "Gazlı İçecek") == "review"
-  expect outcome("POŞET ÇAY 100'LÜ 2 G", "Çay") == "200 g in 100 at 500.00"
-  expect outcome("POŞET ÇAY 25'Lİ 50 G", "Çay") == "review"
-  expect outcome("UN 25 KG 5 ADET", "Un") == "review"
+  expect usual.outcome("SÜT 6'LI 200 ML", "Süt", 100) == "1200 ml in 6 at 83.33"
+  expect usual.outcome("MİNİ DONDURMA 6'LI 200 ML") == "review"
+  expect usual.outcome("KOLA 4'LÜ 1 L", "Gazlı İçecek") == "review"
+  expect usual.outcome("POŞET ÇAY 100'LÜ 2 G", "Çay", 100) == "200 g in 100 at 500.00"
+  expect usual.outcome("POŞET ÇAY 25'Lİ 50 G", "Çay") == "review"
+  expect usual.outcome("UN 25 KG 5 ADET", "Un") == "review"
 }
 
 test "a doubtful result is flagged" {
-  expect outcome("SÜT 200 L", "Süt")
+  expect usual.outcome("SÜT 200 L", "Süt", 100)
     == "200000 ml at 0.50, size_too_large, total_too_large, unit_price_too_low"
 }
 
 test "a number that nothing explains may be a second quantity" {
-  expect outcome(each("BÜYÜK BOY 2 KUTU 500 G", "KING SIZE 2 KUTU 80 G")) == "review"
-  expect outcome(each("SU 2 ŞİŞE 1 L", "PEYNİR 500 GRM 2'Lİ", "MENDİL 3'LÜ 156 YAPRAK")) == "review"
+  expect usual.outcome(each("BÜYÜK BOY 2 KUTU 500 G", "KING SIZE 2 KUTU 80 G")) == "review"
+  expect usual.outcome(each("SU 2 ŞİŞE 1 L", "PEYNİR 500 GRM 2'Lİ", "MENDİL 3'LÜ 156 YAPRAK"))
+    == "review"
 }
 
 test "a brand's number isn't a quantity, and a brand can't hide one" {
-  expect outcome(each("7UP 500 ML", "EGE 35 500 ML")) == "500 ml at 200.00"
-  expect outcome("EGE 35 G") == "35 g at 2857.14"
+  expect usual.outcome(each("7UP 500 ML", "EGE 35 500 ML"), price: 100) == "500 ml at 200.00"
+  expect usual.outcome("EGE 35 G", price: 100) == "35 g at 2857.14"
 }
 
 test "a brand explains its own number, and not one that's joined to it" {
-  expect outcome(each("6 X 7UP 330 ML", "6 - 7UP 330 ML", "EGE 35 X 2 500 ML")) == "review"
+  expect usual.outcome(each("6 X 7UP 330 ML", "6 - 7UP 330 ML", "EGE 35 X 2 500 ML")) == "review"
 }
 
 test "a bare KG and a bare ADET are rivals in either order" {
-  expect outcome(each("LİMON ADET/KG", "LİMON KG/ADET")) == "review"
+  expect usual.outcome(each("LİMON ADET/KG", "LİMON KG/ADET")) == "review"
 }
 
 test "a size stays a rival when it's said again as implausibly small packs" {
-  expect held_as("SÜT 500 ML 300 ML (6X50 ML)", "Süt") == "500 ml or 300 ml in 6"
-  expect held_as("YOĞURT 100 G (4X25 G) KG", "Yoğurt") == "100 g in 4 or 1000 g"
+  expect usual.candidates("SÜT 500 ML 300 ML (6X50 ML)", "Süt") == "500 ml or 300 ml in 6"
+  expect usual.candidates("YOĞURT 100 G (4X25 G) KG", "Yoğurt") == "100 g in 4 or 1000 g"
 }
 
 test "words that look like part of a quantity, and aren't" {
-  expect outcome("BEBEK BEZİ 6 X LARGE") == "review"
-  expect outcome(
-    each("BEBEK BEZİ NO 6 X-LARGE 50'Lİ", "BEBEK BEZİ MAXİ 4 50'Lİ", "HEPSİ 1 ARADA 50'Lİ")
+  expect usual.outcome("BEBEK BEZİ 6 X LARGE") == "review"
+  expect usual.outcome(
+    each("BEBEK BEZİ NO 6 X-LARGE 50'Lİ", "BEBEK BEZİ MAXİ 4 50'Lİ", "HEPSİ 1 ARADA 50'Lİ"),
+    price: 100,
   ) == "50 piece in 50 at 2.00"
-  expect outcome("%100 EKSTRA SIZMA ZEYTİNYAĞI 1 L") == "1000 ml at 100.00"
-  expect outcome("DOMATES 1.SINIF KG") == "1000 g at 100.00"
+  expect usual.outcome("%100 EKSTRA SIZMA ZEYTİNYAĞI 1 L", price: 100) == "1000 ml at 100.00"
+  expect usual.outcome("DOMATES 1.SINIF KG", price: 100) == "1000 g at 100.00"
 }
 
 test "a count in words isn't overlooked" {
-  expect outcome(each("KOLA ÇİFT PAKET 1 L", "KOLA İKİ X 1 L", "KOLA İKİLİ 1 L")) == "review"
+  expect usual.outcome(each("KOLA ÇİFT PAKET 1 L", "KOLA İKİ X 1 L", "KOLA İKİLİ 1 L")) == "review"
 }
 
 test "lengths joined by a times sign are a measurement" {
   film = each("30 CM X 15 M", "30CM*15M", "30CMX15M")
-  expect outcome("STREÇ FİLM {film}", "Mutfak", 60) == "no quantity"
+  expect usual.outcome("STREÇ FİLM {film}", "Mutfak", 60) == "no quantity"
 }
 
 test "a count after a measurement is the number of pieces" {
-  expect outcome("ÇÖP TORBASI 55 CM X 60 CM 20'Lİ", "Mutfak", 45) == "20 piece in 20 at 2.25"
-  expect outcome(each("FOLYO 30 CM X 15 M X 2 ADET", "FOLYO 15 M X 2"), "Mutfak", 45)
+  expect usual.outcome("ÇÖP TORBASI 55 CM X 60 CM 20'Lİ", "Mutfak", 45) == "20 piece in 20 at 2.25"
+  expect usual.outcome(each("FOLYO 30 CM X 15 M X 2 ADET", "FOLYO 15 M X 2"), "Mutfak", 45)
     == "2 piece in 2 at 22.50"
 }
 
 test "a number that may be a count or a length is held" {
-  expect reading(each("ÖRTÜ 140 CM X 180", "ÖRTÜ 90CM.X60 X 2 ADET", "FOLYO 30CMX5M2ADET"))
+  expect usual.reading(each("ÖRTÜ 140 CM X 180", "ÖRTÜ 90CM.X60 X 2 ADET", "FOLYO 30CMX5M2ADET"))
     == "review"
-  expect reading(each("FOLYO 30 CM X 2", "FOLYO 15MX2", "FOLYO X2 - 15 M")) == "2 piece in 2"
-  expect reading(each("POŞET 55X60 CM X 20", "POŞET 55 CM X 60 CM X 20", "FOLYO 15 M X 20"))
+  expect usual.reading(each("FOLYO 30 CM X 2", "FOLYO 15MX2", "FOLYO X2 - 15 M")) == "2 piece in 2"
+  expect usual.reading(each("POŞET 55X60 CM X 20", "POŞET 55 CM X 60 CM X 20", "FOLYO 15 M X 20"))
     == "20 piece in 20"
 }
 
 test "an M that's a size doesn't make a count into a length" {
   size = each("M BOY", "M BEDEN")
-  expect reading("ÜRÜN 60 G X 30 {size}") == "1800 g in 30"
-  expect reading("ÜRÜN {each("X30", "X 30", "15'Lİ X 2")} {size}") == "review"
-  expect reading("FOLYO 30 CM EN X 15 M BOY") == "no quantity"
+  expect usual.reading("ÜRÜN 60 G X 30 {size}") == "1800 g in 30"
+  expect usual.reading("ÜRÜN {each("X30", "X 30", "15'Lİ X 2")} {size}") == "review"
+  expect usual.reading("FOLYO 30 CM EN X 15 M BOY") == "no quantity"
 }
 
 test "a length isn't a count even if the job lists its unit as one" {
   meters = Units([units.Entry { symbol: "m", unit: :piece }])
-  item = Item { title: each("FOLYO 15 M", "FOLYO 30 CM X 15 M"), category: :unknown, price: 60 }
-  expect of(item, sample_brands(), meters).verdict == :no_quantity
+  job = Job { ..usual, units: meters }
+  expect job.listing(each("FOLYO 15 M", "FOLYO 30 CM X 15 M")).verdict == :no_quantity
 }
 
 test "a word that the job lists as a weight isn't a length" {
   tonnes = Units([units.Entry { symbol: "MT", amount: 1_000_000, unit: :g }])
-  item = Item { title: "UN 1 MT", category: :unknown, price: 60 }
-  expect of(item, sample_brands(), tonnes).verdict is :priced(it) and it.quantity.total == 1_000_000
+  job = Job { ..usual, units: tonnes }
+  expect job.listing("UN 1 MT").verdict is :priced(it) and it.quantity.total == 1_000_000
 }
 
 test "a count after a lettered size is read" {
-  expect outcome("EMİCİ KÜLOT M BEDEN 9 ADET", "Sağlık", 200) == "9 piece in 9 at 22.22"
-  expect outcome("HASTA BEZİ {each("L BEDEN 8'Lİ", "BÜYÜK BEDEN 8 ADET")}", "Sağlık", 200)
+  expect usual.outcome("EMİCİ KÜLOT M BEDEN 9 ADET", "Sağlık", 200) == "9 piece in 9 at 22.22"
+  expect usual.outcome("HASTA BEZİ {each("L BEDEN 8'Lİ", "BÜYÜK BEDEN 8 ADET")}", "Sağlık", 200)
     == "8 piece in 8 at 25.00"
-  expect outcome("HASTA BEZİ L BEDEN 2X30 ADET", "Sağlık", 200) == "60 piece in 2 at 3.33"
+  expect usual.outcome("HASTA BEZİ L BEDEN 2X30 ADET", "Sağlık", 200) == "60 piece in 2 at 3.33"
 }
 
 test "a numbered size isn't part of the count" {
-  expect outcome("BEBEK BEZİ BEDEN 4 X 50 ADET", "Bebek", 400) == "50 piece in 50 at 8.00"
-  expect reading("{each("BABY'S", "BÜYÜK PAKET")} BEDEN 4 X 50 ADET") == "50 piece in 50"
+  expect usual.outcome("BEBEK BEZİ BEDEN 4 X 50 ADET", "Bebek", 400) == "50 piece in 50 at 8.00"
+  expect usual.reading("{each("BABY'S", "BÜYÜK PAKET")} BEDEN 4 X 50 ADET") == "50 piece in 50"
 }
 
 test "a count after a named size is read, unless it may be that size's number" {
-  expect reading("BEBEK BEZİ MAXİ {each("", "BEDEN ")}2X40 ADET") == "80 piece in 2"
-  expect reading("BEBEK BEZİ MAXİ {each("4'LÜ", "BEDEN 4'LÜ", "BEDEN 4 4'LÜ")}") == "4 piece in 4"
+  expect usual.reading("BEBEK BEZİ MAXİ {each("", "BEDEN ")}2X40 ADET") == "80 piece in 2"
+  expect usual.reading("BEBEK BEZİ MAXİ {each("4'LÜ", "BEDEN 4'LÜ", "BEDEN 4 4'LÜ")}")
+    == "4 piece in 4"
   doubtful = each("MAXİ 4 X 40 ADET", "MİDİ BEDEN: 3 X 40 ADET", "JUNIOR 5 PAKET")
-  expect reading("BEBEK BEZİ {doubtful}") == "review"
+  expect usual.reading("BEBEK BEZİ {doubtful}") == "review"
 }
 
 test "1/N before a unit of volume is that fraction of it" {
-  expect outcome("PINAR SÜT {each("1/5 LT X 6", "6X1/5 LT")}", "Süt Ürünleri", 49.90)
+  expect usual.outcome("PINAR SÜT {each("1/5 LT X 6", "6X1/5 LT")}", "Süt Ürünleri", 49.90)
     == "1200 ml in 6 at 41.58"
-  expect outcome("PINAR SÜT 1/1 LT", "Süt Ürünleri", 49.90) == "1000 ml at 49.90"
+  expect usual.outcome("PINAR SÜT 1/1 LT", "Süt Ürünleri", 49.90) == "1000 ml at 49.90"
 }
 
 test "1/N with no exact amount, or with no unit and no other size, is held" {
   title = each("AYRAN 1/3 LT", "PINAR SÜT 1/5", "PINAR SÜT 1/5 6'LI")
-  expect outcome(title, "Süt Ürünleri", 12.50) == "review"
-  expect outcome("PINAR SÜT 1/5 200 ML", "Süt Ürünleri", 12.50) == "200 ml at 62.50"
+  expect usual.outcome(title, "Süt Ürünleri", 12.50) == "review"
+  expect usual.outcome("PINAR SÜT 1/5 200 ML", "Süt Ürünleri", 12.50) == "200 ml at 62.50"
 }
 
 test "a number that's joined to 1/N doesn't leave N as a quantity" {
-  expect reading(each("SÜT 6-1/5 LT", "SÜT 27/1/5 LT", "SODA 1/6X200 ML")) == "review"
+  expect usual.reading(each("SÜT 6-1/5 LT", "SÜT 27/1/5 LT", "SODA 1/6X200 ML")) == "review"
 }
 
 test "a drained weight or a bare KG is a size too, so 1/N beside it isn't held" {
-  expect reading("PEYNİR 1/2 TENEKE {each("KG", "SÜZME AĞIRLIK 1 KG")}") == "1000 g"
+  expect usual.reading("PEYNİR 1/2 TENEKE {each("KG", "SÜZME AĞIRLIK 1 KG")}") == "1000 g"
 }
 
 test "neither a stray LT nor a word for a size explains 1/N" {
-  expect reading("SÜT 1/5{each(" (LT)", ". LT", " BOY 6'LI", " JUNIOR 6'LI")}") == "review"
+  expect usual.reading("SÜT 1/5{each(" (LT)", ". LT", " BOY 6'LI", " JUNIOR 6'LI")}") == "review"
 }
 
 test "other slashes aren't a dairy's fractions" {
-  expect outcome("MOLFİX 1/3 KG 40'LI", "Bebek", 400) == "40 piece in 40 at 10.00"
-  expect reading("SÜT 3/4 LT") == "750 ml"
+  expect usual.outcome("MOLFİX 1/3 KG 40'LI", "Bebek", 400) == "40 piece in 40 at 10.00"
+  expect usual.reading("SÜT 3/4 LT") == "750 ml"
   slashed = each("1/5 KG", "2/5 LT", "1/12", "1/2 YAŞ", "1/2 BEDEN", "1/2 CM")
-  expect reading("ÜRÜN {slashed} 6'LI") == "6 piece in 6"
-  expect held_as("ÜRÜN {each("1/11 LT", "1/0 LT")} 6'LI", "Diğer") == "6 piece in 6"
+  expect usual.reading("ÜRÜN {slashed} 6'LI") == "6 piece in 6"
+  expect usual.candidates("ÜRÜN {each("1/11 LT", "1/0 LT")} 6'LI") == "6 piece in 6"
 }
 
 test "a baby's weight isn't the price's weight" {
   range = each("MAXİ 7-14 KG", "7-14+ KG", "15 KG VE ÜZERİ", "5 KG'A KADAR")
-  expect reading("PRİMA {range}", "Bebek") == "no quantity"
-  expect reading("PRİMA 6 NUMARA {each("15 KG+", "+15 KG", ">15 KG")}", "Bebek") == "review"
+  expect usual.reading("PRİMA {range}", "Bebek") == "no quantity"
+  expect usual.reading("PRİMA 6 NUMARA {each("15 KG+", "+15 KG", ">15 KG")}", "Bebek") == "review"
 }
 
 test "a bare KG isn't the amount of goods that are sold by the piece" {
-  expect reading("BEBEK BEZİ {each("7-14 (KG)", "(7-14) KG", "KG: 7-14")}") == "no quantity"
+  expect usual.reading("BEBEK BEZİ {each("7-14 (KG)", "(7-14) KG", "KG: 7-14")}") == "no quantity"
 }
 
-expect reading("BEBEK BEZİ MAXİ 4 +5 KG 40'LI") == "40 piece in 40"
-expect reading("PRİMA MAXİ 4 {each("+2", "+ 2")} KG") == "review"
-expect reading("PRİMA 11 KG", "Bebek Bezleri") == "no quantity"
+expect usual.reading("BEBEK BEZİ MAXİ 4 +5 KG 40'LI") == "40 piece in 40"
+expect usual.reading("PRİMA MAXİ 4 {each("+2", "+ 2")} KG") == "review"
+expect usual.reading("PRİMA 11 KG", "Bebek Bezleri") == "no quantity"
 
 test "a detail's number after a times sign isn't a count" {
-  expect reading("BEBEK BEZİ 40'LI X {each("7-14 KG", "15+ KG", "4 NUMARA", "4+ BEDEN")}")
+  expect usual.reading("BEBEK BEZİ 40'LI X {each("7-14 KG", "15+ KG", "4 NUMARA", "4+ BEDEN")}")
     == "review"
-  expect reading("SÜT 1 L X {each("3 YAĞLI", "3% YAĞLI")}") == "review"
-  expect reading("SÜT 1 L X 3{each(" %3", " % 3", "%3")} YAĞLI") == "3000 ml in 3"
-  expect reading("BEBEK BEZİ 40'LI X 2 7-14 KG") == "80 piece in 2"
+  expect usual.reading("SÜT 1 L X {each("3 YAĞLI", "3% YAĞLI")}") == "review"
+  expect usual.reading("SÜT 1 L X 3{each(" %3", " % 3", "%3")} YAĞLI") == "3000 ml in 3"
+  expect usual.reading("BEBEK BEZİ 40'LI X 2 7-14 KG") == "80 piece in 2"
   label = each("NO:4", "BEDEN 4")
-  expect reading("ÜRÜN 40 ML X 2 {label}") == "80 ml in 2"
-  expect reading("BEBEK BEZİ 40'LI X 2 {label}") == "review"
+  expect usual.reading("ÜRÜN 40 ML X 2 {label}") == "80 ml in 2"
+  expect usual.reading("BEBEK BEZİ 40'LI X 2 {label}") == "review"
 }
 
 test "a net weight isn't mistaken for a baby's" {
-  expect reading(each("UN 4 KG+1 KG", "UN 4 KG+ 1 KG", "UN 4 KG (+1 KG)", "UN 5 KG + ELEK"))
+  expect usual.reading(each("UN 4 KG+1 KG", "UN 4 KG+ 1 KG", "UN 4 KG (+1 KG)", "UN 5 KG + ELEK"))
     == "5000 g"
-  expect reading(each("MAMA JUNIOR 1,2 KG", "MAMA NO 2 - 1,2 KG")) == "1200 g"
+  expect usual.reading(each("MAMA JUNIOR 1,2 KG", "MAMA NO 2 - 1,2 KG")) == "1200 g"
 }
 
-// The readings that a reviewer is offered.
-fn held_as(title: Str, category: Str) -> Text { listing_of(title, category, 90).candidates() }
-
 test "a multipack of small packs is held with both totals" {
-  expect held_as("ACTIMEL 6'LI 600 ML", "Süt") == "3600 ml in 6 or 600 ml in 6"
-  expect held_as("NOODLE 5'Lİ 375 G", "Makarna") == "1875 g in 5 or 375 g in 5"
-  expect held_as("DANİNO 8'Lİ 300 G", "Yoğurt") == "2400 g in 8 or 300 g in 8"
-  expect outcome("İÇİM SÜT 6'LI 200 ML", "Süt", 90) == "1200 ml in 6 at 75.00"
+  expect usual.candidates("ACTIMEL 6'LI 600 ML", "Süt") == "3600 ml in 6 or 600 ml in 6"
+  expect usual.candidates("NOODLE 5'Lİ 375 G", "Makarna") == "1875 g in 5 or 375 g in 5"
+  expect usual.candidates("DANİNO 8'Lİ 300 G", "Yoğurt") == "2400 g in 8 or 300 g in 8"
+  expect usual.outcome("İÇİM SÜT 6'LI 200 ML", "Süt") == "1200 ml in 6 at 75.00"
 }
 
 test "a small pack is flagged only below its category's smallest" {
-  expect outcome("NOODLE 5X75 G", "Makarna", 60) == "375 g in 5 at 160.00"
-  expect outcome("SÜT 60 ML", "Süt", 6) == "60 ml at 100.00"
-  expect outcome("SÜT 59 ML", "Süt", 6) == "59 ml at 101.69, size_too_small"
+  expect usual.outcome("NOODLE 5X75 G", "Makarna", 60) == "375 g in 5 at 160.00"
+  expect usual.outcome("SÜT 60 ML", "Süt", 6) == "60 ml at 100.00"
+  expect usual.outcome("SÜT 59 ML", "Süt", 6) == "59 ml at 101.69, size_too_small"
 }
 
 test "two packs of a twin pack are held with both totals" {
-  expect held_as("TON 2X160 G 2 PAKET", "Konserve") == "640 g in 4 or 320 g in 2"
-  expect held_as("TON 2X160 G (SÜZME 104 G) X 2", "Konserve") == "416 g in 4 or 208 g in 2"
-  expect reading("TON 2X160 G 2'Lİ 2 PAKET") == "review"
-  expect reading(each("TON 2X160 G 2'Lİ PAKET", "TON İKİLİ 160 G + 160 G")) == "320 g in 2"
+  expect usual.candidates("TON 2X160 G 2 PAKET", "Konserve") == "640 g in 4 or 320 g in 2"
+  expect usual.candidates("TON 2X160 G (SÜZME 104 G) X 2", "Konserve") == "416 g in 4 or 208 g in 2"
+  expect usual.reading("TON 2X160 G 2'Lİ 2 PAKET") == "review"
+  expect usual.reading(each("TON 2X160 G 2'Lİ PAKET", "TON İKİLİ 160 G + 160 G")) == "320 g in 2"
 }
 
 test "a size that's been given doesn't take the count's number as well" {
-  expect reading("ÇORAP TEK BEDEN 3 ADET") == "3 piece in 3"
-  expect reading("BEBEK BEZİ MAXİ 4 NO:4 X 40 ADET") == "review"
+  expect usual.reading("ÇORAP TEK BEDEN 3 ADET") == "3 piece in 3"
+  expect usual.reading("BEBEK BEZİ MAXİ 4 NO:4 X 40 ADET") == "review"
   size = each("NO:4 BEDEN", "MAXİ 4 BEDEN", "MAXİ 4 NUMARA", "YENİDOĞAN BEDEN")
-  expect reading("BEBEK BEZİ {size} 2X40 ADET") == "80 piece in 2"
-  expect reading("BEBEK BEZİ MİNİ {each("", "BEDEN ")}2 X 40 ADET") == "review"
+  expect usual.reading("BEBEK BEZİ {size} 2X40 ADET") == "80 piece in 2"
+  expect usual.reading("BEBEK BEZİ MİNİ {each("", "BEDEN ")}2 X 40 ADET") == "review"
 }
 
 test "a number that's run on to a letter isn't lost" {
-  expect reading(each("ELDİVEN M100 ADET", "KOLA P2,5 LT", "KOLA K6X330 ML", "SU P6LI 1 L"))
+  expect usual.reading(each("ELDİVEN M100 ADET", "KOLA P2,5 LT", "KOLA K6X330 ML", "SU P6LI 1 L"))
     == "review"
-  expect reading(each("KAĞIT A4 500 ADET", "VİTAMİN B12 500'LÜ")) == "500 piece in 500"
+  expect usual.reading(each("KAĞIT A4 500 ADET", "VİTAMİN B12 500'LÜ")) == "500 piece in 500"
 }
 
 test "a times sign before layers, washes or volts doesn't multiply by them" {
   title = each("HAVLU 12 RULO X 2 KATLI", "DETERJAN 1,5 KG X 10 YIKAMA", "PİL 4'LÜ X 9 V")
-  expect reading(title) == "review"
-  expect reading("PRİMA 40'LI X 2 - 4 NUMARA") == "80 piece in 2"
-  expect reading("PRİMA 40'LI X 2 {each("BEBEK BEZİ", "MAXİ")}") == "review"
-  expect reading("ÜRÜN 40 ML X 2 {each("BEBEK YAĞI", "MAXİ")}") == "80 ml in 2"
-  expect reading("KREM 50 ML X 2 SPF 30") == "100 ml in 2"
+  expect usual.reading(title) == "review"
+  expect usual.reading("PRİMA 40'LI X 2 - 4 NUMARA") == "80 piece in 2"
+  expect usual.reading("PRİMA 40'LI X 2 {each("BEBEK BEZİ", "MAXİ")}") == "review"
+  expect usual.reading("ÜRÜN 40 ML X 2 {each("BEBEK YAĞI", "MAXİ")}") == "80 ml in 2"
+  expect usual.reading("KREM 50 ML X 2 SPF 30") == "100 ml in 2"
 }
 
 test "a detail doesn't take in the count before it" {
-  expect reading(each("KAHVE 10 X 3'Ü 1 ARADA 18 G", "DETERJAN 2X26 YIKAMA 1690 ML")) == "review"
+  expect usual.reading(each("KAHVE 10 X 3'Ü 1 ARADA 18 G", "DETERJAN 2X26 YIKAMA 1690 ML"))
+    == "review"
 }
 
 test "a sun factor or a grade isn't part of the amount" {
   title = each("KREM SPF 50+50 ML", "KREM SPF 50 X 200 ML", "MAKARNA NO:12 X 500 G")
-  expect reading(title) == "review"
-  expect reading("OMEGA 3'LÜ SÜT 100 ML", "Süt") == "review"
-  expect reading("TABAK NO:12 ADET") == "review"
-  expect reading(each("KREM 50 SPF 2X50 ML", "NÖTR PH 100 ML")).starts_with("100 ml")
-  expect reading("YUMURTA OMEGA 10'LU") == "10 piece in 10"
+  expect usual.reading(title) == "review"
+  expect usual.reading("OMEGA 3'LÜ SÜT 100 ML", "Süt") == "review"
+  expect usual.reading("TABAK NO:12 ADET") == "review"
+  expect usual.reading(each("KREM 50 SPF 2X50 ML", "NÖTR PH 100 ML")).starts_with("100 ml")
+  expect usual.reading("YUMURTA OMEGA 10'LU") == "10 piece in 10"
 }
 
 test "twice as absorbent isn't two rolls" {
-  expect reading("KAĞIT HAVLU 2X DAHA EMİCİ", "Kağıt Havlu") == "review"
-  expect reading("AYRAN 2X PROTEİN 250 ML", "Ayran") == "review"
-  expect reading(each("6 X PINAR SÜT 200 ML", "SÜT 200 ML 6X"), "Süt") == "1200 ml in 6"
+  expect usual.reading("KAĞIT HAVLU 2X DAHA EMİCİ", "Kağıt Havlu") == "review"
+  expect usual.reading("AYRAN 2X PROTEİN 250 ML", "Ayran") == "review"
+  expect usual.reading(each("6 X PINAR SÜT 200 ML", "SÜT 200 ML 6X"), "Süt") == "1200 ml in 6"
 }
 
 test "a count in words is read whole" {
-  expect reading("SODA {each("ON İKİLİ", "ONİKİLİ")} 200 ML", "Maden Suyu") == "2400 ml in 12"
-  expect reading("YUMURTA OTUZLU ADET", "Yumurta") == "30 piece in 30"
-  expect reading(each("SU İKİ ŞİŞE 1 L", "MENDİL YÜZ YİRMİLİ")) == "review"
-  expect reading("ÇİFT YÜZLÜ BANT İKİLİ") == "2 piece in 2"
+  expect usual.reading("SODA {each("ON İKİLİ", "ONİKİLİ")} 200 ML", "Maden Suyu") == "2400 ml in 12"
+  expect usual.reading("YUMURTA OTUZLU ADET", "Yumurta") == "30 piece in 30"
+  expect usual.reading(each("SU İKİ ŞİŞE 1 L", "MENDİL YÜZ YİRMİLİ")) == "review"
+  expect usual.reading("ÇİFT YÜZLÜ BANT İKİLİ") == "2 piece in 2"
 }
 
 test "a weight that the title hints is a baby's is held" {
-  expect reading("PRİMA {each("MAX 15 KG", "7-14 (KG)", "4 BEDEN 11 KG")}", "Bebek") == "review"
-  expect reading(each("ZEYTİN 201-230 (KG)", "MAKARNA 5 NUMARA 1 KG")) == "1000 g"
+  expect usual.reading("PRİMA {each("MAX 15 KG", "7-14 (KG)", "4 BEDEN 11 KG")}", "Bebek")
+    == "review"
+  expect usual.reading(each("ZEYTİN 201-230 (KG)", "MAKARNA 5 NUMARA 1 KG")) == "1000 g"
 }
 
 test "grams of fat aren't the net weight, and nor is a net weight grams of protein" {
-  expect reading("YOĞURT {each("3 G YAĞ", "YAĞ ORANI 3 G", "PROTEİN: 15 G")}") == "review"
-  expect reading("YOĞURT 500 G PROTEİNLİ + 30 G GRANOLA") == "review"
-  expect reading(each("ZEYTİN YAĞI 50 G", "PROTEİN BAR 50 G", "50 G PROTEİN BAR")) == "50 g"
+  expect usual.reading("YOĞURT {each("3 G YAĞ", "YAĞ ORANI 3 G", "PROTEİN: 15 G")}") == "review"
+  expect usual.reading("YOĞURT 500 G PROTEİNLİ + 30 G GRANOLA") == "review"
+  expect usual.reading(each("ZEYTİN YAĞI 50 G", "PROTEİN BAR 50 G", "50 G PROTEİN BAR")) == "50 g"
 }
 
 test "a label after its weight doesn't make the net weight the gross one" {
-  expect held_as("ZEYTİN 1000 G BRÜT 800 G NET", "Diğer") == "1000 g or 800 g"
+  expect usual.candidates("ZEYTİN 1000 G BRÜT 800 G NET") == "1000 g or 800 g"
 }
 
 test "what a plus joins on isn't a count of the product, or its drained weight" {
-  expect reading("SÜT {each("200 ML + 4 ADET PİPET", "6X200 ML + 1 ADET")}", "Süt") == "review"
-  expect reading("PETEK BAL 850 G + SÜZME 460 G") == "review"
-  expect reading("SÜT 200 ML 1+ YAŞ 6'LI", "Süt") == "1200 ml in 6"
+  expect usual.reading("SÜT {each("200 ML + 4 ADET PİPET", "6X200 ML + 1 ADET")}", "Süt")
+    == "review"
+  expect usual.reading("PETEK BAL 850 G + SÜZME 460 G") == "review"
+  expect usual.reading("SÜT 200 ML 1+ YAŞ 6'LI", "Süt") == "1200 ml in 6"
 }
 
 test "a bonus isn't added twice, or left out" {
-  expect held_as("ÇAY 600 G (+100 G HEDİYE DAHİL)", "Çay") == "600 g or 700 g"
-  expect held_as("ÇAY 500 G + %20", "Çay") == "500 g or 600 g"
-  expect reading("ÇAY 500 G + %20 İNDİRİM") == "500 g"
+  expect usual.candidates("ÇAY 600 G (+100 G HEDİYE DAHİL)", "Çay") == "600 g or 700 g"
+  expect usual.candidates("ÇAY 500 G + %20", "Çay") == "500 g or 600 g"
+  expect usual.reading("ÇAY 500 G + %20 İNDİRİM") == "500 g"
 }
 
 test "a gift of cloths doesn't make a detergent sold by the piece" {
-  expect reading("DETERJAN 4 KG + TEMİZLİK BEZİ 3'LÜ") == "review"
-  expect reading("YÜZEY TEMİZLEYİCİ 2X2,5 L TEMİZLİK BEZİ HEDİYELİ") == "review"
+  expect usual.reading("DETERJAN 4 KG + TEMİZLİK BEZİ 3'LÜ") == "review"
+  expect usual.reading("YÜZEY TEMİZLEYİCİ 2X2,5 L TEMİZLİK BEZİ HEDİYELİ") == "review"
 }
 
 test "a slimming tea doesn't weigh a kilogram" {
-  expect reading("KİLO KONTROL ÇAYI") == "no quantity"
-  expect tidied("KİLO KONTROL ÇAYI") == "Kilo Kontrol Çayı"
+  expect usual.reading("KİLO KONTROL ÇAYI") == "no quantity"
+  expect usual.listing("KİLO KONTROL ÇAYI").title == "Kilo Kontrol Çayı"
 }
 
 test "a plus in a flavor or a bonus joins on no second item" {
-  expect reading(each("SÜT 200 ML ÇİLEK+MUZ 6'LI", "SÜT 4'LÜ + 2 ADET 200 ML"), "Süt")
+  expect usual.reading(each("SÜT 200 ML ÇİLEK+MUZ 6'LI", "SÜT 4'LÜ + 2 ADET 200 ML"), "Süt")
     == "1200 ml in 6"
-  expect reading("PRİMA 11 KG {each("40+4 ADET", "40 + 4'LÜ", "GECE+GÜNDÜZ 44'LÜ")} BEBEK BEZİ")
-    == "44 piece in 44"
+  expect usual.reading(
+    "PRİMA 11 KG {each("40+4 ADET", "40 + 4'LÜ", "GECE+GÜNDÜZ 44'LÜ")} BEBEK BEZİ"
+  ) == "44 piece in 44"
 }
 
 test "a range that has its own unit doesn't need a bare KG" {
-  expect reading(each("KARPUZ KG 5-7 KG", "HAMSİ KG (10-15 G)", "PEYNİR KG 6-8 AY")) == "1000 g"
+  expect usual.reading(each("KARPUZ KG 5-7 KG", "HAMSİ KG (10-15 G)", "PEYNİR KG 6-8 AY"))
+    == "1000 g"
 }
 
 test "a size with an unlisted unit isn't a count" {
   title = each("SU 4 ADET X 5 LİTRELİK", "MAKARNA 2'Lİ X 500 GRM", "HAVLU 12 RULO X 150 YAPRAK")
-  expect for_90(title) == "review"
-  expect for_90("ISLAK HAVLU 90'LI X 3 KUTU") == "270 piece in 3 at 0.33"
-  expect for_90("SÜT 200 ML X 6 ÇİLEKLİ") == "1200 ml in 6 at 75.00"
+  expect few_units.outcome(title) == "review"
+  expect few_units.outcome("ISLAK HAVLU 90'LI X 3 KUTU") == "270 piece in 3 at 0.33"
+  expect few_units.outcome("SÜT 200 ML X 6 ÇİLEKLİ") == "1200 ml in 6 at 75.00"
 }
 
 test "a brand's number doesn't multiply a size" {
-  expect for_90("330 ML X 7UP") == "review"
-  expect tidied("330 ML X 7UP") == "330 ml x 7UP"
+  expect few_units.outcome("330 ML X 7UP") == "review"
+  expect usual.listing("330 ML X 7UP").title == "330 ml x 7UP"
 }
 
 test "two numbers that aren't a range aren't dropped as one" {
@@ -370,34 +349,37 @@ test "two numbers that aren't a range aren't dropped as one" {
     "APTAMİL 2 - 800 G 2'Lİ",
     "LEVREK 100-501 GR ADET",
   )
-  expect for_90(title) == "review"
+  expect few_units.outcome(title) == "review"
 }
 
 test "a range of weights still leaves the amount alone" {
-  expect for_90("LEVREK 100-500 GR ADET") == "1 piece at 90.00"
-  expect for_90("YUMURTA 53/62 GR 30'LU") == "30 piece in 30 at 3.00"
-  expect for_90("KÖPEK MAMASI {each("1-10", "0-10")} KG IRKLAR 3 KG") == "3000 g at 30.00"
+  expect few_units.outcome("LEVREK 100-500 GR ADET") == "1 piece at 90.00"
+  expect few_units.outcome("YUMURTA 53/62 GR 30'LU") == "30 piece in 30 at 3.00"
+  expect few_units.outcome("KÖPEK MAMASI {each("1-10", "0-10")} KG IRKLAR 3 KG")
+    == "3000 g at 30.00"
 }
 
 test "a size after a count and TOPLAM is the total" {
-  expect for_90("SÜT 6'LI TOPLAM 300 ML", "Süt") == "300 ml in 6 at 300.00, size_too_small"
-  expect for_90("GOFRET 5'Lİ (TOPLAM: 180 G)") == "180 g in 5 at 500.00"
+  expect few_units.outcome("SÜT 6'LI TOPLAM 300 ML", "Süt")
+    == "300 ml in 6 at 300.00, size_too_small"
+  expect few_units.outcome("GOFRET 5'Lİ (TOPLAM: 180 G)") == "180 g in 5 at 500.00"
 }
 
 test "TOPLAM anywhere else holds a count beside a size, but not a multipack" {
-  expect for_90(each("SÜT 6'LI 300 ML TOPLAM", "SÜT TOPLAM 300 ML 6'LI"), "Süt") == "review"
-  expect for_90("SÜT 6X200 ML TOPLAM 1200 ML", "Süt") == "1200 ml in 6 at 75.00"
+  expect few_units.outcome(each("SÜT 6'LI 300 ML TOPLAM", "SÜT TOPLAM 300 ML 6'LI"), "Süt")
+    == "review"
+  expect few_units.outcome("SÜT 6X200 ML TOPLAM 1200 ML", "Süt") == "1200 ml in 6 at 75.00"
 }
 
 test "a lone gross weight doesn't set the price" {
-  expect for_90(each("ZEYTİN 1 KG BRÜT", "ZEYTİN 1 KG (BRÜT)")) == "review"
-  expect for_90("ZEYTİN 800 G BRÜT 1 KG") == "800 g at 112.50"
+  expect few_units.outcome(each("ZEYTİN 1 KG BRÜT", "ZEYTİN 1 KG (BRÜT)")) == "review"
+  expect few_units.outcome("ZEYTİN 800 G BRÜT 1 KG") == "800 g at 112.50"
 }
 
 test "a digit after BEDEN that may be the count is held" {
-  expect for_90("ÇORAP ÇOCUK BEDEN {each("3 ADET", "3'LÜ")}") == "review"
-  expect for_90("ÇORAP TEK BEDEN 3 ADET") == "3 piece in 3 at 30.00"
-  expect for_90("FIRÇA NO:5 ADET") == "1 piece at 90.00"
+  expect few_units.outcome("ÇORAP ÇOCUK BEDEN {each("3 ADET", "3'LÜ")}") == "review"
+  expect few_units.outcome("ÇORAP TEK BEDEN 3 ADET") == "3 piece in 3 at 30.00"
+  expect few_units.outcome("FIRÇA NO:5 ADET") == "1 piece at 90.00"
 }
 
 test "a gift of another product doesn't get into the amount" {
@@ -414,54 +396,57 @@ test "a gift of another product doesn't get into the amount" {
     ("BEBEK BEZİ 40'LI + 2'Lİ RULO HAVLU HEDİYE", "Bebek Bezi"),
     ("BEBEK BEZİ 40'LI + 56'LI 2 KATLI MENDİL HEDİYE", "Bebek Bezi"),
   )
-  expect for_90(title, category) == "review"
+  expect few_units.outcome(title, category) == "review"
 }
 
 test "a reviewer is offered the product's amount without the gift" {
-  expect held_as("BEBEK BEZİ 40'LI + 56'LI HEDİYE ISLAK MENDİL", "Bebek Bezi")
+  expect usual.candidates("BEBEK BEZİ 40'LI + 56'LI HEDİYE ISLAK MENDİL", "Bebek Bezi")
     == "96 piece in 96 or 40 piece in 40"
-  expect held_as("SÜT 6'LI 200 ML OYUNCAK HEDİYELİ", "Süt") == "1200 ml in 6 or 200 ml in 6"
+  expect usual.candidates("SÜT 6'LI 200 ML OYUNCAK HEDİYELİ", "Süt")
+    == "1200 ml in 6 or 200 ml in 6"
 }
 
 test "a bonus of the same product, or a gift with no amount, leaves a title priced" {
   bonus = "ÇAY 1 KG + 500 G {each("HEDİYE", "HEDİYELİ PAKET")}"
-  expect (outcome(bonus, "Çay", 300), for_90(bonus)) == ("1500 g at 200.00", "1500 g at 60.00")
+  expect (usual.outcome(bonus, "Çay", 300), few_units.outcome(bonus))
+    == ("1500 g at 200.00", "1500 g at 60.00")
   glass = each("ÇAY 1 KG CAM BARDAK HEDİYELİ", "BARDAK HEDİYELİ ÇAY 1 KG")
-  expect outcome(glass, "Çay", 300) == "1000 g at 300.00"
-  expect outcome("SU 12X500 ML + 500 ML HEDİYE", "Su", 130) == "6500 ml in 13 at 20.00"
+  expect usual.outcome(glass, "Çay", 300) == "1000 g at 300.00"
+  expect usual.outcome("SU 12X500 ML + 500 ML HEDİYE", "Su", 130) == "6500 ml in 13 at 20.00"
 }
 
 test "another size doesn't overrule the one that follows TOPLAM" {
   milk = each("SÜT 1 L (TOPLAM 12 L)", "SÜT 1 L TOPLAMDA 12 L")
-  expect held_as(milk, "Süt") == "1000 ml or 12000 ml"
-  expect held_as("SÜT (LT) TOPLAMI: 12 L", "Süt") == "12000 ml or 1000 ml"
-  expect held_as("KOLA 6X330 ML KOLİ TOPLAM 7920 ML", "Gazlı İçecek") == "1980 ml in 6 or 7920 ml"
+  expect usual.candidates(milk, "Süt") == "1000 ml or 12000 ml"
+  expect usual.candidates("SÜT (LT) TOPLAMI: 12 L", "Süt") == "12000 ml or 1000 ml"
+  expect usual.candidates("KOLA 6X330 ML KOLİ TOPLAM 7920 ML", "Gazlı İçecek")
+    == "1980 ml in 6 or 7920 ml"
 }
 
 test "a total that agrees with the other size, or is drained, still gets its price" {
-  expect outcome("SÜT 12X1 L TOPLAM 12 L", "Süt", 480) == "12000 ml in 12 at 40.00"
-  expect outcome("MISIR TOPLAM 340 G SÜZME 285 G", "Konserve", 50) == "285 g at 175.44"
+  expect usual.outcome("SÜT 12X1 L TOPLAM 12 L", "Süt", 480) == "12000 ml in 12 at 40.00"
+  expect usual.outcome("MISIR TOPLAM 340 G SÜZME 285 G", "Konserve", 50) == "285 g at 175.44"
 }
 
 test "the size L isn't liters" {
-  expect outcome("HASTA BEZİ 4X30 L BEDEN", "Sağlık") == "review"
-  expect outcome("YUMURTA 2X15 L BOY", "Yumurta") == "review"
-  expect outcome("YUMURTA 15 L BOY", "Kahvaltılık") == "review"
-  expect outcome("HASTA BEZİ 4X30 ADET L BEDEN", "Sağlık", 1200) == "120 piece in 4 at 10.00"
-  expect outcome("KOLA 2,5 L BÜYÜK BOY", "Gazlı İçecek", 75) == "2500 ml at 30.00"
-  expect outcome("KOLA 2,5 LT BOY", "Gazlı İçecek", 75) == "2500 ml at 30.00"
+  expect usual.outcome("HASTA BEZİ 4X30 L BEDEN", "Sağlık") == "review"
+  expect usual.outcome("YUMURTA 2X15 L BOY", "Yumurta") == "review"
+  expect usual.outcome("YUMURTA 15 L BOY", "Kahvaltılık") == "review"
+  expect usual.outcome("HASTA BEZİ 4X30 ADET L BEDEN", "Sağlık", 1200) == "120 piece in 4 at 10.00"
+  expect usual.outcome("KOLA 2,5 L BÜYÜK BOY", "Gazlı İçecek", 75) == "2500 ml at 30.00"
+  expect usual.outcome("KOLA 2,5 LT BOY", "Gazlı İçecek", 75) == "2500 ml at 30.00"
 }
 
 test "a larger count doesn't overrule a count of one" {
   can = each("KOLA 330 ML 1 ADET (KOLİ İÇİ 24 ADET)", "KOLA 330 ML (KOLİ İÇİ 24 ADET) 1 ADET")
-  expect outcome(can, "Gazlı İçecek") == "review"
-  expect held_as("KAĞIT HAVLU 1 RULO = 6 RULO", "Kağıt Havlu") == "6 piece in 6 or 1 piece"
+  expect usual.outcome(can, "Gazlı İçecek") == "review"
+  expect usual.candidates("KAĞIT HAVLU 1 RULO = 6 RULO", "Kağıt Havlu") == "6 piece in 6 or 1 piece"
 }
 
 test "one pack of several is still priced by what it holds" {
-  expect outcome("YUMURTA 30'LU 1 ADET", "Yumurta", 150) == "30 piece in 30 at 5.00"
-  expect outcome("YUMURTA 1 ADET X 30'LU", "Yumurta", 150) == "30 piece at 5.00"
-  expect outcome("1 ADET SÜT 6X200 ML", "Süt", 90) == "1200 ml in 6 at 75.00"
+  expect usual.outcome("YUMURTA 30'LU 1 ADET", "Yumurta", 150) == "30 piece in 30 at 5.00"
+  expect usual.outcome("YUMURTA 1 ADET X 30'LU", "Yumurta", 150) == "30 piece at 5.00"
+  expect usual.outcome("1 ADET SÜT 6X200 ML", "Süt") == "1200 ml in 6 at 75.00"
 }
 
 // ## Generated titles
@@ -490,19 +475,19 @@ test "a title that's written from a known quantity reads back as it" (count: Cou
 
   // A word after a gift word may name the gift.
   if title.contains("HEDİYE {detail}") and detail != "%100" {
-    expect (title, outcome(title)) == (title, "review")
+    expect (title, usual.outcome(title)) == (title, "review")
     return
   }
 
-  :priced(priced) = listing_of(title).verdict else panic("{title} wasn't priced")
+  :priced(priced) = usual.listing(title).verdict else panic("{title} wasn't priced")
   expect (title, priced.quantity.total.units, priced.quantity.unit)
     == (title, total * 1_000_000, :g)
 }
 
 test "a title with two different sizes is never priced" (first: Grams, more: Grams) {
   gap = sim.one_of([" ", " PEYNİR ", " / ", " - ", ", ", " (", " VE ", " %45 YAĞLI "])
-  expect outcome("PINAR {first} G{gap}{first + more} GR") == "review"
-  expect outcome("PINAR {first + more} GR{gap}{first} G") == "review"
+  expect usual.outcome("PINAR {first} G{gap}{first + more} GR") == "review"
+  expect usual.outcome("PINAR {first + more} GR{gap}{first} G") == "review"
 }
 
 fn any_space() -> Str { sim.one_of(["", " "]) }
@@ -534,16 +519,11 @@ fn any_count(count: Count) -> (Text, Text) {
   }
 }
 
-// The quantity that a title is priced by, or why it isn't priced.
-fn reading(title: Str, category: Str = "Diğer") -> Text {
-  outcome(title, category).cut_text(" at ").0
-}
-
 test "a length is never the number of pieces" (is_after_times: Bool) {
   for _ in 0..20 {
     lead = if is_after_times { any_times() } else { "" }
     title = "{sim.one_of(["FOLYO", "ÇÖP TORBASI", "STREÇ MAXİ"])} {lead}{any_measurement()}"
-    expect (title, reading(title)) == (title, "no quantity")
+    expect (title, usual.reading(title)) == (title, "no quantity")
   }
 }
 
@@ -555,7 +535,7 @@ test "a measurement before or after a count doesn't change it" (count: Count) {
       "FOLYO {any_measurement()}{gap}{written}",
       "FOLYO {written}{gap}{any_measurement()}",
     ] {
-      expect (title, reading(title)) == (title, meant)
+      expect (title, usual.reading(title)) == (title, meant)
     }
   }
 }
@@ -566,10 +546,10 @@ test "a stray number holds any title, wherever it stands" (stray: Count, count: 
     sim.one_of(["SODA", "%3,5 YAĞLI", "7-14 KG", "55X60 CM"]),
     sim.one_of(["200 ML", "{count}X80 G", "(KG)", "1 KG + 100 G", any_count(count).0]),
   ]
-  expect outcome(parts.join(" ")).contains(" at ")
+  expect usual.outcome(parts.join(" ")).contains(" at ")
   for at in 0..=parts.size {
     title = "{parts[..at].join(" ")} {stray} {parts[at..].join(" ")}"
-    expect (title, outcome(title)) == (title, "review")
+    expect (title, usual.outcome(title)) == (title, "review")
   }
 }
 
@@ -583,7 +563,7 @@ test "a lettered size before a count doesn't change it" (count: Count) {
     (written, meant) = any_count(count)
     gap = sim.one_of([" ", "", ": ", " - ", " {any_measurement()} "])
     title = "{sim.one_of(["EMİCİ KÜLOT", "HASTA BEZİ"])} {size} BEDEN{gap}{written}"
-    expect (title, reading(title)) == (title, meant)
+    expect (title, usual.reading(title)) == (title, meant)
   }
 }
 
@@ -592,7 +572,8 @@ test "whatever follows a lettered size is read as it would be without one" {
   rest = each("1 ADET", "2 KG", "3X", "2 KUTU 30'LU", "7-14 KG 8'Lİ", "38-40 2'Lİ", "NO 4 X 5 ADET")
   for size in lettered_sizes {
     title = "{product} {size} BEDEN {rest}"
-    expect (title, listing_of(title).verdict) == (title, listing_of("{product} {rest}").verdict)
+    expect (title, usual.listing(title).verdict)
+      == (title, usual.listing("{product} {rest}").verdict)
   }
 }
 
@@ -642,7 +623,7 @@ fn diaper_titles(product: Str, weight: Str, count: Count) -> List<(Text, Text)> 
 test "a range of weights is never the amount, even of goods not known as diapers" (count: Count) {
   for weight in weight_ranges() {
     for (title, meant) in diaper_titles(sim.one_of(["PRİMA", "BEBEK BEZİ"]), weight, count) {
-      expect (title, reading(title, "Bebek")) == (title, meant)
+      expect (title, usual.reading(title, "Bebek")) == (title, meant)
     }
   }
 }
@@ -650,7 +631,7 @@ test "a range of weights is never the amount, even of goods not known as diapers
 test "a weight with a sign is held, in goods not known as diapers" (count: Count) {
   for weight in signed_weights() {
     for (title, _) in diaper_titles("PRİMA", weight, count) {
-      expect (title, reading(title, "Bebek")) == (title, "review")
+      expect (title, usual.reading(title, "Bebek")) == (title, "review")
     }
   }
 }
@@ -682,7 +663,7 @@ test "however a baby's weight is written, it doesn't change a count of diapers" 
   ])
   for weight in weight_ranges() + signed_weights() + unmarked_weights() {
     for (title, meant) in diaper_titles(product, weight, count) {
-      expect (title, reading(title, category)) == (title, meant)
+      expect (title, usual.reading(title, category)) == (title, meant)
     }
   }
 }
@@ -690,7 +671,7 @@ test "however a baby's weight is written, it doesn't change a count of diapers" 
 test "however a fat content is written, it doesn't change the amount" (count: Count, size: Grams) {
   fat = sim.one_of(["0", "0,1", "1.5", "3", "3,5", "45"])
   amount = sim.one_of(["{size} G", "{count}X{size} ML", "{size} ML X {count}", "{count}'LI", "KG"])
-  plain = listing_of("SÜT {amount}").verdict
+  plain = usual.listing("SÜT {amount}").verdict
   for written in [
     "%{fat}",
     "% {fat} YAĞLI",
@@ -702,7 +683,7 @@ test "however a fat content is written, it doesn't change the amount" (count: Co
     "MİN. %{fat}YAGLI",
   ] {
     for title in ["SÜT {written} {amount}", "SÜT {amount} {written}"] {
-      expect (title, listing_of(title).verdict) == (title, plain)
+      expect (title, usual.listing(title).verdict) == (title, plain)
     }
   }
 }
@@ -731,10 +712,10 @@ test "1/N of a volume reads as its exact amount, or is held if it has none" (cou
       cartons("{microliters / n / 1000},{(microliters / n % 1000).zero_pad(3)}0 ML", count, times)
     for at, title in cartons("1/{n}{any_space()}{unit}", count, times) {
       if microliters % n == 0 {
-        expect (title, listing_of(title, category).verdict)
-          == (title, listing_of(plain[at], category).verdict)
+        expect (title, usual.listing(title, category).verdict)
+          == (title, usual.listing(plain[at], category).verdict)
       } else {
-        expect (title, reading(title, category)) == (title, "review")
+        expect (title, usual.reading(title, category)) == (title, "review")
       }
     }
   }
@@ -750,12 +731,12 @@ test "1/N with no unit is held, unless another size or the piece sets the price"
   plain = cartons("", count, times)
   for at, title in cartons("1/{n}", count, times) {
     for held in [title, "{title} (7 G PROTEİN)", "{title} BRÜT 210 G"] {
-      expect (held, reading(held)) == (held, "review")
+      expect (held, usual.reading(held)) == (held, "review")
     }
 
     for (size, category) in [("200 ML", "Süt"), ("500 G", "Diğer"), ("", "Yumurta")] {
-      expect (title, listing_of("{size} {title}", category).verdict)
-        == (title, listing_of("{size} {plain[at]}", category).verdict)
+      expect (title, usual.listing("{size} {title}", category).verdict)
+        == (title, usual.listing("{size} {plain[at]}", category).verdict)
     }
   }
 }
@@ -784,10 +765,10 @@ test "a count beside a size is priced only if just one reading gives a real pack
       title = sim.one_of(["ÜRÜN {count}'Lİ {size} {unit}", "ÜRÜN {size} {unit} {count} ADET"])
       multiplied = "{size * count} {unit} in {count}"
       if size >= least * count {
-        expect (category, title, held_as(title, category))
+        expect (category, title, usual.candidates(title, category))
           == (category, title, "{multiplied} or {size} {unit} in {count}")
       } else {
-        expect (category, title, reading(title, category)) == (category, title, multiplied)
+        expect (category, title, usual.reading(title, category)) == (category, title, multiplied)
       }
     }
   }
@@ -795,10 +776,10 @@ test "a count beside a size is priced only if just one reading gives a real pack
 
 test "a pack's size is flagged just outside its category's built-in sizes" {
   for (category, unit, least, most) in pack_sizes {
-    expect outcome("{least - 1},9 {unit}", category).contains("size_too_small")
-    expect not outcome("{least} {unit}", category).contains("size_too")
-    expect not outcome("{most} {unit}", category).contains("size_too")
-    expect outcome("{most},1 {unit}", category).contains("size_too_large")
+    expect usual.outcome("{least - 1},9 {unit}", category).contains("size_too_small")
+    expect not usual.outcome("{least} {unit}", category).contains("size_too")
+    expect not usual.outcome("{most} {unit}", category).contains("size_too")
+    expect usual.outcome("{most},1 {unit}", category).contains("size_too_large")
   }
 }
 
@@ -811,9 +792,9 @@ test "a count is flagged just above its category's built-in largest" {
     ("Bebek Bezi", 500),
     ("Diğer", 2000),
   )
-  expect not outcome("1 ADET", category).contains("size_too")
-  expect not outcome("{most} ADET", category).contains("size_too")
-  expect outcome("{most + 1} ADET", category).contains("size_too_large")
+  expect not usual.outcome("1 ADET", category).contains("size_too")
+  expect not usual.outcome("{most} ADET", category).contains("size_too")
+  expect usual.outcome("{most + 1} ADET", category).contains("size_too_large")
 }
 
 test "so many of a multipack are held with both totals, however many it has" (grams: Grams) {
@@ -827,10 +808,11 @@ test "so many of a multipack are held with both totals, however many it has" (gr
         "TON {multipack} {count}",
         "TON ({multipack}) X {outer}{sim.one_of(["", "'Lİ"])}",
       ] {
-        expect (title, held_as(title, "Diğer")) == (title, both)
+        expect (title, usual.candidates(title)) == (title, both)
       }
 
-      expect (inner, count, reading("MENDİL {inner}X56 ADET {count}")) == (inner, count, "review")
+      expect (inner, count, usual.reading("MENDİL {inner}X56 ADET {count}"))
+        == (inner, count, "review")
     }
   }
 }
@@ -841,7 +823,7 @@ test "a size before BEDEN or NUMARA, however it's given, doesn't change the coun
   for size in [numbered, "TEK BEDEN", "STANDART BEDEN", "STD. BEDEN", "BATTAL BEDEN"] {
     (written, meant) = any_count(count)
     title = "KÜLOT {size} {written}"
-    expect (title, reading(title)) == (title, meant)
+    expect (title, usual.reading(title)) == (title, meant)
   }
 
   // With a label on each side, the second may be saying the size again.
@@ -850,7 +832,7 @@ test "a size before BEDEN or NUMARA, however it's given, doesn't change the coun
     title = "KÜLOT {lead}{numbered}{sim.one_of([" ", ":"])}{written}"
     may_be_size =
       written.strip_prefix("{number}") is some(rest) and rest.get(0) is not some('0'..='9' | '\'')
-    expect (title, reading(title)) == (title, if may_be_size { "review" } else { meant })
+    expect (title, usual.reading(title)) == (title, if may_be_size { "review" } else { meant })
   }
 }
 
@@ -868,7 +850,7 @@ test "a count after a diaper size's name is read, or held if it begins with that
     for title in ["BEZ {name} {packs}X40 ADET", "BEZ {name} BEDEN {packs} X 40 ADET"] {
       meant =
         quantity_text(Quantity { pack_count: packs, total: 40 * Millionths(packs), unit: :piece })
-      expect (title, reading(title)) == (title, if packs == own { "review" } else { meant })
+      expect (title, usual.reading(title)) == (title, if packs == own { "review" } else { meant })
     }
   }
 }
@@ -878,7 +860,8 @@ test "running an amount on to a letter never gets it priced as another" (count: 
     for amount in ["{count} KG", "{count},5LT", "{count}{any_times()}330 ML", any_count(count).0] {
       title = "ÜRÜN {letter}{amount}"
       is_unit = letter is 'G' | 'L'
-      expect (title, reading(title)) == (title, if is_unit { reading(amount) } else { "review" })
+      expect (title, usual.reading(title))
+        == (title, if is_unit { usual.reading(amount) } else { "review" })
     }
   }
 }
@@ -906,9 +889,9 @@ fn numbers_about(topic: Topic) -> List<Text> {
 test "a detail leaves an amount alone, but a times sign before it needs a review" (count: Count) {
   for detail in Topic.all.flat_map(numbers_about) {
     amount = sim.one_of(["500 G", "2X1 L", "12 RULO", "{count}'Lİ"])
-    expect (detail, reading("{amount} {detail}")) == (detail, reading(amount))
+    expect (detail, usual.reading("{amount} {detail}")) == (detail, usual.reading(amount))
     for title in ["{amount}{any_times()}{detail}", "{count}{any_times()}{detail} 100 G"] {
-      expect (title, reading(title)) == (title, "review")
+      expect (title, usual.reading(title)) == (title, "review")
     }
   }
 }
@@ -918,7 +901,7 @@ test "a labeled number is never multiplied into the amount, or added to it" (num
     for joiner in [any_times(), "+", " + "] {
       title = "KREM {label}{sim.one_of(["", " ", ":", "-"])}{number}{joiner}2 ML"
       is_size = label is "NO" | "NUMARA" | "BEDEN" and number < 10
-      expect (title, reading(title)) == (title, if is_size { "2 ml" } else { "review" })
+      expect (title, usual.reading(title)) == (title, if is_size { "2 ml" } else { "review" })
     }
   }
 }
@@ -928,7 +911,7 @@ test "so many times some quality is held, in any category and beside any size" (
     quality = sim.one_of(["PROTEİN", "KONSANTRE", "GÜÇLÜ", "KAKAOLU", "UZUN ÖMÜRLÜ"])
     boast = "{sim.one_of(["{count}X", "{count} X DAHA", "X{count} DAHA"])} {quality}"
     for title in [boast, "{boast} {least} {unit}", "{least} {unit} {boast}"] {
-      expect (category, title, reading(title, category)) == (category, title, "review")
+      expect (category, title, usual.reading(title, category)) == (category, title, "review")
     }
   }
 }
@@ -941,8 +924,8 @@ test "every count from 2 to 99 reads in words as it does in digits" {
   rest = each("", " 200 ML", " X 200 ML")
   for n in 2..=99 {
     words = tens[n / 10] + if n % 10 == 0 { "{endings[n / 10]}" } else { space + ones[n % 10] }
-    expect (words, outcome("SODA {words}{rest}", "Maden Suyu"))
-      == (words, outcome("SODA {n}'Lİ{rest}", "Maden Suyu"))
+    expect (words, usual.outcome("SODA {words}{rest}", "Maden Suyu"))
+      == (words, usual.outcome("SODA {n}'Lİ{rest}", "Maden Suyu"))
   }
 }
 
@@ -956,7 +939,7 @@ test "kilograms that may be a limit, a range or a wearer's are held in any goods
     "{high} KG {size}",
   ])
   for weight in limits + sized + ["{range} (KG)", "({range}) KG", "(KG: {range})"] {
-    expect (weight, reading("PRİMA {weight}", "Bebek")) == (weight, "review")
+    expect (weight, usual.reading("PRİMA {weight}", "Bebek")) == (weight, "review")
   }
 }
 
@@ -967,17 +950,17 @@ test "no title is priced by its grams of a nutrient" (grams: Serving) {
     labels = ["", ":", " ORANI", " MİKTARI:", " İÇERİĞİ"].map(it => "{nutrient}{it} {grams} G")
     for written in labels
         + ["{grams} G {nutrient}", "({grams},5GR. {nutrient})", "{grams}G YAĞLI"] {
-      expect (written, outcome("YOĞURT {written}").contains(" at ")) == (written, false)
+      expect (written, usual.outcome("YOĞURT {written}").contains(" at ")) == (written, false)
     }
   }
 }
 
 test "a weight that's too much for a nutrient is never passed over" (more: Grams, other: Serving) {
   for net in ["{99 + more} G", "{more} KG", "4X{more} G"] {
-    expect (net, reading("{net} YAĞLI PEYNİR")) == (net, reading(net))
+    expect (net, usual.reading("{net} YAĞLI PEYNİR")) == (net, usual.reading(net))
     for word in ["PROTEİN", "PROTEİNLİ", "LİF", "KAFEİN", "YAĞ"] {
       title = "{net} {word} + {other} G GRANOLA"
-      expect (title, reading(title)) == (title, "review")
+      expect (title, usual.reading(title)) == (title, "review")
     }
   }
 }
@@ -992,7 +975,7 @@ test "of a net and a gross weight, the gross one never sets the price" (grams: G
     ("{gross} {label} {net} NET", "review"),
     ("{net} NET {gross} {label}", "review"),
   ] {
-    expect (title, reading(title)) == (title, meant)
+    expect (title, usual.reading(title)) == (title, meant)
   }
 }
 
@@ -1008,7 +991,7 @@ test "a size and a count of what may be a second item are held in any category" 
       "KAŞIK {pieces}{plus}{size}",
       "{size} {pieces} KAŞIK HEDİYE",
     ] {
-      expect (category, title, reading(title, category)) == (category, title, "review")
+      expect (category, title, usual.reading(title, category)) == (category, title, "review")
     }
   }
 }
@@ -1053,12 +1036,12 @@ test "a title with a gift's amount is held, wherever the gift and its words stan
       "ÜRÜN ({gift})",
       "ÜRÜN [(YENİ) {gift}]",
     ] {
-      expect (title, reading(title, category)) == (title, "review")
+      expect (title, usual.reading(title, category)) == (title, "review")
     }
   }
 
   title = "{any_amount(b)} CAM BARDAK {any_gift_word()} ÜRÜN"
-  expect (title, reading(title, category)) == (title, "review")
+  expect (title, usual.reading(title, category)) == (title, "review")
 }
 
 test "a gift with no amount changes nothing, first or last in a title with one amount" (n: Count) {
@@ -1071,14 +1054,14 @@ test "a gift with no amount changes nothing, first or last in a title with one a
     "{product} + {gift} PAKET",
     "{product} ({gift})!",
   ] {
-    expect (title, outcome(title)) == (title, outcome(product))
+    expect (title, usual.outcome(title)) == (title, usual.outcome(product))
   }
 }
 
 test "a second item is never the first one's drained weight" (grams: Grams) {
   second = each("SÜZME {grams} G", "{grams} G SÜZME", "({grams} G SÜZME)")
   title = "BAL {2 * grams} G{any_space()}{each("+", "&")}{any_space()}{second}"
-  expect (title, reading(title)) == (title, "review")
+  expect (title, usual.reading(title)) == (title, "review")
 }
 
 test "a bonus that may be included is offered both ways" (tens: Count) {
@@ -1089,7 +1072,7 @@ test "a bonus that may be included is offered both ways" (tens: Count) {
     "(+10%)",
     "%10 BEDAVA",
   ] {
-    expect (bonus, held_as("ÇAY {100 * tens} G {bonus}", "Çay"))
+    expect (bonus, usual.candidates("ÇAY {100 * tens} G {bonus}", "Çay"))
       == (bonus, "{100 * tens} g or {110 * tens} g")
   }
 }
@@ -1106,27 +1089,28 @@ test "goods that are sold by the piece hide their own size, and not another item
       ("{size}+ {name} {n}'Lİ + MENDİL HEDİYE", "{n} piece in {n}"),
       ("{name} {n}'Lİ {size}{plus}{name} ÇANTASI", "{n} piece in {n}"),
     ] {
-      expect (title, reading(title, sim.one_of(["Diğer", "Un"]))) == (title, meant)
+      expect (title, usual.reading(title, sim.one_of(["Diğer", "Un"]))) == (title, meant)
     }
   }
 }
 
 test "KİLO is an amount when it's the product's, and not when it's the shopper's" (grams: Grams) {
   amount = sim.one_of(["", "{grams} G", "{grams}'Lİ", "KİLO", "(KİLO)", "KİLO FİYATI"])
-  expect reading("ÇAY KİLO{sim.one_of(["", " FİYATI", " İLE", " YERLİ", " ALMAN"])}") == "1000 g"
+  expect usual.reading("ÇAY KİLO{sim.one_of(["", " FİYATI", " İLE", " YERLİ", " ALMAN"])}")
+    == "1000 g"
   for aim in ["KONTROL", "KONTROLÜ", "ALDIRICI", "ALMA", "VERDİRİCİ", "VERME", "YÖNETİMİ"] {
     title = "KİLO {aim} ÇAYI {amount}"
-    expect (title, outcome(title)) == (title, outcome("ÇAY {amount}"))
+    expect (title, usual.outcome(title)) == (title, usual.outcome("ÇAY {amount}"))
   }
 }
 
 test "a leading point isn't dropped after a mark that opens an amount" (digits: Count) {
   for lead in [" ", " (", " [", " NET:", " 6*", " 6×"] {
     title = "SU{lead}{sim.one_of([".", ","])}{digits} LT"
-    expect (title, held_as(title, "Su")) == (title, "")
+    expect (title, usual.candidates(title, "Su")) == (title, "")
   }
 
-  expect reading("SU{each(",", " NET.", " (PET),")}{digits} LT") == "{digits}000 ml"
+  expect usual.reading("SU{each(",", " NET.", " (PET),")}{digits} LT") == "{digits}000 ml"
 }
 
 // Letters that spell no unit and no keyword.
@@ -1140,7 +1124,7 @@ test "a number that an unknown word may measure is never a number of pieces" (n:
     gap = sim.one_of(["", " ", " (", "-", "'", ". "])
     title = "ÜRÜN {lead}{any_times()}{number}{gap}{any_unknown_word()}"
     for category in ["Gıda", "Su", "Kağıt Havlu"] {
-      expect (title, for_90(title, category)) == (title, "review")
+      expect (title, few_units.outcome(title, category)) == (title, "review")
     }
   }
 }
@@ -1148,23 +1132,24 @@ test "a number that an unknown word may measure is never a number of pieces" (n:
 test "a container after a count, or any word after a size's count, changes nothing" (n: Count) {
   for word in ["PAKET", "KUTU", "ŞİŞE", "SISE", "KOLİ", "(Koli)"] {
     counted = "ÜRÜN {sim.one_of(["4 ADET", "90'LI", "", "15 M"])}{any_times()}{n}"
-    expect for_90(counted).contains(" piece ")
-    expect (counted, for_90("{counted} {word}")) == (counted, for_90(counted))
+    expect few_units.outcome(counted).contains(" piece ")
+    expect (counted, few_units.outcome("{counted} {word}")) == (counted, few_units.outcome(counted))
   }
 
   for category in ["Süt", "Çöp Torbası"] {
     sized = "ÜRÜN {sim.one_of(["100 ML", "1/5 LT", "2X80 G"])}{any_times()}{n}"
-    expect for_90("{sized} {any_unknown_word()}", category) == for_90(sized, category)
+    expect few_units.outcome("{sized} {any_unknown_word()}", category)
+      == few_units.outcome(sized, category)
   }
 
-  expect reading("SÜT (100 ML){any_times()}{n} {any_unknown_word()}", "Süt") == "{n}00 ml in {n}"
+  expect usual.reading("SÜT (100 ML){any_times()}{n} {any_unknown_word()}", "Süt")
+    == "{n}00 ml in {n}"
 }
 
 test "no brand's number is a factor of the amount, on either side of a times sign" (n: Count) {
   amount = sim.one_of(["330 ML", "30X80 G", "1/5 LT", "(1 KG)", "40 ADET"])
   bonus = sim.one_of(["", " + 30 ML HEDİYE", " + 1 ADET"])
-  category = Categories.empty().for_item(sim.one_of(["Gıda", "Süt", "Yumurta"]), "")
-  plain = Item { title: amount, category, price: 90 }
+  category = sim.one_of(["Gıda", "Süt", "Yumurta"])
   for (name, title) in [
     ("{n}Gün", "{amount}{any_times()}{n}{any_space()}GÜN{bonus}"),
     ("Ege {n}", "EGE {n}{any_times()}{amount}{bonus}"),
@@ -1172,14 +1157,14 @@ test "no brand's number is a factor of the amount, on either side of a times sig
   ] {
     listed = Brands([brands.Entry { name }, brands.Entry { name: "Pınar" }])
     for (written, brand) in [(title, name), ("PINAR {title}", "Pınar")] {
-      made = of(Item { ..plain, title: written }, listed, sample_units())
-      expect (written, verdict_text(made.verdict), made.brand) == (written, "review", some(brand))
+      made = Job { ..usual, brands: listed }.listing(written, category)
+      expect (written, outcome_of(made), made.brand) == (written, "review", some(brand))
     }
   }
 
   // Elsewhere, the same number is a count.
-  expect reading("7UP 330 ML{any_times()}7") == "2310 ml in 7"
-  expect reading("EGE 35 35{any_times()}{n} G") == "{35 * n} g in 35"
+  expect usual.reading("7UP 330 ML{any_times()}7") == "2310 ml in 7"
+  expect usual.reading("EGE 35 35{any_times()}{n} G") == "{35 * n} g in 35"
 }
 
 // A number of tenths, with either decimal point, or with a dot for its thousands.
@@ -1202,16 +1187,17 @@ test "two weights or volumes are passed over only if they could be a range" (fir
       is_range = high > low and (unit == "KG" or high <= 5 * low)
       rest = sim.one_of(["", "ADET", "3'LÜ", "750 G"])
       title = sim.one_of(["ÜRÜN {pair} {rest}", "ÜRÜN {rest} {pair}"])
-      expect (title, reading(title)) == (title, if is_range { reading(rest) } else { "review" })
-      expect (title, reading(title, "Yumurta")) == (title, reading(rest, "Yumurta"))
+      expect (title, usual.reading(title))
+        == (title, if is_range { usual.reading(rest) } else { "review" })
+      expect (title, usual.reading(title, "Yumurta")) == (title, usual.reading(rest, "Yumurta"))
     }
   }
 }
 
 test "falling numbers are held with any dash, and only before a weight or a volume" (n: Count) {
-  expect reading("ÜRÜN {n + 1}{each("‐", "—", "−")}{n}{each("", "+")} KG 3'LÜ") == "review"
+  expect usual.reading("ÜRÜN {n + 1}{each("‐", "—", "−")}{n}{each("", "+")} KG 3'LÜ") == "review"
   for rest in ["", "AY", "CM", "ADET"] {
-    expect reading("ÜRÜN 750 G {n + 1}/{n} {rest}") == "750 g"
+    expect usual.reading("ÜRÜN 750 G {n + 1}/{n} {rest}") == "750 g"
   }
 }
 
@@ -1230,7 +1216,7 @@ test "a count of one and a larger count are held, in either order and with anyth
   ] {
     for counts in ["{one} {larger}", "{one}{gap}{larger}", "{larger}{gap}{one}"] {
       title = "ÜRÜN {size} {counts}"
-      expect (title, reading(title, category)) == (title, "review")
+      expect (title, usual.reading(title, category)) == (title, "review")
     }
   }
 }
@@ -1251,7 +1237,8 @@ test "a count of one changes nothing just after a count, past a times sign or by
     ("200 ML X {n} ({one})", "200 ML X {n}"),
     ("{one} (1 ADET)", "1 ADET"),
   ] {
-    expect (title, outcome("ÜRÜN {title}", category)) == (title, outcome("ÜRÜN {plain}", category))
+    expect (title, usual.outcome("ÜRÜN {title}", category))
+      == (title, usual.outcome("ÜRÜN {plain}", category))
   }
 }
 
@@ -1269,8 +1256,8 @@ test "a total after its count reads as that many equal packs, in any category" (
     for size in sizes_around(least, most, count) {
       label = sim.one_of(["TOPLAM ", "TOPLAM", "TOPLAM:", "(Toplam : ", "SADE - TOPLAM "])
       title = "ÜRÜN {any_plain_count(count)} {label}{size} {unit}"
-      expect (title, reading(title, category)) == (title, "{size} {unit} in {count}")
-      expect (title, outcome(title, category).contains("size_too"))
+      expect (title, usual.reading(title, category)) == (title, "{size} {unit} in {count}")
+      expect (title, usual.outcome(title, category).contains("size_too"))
         == (title, not (least * count <= size <= most * count))
     }
   }
@@ -1284,7 +1271,7 @@ test "a count and a size are held with TOPLAM in any other place, in any categor
       for at in 0..=parts.size {
         if parts == words and at == 2 { continue }
         title = "{parts[..at].join(" ")} TOPLAM {parts[at..].join(" ")}"
-        expect (title, reading(title, category)) == (title, "review")
+        expect (title, usual.reading(title, category)) == (title, "review")
       }
     }
   }
@@ -1311,13 +1298,13 @@ test "a total is held where a bonus, a multipack or a second size would multiply
       "{n}'Lİ {label} {total}{any_times()}{n} ADET",
       "{label} 120 ADET{any_times()}{n}",
     ] {
-      expect (category, title, reading(title, category)) == (category, title, "review")
+      expect (category, title, usual.reading(title, category)) == (category, title, "review")
     }
   }
 
   drained = each("TOPLAM 100 G SÜZME 60 G", "100 G TOPLAM SÜZME AĞIRLIK 60 G")
-  expect reading("MISIR {n}'Lİ {drained}", "Konserve") == "review"
-  expect reading("TON {n}X160 G TOPLAM SÜZME AĞIRLIK 104 G") == "review"
+  expect usual.reading("MISIR {n}'Lİ {drained}", "Konserve") == "review"
+  expect usual.reading("TON {n}X160 G TOPLAM SÜZME AĞIRLIK 104 G") == "review"
 }
 
 test "TOPLAM changes nothing else about a multipack, a bonus or sizes that agree" (n: Count) {
@@ -1337,13 +1324,13 @@ test "TOPLAM changes nothing else about a multipack, a bonus or sizes that agree
       "TOPLAM {n}X160 G SÜZME 104 G",
       "{n}X160 G TOPLAM SÜZME AĞIRLIK {n * 104} G",
     ] {
-      expect (title, listing_of(title, category).verdict)
-        == (title, listing_of(title.replace("TOPLAM", ""), category).verdict)
+      expect (title, usual.listing(title, category).verdict)
+        == (title, usual.listing(title.replace("TOPLAM", ""), category).verdict)
     }
   }
 
   total = each("TOPLAM 5400 ML", "(5400 ML TOPLAM)", "TOPLAM HACİM 5,4 LT", "TOPLAM 5,6 KG")
-  expect reading("SÜT 27'Lİ {each("200", "180+20")} ML {total}", "Süt")
+  expect usual.reading("SÜT 27'Lİ {each("200", "180+20")} ML {total}", "Süt")
     == if total.ends_with("KG") { "review" } else { "5400 ml in 27" }
 }
 
@@ -1364,7 +1351,7 @@ test "of several sizes, the one after TOPLAM sets the price or is offered for re
         "{most} G SÜZME {most - 1} G",
       ])
       title = sim.one_of(["{size} ({said})", "{said} {size}", "{size} VE {said}"])
-      amounts: List<Quantity> = match listing_of(title, category).verdict {
+      amounts: List<Quantity> = match usual.listing(title, category).verdict {
         :priced(priced) => [priced.quantity]
         :needs_review(offered) | :needs_confirmation(offered) => offered
         :no_quantity => []
@@ -1377,8 +1364,8 @@ test "of several sizes, the one after TOPLAM sets the price or is offered for re
 }
 
 test "a bare unit can't replace a stated total" {
-  expect reading("SÜT 6'LI TOPLAM {each(30, 300, 600)} ML (LT)", "Süt") == "review"
-  expect reading("SÜT 6'LI TOPLAM 1000 ML {each("(LT)", "ADET")}", "Süt") == "1000 ml in 6"
+  expect usual.reading("SÜT 6'LI TOPLAM {each(30, 300, 600)} ML (LT)", "Süt") == "review"
+  expect usual.reading("SÜT 6'LI TOPLAM 1000 ML {each("(LT)", "ADET")}", "Süt") == "1000 ml in 6"
 }
 
 test "a lone weight before BRÜT is held, whatever else the title has" (grams: Grams, n: Count) {
@@ -1396,14 +1383,14 @@ test "a lone weight before BRÜT is held, whatever else the title has" (grams: G
       label = sim.one_of(["BRÜT", "(BRÜT)", "[Brut]", "( BRÜT AĞIRLIK )", "- BRÜT"])
       title = sim.one_of(["ÜRÜN {weight} {label} {rest}", "{rest} SADE {weight} {label}"])
       category = sim.one_of(["Gıda", "Konserve", "Un", "Sıvı Yağ"])
-      expect (category, title, reading(title, category)) == (category, title, "review")
+      expect (category, title, usual.reading(title, category)) == (category, title, "review")
     }
   }
 
   // These have an amount that the gross weight is no rival to.
-  expect reading("ZEYTİN {2 * grams} G BRÜT SÜZME AĞIRLIK {grams} G") == "{grams} g"
-  expect reading("ZEYTİN KG BRÜT {1000 + grams} G") == "1000 g"
-  expect reading("BEBEK BEZİ {n}'Lİ {grams} G BRÜT") == "{n} piece in {n}"
+  expect usual.reading("ZEYTİN {2 * grams} G BRÜT SÜZME AĞIRLIK {grams} G") == "{grams} g"
+  expect usual.reading("ZEYTİN KG BRÜT {1000 + grams} G") == "1000 g"
+  expect usual.reading("BEBEK BEZİ {n}'Lİ {grams} G BRÜT") == "{n} piece in {n}"
 }
 
 test "a count after BEDEN is never lost, whatever word is before it" {
@@ -1413,13 +1400,13 @@ test "a count after BEDEN is never lost, whatever word is before it" {
       count = "{sim.one_of([" ", "", ":", ": ", "-"])}{digit}{ending}"
       rest = sim.one_of(["", " X 2 ADET", " X 50 G", " 50 G", " 40'LI"])
       title = "{lead} BEDEN{count}{rest}"
-      expect (title, reading(title, sim.one_of(["Diğer", "Bebek Bezi"]))) == (title, "review")
+      expect (title, usual.reading(title, sim.one_of(["Diğer", "Bebek Bezi"]))) == (title, "review")
 
       numbered = "{lead} {sim.one_of(["NO", "NUMARA"])}{count} 40'LI"
-      expect (numbered, reading(numbered)) == (numbered, "40 piece in 40")
+      expect (numbered, usual.reading(numbered)) == (numbered, "40 piece in 40")
     }
 
-    expect reading("ÇOCUK BEDEN {digit} 40 ADET") == "40 piece in 40"
+    expect usual.reading("ÇOCUK BEDEN {digit} 40 ADET") == "40 piece in 40"
   }
 }
 
@@ -1446,7 +1433,7 @@ test "any jumble gets a listing that keeps each I's dot and every digit" (seed: 
     }
 
     for category in ["Diğer", "Yumurta"] {
-      made = listing_of(title, category)
+      made = usual.listing(title, category)
       expect (title, dots(made.title), digits(made.title)) == (title, dots(title), digits(title))
     }
   }
@@ -1460,14 +1447,14 @@ test "before BEDEN or BOY, L gets what XL does, whatever is around it" (n: Count
     after = "{label} {any_fragments(3).join("")}"
     title = before + sim.one_of(["L", "l"]) + after
     for category in ["Gıda", "Su", "Yumurta"] {
-      expect (title, listing_of(title, category).verdict)
-        == (title, listing_of("{before}XL{after}", category).verdict)
+      expect (title, usual.listing(title, category).verdict)
+        == (title, usual.listing("{before}XL{after}", category).verdict)
     }
   }
 }
 
 test "any text gets a listing" (title: Text, category: Text, price: Price) {
-  _ = listing_of(title, category, price)
+  _ = usual.listing(title, category, price)
 }
 
 // ## The job's terms
@@ -1484,35 +1471,26 @@ const trade_terms: List<terms.Entry> = [
   terms.Entry { text: "7'li Baharat" },
 ]
 
-// The listing of an item at 90 lira.
-fn with_terms(title: Str, category: Str = "Gıda", entries: [terms.Entry] = trade_terms) -> Listing {
-  limits = Categories.empty().for_item(category, title)
-  item = Item { title, category: limits, category_name: category, price: 90 }
-  names: List<Name> = ["Pınar", "Eti", "Bebelac", "Colgate"]
-  of(item, Brands(names.map(name => brands.Entry { name })), sample_units(), Terms(entries))
-}
+const trade: Job = with_terms(trade_terms)
 
-fn with_term(text: Name, title: Str, category: Str = "Gıda") -> Listing {
-  with_terms(title, category, [terms.Entry { text }])
-}
-
-fn Listing.outcome(self) -> Text { verdict_text(@verdict) }
+fn with_term(text: Name) -> Job { with_terms([terms.Entry { text }]) }
 
 test "a match is spelled as its term" {
-  milk = with_terms("PINAR LIGHT SÜT 1 LT")
-  expect (milk.title, milk.outcome()) == ("Pınar Light Süt 1 L", "1000 ml at 90.00")
-  diapers = with_terms("BEBEK BEZI 11 KG 40'LI")
-  expect (diapers.title, diapers.outcome()) == ("Bebek Bezi 11 kg 40'lı", "40 piece in 40 at 2.25")
-  expect with_terms("DEODORANT 72H 150 ML").title == "Deodorant 72 Saat 150 ml"
-  expect with_terms("(LIGHT) LIGHT'IN 24-48H").title == "(Light) Light'ın 24-48 Saat"
-  expect with_terms("TOTAL12X75ML TOTAL 12 Lİ").title == "Total 12 x 75 ml Total 12'li"
-  expect with_term("pH #gr", "JEL PH 5,5 GR.PET").title == "Jel pH 5,5gr Pet"
-  expect with_terms("NESCAFE3+1", "Kahve").title == "Nescafe 3+1"
+  milk = trade.listing("PINAR LIGHT SÜT 1 LT")
+  expect (milk.title, outcome_of(milk)) == ("Pınar Light Süt 1 L", "1000 ml at 90.00")
+  diapers = trade.listing("BEBEK BEZI 11 KG 40'LI")
+  expect (diapers.title, outcome_of(diapers))
+    == ("Bebek Bezi 11 kg 40'lı", "40 piece in 40 at 2.25")
+  expect trade.listing("DEODORANT 72H 150 ML").title == "Deodorant 72 Saat 150 ml"
+  expect trade.listing("(LIGHT) LIGHT'IN 24-48H").title == "(Light) Light'ın 24-48 Saat"
+  expect trade.listing("TOTAL12X75ML TOTAL 12 Lİ").title == "Total 12 x 75 ml Total 12'li"
+  expect with_term("pH #gr").listing("JEL PH 5,5 GR.PET").title == "Jel pH 5,5gr Pet"
+  expect trade.listing("NESCAFE3+1", "Kahve").title == "Nescafe 3+1"
 }
 
 test "a match that overlaps the brand is spelled as it is with no terms" {
-  expect with_term("PINAR süt", "PINAR SÜT PINAR SÜT").title == "Pınar Süt PINAR süt"
-  expect with_term("PINAR 200 GR", "PINAR200GR").title == "Pınar 200 g"
+  expect with_term("PINAR süt").listing("PINAR SÜT PINAR SÜT").title == "Pınar Süt PINAR süt"
+  expect with_term("PINAR 200 GR").listing("PINAR200GR").title == "Pınar 200 g"
 }
 
 test "a term's spelling doesn't run into a word or a number beside it" {
@@ -1526,24 +1504,19 @@ test "a term's spelling doesn't run into a word or a number beside it" {
     terms.Entry { text: "SPF #", aliases: ["# SPF"] },
     terms.Entry { text: "# Saat", aliases: ["SÜRE #"] },
   ]
-  expect with_terms(title, entries: entries).title == shown
+  expect with_terms(entries).listing(title).title == shown
 }
 
 test "a brand that begins partway through a match is passed over" {
-  beef = with_terms("DANA ETİ KUŞBAŞI KG")
-  expect (beef.brand, beef.outcome()) == (none, "1000 g at 90.00")
-  packed = with_terms("DANA ETİ PINAR 500 G")
-  expect (packed.brand, packed.outcome()) == (some("Pınar"), "500 g at 180.00")
-  expect with_terms("DANA ETİ ETİ").brand == "Eti"
-  expect with_terms("BEBELAC 3 900 GR").brand == "Bebelac"
+  beef = trade.listing("DANA ETİ KUŞBAŞI KG")
+  expect (beef.brand, outcome_of(beef)) == (none, "1000 g at 90.00")
+  packed = trade.listing("DANA ETİ PINAR 500 G")
+  expect (packed.brand, outcome_of(packed)) == (some("Pınar"), "500 g at 180.00")
+  expect trade.listing("DANA ETİ ETİ").brand == "Eti"
+  expect trade.listing("BEBELAC 3 900 GR").brand == "Bebelac"
 }
 
 fn Listing.roles(self) -> Text { @numbers.map(it => "{it.text}={it.role}").join("; ") }
-
-fn Listing.candidates(self) -> Text {
-  :needs_review(found) | :needs_confirmation(found) = @verdict else return "not held"
-  found.map(quantity_text).join(" or ")
-}
 
 test "a term's numbers neither set the amount nor hold the title" {
   (title, meant) = each(
@@ -1560,24 +1533,24 @@ test "a term's numbers neither set the amount nor hold the title" {
     ("7'Lİ BAHARAT 50 G", "50 g at 1800.00"),
     ("BEBELAC 3 900 GR", "900 g at 100.00"),
   )
-  expect with_terms(title).outcome() == meant
+  expect trade.outcome(title) == meant
 }
 
 test "the rest of a title is read as if a term's numbers were words" {
-  expect with_terms("DEODORANT 48 SAAT 2'Lİ 150 ML").candidates() == "300 ml in 2 or 150 ml in 2"
-  expect with_terms("NESCAFE 3+1 18 GR", "KAHVE").outcome() == "18 g at 5000.00"
-  expect with_term("3+1", "3+1 SÜTLÜ VE KÖPÜKLÜ 10'LU").outcome() == "10 piece in 10 at 9.00"
-  expect with_term("# G Tuz", "5 G TUZ ZEYTİN 1 KG BRÜT").outcome() == "review"
-  expect with_term("1/2 Yağlı # G", "1/2 YAĞLI 200 G 6'LI").outcome() == "6 piece in 6 at 15.00"
+  expect trade.candidates("DEODORANT 48 SAAT 2'Lİ 150 ML") == "300 ml in 2 or 150 ml in 2"
+  expect trade.outcome("NESCAFE 3+1 18 GR", "KAHVE") == "18 g at 5000.00"
+  expect with_term("3+1").outcome("3+1 SÜTLÜ VE KÖPÜKLÜ 10'LU") == "10 piece in 10 at 9.00"
+  expect with_term("# G Tuz").outcome("5 G TUZ ZEYTİN 1 KG BRÜT") == "review"
+  expect with_term("1/2 Yağlı # G").outcome("1/2 YAĞLI 200 G 6'LI") == "6 piece in 6 at 15.00"
 }
 
 test "a match with numbers is one entry, as the supplier wrote it" {
-  expect with_terms("LIGHT 72H 150 ML").roles() == "72H=term; 150 ML=size"
-  expect with_terms("900 GR BEBELAC 3").roles() == "900 GR=size; BEBELAC 3=term"
-  expect with_term("Omega 3 6 9", "OMEGA 3 6 9").roles() == "OMEGA 3 6 9=term"
-  expect with_term("7li Baharat", "7 Lİ BAHARAT").roles() == "7 Lİ BAHARAT=term"
-  expect with_terms("24-48 SAAT").roles() == "24-48=range; 48 SAAT=term"
-  expect with_terms("TOTAL 12 X 75 ML").roles() == "TOTAL 12=term; 12 X 75 ML=unreadable"
+  expect trade.listing("LIGHT 72H 150 ML").roles() == "72H=term; 150 ML=size"
+  expect trade.listing("900 GR BEBELAC 3").roles() == "900 GR=size; BEBELAC 3=term"
+  expect with_term("Omega 3 6 9").listing("OMEGA 3 6 9").roles() == "OMEGA 3 6 9=term"
+  expect with_term("7li Baharat").listing("7 Lİ BAHARAT").roles() == "7 Lİ BAHARAT=term"
+  expect trade.listing("24-48 SAAT").roles() == "24-48=range; 48 SAAT=term"
+  expect trade.listing("TOTAL 12 X 75 ML").roles() == "TOTAL 12=term; 12 X 75 ML=unreadable"
 }
 
 test "a term's number is no part of the amount, however it's written" {
@@ -1598,8 +1571,8 @@ test "a term's number is no part of the amount, however it's written" {
     "500 G + 100 G Hediye",
     "210/140 G",
   )
-  expect with_term(text, "ÜRÜN {text} SADE 50 G").outcome() == "50 g at 1800.00"
-  expect with_term(text, "ÜRÜN {text}").outcome() == "no quantity"
+  expect with_term(text).outcome("ÜRÜN {text} SADE 50 G") == "50 g at 1800.00"
+  expect with_term(text).outcome("ÜRÜN {text}") == "no quantity"
 }
 
 test "a quantity that reaches outside a match is held" {
@@ -1618,13 +1591,13 @@ test "a quantity that reaches outside a match is held" {
     ("Jel 500 Ml", "JEL 500 ML + 200 ML KREM"),
     ("%# Bedava", "500 G + %20 BEDAVA"),
   )
-  expect with_term(text, title).outcome() == "review"
+  expect with_term(text).outcome(title) == "review"
 }
 
-expect with_terms("TOTAL 12 X 75 ML").candidates() == ""
-expect with_terms("NESCAFE 3+1 18 GR KUPA HEDİYELİ", "Kahve").outcome() == "18 g at 5000.00"
-expect with_term("100 G Hediye", "4 KG + 500 G + 100 G HEDİYE").outcome() == "review"
-expect with_term("100 G Hediye", "500 G (100 G HEDİYE)").outcome() == "500 g at 180.00"
+expect trade.candidates("TOTAL 12 X 75 ML") == ""
+expect trade.outcome("NESCAFE 3+1 18 GR KUPA HEDİYELİ", "Kahve") == "18 g at 5000.00"
+expect with_term("100 G Hediye").outcome("4 KG + 500 G + 100 G HEDİYE") == "review"
+expect with_term("100 G Hediye").outcome("500 G (100 G HEDİYE)") == "500 g at 180.00"
 
 test "a match's words bear on the rest of the title, and a detail may reach outside it" {
   (text, title, meant) = each(
@@ -1636,10 +1609,10 @@ test "a match's words bear on the rest of the title, and a detail may reach outs
     ("1. Kalite Kg", "ELMA 1. KALİTE KG", "1000 g at 90.00"),
     ("Fit 26", "FİT 26 G PROTEİN 500 G", "500 g at 180.00"),
   )
-  expect with_term(text, title).outcome() == meant
+  expect with_term(text).outcome(title) == meant
 }
 
-expect with_term("Toplam # Gün", "6'LI TOPLAM 7 GÜN 250+50 ML", "Süt").outcome() == "review"
+expect with_term("Toplam # Gün").outcome("6'LI TOPLAM 7 GÜN 250+50 ML", "Süt") == "review"
 
 fn any_fragments(most: Int) -> List<Text> {
   List.filled_by(Sim.below(most + 1), _ => sim.one_of(fragments) + any_space())
@@ -1655,10 +1628,10 @@ test "a term that's cut from a jumble keeps every digit, and changes nothing unl
     alias = text.replace("500", "#")
     entries = [terms.Entry { text: "Yeni {alias}", aliases: [alias] }]
     listed = Terms(entries) catch _ { continue }
-    made = with_terms(title, category, entries)
+    made = with_terms(entries).listing(title, category)
     expect (alias, title, digits(made.title)) == (alias, title, digits(title))
-    if listed.find(tokens.split(title, sample_units()), category).is_empty() {
-      expect (alias, made) == (alias, with_terms(title, category, []))
+    if listed.find(tokens.split(title, usual.units), category).is_empty() {
+      expect (alias, made) == (alias, with_terms([]).listing(title, category))
     }
   }
 }
@@ -1672,8 +1645,8 @@ test "no jumble's amount or candidates depend on the number in a term" (is_by_pi
     ])
     around = "{any_fragments(4).join("")} {text} {any_fragments(4).join("")}"
     title = sim.one_of(["{around}", "100 G {around}", "{around} 100 G"])
-    first = with_term(text, title.replace("#", "17"), category)
-    second = with_term(text, title.replace("#", "19"), category)
+    first = with_term(text).listing(title.replace("#", "17"), category)
+    second = with_term(text).listing(title.replace("#", "19"), category)
 
     // The jumble may have a match of its own, which overlaps this one.
     if first.numbers.any(it => it.role == "term" and it.text.contains("17")) {
@@ -1685,61 +1658,47 @@ test "no jumble's amount or candidates depend on the number in a term" (is_by_pi
 test "any text is refused as a term, or matches itself" (text: Name) {
   listed = Terms([terms.Entry { text }]) catch _ { return }
   title = text.replace("#", " 48 ")
-  expect listed.find(tokens.split(title, sample_units()), "").map(it => it.text)
+  expect listed.find(tokens.split(title, usual.units), "").map(it => it.text)
     == [turkish.clean(text).replace("#", "48")]
-  expect digits(with_term(text, title).title) == digits(title)
-}
-
-fn case_of(
-  case_count: CaseCount,
-  title: Str,
-  category: Str = "Gıda",
-  price: Price = 90,
-  reviewed: Quantity? = none,
-  is_case_confirmed: Bool = false,
-) -> Listing {
-  item = Item {
-    title,
-    category: Categories.empty().for_item(category, title),
-    price,
-    case_count,
-    is_case_confirmed,
-    reviewed,
-  }
-
-  of(item, sample_brands(), few_units())
+  expect digits(with_term(text).listing(title).title) == digits(title)
 }
 
 test "a case is priced by the title's total times its count" {
-  expect case_of(24, "KOLA 330 ML", "Gazlı İçecek", 480).outcome() == "7920 ml in 24 at 60.61"
-  expect case_of(4, "SÜT 6X200 ML", "Süt", 200).outcome() == "4800 ml in 24 at 41.67"
-  expect case_of(12, "MISIR 340 G (SÜZME 285 G)", "Konserve", 500).outcome()
+  expect few_units.outcome("KOLA 330 ML", "Gazlı İçecek", 480, case_count: 24)
+    == "7920 ml in 24 at 60.61"
+  expect few_units.outcome("SÜT 6X200 ML", "Süt", 200, case_count: 4) == "4800 ml in 24 at 41.67"
+  expect few_units.outcome("MISIR 340 G (SÜZME 285 G)", "Konserve", 500, case_count: 12)
     == "3420 g in 12 at 146.20"
 }
 
 test "a case of pieces has as many packs as its count, and the sizes judge one of them" {
-  expect case_of(12, "YUMURTA 30'LU", "Yumurta", 1500).outcome() == "360 piece in 12 at 4.17"
-  expect case_of(1, "YUMURTA 30'LU", "Yumurta", 1500).outcome() == "30 piece in 30 at 50.00"
-  expect case_of(2, "MENDİL 3X56 ADET").outcome() == "336 piece in 2 at 0.27"
-  expect case_of(2, "YUMURTA 201 ADET", "Yumurta").outcome()
+  expect few_units.outcome("YUMURTA 30'LU", "Yumurta", 1500, case_count: 12)
+    == "360 piece in 12 at 4.17"
+  expect few_units.outcome("YUMURTA 30'LU", "Yumurta", 1500, case_count: 1)
+    == "30 piece in 30 at 50.00"
+  expect few_units.outcome("MENDİL 3X56 ADET", case_count: 2) == "336 piece in 2 at 0.27"
+  expect few_units.outcome("YUMURTA 201 ADET", "Yumurta", case_count: 2)
     == "402 piece in 2 at 0.22, size_too_large"
 }
 
 test "a whole case is flagged for its total or its unit price" {
-  expect case_of(5, "UN 25 KG", "Un", 3000).outcome() == "125000 g in 5 at 24.00, total_too_large"
-  expect case_of(24, "SU 500 ML", "Su", 10).outcome()
+  expect few_units.outcome("UN 25 KG", "Un", 3000, case_count: 5)
+    == "125000 g in 5 at 24.00, total_too_large"
+  expect few_units.outcome("SU 500 ML", "Su", 10, case_count: 24)
     == "12000 ml in 24 at 0.83, unit_price_too_low"
 }
 
 test "a case count doesn't settle a title, but multiplies its review" {
   title = "KOLA 4'LÜ 1 LT"
-  expect case_of(3, title, "Gazlı İçecek", 450).candidates() == "4000 ml in 4 or 1000 ml in 4"
+  expect few_units.candidates(title, "Gazlı İçecek", case_count: 3)
+    == "4000 ml in 4 or 1000 ml in 4"
   reviewed = Quantity { pack_count: 4, total: 4000, unit: :ml }
-  expect case_of(3, title, "Gazlı İçecek", 450, reviewed).outcome() == "12000 ml in 12 at 37.50"
+  expect few_units.outcome(title, "Gazlı İçecek", 450, case_count: 3, reviewed: reviewed)
+    == "12000 ml in 12 at 37.50"
 }
 
-expect case_of(5, "KARPUZ", "Meyve").outcome() == "no quantity"
-expect case_of(1000, "UN 2000 KG", "Un").outcome() == "review"
+expect few_units.outcome("KARPUZ", "Meyve", case_count: 5) == "no quantity"
+expect few_units.outcome("UN 2000 KG", "Un", case_count: 1000) == "review"
 
 test "a case count changes no jumble's words, and nothing about one that has no price" (
   case_count: CaseCount,
@@ -1747,8 +1706,8 @@ test "a case count changes no jumble's words, and nothing about one that has no 
   for _ in 0..30 {
     title = any_fragments(6).join("")
     category = sim.one_of(["Gıda", "Süt", "Yumurta"])
-    plain = case_of(1, title, category)
-    made = case_of(case_count, title, category)
+    plain = few_units.listing(title, category, case_count: 1)
+    made = few_units.listing(title, category, case_count: case_count)
     verdict = if plain.verdict is :priced(_) { made.verdict } else { plain.verdict }
     expect (title, made) == (title, Listing { ..plain, verdict })
   }
@@ -1764,9 +1723,9 @@ test "a case count that may repeat a total's count is held, and any other multip
     "TOPLAM {n}X200 ADET",
   ] {
     unit = if title.ends_with("ADET") { "piece" } else { "ml" }
-    expect (title, case_of(n, title).candidates()) == (title, "{n * 200} {unit} in {n}")
+    expect (title, few_units.candidates(title, case_count: n)) == (title, "{n * 200} {unit} in {n}")
     for other in [1, n - 1, n + 1, 2 * n] {
-      expect (title, case_of(other, title).outcome().words().first())
+      expect (title, few_units.outcome(title, case_count: other).words().first())
         == (title, "{other * n * 200}")
     }
   }
@@ -1774,44 +1733,55 @@ test "a case count that may repeat a total's count is held, and any other multip
 
 test "nor may a case come to a count times a total that wasn't the chosen reading" {
   title = "SÜT 6'LI 200 ML TOPLAM HACİM 36 LT"
-  expect case_of(180, title, "Süt").outcome() == "confirm"
-  expect case_of(2, title, "Süt").outcome() == "2400 ml in 12 at 37.50"
+  expect few_units.outcome(title, "Süt", case_count: 180) == "confirm"
+  expect few_units.outcome(title, "Süt", case_count: 2) == "2400 ml in 12 at 37.50"
 }
 
 test "a title's own count is multiplied once the case is confirmed" {
-  expect case_of(6, "SÜT 6X200 ML", "Süt", is_case_confirmed: true).outcome()
+  expect few_units.outcome("SÜT 6X200 ML", "Süt", case_count: 6, is_case_confirmed: true)
     == "7200 ml in 36 at 12.50"
   reviewed: Quantity? = each(none, Quantity { pack_count: 6, total: 1200, unit: :ml })
-  expect case_of(6, "SÜT 6'LI TOPLAM 1200 ML", "Süt", 90, reviewed, true).outcome()
-    == "7200 ml in 36 at 12.50"
+  expect few_units.outcome(
+    "SÜT 6'LI TOPLAM 1200 ML",
+    "Süt",
+    case_count: 6,
+    is_case_confirmed: true,
+    reviewed: reviewed,
+  ) == "7200 ml in 36 at 12.50"
 }
 
 test "a case count that repeats a count in the title is held" {
-  expect case_of(12, "KOLA 12X330 ML", "Gazlı İçecek", 240).outcome() == "confirm"
-  expect case_of(2, "KOLA 12X330 ML", "Gazlı İçecek", 480).outcome() == "7920 ml in 24 at 60.61"
-  expect case_of(each(4, 6, 24), "SÜT 4X6X200 ML TOPLAM 4800 ML", "Süt").outcome() == "confirm"
-  expect case_of(30, "YUMURTA 30'LU", "Yumurta").outcome() == "confirm"
-  expect case_of(each(3, 56, 168), "ISLAK HAVLU 3X56 ADET", "Bebek").outcome() == "confirm"
+  expect few_units.outcome("KOLA 12X330 ML", "Gazlı İçecek", 240, case_count: 12) == "confirm"
+  expect few_units.outcome("KOLA 12X330 ML", "Gazlı İçecek", 480, case_count: 2)
+    == "7920 ml in 24 at 60.61"
+  expect few_units.outcome("SÜT 4X6X200 ML TOPLAM 4800 ML", "Süt", case_count: each(4, 6, 24))
+    == "confirm"
+  expect few_units.outcome("YUMURTA 30'LU", "Yumurta", case_count: 30) == "confirm"
+  expect few_units.outcome("ISLAK HAVLU 3X56 ADET", "Bebek", case_count: each(3, 56, 168))
+    == "confirm"
 }
 
 test "in a reviewed title, a number in doubt may be the count, but a brand's isn't" {
   reviewed = Quantity { total: 1200, unit: :ml }
   title = each("SODA 6 200 ML", "SODA 6 ŞİŞE 200 ML", "SODA 6'LI X 200 MLT", "SODA 6/200 ML")
-  expect case_of(6, title, reviewed: reviewed).outcome() == "confirm"
-  expect case_of(7, "7UP 1 LT %7 BEDAVA", reviewed: reviewed).outcome() == "8400 ml in 7 at 10.71"
+  expect few_units.outcome(title, case_count: 6, reviewed: reviewed) == "confirm"
+  expect few_units.outcome("7UP 1 LT %7 BEDAVA", case_count: 7, reviewed: reviewed)
+    == "8400 ml in 7 at 10.71"
 }
 
 test "a review doesn't lift the hold on a case count" {
   reviewed = Quantity { pack_count: 6, total: 1200, unit: :ml }
-  expect case_of(6, "SÜT 6'LI TOPLAM 1200 ML", "Süt", 90, reviewed).outcome() == "confirm"
-  expect case_of(1, "SÜT 6'LI TOPLAM 1200 ML", "Süt", 90, reviewed).outcome()
+  expect few_units.outcome("SÜT 6'LI TOPLAM 1200 ML", "Süt", case_count: 6, reviewed: reviewed)
+    == "confirm"
+  expect few_units.outcome("SÜT 6'LI TOPLAM 1200 ML", "Süt", case_count: 1, reviewed: reviewed)
     == "1200 ml in 6 at 75.00"
-  expect case_of(4, "SÜT 6'LI TOPLAM 1200 ML", "Süt", 360, reviewed).outcome()
+  expect few_units.outcome("SÜT 6'LI TOPLAM 1200 ML", "Süt", 360, case_count: 4, reviewed: reviewed)
     == "4800 ml in 24 at 75.00"
 
   // This 12 is neither written nor the reviewer's, but it's the count of the total.
   twins = Quantity { pack_count: 2, total: 1200, unit: :ml }
-  expect case_of(12, "SÜT 2X6'LI TOPLAM 1200 ML", "Süt", 90, twins).outcome() == "confirm"
+  expect few_units.outcome("SÜT 2X6'LI TOPLAM 1200 ML", "Süt", case_count: 12, reviewed: twins)
+    == "confirm"
 }
 
 // Titles, each with its category, the counts that it writes, and its pack count or pieces.
@@ -1843,8 +1813,8 @@ test "a case count is held just when it's a count of the title or of its review"
   review = Quantity { pack_count: 5, total: 35, unit: :piece }
   for (title, category, written, worked_out) in counted_titles(a, b) {
     for n in [a, b, a + 1, a + b, a * b, 5, 7, 12, 35, 250].filter(it => it > 1) {
-      plain = case_of(n, "ÜRÜN {title}", category).outcome()
-      reviewed = case_of(n, "ÜRÜN {title}", category, 90, review).outcome()
+      plain = few_units.outcome("ÜRÜN {title}", category, case_count: n)
+      reviewed = few_units.outcome("ÜRÜN {title}", category, case_count: n, reviewed: review)
       expect (title, n, plain.contains(" at "), reviewed.contains(" at "))
         == (title, n, not (written + worked_out).has(n), not (written + [5, 35]).has(n))
     }

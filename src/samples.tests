@@ -18,18 +18,6 @@ pub fn sample_units() -> Units {
   ])
 }
 
-// A list without PAKET, LİTRE or GRAM.
-pub fn few_units() -> Units {
-  Units([
-    units.Entry { symbol: "g", aliases: ["GR"], unit: :g },
-    units.Entry { symbol: "kg", amount: 1000, unit: :g },
-    units.Entry { symbol: "ml", unit: :ml },
-    units.Entry { symbol: "lt", amount: 1000, unit: :ml },
-    units.Entry { symbol: "Adet", unit: :piece },
-    units.Entry { symbol: "Rulo", unit: :piece },
-  ])
-}
-
 pub fn quantity_text(quantity: Quantity) -> Text {
   total = "{quantity.total.text().without_trailing_zeros()} {quantity.unit.name}"
   if quantity.pack_count == 1 { total } else { "{total} in {quantity.pack_count}" }

@@ -1,9 +1,14 @@
+// Tests of a listing as a whole. Those of each subject are in listing_tests/.
 import random
 import sim
+import ./listing_tests/jobs { Job, few_units, outcome_of, usual, with_terms }
+import ./listing_tests/title_parts {
+  Count, Grams, any_count, any_fragments, any_measurement, any_space, any_times, any_unknown_word,
+  digits, fragments, pack_sizes,
+}
 import ./details { Topic }
 import ./names { Name }
 import ./quantity { Millionths }
-import ./listing_tests/jobs { Job, few_units, outcome_of, usual, with_terms }
 import ./samples { quantity_text }
 
 test "titles are tidied" {
@@ -293,35 +298,9 @@ test "a label after its weight doesn't make the net weight the gross one" {
   expect usual.candidates("ZEYTİN 1000 G BRÜT 800 G NET") == "1000 g or 800 g"
 }
 
-test "what a plus joins on isn't a count of the product, or its drained weight" {
-  expect usual.reading("SÜT {each("200 ML + 4 ADET PİPET", "6X200 ML + 1 ADET")}", "Süt")
-    == "review"
-  expect usual.reading("PETEK BAL 850 G + SÜZME 460 G") == "review"
-  expect usual.reading("SÜT 200 ML 1+ YAŞ 6'LI", "Süt") == "1200 ml in 6"
-}
-
-test "a bonus isn't added twice, or left out" {
-  expect usual.candidates("ÇAY 600 G (+100 G HEDİYE DAHİL)", "Çay") == "600 g or 700 g"
-  expect usual.candidates("ÇAY 500 G + %20", "Çay") == "500 g or 600 g"
-  expect usual.reading("ÇAY 500 G + %20 İNDİRİM") == "500 g"
-}
-
-test "a gift of cloths doesn't make a detergent sold by the piece" {
-  expect usual.reading("DETERJAN 4 KG + TEMİZLİK BEZİ 3'LÜ") == "review"
-  expect usual.reading("YÜZEY TEMİZLEYİCİ 2X2,5 L TEMİZLİK BEZİ HEDİYELİ") == "review"
-}
-
 test "a slimming tea doesn't weigh a kilogram" {
   expect usual.reading("KİLO KONTROL ÇAYI") == "no quantity"
   expect usual.listing("KİLO KONTROL ÇAYI").title == "Kilo Kontrol Çayı"
-}
-
-test "a plus in a flavor or a bonus joins on no second item" {
-  expect usual.reading(each("SÜT 200 ML ÇİLEK+MUZ 6'LI", "SÜT 4'LÜ + 2 ADET 200 ML"), "Süt")
-    == "1200 ml in 6"
-  expect usual.reading(
-    "PRİMA 11 KG {each("40+4 ADET", "40 + 4'LÜ", "GECE+GÜNDÜZ 44'LÜ")} BEBEK BEZİ"
-  ) == "44 piece in 44"
 }
 
 test "a range that has its own unit doesn't need a bare KG" {
@@ -359,18 +338,6 @@ test "a range of weights still leaves the amount alone" {
     == "3000 g at 30.00"
 }
 
-test "a size after a count and TOPLAM is the total" {
-  expect few_units.outcome("SÜT 6'LI TOPLAM 300 ML", "Süt")
-    == "300 ml in 6 at 300.00, size_too_small"
-  expect few_units.outcome("GOFRET 5'Lİ (TOPLAM: 180 G)") == "180 g in 5 at 500.00"
-}
-
-test "TOPLAM anywhere else holds a count beside a size, but not a multipack" {
-  expect few_units.outcome(each("SÜT 6'LI 300 ML TOPLAM", "SÜT TOPLAM 300 ML 6'LI"), "Süt")
-    == "review"
-  expect few_units.outcome("SÜT 6X200 ML TOPLAM 1200 ML", "Süt") == "1200 ml in 6 at 75.00"
-}
-
 test "a lone gross weight doesn't set the price" {
   expect few_units.outcome(each("ZEYTİN 1 KG BRÜT", "ZEYTİN 1 KG (BRÜT)")) == "review"
   expect few_units.outcome("ZEYTİN 800 G BRÜT 1 KG") == "800 g at 112.50"
@@ -380,52 +347,6 @@ test "a digit after BEDEN that may be the count is held" {
   expect few_units.outcome("ÇORAP ÇOCUK BEDEN {each("3 ADET", "3'LÜ")}") == "review"
   expect few_units.outcome("ÇORAP TEK BEDEN 3 ADET") == "3 piece in 3 at 30.00"
   expect few_units.outcome("FIRÇA NO:5 ADET") == "1 piece at 90.00"
-}
-
-test "a gift of another product doesn't get into the amount" {
-  (title, category) = each(
-    ("BEBEK BEZİ 40'LI + 56'LI HEDİYE ISLAK MENDİL", "Bebek Bezi"),
-    ("ÇAY 1 KG + 500 G HEDİYE ŞEKER", "Çay"),
-    ("SÜT 200 ML 4 ADET RENKLİ PİPET HEDİYE", "Süt"),
-    ("DİŞ FIRÇASI + 15 ML DİŞ MACUNU HEDİYE", "Bakım"),
-    ("DİŞ FIRÇASI (15 ML DİŞ MACUNU HEDİYELİ)", "Bakım"),
-    ("15 ML DİŞ MACUNU HEDİYELİ DİŞ FIRÇASI", "Bakım"),
-    ("DİŞ FIRÇASI ADET+ 15 ML DİŞ MACUNU HEDİYE", "Bakım"),
-    ("KOLA 12'Lİ 330 ML + 1 LT HEDİYE", "Gazlı İçecek"),
-    ("YOĞURT 1 KG SÜZME 500 G HEDİYE", "Yoğurt"),
-    ("BEBEK BEZİ 40'LI + 2'Lİ RULO HAVLU HEDİYE", "Bebek Bezi"),
-    ("BEBEK BEZİ 40'LI + 56'LI 2 KATLI MENDİL HEDİYE", "Bebek Bezi"),
-  )
-  expect few_units.outcome(title, category) == "review"
-}
-
-test "a reviewer is offered the product's amount without the gift" {
-  expect usual.candidates("BEBEK BEZİ 40'LI + 56'LI HEDİYE ISLAK MENDİL", "Bebek Bezi")
-    == "96 piece in 96 or 40 piece in 40"
-  expect usual.candidates("SÜT 6'LI 200 ML OYUNCAK HEDİYELİ", "Süt")
-    == "1200 ml in 6 or 200 ml in 6"
-}
-
-test "a bonus of the same product, or a gift with no amount, leaves a title priced" {
-  bonus = "ÇAY 1 KG + 500 G {each("HEDİYE", "HEDİYELİ PAKET")}"
-  expect (usual.outcome(bonus, "Çay", 300), few_units.outcome(bonus))
-    == ("1500 g at 200.00", "1500 g at 60.00")
-  glass = each("ÇAY 1 KG CAM BARDAK HEDİYELİ", "BARDAK HEDİYELİ ÇAY 1 KG")
-  expect usual.outcome(glass, "Çay", 300) == "1000 g at 300.00"
-  expect usual.outcome("SU 12X500 ML + 500 ML HEDİYE", "Su", 130) == "6500 ml in 13 at 20.00"
-}
-
-test "another size doesn't overrule the one that follows TOPLAM" {
-  milk = each("SÜT 1 L (TOPLAM 12 L)", "SÜT 1 L TOPLAMDA 12 L")
-  expect usual.candidates(milk, "Süt") == "1000 ml or 12000 ml"
-  expect usual.candidates("SÜT (LT) TOPLAMI: 12 L", "Süt") == "12000 ml or 1000 ml"
-  expect usual.candidates("KOLA 6X330 ML KOLİ TOPLAM 7920 ML", "Gazlı İçecek")
-    == "1980 ml in 6 or 7920 ml"
-}
-
-test "a total that agrees with the other size, or is drained, still gets its price" {
-  expect usual.outcome("SÜT 12X1 L TOPLAM 12 L", "Süt", 480) == "12000 ml in 12 at 40.00"
-  expect usual.outcome("MISIR TOPLAM 340 G SÜZME 285 G", "Konserve", 50) == "285 g at 175.44"
 }
 
 test "the size L isn't liters" {
@@ -448,11 +369,6 @@ test "one pack of several is still priced by what it holds" {
   expect usual.outcome("YUMURTA 1 ADET X 30'LU", "Yumurta", 150) == "30 piece at 5.00"
   expect usual.outcome("1 ADET SÜT 6X200 ML", "Süt") == "1200 ml in 6 at 75.00"
 }
-
-// ## Generated titles
-
-type Count = Int where 2 <= it <= 24
-type Grams = Int where 1 <= it <= 999
 
 test "a title that's written from a known quantity reads back as it" (count: Count, grams: Grams) {
   space = sim.one_of(["", " "])
@@ -488,35 +404,6 @@ test "a title with two different sizes is never priced" (first: Grams, more: Gra
   gap = sim.one_of([" ", " PEYNİR ", " / ", " - ", ", ", " (", " VE ", " %45 YAĞLI "])
   expect usual.outcome("PINAR {first} G{gap}{first + more} GR") == "review"
   expect usual.outcome("PINAR {first + more} GR{gap}{first} G") == "review"
-}
-
-fn any_space() -> Str { sim.one_of(["", " "]) }
-
-fn any_times() -> Text { any_space() + sim.one_of(["X", "x", "*", "×"]) + any_space() }
-
-fn any_length_unit() -> Text {
-  any_space() + sim.one_of(["MM", "CM", "cm", "CM.", "SANTİM", "M", "MT", "MTR", "METRE"])
-}
-
-// One to three lengths. The last has a unit, and each of the others may.
-fn any_measurement() -> Text {
-  var written = ""
-  for _ in 0..Sim.below(3) {
-    written += "{1 + Sim.below(120)}{sim.one_of(["", any_length_unit()])}{any_times()}"
-  }
-
-  written + sim.one_of(["5", "15", "300", "1,5", "15+5", "(15+5)", "8-10"]) + any_length_unit()
-}
-
-// A way to write a count, and the quantity that it means.
-fn any_count(count: Count) -> (Text, Text) {
-  match Sim.below(5) {
-    0 => ("{count} ADET", "{count} piece in {count}")
-    1 => ("{count}'Lİ", "{count} piece in {count}")
-    2 => ("{count}+1 ADET", "{count + 1} piece in {count + 1}")
-    3 => ("{count}'Lİ{any_times()}2 PAKET", "{count * 2} piece in {count}")
-    else => ("2{any_times()}{count} ADET", "{count * 2} piece in 2")
-  }
 }
 
 test "a length is never the number of pieces" (is_after_times: Bool) {
@@ -595,13 +482,6 @@ fn weight_ranges() -> List<Text> {
   ]
 }
 
-// Those with only a sign to say so.
-fn signed_weights() -> List<Text> {
-  weight = "{2 + Sim.below(29)}{any_space()}{sim.one_of(["KG", "kg.", "KİLO"])}"
-  sign = sim.one_of(["<", ">", "≤", "≥"]) + any_space()
-  ["{weight}+", "({weight} +)", "+{weight}", "(+{weight})", "{sign}{weight}"]
-}
-
 fn any_diaper_size() -> Str {
   sim.one_of(["", "MİDİ", "MAXİ", "JUNIOR", "MAXİ BEDEN", "MAXİ 4", "4 BEDEN", "NO:4+", "XL BEDEN"])
 }
@@ -626,6 +506,13 @@ test "a range of weights is never the amount, even of goods not known as diapers
       expect (title, usual.reading(title, "Bebek")) == (title, meant)
     }
   }
+}
+
+// Those with only a sign to say so.
+fn signed_weights() -> List<Text> {
+  weight = "{2 + Sim.below(29)}{any_space()}{sim.one_of(["KG", "kg.", "KİLO"])}"
+  sign = sim.one_of(["<", ">", "≤", "≥"]) + any_space()
+  ["{weight}+", "({weight} +)", "+{weight}", "(+{weight})", "{sign}{weight}"]
 }
 
 test "a weight with a sign is held, in goods not known as diapers" (count: Count) {
@@ -740,24 +627,6 @@ test "1/N with no unit is held, unless another size or the piece sets the price"
     }
   }
 }
-
-// README.md's built-in sizes of one pack, written out apart from the code's.
-const pack_sizes: List<(Text, Text, Int, Int)> = [
-  ("Süt", "ml", 60, 5000),
-  ("Ayran", "ml", 150, 5000),
-  ("Gazlı İçecek", "ml", 150, 5000),
-  ("Maden Suyu", "ml", 150, 5000),
-  ("Meyve Suyu", "ml", 150, 5000),
-  ("Su", "ml", 100, 20_000),
-  ("Sıvı Yağ", "ml", 100, 20_000),
-  ("Yoğurt", "g", 30, 10_000),
-  ("Konserve", "g", 40, 10_000),
-  ("Çay", "g", 1, 5000),
-  ("Kahve", "g", 1, 5000),
-  ("Makarna", "g", 50, 50_000),
-  ("Un", "g", 200, 50_000),
-  ("Bakliyat", "g", 200, 50_000),
-]
 
 test "a count beside a size is priced only if just one reading gives a real pack" (count: Count) {
   for (category, unit, least, most) in pack_sizes {
@@ -979,121 +848,6 @@ test "of a net and a gross weight, the gross one never sets the price" (grams: G
   }
 }
 
-test "a size and a count of what may be a second item are held in any category" (count: Count) {
-  for (category, unit, least, _) in pack_sizes {
-    size = "{least} {unit}"
-    pieces = "{sim.one_of([1, Int(count)])} {sim.one_of(["ADET", "PAKET"])}"
-    plus = "{any_space()}+{any_space()}"
-    for title in [
-      "{size}{plus}{pieces}",
-      "{size} SADE{plus}{pieces} KAŞIK",
-      "{size}{plus}KAŞIK {count}'Lİ",
-      "KAŞIK {pieces}{plus}{size}",
-      "{size} {pieces} KAŞIK HEDİYE",
-    ] {
-      expect (category, title, usual.reading(title, category)) == (category, title, "review")
-    }
-  }
-}
-
-fn any_gift_word() -> Str {
-  sim.one_of([
-    "HEDİYE", "HEDİYELİ", "Hediyeli", "HEDIYE", "BEDAVA", "ÜCRETSİZ", "BONUS", "HEDİYESİ",
-  ])
-}
-
-fn any_amount(n: Count) -> Text {
-  sim.one_of(["{n}00 G", "{n}00 ML", "{n}X200 ML", "{n}'Lİ", "{n} ADET", "2X{n} ADET", "İKİLİ"])
-}
-
-// A gift's amount, its name and a gift word, in each order.
-fn gifts_of(amount: Str) -> List<Text> {
-  name = sim.one_of(["ŞEKER", "CAM BARDAK", "RENKLİ KAĞIT PİPET", "PAKET ÇAY"])
-  word = any_gift_word()
-  [
-    "{amount} {name} {word}",
-    "{amount} {word} {name}",
-    "{name} {amount} {word}",
-    "{name} {word} {amount}",
-    "{word} {amount} {name}",
-    "{word} {name} {amount}",
-  ]
-}
-
-test "a title with a gift's amount is held, wherever the gift and its words stand" (
-  a: Count,
-  b: Count,
-) {
-  category = sim.one_of(["Gıda", "Süt", "Çay", "Gazlı İçecek"])
-  product = "ÜRÜN {any_amount(a)}"
-  for gift in gifts_of(any_amount(b)) {
-    for title in [
-      "{product} {gift}",
-      "{product} + {gift}",
-      "{product} ({gift})",
-      "{gift} {product}",
-      "ÜRÜN{any_space()}+{any_space()}{gift}",
-      "ÜRÜN ({gift})",
-      "ÜRÜN [(YENİ) {gift}]",
-    ] {
-      expect (title, usual.reading(title, category)) == (title, "review")
-    }
-  }
-
-  title = "{any_amount(b)} CAM BARDAK {any_gift_word()} ÜRÜN"
-  expect (title, usual.reading(title, category)) == (title, "review")
-}
-
-test "a gift with no amount changes nothing, first or last in a title with one amount" (n: Count) {
-  lead = sim.one_of(["", "(YENİ)", "%3 YAĞLI", "4+ NUMARA", "15+ KG", "(7-14 KG)"])
-  product = "ÜRÜN {lead} {sim.one_of([any_amount(n), "({n}+1)X200 ML", "KG"])}"
-  gift = "CAM BARDAK {any_gift_word()}"
-  for title in [
-    "{gift} {product}",
-    "{product} {gift}",
-    "{product} + {gift} PAKET",
-    "{product} ({gift})!",
-  ] {
-    expect (title, usual.outcome(title)) == (title, usual.outcome(product))
-  }
-}
-
-test "a second item is never the first one's drained weight" (grams: Grams) {
-  second = each("SÜZME {grams} G", "{grams} G SÜZME", "({grams} G SÜZME)")
-  title = "BAL {2 * grams} G{any_space()}{each("+", "&")}{any_space()}{second}"
-  expect (title, usual.reading(title)) == (title, "review")
-}
-
-test "a bonus that may be included is offered both ways" (tens: Count) {
-  included = "{sim.one_of(["HEDİYE", "BEDAVA"])} {sim.one_of(["DAHİL", "(DAHİLDİR)"])}"
-  for bonus in [
-    "+{any_space()}{10 * tens} G {included}",
-    "+{any_space()}%10",
-    "(+10%)",
-    "%10 BEDAVA",
-  ] {
-    expect (bonus, usual.candidates("ÇAY {100 * tens} G {bonus}", "Çay"))
-      == (bonus, "{100 * tens} g or {110 * tens} g")
-  }
-}
-
-test "goods that are sold by the piece hide their own size, and not another item's" (n: Count) {
-  for name in ["BEBEK BEZİ", "TEMİZLİK BEZLERİ", "ÇÖP TORBASI", "BUZDOLABI POŞETİ"] {
-    size = "{n} {sim.one_of(["KG", "LT", "ML"])}"
-    plus = sim.one_of(["+", " + ", " +"])
-    for (title, meant) in [
-      ("JEL {size}{plus}{name} {n}'Lİ", "review"),
-      ("JEL 2X{size} {name} HEDİYELİ", "review"),
-      ("JEL {size} {n}'Lİ {name} BEDAVA", "review"),
-      ("{size} {name} {n}'Lİ", "{n} piece in {n}"),
-      ("{size}+ {name} {n}'Lİ + MENDİL HEDİYE", "{n} piece in {n}"),
-      ("{name} {n}'Lİ {size}{plus}{name} ÇANTASI", "{n} piece in {n}"),
-    ] {
-      expect (title, usual.reading(title, sim.one_of(["Diğer", "Un"]))) == (title, meant)
-    }
-  }
-}
-
 test "KİLO is an amount when it's the product's, and not when it's the shopper's" (grams: Grams) {
   amount = sim.one_of(["", "{grams} G", "{grams}'Lİ", "KİLO", "(KİLO)", "KİLO FİYATI"])
   expect usual.reading("ÇAY KİLO{sim.one_of(["", " FİYATI", " İLE", " YERLİ", " ALMAN"])}")
@@ -1111,11 +865,6 @@ test "a leading point isn't dropped after a mark that opens an amount" (digits: 
   }
 
   expect usual.reading("SU{each(",", " NET.", " (PET),")}{digits} LT") == "{digits}000 ml"
-}
-
-// Letters that spell no unit and no keyword.
-fn any_unknown_word() -> Text {
-  sim.one_of(["GRM", "LİTRELİK", "YAPRAK", "KUTULUK", "Q{samples.nth_word(Sim.below(20_000))}Q"])
 }
 
 test "a number that an unknown word may measure is never a number of pieces" (n: Count) {
@@ -1242,132 +991,6 @@ test "a count of one changes nothing just after a count, past a times sign or by
   }
 }
 
-fn any_plain_count(count: Count) -> Text {
-  sim.one_of(["{count}'Lİ", "{count} ADET", "{count} PAKET", "({count}'LI KUTU)"])
-}
-
-// Sizes that a category takes as one pack's, as all the packs', as either and as neither.
-fn sizes_around(least: Int, most: Int, count: Count) -> List<Int> {
-  [least + 1, least * count - 1, least * count, most, most + 1, most * count + 1]
-}
-
-test "a total after its count reads as that many equal packs, in any category" (count: Count) {
-  for (category, unit, least, most) in pack_sizes {
-    for size in sizes_around(least, most, count) {
-      label = sim.one_of(["TOPLAM ", "TOPLAM", "TOPLAM:", "(Toplam : ", "SADE - TOPLAM "])
-      title = "ÜRÜN {any_plain_count(count)} {label}{size} {unit}"
-      expect (title, usual.reading(title, category)) == (title, "{size} {unit} in {count}")
-      expect (title, usual.outcome(title, category).contains("size_too"))
-        == (title, not (least * count <= size <= most * count))
-    }
-  }
-}
-
-test "a count and a size are held with TOPLAM in any other place, in any category" (count: Count) {
-  (category, unit, least, most) = sim.one_of(pack_sizes)
-  for size in sizes_around(least, most, count) {
-    words: List<Text> = [any_plain_count(count), "SADE", "{size} {unit}"]
-    for parts in [words, words.reversed()] {
-      for at in 0..=parts.size {
-        if parts == words and at == 2 { continue }
-        title = "{parts[..at].join(" ")} TOPLAM {parts[at..].join(" ")}"
-        expect (title, usual.reading(title, category)) == (title, "review")
-      }
-    }
-  }
-}
-
-test "a total is held where a bonus, a multipack or a second size would multiply it" (n: Count) {
-  for (category, unit, least, _) in pack_sizes {
-    total = "{least} {unit}"
-    count = any_plain_count(n)
-    label = sim.one_of(["TOPLAM", "TOPLAM:", "TOPLAM NET", "TOPLAM MİKTAR:", "TOPLAMDA"])
-    for title in [
-      "{count} {label} {total} + 0,1 {unit} HEDİYE",
-      "{count} {label} {least}+0,1 {unit}",
-      "{label} {least}+0,1 {unit} {count}",
-      "{count} {least}+0,1 {unit} TOPLAM",
-      "{count} {total} + 0,1 {unit} HEDİYE (TOPLAM)",
-      "{least}+0,1 {unit} (TOPLAM) {count}",
-      "{n}+1 ADET {label} {total}",
-      "{n} ADET + 1 ADET HEDİYE {label} {total}",
-      "2X{n} ADET {label} {total}",
-      "1 PAKET {count} {label} {total}",
-      "{count} {label} {total} ({total})",
-      "{label} {total}{any_times()}{n}",
-      "{n}'Lİ {label} {total}{any_times()}{n} ADET",
-      "{label} 120 ADET{any_times()}{n}",
-    ] {
-      expect (category, title, usual.reading(title, category)) == (category, title, "review")
-    }
-  }
-
-  drained = each("TOPLAM 100 G SÜZME 60 G", "100 G TOPLAM SÜZME AĞIRLIK 60 G")
-  expect usual.reading("MISIR {n}'Lİ {drained}", "Konserve") == "review"
-  expect usual.reading("TON {n}X160 G TOPLAM SÜZME AĞIRLIK 104 G") == "review"
-}
-
-test "TOPLAM changes nothing else about a multipack, a bonus or sizes that agree" (n: Count) {
-  for (category, unit, least, most) in pack_sizes + [("Yumurta", "g", 50, 60)] {
-    for title in [
-      "TOPLAM {n}X{least} {unit}",
-      "{least} {unit} X {n} TOPLAM {n * least} {unit}",
-      "{n * least} {unit} TOPLAM ({least} {unit} X {n})",
-      "{n}'Lİ TOPLAM {n * least} {unit} ({n}X{least} {unit})",
-      "{n}'Lİ {least} {unit} TOPLAM {n * least} {unit}",
-      "{n}'Lİ TOPLAM {most} {unit} + 1 {unit} HEDİYE",
-      "TOPLAM {n}+1 ADET {least} {unit}",
-      "{least}+0,1 {unit} TOPLAM {n} ADET",
-      "TOPLAM {least} {unit} + 1 {unit}",
-      "TOPLAM {least} {unit}",
-      "TOPLAM {n} PAKET X 6 ADET",
-      "TOPLAM {n}X160 G SÜZME 104 G",
-      "{n}X160 G TOPLAM SÜZME AĞIRLIK {n * 104} G",
-    ] {
-      expect (title, usual.listing(title, category).verdict)
-        == (title, usual.listing(title.replace("TOPLAM", ""), category).verdict)
-    }
-  }
-
-  total = each("TOPLAM 5400 ML", "(5400 ML TOPLAM)", "TOPLAM HACİM 5,4 LT", "TOPLAM 5,6 KG")
-  expect usual.reading("SÜT 27'Lİ {each("200", "180+20")} ML {total}", "Süt")
-    == if total.ends_with("KG") { "review" } else { "5400 ml in 27" }
-}
-
-test "of several sizes, the one after TOPLAM sets the price or is offered for review" (n: Count) {
-  for (category, unit, least, most) in pack_sizes {
-    other_unit = if unit == "g" { "ML" } else { "G" }
-    for total in [least - 1, n * least, n * least + 1, most + 1, n * most].filter(it => it > 0) {
-      label =
-        sim.one_of(["TOPLAM", "TOPLAMDA", "TOPLAMI", "Toplam"]) + sim.one_of([" ", ":", " : "])
-      said = "{label}{total} {unit}"
-      size = sim.one_of([
-        "{least} {unit}",
-        "{most} {unit}",
-        "{n}X{least} {unit}",
-        "{n}'Lİ {least} {unit}",
-        "{least}+0,5 {unit}",
-        "{least} {other_unit}",
-        "{most} G SÜZME {most - 1} G",
-      ])
-      title = sim.one_of(["{size} ({said})", "{said} {size}", "{size} VE {said}"])
-      amounts: List<Quantity> = match usual.listing(title, category).verdict {
-        :priced(priced) => [priced.quantity]
-        :needs_review(offered) | :needs_confirmation(offered) => offered
-        :no_quantity => []
-      }
-
-      has_total = amounts.any(it => it.total == Millionths(total) and it.unit.name == unit)
-      expect (category, title, has_total) == (category, title, true)
-    }
-  }
-}
-
-test "a bare unit can't replace a stated total" {
-  expect usual.reading("SÜT 6'LI TOPLAM {each(30, 300, 600)} ML (LT)", "Süt") == "review"
-  expect usual.reading("SÜT 6'LI TOPLAM 1000 ML {each("(LT)", "ADET")}", "Süt") == "1000 ml in 6"
-}
-
 test "a lone weight before BRÜT is held, whatever else the title has" (grams: Grams, n: Count) {
   for weight in ["{grams} G", "({n} KG)", "{n}X{grams}GR.", "{grams} G X {n}", "YARIM KİLO", "KG"] {
     for rest in [
@@ -1410,19 +1033,9 @@ test "a count after BEDEN is never lost, whatever word is before it" {
   }
 }
 
-const fragments: List<Text> = [
-  "0", "1", "2", "6", "500", "1,5", "1.000", "999999999", "0,000001", "½", "G", "KG", "MG", "ML",
-  "L", "ADET", "RULO", "'LI", "Lİ", "X", "*", "+", "+", "-", "/", "(", ")", "%", ".", "'", "!",
-  "SÜZME", "AĞIRLIK", "HEDİYE", "YARIM", "İKİ", "İKİLİ", "NO", "NUMARA", "IŞIK", "incir", "ılık",
-  "İLE", "PINAR", "7UP", "YES", "EGE 35", "CM", "M", "BEDEN", "BOY", "1/5", "1/3", "ON", "MAXİ",
-  "SPF", "KAT", "ETKİ", "DAHA", "YAĞ", "PROTEİN", "BRÜT", "BEZİ", "DAHİL", ":", "TOPLAM", "KUTU",
-]
-
 fn dots(text: Str) -> List<Bool> {
   text.char_list().filter(c => c is 'I' | 'ı' | 'İ' | 'i').map(c => c is 'İ' | 'i')
 }
-
-fn digits(text: Str) -> List<Char> { text.char_list().filter(c => c.is_digit()) }
 
 test "any jumble gets a listing that keeps each I's dot and every digit" (seed: u32) {
   var rng = random.new(seed)
@@ -1456,8 +1069,6 @@ test "before BEDEN or BOY, L gets what XL does, whatever is around it" (n: Count
 test "any text gets a listing" (title: Text, category: Text, price: Price) {
   _ = usual.listing(title, category, price)
 }
-
-// ## The job's terms
 
 const trade_terms: List<terms.Entry> = [
   terms.Entry { text: "Light", aliases: ["LIGHT"] },
@@ -1516,8 +1127,6 @@ test "a brand that begins partway through a match is passed over" {
   expect trade.listing("BEBELAC 3 900 GR").brand == "Bebelac"
 }
 
-fn Listing.roles(self) -> Text { @numbers.map(it => "{it.text}={it.role}").join("; ") }
-
 test "a term's numbers neither set the amount nor hold the title" {
   (title, meant) = each(
     ("DEODORANT 72H 150 ML", "150 ml at 600.00"),
@@ -1543,6 +1152,8 @@ test "the rest of a title is read as if a term's numbers were words" {
   expect with_term("# G Tuz").outcome("5 G TUZ ZEYTİN 1 KG BRÜT") == "review"
   expect with_term("1/2 Yağlı # G").outcome("1/2 YAĞLI 200 G 6'LI") == "6 piece in 6 at 15.00"
 }
+
+fn Listing.roles(self) -> Text { @numbers.map(it => "{it.text}={it.role}").join("; ") }
 
 test "a match with numbers is one entry, as the supplier wrote it" {
   expect trade.listing("LIGHT 72H 150 ML").roles() == "72H=term; 150 ML=size"
@@ -1613,10 +1224,6 @@ test "a match's words bear on the rest of the title, and a detail may reach outs
 }
 
 expect with_term("Toplam # Gün").outcome("6'LI TOPLAM 7 GÜN 250+50 ML", "Süt") == "review"
-
-fn any_fragments(most: Int) -> List<Text> {
-  List.filled_by(Sim.below(most + 1), _ => sim.one_of(fragments) + any_space())
-}
 
 test "a term that's cut from a jumble keeps every digit, and changes nothing unless it matches" (
   is_by_piece: Bool,

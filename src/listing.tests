@@ -1,13 +1,12 @@
 // Tests of a listing as a whole. Those of each subject are in listing_tests/.
 import random
 import sim
-import ./listing_tests/jobs { Job, few_units, outcome_of, usual, with_terms }
+import ./listing_tests/jobs { Job, few_units, outcome_of, usual }
 import ./listing_tests/title_parts {
   Count, Grams, any_count, any_fragments, any_measurement, any_space, any_times, any_unknown_word,
   digits, fragments, pack_sizes,
 }
 import ./details { Topic }
-import ./names { Name }
 import ./quantity { Millionths }
 import ./samples { quantity_text }
 
@@ -1068,362 +1067,4 @@ test "before BEDEN or BOY, L gets what XL does, whatever is around it" (n: Count
 
 test "any text gets a listing" (title: Text, category: Text, price: Price) {
   _ = usual.listing(title, category, price)
-}
-
-const trade_terms: List<terms.Entry> = [
-  terms.Entry { text: "Light", aliases: ["LIGHT"] },
-  terms.Entry { text: "# Saat", aliases: ["#H"] },
-  terms.Entry { text: "# Asit" },
-  terms.Entry { text: "Total 12" },
-  terms.Entry { text: "Bebelac 3" },
-  terms.Entry { text: "Dana Eti" },
-  terms.Entry { text: "Bebek Bezi", aliases: ["BEBEK BEZI"] },
-  terms.Entry { text: "3+1", categories: ["Kahve"] },
-  terms.Entry { text: "7'li Baharat" },
-]
-
-const trade: Job = with_terms(trade_terms)
-
-fn with_term(text: Name) -> Job { with_terms([terms.Entry { text }]) }
-
-test "a match is spelled as its term" {
-  milk = trade.listing("PINAR LIGHT SÜT 1 LT")
-  expect (milk.title, outcome_of(milk)) == ("Pınar Light Süt 1 L", "1000 ml at 90.00")
-  diapers = trade.listing("BEBEK BEZI 11 KG 40'LI")
-  expect (diapers.title, outcome_of(diapers))
-    == ("Bebek Bezi 11 kg 40'lı", "40 piece in 40 at 2.25")
-  expect trade.listing("DEODORANT 72H 150 ML").title == "Deodorant 72 Saat 150 ml"
-  expect trade.listing("(LIGHT) LIGHT'IN 24-48H").title == "(Light) Light'ın 24-48 Saat"
-  expect trade.listing("TOTAL12X75ML TOTAL 12 Lİ").title == "Total 12 x 75 ml Total 12'li"
-  expect with_term("pH #gr").listing("JEL PH 5,5 GR.PET").title == "Jel pH 5,5gr Pet"
-  expect trade.listing("NESCAFE3+1", "Kahve").title == "Nescafe 3+1"
-}
-
-test "a match that overlaps the brand is spelled as it is with no terms" {
-  expect with_term("PINAR süt").listing("PINAR SÜT PINAR SÜT").title == "Pınar Süt PINAR süt"
-  expect with_term("PINAR 200 GR").listing("PINAR200GR").title == "Pınar 200 g"
-}
-
-test "a term's spelling doesn't run into a word or a number beside it" {
-  (title, shown) = each(
-    ("50 SPF200", "SPF 50 200"),
-    ("50 SPF,200 ML", "SPF 50, 200 ml"),
-    ("KREM50 SPF", "Krem SPF 50"),
-    ("2SÜRE 48PINAR", "2 48 Saat Pınar"),
-  )
-  entries = [
-    terms.Entry { text: "SPF #", aliases: ["# SPF"] },
-    terms.Entry { text: "# Saat", aliases: ["SÜRE #"] },
-  ]
-  expect with_terms(entries).listing(title).title == shown
-}
-
-test "a brand that begins partway through a match is passed over" {
-  beef = trade.listing("DANA ETİ KUŞBAŞI KG")
-  expect (beef.brand, outcome_of(beef)) == (none, "1000 g at 90.00")
-  packed = trade.listing("DANA ETİ PINAR 500 G")
-  expect (packed.brand, outcome_of(packed)) == (some("Pınar"), "500 g at 180.00")
-  expect trade.listing("DANA ETİ ETİ").brand == "Eti"
-  expect trade.listing("BEBELAC 3 900 GR").brand == "Bebelac"
-}
-
-test "a term's numbers neither set the amount nor hold the title" {
-  (title, meant) = each(
-    ("DEODORANT 72H 150 ML", "150 ml at 600.00"),
-    ("DEODORANT 48SAAT 150 ML", "150 ml at 600.00"),
-    ("DEODORANT 24-48 SAAT 150 ML", "150 ml at 600.00"),
-    ("DEODORANT 150 ML + 48 SAAT", "150 ml at 600.00"),
-    ("ZEYTİNYAĞI 0,8 ASİT 750 ML", "750 ml at 120.00"),
-    ("DEODORANT 48 SAAT", "no quantity"),
-    ("DEODORANT 48 SAATLİK 150 ML", "review"),
-    ("COLGATE TOTAL 12 2X75 ML", "150 ml in 2 at 600.00"),
-    ("COLGATE TOTAL 125 ML", "125 ml at 720.00"),
-    ("NESCAFE 3+1 18 GR", "review"),
-    ("7'Lİ BAHARAT 50 G", "50 g at 1800.00"),
-    ("BEBELAC 3 900 GR", "900 g at 100.00"),
-  )
-  expect trade.outcome(title) == meant
-}
-
-test "the rest of a title is read as if a term's numbers were words" {
-  expect trade.candidates("DEODORANT 48 SAAT 2'Lİ 150 ML") == "300 ml in 2 or 150 ml in 2"
-  expect trade.outcome("NESCAFE 3+1 18 GR", "KAHVE") == "18 g at 5000.00"
-  expect with_term("3+1").outcome("3+1 SÜTLÜ VE KÖPÜKLÜ 10'LU") == "10 piece in 10 at 9.00"
-  expect with_term("# G Tuz").outcome("5 G TUZ ZEYTİN 1 KG BRÜT") == "review"
-  expect with_term("1/2 Yağlı # G").outcome("1/2 YAĞLI 200 G 6'LI") == "6 piece in 6 at 15.00"
-}
-
-fn Listing.roles(self) -> Text { @numbers.map(it => "{it.text}={it.role}").join("; ") }
-
-test "a match with numbers is one entry, as the supplier wrote it" {
-  expect trade.listing("LIGHT 72H 150 ML").roles() == "72H=term; 150 ML=size"
-  expect trade.listing("900 GR BEBELAC 3").roles() == "900 GR=size; BEBELAC 3=term"
-  expect with_term("Omega 3 6 9").listing("OMEGA 3 6 9").roles() == "OMEGA 3 6 9=term"
-  expect with_term("7li Baharat").listing("7 Lİ BAHARAT").roles() == "7 Lİ BAHARAT=term"
-  expect trade.listing("24-48 SAAT").roles() == "24-48=range; 48 SAAT=term"
-  expect trade.listing("TOTAL 12 X 75 ML").roles() == "TOTAL 12=term; 12 X 75 ML=unreadable"
-}
-
-test "a term's number is no part of the amount, however it's written" {
-  text: Name = each(
-    "Yedili Baharat",
-    "Yarım Kilo",
-    "Beş Kilo",
-    "2x Güçlü",
-    "%20 Bedava",
-    "6x200 Ml",
-    "1/5 Kutu",
-    "M100 Adet",
-    "K6x330 Ml",
-    "5 (Kg)",
-    "%3 Lt",
-    "Kg: 7-14",
-    "Kg: 5",
-    "500 G + 100 G Hediye",
-    "210/140 G",
-  )
-  expect with_term(text).outcome("ÜRÜN {text} SADE 50 G") == "50 g at 1800.00"
-  expect with_term(text).outcome("ÜRÜN {text}") == "no quantity"
-}
-
-test "a quantity that reaches outside a match is held" {
-  (text, title) = each(
-    ("Total 12", "COLGATE TOTAL 12 ADET"),
-    ("Total 12", "COLGATE TOTAL 12 X 75 ML"),
-    ("Total 12", "TOTAL 12'Lİ"),
-    ("Total 12", "TOTAL 12+3 ML"),
-    ("# Saat", "150 ML X 48 SAAT"),
-    ("İkili Bakım", "ON İKİLİ BAKIM"),
-    ("M100", "M100 ADET"),
-    ("M100 Adet", "M100 ADET X 2"),
-    ("K6x", "K6X330 ML"),
-    ("100 G Hediye", "500 G + 100 G HEDİYE"),
-    ("Çay 500 G", "ÇAY 500 G + 100 G HEDİYE"),
-    ("Jel 500 Ml", "JEL 500 ML + 200 ML KREM"),
-    ("%# Bedava", "500 G + %20 BEDAVA"),
-  )
-  expect with_term(text).outcome(title) == "review"
-}
-
-expect trade.candidates("TOTAL 12 X 75 ML") == ""
-expect trade.outcome("NESCAFE 3+1 18 GR KUPA HEDİYELİ", "Kahve") == "18 g at 5000.00"
-expect with_term("100 G Hediye").outcome("4 KG + 500 G + 100 G HEDİYE") == "review"
-expect with_term("100 G Hediye").outcome("500 G (100 G HEDİYE)") == "500 g at 180.00"
-
-test "a match's words bear on the rest of the title, and a detail may reach outside it" {
-  (text, title, meant) = each(
-    ("Toplam", "SÜT 6'LI TOPLAM 600 ML", "600 ml in 6 at 150.00"),
-    ("# Gün Toplam", "SÜT 6'LI 7 GÜN TOPLAM 600 ML", "600 ml in 6 at 150.00"),
-    ("No 2 Süzme", "500 G NO 2 SÜZME AĞIRLIK 300 G", "300 g at 300.00"),
-    ("Bezi 360", "BEBEK BEZİ 360 11 KG 40'LI", "40 piece in 40 at 2.25"),
-    ("Brüt # Kg", "ZEYTİN 800 G BRÜT 1 KG", "800 g at 112.50"),
-    ("1. Kalite Kg", "ELMA 1. KALİTE KG", "1000 g at 90.00"),
-    ("Fit 26", "FİT 26 G PROTEİN 500 G", "500 g at 180.00"),
-  )
-  expect with_term(text).outcome(title) == meant
-}
-
-expect with_term("Toplam # Gün").outcome("6'LI TOPLAM 7 GÜN 250+50 ML", "Süt") == "review"
-
-test "a term that's cut from a jumble keeps every digit, and changes nothing unless it matches" (
-  is_by_piece: Bool,
-) {
-  category = if is_by_piece { "Yumurta" } else { "Gıda" }
-  for _ in 0..30 {
-    text = any_fragments(4).join("").trim_end() + sim.one_of(fragments)
-    title = any_fragments(4).join("") + text + any_space() + any_fragments(4).join("")
-    alias = text.replace("500", "#")
-    entries = [terms.Entry { text: "Yeni {alias}", aliases: [alias] }]
-    listed = Terms(entries) catch _ { continue }
-    made = with_terms(entries).listing(title, category)
-    expect (alias, title, digits(made.title)) == (alias, title, digits(title))
-    if listed.find(tokens.split(title, usual.units), category).is_empty() {
-      expect (alias, made) == (alias, with_terms([]).listing(title, category))
-    }
-  }
-}
-
-test "no jumble's amount or candidates depend on the number in a term" (is_by_piece: Bool) {
-  category = if is_by_piece { "Yumurta" } else { "Süt" }
-  for _ in 0..30 {
-    text: Name = sim.one_of([
-      "# Saat", "Total #", "Total # G", "#'li", "# Adet", "# G Hediye", "Süzme # G", "%# Bedava",
-      "30+#", "#x", "Total x#", "Total B#",
-    ])
-    around = "{any_fragments(4).join("")} {text} {any_fragments(4).join("")}"
-    title = sim.one_of(["{around}", "100 G {around}", "{around} 100 G"])
-    first = with_term(text).listing(title.replace("#", "17"), category)
-    second = with_term(text).listing(title.replace("#", "19"), category)
-
-    // The jumble may have a match of its own, which overlaps this one.
-    if first.numbers.any(it => it.role == "term" and it.text.contains("17")) {
-      expect (title, first.verdict) == (title, second.verdict)
-    }
-  }
-}
-
-test "any text is refused as a term, or matches itself" (text: Name) {
-  listed = Terms([terms.Entry { text }]) catch _ { return }
-  title = text.replace("#", " 48 ")
-  expect listed.find(tokens.split(title, usual.units), "").map(it => it.text)
-    == [turkish.clean(text).replace("#", "48")]
-  expect digits(with_term(text).listing(title).title) == digits(title)
-}
-
-test "a case is priced by the title's total times its count" {
-  expect few_units.outcome("KOLA 330 ML", "Gazlı İçecek", 480, case_count: 24)
-    == "7920 ml in 24 at 60.61"
-  expect few_units.outcome("SÜT 6X200 ML", "Süt", 200, case_count: 4) == "4800 ml in 24 at 41.67"
-  expect few_units.outcome("MISIR 340 G (SÜZME 285 G)", "Konserve", 500, case_count: 12)
-    == "3420 g in 12 at 146.20"
-}
-
-test "a case of pieces has as many packs as its count, and the sizes judge one of them" {
-  expect few_units.outcome("YUMURTA 30'LU", "Yumurta", 1500, case_count: 12)
-    == "360 piece in 12 at 4.17"
-  expect few_units.outcome("YUMURTA 30'LU", "Yumurta", 1500, case_count: 1)
-    == "30 piece in 30 at 50.00"
-  expect few_units.outcome("MENDİL 3X56 ADET", case_count: 2) == "336 piece in 2 at 0.27"
-  expect few_units.outcome("YUMURTA 201 ADET", "Yumurta", case_count: 2)
-    == "402 piece in 2 at 0.22, size_too_large"
-}
-
-test "a whole case is flagged for its total or its unit price" {
-  expect few_units.outcome("UN 25 KG", "Un", 3000, case_count: 5)
-    == "125000 g in 5 at 24.00, total_too_large"
-  expect few_units.outcome("SU 500 ML", "Su", 10, case_count: 24)
-    == "12000 ml in 24 at 0.83, unit_price_too_low"
-}
-
-test "a case count doesn't settle a title, but multiplies its review" {
-  title = "KOLA 4'LÜ 1 LT"
-  expect few_units.candidates(title, "Gazlı İçecek", case_count: 3)
-    == "4000 ml in 4 or 1000 ml in 4"
-  reviewed = Quantity { pack_count: 4, total: 4000, unit: :ml }
-  expect few_units.outcome(title, "Gazlı İçecek", 450, case_count: 3, reviewed: reviewed)
-    == "12000 ml in 12 at 37.50"
-}
-
-expect few_units.outcome("KARPUZ", "Meyve", case_count: 5) == "no quantity"
-expect few_units.outcome("UN 2000 KG", "Un", case_count: 1000) == "review"
-
-test "a case count changes no jumble's words, and nothing about one that has no price" (
-  case_count: CaseCount,
-) {
-  for _ in 0..30 {
-    title = any_fragments(6).join("")
-    category = sim.one_of(["Gıda", "Süt", "Yumurta"])
-    plain = few_units.listing(title, category, case_count: 1)
-    made = few_units.listing(title, category, case_count: case_count)
-    verdict = if plain.verdict is :priced(_) { made.verdict } else { plain.verdict }
-    expect (title, made) == (title, Listing { ..plain, verdict })
-  }
-}
-
-test "a case count that may repeat a total's count is held, and any other multiplies" (n: Count) {
-  total = "{n * 200} ML"
-  for title in [
-    "{n}{sim.one_of(["'Lİ", " ADET"])} TOPLAM {total}",
-    "{n}X200 ML TOPLAM {total}",
-    "{total} TOPLAM (200 ML X {n})",
-    "TOPLAM {n}X200 ML",
-    "TOPLAM {n}X200 ADET",
-  ] {
-    unit = if title.ends_with("ADET") { "piece" } else { "ml" }
-    expect (title, few_units.candidates(title, case_count: n)) == (title, "{n * 200} {unit} in {n}")
-    for other in [1, n - 1, n + 1, 2 * n] {
-      expect (title, few_units.outcome(title, case_count: other).words().first())
-        == (title, "{other * n * 200}")
-    }
-  }
-}
-
-test "nor may a case come to a count times a total that wasn't the chosen reading" {
-  title = "SÜT 6'LI 200 ML TOPLAM HACİM 36 LT"
-  expect few_units.outcome(title, "Süt", case_count: 180) == "confirm"
-  expect few_units.outcome(title, "Süt", case_count: 2) == "2400 ml in 12 at 37.50"
-}
-
-test "a title's own count is multiplied once the case is confirmed" {
-  expect few_units.outcome("SÜT 6X200 ML", "Süt", case_count: 6, is_case_confirmed: true)
-    == "7200 ml in 36 at 12.50"
-  reviewed: Quantity? = each(none, Quantity { pack_count: 6, total: 1200, unit: :ml })
-  expect few_units.outcome(
-    "SÜT 6'LI TOPLAM 1200 ML",
-    "Süt",
-    case_count: 6,
-    is_case_confirmed: true,
-    reviewed: reviewed,
-  ) == "7200 ml in 36 at 12.50"
-}
-
-test "a case count that repeats a count in the title is held" {
-  expect few_units.outcome("KOLA 12X330 ML", "Gazlı İçecek", 240, case_count: 12) == "confirm"
-  expect few_units.outcome("KOLA 12X330 ML", "Gazlı İçecek", 480, case_count: 2)
-    == "7920 ml in 24 at 60.61"
-  expect few_units.outcome("SÜT 4X6X200 ML TOPLAM 4800 ML", "Süt", case_count: each(4, 6, 24))
-    == "confirm"
-  expect few_units.outcome("YUMURTA 30'LU", "Yumurta", case_count: 30) == "confirm"
-  expect few_units.outcome("ISLAK HAVLU 3X56 ADET", "Bebek", case_count: each(3, 56, 168))
-    == "confirm"
-}
-
-test "in a reviewed title, a number in doubt may be the count, but a brand's isn't" {
-  reviewed = Quantity { total: 1200, unit: :ml }
-  title = each("SODA 6 200 ML", "SODA 6 ŞİŞE 200 ML", "SODA 6'LI X 200 MLT", "SODA 6/200 ML")
-  expect few_units.outcome(title, case_count: 6, reviewed: reviewed) == "confirm"
-  expect few_units.outcome("7UP 1 LT %7 BEDAVA", case_count: 7, reviewed: reviewed)
-    == "8400 ml in 7 at 10.71"
-}
-
-test "a review doesn't lift the hold on a case count" {
-  reviewed = Quantity { pack_count: 6, total: 1200, unit: :ml }
-  expect few_units.outcome("SÜT 6'LI TOPLAM 1200 ML", "Süt", case_count: 6, reviewed: reviewed)
-    == "confirm"
-  expect few_units.outcome("SÜT 6'LI TOPLAM 1200 ML", "Süt", case_count: 1, reviewed: reviewed)
-    == "1200 ml in 6 at 75.00"
-  expect few_units.outcome("SÜT 6'LI TOPLAM 1200 ML", "Süt", 360, case_count: 4, reviewed: reviewed)
-    == "4800 ml in 24 at 75.00"
-
-  // This 12 is neither written nor the reviewer's, but it's the count of the total.
-  twins = Quantity { pack_count: 2, total: 1200, unit: :ml }
-  expect few_units.outcome("SÜT 2X6'LI TOPLAM 1200 ML", "Süt", case_count: 12, reviewed: twins)
-    == "confirm"
-}
-
-// Titles, each with its category, the counts that it writes, and its pack count or pieces.
-fn counted_titles(a: Count, b: Count) -> List<(Text, Text, List<Int>, List<Int>)> {
-  x = any_times()
-  [
-    ("{a}{x}250 ML", "Gıda", [a], []),
-    ("250 ML{x}{a}", "Gıda", [a], []),
-    ("{a}{x}{b}{x}250 ML", "Gıda", [a, b], [a * b]),
-    ("{a}{x}{b}'Lİ 100 ML", "Süt", [a, b], [a * b]),
-    ("{a}{x}{b}'Lİ TOPLAM {a * b * 2} LT", "Süt", [a, b], [a * b]),
-    ("({a}+1){x}250 ML", "Gıda", [a, a + 1], []),
-    ("{a}{x}250 ML + {b}{x}250 ML HEDİYE", "Gıda", [a, b], [a + b]),
-    ("{a}{x}160 G SÜZME 104 G", "Konserve", [a], []),
-    ("{a}{sim.one_of(["'Lİ", " ADET", " RULO"])}", "Gıda", [a], []),
-    ("ON İKİLİ {x}{a} ADET", "Gıda", [12, a], [12 * a]),
-    ("{a}{x}{b} ADET", "Gıda", [a, b], [a * b]),
-    ("{a}'Lİ + {b} RULO HEDİYE", "Gıda", [a, b], [a + b]),
-    ("{a}{x}{b}{x}250 ML", "Yumurta", [a, b], [a * b]),
-    ("%{a} YAĞLI {b} KATLI {a}{x}{b} CM 7UP {a} G", "Gıda", [], []),
-    ("{a} KG + {b} G HEDİYE", "Gıda", [], []),
-  ]
-}
-
-test "a case count is held just when it's a count of the title or of its review" (
-  a: Count,
-  b: Count,
-) {
-  review = Quantity { pack_count: 5, total: 35, unit: :piece }
-  for (title, category, written, worked_out) in counted_titles(a, b) {
-    for n in [a, b, a + 1, a + b, a * b, 5, 7, 12, 35, 250].filter(it => it > 1) {
-      plain = few_units.outcome("ÜRÜN {title}", category, case_count: n)
-      reviewed = few_units.outcome("ÜRÜN {title}", category, case_count: n, reviewed: review)
-      expect (title, n, plain.contains(" at "), reviewed.contains(" at "))
-        == (title, n, not (written + worked_out).has(n), not (written + [5, 35]).has(n))
-    }
-  }
 }

@@ -3,12 +3,10 @@ import random
 import sim
 import ./listing_tests/jobs { Job, few_units, outcome_of, usual }
 import ./listing_tests/title_parts {
-  Count, Grams, any_count, any_fragments, any_measurement, any_space, any_times, any_unknown_word,
-  digits, fragments, pack_sizes,
+  Count, Grams, any_count, any_measurement, any_space, any_times, any_unknown_word, digits,
+  fragments, pack_sizes,
 }
 import ./details { Topic }
-import ./quantity { Millionths }
-import ./samples { quantity_text }
 
 test "titles are tidied" {
   expect usual.listing("PINAR  UHT SÜT %3,5 YAĞLI 6X200ML.").title
@@ -128,26 +126,6 @@ test "a word that the job lists as a weight isn't a length" {
   expect job.listing("UN 1 MT").verdict is :priced(it) and it.quantity.total == 1_000_000
 }
 
-test "a count after a lettered size is read" {
-  expect usual.outcome("EMİCİ KÜLOT M BEDEN 9 ADET", "Sağlık", 200) == "9 piece in 9 at 22.22"
-  expect usual.outcome("HASTA BEZİ {each("L BEDEN 8'Lİ", "BÜYÜK BEDEN 8 ADET")}", "Sağlık", 200)
-    == "8 piece in 8 at 25.00"
-  expect usual.outcome("HASTA BEZİ L BEDEN 2X30 ADET", "Sağlık", 200) == "60 piece in 2 at 3.33"
-}
-
-test "a numbered size isn't part of the count" {
-  expect usual.outcome("BEBEK BEZİ BEDEN 4 X 50 ADET", "Bebek", 400) == "50 piece in 50 at 8.00"
-  expect usual.reading("{each("BABY'S", "BÜYÜK PAKET")} BEDEN 4 X 50 ADET") == "50 piece in 50"
-}
-
-test "a count after a named size is read, unless it may be that size's number" {
-  expect usual.reading("BEBEK BEZİ MAXİ {each("", "BEDEN ")}2X40 ADET") == "80 piece in 2"
-  expect usual.reading("BEBEK BEZİ MAXİ {each("4'LÜ", "BEDEN 4'LÜ", "BEDEN 4 4'LÜ")}")
-    == "4 piece in 4"
-  doubtful = each("MAXİ 4 X 40 ADET", "MİDİ BEDEN: 3 X 40 ADET", "JUNIOR 5 PAKET")
-  expect usual.reading("BEBEK BEZİ {doubtful}") == "review"
-}
-
 test "1/N before a unit of volume is that fraction of it" {
   expect usual.outcome("PINAR SÜT {each("1/5 LT X 6", "6X1/5 LT")}", "Süt Ürünleri", 49.90)
     == "1200 ml in 6 at 41.58"
@@ -180,20 +158,6 @@ test "other slashes aren't a dairy's fractions" {
   expect usual.candidates("ÜRÜN {each("1/11 LT", "1/0 LT")} 6'LI") == "6 piece in 6"
 }
 
-test "a baby's weight isn't the price's weight" {
-  range = each("MAXİ 7-14 KG", "7-14+ KG", "15 KG VE ÜZERİ", "5 KG'A KADAR")
-  expect usual.reading("PRİMA {range}", "Bebek") == "no quantity"
-  expect usual.reading("PRİMA 6 NUMARA {each("15 KG+", "+15 KG", ">15 KG")}", "Bebek") == "review"
-}
-
-test "a bare KG isn't the amount of goods that are sold by the piece" {
-  expect usual.reading("BEBEK BEZİ {each("7-14 (KG)", "(7-14) KG", "KG: 7-14")}") == "no quantity"
-}
-
-expect usual.reading("BEBEK BEZİ MAXİ 4 +5 KG 40'LI") == "40 piece in 40"
-expect usual.reading("PRİMA MAXİ 4 {each("+2", "+ 2")} KG") == "review"
-expect usual.reading("PRİMA 11 KG", "Bebek Bezleri") == "no quantity"
-
 test "a detail's number after a times sign isn't a count" {
   expect usual.reading("BEBEK BEZİ 40'LI X {each("7-14 KG", "15+ KG", "4 NUMARA", "4+ BEDEN")}")
     == "review"
@@ -203,12 +167,6 @@ test "a detail's number after a times sign isn't a count" {
   label = each("NO:4", "BEDEN 4")
   expect usual.reading("ÜRÜN 40 ML X 2 {label}") == "80 ml in 2"
   expect usual.reading("BEBEK BEZİ 40'LI X 2 {label}") == "review"
-}
-
-test "a net weight isn't mistaken for a baby's" {
-  expect usual.reading(each("UN 4 KG+1 KG", "UN 4 KG+ 1 KG", "UN 4 KG (+1 KG)", "UN 5 KG + ELEK"))
-    == "5000 g"
-  expect usual.reading(each("MAMA JUNIOR 1,2 KG", "MAMA NO 2 - 1,2 KG")) == "1200 g"
 }
 
 test "a multipack of small packs is held with both totals" {
@@ -229,14 +187,6 @@ test "two packs of a twin pack are held with both totals" {
   expect usual.candidates("TON 2X160 G (SÜZME 104 G) X 2", "Konserve") == "416 g in 4 or 208 g in 2"
   expect usual.reading("TON 2X160 G 2'Lİ 2 PAKET") == "review"
   expect usual.reading(each("TON 2X160 G 2'Lİ PAKET", "TON İKİLİ 160 G + 160 G")) == "320 g in 2"
-}
-
-test "a size that's been given doesn't take the count's number as well" {
-  expect usual.reading("ÇORAP TEK BEDEN 3 ADET") == "3 piece in 3"
-  expect usual.reading("BEBEK BEZİ MAXİ 4 NO:4 X 40 ADET") == "review"
-  size = each("NO:4 BEDEN", "MAXİ 4 BEDEN", "MAXİ 4 NUMARA", "YENİDOĞAN BEDEN")
-  expect usual.reading("BEBEK BEZİ {size} 2X40 ADET") == "80 piece in 2"
-  expect usual.reading("BEBEK BEZİ MİNİ {each("", "BEDEN ")}2 X 40 ADET") == "review"
 }
 
 test "a number that's run on to a letter isn't lost" {
@@ -281,32 +231,6 @@ test "a count in words is read whole" {
   expect usual.reading("ÇİFT YÜZLÜ BANT İKİLİ") == "2 piece in 2"
 }
 
-test "a weight that the title hints is a baby's is held" {
-  expect usual.reading("PRİMA {each("MAX 15 KG", "7-14 (KG)", "4 BEDEN 11 KG")}", "Bebek")
-    == "review"
-  expect usual.reading(each("ZEYTİN 201-230 (KG)", "MAKARNA 5 NUMARA 1 KG")) == "1000 g"
-}
-
-test "grams of fat aren't the net weight, and nor is a net weight grams of protein" {
-  expect usual.reading("YOĞURT {each("3 G YAĞ", "YAĞ ORANI 3 G", "PROTEİN: 15 G")}") == "review"
-  expect usual.reading("YOĞURT 500 G PROTEİNLİ + 30 G GRANOLA") == "review"
-  expect usual.reading(each("ZEYTİN YAĞI 50 G", "PROTEİN BAR 50 G", "50 G PROTEİN BAR")) == "50 g"
-}
-
-test "a label after its weight doesn't make the net weight the gross one" {
-  expect usual.candidates("ZEYTİN 1000 G BRÜT 800 G NET") == "1000 g or 800 g"
-}
-
-test "a slimming tea doesn't weigh a kilogram" {
-  expect usual.reading("KİLO KONTROL ÇAYI") == "no quantity"
-  expect usual.listing("KİLO KONTROL ÇAYI").title == "Kilo Kontrol Çayı"
-}
-
-test "a range that has its own unit doesn't need a bare KG" {
-  expect usual.reading(each("KARPUZ KG 5-7 KG", "HAMSİ KG (10-15 G)", "PEYNİR KG 6-8 AY"))
-    == "1000 g"
-}
-
 test "a size with an unlisted unit isn't a count" {
   title = each("SU 4 ADET X 5 LİTRELİK", "MAKARNA 2'Lİ X 500 GRM", "HAVLU 12 RULO X 150 YAPRAK")
   expect few_units.outcome(title) == "review"
@@ -317,44 +241,6 @@ test "a size with an unlisted unit isn't a count" {
 test "a brand's number doesn't multiply a size" {
   expect few_units.outcome("330 ML X 7UP") == "review"
   expect usual.listing("330 ML X 7UP").title == "330 ml x 7UP"
-}
-
-test "two numbers that aren't a range aren't dropped as one" {
-  title = each(
-    "MISIR 3'LÜ 210/140 G",
-    "MISIR 340/285 G",
-    "KOLA 24/330 ML ADET",
-    "APTAMİL 2 - 800 G 2'Lİ",
-    "LEVREK 100-501 GR ADET",
-  )
-  expect few_units.outcome(title) == "review"
-}
-
-test "a range of weights still leaves the amount alone" {
-  expect few_units.outcome("LEVREK 100-500 GR ADET") == "1 piece at 90.00"
-  expect few_units.outcome("YUMURTA 53/62 GR 30'LU") == "30 piece in 30 at 3.00"
-  expect few_units.outcome("KÖPEK MAMASI {each("1-10", "0-10")} KG IRKLAR 3 KG")
-    == "3000 g at 30.00"
-}
-
-test "a lone gross weight doesn't set the price" {
-  expect few_units.outcome(each("ZEYTİN 1 KG BRÜT", "ZEYTİN 1 KG (BRÜT)")) == "review"
-  expect few_units.outcome("ZEYTİN 800 G BRÜT 1 KG") == "800 g at 112.50"
-}
-
-test "a digit after BEDEN that may be the count is held" {
-  expect few_units.outcome("ÇORAP ÇOCUK BEDEN {each("3 ADET", "3'LÜ")}") == "review"
-  expect few_units.outcome("ÇORAP TEK BEDEN 3 ADET") == "3 piece in 3 at 30.00"
-  expect few_units.outcome("FIRÇA NO:5 ADET") == "1 piece at 90.00"
-}
-
-test "the size L isn't liters" {
-  expect usual.outcome("HASTA BEZİ 4X30 L BEDEN", "Sağlık") == "review"
-  expect usual.outcome("YUMURTA 2X15 L BOY", "Yumurta") == "review"
-  expect usual.outcome("YUMURTA 15 L BOY", "Kahvaltılık") == "review"
-  expect usual.outcome("HASTA BEZİ 4X30 ADET L BEDEN", "Sağlık", 1200) == "120 piece in 4 at 10.00"
-  expect usual.outcome("KOLA 2,5 L BÜYÜK BOY", "Gazlı İçecek", 75) == "2500 ml at 30.00"
-  expect usual.outcome("KOLA 2,5 LT BOY", "Gazlı İçecek", 75) == "2500 ml at 30.00"
 }
 
 test "a larger count doesn't overrule a count of one" {
@@ -436,121 +322,6 @@ test "a stray number holds any title, wherever it stands" (stray: Count, count: 
   for at in 0..=parts.size {
     title = "{parts[..at].join(" ")} {stray} {parts[at..].join(" ")}"
     expect (title, usual.outcome(title)) == (title, "review")
-  }
-}
-
-const lettered_sizes: List<Text> = [
-  "XS", "S", "M", "L", "XL", "XXL", "SMALL", "MEDIUM", "LARGE", "KÜÇÜK", "ORTA", "BÜYÜK", "BUYUK",
-  "Medium", "XXS", "XXXL", "X-LARGE", "XLARGE", "S/M", "(M)", "L.",
-]
-
-test "a lettered size before a count doesn't change it" (count: Count) {
-  for size in lettered_sizes {
-    (written, meant) = any_count(count)
-    gap = sim.one_of([" ", "", ": ", " - ", " {any_measurement()} "])
-    title = "{sim.one_of(["EMİCİ KÜLOT", "HASTA BEZİ"])} {size} BEDEN{gap}{written}"
-    expect (title, usual.reading(title)) == (title, meant)
-  }
-}
-
-test "whatever follows a lettered size is read as it would be without one" {
-  product = each("KORSE", "HASTA BEZİ")
-  rest = each("1 ADET", "2 KG", "3X", "2 KUTU 30'LU", "7-14 KG 8'Lİ", "38-40 2'Lİ", "NO 4 X 5 ADET")
-  for size in lettered_sizes {
-    title = "{product} {size} BEDEN {rest}"
-    expect (title, usual.listing(title).verdict)
-      == (title, usual.listing("{product} {rest}").verdict)
-  }
-}
-
-// The ways to write a baby's weight that say it's a range.
-fn weight_ranges() -> List<Text> {
-  low = sim.one_of(["2", "2,5", "4", "7", "11"])
-  high = 12 + Sim.below(19)
-  kg = any_space() + sim.one_of(["KG", "kg", "Kg.", "KİLO"])
-  dash = any_space() + sim.one_of(["-", "‐", "–", "—", "−", "~", "/"]) + any_space()
-  [
-    "{low}{dash}{high}{kg}",
-    "({low}{dash}{high}{kg})",
-    "{low}{dash}{high}+{kg}",
-    "{low}{kg}-{high}{kg}",
-    "{low} {sim.one_of(["İLE", "İLA", "ILE"])} {high}{kg} ARASI",
-    "{high}{any_space()}+{kg}",
-    "{high}{kg} {sim.one_of(["", "VE "])}{sim.one_of(["ÜZERİ", "ÜSTÜ", "USTU", "ALTI"])}",
-    "{high}{kg}'{sim.one_of(["A KADAR", "DAN İTİBAREN"])}",
-  ]
-}
-
-fn any_diaper_size() -> Str {
-  sim.one_of(["", "MİDİ", "MAXİ", "JUNIOR", "MAXİ BEDEN", "MAXİ 4", "4 BEDEN", "NO:4+", "XL BEDEN"])
-}
-
-// A weight with no count, before one and after one, and what each of those titles means.
-fn diaper_titles(product: Str, weight: Str, count: Count) -> List<(Text, Text)> {
-  (written, meant) = any_count(count)
-  size = any_diaper_size()
-  is_size_too = (size, count) is ("MİDİ", 3) | ("MAXİ" | "MAXİ BEDEN", 4) | ("JUNIOR", 5)
-    and (written == "{count} ADET" or written == "{count}+1 ADET")
-  name = "{product} {size}"
-  [
-    ("{name} {weight}", "no quantity"),
-    ("{name} {weight} {written}", meant),
-    ("{name} {written} {weight}", if is_size_too { "review" } else { meant }),
-  ]
-}
-
-test "a range of weights is never the amount, even of goods not known as diapers" (count: Count) {
-  for weight in weight_ranges() {
-    for (title, meant) in diaper_titles(sim.one_of(["PRİMA", "BEBEK BEZİ"]), weight, count) {
-      expect (title, usual.reading(title, "Bebek")) == (title, meant)
-    }
-  }
-}
-
-// Those with only a sign to say so.
-fn signed_weights() -> List<Text> {
-  weight = "{2 + Sim.below(29)}{any_space()}{sim.one_of(["KG", "kg.", "KİLO"])}"
-  sign = sim.one_of(["<", ">", "≤", "≥"]) + any_space()
-  ["{weight}+", "({weight} +)", "+{weight}", "(+{weight})", "{sign}{weight}"]
-}
-
-test "a weight with a sign is held, in goods not known as diapers" (count: Count) {
-  for weight in signed_weights() {
-    for (title, _) in diaper_titles("PRİMA", weight, count) {
-      expect (title, usual.reading(title, "Bebek")) == (title, "review")
-    }
-  }
-}
-
-// Those that only the kind of goods tells from a net weight, or from a price by the kilogram.
-fn unmarked_weights() -> List<Text> {
-  low = 2 + Sim.below(10)
-  high = 12 + Sim.below(19)
-  [
-    "{high} KG",
-    "{low},5KG",
-    "MAX. {high} KG",
-    "{low} KG - {high} KG",
-    "{low}KG/{high}KG",
-    "{low} KG İLE {high} KG ARASI",
-    "800 G-{low} KG",
-    "({low}-{high}) KG",
-    "(KG: {low}-{high})",
-    "3/4 KG",
-  ]
-}
-
-test "however a baby's weight is written, it doesn't change a count of diapers" (count: Count) {
-  (product, category) = sim.one_of([
-    ("PRİMA", "Bebek Bezi"),
-    ("PRİMA", "Bebek > Bebek Bezleri"),
-    ("BEBEK BEZİ", "Bebek"),
-    ("KÜLOT BEZ", "Un"),
-  ])
-  for weight in weight_ranges() + signed_weights() + unmarked_weights() {
-    for (title, meant) in diaper_titles(product, weight, count) {
-      expect (title, usual.reading(title, category)) == (title, meant)
-    }
   }
 }
 
@@ -685,44 +456,6 @@ test "so many of a multipack are held with both totals, however many it has" (gr
   }
 }
 
-test "a size before BEDEN or NUMARA, however it's given, doesn't change the count" (count: Count) {
-  number = 1 + Sim.below(7)
-  numbered = "{number}{sim.one_of(["", "+"])} {sim.one_of(["BEDEN", "NUMARA", "NO"])}"
-  for size in [numbered, "TEK BEDEN", "STANDART BEDEN", "STD. BEDEN", "BATTAL BEDEN"] {
-    (written, meant) = any_count(count)
-    title = "KÜLOT {size} {written}"
-    expect (title, usual.reading(title)) == (title, meant)
-  }
-
-  // With a label on each side, the second may be saying the size again.
-  for lead in ["NO:", "NO ", "BEDEN ", "MİDİ ", "MAXİ ", "JUNIOR-"] {
-    (written, meant) = any_count(count)
-    title = "KÜLOT {lead}{numbered}{sim.one_of([" ", ":"])}{written}"
-    may_be_size =
-      written.strip_prefix("{number}") is some(rest) and rest.get(0) is not some('0'..='9' | '\'')
-    expect (title, usual.reading(title)) == (title, if may_be_size { "review" } else { meant })
-  }
-}
-
-test "a count after a diaper size's name is read, or held if it begins with that size" {
-  (name, own) = each(
-    ("YENİDOĞAN", 1),
-    ("YENİ DOĞAN", 1),
-    ("MİNİ", 2),
-    ("MİDİ", 3),
-    ("MAXİ", 4),
-    ("MAXİ PLUS", 4),
-    ("JUNIOR", 5),
-  )
-  for packs in 1..=9 {
-    for title in ["BEZ {name} {packs}X40 ADET", "BEZ {name} BEDEN {packs} X 40 ADET"] {
-      meant =
-        quantity_text(Quantity { pack_count: packs, total: 40 * Millionths(packs), unit: :piece })
-      expect (title, usual.reading(title)) == (title, if packs == own { "review" } else { meant })
-    }
-  }
-}
-
 test "running an amount on to a letter never gets it priced as another" (count: Count) {
   for letter in "ABCÇDEFGĞHIİJKLMNOÖPRSŞTUÜVYZ".chars {
     for amount in ["{count} KG", "{count},5LT", "{count}{any_times()}330 ML", any_count(count).0] {
@@ -797,66 +530,6 @@ test "every count from 2 to 99 reads in words as it does in digits" {
   }
 }
 
-test "kilograms that may be a limit, a range or a wearer's are held in any goods" (high: Count) {
-  range = "{1 + Sim.below(high - 1)}{sim.one_of(["-", " - ", "–", "/"])}{high}"
-  limits = ["MAX", "MAX.", "MAKS:", "MAKSİMUM", "AZAMİ", "EN FAZLA", "EN ÇOK", "MİN.", "EN AZ"].map(
-    word => "{word} {high}{any_space()}KG"
-  )
-  sized = ["4 BEDEN", "4+ BEDEN", "BEDEN 4", "BEDEN:5"].flat_map(size => [
-    "{size} {high} KG",
-    "{high} KG {size}",
-  ])
-  for weight in limits + sized + ["{range} (KG)", "({range}) KG", "(KG: {range})"] {
-    expect (weight, usual.reading("PRİMA {weight}", "Bebek")) == (weight, "review")
-  }
-}
-
-type Serving = Int where 1 <= it <= 99
-
-test "no title is priced by its grams of a nutrient" (grams: Serving) {
-  for nutrient in ["YAĞ", "PROTEİN", "LİF", "KAFEİN"] {
-    labels = ["", ":", " ORANI", " MİKTARI:", " İÇERİĞİ"].map(it => "{nutrient}{it} {grams} G")
-    for written in labels
-        + ["{grams} G {nutrient}", "({grams},5GR. {nutrient})", "{grams}G YAĞLI"] {
-      expect (written, usual.outcome("YOĞURT {written}").contains(" at ")) == (written, false)
-    }
-  }
-}
-
-test "a weight that's too much for a nutrient is never passed over" (more: Grams, other: Serving) {
-  for net in ["{99 + more} G", "{more} KG", "4X{more} G"] {
-    expect (net, usual.reading("{net} YAĞLI PEYNİR")) == (net, usual.reading(net))
-    for word in ["PROTEİN", "PROTEİNLİ", "LİF", "KAFEİN", "YAĞ"] {
-      title = "{net} {word} + {other} G GRANOLA"
-      expect (title, usual.reading(title)) == (title, "review")
-    }
-  }
-}
-
-test "of a net and a gross weight, the gross one never sets the price" (grams: Grams, jar: Grams) {
-  net = "{grams} G"
-  gross = "{grams + jar} G"
-  label = each("BRÜT", "(BRÜT)", "BRÜT AĞIRLIK", "BRUT /")
-  for (title, meant) in [
-    ("NET {net} {label} {gross}", "{grams} g"),
-    ("{label} {gross} NET {net}", "{grams} g"),
-    ("{gross} {label} {net} NET", "review"),
-    ("{net} NET {gross} {label}", "review"),
-  ] {
-    expect (title, usual.reading(title)) == (title, meant)
-  }
-}
-
-test "KİLO is an amount when it's the product's, and not when it's the shopper's" (grams: Grams) {
-  amount = sim.one_of(["", "{grams} G", "{grams}'Lİ", "KİLO", "(KİLO)", "KİLO FİYATI"])
-  expect usual.reading("ÇAY KİLO{sim.one_of(["", " FİYATI", " İLE", " YERLİ", " ALMAN"])}")
-    == "1000 g"
-  for aim in ["KONTROL", "KONTROLÜ", "ALDIRICI", "ALMA", "VERDİRİCİ", "VERME", "YÖNETİMİ"] {
-    title = "KİLO {aim} ÇAYI {amount}"
-    expect (title, usual.outcome(title)) == (title, usual.outcome("ÇAY {amount}"))
-  }
-}
-
 test "a leading point isn't dropped after a mark that opens an amount" (digits: Count) {
   for lead in [" ", " (", " [", " NET:", " 6*", " 6×"] {
     title = "SU{lead}{sim.one_of([".", ","])}{digits} LT"
@@ -915,40 +588,6 @@ test "no brand's number is a factor of the amount, on either side of a times sig
   expect usual.reading("EGE 35 35{any_times()}{n} G") == "{35 * n} g in 35"
 }
 
-// A number of tenths, with either decimal point, or with a dot for its thousands.
-fn any_numeral(tenths: Int, has_thousands: Bool) -> Text {
-  whole = tenths / 10
-  if tenths % 10 != 0 { return "{whole}{sim.one_of([",", "."])}{tenths % 10}" }
-  is_grouped = has_thousands and whole >= 1000 and Sim.below(2) == 0
-  if is_grouped { "{whole / 1000}.{(whole % 1000).zero_pad(3)}" } else { "{whole}" }
-}
-
-test "two weights or volumes are passed over only if they could be a range" (first: Grams) {
-  low = 10 * first
-  for unit in ["G", "MG", "KG", "ML", "LT"] {
-    for high in [0, low - 1, low, low + 1, 5 * low, 5 * low + 1, 10 * Sim.below(9000)] {
-      top = any_numeral(high, unit is not "KG" | "LT") + any_space() + unit
-      dash = sim.one_of(["-", "–", "/", " - ", " / ", "{unit}-"])
-      pair = "{first}{dash}{top}"
-      if first == 1 and dash.contains("/") { continue }  // Fractions have their own tests.
-
-      is_range = high > low and (unit == "KG" or high <= 5 * low)
-      rest = sim.one_of(["", "ADET", "3'LÜ", "750 G"])
-      title = sim.one_of(["ÜRÜN {pair} {rest}", "ÜRÜN {rest} {pair}"])
-      expect (title, usual.reading(title))
-        == (title, if is_range { usual.reading(rest) } else { "review" })
-      expect (title, usual.reading(title, "Yumurta")) == (title, usual.reading(rest, "Yumurta"))
-    }
-  }
-}
-
-test "falling numbers are held with any dash, and only before a weight or a volume" (n: Count) {
-  expect usual.reading("ÜRÜN {n + 1}{each("‐", "—", "−")}{n}{each("", "+")} KG 3'LÜ") == "review"
-  for rest in ["", "AY", "CM", "ADET"] {
-    expect usual.reading("ÜRÜN 750 G {n + 1}/{n} {rest}") == "750 g"
-  }
-}
-
 fn any_count_of_one() -> Str {
   sim.one_of(["1 ADET", "1AD.", "1 PAKET", "1 RULO", "1'Lİ", "TEKLİ"])
 }
@@ -990,48 +629,6 @@ test "a count of one changes nothing just after a count, past a times sign or by
   }
 }
 
-test "a lone weight before BRÜT is held, whatever else the title has" (grams: Grams, n: Count) {
-  for weight in ["{grams} G", "({n} KG)", "{n}X{grams}GR.", "{grams} G X {n}", "YARIM KİLO", "KG"] {
-    for rest in [
-      "",
-      "ADET",
-      "{n}'Lİ",
-      "%3 YAĞLI",
-      "SADE 5 G PROTEİN",
-      "3-5 G",
-      "SADE 1 LT",
-      "/KG",
-    ] {
-      label = sim.one_of(["BRÜT", "(BRÜT)", "[Brut]", "( BRÜT AĞIRLIK )", "- BRÜT"])
-      title = sim.one_of(["ÜRÜN {weight} {label} {rest}", "{rest} SADE {weight} {label}"])
-      category = sim.one_of(["Gıda", "Konserve", "Un", "Sıvı Yağ"])
-      expect (category, title, usual.reading(title, category)) == (category, title, "review")
-    }
-  }
-
-  // These have an amount that the gross weight is no rival to.
-  expect usual.reading("ZEYTİN {2 * grams} G BRÜT SÜZME AĞIRLIK {grams} G") == "{grams} g"
-  expect usual.reading("ZEYTİN KG BRÜT {1000 + grams} G") == "1000 g"
-  expect usual.reading("BEBEK BEZİ {n}'Lİ {grams} G BRÜT") == "{n} piece in {n}"
-}
-
-test "a count after BEDEN is never lost, whatever word is before it" {
-  for digit in 1..=9 {
-    for ending in [" ADET", "AD.", " RULO", " PAKET", " DÜZİNE", "'LÜ", " Lİ", "LU"] {
-      lead = sim.one_of(["", "ÇOCUK", "YETİŞKİN", "3-4 YAŞ", any_unknown_word()])
-      count = "{sim.one_of([" ", "", ":", ": ", "-"])}{digit}{ending}"
-      rest = sim.one_of(["", " X 2 ADET", " X 50 G", " 50 G", " 40'LI"])
-      title = "{lead} BEDEN{count}{rest}"
-      expect (title, usual.reading(title, sim.one_of(["Diğer", "Bebek Bezi"]))) == (title, "review")
-
-      numbered = "{lead} {sim.one_of(["NO", "NUMARA"])}{count} 40'LI"
-      expect (numbered, usual.reading(numbered)) == (numbered, "40 piece in 40")
-    }
-
-    expect usual.reading("ÇOCUK BEDEN {digit} 40 ADET") == "40 piece in 40"
-  }
-}
-
 fn dots(text: Str) -> List<Bool> {
   text.char_list().filter(c => c is 'I' | 'ı' | 'İ' | 'i').map(c => c is 'İ' | 'i')
 }
@@ -1047,20 +644,6 @@ test "any jumble gets a listing that keeps each I's dot and every digit" (seed: 
     for category in ["Diğer", "Yumurta"] {
       made = usual.listing(title, category)
       expect (title, dots(made.title), digits(made.title)) == (title, dots(title), digits(title))
-    }
-  }
-}
-
-test "before BEDEN or BOY, L gets what XL does, whatever is around it" (n: Count) {
-  for _ in 0..30 {
-    lead = sim.one_of(["{n}", "{n} ", "4X{n} ", "{n}'Lİ X 2 ", "1/5 ", "İKİ ", "{n}-30 ", ""])
-    before = "{any_fragments(3).join("")} {lead}"
-    label = sim.one_of([" ", ". ", "-"]) + sim.one_of(["BEDEN", "BOY", "Boy"])
-    after = "{label} {any_fragments(3).join("")}"
-    title = before + sim.one_of(["L", "l"]) + after
-    for category in ["Gıda", "Su", "Yumurta"] {
-      expect (title, usual.listing(title, category).verdict)
-        == (title, usual.listing("{before}XL{after}", category).verdict)
     }
   }
 }

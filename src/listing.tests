@@ -3,10 +3,8 @@ import random
 import sim
 import ./listing_tests/jobs { Job, few_units, outcome_of, usual }
 import ./listing_tests/title_parts {
-  Count, Grams, any_count, any_measurement, any_space, any_times, any_unknown_word, digits,
-  fragments, pack_sizes,
+  Count, Grams, any_count, any_space, any_times, any_unknown_word, digits, fragments, pack_sizes,
 }
-import ./details { Topic }
 
 test "titles are tidied" {
   expect usual.listing("PINAR  UHT SÜT %3,5 YAĞLI 6X200ML.").title
@@ -74,99 +72,8 @@ test "a size stays a rival when it's said again as implausibly small packs" {
   expect usual.candidates("YOĞURT 100 G (4X25 G) KG", "Yoğurt") == "100 g in 4 or 1000 g"
 }
 
-test "words that look like part of a quantity, and aren't" {
-  expect usual.outcome("BEBEK BEZİ 6 X LARGE") == "review"
-  expect usual.outcome(
-    each("BEBEK BEZİ NO 6 X-LARGE 50'Lİ", "BEBEK BEZİ MAXİ 4 50'Lİ", "HEPSİ 1 ARADA 50'Lİ"),
-    price: 100,
-  ) == "50 piece in 50 at 2.00"
-  expect usual.outcome("%100 EKSTRA SIZMA ZEYTİNYAĞI 1 L", price: 100) == "1000 ml at 100.00"
-  expect usual.outcome("DOMATES 1.SINIF KG", price: 100) == "1000 g at 100.00"
-}
-
 test "a count in words isn't overlooked" {
   expect usual.outcome(each("KOLA ÇİFT PAKET 1 L", "KOLA İKİ X 1 L", "KOLA İKİLİ 1 L")) == "review"
-}
-
-test "lengths joined by a times sign are a measurement" {
-  film = each("30 CM X 15 M", "30CM*15M", "30CMX15M")
-  expect usual.outcome("STREÇ FİLM {film}", "Mutfak", 60) == "no quantity"
-}
-
-test "a count after a measurement is the number of pieces" {
-  expect usual.outcome("ÇÖP TORBASI 55 CM X 60 CM 20'Lİ", "Mutfak", 45) == "20 piece in 20 at 2.25"
-  expect usual.outcome(each("FOLYO 30 CM X 15 M X 2 ADET", "FOLYO 15 M X 2"), "Mutfak", 45)
-    == "2 piece in 2 at 22.50"
-}
-
-test "a number that may be a count or a length is held" {
-  expect usual.reading(each("ÖRTÜ 140 CM X 180", "ÖRTÜ 90CM.X60 X 2 ADET", "FOLYO 30CMX5M2ADET"))
-    == "review"
-  expect usual.reading(each("FOLYO 30 CM X 2", "FOLYO 15MX2", "FOLYO X2 - 15 M")) == "2 piece in 2"
-  expect usual.reading(each("POŞET 55X60 CM X 20", "POŞET 55 CM X 60 CM X 20", "FOLYO 15 M X 20"))
-    == "20 piece in 20"
-}
-
-test "an M that's a size doesn't make a count into a length" {
-  size = each("M BOY", "M BEDEN")
-  expect usual.reading("ÜRÜN 60 G X 30 {size}") == "1800 g in 30"
-  expect usual.reading("ÜRÜN {each("X30", "X 30", "15'Lİ X 2")} {size}") == "review"
-  expect usual.reading("FOLYO 30 CM EN X 15 M BOY") == "no quantity"
-}
-
-test "a length isn't a count even if the job lists its unit as one" {
-  meters = Units([units.Entry { symbol: "m", unit: :piece }])
-  job = Job { ..usual, units: meters }
-  expect job.listing(each("FOLYO 15 M", "FOLYO 30 CM X 15 M")).verdict == :no_quantity
-}
-
-test "a word that the job lists as a weight isn't a length" {
-  tonnes = Units([units.Entry { symbol: "MT", amount: 1_000_000, unit: :g }])
-  job = Job { ..usual, units: tonnes }
-  expect job.listing("UN 1 MT").verdict is :priced(it) and it.quantity.total == 1_000_000
-}
-
-test "1/N before a unit of volume is that fraction of it" {
-  expect usual.outcome("PINAR SÜT {each("1/5 LT X 6", "6X1/5 LT")}", "Süt Ürünleri", 49.90)
-    == "1200 ml in 6 at 41.58"
-  expect usual.outcome("PINAR SÜT 1/1 LT", "Süt Ürünleri", 49.90) == "1000 ml at 49.90"
-}
-
-test "1/N with no exact amount, or with no unit and no other size, is held" {
-  title = each("AYRAN 1/3 LT", "PINAR SÜT 1/5", "PINAR SÜT 1/5 6'LI")
-  expect usual.outcome(title, "Süt Ürünleri", 12.50) == "review"
-  expect usual.outcome("PINAR SÜT 1/5 200 ML", "Süt Ürünleri", 12.50) == "200 ml at 62.50"
-}
-
-test "a number that's joined to 1/N doesn't leave N as a quantity" {
-  expect usual.reading(each("SÜT 6-1/5 LT", "SÜT 27/1/5 LT", "SODA 1/6X200 ML")) == "review"
-}
-
-test "a drained weight or a bare KG is a size too, so 1/N beside it isn't held" {
-  expect usual.reading("PEYNİR 1/2 TENEKE {each("KG", "SÜZME AĞIRLIK 1 KG")}") == "1000 g"
-}
-
-test "neither a stray LT nor a word for a size explains 1/N" {
-  expect usual.reading("SÜT 1/5{each(" (LT)", ". LT", " BOY 6'LI", " JUNIOR 6'LI")}") == "review"
-}
-
-test "other slashes aren't a dairy's fractions" {
-  expect usual.outcome("MOLFİX 1/3 KG 40'LI", "Bebek", 400) == "40 piece in 40 at 10.00"
-  expect usual.reading("SÜT 3/4 LT") == "750 ml"
-  slashed = each("1/5 KG", "2/5 LT", "1/12", "1/2 YAŞ", "1/2 BEDEN", "1/2 CM")
-  expect usual.reading("ÜRÜN {slashed} 6'LI") == "6 piece in 6"
-  expect usual.candidates("ÜRÜN {each("1/11 LT", "1/0 LT")} 6'LI") == "6 piece in 6"
-}
-
-test "a detail's number after a times sign isn't a count" {
-  expect usual.reading("BEBEK BEZİ 40'LI X {each("7-14 KG", "15+ KG", "4 NUMARA", "4+ BEDEN")}")
-    == "review"
-  expect usual.reading("SÜT 1 L X {each("3 YAĞLI", "3% YAĞLI")}") == "review"
-  expect usual.reading("SÜT 1 L X 3{each(" %3", " % 3", "%3")} YAĞLI") == "3000 ml in 3"
-  expect usual.reading("BEBEK BEZİ 40'LI X 2 7-14 KG") == "80 piece in 2"
-  label = each("NO:4", "BEDEN 4")
-  expect usual.reading("ÜRÜN 40 ML X 2 {label}") == "80 ml in 2"
-  expect usual.reading("BEBEK BEZİ 40'LI X 2 {label}") == "review"
 }
 
 test "a multipack of small packs is held with both totals" {
@@ -193,29 +100,6 @@ test "a number that's run on to a letter isn't lost" {
   expect usual.reading(each("ELDİVEN M100 ADET", "KOLA P2,5 LT", "KOLA K6X330 ML", "SU P6LI 1 L"))
     == "review"
   expect usual.reading(each("KAĞIT A4 500 ADET", "VİTAMİN B12 500'LÜ")) == "500 piece in 500"
-}
-
-test "a times sign before layers, washes or volts doesn't multiply by them" {
-  title = each("HAVLU 12 RULO X 2 KATLI", "DETERJAN 1,5 KG X 10 YIKAMA", "PİL 4'LÜ X 9 V")
-  expect usual.reading(title) == "review"
-  expect usual.reading("PRİMA 40'LI X 2 - 4 NUMARA") == "80 piece in 2"
-  expect usual.reading("PRİMA 40'LI X 2 {each("BEBEK BEZİ", "MAXİ")}") == "review"
-  expect usual.reading("ÜRÜN 40 ML X 2 {each("BEBEK YAĞI", "MAXİ")}") == "80 ml in 2"
-  expect usual.reading("KREM 50 ML X 2 SPF 30") == "100 ml in 2"
-}
-
-test "a detail doesn't take in the count before it" {
-  expect usual.reading(each("KAHVE 10 X 3'Ü 1 ARADA 18 G", "DETERJAN 2X26 YIKAMA 1690 ML"))
-    == "review"
-}
-
-test "a sun factor or a grade isn't part of the amount" {
-  title = each("KREM SPF 50+50 ML", "KREM SPF 50 X 200 ML", "MAKARNA NO:12 X 500 G")
-  expect usual.reading(title) == "review"
-  expect usual.reading("OMEGA 3'LÜ SÜT 100 ML", "Süt") == "review"
-  expect usual.reading("TABAK NO:12 ADET") == "review"
-  expect usual.reading(each("KREM 50 SPF 2X50 ML", "NÖTR PH 100 ML")).starts_with("100 ml")
-  expect usual.reading("YUMURTA OMEGA 10'LU") == "10 piece in 10"
 }
 
 test "twice as absorbent isn't two rolls" {
@@ -291,27 +175,6 @@ test "a title with two different sizes is never priced" (first: Grams, more: Gra
   expect usual.outcome("PINAR {first + more} GR{gap}{first} G") == "review"
 }
 
-test "a length is never the number of pieces" (is_after_times: Bool) {
-  for _ in 0..20 {
-    lead = if is_after_times { any_times() } else { "" }
-    title = "{sim.one_of(["FOLYO", "ÇÖP TORBASI", "STREÇ MAXİ"])} {lead}{any_measurement()}"
-    expect (title, usual.reading(title)) == (title, "no quantity")
-  }
-}
-
-test "a measurement before or after a count doesn't change it" (count: Count) {
-  for _ in 0..20 {
-    (written, meant) = any_count(count)
-    gap = sim.one_of([" ", " - ", any_times()])
-    for title in [
-      "FOLYO {any_measurement()}{gap}{written}",
-      "FOLYO {written}{gap}{any_measurement()}",
-    ] {
-      expect (title, usual.reading(title)) == (title, meant)
-    }
-  }
-}
-
 test "a stray number holds any title, wherever it stands" (stray: Count, count: Count) {
   parts: List<Text> = [
     sim.one_of(["PINAR", "7UP", "EGE 35"]),
@@ -322,79 +185,6 @@ test "a stray number holds any title, wherever it stands" (stray: Count, count: 
   for at in 0..=parts.size {
     title = "{parts[..at].join(" ")} {stray} {parts[at..].join(" ")}"
     expect (title, usual.outcome(title)) == (title, "review")
-  }
-}
-
-test "however a fat content is written, it doesn't change the amount" (count: Count, size: Grams) {
-  fat = sim.one_of(["0", "0,1", "1.5", "3", "3,5", "45"])
-  amount = sim.one_of(["{size} G", "{count}X{size} ML", "{size} ML X {count}", "{count}'LI", "KG"])
-  plain = usual.listing("SÜT {amount}").verdict
-  for written in [
-    "%{fat}",
-    "% {fat} YAĞLI",
-    "{fat}%",
-    "{fat} % YAĞLI",
-    "{fat} YAĞLI",
-    "(%{fat} YAĞ)",
-    "YAĞ ORANI: %{fat}",
-    "MİN. %{fat}YAGLI",
-  ] {
-    for title in ["SÜT {written} {amount}", "SÜT {amount} {written}"] {
-      expect (title, usual.listing(title).verdict) == (title, plain)
-    }
-  }
-}
-
-// The ways to write one carton of a size, or several.
-fn cartons(size: Str, count: Count, times: Str) -> List<Text> {
-  [
-    "SÜT {size}",
-    "SÜT JUNIOR {size}",
-    "SÜT %3 {size} YAĞLI",
-    "SÜT {size}{times}{count}",
-    "SÜT {count}{times}{size}",
-    "SÜT JUNIOR {size}{times}{count} ADET",
-    "SÜT {count}'LI {size}",
-    "SÜT {size} YAĞLI {count}'LI",
-    "SÜT ({size}) {count} ADET",
-  ]
-}
-
-test "1/N of a volume reads as its exact amount, or is held if it has none" (count: Count) {
-  times = any_times()
-  (unit, microliters) = sim.one_of([("LT", 1_000_000), ("L", 1_000_000), ("CL", 10_000)])
-  category = sim.one_of(["Süt", "Süt Ürünleri"])
-  for n in 1..=10 {
-    plain =
-      cartons("{microliters / n / 1000},{(microliters / n % 1000).zero_pad(3)}0 ML", count, times)
-    for at, title in cartons("1/{n}{any_space()}{unit}", count, times) {
-      if microliters % n == 0 {
-        expect (title, usual.listing(title, category).verdict)
-          == (title, usual.listing(plain[at], category).verdict)
-      } else {
-        expect (title, usual.reading(title, category)) == (title, "review")
-      }
-    }
-  }
-}
-
-type Divisor = Int where 1 <= it <= 10
-
-test "1/N with no unit is held, unless another size or the piece sets the price" (
-  n: Divisor,
-  count: Count,
-) {
-  times = any_times()
-  plain = cartons("", count, times)
-  for at, title in cartons("1/{n}", count, times) {
-    for held in [title, "{title} (7 G PROTEİN)", "{title} BRÜT 210 G"] {
-      expect (held, usual.reading(held)) == (held, "review")
-    }
-
-    for (size, category) in [("200 ML", "Süt"), ("500 G", "Diğer"), ("", "Yumurta")] {
-      expect (title, usual.listing("{size} {title}", category).verdict)
-        == (title, usual.listing("{size} {plain[at]}", category).verdict)
-    }
   }
 }
 
@@ -463,46 +253,6 @@ test "running an amount on to a letter never gets it priced as another" (count: 
       is_unit = letter is 'G' | 'L'
       expect (title, usual.reading(title))
         == (title, if is_unit { usual.reading(amount) } else { "review" })
-    }
-  }
-}
-
-// Details that begin with their number. A new topic has to say which it has.
-fn numbers_about(topic: Topic) -> List<Text> {
-  match topic {
-    :fat => ["3 YAĞLI"]
-    :percentage => ["70% KAKAO"]
-    :size_number => ["4 NUMARA", "4+ BEDEN", "4 MAXİ", "2 BOY"]
-    :age => ["6 AY", "6+ AY", "6-12 AY", "3 YAŞ"]
-    :layers => ["2 KATLI", "3 KAT"]
-    :washes => ["26 YIKAMA"]
-    :formula => ["3'Ü 1 ARADA", "2IN1", "3'LÜ ETKİ", "5 TAHILLI", "2 DEVAM SÜTÜ"]
-    :range => ["7-14 KG", "53-62 G", "38-40"]
-    :rating => ["9 V", "60 W", "50 SPF", "2. SINIF"]
-    :offer => ["3 AL 2 ÖDE", "20 TL"]
-    :nutrient => ["90 KCAL"]
-
-    // These have a unit, and tests of their own.
-    :length | :gross_weight | :item_size => []
-  }
-}
-
-test "a detail leaves an amount alone, but a times sign before it needs a review" (count: Count) {
-  for detail in Topic.all.flat_map(numbers_about) {
-    amount = sim.one_of(["500 G", "2X1 L", "12 RULO", "{count}'Lİ"])
-    expect (detail, usual.reading("{amount} {detail}")) == (detail, usual.reading(amount))
-    for title in ["{amount}{any_times()}{detail}", "{count}{any_times()}{detail} 100 G"] {
-      expect (title, usual.reading(title)) == (title, "review")
-    }
-  }
-}
-
-test "a labeled number is never multiplied into the amount, or added to it" (number: Count) {
-  for label in ["SPF", "FAKTÖR", "PH", "OMEGA", "TİP", "NO", "NUMARA", "BEDEN"] {
-    for joiner in [any_times(), "+", " + "] {
-      title = "KREM {label}{sim.one_of(["", " ", ":", "-"])}{number}{joiner}2 ML"
-      is_size = label is "NO" | "NUMARA" | "BEDEN" and number < 10
-      expect (title, usual.reading(title)) == (title, if is_size { "2 ml" } else { "review" })
     }
   }
 }

@@ -2,7 +2,7 @@
 import sim
 import /src/listing { Listing }
 import /src/quantity { CaseCount, Quantity }
-import ./jobs { few_units }
+import ./jobs { few_units, grocer }
 import ./title_parts { Count, any_fragments, any_times }
 
 // ## Pricing a case
@@ -101,7 +101,7 @@ test "a case count that may repeat a total's count is held, and any other multip
   }
 }
 
-test "nor may a case come to a count times a total that wasn't the chosen reading" {
+test "a case is held if it comes to a count times a total that wasn't the chosen reading" {
   title = "SÜT 6'LI 200 ML TOPLAM HACİM 36 LT"
   expect few_units.outcome(title, "Süt", case_count: 180) == "confirm"
   expect few_units.outcome(title, "Süt", case_count: 2) == "2400 ml in 12 at 37.50"
@@ -165,4 +165,10 @@ test "a case count is held just when it's a count of the title or of its review"
         == (title, n, not (written + worked_out).has(n), not (written + [5, 35]).has(n))
     }
   }
+}
+
+test "a case that repeats its count and is over a billion needs a review, confirmed or not" {
+  is_confirmed = each(false, true)
+  made = grocer.listing("UN 1000X2 KG", "Un", case_count: 1000, is_case_confirmed: is_confirmed)
+  expect made.verdict == :needs_review([Quantity { pack_count: 1000, total: 2_000_000, unit: :g }])
 }

@@ -1,6 +1,6 @@
 // Titles with several counts, a count in words, or a number that only looks like a count.
 import sim
-import ./jobs { few_units, usual }
+import ./jobs { few_units, grocer, usual }
 import ./title_parts { Count, Grams, any_count, any_times, any_unknown_word, pack_sizes }
 
 // ## Several counts
@@ -109,6 +109,11 @@ test "every count from 2 to 99 reads in words as it does in digits" {
     expect (words, usual.outcome("SODA {words}{rest}", "Maden Suyu"))
       == (words, usual.outcome("SODA {n}'Lİ{rest}", "Maden Suyu"))
   }
+}
+
+test "a bare DEMET is one, and ÇİFTLİ is two" {
+  expect grocer.outcome("MAYDANOZ DEMET") == "1 piece at 90.00"
+  expect grocer.outcome("TON BALIĞI ÇİFTLİ X 160 G") == "320 g in 2 at 281.25"
 }
 
 // ## A number beside a times sign that isn't a count

@@ -1,7 +1,7 @@
 // Numbers that describe the goods, such as a fat content, beside an amount.
 import sim
 import /src/details { Topic }
-import ./jobs { usual }
+import ./jobs { grocer, outcome_of, usual }
 import ./title_parts { Count, Grams, any_times }
 
 test "words that look like part of a quantity, and aren't" {
@@ -12,6 +12,13 @@ test "words that look like part of a quantity, and aren't" {
   ) == "50 piece in 50 at 2.00"
   expect usual.outcome("%100 EKSTRA SIZMA ZEYTİNYAĞI 1 L", price: 100) == "1000 ml at 100.00"
   expect usual.outcome("DOMATES 1.SINIF KG", price: 100) == "1000 g at 100.00"
+}
+
+test "watts and volts aren't the amount" {
+  bulbs = grocer.listing("LED AMPUL 9 W 3'LÜ")
+  expect (bulbs.title, outcome_of(bulbs)) == ("LED Ampul 9 W 3'lü", "3 piece in 3 at 30.00")
+  cells = grocer.listing("PİL AAA 1,5 VOLT 4'LÜ")
+  expect (cells.title, outcome_of(cells)) == ("Pil AAA 1,5 Volt 4'lü", "4 piece in 4 at 22.50")
 }
 
 test "however a fat content is written, it doesn't change the amount" (count: Count, size: Grams) {

@@ -1,6 +1,6 @@
 // Titles with a bonus, a gift or a second item.
 import sim
-import ./jobs { few_units, usual }
+import ./jobs { few_units, grocer, usual }
 import ./title_parts { Count, Grams, any_space, pack_sizes }
 
 // ## A bonus or a second item
@@ -22,6 +22,11 @@ test "a bonus that may be included is offered both ways" (tens: Count) {
     expect (bonus, usual.candidates("ÇAY {100 * tens} G {bonus}", "Çay"))
       == (bonus, "{100 * tens} g or {110 * tens} g")
   }
+}
+
+test "a percentage before EKSTRA may be a bonus, unless it's a grade" {
+  expect grocer.outcome("ÇİKOLATA %70 EKSTRA BİTTER 80 G") == "80 g at 1125.00"
+  expect grocer.candidates("CİPS 100 G %20 EKSTRA") == "100 g or 120 g"
 }
 
 test "what a plus joins on isn't a count of the product, or its drained weight" {
@@ -159,6 +164,20 @@ test "a gift with no amount changes nothing, first or last in a title with one a
   }
 }
 
+test "BEDAVA marks a bonus as free, but BEDAVADIR and HEDİYEDİR only hold a title" {
+  expect grocer.outcome("ÇAY 1 KG + 500 G BEDAVA") == "1500 g at 60.00"
+  expect grocer.candidates("ÇAY 1 KG + 500 G BEDAVADIR") == "1000 g or 1500 g"
+  expect grocer.candidates("DİŞ FIRÇASI + 15 ML MACUN HEDİYEDİR") == "15 ml"
+}
+
+// README.md lists the two that are priced as misread.
+test "only a word that marks it as free holds a percentage, or a cloth after a size" {
+  expect grocer.reading("ÇAY 500 G %20 BEDAVA") == "review"
+  expect grocer.reading("ÇAY 500 G %20 BEDAVADIR") == "500 g"
+  expect grocer.reading("DETERJAN 2X4 KG TEMİZLİK BEZİ HEDİYELİ") == "review"
+  expect grocer.reading("DETERJAN 2X4 KG TEMİZLİK BEZİ HEDİYEDİR") == "2 piece in 2"
+}
+
 // ## A gift that's sold by the piece
 
 test "a gift of cloths doesn't make a detergent sold by the piece" {
@@ -181,4 +200,13 @@ test "goods that are sold by the piece hide their own size, and not another item
       expect (title, usual.reading(title, sim.one_of(["Diğer", "Un"]))) == (title, meant)
     }
   }
+}
+
+test "a dash in a bin bag's name leaves it sold by the piece, but hides that it's an added item" {
+  bag = each("ÇÖP POŞETİ", "ÇÖP-TORBASI")
+  expect grocer.outcome("{bag} 30 LT 15'Lİ") == "15 piece in 15 at 6.00"
+  expect grocer.reading("JEL 2X4 KG + ÇÖP TORBASI") == "review"
+
+  // README.md lists this as misread.
+  expect grocer.reading("JEL 2X4 KG + ÇÖP-TORBASI") == "2 piece in 2"
 }

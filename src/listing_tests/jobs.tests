@@ -13,6 +13,7 @@ import /src/units { Units }
 // The lists that a catalog job has sent. None of these jobs has categories of its own.
 pub data Job { brands: Brands, units: Units, terms: Terms = Terms.empty() }
 
+// The brands and units of src/samples.tests.
 pub const usual: Job = Job { brands: sample_brands(), units: sample_units() }
 
 // The usual brands, but a list of units without PAKET, LİTRE, GRAM or a lone L.
@@ -25,6 +26,19 @@ pub const few_units: Job = Job {
     units.Entry { symbol: "lt", amount: 1000, unit: :ml },
     units.Entry { symbol: "Adet", unit: :piece },
     units.Entry { symbol: "Rulo", unit: :piece },
+  ]),
+}
+
+// The usual brands, and a short list of units that has DEMET, a bunch.
+pub const grocer: Job = Job {
+  ..usual,
+  units: Units([
+    units.Entry { symbol: "g", unit: :g },
+    units.Entry { symbol: "kg", amount: 1000, unit: :g },
+    units.Entry { symbol: "ml", unit: :ml },
+    units.Entry { symbol: "L", aliases: ["LT"], amount: 1000, unit: :ml },
+    units.Entry { symbol: "adet", unit: :piece },
+    units.Entry { symbol: "demet", unit: :piece },
   ]),
 }
 

@@ -1,6 +1,6 @@
 // Two numbers that may be a range. diapers.tests has those of a baby's weight.
 import sim
-import ./jobs { few_units, usual }
+import ./jobs { few_units, grocer, usual }
 import ./title_parts { Count, Grams, any_space }
 
 test "a range of weights still leaves the amount alone" {
@@ -58,4 +58,9 @@ test "falling numbers are held with any dash, and only before a weight or a volu
   for rest in ["", "AY", "CM", "ADET"] {
     expect usual.reading("ÜRÜN 750 G {n + 1}/{n} {rest}") == "750 g"
   }
+}
+
+test "an en dash makes a range of grams, and an em dash doesn't" {
+  expect grocer.outcome("LEVREK 400–600 G KG") == "1000 g at 90.00"
+  expect grocer.candidates("LEVREK 400—600 G KG") == "600 g or 1000 g"
 }

@@ -1,7 +1,7 @@
 // Titles with TOPLAM.
 import sim
 import /src/quantity { Millionths, Quantity }
-import ./jobs { few_units, usual }
+import ./jobs { few_units, grocer, usual }
 import ./title_parts { Count, any_times, pack_sizes }
 
 // ## A count and its total
@@ -159,4 +159,10 @@ test "of several sizes, the one after TOPLAM sets the price or is offered for re
       expect (category, title, has_total) == (category, title, true)
     }
   }
+}
+
+test "TOPLAMI doesn't settle a count's total, but marks one among several sizes" {
+  expect grocer.candidates("SÜT 6'LI TOPLAMI 1200 ML", "Süt") == "7200 ml in 6 or 1200 ml in 6"
+  expect grocer.outcome("SÜT 12X1 L TOPLAMI 12 L", "Süt") == "12000 ml in 12 at 7.50"
+  expect grocer.outcome("SÜT 50 ML (TOPLAMI 600 ML)", "Süt") == "600 ml at 150.00"
 }

@@ -66,7 +66,7 @@ spec fn may_sell_several(
   count: Quantity,
   category: Category,
 ) -> Bool {
-  not stated.states_total(said)
+  not stated.has_total_of_count(said)
     and stated.sizes(said).has(size)
     and size.unit is not :piece
     and is_plausible_size(size, category)
@@ -157,7 +157,7 @@ pub fn of(item: Item, brands: Brands, units: Units, terms: Terms = Terms.empty()
   // Nor does a total get multiplied by its count when that comes in the supplier's column.
   claim if item.reviewed is none
       and not item.is_case_confirmed
-      and stated.states_total(said)
+      and stated.has_total_of_count(said)
       and stated.counts(said)[0].total.units == item.case_count * 1_000_000
       and result.verdict is :priced(priced) {
     priced.quantity.has_same_amount(stated.sizes(said)[0])
@@ -171,14 +171,14 @@ pub fn of(item: Item, brands: Brands, units: Units, terms: Terms = Terms.empty()
   // Whatever the category, a count and a size with TOPLAM are priced only by a total that it
   // states.
   claim if item.reviewed is none and priced_by(result) is some(quantity) {
-    not stated.has_stray_label(said)
-      and (not stated.states_total(said) or stated.is_stated_total(quantity, said))
+    not stated.has_stray_total_word(said)
+      and (not stated.has_total_of_count(said) or stated.is_total_of_count(quantity, said))
   }
 
   // Of several sizes, none overrules the one that follows TOPLAM, and a reviewer is offered that
   // one.
   claim every total: Quantity {
-    if item.reviewed is none and stated.calls_total(total, said) {
+    if item.reviewed is none and stated.is_total_among_sizes(total, said) {
       respects_total(result.verdict, total)
     }
   }
@@ -207,13 +207,13 @@ pub fn of(item: Item, brands: Brands, units: Units, terms: Terms = Terms.empty()
   // So is one with a count and its stated total.
   claim if item.reviewed is none
       and item.case_count == 1
-      and stated.states_total(said)
+      and stated.has_total_of_count(said)
       and stated.is_simple(said)
       and not stated.has_dispute(said)
       and stated.bare_units(said).is_empty() {
     priced_by(result) is not none
   } by {
-    stated_total_is_clear(said, readings.of(said))
+    total_of_count_is_clear(said, readings.of(said))
   }
 
   // The tidy title has the supplier's I's, each with or without its dot, unless a list respells

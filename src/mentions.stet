@@ -27,15 +27,13 @@ pub type Meaning =
 // One that `is_pack_of` says how many a pack holds (6'LI), and not how many are sold (6 PAKET).
 // One that `is_compound` is a multipack or has a bonus within it (6X200 ML, 500+100 G).
 // An amount `is_disputed` if the rest of the title leaves it unsure whether that's what is bought.
-// One that `is_called_total` directly follows TOPLAM, TOPLAMDA or TOPLAMI.
 pub data Mention {
   span: Span,
   meaning: Meaning,
   is_pack_of: Bool = false,
   is_compound: Bool = false,
   is_disputed: Bool = false,
-  is_called_total: Bool = false,
-  total_label: totals.Label = :absent,
+  total_word: totals.Place = :absent,
 }
 
 pub spec fn is_mentioned(at: Int, found: [Mention]) -> Bool {
@@ -133,11 +131,8 @@ pub fn in_context(
     found[i].is_disputed = may_be_gift or ones.is_rival(title, found[i], found)
   }
 
-  if totals.has_label(title) {
-    for i in 0..found.size {
-      found[i].total_label = totals.label_of(title, found, i)
-      found[i].is_called_total = totals.is_called_total(title, found[i].span.start)
-    }
+  if totals.has_word(title) {
+    for i in 0..found.size { found[i].total_word = totals.place_of_word(title, found, i) }
   }
 
   found

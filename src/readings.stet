@@ -6,13 +6,13 @@ import ./stated
 // Two `candidates` may have the same amount in different packs, since only one of those may be
 // plausible. A title `is_unclear` if the right answer may not be among them, or if nothing but a
 // person could choose it. Nor may anything else choose one of the `multiplied_totals`, each of
-// which is the title's count times what may be its total. The `called_totals` are those of several
-// sizes that follow TOPLAM, and nothing but a person may overrule one.
+// which is the title's count times a possible total, or overrule one of the `totals_among_sizes`.
+// totals.stet describes those kinds of total.
 pub data Readings {
   candidates: List<Quantity> = [],
   is_unclear: Bool = false,
   multiplied_totals: List<Quantity> = [],
-  called_totals: List<Quantity> = [],
+  totals_among_sizes: List<Quantity> = [],
 }
 
 // A none is a quantity that was out of range.
@@ -55,15 +55,15 @@ pub fn Readings.distinct(self) -> List<Quantity> {
   kept
 }
 
-// What a reviewer is offered. That includes a called total that's no reading of the title.
+// What a reviewer is offered. That includes a total among sizes that's no reading of the title.
 pub fn Readings.offered(self) -> List<Quantity> {
-  claim every one in result { @candidates.has(one) or @called_totals.has(one) }
+  claim every one in result { @candidates.has(one) or @totals_among_sizes.has(one) }
   claim every candidate in @candidates { has_amount(result, candidate) }
-  claim every total in @called_totals { has_amount(result, total) }
+  claim every total in @totals_among_sizes { has_amount(result, total) }
   claim are_distinct(result)
 
   var all = @distinct()
-  for total in @called_totals {
+  for total in @totals_among_sizes {
     if not all.any(it => it.has_same_amount(total)) { all.push(total) }
   }
 
@@ -76,7 +76,7 @@ data Parts {
   counts: List<Quantity> = [],
   drained: List<Quantity> = [],
   bare_units: List<Quantity> = [],
-  totals: List<Quantity> = [],  // the sizes that TOPLAM may label, and what's made from those
+  possible_totals: List<Quantity> = [],  // with the sums and drained weights made from them
   is_unclear: Bool = false,
 }
 
@@ -102,44 +102,44 @@ pub fn of(found: [Mention]) -> Readings {
 
   // None of those is left out for being too large to hold.
   claim result.is_unclear
-    or stated.states_total(found)
+    or stated.has_total_of_count(found)
     or stated.has_multiples(result.candidates, stated.sizes(found), stated.new_counts(found))
 
-  // With TOPLAM, a count and a size are clear only if it states their total, and that has no rival.
-  claim if stated.has_stray_label(found) { result.is_unclear }
-  claim if stated.states_total(found) {
+  // With TOPLAM, a count and a size are clear only as a count and its total, with no rival.
+  claim if stated.has_stray_total_word(found) { result.is_unclear }
+  claim if stated.has_total_of_count(found) {
     if result.is_unclear {
       not stated.is_simple(found)
         or stated.has_dispute(found)
         or not stated.bare_units(found).is_empty()
     } else {
-      result.candidates is [only] and stated.is_stated_total(only, found)
+      result.candidates is [only] and stated.is_total_of_count(only, found)
     }
   }
 
-  // Every multiple of what may be a total is marked, and a stated total itself isn't.
+  // Every multiple of a possible total is marked, and the total of a count isn't.
   claim result.is_unclear or every reading: Quantity {
     if stated.multiplies_total(reading, found) {
-      stated.states_total(found) or result.multiplied_totals.has(reading)
+      stated.has_total_of_count(found) or result.multiplied_totals.has(reading)
     }
   }
 
-  claim if stated.states_total(found) { result.multiplied_totals.is_empty() }
-  claim stated.has_total(found) or result.multiplied_totals.is_empty()
+  claim if stated.has_total_of_count(found) { result.multiplied_totals.is_empty() }
+  claim stated.has_possible_total(found) or result.multiplied_totals.is_empty()
 
   // Of several sizes, each one that follows TOPLAM is marked.
   claim every total: Quantity {
-    result.called_totals.has(total) == stated.calls_total(total, found)
+    result.totals_among_sizes.has(total) == stated.is_total_among_sizes(total, found)
   }
 
   parts = parts_of(found)
   is_pair = is_plain_pair(parts, found)
   if is_pair and ends_in_total(found) {
-    return Readings { ..of_stated_total(parts), called_totals: called_totals(found) }
+    return Readings { ..of_count_and_total(parts), totals_among_sizes: totals_among_sizes(found) }
   }
 
-  has_stray_label = is_pair and found.any(it => it.total_label is not :absent)
-  var readings = Readings { is_unclear: parts.is_unclear or has_stray_label }
+  has_stray_total_word = is_pair and found.any(it => it.total_word is not :absent)
+  var readings = Readings { is_unclear: parts.is_unclear or has_stray_total_word }
 
   readings.add_packs(parts.sizes, without_repeats(parts.counts, parts.sizes, found))
   has_packs = not readings.candidates.is_empty()
@@ -156,15 +156,21 @@ pub fn of(found: [Mention]) -> Readings {
   Readings {
     ..readings,
     multiplied_totals: multiplied_totals(parts),
-    called_totals: called_totals(found),
+    totals_among_sizes: totals_among_sizes(found),
   }
 }
 
-fn called_totals(found: [Mention]) -> List<Quantity> {
-  claim every total: Quantity { result.has(total) == stated.calls_total(total, found) }
+fn totals_among_sizes(found: [Mention]) -> List<Quantity> {
+  claim every total: Quantity {
+    result.has(total) == stated.is_total_among_sizes(total, found)
+  }
 
   if found.count(it => own_size(it.meaning) is not none) < 2 { return [] }
-  found.filter_map(it => if it.is_called_total { own_size(it.meaning) } else { none })
+  found.filter_map(it => if it.total_word.marks_total_among_sizes() {
+    own_size(it.meaning)
+  } else {
+    none
+  })
 }
 
 fn own_size(meaning: Meaning) -> Quantity? {
@@ -183,11 +189,11 @@ fn is_plain_pair(parts: Parts, found: [Mention]) -> Bool {
 
 fn ends_in_total(found: [Mention]) -> Bool {
   last = found.last_where(it => it.meaning is :amount(_)) else return false
-  last.total_label is :just_before and last.meaning.is_weight_or_volume()
+  last.total_word.marks_total_of_count() and last.meaning.is_weight_or_volume()
 }
 
 // A rival bare KG makes the title unclear, so that the category's sizes can't choose it instead.
-fn of_stated_total(parts: Parts) -> Readings {
+fn of_count_and_total(parts: Parts) -> Readings {
   total = Quantity { ..parts.sizes[0], pack_count: number_of(parts.counts[0]) }
   rivals = parts.bare_units.filter(it => it.unit is not :piece and not it.has_same_amount(total))
   is_unclear = parts.is_unclear or not rivals.is_empty()
@@ -198,14 +204,16 @@ fn of_stated_total(parts: Parts) -> Readings {
 fn multiplied_totals(parts: Parts) -> List<Quantity> {
   claim every size in parts.sizes {
     every count in parts.counts {
-      if parts.totals.has(size) and count.total > 1 and size.times(number_of(count)) is some(all) {
+      if parts.possible_totals.has(size)
+          and count.total > 1
+          and size.times(number_of(count)) is some(all) {
         result.has(all)
       }
     }
   }
 
-  sizes = parts.totals.filter(it => parts.sizes.has(it))
-  drained = parts.totals.filter(it => parts.drained.has(it))
+  sizes = parts.possible_totals.filter(it => parts.sizes.has(it))
+  drained = parts.possible_totals.filter(it => parts.drained.has(it))
   multiples(sizes, parts.counts.map(number_of))
     + multiples(drained, parts.sizes.map(it => it.pack_count))
 }
@@ -239,9 +247,9 @@ fn parts_of(found: [Mention]) -> Parts {
   }
 
   claim result.drained == stated.drained_weights(found)
-  claim stated.has_total(found) or result.totals.is_empty()
+  claim stated.has_possible_total(found) or result.possible_totals.is_empty()
   claim every size: Quantity {
-    if stated.is_labeled(size, found) { result.totals.has(size) }
+    if stated.is_possible_total(size, found) { result.possible_totals.has(size) }
   }
 
   var parts = Parts { is_unclear: found.any(it => it.is_disputed) }
@@ -255,9 +263,9 @@ fn parts_of(found: [Mention]) -> Parts {
     invariant parts.counts == stated.amounts(found[..at], true)
     invariant parts.drained == stated.drained_weights(found[..at])
     invariant parts.bare_units == stated.bare_units(found[..at])
-    invariant stated.has_total(found) or parts.totals.is_empty()
+    invariant stated.has_possible_total(found) or parts.possible_totals.is_empty()
     invariant every size: Quantity {
-      if stated.is_labeled(size, found[..at]) { parts.totals.has(size) }
+      if stated.is_possible_total(size, found[..at]) { parts.possible_totals.has(size) }
     }
 
     match mention.meaning {
@@ -270,7 +278,7 @@ fn parts_of(found: [Mention]) -> Parts {
       :detail(_) => {}
     }
 
-    if mention.total_label is :nearby | :just_before { parts.add_total(mention.meaning) }
+    if mention.total_word.marks_possible_total() { parts.add_possible_total(mention.meaning) }
   }
 
   parts.drain()
@@ -281,11 +289,11 @@ fn Parts.list_for(self, amount: Quantity) -> edit List<Quantity> {
   if amount.unit is :piece { @counts } else { @sizes }
 }
 
-// Call this once the mention has been added, since a bonus's label is that of the sum.
-fn Parts.add_total(edit self, meaning: Meaning) {
+// Call this once the mention has been added, since TOPLAM beside a bonus is about the sum.
+fn Parts.add_possible_total(edit self, meaning: Meaning) {
   match meaning {
-    :amount(size) | :drained(size) if size.unit is not :piece => @totals.push(size)
-    :bonus(bonus) if bonus.unit is not :piece => @totals.extend(@sizes.last_items(1))
+    :amount(size) | :drained(size) if size.unit is not :piece => @possible_totals.push(size)
+    :bonus(bonus) if bonus.unit is not :piece => @possible_totals.extend(@sizes.last_items(1))
     else => {}
   }
 }
@@ -294,7 +302,7 @@ fn Parts.add_bonus(edit self, bonus: Quantity) {
   base = @list_for(bonus).pop() else panic("a bonus follows an amount of its own measure")
   sum = base.plus(bonus)
   @list_for(bonus).push(sum else base)
-  if @totals.has(base) { @totals.push(sum else base) }
+  if @possible_totals.has(base) { @possible_totals.push(sum else base) }
 
   // In "2X500 G + 100 G", each pack may have the bonus.
   if sum is none or (base.pack_count > 1 and not base.has_same_pack_size(bonus)) {
@@ -321,7 +329,7 @@ fn Parts.drain(edit self) {
   } else {
     @sizes.retain(it => it.unit is not :g)
     @sizes += fitting
-    if @totals.any(it => it.unit is :g) { @totals += fitting }
+    if @possible_totals.any(it => it.unit is :g) { @possible_totals += fitting }
   }
 }
 

@@ -29,11 +29,11 @@ pub spec fn needs_no_product(sized: [Quantity], counted: [Quantity]) -> Bool {
 
 // Whether a clear title with these mentions can be read as this quantity.
 pub spec fn is_reading(reading: Quantity, found: [Mention]) -> Bool {
-  if states_total(found) {
+  if has_total_of_count(found) {
     is_rival = bare_units(found).has(reading)
       and reading.unit is not :piece
       and not reading.has_same_amount(sizes(found)[0])
-    return is_stated_total(reading, found) or is_rival
+    return is_total_of_count(reading, found) or is_rival
   }
 
   has_packs = not (sizes(found).is_empty() and counts(found).is_empty())
@@ -58,52 +58,56 @@ pub spec fn is_plain_pair(found: [Mention]) -> Bool {
 }
 
 // Whether such a pair's size comes second, and directly after TOPLAM.
-pub spec fn states_total(found: [Mention]) -> Bool {
+pub spec fn has_total_of_count(found: [Mention]) -> Bool {
   is_plain_pair(found)
     and found.last_where(it => it.meaning is :amount(_)) is some(second)
     and is_measured(second.meaning)
-    and second.total_label is :just_before
+    and second.total_word is :toplam_before
 }
 
-pub spec fn has_stray_label(found: [Mention]) -> Bool {
+// Whether such a pair has a word for a total in any other way.
+pub spec fn has_stray_total_word(found: [Mention]) -> Bool {
   is_plain_pair(found)
-    and not states_total(found)
-    and any it in found { it.total_label is not :absent }
+    and not has_total_of_count(found)
+    and any it in found { it.total_word is not :absent }
 }
 
-pub spec fn is_stated_total(reading: Quantity, found: [Mention]) -> Bool {
+// Whether a reading is the title's size, shared among as many packs as its count.
+pub spec fn is_total_of_count(reading: Quantity, found: [Mention]) -> Bool {
   sizes(found).first() is some(size)
     and counts(found).first() is some(count)
     and reading.has_same_amount(size)
     and reading.pack_count * 1_000_000 == count.total.units
 }
 
-// Whether a reading is one of the title's counts times a size that TOPLAM may label.
+// Whether a reading is one of the title's counts times a possible total.
 pub spec fn multiplies_total(reading: Quantity, found: [Mention]) -> Bool {
   any size in sizes(found) {
-    is_labeled(size, found) and any count in counts(found) {
+    is_possible_total(size, found) and any count in counts(found) {
       count.total > 1 and is_multiple(reading, size, count.total.units / 1_000_000)
     }
   }
 }
 
-pub spec fn is_labeled(size: Quantity, found: [Mention]) -> Bool {
+pub spec fn is_possible_total(size: Quantity, found: [Mention]) -> Bool {
   size.unit is not :piece and any it in found {
-    it.meaning == :amount(size) and it.total_label is :nearby | :just_before
+    it.meaning == :amount(size) and it.total_word is :toplam_before | :variant_before | :nearby
   }
 }
 
-// Whether TOPLAM may label any of a title's quantities.
-pub spec fn has_total(found: [Mention]) -> Bool {
+// Whether TOPLAM may be about any of a title's quantities.
+pub spec fn has_possible_total(found: [Mention]) -> Bool {
   any it in found {
-    it.meaning is not :detail(_) | :unexplained and it.total_label is :nearby | :just_before
+    it.meaning is not :detail(_) | :unexplained
+      and it.total_word is :toplam_before | :variant_before | :nearby
   }
 }
 
-// Whether a title has several sizes, and calls this one its total.
-pub spec fn calls_total(size: Quantity, found: [Mention]) -> Bool {
-  found.count(it => size_of(it.meaning) is not none) > 1
-    and any it in found { it.is_called_total and size_of(it.meaning) == size }
+// Whether a title has several sizes, and this one directly follows a word for a total.
+pub spec fn is_total_among_sizes(size: Quantity, found: [Mention]) -> Bool {
+  found.count(it => size_of(it.meaning) is not none) > 1 and any it in found {
+    it.total_word is :toplam_before | :variant_before | :unit_before and size_of(it.meaning) == size
+  }
 }
 
 // A bonus or a drained weight isn't a size of its own, though what may be a second item is.
@@ -243,9 +247,9 @@ pub proof fn sizes_are_listed(found: [Mention]) {
   if not found.is_empty() { sizes_are_listed(found[..found.size - 1]) }
 }
 
-pub proof fn called_totals_are_listed(found: [Mention]) {
+pub proof fn totals_among_sizes_are_listed(found: [Mention]) {
   claim every total: Quantity {
-    if is_simple(found) and calls_total(total, found) {
+    if is_simple(found) and is_total_among_sizes(total, found) {
       total.unit is not :piece and (sizes(found).has(total) or bare_units(found).has(total))
     }
   }

@@ -48,7 +48,7 @@ spec fn is_unrivaled(quantity: Quantity, readings: Readings, category: Category)
   not readings.is_unclear
     and readings.candidates.has(quantity)
     and not has_amount(readings.multiplied_totals, quantity)
-    and every total in readings.called_totals { total.has_same_amount(quantity) }
+    and every total in readings.totals_among_sizes { total.has_same_amount(quantity) }
     and every rival in readings.candidates {
       if is_plausible_size(rival, category) { rival.has_same_amount(quantity) }
     }
@@ -58,7 +58,7 @@ pub spec fn is_clearly_one(readings: Readings) -> Bool {
   not readings.is_unclear
     and readings.candidates.first() is some(first)
     and not has_amount(readings.multiplied_totals, first)
-    and every total in readings.called_totals { total.has_same_amount(first) }
+    and every total in readings.totals_among_sizes { total.has_same_amount(first) }
     and every other in readings.candidates { other.has_same_amount(first) }
 }
 
@@ -95,7 +95,7 @@ pub fn decide(
   }
 
   claim if reviewed is none {
-    every total in readings.called_totals { respects_total(result, total) }
+    every total in readings.totals_among_sizes { respects_total(result, total) }
   }
 
   // A review settles it, and a clear title with one reading doesn't need one.
@@ -168,7 +168,7 @@ fn sole_reading(readings: Readings, category: Category) -> Quantity? {
   amounts = readings.distinct()
   chosen = try amounts.first_where(it => amounts.size == 1 or size_flag(it, category) is none)
   if readings.multiplied_totals.any(it => it.has_same_amount(chosen)) { return none }
-  if not readings.called_totals.all(it => it.has_same_amount(chosen)) { return none }
+  if not readings.totals_among_sizes.all(it => it.has_same_amount(chosen)) { return none }
   has_rival = readings.candidates.any(it => {
     not it.has_same_amount(chosen) and size_flag(it, category) is none
   })

@@ -1,7 +1,8 @@
 // Titles with TOPLAM.
 import sim
 import /src/quantity { Millionths, Quantity }
-import ./jobs { few_units, grocer, usual }
+import /src/units { Units }
+import ./jobs { Job, few_units, grocer, usual }
 import ./title_parts { Count, any_times, pack_sizes }
 
 // ## A count and its total
@@ -165,4 +166,17 @@ test "TOPLAMI doesn't settle a count's total, but marks one among several sizes"
   expect grocer.candidates("SÜT 6'LI TOPLAMI 1200 ML", "Süt") == "7200 ml in 6 or 1200 ml in 6"
   expect grocer.outcome("SÜT 12X1 L TOPLAMI 12 L", "Süt") == "12000 ml in 12 at 7.50"
   expect grocer.outcome("SÜT 50 ML (TOPLAMI 600 ML)", "Süt") == "600 ml at 150.00"
+}
+
+test "TOPLAMI as the job's unit still marks a total among sizes, but no possible total" {
+  job = Job {
+    ..usual,
+    units: Units([
+      units.Entry { symbol: "ml", unit: :ml },
+      units.Entry { symbol: "toplamı", unit: :piece },
+    ]),
+  }
+
+  expect job.reading("SÜT 1000 ML 1 TOPLAMI 12000 ML", "Süt") == "review"
+  expect job.reading("SÜT 6 TOPLAMI 250+50 ML", "Süt") == "1800 ml in 6"
 }

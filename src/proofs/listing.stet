@@ -66,9 +66,9 @@ proof fn total_is_not_multiplied(
 
   :priced(priced) = decided else return
   if item.reviewed is not none or not stated.multiplies_total(multiple, said) { return }
-  if stated.states_total(said) {
+  if stated.has_total_of_count(said) {
     // The multiple is the stated total times its own pack count.
-    prove stated.is_stated_total(priced.own, said)
+    prove stated.is_total_of_count(priced.own, said)
     prove multiple.total.units == priced.own.total.units * priced.own.pack_count
 
     // So neither the title's quantity nor its case is that multiple.
@@ -97,13 +97,13 @@ proof fn lone_amount_is_clear(said: [Mention], at: Int, all: Readings) {
   stated.lone_amount_is_read(said, at)
 }
 
-proof fn stated_total_is_clear(said: [Mention], all: Readings) {
-  require all == readings.of(said), stated.states_total(said), stated.is_simple(said)
+proof fn total_of_count_is_clear(said: [Mention], all: Readings) {
+  require all == readings.of(said), stated.has_total_of_count(said), stated.is_simple(said)
   require not stated.has_dispute(said), stated.bare_units(said).is_empty()
 
   claim is_clearly_one(all)
 
-  stated.called_totals_are_listed(said)
+  stated.totals_among_sizes_are_listed(said)
 }
 
 proof fn multiple_is_plausible(all: Quantity, one: Quantity, count: Int, category: Category) {
@@ -149,7 +149,7 @@ pub proof fn case_count_only_multiplies(item: Item, brands: Brands, units: Units
       and fits_case(own, item.case_count) {
     is_another_count = not is_counted_by(own, item.case_count)
       and not mentions.has_count(title, parsed.found, item.case_count)
-      and (stated.states_total(parsed.found) or not stated.has_total(parsed.found))
+      and (stated.has_total_of_count(parsed.found) or not stated.has_possible_total(parsed.found))
     priced_by(made) == own
       or (made.verdict is :needs_confirmation(_)
         and not item.is_case_confirmed

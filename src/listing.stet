@@ -1,7 +1,9 @@
 // Turns one of a supplier's items into a listing.
 part proofs/listing
 
+import ./brand_numbers { all_beside, brand_spans, has_count_in_brand, may_hide }
 import ./brands { Brands, Match }
+import ./cases { Case }
 import ./categories { Category }
 import ./mentions { Mention }
 import ./price { Price, is_unit_price }
@@ -14,9 +16,7 @@ import ./tidy
 import ./tokens { Span, Tokens }
 import ./turkish
 import ./units { Units }
-import ./verdict {
-  Case, Verdict, is_clearly_one, is_plausible_result, is_plausible_size, respects_total,
-}
+import ./verdict { Verdict, is_clearly_one, is_plausible_result, is_plausible_size, respects_total }
 
 // Part of a title, and what it was taken for.
 pub data Number { text: Text, role: Text }
@@ -165,7 +165,7 @@ pub fn of(item: Item, brands: Brands, units: Units, terms: Terms = Terms.empty()
 
   // Reviewed or not, no title is multiplied by one of its own counts until that's confirmed.
   claim if item.case_count > 1 and not item.is_case_confirmed and priced_by(result) is some(own) {
-    not is_counted_by(own, item.case_count) and not mentions.has_count(words, said, item.case_count)
+    not is_counted_by(own, item.case_count) and not cases.has_count(words, said, item.case_count)
   }
 
   // Whatever the category, a count and a size with TOPLAM are priced only by a total that it
@@ -242,7 +242,7 @@ pub fn of(item: Item, brands: Brands, units: Units, terms: Terms = Terms.empty()
 
 fn case_for(item: Item, title: Tokens, found: [Mention]) -> Case {
   count = item.case_count
-  is_in_title = count > 1 and mentions.has_count(title, found, count)
+  is_in_title = count > 1 and cases.has_count(title, found, count)
   Case { count, is_confirmed: item.is_case_confirmed, is_in_title }
 }
 
@@ -261,13 +261,6 @@ fn numbers_in(title: Tokens, found: [Mention], described: [Span]) -> List<Number
 // `described` has the matches that have numbers. `found` has the mentions that those leave, and
 // `plain` has the mentions with no terms, by which the rest of the title is still spelled.
 data Parsed { brand: Match?, found: List<Mention>, plain: List<Mention>, described: List<Span> }
-
-spec fn may_hide(brand: Match?, mention: Mention) -> Bool {
-  is_in_brand = brand is some(named)
-    and named.span.start <= mention.span.start
-    and mention.span.end <= named.span.end
-  mention.meaning is :detail(_) or (mention.meaning is :unexplained and is_in_brand)
-}
 
 fn parse(title: Tokens, brands: Brands, category: Category, matches: [terms.Match]) -> Parsed {
   // A brand hides no quantity and no stray number but its own, and adds no quantity.
@@ -298,32 +291,8 @@ fn parse(title: Tokens, brands: Brands, category: Category, matches: [terms.Matc
   spans = brand_spans(title, brands)
   plain = mentions.find(title, category.is_by_piece(), spans)
   found = term_numbers.reread(title, plain, described, category.is_by_piece(), spans)
-  reserved = found.filter(it => {
-    it.meaning.is_quantity() and not mentions.has_count_in_brand(title, it, spans)
-  })
-
+  reserved =
+    found.filter(it => it.meaning.is_quantity() and not has_count_in_brand(title, it, spans))
   brand = brands.find(title, reserved.map(it => it.span), matched)
   Parsed { brand, found: all_beside(found, brand), plain: all_beside(plain, brand), described }
-}
-
-fn all_beside(take all: List<Mention>, brand: Match?) -> List<Mention> {
-  claim every it in old all { result.has(it) or may_hide(brand, it) }
-  claim every it in result { (old all).has(it) or it.meaning is :unexplained }
-  claim result.filter(it => it.meaning.is_quantity())
-    == (old all).filter(it => it.meaning.is_quantity())
-
-  named = brand else return all
-  all.filter_map(it => beside_brand(it, named.span))
-}
-
-// Only a times sign can make a brand's number a factor, so other titles are spared this search.
-fn brand_spans(title: Tokens, brands: Brands) -> List<Span> {
-  if title.all.any(it => it.kind is :times) { brands.spans_in(title) } else { [] }
-}
-
-// The 7 of 7UP needs no other explanation, but the 6 of "6 X 7UP" or "6 - 7UP" does.
-fn beside_brand(mention: Mention, brand: Span) -> Mention? {
-  if mention.meaning.is_quantity() or not mention.span.overlaps(brand) { return mention }
-  is_explained = brand.covers(mention.span) or mention.meaning is not :unexplained | :detail(:range)
-  if is_explained { none } else { Mention { ..mention, meaning: :unexplained } }
 }

@@ -1,5 +1,7 @@
 // Goes through a title, and says what each of its numbers means.
 import ./bonuses
+import ./brand_numbers
+import ./codes
 import ./details { Topic }
 import ./gifts
 import ./lengths
@@ -144,25 +146,12 @@ fn meaning_in_context(
   earlier: [Mention],
   brands: [Span],
 ) -> Meaning {
-  if has_count_in_brand(title, mention, brands) { return :unreadable }
+  if brand_numbers.has_count_in_brand(title, mention, brands) { return :unreadable }
   if may_have_unlisted_unit(title, mention, earlier) { return :unreadable }
   if totals.may_be_multiplied(title, mention) { return :unreadable }
   weights.meaning_of(title, mention, earlier)
     else bonuses.meaning_of(title, mention, earlier)
     else mention.meaning
-}
-
-// Whether a quantity is multiplied by a brand's number, as in "330 ML X 7UP" or "EGE 35 X 500 ML".
-pub fn has_count_in_brand(title: Tokens, mention: Mention, brands: [Span]) -> Bool {
-  Span { start, end } = mention.span
-  is_product = mention.meaning.is_quantity() and title.all[start..end].any(it => it.kind is :times)
-  if not is_product { return false }
-  for at in start..end {
-    is_count = title.has_kind(at, :number) and title.unit(at + 1)?.measure is not some(:g | :ml)
-    if is_count and brands.any(it => it.has(at)) { return true }
-  }
-
-  false
 }
 
 // The 500 of "2'Lİ X 500 GRM" may be a size, but the 6 of "(200 ML) X 6 ÇİLEKLİ" multiplies one.
@@ -206,7 +195,7 @@ fn read(title: Tokens, start: Int, is_by_piece: Bool) -> Mention? {
     return Mention { span: Span { start, end: start + 2 }, meaning: :unreadable }
   }
 
-  if may_hide_amount(title, start) {
+  if codes.may_hide_amount(title, start) {
     return Mention { span: Span { start, end: start + 1 }, meaning: :unexplained }
   }
 
@@ -260,34 +249,6 @@ fn read_bare_unit(title: Tokens, at: Int, is_by_piece: Bool) -> Mention? {
   }
 
   Mention { span, meaning: :bare_unit(Quantity { total: unit.amount, unit: unit.measure }) }
-}
-
-// Whether a code is followed by what would follow an amount's number, as in M100 ADET or K6X330 ML.
-fn may_hide_amount(title: Tokens, at: Int) -> Bool {
-  is_code = title.has_kind(at, :word) and title.keyword(at).chars.any(tokens.is_numeric)
-  ending_at = if title.keyword(at + 1) == "'" { at + 2 } else { at + 1 }
-  is_code
-    and (title.unit(at + 1) is not none
-      or title.has_kind(at + 1, :times)
-      or title.keyword(ending_at) is "li" | "lu" | "lix" | "lux"
-      or phrases.is_addition(title, at + 1))
-}
-
-// Where the amount that such a code may begin would end.
-pub fn hidden_amount_end(title: Tokens, at: Int) -> Int? {
-  if not may_hide_amount(title, at) { return none }
-  var end = at + 1
-  while phrases.is_addition(title, end) { end += 2 }
-  if title.keyword(end) == "'" { end += 1 }
-  if title.unit(end) is not none or title.keyword(end).trim_prefix("'") is "li" | "lu" { end += 1 }
-  if title.has_kind(end, :times) { phrases.read(title, end)?.end else (end + 1) } else { end }
-}
-
-// Whether a title has this count. A number that's in doubt may be one, and a review doesn't say.
-pub fn has_count(title: Tokens, found: [Mention], count: Int) -> Bool {
-  found.any(it => {
-    it.meaning is not :detail(_) | :percent_bonus(_) and phrases.has_count(title, it.span, count)
-  })
 }
 
 // The name that a reply gives this meaning.

@@ -1,5 +1,6 @@
 // Keeps the numbers within the job's terms out of a title's amount.
 import ./bonuses
+import ./codes
 import ./mentions { Meaning, Mention, is_bought, refines }
 import ./number_words
 import ./phrases
@@ -132,7 +133,7 @@ fn remaining_meaning(title: Tokens, plain: [Mention], at: Int, term: Span) -> Me
 fn reach(title: Tokens, plain: [Mention], at: Int) -> Span {
   mention = plain[at]
   var span = mention.span
-  if mentions.hidden_amount_end(title, span.start) is some(end) { span.end = max(span.end, end) }
+  if codes.hidden_amount_end(title, span.start) is some(end) { span.end = max(span.end, end) }
   if plain.get(at - 1) is some(base) and bonuses.is_added_to(title, mention, base) {
     span.start = min(span.start, base.span.start)
   }

@@ -1,4 +1,5 @@
 // Decides whether a title gets a unit price, and what's suspicious about it.
+import ./cases { Case, may_repeat, repeats_count }
 import ./categories { Category }
 import ./price { Lira, Price, is_unit_price, per_unit }
 import ./quantity { CaseCount, Quantity, fits_case, is_case_of, is_counted_by }
@@ -21,9 +22,6 @@ pub type Verdict =
   | needs_review(candidates: List<Quantity>)
   | needs_confirmation(candidates: List<Quantity>)  // The case count may repeat the title's count.
   | no_quantity
-
-// An item's case count. It `is_in_title` if the title has the same count.
-pub data Case { count: CaseCount = 1, is_confirmed: Bool = false, is_in_title: Bool = false }
 
 // 100 kilograms or liters. This only flags a total, and doesn't choose between readings, or
 // "25 KG 5 ADET" would be priced as five bags of 5 kg.
@@ -69,17 +67,6 @@ pub spec fn respects_total(decided: Verdict, total: Quantity) -> Bool {
     :needs_review(offered) | :needs_confirmation(offered) => has_amount(offered, total)
     :no_quantity => false
   }
-}
-
-// Whether a case of this quantity may take one count twice.
-pub spec fn may_repeat(case: Case, own: Quantity, readings: Readings) -> Bool {
-  multiplies_total = any it in readings.multiplied_totals {
-    it.unit == own.unit and it.total.units == own.total.units * case.count
-  }
-
-  case.count > 1
-    and not case.is_confirmed
-    and (case.is_in_title or is_counted_by(own, case.count) or multiplies_total)
 }
 
 pub fn decide(
@@ -174,14 +161,6 @@ fn sole_reading(readings: Readings, category: Category) -> Quantity? {
   })
 
   if has_rival { none } else { chosen }
-}
-
-// A supplier's column may only repeat the 12 of "12X330 ML", or the 6 of "6'LI TOPLAM 1200 ML".
-fn repeats_count(case: Case, own: Quantity, all: Quantity, readings: Readings) -> Bool {
-  case.is_in_title
-    or own.pack_count == case.count
-    or own.has_same_amount(quantity.pieces(case.count))
-    or readings.multiplied_totals.any(it => it.has_same_amount(all))
 }
 
 fn size_flag(quantity: Quantity, category: Category) -> Flag? {

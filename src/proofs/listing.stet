@@ -1,6 +1,8 @@
 // Lemmas for the claims in listing.stet.
 part of listing
 
+import ../cases
+
 // A count multiplies both sizes, which leaves them different, and their packs as plausible.
 proof fn two_sizes_are_rivals(said: [Mention], category: Category, all: Readings) {
   require has_two_sizes(said, category), all == readings.of(said)
@@ -148,7 +150,7 @@ pub proof fn case_count_only_multiplies(item: Item, brands: Brands, units: Units
       and priced_by(plain) is some(own)
       and fits_case(own, item.case_count) {
     is_another_count = not is_counted_by(own, item.case_count)
-      and not mentions.has_count(title, parsed.found, item.case_count)
+      and not cases.has_count(title, parsed.found, item.case_count)
       and (stated.has_total_of_count(parsed.found) or not stated.has_possible_total(parsed.found))
     priced_by(made) == own
       or (made.verdict is :needs_confirmation(_)

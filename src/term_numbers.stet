@@ -1,9 +1,11 @@
 // Keeps the numbers within the job's terms out of a title's amount.
 import ./bonuses
 import ./codes
-import ./mentions { Meaning, Mention, is_bought, refines }
+import ./context { refines }
+import ./mentions { Meaning, Mention, is_bought }
 import ./number_words
 import ./phrases
+import ./scan
 import ./stated
 import ./tokens { Span, Tokens }
 
@@ -63,8 +65,8 @@ pub fn reread(
   is_by_piece: Bool,
   brands: [Span],
 ) -> List<Mention> {
-  spec all = mentions.read_all(title, is_by_piece)
-  proved require mentions.all_refine(plain, all)
+  spec all = scan.read_all(title, is_by_piece)
+  proved require context.all_refine(plain, all)
 
   claim if terms.is_empty() { result == plain }
   claim every it in result { not buys_term(title, it, terms) }
@@ -83,7 +85,7 @@ pub fn reread(
 
   if terms.is_empty() { return plain }
   var kept = List<Mention>()
-  for at, alone in mentions.read_all(title, is_by_piece) {
+  for at, alone in scan.read_all(title, is_by_piece) {
     invariant every it in kept { not buys_term(title, it, terms) }
     invariant every it in kept {
       any one in all { refines(it, one) }
@@ -103,7 +105,7 @@ pub fn reread(
     }
   }
 
-  mentions.in_context(title, kept, is_by_piece, brands)
+  context.refine(title, kept, is_by_piece, brands)
 }
 
 // Whether a mention has one of a term's numbers, or is their unit, as in "5 (KG)" and "KG: 5".
@@ -125,7 +127,7 @@ fn remaining_meaning(title: Tokens, plain: [Mention], at: Int, term: Span) -> Me
     return if mention.meaning.is_quantity() { :unreadable } else { mention.meaning }
   }
 
-  is_sure_detail = mention.meaning is :detail(_) and not mentions.may_be_carton_size(title, mention)
+  is_sure_detail = mention.meaning is :detail(_) and not context.may_be_carton_size(title, mention)
   if is_sure_detail { mention.meaning } else { none }
 }
 

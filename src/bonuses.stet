@@ -2,7 +2,7 @@
 import ./categories
 import ./gifts
 import ./mentions { Meaning, Mention }
-import ./phrases
+import ./pluses
 import ./quantity { Amount, Millionths, Quantity }
 import ./tokens { Span, Tokens }
 
@@ -80,22 +80,8 @@ fn may_count_another_item(title: Tokens, span: Span, amount: Quantity, earlier: 
   })
 
   has_both
-    and (plus_between(title, last.span, span) is not none or counts_gifts(title, span, amount))
-}
-
-// The last plus that may join two items, unlike those of 1+ YAŞ, 40 + 4 and ÇİLEK+MUZ.
-fn plus_between(title: Tokens, first: Span, second: Span) -> Int? {
-  for at in reverse first.end..second.start {
-    if title.keyword(at) != "+" { continue }
-    is_in_number = title.has_kind(at - 1, :number)
-      and (not title.is_spaced(at) or (at + 1 < second.start and title.has_kind(at + 1, :number)))
-    is_in_name = title.has_kind(at - 1, :word)
-      and title.has_kind(at + 1, :word)
-      and not (title.is_spaced(at) or title.is_spaced(at + 1))
-    if at == first.end or not (is_in_number or is_in_name) { return at }
-  }
-
-  none
+    and (pluses.last_between(title, last.span, span) is not none
+      or counts_gifts(title, span, amount))
 }
 
 // 4 ADET PİPET HEDİYE. In "6'LI OYUNCAK HEDİYELİ", the count is still the product's.
@@ -109,7 +95,7 @@ fn counts_gifts(title: Tokens, span: Span, amount: Quantity) -> Bool {
 // "DETERJAN 4 KG + TEMİZLİK BEZİ" or "DETERJAN 4 KG TEMİZLİK BEZİ HEDİYELİ".
 pub fn is_before_added_holder(title: Tokens, size: Span) -> Bool {
   name = categories.find_holder(title) else return false
-  is_added = plus_between(title, size, name) is some(at) and phrases.is_joining_plus(title, at)
+  is_added = pluses.last_between(title, size, name) is some(at) and pluses.is_joining(title, at)
   is_added or (size.end <= name.start and is_free(title, name))
 }
 

@@ -1,6 +1,7 @@
 // Recognizes the numbers that describe a product, and not how much of it there is.
 import ./lengths
 import ./phrases
+import ./pluses
 import ./quantity { Measure }
 import ./tokens { Span, Tokens }
 import ./weights
@@ -116,14 +117,14 @@ fn may_be_size_number(title: Tokens, at: Int, measure: Measure) -> Bool {
   if title.has_kind(at + 1, :count_ending) { return false }
   if size_numbered_before(title, at) == title.keyword(at) { return true }
   size_named_before(title, at) == title.keyword(at)
-    and (measure is :piece or phrases.is_addition(title, at + 1))
+    and (measure is :piece or pluses.is_addition(title, at + 1))
 }
 
 // The 50 of "SPF 50+50 ML", the 12 of "NO:12 ADET" or the 3 of "OMEGA 3'LÜ".
 fn may_be_labeled(title: Tokens, at: Int, measure: Measure) -> Bool {
   label_at = label_before(title, at)
   if not title.has_kind(at, :number) or not lacks_number(title, label_at) { return false }
-  if title.has_kind(at + 1, :times) or phrases.is_addition(title, at + 1) { return true }
+  if title.has_kind(at + 1, :times) or pluses.is_addition(title, at + 1) { return true }
   measure is :piece and (title.keyword(label_at), title.keyword(at)) is ("no", _) | ("omega", "3")
 }
 

@@ -1,6 +1,6 @@
 // Recognizes the titles in which an amount may be a gift's, and not the product's.
 import ./mentions { Mention }
-import ./phrases
+import ./pluses
 import ./tokens { Tokens }
 
 // These words mark an amount just before them as free.
@@ -22,7 +22,7 @@ pub fn may_have_amount(title: Tokens, found: [Mention]) -> Bool {
   amounts = found.filter(it => it.meaning is :amount(_) | :bonus(_) | :drained(_))
   start = (amounts.first() else return false).span.start
   is_named_later(title, start) or match amounts[1..] {
-    [] => is_after_plus(title, found, start) or is_in_brackets(title, start)
+    [] => pluses.has_one_before(title, found, start) or is_in_brackets(title, start)
     [second] => second.meaning is not :bonus(_) or is_named_first(title, second.span.end)
     else => true
   }
@@ -43,22 +43,6 @@ fn is_named_later(title: Tokens, start: Int) -> Bool {
 fn is_named_first(title: Tokens, end: Int) -> Bool {
   gift_at = find_gift_word(title, end) else return false
   title.all[end..gift_at].any(it => it.kind is :word)
-}
-
-fn is_after_plus(title: Tokens, found: [Mention], start: Int) -> Bool {
-  for at in 0..start {
-    if title.keyword(at) == "+" and not is_part_of_number(title, found, at) { return true }
-  }
-
-  false
-}
-
-// The plus of "4+ NUMARA" or "15 KG+", or of a term such as 3+1, whose numbers have no mention.
-fn is_part_of_number(title: Tokens, found: [Mention], at: Int) -> Bool {
-  is_after_number =
-    title.has_kind(if title.unit(at - 1) is none { at - 1 } else { at - 2 }, :number)
-  is_before_term = title.has_kind(at + 1, :number) and not found.any(it => it.span.has(at + 1))
-  is_after_number and (is_before_term or not phrases.is_joining_plus(title, at))
 }
 
 fn is_in_brackets(title: Tokens, start: Int) -> Bool {

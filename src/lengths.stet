@@ -1,5 +1,5 @@
 // Recognizes a product's measurements, such as 15 M, 55X60 CM or 30 CM X 15 M.
-import ./phrases
+import ./pluses
 import ./tokens { Tokens }
 
 pub fn is_unit(keyword: Str) -> Bool {
@@ -35,7 +35,7 @@ fn number_end(title: Tokens, start: Int) -> Int? {
   var at = if is_bracketed { start + 1 } else { start }
   if not title.has_kind(at, :number) { return none }
   at += 1
-  while phrases.is_addition(title, at) or is_range_mark(title, at) { at += 2 }
+  while pluses.is_addition(title, at) or is_range_mark(title, at) { at += 2 }
   if not is_bracketed { return at }
   if title.keyword(at) == ")" { at + 1 } else { none }
 }
@@ -78,5 +78,5 @@ pub fn may_be_length(title: Tokens, at: Int) -> Bool {
   is_short_unit(title.keyword(unit_at))
     and not title.has_kind(unit_at - 2, :times)
     and title.keyword(at + 1).size > 1
-    and not phrases.is_addition(title, at + 2)
+    and not pluses.is_addition(title, at + 2)
 }

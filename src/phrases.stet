@@ -1,6 +1,7 @@
 // Reads one phrase of numbers, such as 1,5 LT, 6X200 ML, 12'Lİ or 500+100 G, without its context.
 import ./lengths
 import ./number_words
+import ./pluses
 import ./quantity { Amount, Millionths, Quantity }
 import ./tokens { Span, Tokens }
 import ./units { Unit }
@@ -71,7 +72,7 @@ fn read_term(title: Tokens, start: Int) -> Term? {
   if not title.has_kind(at, :number) { return none }
   var numerals: List<Text> = [title.keyword(at)]
   at += 1
-  while is_addition(title, at) {
+  while pluses.is_addition(title, at) {
     numerals.push(title.keyword(at + 1))
     at += 2
   }
@@ -83,15 +84,6 @@ fn read_term(title: Tokens, start: Int) -> Term? {
 
   unit = if title.has_kind(at, :count_ending) { some(one_piece) } else { title.unit(at) }
   Term { numerals, unit, is_bracketed, end: if unit is none { at } else { at + 1 } }
-}
-
-pub fn is_addition(title: Tokens, at: Int) -> Bool {
-  is_joining_plus(title, at) and title.has_kind(at + 1, :number)
-}
-
-// The plus of "4+ 50'Lİ" leans on the 4, and joins nothing on.
-pub fn is_joining_plus(title: Tokens, at: Int) -> Bool {
-  title.keyword(at) == "+" and (title.is_spaced(at) or not title.is_spaced(at + 1))
 }
 
 fn read_fraction(title: Tokens, at: Int) -> Term? {

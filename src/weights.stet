@@ -2,6 +2,7 @@
 import ./details
 import ./mentions { Meaning, Mention }
 import ./phrases
+import ./pluses
 import ./quantity { Quantity }
 import ./tokens { Span, Tokens }
 
@@ -83,7 +84,7 @@ const diet_words: List<Text> = [
 
 // The +15 KG of "MAXİ 4 +15 KG".
 pub fn begins_with_plus(title: Tokens, at: Int) -> Bool {
-  phrases.is_addition(title, at) and not title.is_spaced(at + 1) and is_kilogram(title, at + 2)
+  pluses.is_addition(title, at) and not title.is_spaced(at + 1) and is_kilogram(title, at + 2)
 }
 
 fn is_kilogram(title: Tokens, at: Int) -> Bool {

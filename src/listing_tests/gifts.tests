@@ -178,6 +178,19 @@ test "only a word that marks it as free holds a percentage, or a cloth after a s
   expect grocer.reading("DETERJAN 2X4 KG TEMİZLİK BEZİ HEDİYEDİR") == "2 piece in 2"
 }
 
+test "a plus that's run on may join on a gift, and one after a unit may join two items" {
+  for (words, before_gift, between_items) in [
+    ("1+ YAŞ", "200 ml", "1200 ml in 6"),
+    ("1+YAŞ", "review", "1200 ml in 6"),
+    ("ÇİLEK+MUZ", "review", "1200 ml in 6"),
+    ("7-14 KG+ SADE", "200 ml", "review"),
+    ("ÇİLEK + MUZ", "review", "review"),
+  ] {
+    expect (words, usual.reading("SÜT {words} 200 ML KUPA HEDİYELİ", "Süt")) == (words, before_gift)
+    expect (words, usual.reading("SÜT 200 ML {words} 6'LI", "Süt")) == (words, between_items)
+  }
+}
+
 // ## A gift that's sold by the piece
 
 test "a gift of cloths doesn't make a detergent sold by the piece" {

@@ -1,6 +1,6 @@
 // Recognizes amounts that come on top of another, as in "500 G + 100 G HEDİYE".
-import ./categories
 import ./gifts
+import ./holders
 import ./mentions { Meaning, Mention }
 import ./pluses
 import ./quantity { Amount, Millionths, Quantity }
@@ -94,7 +94,7 @@ fn counts_gifts(title: Tokens, span: Span, amount: Quantity) -> Bool {
 // Whether the goods that are sold by the piece only come with the item that has this size, as in
 // "DETERJAN 4 KG + TEMİZLİK BEZİ" or "DETERJAN 4 KG TEMİZLİK BEZİ HEDİYELİ".
 pub fn is_before_added_holder(title: Tokens, size: Span) -> Bool {
-  name = categories.find_holder(title) else return false
+  name = holders.find_name(title) else return false
   is_added = pluses.last_between(title, size, name) is some(at) and pluses.is_joining(title, at)
   is_added or (size.end <= name.start and is_free(title, name))
 }

@@ -1,9 +1,8 @@
 // What's plausible in each category.
-import unicode
+import ./holders
 import ./names { BadList, Name }
 import ./price { Price }
 import ./quantity { Amount, Measure }
-import ./tokens { Span, Tokens }
 import ./turkish
 
 // A size is that of one pack, in grams or milliliters, or else the number of pieces.
@@ -93,39 +92,12 @@ pub fn Categories.new(entries: [Entry]) -> Categories {
   Categories { by_key }
 }
 
-// Goods whose kilograms and liters are what they hold, whatever category they're filed under.
-const holders: List<Text> = [
-  "bezi", "bezleri", "kulot bez", "cop torbasi", "cop poseti", "buzdolabi poseti",
-]
-
-// The first name of such goods in a title.
-pub fn find_holder(title: Tokens) -> Span? {
-  for start, token in title.all {
-    if token.kind is not :word { continue }
-    for holder in holders {
-      (first, second) = holder.cut(' ')
-      if token.keyword != first { continue }
-      if second is none { return Span { start, end: start + 1 } }
-      if second == title.keyword(start + 1) { return Span { start, end: start + 2 } }
-    }
-  }
-
-  none
-}
-
-fn names_holder(text: Str) -> Bool {
-  var words = " "
-  for c in turkish.ascii_spelling(text).chars {
-    words.push_char(if unicode.is_letter(c) { c } else { ' ' })
-  }
-
-  words.add(" ")
-  holders.any(holder => words.contains(" {holder} "))
-}
-
 pub fn Categories.for_item(self, name: Str, title: Str) -> Category {
   key = turkish.key(name)
   listed = @by_key.get(key) else built_in.get(key) else Category.unknown
-  if listed.is_by_piece() or not names_holder("{key} {turkish.clean(title)}") { return listed }
+  if listed.is_by_piece() or not holders.is_named_in("{key} {turkish.clean(title)}") {
+    return listed
+  }
+
   :known(:piece, general_limits(:piece))
 }

@@ -1,6 +1,5 @@
 // Recognizes amounts that come on top of another, as in "500 G + 100 G HEDİYE".
 import ./gifts
-import ./holders
 import ./mentions { Meaning, Mention }
 import ./pluses
 import ./quantity { Amount, Millionths, Quantity }
@@ -14,14 +13,14 @@ pub fn meaning_of(title: Tokens, mention: Mention, earlier: [Mention]) -> Meanin
       if is_sure_bonus(title, span, amount, earlier) { return :bonus(amount) }
       is_second_item = earlier.any(it => is_another_item(title, it, span, amount))
         or may_count_another_item(title, span, amount, earlier)
-      if is_free(title, span) or is_second_item { :possible_bonus(amount) } else { none }
+      if gifts.is_free(title, span) or is_second_item { :possible_bonus(amount) } else { none }
     }
     :detail(:percentage) => percent_bonus(title, span)
 
     // In "1 L + 1" or "1 L 2 HEDİYE", something is added, but we can't tell what.
     :unexplained => {
       is_added = earlier.last() is some(last) and follows_plus(title, last.span, span)
-      if is_added or is_free(title, span) { :unreadable } else { none }
+      if is_added or gifts.is_free(title, span) { :unreadable } else { none }
     }
     else => none
   }
@@ -38,7 +37,7 @@ fn is_sure_bonus(title: Tokens, span: Span, amount: Quantity, earlier: [Mention]
   is_same_measure
     and follows_plus(title, last.span, span)
     and not title.all[span.end..].any(it => it.keyword is "dahil" | "dahildir")
-    and (is_free(title, span) or not is_before_word(title, span))
+    and (gifts.is_free(title, span) or not is_before_word(title, span))
 }
 
 // Whether a plus adds a bonus, or what may be one, to the amount just before it.
@@ -81,39 +80,15 @@ fn may_count_another_item(title: Tokens, span: Span, amount: Quantity, earlier: 
 
   has_both
     and (pluses.last_between(title, last.span, span) is not none
-      or counts_gifts(title, span, amount))
-}
-
-// 4 ADET PİPET HEDİYE. In "6'LI OYUNCAK HEDİYELİ", the count is still the product's.
-fn counts_gifts(title: Tokens, span: Span, amount: Quantity) -> Bool {
-  amount.unit is :piece
-    and title.unit(span.end - 1) is not none
-    and is_free(title, Span { ..span, end: span.end + 1 })
-}
-
-// Whether the goods that are sold by the piece only come with the item that has this size, as in
-// "DETERJAN 4 KG + TEMİZLİK BEZİ" or "DETERJAN 4 KG TEMİZLİK BEZİ HEDİYELİ".
-pub fn is_before_added_holder(title: Tokens, size: Span) -> Bool {
-  name = holders.find_name(title) else return false
-  is_added = pluses.last_between(title, size, name) is some(at) and pluses.is_joining(title, at)
-  is_added or (size.end <= name.start and is_free(title, name))
-}
-
-fn is_free(title: Tokens, span: Span) -> Bool { gifts.means_free(word_after(title, span)) }
-
-// This passes over the ending in "%20'Sİ BEDAVA".
-fn word_after(title: Tokens, span: Span) -> Str {
-  title.keyword(
-    title.skip_marks(if title.keyword(span.end) == "'" { span.end + 2 } else { span.end })
-  )
+      or gifts.is_gift_count(title, span, amount))
 }
 
 fn percent_bonus(title: Tokens, span: Span) -> Meaning? {
   if title.keyword(span.end + 1) is "sizma" | "bitter" { return none }  // %100 EKSTRA SIZMA
-  is_more = word_after(title, span) is "fazla" | "ekstra" | "extra"
+  is_more = title.keyword_after(span) is "fazla" | "ekstra" | "extra"
     or (title.keyword(span.end) == "daha" and title.keyword(span.end + 1) is "fazla" | "cok")
     or (title.keyword(span.start - 1) == "+" and not is_before_word(title, span))
-  if not is_more and not is_free(title, span) { return none }
+  if not is_more and not gifts.is_free(title, span) { return none }
   numeral = title.keyword(title.skip_marks(span.start)).replace(",", ".")
   number = Millionths.read(numeral) else return :unreadable
   :percent_bonus(Amount.of(number) else return :unreadable)

@@ -1,7 +1,7 @@
 // Goes through a title, and says what each of its numbers means by itself.
-import ./bonuses
 import ./codes
 import ./details { Topic }
+import ./gifts
 import ./lengths
 import ./mentions { Meaning, Mention, is_bought, is_mentioned }
 import ./number_words
@@ -70,7 +70,7 @@ fn read(title: Tokens, start: Int, is_by_piece: Bool) -> Mention? {
     :no_unit => :unexplained
     :unreadable => :unreadable
     :quantity(found) if found.unit is :piece or not is_by_piece => :amount(found)
-    :quantity(_) if bonuses.is_before_added_holder(title, span) => :unreadable
+    :quantity(_) if gifts.is_before_added_holder(title, span) => :unreadable
     :quantity(found) if found.pack_count > 1 => :amount(quantity.pieces(found.pack_count))
     :quantity(_) => :detail(:item_size)
   }

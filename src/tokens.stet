@@ -69,6 +69,11 @@ pub fn Tokens.skip_marks_before(self, end: Int) -> Int {
   at
 }
 
+// The first keyword after a span, past any marks, and past an ending as in "%20'Sİ BEDAVA".
+pub fn Tokens.keyword_after(self, span: Span) -> Str {
+  @keyword(@skip_marks(if @keyword(span.end) == "'" { span.end + 2 } else { span.end }))
+}
+
 pub fn Tokens.between(self, first: Span, second: Span) -> [Token] { @all[first.end..second.start] }
 
 pub fn Tokens.text(self, span: Span) -> Text {

@@ -3,6 +3,7 @@ import ./lengths
 import ./phrases
 import ./pluses
 import ./quantity { Measure }
+import ./range_marks
 import ./tokens { Span, Tokens }
 import ./weights
 
@@ -100,11 +101,15 @@ fn may_begin_detail(title: Tokens, at: Int) -> Bool {
   if read_label_first(title, at + 1) is not none { return false }  // The label has its own number.
   if weights.range_end(title, at) is not none { return true }
   word_at = skip_leaning_plus(title, at + 1)
-  match title.keyword(word_at) {
+  word = title.keyword(word_at)
+  if range_marks.joins_numbers(word) {
+    return not title.is_spaced(word_at) and read_range(title, at) is not none
+  }
+
+  match word {
     "no" | "numara" | "beden" => title.keyword(at).size == 1
     "midi" | "maxi" | "junior" => size_named(title, word_at) == title.keyword(at)
     "bebek" | "urun" => false  // These name what's counted.
-    "-" | "–" | "/" => not title.is_spaced(word_at) and read_range(title, at) is not none
     "%" => not title.has_kind(at + 2, :number)
       or (not title.is_spaced(at + 1) and title.is_spaced(at + 2))
     // A phrase ends before any measurement, so what looks like a length here isn't one.
@@ -208,7 +213,7 @@ fn read_range(title: Tokens, at: Int) -> Detail? {
   if not title.has_kind(at, :number) or phrases.is_fraction(title, at) { return none }
   if weights.range_end(title, at) is some(end) { return Detail { topic: :range, end } }
   if title.unit(at + 1) is some(unit) {
-    has_top = title.keyword(at + 2) == "-"
+    has_top = range_marks.joins_amounts(title.keyword(at + 2))
       and not title.is_spaced(at + 2)
       and title.has_kind(at + 3, :number)
       and title.unit(at + 4) == unit
@@ -217,7 +222,7 @@ fn read_range(title: Tokens, at: Int) -> Detail? {
     return none
   }
 
-  has_top = title.keyword(at + 1) is "-" | "–" | "/"
+  has_top = range_marks.joins_numbers(title.keyword(at + 1))
     and title.has_kind(at + 2, :number)
     and not phrases.is_volume_fraction(title, at + 2)
   end = if has_top { at + 3 } else { skip_leaning_plus(title, at + 1) }

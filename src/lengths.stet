@@ -1,5 +1,6 @@
 // Recognizes a product's measurements, such as 15 M, 55X60 CM or 30 CM X 15 M.
 import ./pluses
+import ./range_marks
 import ./tokens { Tokens }
 
 pub fn is_unit(keyword: Str) -> Bool {
@@ -35,13 +36,13 @@ fn number_end(title: Tokens, start: Int) -> Int? {
   var at = if is_bracketed { start + 1 } else { start }
   if not title.has_kind(at, :number) { return none }
   at += 1
-  while pluses.is_addition(title, at) or is_range_mark(title, at) { at += 2 }
+  while pluses.is_addition(title, at) or continues_range(title, at) { at += 2 }
   if not is_bracketed { return at }
   if title.keyword(at) == ")" { at + 1 } else { none }
 }
 
-fn is_range_mark(title: Tokens, at: Int) -> Bool {
-  title.keyword(at) is "-" | "–" | "/"
+fn continues_range(title: Tokens, at: Int) -> Bool {
+  range_marks.joins_numbers(title.keyword(at))
     and not title.is_spaced(at)
     and title.has_kind(at + 1, :number)
 }

@@ -4,6 +4,7 @@ import ./mentions { Meaning, Mention }
 import ./phrases
 import ./pluses
 import ./quantity { Quantity }
+import ./range_marks
 import ./tokens { Span, Tokens }
 
 // What a mention means if it's such a weight, given the mentions before it.
@@ -42,11 +43,9 @@ pub fn range_end(title: Tokens, start: Int) -> Int? {
 
 fn is_from_and_to(title: Tokens, at: Int) -> Bool {
   title.has_kind(at, :number)
-    and (is_dash_or_slash(title.keyword(at + 1)) or title.keyword(at + 1) is "~" | "ile" | "ila")
+    and range_marks.joins_kilograms(title.keyword(at + 1))
     and title.has_kind(at + 2, :number)
 }
-
-fn is_dash_or_slash(keyword: Str) -> Bool { keyword is "-" | "‐" | "–" | "—" | "−" | "/" }
 
 // Kilograms have no such limit, since a pet food may suit breeds of 1-10 KG.
 const max_range_ratio = 5
@@ -56,7 +55,10 @@ const max_range_ratio = 5
 pub fn is_false_range(title: Tokens, range: Span) -> Bool {
   unit = title.unit(range.end - 1) else return false
   mark_at = if title.unit(range.start + 1) is none { range.start + 1 } else { range.start + 2 }
-  if unit.measure is :piece or not is_dash_or_slash(title.keyword(mark_at)) { return false }
+  if unit.measure is :piece or not range_marks.is_dash_or_slash(title.keyword(mark_at)) {
+    return false
+  }
+
   low = phrases.parse_bound(title.keyword(range.start), unit) else return true
   high = phrases.parse_bound(title.keyword(mark_at + 1), unit) else return true
   is_too_wide = high.units > i128(low.units) * max_range_ratio

@@ -54,7 +54,7 @@ fn read_label_first(title: Tokens, at: Int) -> Detail? {
   if not title.has_kind(number_at, :number) { return none }
 
   // Taking the 7 of MAXİ 7-14 KG would leave the 14 KG as an amount.
-  is_whole_name = title.keyword(at) is "midi" | "maxi" | "junior" | "beden"
+  is_whole_name = is_diaper_label(title.keyword(at)) or title.keyword(at) == "beden"
   if is_whole_name and weights.range_end(title, number_at) is not none { return none }
 
   // The number in MAXI 500 G is a quantity after all, but not the one in NO:4 PAKET.
@@ -106,9 +106,9 @@ fn may_begin_detail(title: Tokens, at: Int) -> Bool {
     return not title.is_spaced(word_at) and read_range(title, at) is not none
   }
 
+  if is_diaper_label(word) { return size_named(title, word_at) == title.keyword(at) }
   match word {
     "no" | "numara" | "beden" => title.keyword(at).size == 1
-    "midi" | "maxi" | "junior" => size_named(title, word_at) == title.keyword(at)
     "bebek" | "urun" => false  // These name what's counted.
     "%" => not title.has_kind(at + 2, :number)
       or (not title.is_spaced(at + 1) and title.is_spaced(at + 2))
@@ -149,16 +149,23 @@ fn size_named_before(title: Tokens, at: Int) -> Str? {
   size_named(title, word_at)
 }
 
+// A name that `is_label` also makes a size of a number beside it, as BEDEN does.
+data DiaperSize { number: Str, is_label: Bool }
+
+table diaper_size(keyword: Str) -> DiaperSize? {
+  "yenidogan" => DiaperSize { number: "1", is_label: false }
+  "mini"      => DiaperSize { number: "2", is_label: false }
+  "midi"      => DiaperSize { number: "3", is_label: true }
+  "maxi"      => DiaperSize { number: "4", is_label: true }
+  "junior"    => DiaperSize { number: "5", is_label: true }
+  else        => none
+}
+
+fn is_diaper_label(keyword: Str) -> Bool { diaper_size(keyword)?.is_label == true }
+
 fn size_named(title: Tokens, at: Int) -> Str? {
-  match title.keyword(at) {
-    "yenidogan" => "1"
-    "dogan" if title.keyword(at - 1) == "yeni" => "1"
-    "mini" => "2"
-    "midi" => "3"
-    "maxi" => "4"
-    "junior" => "5"
-    else => none
-  }
+  is_in_two_words = title.keyword(at) == "dogan" and title.keyword(at - 1) == "yeni"
+  diaper_size(if is_in_two_words { "yenidogan" } else { title.keyword(at) })?.number
 }
 
 // Whether the goods are worn, as 4 BEDEN or BEDEN 4 shows. NUMARA is used of pasta and formula too.
@@ -272,16 +279,14 @@ fn skip_leaning_plus(title: Tokens, at: Int) -> Int {
 
 // BOY isn't here, since the 2 of "BÜYÜK BOY 2 KUTU" is a count.
 table topic_before_number(keyword: Str) -> Topic? {
-  "no" or "numara" or "beden"  => :size_number
-  "midi" or "maxi" or "junior" => :size_number
-  "spf" or "faktor" or "ph"    => :rating
-  "omega" or "tip"             => :formula
-  else                         => none
+  "no" or "numara" or "beden" => :size_number
+  "spf" or "faktor" or "ph"   => :rating
+  "omega" or "tip"            => :formula
+  else                        => if is_diaper_label(keyword) { :size_number } else { none }
 }
 
 table topic_after_number(keyword: Str) -> Topic? {
   "no" or "numara" or "beden" or "boy" => :size_number
-  "midi" or "maxi" or "junior"         => :size_number
   "ay" or "aylik" or "yas" or "yillik" => :age
   "yagli"                              => :fat
   "kat" or "katli"                     => :layers
@@ -293,5 +298,10 @@ table topic_after_number(keyword: Str) -> Topic? {
   "w" or "watt" or "v" or "volt"       => :rating
   "al" or "ode" or "urun" or "tl"      => :offer
   "kcal" or "kalori"                   => :nutrient
-  else                                 => if lengths.is_unit(keyword) { :length } else { none }
+  else                                 => topic_of_name_or_unit(keyword)
+}
+
+fn topic_of_name_or_unit(keyword: Str) -> Topic? {
+  if is_diaper_label(keyword) { return :size_number }
+  if lengths.is_unit(keyword) { :length } else { none }
 }

@@ -77,7 +77,7 @@ fn may_have_unlisted_unit(title: Tokens, mention: Mention, earlier: [Mention]) -
     and title.skip_marks(size.span.end) == start
   not multiplies_size
     and phrases.read(title, start) is some(phrase)
-    and phrase.ends_in_factor
+    and phrase.ends_in_bare_factor
     and phrase.value is :quantity(written)
     and written.unit is :piece
 }

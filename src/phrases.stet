@@ -10,12 +10,17 @@ import ./units { Unit }
 // written as one, but has no sure value, like 0 G or 2,5'Lİ.
 pub type Value = quantity(Quantity) | no_unit | unreadable
 
-// One that `ends_in_factor` ends with a times sign and a bare number, as 2'Lİ X 3 does. One that
-// `is_compound` multiplies or adds several numbers.
-pub data Phrase { value: Value, end: Int, ends_in_factor: Bool = false, is_compound: Bool = false }
+// One that `ends_in_bare_factor` ends with a times sign and a bare number, as 2'Lİ X 3 does. One
+// that `is_compound` multiplies or adds several numbers.
+pub data Phrase {
+  value: Value,
+  end: Int,
+  ends_in_bare_factor: Bool = false,
+  is_compound: Bool = false,
+}
 
-// One factor of a phrase, which is a number, a sum of them or a fraction.
-data Term {
+// A number, a sum of them or a fraction. Times signs join these into a phrase.
+data Factor {
   numerals: List<Text>,
   divisor: Divisor = 1,
   unit: Unit?,
@@ -32,39 +37,41 @@ const one_piece = Unit { symbol: "", amount: 1, measure: :piece }
 pub fn read(title: Tokens, start: Int) -> Phrase? {
   if lengths.measurement_end(title, start) is not none { return none }
   has_leading_times = title.has_kind(start, :times)
-  first = try read_term(title, if has_leading_times { start + 1 } else { start })
-  var terms: List<Term> = [first], end = first.end
-  while title.has_kind(end, :times) and read_term(title, end + 1) is some(term) {
+  first = try read_factor(title, if has_leading_times { start + 1 } else { start })
+  var factors: List<Factor> = [first], end = first.end
+  while title.has_kind(end, :times) and read_factor(title, end + 1) is some(factor) {
     if is_bare_fraction(title, end + 1) { break }
 
-    // The last look for a measurement went as far as the first term with a unit.
-    is_after_unit = terms[terms.size - 1].unit is not none
+    // The last look for a measurement went as far as the first factor with a unit.
+    is_after_unit = factors[factors.size - 1].unit is not none
     if is_after_unit and lengths.measurement_end(title, end) is not none { break }
-    end = term.end
-    terms.push(term)
+    end = factor.end
+    factors.push(factor)
   }
 
-  if terms.all(term => term.unit is none) {
+  if factors.all(factor => factor.unit is none) {
     // X6, 6X and 3+1 are counts, but 6 and 55X60 could be anything.
     has_trailing_times = title.has_kind(end, :times)
     is_count = has_leading_times or has_trailing_times or first.numerals.size > 1
-    if terms.size > 1 or not is_count { return Phrase { value: :no_unit, end } }
+    if factors.size > 1 or not is_count { return Phrase { value: :no_unit, end } }
     if has_trailing_times { end += 1 }
   }
 
-  last = terms[terms.size - 1]
+  last = factors[factors.size - 1]
   Phrase {
-    value: if multiply(terms) is some(it) { :quantity(it) } else { :unreadable },
+    value: if multiply(factors) is some(it) { :quantity(it) } else { :unreadable },
     end,
-    ends_in_factor: (has_leading_times or terms.size > 1) and last.unit is none and last.end == end,
-    is_compound: terms.size > 1 or first.numerals.size > 1,
+    ends_in_bare_factor: (has_leading_times or factors.size > 1)
+      and last.unit is none
+      and last.end == end,
+    is_compound: factors.size > 1 or first.numerals.size > 1,
   }
 }
 
-fn read_term(title: Tokens, start: Int) -> Term? {
-  if read_fraction(title, start) is some(term) { return term }
+fn read_factor(title: Tokens, start: Int) -> Factor? {
+  if read_fraction(title, start) is some(factor) { return factor }
   if number_words.read_pack_of(title, start) is some(pack) {
-    return Term { numerals: ["{pack.count}"], unit: one_piece, end: pack.end }
+    return Factor { numerals: ["{pack.count}"], unit: one_piece, end: pack.end }
   }
 
   is_bracketed = title.has_kind(start, :mark) and title.keyword(start) == "("
@@ -83,11 +90,11 @@ fn read_term(title: Tokens, start: Int) -> Term? {
   }
 
   unit = if title.has_kind(at, :count_ending) { some(one_piece) } else { title.unit(at) }
-  Term { numerals, unit, is_bracketed, end: if unit is none { at } else { at + 1 } }
+  Factor { numerals, unit, is_bracketed, end: if unit is none { at } else { at + 1 } }
 }
 
-fn read_fraction(title: Tokens, at: Int) -> Term? {
-  if read_volume_fraction(title, at) is some(term) { return term }
+fn read_fraction(title: Tokens, at: Int) -> Factor? {
+  if read_volume_fraction(title, at) is some(factor) { return factor }
   (numeral, size) = match (title.keyword(at), title.keyword(at + 1), title.keyword(at + 2)) {
     ("yarim", _, _) => ("0,5", 1)
     ("1", "/", "2") => ("0,5", 3)
@@ -97,13 +104,13 @@ fn read_fraction(title: Tokens, at: Int) -> Term? {
   }
 
   unit = try title.unit(at + size)
-  Term { numerals: [numeral], unit, end: at + size + 1 }
+  Factor { numerals: [numeral], unit, end: at + size + 1 }
 }
 
-fn read_volume_fraction(title: Tokens, at: Int) -> Term? {
+fn read_volume_fraction(title: Tokens, at: Int) -> Factor? {
   divisor = try read_divisor(title, at)
   unit = try title.unit(at + 3)
-  if unit.measure is :ml { Term { numerals: ["1"], divisor, unit, end: at + 4 } } else { none }
+  if unit.measure is :ml { Factor { numerals: ["1"], divisor, unit, end: at + 4 } } else { none }
 }
 
 fn read_divisor(title: Tokens, at: Int) -> Divisor? {
@@ -135,56 +142,56 @@ pub fn is_pack_of(title: Tokens, at: Int) -> Bool {
 pub fn has_count(title: Tokens, span: Span, count: Int) -> Bool {
   var at = span.start
   while at < span.end {
-    term = read_term(title, at) else {
+    factor = read_factor(title, at) else {
       at += 1
       continue
     }
 
-    numbers = term.numerals.map(it => parse_numeral(it, one_piece)) + [amount_of(term)]
+    numbers = factor.numerals.map(it => parse_numeral(it, one_piece)) + [amount_of(factor)]
     is_count = numbers.any(it => it is some(number) and quantity.whole_number(number) == count)
-    if is_count and not is_measured(term) { return true }
-    at = term.end
+    if is_count and not is_measured(factor) { return true }
+    at = factor.end
   }
 
   false
 }
 
-// One term gives the size of a pack, and the others count packs.
-fn multiply(terms: [Term]) -> Quantity? {
+// One factor gives the size of a pack, and the others count packs.
+fn multiply(factors: [Factor]) -> Quantity? {
   size_at =
-    terms.find_where(is_measured) else terms.find_last_where(it => it.unit is not none) else 0
-  size = terms[size_at]
+    factors.find_where(is_measured) else factors.find_last_where(it => it.unit is not none) else 0
+  size = factors[size_at]
   total = try amount_of(size)
   if not is_measured(size) {
     count = try quantity.whole_number(total)
-    if terms.size == 1 { return quantity.pieces(count) }
+    if factors.size == 1 { return quantity.pieces(count) }
   }
 
   // 2X500+100 G may be 1100 g or 1200 g.
-  if terms.size > 1 and size.numerals.size > 1 and not size.is_bracketed { return none }
+  if factors.size > 1 and size.numerals.size > 1 and not size.is_bracketed { return none }
 
   var product = Quantity { total, unit: (size.unit else one_piece).measure }
-  for at, term in terms {
+  for at, factor in factors {
     if at == size_at { continue }
-    if is_measured(term) { return none }
-    product = try product.times(try quantity.whole_number(try amount_of(term)))
+    if is_measured(factor) { return none }
+    product = try product.times(try quantity.whole_number(try amount_of(factor)))
   }
 
   product
 }
 
-fn is_measured(term: Term) -> Bool { term.unit is some(unit) and unit.measure is not :piece }
+fn is_measured(factor: Factor) -> Bool { factor.unit is some(unit) and unit.measure is not :piece }
 
-fn amount_of(term: Term) -> Amount? {
-  unit = term.unit else one_piece
+fn amount_of(factor: Factor) -> Amount? {
+  unit = factor.unit else one_piece
   var sum: Millionths = 0
-  for at, numeral in term.numerals {
+  for at, numeral in factor.numerals {
     number = try parse_numeral(numeral, unit)
     if at > 0 and number > sum { return none }  // A bonus is never more than what's paid for.
     sum = try Amount.of(sum + number)
   }
 
-  quantity.exact_quotient(try quantity.exact_product(sum, unit.amount), term.divisor)
+  quantity.exact_quotient(try quantity.exact_product(sum, unit.amount), factor.divisor)
 }
 
 // Suppliers use both a comma and a dot as the decimal point, and a dot for thousands too.

@@ -75,7 +75,7 @@ pub fn may_be_multiplied(title: Tokens, mention: Mention) -> Bool {
 
   sign = title.all[start..mention.span.end].find_where(it => it.kind is :times) else return false
   title.unit(start + sign - 1)?.measure == product.unit
-    and (product.unit is not :piece or phrases.read(title, start)?.ends_in_factor == true)
+    and (product.unit is not :piece or phrases.read(title, start)?.ends_in_bare_factor == true)
 }
 
 // These may come between the word and its amount, as in "TOPLAM NET AĞIRLIK: 300 G".

@@ -129,7 +129,7 @@ pub fn of(item: Item, brands: Brands, units: Units, terms: Terms = Terms.empty()
     if item.reviewed is none
         and may_sell_several(said, size, count, item.category)
         and priced_by(result) is some(quantity) {
-      quantity.total.units == size.total.units * (count.total.units / 1_000_000)
+      quantity.total.units == size.total.units * stated.how_many(count)
     }
   } by {
     several_are_a_reading(said, size, count, item.category, readings.of(said))

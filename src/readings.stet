@@ -381,7 +381,7 @@ fn Readings.add_packs(edit self, sizes: [Quantity], counts: [Quantity]) {
         sizes.has(reading) or counts.has(reading)
       } else {
         any size in sizes {
-          stated.is_each_or_all(reading, size, counts[0].total.units / 1_000_000)
+          stated.is_each_or_all(reading, size, stated.how_many(counts[0]))
         }
       }
   }
@@ -410,15 +410,13 @@ fn Readings.add_packs(edit self, sizes: [Quantity], counts: [Quantity]) {
   for done, size in sizes {
     invariant if before.is_unclear or done == 0 { @is_unclear == before.is_unclear }
     invariant @is_unclear or every i in 0..done {
-      any one in @candidates {
-        stated.is_multiple(one, sizes[i], all.total.units / 1_000_000)
-      }
+      any one in @candidates { stated.is_multiple(one, sizes[i], stated.how_many(all)) }
     }
 
     invariant @is_unclear or every reading: Quantity {
       @candidates.has(reading)
         == (before.candidates.has(reading) or any i in 0..done {
-          stated.is_each_or_all(reading, sizes[i], all.total.units / 1_000_000)
+          stated.is_each_or_all(reading, sizes[i], stated.how_many(all))
         })
     }
 

@@ -46,7 +46,7 @@ pub spec fn is_pack_reading(reading: Quantity, found: [Mention]) -> Bool {
   new = new_counts(found).first()
   if sized.is_empty() { return (new else counts(found).first()) == reading }
   count = new else return sized.has(reading)
-  any size in sized { is_each_or_all(reading, size, count.total.units / 1_000_000) }
+  any size in sized { is_each_or_all(reading, size, how_many(count)) }
 }
 
 // One count and one size, with no multipack, bonus or drained weight.
@@ -84,7 +84,7 @@ pub spec fn is_total_of_count(reading: Quantity, found: [Mention]) -> Bool {
 pub spec fn multiplies_total(reading: Quantity, found: [Mention]) -> Bool {
   any size in sizes(found) {
     is_possible_total(size, found) and any count in counts(found) {
-      count.total > 1 and is_multiple(reading, size, count.total.units / 1_000_000)
+      count.total > 1 and is_multiple(reading, size, how_many(count))
     }
   }
 }
@@ -134,7 +134,7 @@ pub spec fn is_multiple(all: Quantity, one: Quantity, count: Int) -> Bool {
 pub spec fn has_multiples(readings: [Quantity], sized: [Quantity], counted: [Quantity]) -> Bool {
   count = counted.first() else return true
   every size in sized {
-    any all in readings { is_multiple(all, size, count.total.units / 1_000_000) }
+    any all in readings { is_multiple(all, size, how_many(count)) }
   }
 }
 
@@ -156,6 +156,9 @@ pub spec fn matches_multipack(count: Quantity, counted: [Quantity], sized: [Quan
   in_count = any other in counted { not is_plain(other) and other.pack_count == count.pack_count }
   is_plain(count) and (in_size or in_count)
 }
+
+// The 6 of 6'LI. An amount's `units` are millionths.
+pub spec fn how_many(count: Quantity) -> Int { count.total.units / 1_000_000 }
 
 // 6'LI is plain, and 3X56 ADET isn't.
 pub spec fn is_plain(count: Quantity) -> Bool {

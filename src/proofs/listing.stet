@@ -18,7 +18,7 @@ proof fn two_sizes_are_rivals(said: [Mention], category: Category, all: Readings
   a = sizes.first_where(it => any other in sizes { are_rivals(it, other, category) }) else return
   b = sizes.first_where(it => are_rivals(a, it, category)) else return
   if stated.new_counts(said).first() is some(counted) {
-    count = counted.total.units / 1_000_000
+    count = stated.how_many(counted)
     all_a = all.candidates.first_where(it => stated.is_multiple(it, a, count)) else return
     all_b = all.candidates.first_where(it => stated.is_multiple(it, b, count)) else return
     multiple_is_plausible(all_a, a, count, category)
@@ -35,7 +35,7 @@ proof fn several_are_a_reading(
 ) {
   require all == readings.of(said)
 
-  spec number = count.total.units / 1_000_000
+  spec number = stated.how_many(count)
   claim if may_sell_several(said, size, count, category) and not all.is_unclear {
     any it in all.candidates {
       stated.is_multiple(it, size, number) and is_plausible_size(it, category)

@@ -84,19 +84,21 @@ spec fn are_rivals(a: Quantity, b: Quantity, category: Category) -> Bool {
 }
 
 pub fn of(item: Item, brands: Brands, units: Units, terms: Terms = Terms.empty()) -> Listing {
-  // A unit price is the item's own price over the quantity shown, and is flagged if implausible.
+  spec words = tokens.split(item.title, units)
+  spec matched = terms.find(words, item.category_name)
+  spec said = parse(words, brands, item.category, matched).found
+
+  // ## The unit price
+
+  // It's the item's own price over the quantity shown, and is flagged just when it's implausible.
   claim if result.verdict is :priced(priced) {
     is_unit_price(priced.unit_price, item.price, priced.quantity)
       and priced.flags.is_empty() == is_plausible_result(priced, item.category)
   }
 
-  // That's a case of the title's quantity, and with a case count of 1 it's the title's quantity.
-  claim if result.verdict is :priced(priced) {
-    is_case_of(priced.quantity, priced.own, item.case_count)
-      and (item.case_count > 1 or priced.quantity == priced.own)
-  }
+  // ## The title's quantity
 
-  // A review sets the title's quantity, though its case may still have to be confirmed.
+  // A review sets it, though its case may be too large, or have to be confirmed.
   claim if item.reviewed is some(answer) {
     if fits_case(answer, item.case_count) {
       priced_by(result) == answer or result.verdict is :needs_confirmation(_)
@@ -105,14 +107,7 @@ pub fn of(item: Item, brands: Brands, units: Units, terms: Terms = Terms.empty()
     }
   }
 
-  claim if result.verdict is :needs_confirmation(_) {
-    item.case_count > 1 and not item.is_case_confirmed
-  }
-
-  // Without one, it's a reading of a title that has no doubtful number and no plausible rival.
-  spec words = tokens.split(item.title, units)
-  spec matched = terms.find(words, item.category_name)
-  spec said = parse(words, brands, item.category, matched).found
+  // With no review, it's a reading of a title that has no doubtful number and no plausible rival.
   claim if item.reviewed is none and priced_by(result) is some(quantity) {
     is_sole_reading(quantity, said, item.category)
   }
@@ -124,7 +119,7 @@ pub fn of(item: Item, brands: Brands, units: Units, terms: Terms = Terms.empty()
     two_sizes_are_rivals(said, item.category, readings.of(said))
   }
 
-  // Nor by the size of one pack, where the title may be selling several.
+  // A title that may be selling several packs is never priced by the size of one.
   claim every size: Quantity, count: Quantity {
     if item.reviewed is none
         and may_sell_several(said, size, count, item.category)
@@ -135,7 +130,54 @@ pub fn of(item: Item, brands: Brands, units: Units, terms: Terms = Terms.empty()
     several_are_a_reading(said, size, count, item.category, readings.of(said))
   }
 
-  // Nor by a count times what the title may be calling its total, unless that's a confirmed case.
+  // Diapers, and other goods that are sold by the piece, are never priced by a weight or a volume.
+  claim if item.reviewed is none and item.category is :known(:piece, _) {
+    priced_by(result)?.unit is none | some(:piece)
+  } by {
+    only_pieces_are_candidates(said, readings.of(said))
+  }
+
+  // A title with one amount that's undisputed is priced by it, whatever details it has.
+  claim every at, it in said {
+    if item.reviewed is none
+        and item.case_count == 1
+        and it.meaning is :amount(amount)
+        and not stated.has_dispute(said)
+        and stated.is_alone(said, at) {
+      priced_by(result) == amount
+    }
+  } by {
+    lone_amount_is_clear(said, at, readings.of(said))
+  }
+
+  // ## Totals
+
+  // In any category, a count and a size with TOPLAM are priced only as a count and its total.
+  claim if item.reviewed is none and priced_by(result) is some(quantity) {
+    not stated.has_stray_total_word(said)
+      and (not stated.has_total_of_count(said) or stated.is_total_of_count(quantity, said))
+  }
+
+  // A count and its total do get a price, if the title's other numbers are details.
+  claim if item.reviewed is none
+      and item.case_count == 1
+      and stated.has_total_of_count(said)
+      and stated.is_simple(said)
+      and not stated.has_dispute(said)
+      and stated.bare_units(said).is_empty() {
+    priced_by(result) is not none
+  } by {
+    total_of_count_is_clear(said, readings.of(said))
+  }
+
+  // Of several sizes, the one that follows TOPLAM sets the price, or is offered to the reviewer.
+  claim every total: Quantity {
+    if item.reviewed is none and stated.is_total_among_sizes(total, said) {
+      respects_total(result.verdict, total)
+    }
+  }
+
+  // No price is by a count times a possible total, unless that's a confirmed case.
   claim every multiple: Quantity {
     if item.reviewed is none
         and stated.multiplies_total(multiple, said)
@@ -154,13 +196,12 @@ pub fn of(item: Item, brands: Brands, units: Units, terms: Terms = Terms.empty()
     )
   }
 
-  // Nor does a total get multiplied by its count when that comes in the supplier's column.
-  claim if item.reviewed is none
-      and not item.is_case_confirmed
-      and stated.has_total_of_count(said)
-      and stated.counts(said)[0].total.units == item.case_count * 1_000_000
-      and result.verdict is :priced(priced) {
-    priced.quantity.has_same_amount(stated.sizes(said)[0])
+  // ## Case counts
+
+  // The price is for a case of the title's quantity, and a case of 1 is that quantity itself.
+  claim if result.verdict is :priced(priced) {
+    is_case_of(priced.quantity, priced.own, item.case_count)
+      and (item.case_count > 1 or priced.quantity == priced.own)
   }
 
   // Reviewed or not, no title is multiplied by one of its own counts until that's confirmed.
@@ -168,56 +209,14 @@ pub fn of(item: Item, brands: Brands, units: Units, terms: Terms = Terms.empty()
     not is_counted_by(own, item.case_count) and not cases.has_count(words, said, item.case_count)
   }
 
-  // Whatever the category, a count and a size with TOPLAM are priced only by a total that it
-  // states.
-  claim if item.reviewed is none and priced_by(result) is some(quantity) {
-    not stated.has_stray_total_word(said)
-      and (not stated.has_total_of_count(said) or stated.is_total_of_count(quantity, said))
+  // Only an unconfirmed case waits to be confirmed. case_count_only_multiplies says which do.
+  claim if result.verdict is :needs_confirmation(_) {
+    item.case_count > 1 and not item.is_case_confirmed
   }
 
-  // Of several sizes, none overrules the one that follows TOPLAM, and a reviewer is offered that
-  // one.
-  claim every total: Quantity {
-    if item.reviewed is none and stated.is_total_among_sizes(total, said) {
-      respects_total(result.verdict, total)
-    }
-  }
+  // ## The tidy title
 
-  // Nor are diapers, or other goods that are sold by the piece, priced by a weight.
-  claim if item.reviewed is none and item.category is :known(:piece, _) {
-    priced_by(result)?.unit is none | some(:piece)
-  } by {
-    only_pieces_are_candidates(said, readings.of(said))
-  }
-
-  // A title with one amount that's undisputed is priced by it, whatever details it has. For when
-  // its case is too, see case_count_only_multiplies.
-  claim every at, it in said {
-    if item.reviewed is none
-        and item.case_count == 1
-        and it.meaning is :amount(amount)
-        and not stated.has_dispute(said)
-        and stated.is_alone(said, at) {
-      priced_by(result) == amount
-    }
-  } by {
-    lone_amount_is_clear(said, at, readings.of(said))
-  }
-
-  // So is one with a count and its stated total.
-  claim if item.reviewed is none
-      and item.case_count == 1
-      and stated.has_total_of_count(said)
-      and stated.is_simple(said)
-      and not stated.has_dispute(said)
-      and stated.bare_units(said).is_empty() {
-    priced_by(result) is not none
-  } by {
-    total_of_count_is_clear(said, readings.of(said))
-  }
-
-  // The tidy title has the supplier's I's, each with or without its dot, unless a list respells
-  // one.
+  // It has the supplier's I's, each with or without its dot, unless a list respells one.
   claim if tidy.lists_agree(words, parse(words, brands, item.category, matched).brand, matched) {
     turkish.dots(result.title) == turkish.dots(turkish.clean(item.title))
   }

@@ -47,7 +47,7 @@ proof fn several_are_a_reading(
   multiple_is_plausible(several, size, number, category)
 }
 
-// A stated total's multiple isn't marked, but only a case count equal to its count could give that.
+// The total of a count has no multiple marked, but only a case of that count could give one.
 proof fn total_is_not_multiplied(
   said: [Mention],
   multiple: Quantity,

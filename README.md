@@ -1,8 +1,15 @@
 # Pack sizes from titles
-A TCP server that reads Turkish suppliers' product titles. For each one it returns a tidy title, the
-brand, the pack count, the total amount and a price per kilogram, liter or piece.
+Suppliers send a Turkish grocery app titles such as `PINAR SÜT %3,5 YAĞLI 6X200ML`, in which some
+numbers give the quantity and others don't. This TCP server reads such titles, so that shoppers can
+compare prices. For each one it returns a tidy title, the brand, the pack count, the total amount and
+a price per kilogram, liter or piece. It flags a result that's implausible. If a title could mean two
+quantities, the server holds it, which means that it gets no unit price until a person reviews it.
+
+Its caller is the catalog job, which sends its lists of brands and units, and then streams its items.
 
 ## Running it
+Build the server and start it:
+
     stet build
     TOKENS=ayla:replace-with-a-random-token DATA=data tmp/main --listen 127.0.0.1:7070
 
@@ -11,7 +18,9 @@ Nothing is encrypted, so keep the server on a private network. It admits one con
 352 MB of memory, since the largest lists can take half of that.
 
 ## An example
-Send these lines, with `nc 127.0.0.1 7070` for instance:
+These lines sign in, send the two lists, and ask about two items. The second could be four liters or
+one, so it's held, reviewed and sent again. Send them from another terminal, with `nc 127.0.0.1 7070`
+for instance:
 
     {"op":"hello","token":"replace-with-a-random-token"}
     {"op":"brands","brands":[{"name":"Pınar"},{"name":"Lipton","aliases":["LIPTON"]}]}
@@ -88,7 +97,11 @@ The reply is:
 Some suppliers copy the title's own count into that column. So an item that would be priced is held if
 its case count is above 1 and equals a count in its title, its pack count or its number of pieces. For
 a reviewed title, the last two are the reviewer's. It's also held if the case would come to a count
-times what may be the title's total. `KOLA 12X330 ML` with 12 gets:
+times what may be the title's total. This item repeats its title's 12:
+
+    {"op":"item","title":"KOLA 12X330 ML","category":"Gazlı İçecek","price":240,"case_count":12}
+
+So the reply is:
 
     {"type":"listing","status":"needs_review","reason":"case_count","title":"Kola 12 x 330 ml","candidates":[{"pack_count":12,"total":3960,"unit":"ml"}],"numbers":[{"text":"12X330 ML","role":"size"}]}
 
@@ -165,6 +178,8 @@ rule isn't kept for such a title. A dash is a wrong price that breaks none of th
 | A case count that repeats a count that the title doesn't give, or that we can't read and the review left out. Leave it out, since a review is multiplied too | With a `case_count` of 6, `SÜT TOPLAM 1200 ML`, or `SU ALTI ŞİŞE 1 L` reviewed as 6000 ml with no `pack_count` | 7200 ml and 36 L | 10, 16 |
 | A gift that has the title's only amount, with no plus or bracket before it | `DİŞ FIRÇASI 15 ML DİŞ MACUNU HEDİYELİ`, `DİŞ FIRÇASI HEDİYE 15 ML MACUN` | 15 ml | – |
 | A gift with no gift word that we know | `DİŞ FIRÇASI + 15 ML MACUN PROMOSYONLU` | 15 ml | – |
+| A percentage or a cloth that's marked as free by BEDAVADIR or HEDİYEDİR. With BEDAVA or HEDİYELİ, it's held | `ÇAY 500 G %20 BEDAVADIR`, `DETERJAN 2X4 KG TEMİZLİK BEZİ HEDİYEDİR` | 500 g and 2 pieces | 1, 5 |
+| An added bin bag with a dash in its name. With a space, it's held | `JEL 2X4 KG + ÇÖP-TORBASI` | 2 pieces | 1, 5 |
 | Other goods with BEZİ in their title, even if the job's category gives a unit | `TEMİZLİK BEZİ HEDİYELİ DETERJAN 2X4 KG`, `BEBEK BEZİ PİŞİK KREMİ 2X100 ML` | 2 pieces, without the category's limits, and a right review is flagged | 1, 5 |
 | One from a case, where the one is a bare ADET, is in a multipack or directly follows the count | `KOLA 330 ML ADET (KOLİ İÇİ 24 ADET)`, `KOLA 1X330 ML (KOLİ İÇİ 24 ADET)`, `KOLA 330 ML KOLİ İÇİ 24 ADET 1 ADET` | 24 cans | 1 |
 | A count in an offer or a minimum order | `KOLA 330 ML 3 ADET AL 2 ÖDE`, `KOLA 330 ML (EN AZ 6 ADET)` | 3 and 6 cans | 1 |
@@ -189,101 +204,67 @@ rule isn't kept for such a title. A dash is a wrong price that breaks none of th
 | Digits that spell a brand, once their punctuation is dropped. A review doesn't correct this | `PEYNİR %55,5 YAĞLI 500 G` with the brand 555, `STREÇ FİLM 30 CM X 3 M` with 3M | That brand, and `%555 Yağlı` or `3M` in the tidy title. The price is right | – |
 
 ## What's proved, and what's tested
-The server first gives each number in a title a role, such as a size, a count, a bonus, or a detail
-like a fat content. The roles give the title's possible quantities, or readings, and those give the
-reply. **The proofs mostly take the roles as given.** Choosing a number's role, and noticing a number
-that's in words or in a code such as B12, are only tested. So a title can meet every rule below and
-still get a wrong price, as those in the table above do.
+The server first decides what each number in a title is, such as a size, a count, a gift or a fat
+content. **That step is only tested,** on examples and generated titles, since no real supplier's feed
+was available. The proofs cover what it then does with those numbers, in any call that doesn't panic.
+So a title can meet every rule below and still get a wrong price, as those in the table above do.
 
-Below, a title is "priced" if it gets a unit price, flagged or not. It's "priced by" its own quantity,
-which any case count then multiplies. The proofs hold for any call that doesn't panic.
+These rules are proved for a title that hasn't been reviewed. To be "priced" is to get a unit price,
+flagged or not.
+- A title is priced only by a quantity that its numbers give, and only if they give no other amount
+  that fits the category's unit and sizes. A true amount that doesn't fit can lose to a wrong one.
+- No number in digits is passed over. One that's taken for neither a quantity nor a description holds
+  the title, unless it's within the brand or a term.
+- A title with TOPLAM, one plain count and one plain size is priced only if it's written as in
+  `6'LI TOPLAM 1200 ML`, and then by that size in that many packs. Of several sizes, one that's found
+  directly after TOPLAM sets the price or is offered to the reviewer.
+- No title, or unconfirmed case of one, is priced by a separate count times a size that was found to
+  be a possible total. For a total that has a bonus, is drained or is in a multipack, that's only tested.
+- Goods that are known to be sold by the piece are never priced by a weight or a volume.
+- The digits within a term that was found are no part of the quantity.
+- With no case count, a title does get a price if it has one amount, or a count and its total, and its
+  other numbers only describe it. This leaves out an amount that may be a gift's, and a title that also
+  has a unit with no number.
 
-Proved:
-- **Rival quantities.** An unreviewed title is priced only by one of its readings, and only if no
-  reading with another amount is plausible. src/stated.stet defines the readings.
-  - So a title with two different plausible sizes, and no bonus or drained weight, isn't priced.
-  - A plausible size beside a count such as 2 PAKET, with no bonus of its own, is priced by their
-    product or not at all, unless it's their stated total. Telling that count from a 2'Lİ, which may
-    repeat a multipack's, is only tested.
-  - Nor is a title priced if one of its amounts is disputed, as one that may be a gift's is, or a count
-    of one beside a larger count. Finding those is only tested.
-  - "Plausible" means only that a reading fits the category's unit and pack sizes. A true amount that
-    doesn't fit can lose to a wrong one that does, with no flag.
-- **Stated totals.** An unreviewed title with TOPLAM, one plain count and one plain size is priced
-  only if it's written as in `6'LI TOPLAM 1200 ML`, with the size second and directly after TOPLAM.
-  It's then priced by that size in that many packs, whatever the category.
-  - With no case count, it does get that price if its other numbers are details, it has no bare unit
-    and no amount is disputed.
-  - No unreviewed title, or unconfirmed case of one, is priced by a separate count times a size that
-    TOPLAM may label. Finding what TOPLAM labels is only tested. So is not multiplying a total that has
-    a bonus added after it, is drained, or is within a multipack (`TOPLAM 300 ML X 6`).
-  - If an unreviewed title has several sizes, and one directly follows TOPLAM, TOPLAMDA or TOPLAMI, it's
-    priced by that amount, or else held with that amount among its candidates. Finding the word before
-    a size is only tested.
-- **Stray numbers.** No number in digits is passed over. One that reads as neither a quantity nor a
-  detail keeps an unreviewed title from being priced, unless it lies within the brand or a term.
-  Finding where a quantity, a detail or the brand ends is only tested.
-- **Terms.** Where a term matches, its numbers in digits are no part of the quantity that prices the
-  title. An amount that has one of them, and reaches outside the match, counts as a stray number. A
-  title in which no match is found gets the same listing as with no terms. Finding the matches is only
-  tested, and so is a bonus that a plus joins across a match's edge.
-- **Titles do get priced.** With no case count, a title with a single size or count that isn't
-  disputed, and otherwise only details, is priced by it. A reviewed title is priced by the reviewer's
-  quantity, unless its case is over a billion or is held for its count. Looking up the review is only tested.
-- **Cases.** A priced item's total is exactly its title's times the case count, with the pack count
-  that's described above. Leaving the case count out is the same as giving 1, which changes nothing.
-  - A case count never changes the tidy title, the brand, `numbers` or which reading is chosen. It
-    changes nothing for a title that gets no price without it.
-  - Reviewed or not, an item isn't priced if an unconfirmed case count above 1 equals its pack count,
-    its number of pieces or a count that was found in its title. Finding those counts, such as the 4
-    and the 6 of `4X6X200 ML`, is only tested.
-  - A title that's priced without it is still priced, unless the case is over a billion or is held for
-    its count. That hold needs an unconfirmed case count that's one of those counts, or else a TOPLAM
-    that may label one of the title's quantities.
-  - Confirming a case gets an item that's held for its count priced, and changes no other listing.
-  - Which case counts are refused, and that one doesn't affect the next item, is only tested.
-- **Exact arithmetic.** A unit price is the kuruş nearest to the item's price divided by the amount,
-  with a tie going up. Multiplying or dividing an amount, or adding a bonus or a percentage, gives
-  the exact answer or none. Reading a title's digits, and choosing what to multiply or add within
-  `6X200 ML` or `500+100 G`, is only tested.
-- **Details.** No amount begins where a fat content, a diaper size or a range such as 7-14 KG is
-  recognized. Unreviewed goods that are sold by the piece are never priced by a weight or a volume.
-  Recognizing the details and such goods is only tested, and so is keeping a detail's number out of an
-  amount that it's joined to, as in `12'Lİ X 2 KATLI` or `SPF 50+50 ML`.
-- **Flags.** A result is flagged exactly when it's outside its category's unit or limits, has a unit
-  price of 0, or is over 100 kg, 100 liters or 100,000 pieces. The sizes judge the title's quantity,
-  and the rest judge the case. Which flags it gets, and looking up the limits, are only tested.
-- **The dots of I.** Changing the case of a letter or a word keeps İ with i and I with ı, and turns no
-  other letter into one. A tidy title has the supplier's I's in order, each dotted as it was, except
-  that the brand, the units and the terms have those of the job's lists. That matching a title to
-  those lists tells I from İ is only tested. So is the first step, which drops invisible characters
-  and joins a separately typed dot to its I.
-- **The reply.** An item is answered with the listing made from that item and its connection's lists.
-  The reply has its id, title, brand, status, quantity, unit price, `per` and flags, or else no price
-  and one candidate for each amount found. It has a `reason` just when it's held for its case count.
-  Reading the request, keeping the lists that were sent and writing a total's digits are only tested.
-- **Reviews.** No request is run until its connection has given a valid token. The code that saves a
-  review is given the title, category and quantity that were sent, and the review is confirmed only
-  once that code has finished with no error. That it's then really saved is only tested.
+These are proved for every item:
+- A unit price is the kuruş nearest to the price divided by the amount, with a tie going up. Amounts are
+  multiplied, divided and added exactly, though reading their digits is only tested.
+- A priced result is flagged exactly when it's outside its category's unit or limits, has a unit price
+  of 0, or is over 100 kg, 100 liters or 100,000 pieces.
+- A case's total is exactly the title's times the case count. That count never changes the tidy title,
+  the brand or the title's own quantity, and never gets a held title priced.
+- An unconfirmed case count above 1 gets no price if it equals the pack count, the number of pieces or a
+  count that was found in the title. Confirming the case lifts a hold for its count, and does nothing else.
+- A title whose review was found is priced by the reviewer's quantity, unless its case is over a billion
+  or is held for its count.
+- Changing case keeps İ with i and I with ı. A tidy title keeps each I as it was, once any separately
+  typed dot is joined on, except where the job's lists spell a brand, a unit or a term.
+- A title in which no term is found gets the same listing as with no terms.
+- The reply has the listing that was made from that item, with its own connection's lists.
 
-Only tested:
-- Which numbers are quantities, the brands and the rest of a tidy title, on examples and on generated
-  titles. No real supplier's feed was available to try.
-- That a baby's weight, written in 23 ways, doesn't change a count of diapers, and that a fat content,
-  written in 8, doesn't change the amount.
-- That a length isn't taken for a count, that a measurement or a lettered size leaves a count as it
-  is, that 1/N of a volume is exact or held, and the built-in limits.
-- That a title is held if its count may be a size in an unlisted unit, a brand's number or the size
-  after BEDEN, or if it has two weights or volumes that can't be a range.
-- That a count in words reads as its digits do, and that a gift, a boast such as 2X, a gross weight
-  or a few grams of a nutrient doesn't set the price. NOTES.md has the wordings that are known.
-- That an L before BEDEN or BOY gets what XL does, and that a count of one beside a larger count is held.
-- That a term keeps every digit of a tidy title, its entry in `numbers`, and which lists of terms are
-  refused. The matches are compared with those of a slow model.
-- That no title makes the server panic.
-- That a review is signed with its token's name, the JSON and the order of replies, and that jobs
-  don't see each other's lists.
-- That a review settles only its own title and category, and that a confirmed one survives crashes,
-  power cuts and a failing disk, in simulation.
-- The longest lines and titles, with eight jobs at once, on the built server, and that the largest
-  lists fit in a connection's memory.
+It's also proved that no request is run before a valid token, and that a review is confirmed only after
+the code that saves it was given what the reviewer sent, and finished with no error.
+
+The rest is only tested:
+- Tests cover finding the brand, the terms, a category's limits and a title's review, which flags a
+  result gets, and the rest of a tidy title. The search for terms is compared with a slow model.
+- They check that no title makes the server panic, that bad requests are refused, that replies are the
+  right JSON in the right order, and that jobs don't see each other's lists.
+- A simulation checks that a review settles only its own title and category, and that a confirmed one
+  survives crashes, power cuts and a failing disk.
+- The built server is run on the longest lines and titles, with eight jobs at once. Another test checks
+  that the largest lists fit in a connection's memory.
+
+To check all of this, run `stet prove --thorough` and then `stet test --thorough --scripts`.
+
+## Finding your way in the code
+`listing.of`, in src/listing.stet, has the main claims. It takes a title through these steps:
+1. tokens.stet splits it into words, numbers, units and marks.
+2. scan.stet says what each number means by itself, and context.stet says what it means beside the
+   others. They call a module for each subject, such as gifts.stet or totals.stet. mentions.stet has the
+   types that they share, and says how a new rule should hold a title.
+3. readings.stet works out every quantity that the title may mean. stated.stet says the same for the
+   claims, and is kept apart so that one slip can't change both.
+4. verdict.stet prices the item or holds it, and tidy.stet rewrites its title.
+
+src/listing_tests has a file of tests for each subject, and its jobs.tests has the lists that they use.

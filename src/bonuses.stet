@@ -65,9 +65,10 @@ fn follows_plus(title: Tokens, first: Span, second: Span) -> Bool {
 fn is_another_item(title: Tokens, first: Mention, span: Span, amount: Quantity) -> Bool {
   :amount(base) = first.meaning else return false
   if base.unit != amount.unit { return false }
+  is_repeat = base == amount
   title.between(first.span, span).any(it => {
     it.keyword is "+" | "&" | "ve"
-      or (base == amount and it.kind is :word and it.keyword is not "net" | "toplam")
+      or (it.kind is :word and is_repeat and it.keyword is not "net" | "toplam")
   })
 }
 

@@ -102,8 +102,8 @@ These are the rules that neither SPEC.md nor README.md gives. A "size" is a weig
 - Less than 100 g before PROTEİN, KAFEİN or LİF is a nutrient, and more needs a review. Less than
   100 g after one of those, or on either side of YAĞ, needs a review too. 500 G YAĞ is a size.
 - A range is never a quantity (7-14 KG, 1/3 KG, 7 İLE 14 KG, 15+ KG, 15 KG VE ÜSTÜ, 5 KG'A KADAR). Its
-  mark is a hyphen, an en dash or a slash. Before kilograms any dash will do, and after a unit
-  (7KG-14KG) only a hyphen. What only may be a range needs a review:
+  mark is a hyphen, an en dash or a slash. Before kilograms an em dash, a minus or a tilde will do
+  too, and after a unit (7KG-14KG) only a hyphen will. These may not be ranges, and need a review:
   - two sizes of which the second isn't the larger, or, unless they're kilograms, is over five times
     the first (210/140 G, 24/330 ML);
   - kilograms with only a sign (15 KG+, +15 KG, >15 KG), unless they're a bonus;
@@ -119,18 +119,18 @@ These are the rules that neither SPEC.md nor README.md gives. A "size" is a weig
   count may be joined on at either end (15 M X 2, 2 ADET X 15 M), but 2 X 15 M is a measurement.
   After a lone length in centimeters or less, a bare number of two or more digits needs a review
   (55 CM X 60).
-- One digit after BEDEN, NO or NUMARA is a numbered size, unless a size comes just before that word.
-  So M BEDEN 2X30 ADET and MAXİ 4 BEDEN 2X30 ADET are 60 pieces, and nothing explains the 38 of
-  M BEDEN 38.
+- One digit after BEDEN, NO or NUMARA is a numbered size, unless the wearer's size comes just before
+  that word. So M BEDEN 2X30 ADET and MAXİ 4 BEDEN 2X30 ADET are 60 pieces. BEDEN after a lettered size
+  explains no number at all, so M BEDEN 38 needs a review.
 - The lettered sizes are XXS to XXXL, XSMALL to XLARGE, KÜÇÜK to BATTAL, TEK and STANDART. An L directly
   before BEDEN or BOY, even as L. BOY or L-BEDEN, is read as XL is, and never as liters. So 4X30 L BEDEN
   needs a review.
 - An amount that may begin with a detail's number needs a review. That's so of:
   - one just after a word such as SPF or NO (SPF 50+50 ML, NO:12 X 500 G, OMEGA 3'LÜ);
-  - a count that begins with the number of the size just before it (MAXİ 4 X 40 ADET, MAXİ 4 NO:4 X
-    30 ADET), unless it's written as 4'LÜ. YENİDOĞAN, MİNİ, MİDİ, MAXİ and JUNIOR are sizes 1 to 5; and
-  - a digit after a BEDEN that has no size before it, if a listed counting unit or a "pack of" ending
-    follows (ÇOCUK BEDEN 3 ADET, BEDEN 3'LÜ).
+  - a count that begins with the number of the diaper size just before it (MAXİ 4 X 40 ADET, MAXİ 4
+    NO:4 X 30 ADET), unless it's written as 4'LÜ. YENİDOĞAN, MİNİ, MİDİ, MAXİ and JUNIOR are 1 to 5; and
+  - a digit after a BEDEN that has no wearer's size before it, if a listed counting unit or a "pack of"
+    ending follows (ÇOCUK BEDEN 3 ADET, BEDEN 3'LÜ).
 
 ### Brands and tidy titles
 - Brands, units, categories and reviews match whatever their case, but I and İ differ. So LIPTON

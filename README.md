@@ -220,7 +220,8 @@ flagged or not.
   directly after TOPLAM sets the price or is offered to the reviewer.
 - No title, or unconfirmed case of one, is priced by a separate count times a size that was found to
   be a possible total. For a total that has a bonus, is drained or is in a multipack, that's only tested.
-- Goods that are known to be sold by the piece are never priced by a weight or a volume.
+- No amount begins where a fat content, a diaper size or a range such as 7-14 KG was found. Goods that
+  are known to be sold by the piece are never priced by a weight or a volume.
 - The digits within a term that was found are no part of the quantity.
 - With no case count, a title does get a price if it has one amount, or a count and its total, and its
   other numbers only describe it. This leaves out an amount that may be a gift's, and a title that also
